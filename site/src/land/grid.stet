@@ -1,0 +1,55 @@
+// The map's cells, which are numbered in rows from the northwest corner.
+import shading { Vec2, vec2 }
+
+pub const columns = 256
+pub const rows = 192
+pub const cell_count = columns * rows
+
+// A cell is 250 meters on a side.
+pub const cells_per_km = 4
+
+pub type Cell = Int where 0 <= it < cell_count
+
+// A list with one item for each cell.
+pub type PerCell<T> = List<T> where it.size == cell_count
+
+// What to add to a cell that isn't on the edge to reach each of its eight neighbors.
+pub const steps: [Int; 8] = [
+  1,
+  -1,
+  columns,
+  -columns,
+  columns + 1,
+  columns - 1,
+  1 - columns,
+  -1 - columns,
+]
+
+pub fn cell_at(column: Int, row: Int) -> Cell {
+  require 0 <= column < columns and 0 <= row < rows
+
+  row * columns + column
+}
+
+// How many cells lie between this one and the nearest edge of the map.
+pub fn margin(cell: Cell) -> Int {
+  (column, row) = (cell % columns, cell / columns)
+  min(min(column, columns - 1 - column), min(row, rows - 1 - row))
+}
+
+pub fn are_neighbors(a: Cell, b: Cell) -> Bool {
+  a != b and (a % columns - b % columns).abs() <= 1 and (a / columns - b / columns).abs() <= 1
+}
+
+// The slope of a drop over one step. A diagonal step is longer, so the same drop is gentler.
+pub fn slope(drop: Int, step: Int) -> Int {
+  if step.abs() == 1 or step.abs() == columns { drop * 10 } else { drop * 7 }
+}
+
+// Places on the map are measured in cells, with y running south.
+pub fn center(cell: Cell) -> Vec2 { vec2(F32(cell % columns) + 0.5, F32(cell / columns) + 0.5) }
+
+pub fn cell_under(at: Vec2) -> Cell? {
+  if not (0 <= at.x < F32(columns) and 0 <= at.y < F32(rows)) { return none }
+  cell_at(at.x.floor().to_int_clamped(0, columns - 1), at.y.floor().to_int_clamped(0, rows - 1))
+}
