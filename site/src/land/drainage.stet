@@ -1,0 +1,146 @@
+// Where the water goes: the way down from each cell, and the place where that way ends.
+import ./grid { Cell, PerCell, are_neighbors, cell_count, margin, slope, steps }
+import ./ground { sea_level }
+
+// `next` is the cell that water runs to. A way down ends at a cell that is its own next, which is
+// either an outlet or the bottom of a closed hollow. The cells that share an `end` are a basin.
+// `order` has each cell after the one that it drains to.
+pub type Drainage {
+  pub readonly heights: PerCell<Int>,
+  pub readonly next: PerCell<Cell>,
+  pub readonly end: PerCell<Cell>,
+  pub readonly order: List<Cell>,
+}
+  claim every cell in 0..cell_count { is_way_down(@heights, cell, @next[cell]) }
+  claim every cell in 0..cell_count { has_right_end(@next, @end, cell) }
+
+// Water leaves the land at the sea, or at the edge of the map.
+pub fn is_outlet(heights: PerCell<Int>, cell: Cell) -> Bool {
+  heights[cell] <= sea_level or margin(cell) == 0
+}
+
+// Water stays at an outlet, and where no neighbor is lower. Elsewhere it runs to a lower neighbor.
+spec fn is_way_down(heights: PerCell<Int>, cell: Cell, next: Cell) -> Bool {
+  if is_outlet(heights, cell) { return next == cell }
+  if next == cell {
+    return every step in steps { heights[cell + step] >= heights[cell] }
+  }
+
+  are_neighbors(cell, next) and heights[next] < heights[cell]
+}
+
+spec fn has_right_end(next: PerCell<Cell>, end: PerCell<Cell>, cell: Cell) -> Bool {
+  end[cell] == (if next[cell] == cell { cell } else { end[next[cell]] })
+}
+
+// Where a drop comes to rest, found the slow way.
+spec fn Drainage.follow(self, cell: Cell) -> Cell {
+  decreases @heights[cell] - Int.min_value()
+
+  if @next[cell] == cell { cell } else { @follow(@next[cell]) }
+}
+
+// Each cell belongs to the one outlet or hollow that following the ground downhill leads to.
+pub proof fn ends_are_found_downhill(drainage: Drainage, cell: Cell) {
+  decreases drainage.heights[cell] - Int.min_value()
+  claim drainage.end[cell] == drainage.follow(cell)
+  claim is_way_down(drainage.heights, drainage.end[cell], drainage.end[cell])
+
+  // No valley is ever given to a place above it.
+  claim drainage.heights[drainage.end[cell]] <= drainage.heights[cell]
+
+  if drainage.next[cell] != cell { ends_are_found_downhill(drainage, drainage.next[cell]) }
+}
+
+pub fn Drainage.new(take heights: PerCell<Int>) -> Drainage {
+  claim result.heights == heights
+
+  next: PerCell<Cell> = List.filled_by(cell_count, cell => steepest_way_down(heights, cell))
+  (end, order) = find_ends(next)
+  Drainage { heights, next, end, order }
+}
+
+fn steepest_way_down(heights: PerCell<Int>, cell: Cell) -> Cell {
+  claim is_way_down(heights, cell, result)
+
+  if is_outlet(heights, cell) { return cell }
+  var way = cell, steepest = 0
+  for step in steps {
+    steepness = slope(heights[cell] - heights[cell + step], step)
+    if steepness > steepest { (way, steepest) = (cell + step, steepness) }
+  }
+
+  way
+}
+
+// From each cell, this walks down until it meets one whose end is known, and then retraces its
+// steps. So no cell is walked over twice.
+fn find_ends(next: PerCell<Cell>) -> (PerCell<Cell>, List<Cell>) {
+  claim every cell in 0..cell_count { has_right_end(next, result.0, cell) }
+
+  var end: PerCell<Cell> = List.filled_by(cell_count, cell => cell)
+  var is_known: PerCell<Bool> = List.filled(cell_count, false)
+  var order = List<Cell>(), trail = List<Cell>()
+  for start in 0..cell_count {
+    invariant every earlier in 0..start { is_known[earlier] }
+    invariant is_right_so_far(next, end, is_known)
+
+    var cell = start
+    while not is_known[start] {
+      invariant every earlier in 0..start { is_known[earlier] }
+      invariant is_right_so_far(next, end, is_known)
+
+      below = next[cell]
+      if below == cell or is_known[below] {
+        end[cell] = end[below]
+        is_known[cell] = true
+        order.push(cell)
+        cell = trail.pop() else start
+      } else {
+        trail.push(cell)
+        cell = below
+      }
+    }
+  }
+
+  (end, order)
+}
+
+spec fn is_right_so_far(next: PerCell<Cell>, end: PerCell<Cell>, is_known: PerCell<Bool>) -> Bool {
+  every cell in 0..cell_count {
+    if is_known[cell] {
+      is_known[next[cell]] and has_right_end(next, end, cell)
+    } else {
+      end[cell] == cell
+    }
+  }
+}
+
+pub fn Drainage.is_sea(self, cell: Cell) -> Bool { is_outlet(@heights, cell) }
+
+pub fn Drainage.is_in_hollow(self, cell: Cell) -> Bool { not @is_sea(@end[cell]) }
+
+// The cells that a drop passes, from where it falls to where it stops.
+pub fn Drainage.path_from(self, start: Cell) -> List<Cell> {
+  var path: List<Cell> = [start], cell = start
+  while @next[cell] != cell {
+    cell = @next[cell]
+    path.push(cell)
+  }
+
+  path
+}
+
+// Adds to each cell's amount those of all the cells that drain through it.
+pub fn Drainage.gather(self, take amounts: PerCell<Int>) -> PerCell<Int> {
+  for cell in reverse @order {
+    if @next[cell] != cell { amounts[@next[cell]] += amounts[cell] }
+  }
+
+  amounts
+}
+
+// How many cells of land drain through each cell.
+pub fn Drainage.areas(self) -> PerCell<Int> {
+  @gather(List.filled_by(cell_count, cell => if @is_sea(cell) { 0 } else { 1 }))
+}
