@@ -1,0 +1,44 @@
+// The whole world, and the order in which things happen to it. Nothing here needs a GPU.
+import ./drainage { Drainage }
+import ./erosion { Hardness }
+import ./grid { PerCell }
+import ./ground { Ground }
+import ./plateau { Plateau }
+import ./sea
+
+pub const years_per_tick = 500
+
+// `areas` counts the cells that drain through each one.
+pub type Landscape {
+  pub readonly ground: Ground,
+  pub readonly hardness: PerCell<Hardness>,
+  pub readonly drainage: Drainage,
+  pub readonly areas: PerCell<Int>,
+  pub readonly ticks: Int = 0,
+}
+
+pub fn Landscape.new(take ground: Ground, take hardness: PerCell<Hardness>) -> Landscape {
+  drainage = Drainage(ground.heights())
+  areas = drainage.areas()
+  Landscape { ground, hardness, drainage, areas }
+}
+
+pub fn Landscape.from_seed(seed: Int) -> Landscape {
+  plateau = Plateau(seed)
+  Landscape(Ground(plateau.rock()), plateau.hardness())
+}
+
+pub fn Landscape.tick(edit self) {
+  claim @ground.raised == old @ground.raised and @ground.starting == old @ground.starting
+
+  erosion.erode(edit @ground, @drainage, @areas, @hardness)
+  sea.drift(edit @ground, @drainage, @ticks)
+  @ticks += 1
+  @survey()
+}
+
+// Brings all that follows from the ground's shape up to date.
+fn Landscape.survey(edit self) {
+  @drainage = Drainage(@ground.heights())
+  @areas = @drainage.areas()
+}
