@@ -1,0 +1,49 @@
+import shading { vec2 }
+import test_tabs { BrowserTab, css, open_tab, wait }
+import ./land/grid { Cell, center, columns }
+import ./land/landscape { Landscape }
+import ./looking { brightness, color_of, draw, is_water, open_map }
+
+with test_tabs
+
+// A dozen of the cells that match, from all over the island.
+fn sample(land: Landscape, matches: fn(Cell) -> Bool) -> List<Cell> {
+  found = land.drainage.order.filter(cell => not land.drainage.is_sea(cell) and matches(cell))
+  List.filled_by(12, k => found[found.size * k / 12])
+}
+
+fn mean_brightness(tab: BrowserTab, cells: [Cell]) -> Int {
+  cells.sum(cell => brightness(color_of(tab, center(cell)))) / cells.size
+}
+
+fn rise_to_southeast(land: Landscape, cell: Cell) -> Int {
+  (land.ground.height(cell + columns + 1) - land.ground.height(cell - columns - 1)) / 1000
+}
+
+test "a browser without a GPU is told so" {
+  expect open_tab("/").is_visible("This map needs a browser that has WebGPU.")
+}
+
+test "the island stands in the sea, lit from the northwest, with its hard rock darker" {
+  set_time_limit(4m)
+  (tab, land) = (open_map(), Landscape.from_seed(session.first_seed))
+  draw(tab)
+  expect is_water(color_of(tab, vec2(5, 5))) and is_water(color_of(tab, vec2(250, 186)))
+
+  sunny = sample(land, cell => rise_to_southeast(land, cell) > 150)
+  shaded = sample(land, cell => rise_to_southeast(land, cell) < -150)
+  expect mean_brightness(tab, sunny) > mean_brightness(tab, shaded) + 50
+
+  soft = sample(land, cell => rise_to_southeast(land, cell) == 0 and land.hardness[cell] < 40)
+  hard = sample(land, cell => rise_to_southeast(land, cell) == 0 and land.hardness[cell] > 70)
+  expect mean_brightness(tab, soft) > mean_brightness(tab, hard) + 10
+}
+
+test "the map comes back after the GPU is lost" {
+  set_time_limit(4m)
+  tab = open_map()
+  tab.lose_gpu(missing_for: 1s)
+  wait(3s)
+  draw(tab)
+  expect is_water(color_of(tab, vec2(5, 5)))
+}
