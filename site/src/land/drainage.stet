@@ -4,12 +4,14 @@ import ./ground { sea_level }
 
 // `next` is the cell that water runs to. A way down ends at a cell that is its own next, which is
 // either an outlet or the bottom of a closed hollow. The cells that share an `end` are a basin.
-// `order` has each cell after the one that it drains to.
+// `order` has each cell after the one that it drains to, and `areas` counts the cells of land that
+// drain through each.
 pub type Drainage {
   pub readonly heights: PerCell<Int>,
   pub readonly next: PerCell<Cell>,
   pub readonly end: PerCell<Cell>,
   pub readonly order: List<Cell>,
+  pub readonly areas: PerCell<Int>,
 }
   claim every cell in 0..cell_count { is_way_down(@heights, cell, @next[cell]) }
   claim every cell in 0..cell_count { has_right_end(@next, @end, cell) }
@@ -57,7 +59,13 @@ pub fn Drainage.new(take heights: PerCell<Int>) -> Drainage {
 
   next: PerCell<Cell> = List.filled_by(cell_count, cell => steepest_way_down(heights, cell))
   (end, order) = find_ends(next)
-  Drainage { heights, next, end, order }
+  areas = gather(next, order, List.filled_by(cell_count, cell => if is_outlet(heights, cell) {
+    0
+  } else {
+    1
+  }))
+
+  Drainage { heights, next, end, order, areas }
 }
 
 fn steepest_way_down(heights: PerCell<Int>, cell: Cell) -> Cell {
@@ -131,16 +139,22 @@ pub fn Drainage.path_from(self, start: Cell) -> List<Cell> {
   path
 }
 
+// The neighbor that brings a cell the most water, if any brings it some.
+pub fn Drainage.main_inflow(self, cell: Cell) -> Cell? {
+  var main: Cell? = none, largest = 0
+  for step in steps {
+    above = Cell.of(cell + step) else continue
+    if @next[above] == cell and @areas[above] > largest { (main, largest) = (above, @areas[above]) }
+  }
+
+  main
+}
+
 // Adds to each cell's amount those of all the cells that drain through it.
-pub fn Drainage.gather(self, take amounts: PerCell<Int>) -> PerCell<Int> {
-  for cell in reverse @order {
-    if @next[cell] != cell { amounts[@next[cell]] += amounts[cell] }
+fn gather(next: PerCell<Cell>, order: [Cell], take amounts: PerCell<Int>) -> PerCell<Int> {
+  for cell in reverse order {
+    if next[cell] != cell { amounts[next[cell]] += amounts[cell] }
   }
 
   amounts
-}
-
-// How many cells of land drain through each cell.
-pub fn Drainage.areas(self) -> PerCell<Int> {
-  @gather(List.filled_by(cell_count, cell => if @is_sea(cell) { 0 } else { 1 }))
 }

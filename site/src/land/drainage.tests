@@ -10,7 +10,7 @@ test "water takes the steepest way, which needn't lead to the lowest neighbor" {
 test "a valley gathers its rain, and takes it to the sea" {
   drainage = Drainage(island(["99999", "94321", "99999"]).heights())
   expect drainage.path_from(at(2, 1)) == [at(2, 1), at(3, 1), at(4, 1), at(5, 1)]
-  expect drainage.areas()[at(5, 1)] == 4
+  expect drainage.areas[at(5, 1)] == 4
   expect not drainage.is_in_hollow(at(1, 1))
 }
 
@@ -25,8 +25,8 @@ test "on rough ground with many ties, the basins share out all of the land" {
   heights =
     List.filled_by(cell_count, cell => sea_level + (random(seed + cell) * 9).to_int_clamped())
   drainage = Drainage(heights)
-  areas = drainage.areas()
   ends = drainage.order.filter(cell => drainage.next[cell] == cell)
   expect drainage.order.sorted() == List.filled_by(cell_count, cell => cell)
-  expect ends.sum(end => areas[end]) == drainage.order.count(cell => not drainage.is_sea(cell))
+  expect ends.sum(end => drainage.areas[end])
+    == drainage.order.count(cell => not drainage.is_sea(cell))
 }

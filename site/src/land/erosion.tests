@@ -10,7 +10,7 @@ fn valley() -> Ground {
 fn after_rain(take ground: Ground, hardness: Hardness, ticks: Int) -> Ground {
   for _ in 0..ticks {
     drainage = Drainage(ground.heights())
-    erode(edit ground, drainage, drainage.areas(), List.filled(cell_count, hardness))
+    erode(edit ground, drainage, drainage.areas, List.filled(cell_count, hardness))
   }
 
   ground

@@ -14,3 +14,25 @@ pub fn island(sketch: [Str]) -> Ground {
 
   Ground.new(rock)
 }
+
+// Two valleys that run east to the sea, along rows 6 and 18, with a ridge between them. The
+// northern one is 100 meters higher.
+pub fn two_valleys() -> Ground {
+  var rock: List<Size> = List.filled(cell_count, sea_level)
+  for row in 0..24 {
+    for column in 0..40 {
+      meters = (if row < 12 { 300 } else { 200 }) - column + (row % 12 - 6).abs() * 10
+      rock[at(column, row)] += meters * meter
+    }
+  }
+
+  Ground.new(rock)
+}
+
+// Cuts through the ridge of `two_valleys`, so that the northern river turns into the southern.
+pub fn breach(edit ground: Ground, column: Int) {
+  for row in 7..18 {
+    floor = sea_level + (200 - column + (18 - row) * 5) * meter
+    ground.lift(at(column, row), ground.height(at(column, row)) - floor)
+  }
+}

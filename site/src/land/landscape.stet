@@ -4,23 +4,23 @@ import ./erosion { Hardness }
 import ./grid { PerCell }
 import ./ground { Ground }
 import ./plateau { Plateau }
+import ./rivers { Rivers }
 import ./sea
 
 pub const years_per_tick = 500
 
-// `areas` counts the cells that drain through each one.
 pub type Landscape {
   pub readonly ground: Ground,
   pub readonly hardness: PerCell<Hardness>,
   pub readonly drainage: Drainage,
-  pub readonly areas: PerCell<Int>,
+  pub readonly rivers: Rivers,
   pub readonly ticks: Int = 0,
 }
 
 pub fn Landscape.new(take ground: Ground, take hardness: PerCell<Hardness>) -> Landscape {
   drainage = Drainage(ground.heights())
-  areas = drainage.areas()
-  Landscape { ground, hardness, drainage, areas }
+  rivers = Rivers(drainage)
+  Landscape { ground, hardness, drainage, rivers }
 }
 
 pub fn Landscape.from_seed(seed: Int) -> Landscape {
@@ -31,7 +31,7 @@ pub fn Landscape.from_seed(seed: Int) -> Landscape {
 pub fn Landscape.tick(edit self) {
   claim @ground.raised == old @ground.raised and @ground.starting == old @ground.starting
 
-  erosion.erode(edit @ground, @drainage, @areas, @hardness)
+  erosion.erode(edit @ground, @drainage, @drainage.areas, @hardness)
   sea.drift(edit @ground, @drainage, @ticks)
   @ticks += 1
   @survey()
@@ -40,5 +40,5 @@ pub fn Landscape.tick(edit self) {
 // Brings all that follows from the ground's shape up to date.
 fn Landscape.survey(edit self) {
   @drainage = Drainage(@ground.heights())
-  @areas = @drainage.areas()
+  @rivers.follow(@drainage)
 }
