@@ -1,8 +1,9 @@
 import shading { vec2 }
 import test_tabs { BrowserTab, css, open_tab, wait }
-import ./land/grid { Cell, center, columns }
+import ./land/grid { Cell, center, columns, steps }
 import ./land/landscape { Landscape }
-import ./looking { brightness, color_of, draw, is_water, open_map }
+import ./land/rivers { RiverId }
+import ./looking { brightness, color_of, color_of_tint, draw, hue_gap, is_water, open_map }
 
 with test_tabs
 
@@ -20,6 +21,17 @@ fn rise_to_southeast(land: Landscape, cell: Cell) -> Int {
   (land.ground.height(cell + columns + 1) - land.ground.height(cell - columns - 1)) / 1000
 }
 
+// Level ground, away from streams and divides.
+fn is_open_ground(land: Landscape, cell: Cell) -> Bool {
+  (areas, end) = (land.drainage.areas, land.drainage.end)
+  rise_to_southeast(land, cell).abs() < 20
+    and steps.all(step => areas[cell + step] < 10 and end[cell + step] == end[cell])
+}
+
+fn are_tinted(tab: BrowserTab, cells: [Cell], river: RiverId) -> Bool {
+  cells.all(cell => hue_gap(color_of(tab, center(cell)), color_of_tint(river)) < 25)
+}
+
 test "a browser without a GPU is told so" {
   expect open_tab("/").is_visible("This map needs a browser that has WebGPU.")
 }
@@ -34,9 +46,33 @@ test "the island stands in the sea, lit from the northwest, with its hard rock d
   shaded = sample(land, cell => rise_to_southeast(land, cell) < -150)
   expect mean_brightness(tab, sunny) > mean_brightness(tab, shaded) + 50
 
-  soft = sample(land, cell => rise_to_southeast(land, cell) == 0 and land.hardness[cell] < 40)
-  hard = sample(land, cell => rise_to_southeast(land, cell) == 0 and land.hardness[cell] > 70)
+  // Tints differ in brightness, so the rocks are compared within one basin.
+  end = land.rivers.flowing[0].end
+  soft = sample(
+    land,
+    cell => land.drainage.end[cell] == end
+      and is_open_ground(land, cell)
+      and land.hardness[cell] < 40,
+  )
+  hard = sample(
+    land,
+    cell => land.drainage.end[cell] == end
+      and is_open_ground(land, cell)
+      and land.hardness[cell] > 70,
+  )
   expect mean_brightness(tab, soft) > mean_brightness(tab, hard) + 10
+}
+
+test "each large basin is tinted in its river's color" {
+  set_time_limit(4m)
+  (tab, land) = (open_map(), Landscape.from_seed(session.first_seed))
+  draw(tab)
+  largest = land.rivers.flowing[..4]
+  for river in largest {
+    cells =
+      sample(land, cell => land.drainage.end[cell] == river.end and is_open_ground(land, cell))
+    expect are_tinted(tab, cells, river.id)
+  }
 }
 
 test "the map comes back after the GPU is lost" {

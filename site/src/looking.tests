@@ -1,6 +1,7 @@
 // Helpers for page tests that look at the map.
 import shading { Vec2 }
 import test_tabs { BrowserTab, TestColor, css, open_blank_tab, wait }
+import ./map/tints { Tint }
 
 // The tests' GPU is drawn in software, so it only draws when a test is about to look.
 pub fn open_map() -> BrowserTab {
@@ -38,4 +39,25 @@ pub fn brightness(color: TestColor) -> Int { (color.r + color.g + color.b) / 3 }
 
 pub fn is_water(color: TestColor) -> Bool {
   color.r < 100 and color.b > color.r + 30 and color.b > color.g
+}
+
+// How far apart two colors are in hue, whatever the light on them. It's 0 if they're the same.
+pub fn hue_gap(a: TestColor, b: TestColor) -> Int {
+  ((hue(a) - hue(b) + 180).floor_mod(360) - 180).abs()
+}
+
+// In degrees.
+fn hue(color: TestColor) -> Int {
+  (
+    (F64(color.g - color.b) * 1.732).atan2(F64(2 * color.r - color.g - color.b)) * 57.3
+  ).to_int_clamped()
+}
+
+pub fn color_of_tint(tint: Tint) -> TestColor {
+  color = tints.colors[tint].to_srgb() * 255
+  TestColor {
+    r: color.r.to_int_clamped(),
+    g: color.g.to_int_clamped(),
+    b: color.b.to_int_clamped(),
+  }
 }

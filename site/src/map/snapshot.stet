@@ -4,14 +4,16 @@ import shading { rgba }
 import ../land/grid { Cell, cell_count }
 import ../land/ground { meter, sea_level }
 import ../land/landscape { Landscape }
+import ./tints { Tint, sea_tint }
 
-// Each cell has an altitude in meters, and the four bytes of its `cover`.
-pub data Snapshot { altitudes: List<F32>, covers: List<u32> }
+// Each cell has an altitude in meters, the four bytes of its `cover`, and its `drain`.
+pub data Snapshot { altitudes: List<F32>, covers: List<u32>, drains: List<u32> }
 
 pub fn Snapshot.new(land: Landscape) -> Snapshot {
   Snapshot {
     altitudes: land.drainage.heights.map(height => meters(height - sea_level)),
     covers: List.filled_by(cell_count, cell => cover(land, cell)),
+    drains: drains(land),
   }
 }
 
@@ -19,6 +21,25 @@ pub fn Snapshot.new(land: Landscape) -> Snapshot {
 fn cover(land: Landscape, cell: Cell) -> u32 {
   (soil, silt) = (meters(land.ground.soil[cell]), meters(land.ground.silt[cell]))
   rgba(F32(land.hardness[cell]) / 100, soil / (soil + 3), silt / (silt + 150), 0).to_bytes()
+}
+
+// A drain has the cell's tint in its low byte, and above that the cell that the tint spreads from.
+// The sea has no tint to spread, so the last cell of land is its own source.
+fn drains(land: Landscape) -> List<u32> {
+  drainage = land.drainage
+  var tint_by_end: List<Tint> = List.filled_by(cell_count, end => if drainage.is_sea(end) {
+    tints.of_gully(end)
+  } else {
+    tints.of_hollow(end)
+  })
+
+  for river in land.rivers.flowing { tint_by_end[river.end] = river.id }
+
+  List.filled_by(cell_count, cell => {
+    tint = if drainage.is_sea(cell) { sea_tint } else { tint_by_end[drainage.end[cell]] }
+    source = if drainage.is_sea(drainage.next[cell]) { cell } else { drainage.next[cell] }
+    u32((source << 8) | tint)
+  })
 }
 
 fn meters(amount: Int) -> F32 { F32(amount) / F32(meter) }
