@@ -2,6 +2,7 @@ import shading { vec2 }
 import test_tabs { BrowserTab, css, open_tab, wait }
 import ./land/grid { Cell, center, columns, steps }
 import ./land/landscape { Landscape }
+import ./land/reach
 import ./land/rivers { RiverId }
 import ./looking { brightness, color_of, color_of_tint, draw, hue_gap, is_water, open_map }
 
@@ -73,6 +74,16 @@ test "each large basin is tinted in its river's color" {
       sample(land, cell => land.drainage.end[cell] == river.end and is_open_ground(land, cell))
     expect are_tinted(tab, cells, river.id)
   }
+}
+
+test "water is drawn where the rivers run, and not on open ground" {
+  set_time_limit(4m)
+  (tab, land) = (open_map(), Landscape.from_seed(session.first_seed))
+  draw(tab)
+  rivers = sample(land, cell => land.drainage.areas[cell] > 1500)
+  expect rivers.all(cell => is_water(color_of(tab, reach.bed(land.drainage, cell))))
+  dry = sample(land, cell => is_open_ground(land, cell))
+  expect not dry.any(cell => is_water(color_of(tab, center(cell))))
 }
 
 test "the map comes back after the GPU is lost" {

@@ -37,9 +37,7 @@ pub fn color_of(tab: BrowserTab, place: Vec2) -> TestColor {
 
 pub fn brightness(color: TestColor) -> Int { (color.r + color.g + color.b) / 3 }
 
-pub fn is_water(color: TestColor) -> Bool {
-  color.r < 100 and color.b > color.r + 30 and color.b > color.g
-}
+pub fn is_water(color: TestColor) -> Bool { color.b * 10 > color.r * 18 and color.b > color.g }
 
 // How far apart two colors are in hue, whatever the light on them. It's 0 if they're the same.
 pub fn hue_gap(a: TestColor, b: TestColor) -> Int {

@@ -1,23 +1,26 @@
 // The picture of a landscape. All that it keeps is on the GPU, and can be made again from the land.
 import browser
+import gpu
 import graphics { Frame }
-import shading { Rgb, Vec2, black, exp, vec2 }
+import shading { Rgb, Rgba, Vec2, black, exp, transparent, vec2 }
 import ./camera
 import ./dye { Dye }
 import ./paint
-import ./snapshot { Snapshot }
+import ./snapshot { Snapshot, Stream }
+import ./strokes
 import ./terrain { Terrain }
 
-pub type Chart { terrain: Terrain, dye: Dye, time: F32 = 0 }
+pub type Chart { terrain: Terrain, dye: Dye, streams: gpu.Buffer<Stream>, time: F32 = 0 }
 
 pub fn Chart.new(snapshot: Snapshot) -> Chart {
-  Chart { terrain: Terrain(snapshot), dye: Dye(snapshot) }
+  Chart { terrain: Terrain(snapshot), dye: Dye(snapshot), streams: gpu.Buffer.of(snapshot.streams) }
 }
 
 // Call this whenever the land has changed.
 pub fn Chart.follow(edit self, snapshot: Snapshot) {
   @terrain.follow(snapshot)
   @dye.follow(snapshot)
+  @streams = gpu.Buffer.of(snapshot.streams)
 }
 
 pub fn Chart.animate(edit self, seconds: F32) {
@@ -27,17 +30,25 @@ pub fn Chart.animate(edit self, seconds: F32) {
 }
 
 pub fn Chart.draw(self, canvas: HTMLCanvasElement) {
-  frame = Frame.new(canvas)
+  var frame = Frame.new(canvas)
   view = camera.fit(vec2(F32(frame.width), F32(frame.height)))
   pixel = view.size.y / F32(frame.height)
+  lines = frame.render_to_texture(frame.width, frame.height, transparent, (edit pass) => {
+    pass.camera = view
+    strokes.draw_streams(edit pass, @streams, pixel, @time)
+  })
+
   frame.render_to_screen(black, (edit pass) => {
     pass.camera = view
-    pass.fill(point => @color_at(point.position_2d(), pixel))
+    pass.fill(point => @color_at(point.position_2d(), pixel, lines.sample(point.uv)))
   })
 }
 
-fn Chart.color_at(self, at: Vec2, pixel: F32) -> Rgb {
+fn Chart.color_at(self, at: Vec2, pixel: F32, lines: Rgba) -> Rgb {
   spot = @terrain.spot(at)
+  sea = paint.sea(spot, at, @time)
+  dryness = paint.dryness(spot, pixel)
+  if dryness == 0 { return sea }
   land = paint.land(spot, @dye.color_at(at, pixel), at, pixel) * paint.light(spot, at)
-  paint.sea(spot, at, @time).mix(land, paint.dryness(spot, pixel))
+  sea.mix(paint.channels(land, lines), dryness)
 }

@@ -1,6 +1,6 @@
 // The colors of land and sea. Places are in cells, and `pixel` is the width of a pixel in cells.
 import shading {
-  Rgb, Vec2, abs, exp, fract, noise, rgb, saturate, sin, smoothstep, srgb, vec2, vec3,
+  Rgb, Rgba, Vec2, abs, exp, fract, noise, rgb, saturate, sin, smoothstep, srgb, vec2, vec3,
 }
 import ./camera { map_size }
 import ./terrain { Spot }
@@ -14,6 +14,8 @@ const meadow = srgb(0xb4c878)
 const deep_sea = srgb(0x0c2538)
 const open_sea = srgb(0x135470)
 const shallows = srgb(0x3fa9ad)
+const river = srgb(0x14508c)
+const ripple = srgb(0x8fdcff)
 const mud = srgb(0xa9b592)
 
 const contour_meters: F32 = 50
@@ -55,6 +57,11 @@ pub fn light(spot: Spot, at: Vec2) -> Rgb {
   slope = (spot.slope + grain * steepness * 0.3) * (9 / (1 + steepness * 4))
   facing = vec3(-slope.x, -slope.y, 1).normalize_or_zero().dot(toward_sun)
   (skylight + sunlight * saturate(facing * 0.9 + 0.14) * 1.1) * spot.daylight
+}
+
+// `lines` is what strokes.stet drew here.
+pub fn channels(ground: Rgb, lines: Rgba) -> Rgb {
+  ground.mix(river, lines.r).mix(ripple, lines.g * 0.55)
 }
 
 // How much of the pixel is dry land.

@@ -4,16 +4,28 @@ import shading { rgba }
 import ../land/grid { Cell, cell_count }
 import ../land/ground { meter, sea_level }
 import ../land/landscape { Landscape }
+import ../land/reach { Reach }
 import ./tints { Tint, sea_tint }
 
 // Each cell has an altitude in meters, the four bytes of its `cover`, and its `drain`.
-pub data Snapshot { altitudes: List<F32>, covers: List<u32>, drains: List<u32> }
+pub data Snapshot {
+  altitudes: List<F32>,
+  covers: List<u32>,
+  drains: List<u32>,
+  streams: List<Stream>,
+}
+
+pub data Stream { reach: Reach, steps_to_end: F32 }
+
+// Less water than this is too fine to draw.
+const least_flow = 7
 
 pub fn Snapshot.new(land: Landscape) -> Snapshot {
   Snapshot {
     altitudes: land.drainage.heights.map(height => meters(height - sea_level)),
     covers: List.filled_by(cell_count, cell => cover(land, cell)),
     drains: drains(land),
+    streams: streams(land),
   }
 }
 
@@ -40,6 +52,19 @@ fn drains(land: Landscape) -> List<u32> {
     source = if drainage.is_sea(drainage.next[cell]) { cell } else { drainage.next[cell] }
     u32((source << 8) | tint)
   })
+}
+
+fn streams(land: Landscape) -> List<Stream> {
+  drainage = land.drainage
+  var found = List<Stream>(), steps_to_end = List.filled(cell_count, F32(0))
+  for cell in drainage.order {
+    (next, flow) = (drainage.next[cell], drainage.areas[cell])
+    if next == cell or flow < least_flow { continue }
+    steps_to_end[cell] = steps_to_end[next] + 1
+    found.push(Stream { reach: Reach(drainage, cell, flow), steps_to_end: steps_to_end[cell] })
+  }
+
+  found
 }
 
 fn meters(amount: Int) -> F32 { F32(amount) / F32(meter) }

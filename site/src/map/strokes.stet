@@ -1,0 +1,38 @@
+// Lines along channels. Each kind is drawn into its own channel of one texture, which keeps the
+// greatest value, so the round ends of the pieces don't show where they overlap.
+import gpu
+import graphics { RenderPass }
+import shading { Quad, Rgba, Vec2, fract, rgba, saturate, smoothstep }
+import ../land/reach { Reach }
+import ./paint { line }
+import ./snapshot { Stream }
+
+// How far along the reach a place is, from 0 to 1, and how far it is from it.
+fn locate(reach: Reach, at: Vec2) -> (F32, F32) {
+  span = reach.end - reach.start
+  along = saturate((at - reach.start).dot(span) / (span.length_squared() + 0.0001))
+  (along, (at - reach.start - span * along).length())
+}
+
+fn half_width(reach: Reach) -> F32 { min(reach.flow.pow(0.42) * 0.023, 0.8) }
+
+// Red is how much of the pixel is water, and green is the ripples that show which way it runs.
+pub fn draw_streams(edit pass: RenderPass, streams: gpu.Buffer<Stream>, pixel: F32, time: F32) {
+  pass.draw_quads(
+    streams,
+    :max,
+    stream => Quad.stroke(stream.reach.start, stream.reach.end, half_width(stream.reach) + pixel),
+    (point, stream) => {
+      (along, distance) = locate(stream.reach, point.position_2d())
+      width = half_width(stream.reach)
+      wave = fract((along - stream.steps_to_end) / 7 - time * 1.2)
+      ripple = smoothstep(0.3, 0.9, wave) * smoothstep(1, 0.9, wave)
+      rgba(
+        line(distance, width, pixel),
+        line(distance, width * 0.5, pixel) * (0.25 + ripple * 0.75),
+        0,
+        0,
+      )
+    },
+  )
+}
