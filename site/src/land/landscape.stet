@@ -1,10 +1,12 @@
 // The whole world, and the order in which things happen to it. Nothing here needs a GPU.
+import ./captures { Captures }
 import ./drainage { Drainage }
 import ./erosion { Hardness }
 import ./grid { PerCell }
 import ./ground { Ground }
 import ./plateau { Plateau }
 import ./rivers { Rivers }
+import ./scars { Scars }
 import ./sea
 
 pub const years_per_tick = 500
@@ -14,13 +16,16 @@ pub type Landscape {
   pub readonly hardness: PerCell<Hardness>,
   pub readonly drainage: Drainage,
   pub readonly rivers: Rivers,
+  pub readonly captures: Captures,
+  pub readonly scars: Scars = Scars(),
   pub readonly ticks: Int = 0,
 }
 
 pub fn Landscape.new(take ground: Ground, take hardness: PerCell<Hardness>) -> Landscape {
   drainage = Drainage(ground.heights())
   rivers = Rivers(drainage)
-  Landscape { ground, hardness, drainage, rivers }
+  captures = Captures(drainage, rivers)
+  Landscape { ground, hardness, drainage, rivers, captures }
 }
 
 pub fn Landscape.from_seed(seed: Int) -> Landscape {
@@ -39,6 +44,11 @@ pub fn Landscape.tick(edit self) {
 
 // Brings all that follows from the ground's shape up to date.
 fn Landscape.survey(edit self) {
-  @drainage = Drainage(@ground.heights())
+  before = replace(edit @drainage, Drainage(@ground.heights()))
   @rivers.follow(@drainage)
+
+  diverted = captures.diversions(before, @drainage)
+  @captures.follow(diverted, @drainage, @rivers, @ticks)
+  for cell in diverted { @scars.abandon(cell, before, @drainage) }
+  @scars.heal(@drainage)
 }

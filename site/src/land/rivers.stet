@@ -1,7 +1,7 @@
 // The named rivers. An outlet shifts whenever a delta grows, so this keeps track of which river is
 // which, and a valley only changes color when its water has really gone over to another.
 import ./drainage { Drainage }
-import ./grid { Cell, center }
+import ./grid { Cell, PerCell, cell_count, center }
 import ./ground { meter, sea_level }
 
 // A river's id fixes its name and its color, so no two rivers share either. The colors come in
@@ -41,6 +41,13 @@ pub fn Rivers.new(drainage: Drainage) -> Rivers {
 
 pub fn Rivers.ending_at(self, end: Cell) -> RiverId? {
   @flowing.first_where(river => river.end == end)?.id
+}
+
+// The river that each cell drains to, if it has a name.
+pub fn Rivers.owners(self, drainage: Drainage) -> PerCell<RiverId?> {
+  var by_end: List<RiverId?> = List.filled(cell_count, none)
+  for river in @flowing { by_end[river.end] = river.id }
+  drainage.end.map(end => by_end[end])
 }
 
 pub fn Rivers.follow(edit self, drainage: Drainage) {

@@ -1,0 +1,77 @@
+// Notices when one river steals another's headwaters, and keeps the record of it.
+import ./drainage { Drainage }
+import ./grid { Cell, PerCell, cell_count, center }
+import ./rivers { RiverId, Rivers, naming_area, top_of_flats }
+
+// The `elbow` is where the stolen water now turns aside, and `area` is how many cells were stolen.
+pub data Capture {
+  key number: Int,
+  tick: Int,
+  elbow: Cell,
+  thief: RiverId,
+  victim: RiverId,
+  area: Int,
+}
+
+const most_remembered = 30
+
+// Two rivers may tug at one stream for a while, and that counts as a single capture.
+const tug_ticks = 150
+const tug_distance: F32 = 5
+
+// `owners` has the river that each cell last drained to. It's remembered while a cell is in a
+// hollow, so a dammed river that spills into its neighbor counts as captured. The latest capture
+// comes first.
+pub type Captures { pub readonly latest: List<Capture> = [], owners: PerCell<RiverId?> }
+
+pub fn Captures.new(drainage: Drainage, rivers: Rivers) -> Captures {
+  Captures { owners: rivers.owners(drainage) }
+}
+
+pub fn Captures.count(self) -> Int { @latest.first()?.number else 0 }
+
+// The cells above the flats at which a stream has left its course for another basin.
+pub fn diversions(before: Drainage, after: Drainage) -> List<Cell> {
+  after.order.filter(cell => {
+    after.next[cell] != before.next[cell]
+      and min(before.areas[cell], after.areas[cell]) >= naming_area
+      and after.heights[cell] > top_of_flats
+      and has_left_its_basin(before, after, cell)
+  })
+}
+
+// A stream that only cuts a corner rejoins its old course, and so hasn't left.
+fn has_left_its_basin(before: Drainage, after: Drainage, cell: Cell) -> Bool {
+  if before.is_in_hollow(cell) { return not after.is_in_hollow(cell) }
+  before.path_from(cell)
+    .any(below => after.heights[below] > top_of_flats and after.end[below] != after.end[cell])
+}
+
+pub fn Captures.follow(edit self, diverted: [Cell], drainage: Drainage, rivers: Rivers, tick: Int) {
+  owners = rivers.owners(drainage)
+  for elbow in diverted {
+    (some(thief), some(victim)) = (owners[elbow], @owners[elbow]) else continue
+    if thief == victim or @is_tug_of_war(elbow, tick) { continue }
+    @latest.insert(0, Capture {
+      number: @count() + 1,
+      tick,
+      elbow,
+      thief,
+      victim,
+      area: drainage.areas[elbow],
+    })
+
+    @latest.truncate(most_remembered)
+  }
+
+  for cell in 0..cell_count {
+    if owners[cell] is not none or not drainage.is_in_hollow(cell) { @owners[cell] = owners[cell] }
+  }
+}
+
+fn Captures.is_tug_of_war(self, elbow: Cell, tick: Int) -> Bool {
+  @latest.any(
+    earlier => tick - earlier.tick < tug_ticks
+      and (center(earlier.elbow) - center(elbow)).length() < tug_distance
+  )
+}
