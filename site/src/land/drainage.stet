@@ -151,6 +151,10 @@ pub fn Drainage.main_inflow(self, cell: Cell) -> Cell? {
 }
 
 // Adds to each cell's amount those of all the cells that drain through it.
+pub fn Drainage.gather(self, take amounts: PerCell<Int>) -> PerCell<Int> {
+  gather(@next, @order, amounts)
+}
+
 fn gather(next: PerCell<Cell>, order: [Cell], take amounts: PerCell<Int>) -> PerCell<Int> {
   for cell in reverse order {
     if next[cell] != cell { amounts[next[cell]] += amounts[cell] }

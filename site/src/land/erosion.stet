@@ -3,9 +3,12 @@
 import ./drainage { Drainage }
 import ./grid { Cell, PerCell, cell_count, slope }
 import ./ground { Ground, meter, sea_level }
+import ./lakes { Lakes }
 
 // Each 16 points of hardness make rock twice as slow to wear away.
 pub type Hardness = Int where 0 <= it <= 100
+
+const loose_soil: Hardness = 0
 
 // How fast rock of each hardness wears, in thousandths of the rate for loose soil.
 const softness: List<Size> =
@@ -55,6 +58,7 @@ fn Stream.deposit(self, headroom: Size) -> Size {
 pub fn erode(
   edit ground: Ground,
   drainage: Drainage,
+  lakes: Lakes,
   flows: PerCell<Int>,
   hardness: PerCell<Hardness>,
 ) {
@@ -62,9 +66,8 @@ pub fn erode(
 
   ceilings = lowest_inflows(drainage)
   for cell in drainage.order {
-    next = drainage.next[cell]
-    if next == cell { continue }
-    height = ground.height(cell)
+    if drainage.is_sea(cell) { continue }
+    (next, height) = (drainage.next[cell], ground.height(cell))
     drop = max(height - max(ground.height(next), sea_level), 0)
     stream = Stream {
       flow: flows[cell],
@@ -73,8 +76,13 @@ pub fn erode(
       silt: ground.silt[cell],
     }
 
-    if stream.room() > 0 {
-      ground.lift(cell, max(min(stream.cut(0), ground.soil[cell]), stream.cut(hardness[cell])))
+    if lakes.of(drainage, cell) is some(lake) and height < lake.plain_height(cell) {
+      ground.settle(cell, min(lake.plain_height(cell) - height, fastest_settling))
+    } else if stream.room() > 0 {
+      ground.lift(
+        cell,
+        max(min(stream.cut(loose_soil), ground.soil[cell]), stream.cut(hardness[cell])),
+      )
     } else {
       ground.settle(cell, stream.deposit(max(ceilings[cell] - height, 0)))
     }

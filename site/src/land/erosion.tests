@@ -10,7 +10,7 @@ fn valley() -> Ground {
 fn after_rain(take ground: Ground, hardness: Hardness, ticks: Int) -> Ground {
   for _ in 0..ticks {
     drainage = Drainage(ground.heights())
-    erode(edit ground, drainage, drainage.areas, List.filled(cell_count, hardness))
+    erode(edit ground, drainage, Lakes(drainage), drainage.areas, List.filled(cell_count, hardness))
   }
 
   ground
@@ -33,4 +33,13 @@ test "silt moves one cell in a tick" {
   ground.lift(at(1, 1), 2 * meter)
   after = after_rain(ground, 100, 1)
   expect after.silt[at(2, 1)] >= 2 * meter and after.silt[at(3, 1)] < meter
+}
+
+test "silt fills a hollow until it drains" {
+  var ground = island(["99999", "98341", "99999"])
+  ground.lift(at(1, 1), 20 * meter)
+  expect Drainage(ground.heights()).is_in_hollow(at(2, 1))
+  after = after_rain(ground, 100, 8)
+  expect after.soil[at(2, 1)] > 9 * meter
+  expect not Drainage(after.heights()).is_in_hollow(at(2, 1))
 }

@@ -2,8 +2,9 @@
 import ./captures { Captures }
 import ./drainage { Drainage }
 import ./erosion { Hardness }
-import ./grid { PerCell }
+import ./grid { PerCell, cell_count }
 import ./ground { Ground }
+import ./lakes { Lakes }
 import ./plateau { Plateau }
 import ./rivers { Rivers }
 import ./scars { Scars }
@@ -15,6 +16,8 @@ pub type Landscape {
   pub readonly ground: Ground,
   pub readonly hardness: PerCell<Hardness>,
   pub readonly drainage: Drainage,
+  pub readonly lakes: Lakes,
+  pub readonly flows: PerCell<Int>,
   pub readonly rivers: Rivers,
   pub readonly captures: Captures,
   pub readonly scars: Scars = Scars(),
@@ -23,9 +26,11 @@ pub type Landscape {
 
 pub fn Landscape.new(take ground: Ground, take hardness: PerCell<Hardness>) -> Landscape {
   drainage = Drainage(ground.heights())
+  lakes = Lakes(drainage)
+  flows = lakes.flows(drainage, List.filled(cell_count, 1))
   rivers = Rivers(drainage)
   captures = Captures(drainage, rivers)
-  Landscape { ground, hardness, drainage, rivers, captures }
+  Landscape { ground, hardness, drainage, lakes, flows, rivers, captures }
 }
 
 pub fn Landscape.from_seed(seed: Int) -> Landscape {
@@ -36,7 +41,7 @@ pub fn Landscape.from_seed(seed: Int) -> Landscape {
 pub fn Landscape.tick(edit self) {
   claim @ground.raised == old @ground.raised and @ground.starting == old @ground.starting
 
-  erosion.erode(edit @ground, @drainage, @drainage.areas, @hardness)
+  erosion.erode(edit @ground, @drainage, @lakes, @flows, @hardness)
   sea.drift(edit @ground, @drainage, @ticks)
   @ticks += 1
   @survey()
@@ -45,6 +50,8 @@ pub fn Landscape.tick(edit self) {
 // Brings all that follows from the ground's shape up to date.
 fn Landscape.survey(edit self) {
   before = replace(edit @drainage, Drainage(@ground.heights()))
+  @lakes = Lakes(@drainage)
+  @flows = @lakes.flows(@drainage, List.filled(cell_count, 1))
   @rivers.follow(@drainage)
 
   diverted = captures.diversions(before, @drainage)

@@ -58,7 +58,7 @@ fn streams(land: Landscape) -> List<Stream> {
   drainage = land.drainage
   var found = List<Stream>(), steps_to_end = List.filled(cell_count, F32(0))
   for cell in drainage.order {
-    (next, flow) = (drainage.next[cell], drainage.areas[cell])
+    (next, flow) = (drainage.next[cell], land.flows[cell])
     if next == cell or flow < least_flow { continue }
     steps_to_end[cell] = steps_to_end[next] + 1
     found.push(Stream { reach: Reach(drainage, cell, flow), steps_to_end: steps_to_end[cell] })
