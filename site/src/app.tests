@@ -1,5 +1,6 @@
 import shading { vec2 }
 import test_tabs { BrowserTab, css, open_tab, wait }
+import ./land/captures { Capture }
 import ./land/grid { Cell, center, columns, steps }
 import ./land/landscape { Landscape }
 import ./land/reach
@@ -31,6 +32,17 @@ fn is_open_ground(land: Landscape, cell: Cell) -> Bool {
 
 fn are_tinted(tab: BrowserTab, cells: [Cell], river: RiverId) -> Bool {
   cells.all(cell => hue_gap(color_of(tab, center(cell)), color_of_tint(river)) < 25)
+}
+
+// The page's land, just as it has first had a large valley stolen.
+fn first_great_capture() -> (Landscape, Capture) {
+  var land = Landscape.from_seed(session.first_seed)
+  loop {
+    land.tick()
+    if land.captures.latest.first() is some(capture) and capture.area > 500 {
+      return (land, capture)
+    }
+  }
 }
 
 test "a browser without a GPU is told so" {
@@ -84,6 +96,30 @@ test "water is drawn where the rivers run, and not on open ground" {
   expect rivers.all(cell => is_water(color_of(tab, reach.bed(land.drainage, cell))))
   dry = sample(land, cell => is_open_ground(land, cell))
   expect not dry.any(cell => is_water(color_of(tab, center(cell))))
+}
+
+test "a capture turns the valley the thief's color, and leaves a pale scar" {
+  set_time_limit(4m)
+  (land, capture) = first_great_capture()
+  valley = sample(
+    land,
+    cell => is_open_ground(land, cell) and land.drainage.path_from(cell).has(capture.elbow),
+  )
+  dry_bed = sample(
+    land,
+    cell => (land.scars.reaches.get(cell)?.flow else 0) > 500 and land.flows[cell] < 20,
+  ).filter_map(cell => land.scars.reaches.get(cell)?.start)
+
+  tab = open_map()
+  wait(100ms * (capture.tick - 10))
+  draw(tab)
+  expect are_tinted(tab, valley, capture.victim)
+  expect dry_bed.all(place => brightness(color_of(tab, place)) < 180)
+
+  wait(4s)
+  draw(tab)
+  expect are_tinted(tab, valley, capture.thief) and not are_tinted(tab, valley, capture.victim)
+  expect dry_bed.all(place => brightness(color_of(tab, place)) > 180)
 }
 
 test "the map comes back after the GPU is lost" {

@@ -3,6 +3,7 @@ import browser
 import gpu
 import graphics { Frame }
 import shading { Rgb, Rgba, Vec2, black, exp, transparent, vec2 }
+import ../land/reach { Reach }
 import ./camera
 import ./dye { Dye }
 import ./paint
@@ -10,16 +11,28 @@ import ./snapshot { Snapshot, Stream }
 import ./strokes
 import ./terrain { Terrain }
 
-pub type Chart { terrain: Terrain, dye: Dye, streams: gpu.Buffer<Stream>, time: F32 = 0 }
+pub type Chart {
+  terrain: Terrain,
+  dye: Dye,
+  streams: gpu.Buffer<Stream>,
+  scars: gpu.Buffer<Reach>,
+  time: F32 = 0,
+}
 
 pub fn Chart.new(snapshot: Snapshot) -> Chart {
-  Chart { terrain: Terrain(snapshot), dye: Dye(snapshot), streams: gpu.Buffer.of(snapshot.streams) }
+  Chart {
+    terrain: Terrain(snapshot),
+    dye: Dye(snapshot),
+    streams: gpu.Buffer.of(snapshot.streams),
+    scars: gpu.Buffer.of(snapshot.scars),
+  }
 }
 
 // Call this whenever the land has changed.
 pub fn Chart.follow(edit self, snapshot: Snapshot) {
   @terrain.follow(snapshot)
   @dye.follow(snapshot)
+  @scars = gpu.Buffer.of(snapshot.scars)
   @streams = gpu.Buffer.of(snapshot.streams)
 }
 
@@ -35,6 +48,7 @@ pub fn Chart.draw(self, canvas: HTMLCanvasElement) {
   pixel = view.size.y / F32(frame.height)
   lines = frame.render_to_texture(frame.width, frame.height, transparent, (edit pass) => {
     pass.camera = view
+    strokes.draw_scars(edit pass, @scars, pixel)
     strokes.draw_streams(edit pass, @streams, pixel, @time)
   })
 
@@ -50,5 +64,5 @@ fn Chart.color_at(self, at: Vec2, pixel: F32, lines: Rgba) -> Rgb {
   dryness = paint.dryness(spot, pixel)
   if dryness == 0 { return sea }
   land = paint.land(spot, @dye.color_at(at, pixel), at, pixel) * paint.light(spot, at)
-  sea.mix(paint.channels(land, lines), dryness)
+  sea.mix(paint.lakes(paint.channels(land, lines), spot, at, @time), dryness)
 }

@@ -10,6 +10,7 @@ const skylight = rgb(0.17, 0.21, 0.34)
 const toward_sun = vec3(-0.55, -0.55, 0.63)
 
 const sand = srgb(0xe9d6a4)
+const dry_bed = srgb(0xfff6e0)
 const meadow = srgb(0xb4c878)
 const deep_sea = srgb(0x0c2538)
 const open_sea = srgb(0x135470)
@@ -61,7 +62,13 @@ pub fn light(spot: Spot, at: Vec2) -> Rgb {
 
 // `lines` is what strokes.stet drew here.
 pub fn channels(ground: Rgb, lines: Rgba) -> Rgb {
-  ground.mix(river, lines.r).mix(ripple, lines.g * 0.55)
+  ground.mix(dry_bed, lines.b * 0.9).mix(river, lines.r).mix(ripple, lines.g * 0.55)
+}
+
+pub fn lakes(ground: Rgb, spot: Spot, at: Vec2, time: F32) -> Rgb {
+  glint = noise(at * vec2(0.7, 1.8) + time * 0.6) * noise(at * vec2(0.9, 2.2) - time * 0.5)
+  water = shallows.mix(river, smoothstep(0.45, 0.85, spot.lake)) + ripple * (glint.powi(3) * 0.35)
+  ground.mix(water.mix(mud, spot.murk * 0.4), smoothstep(0.495, 0.515, spot.lake))
 }
 
 // How much of the pixel is dry land.

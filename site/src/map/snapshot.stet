@@ -13,12 +13,14 @@ pub data Snapshot {
   covers: List<u32>,
   drains: List<u32>,
   streams: List<Stream>,
+  scars: List<Reach>,
 }
 
 pub data Stream { reach: Reach, steps_to_end: F32 }
 
 // Less water than this is too fine to draw.
 const least_flow = 7
+const puddle_meters: F32 = 1
 
 pub fn Snapshot.new(land: Landscape) -> Snapshot {
   Snapshot {
@@ -26,13 +28,18 @@ pub fn Snapshot.new(land: Landscape) -> Snapshot {
     covers: List.filled_by(cell_count, cell => cover(land, cell)),
     drains: drains(land),
     streams: streams(land),
+    scars: land.scars.reaches.values(),
   }
 }
 
-// How hard the rock is, how much soil lies on it and how murky the water is, each from 0 to 1.
+// How hard the rock is, how much soil lies on it, how murky the water is and how deep a lake is,
+// each from 0 to 1. A lake's shore is at 0.5.
 fn cover(land: Landscape, cell: Cell) -> u32 {
   (soil, silt) = (meters(land.ground.soil[cell]), meters(land.ground.silt[cell]))
-  rgba(F32(land.hardness[cell]) / 100, soil / (soil + 3), silt / (silt + 150), 0).to_bytes()
+  level = land.lakes.of(land.drainage, cell)?.level else 0
+  depth = meters(level - land.drainage.heights[cell]) - puddle_meters
+  lake = 0.5 + depth / (depth.abs() + 25) / 2
+  rgba(F32(land.hardness[cell]) / 100, soil / (soil + 3), silt / (silt + 150), lake).to_bytes()
 }
 
 // A drain has the cell's tint in its low byte, and above that the cell that the tint spreads from.

@@ -2,7 +2,7 @@
 // greatest value, so the round ends of the pieces don't show where they overlap.
 import gpu
 import graphics { RenderPass }
-import shading { Quad, Rgba, Vec2, fract, rgba, saturate, smoothstep }
+import shading { Quad, Rgba, Vec2, fract, noise, rgba, saturate, smoothstep }
 import ../land/reach { Reach }
 import ./paint { line }
 import ./snapshot { Stream }
@@ -31,6 +31,25 @@ pub fn draw_streams(edit pass: RenderPass, streams: gpu.Buffer<Stream>, pixel: F
         line(distance, width, pixel),
         line(distance, width * 0.5, pixel) * (0.25 + ripple * 0.75),
         0,
+        0,
+      )
+    },
+  )
+}
+
+// Blue is how much of the pixel is the dry bed, and it's patchy, like gravel.
+pub fn draw_scars(edit pass: RenderPass, scars: gpu.Buffer<Reach>, pixel: F32) {
+  pass.draw_quads(
+    scars,
+    :max,
+    scar => Quad.stroke(scar.start, scar.end, half_width(scar) + 0.3 + pixel),
+    (point, scar) => {
+      (_, distance) = locate(scar, point.position_2d())
+      gravel = noise(point.position_2d() * 2.5)
+      rgba(
+        0,
+        0,
+        line(distance, half_width(scar) + 0.05 + gravel * 0.2, pixel) * (0.7 + gravel * 0.3),
         0,
       )
     },

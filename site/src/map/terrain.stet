@@ -14,8 +14,16 @@ data Reading { altitude: F32 = 0, cover: Rgba = transparent }
 pub type Terrain { latest: Grid<Reading>, shown: Grid<Reading>, relief: Texture, cover: Texture }
 
 // The ground at one point. `slope` points uphill, and `daylight` is below 1 in gorges and shadows.
-// The last three are a Snapshot's cover.
-pub data Spot { altitude: F32, slope: Vec2, daylight: F32, hardness: F32, soil: F32, murk: F32 }
+// The last four are a Snapshot's cover.
+pub data Spot {
+  altitude: F32,
+  slope: Vec2,
+  daylight: F32,
+  hardness: F32,
+  soil: F32,
+  murk: F32,
+  lake: F32,
+}
 
 pub fn Terrain.new(snapshot: Snapshot) -> Terrain {
   latest = readings_of(snapshot)
@@ -88,6 +96,7 @@ pub fn Terrain.spot(self, at: Vec2) -> Spot {
     hardness: cover.r,
     soil: cover.g,
     murk: cover.b,
+    lake: cover.a,
   }
 }
 
