@@ -5,7 +5,8 @@ import graphics
 import ./map/chart { Chart }
 import ./world { World }
 
-pub const first_seed = 1
+// This plateau has its first large capture within ten seconds.
+pub const first_seed = 13
 const ticks_per_second = 10.0
 
 // Each time that the GPU is found it gets a new number, since it has forgotten what it held.

@@ -17,7 +17,7 @@ const most_remembered = 30
 
 // Two rivers may tug at one stream for a while, and that counts as a single capture.
 const tug_ticks = 150
-const tug_distance: F32 = 5
+const tug_distance: F32 = 8
 
 // `owners` has the river that each cell last drained to. It's remembered while a cell is in a
 // hollow, so a dammed river that spills into its neighbor counts as captured. The latest capture

@@ -17,6 +17,9 @@ const softness: List<Size> =
 // Water on a gentler slope than this can carry silt along, but can't lift any.
 const least_cutting_slope = 6 * meter
 
+// A trickle needs a steep slope to break the turf, so old land keeps its rolling hills.
+const turf_strength = 500 * meter
+
 // A cliff that's steeper than this crumbles, however little water runs over it.
 const crumbling_slope = 900 * meter
 
@@ -41,7 +44,8 @@ fn Stream.cut(self, hardness: Hardness) -> Size {
 
   if @slope <= least_cutting_slope { return 0 }
   depth = F64(@flow.clamp(0, full_flow) * 36).sqrt().to_int_clamped()
-  power = depth * (@slope - least_cutting_slope) / 10_000 + max(@slope - crumbling_slope, 0) / 250
+  power = max(depth * (@slope - least_cutting_slope) - turf_strength, 0) / 10_000
+    + max(@slope - crumbling_slope, 0) / 250
   min(power * softness[hardness] / 1000, @room()).clamp(0, @drop / 2)
 }
 
@@ -51,7 +55,7 @@ fn Stream.deposit(self, headroom: Size) -> Size {
   claim result <= headroom / 2
   claim if @flow >= 0 and @room() >= 0 { result == 0 }
 
-  (-@room() / (4 + @flow / 3)).clamp(0, min(headroom / 2, fastest_settling))
+  (-@room() / (4 + @flow / 3)).clamp(0, headroom / 2)
 }
 
 // Works up each valley from its mouth, so that silt moves one cell in each tick.
@@ -64,7 +68,7 @@ pub fn erode(
 ) {
   claim ground.raised == old ground.raised and ground.starting == old ground.starting
 
-  ceilings = lowest_inflows(drainage)
+  ceilings = ceilings_of(drainage)
   for cell in drainage.order {
     if drainage.is_sea(cell) { continue }
     (next, height) = (drainage.next[cell], ground.height(cell))
@@ -91,14 +95,12 @@ pub fn erode(
   }
 }
 
-// The height of the lowest cell that drains into each one, or its own height if none does.
-fn lowest_inflows(drainage: Drainage) -> PerCell<Int> {
-  var lowest = drainage.heights
+// How high each cell can rise in one tick, without damming any cell that drains into it.
+fn ceilings_of(drainage: Drainage) -> PerCell<Int> {
+  var ceilings = drainage.heights.map(height => height + 2 * fastest_settling)
   for cell, next in drainage.next {
-    if next == cell { continue }
-    is_first = lowest[next] == drainage.heights[next]
-    if is_first or drainage.heights[cell] < lowest[next] { lowest[next] = drainage.heights[cell] }
+    if next != cell { ceilings[next] = min(ceilings[next], drainage.heights[cell]) }
   }
 
-  lowest
+  ceilings
 }

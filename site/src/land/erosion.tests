@@ -24,8 +24,8 @@ test "rain lifts steep ground, and drops it on the flat below" {
 }
 
 test "32 more points of hardness slow the wear to a quarter" {
-  stream = Stream { flow: 100, drop: 30 * meter, slope: 306 * meter, silt: 0 }
-  expect (stream.cut(0), stream.cut(32)) == (1800, 450)
+  stream = Stream { flow: 100, drop: 30 * meter, slope: 331 * meter, silt: 0 }
+  expect (stream.cut(0), stream.cut(32)) == (1900, 475)
 }
 
 test "silt moves one cell in a tick" {

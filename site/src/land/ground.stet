@@ -4,7 +4,7 @@ import ./grid { Cell, PerCell, cell_count }
 
 // Amounts are thicknesses in millimeters over one cell, and heights count from the deepest seabed.
 pub const meter = 1000
-pub const sea_level = 4000 * meter
+pub const sea_level = 9000 * meter
 
 // Soil lies on the rock. Silt is in the water above them, and adds nothing to the height.
 pub type Ground {

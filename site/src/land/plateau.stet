@@ -3,7 +3,7 @@
 // along joints where the rock is weak.
 import math { pi, tau }
 import shading { Vec2, abs, cos, noise, random, sin, smoothstep, vec2 }
-import ./drainage { is_outlet }
+import ./drainage { Drainage, is_outlet }
 import ./erosion { Hardness }
 import ./grid { Cell, PerCell, cell_count, center, columns, rows, steps }
 import ./ground { meter, sea_level }
@@ -56,12 +56,16 @@ fn Plateau.band(self, at: Vec2) -> F32 {
 // Meters above the sea.
 fn Plateau.altitude(self, at: Vec2) -> F32 {
   inland = @inland(at)
-  if inland <= 0 { return smoothstep(0, -14, inland) * -3900 }
+  if inland <= 0 { return smoothstep(0, -18, inland).pow(1.3) * -8900 }
   east = at.x / middle.x - 1
   ridges = abs(sin((at.y + @bumps(at / vec2(36, 50), 3) * 24) / valley_spacing * pi))
   rim = smoothstep(16, 5, inland) * smoothstep(0.75, 0.5, east)
-  top = 600 - east * 160 + ridges * 50 + rim * 30 + @bumps(at / 7, 4) * 45
-  top * smoothstep(-2, 12, inland * (1 + @bumps(at / 9, 5) * 0.9) * (1 - @joint(at) * 0.68))
+  top = 760 - east * 170 + ridges * 42 + rim * 30 + @bumps(at / 7, 4) * 45
+  top * smoothstep(
+    -2,
+    12,
+    inland * (1 + @bumps(at / 9, 5) * 0.9) * (1 - @joint(at) * smoothstep(34, 14, inland) * 0.72),
+  )
 }
 
 pub fn Plateau.hardness(self) -> PerCell<Hardness> {
@@ -81,7 +85,16 @@ pub fn Plateau.rock(self) -> PerCell<Size> {
     heights[way_out] = min(heights[way_out], heights[cell] - meter / 3)
   }
 
-  heights.map(height => max(height, 0))
+  with_gullies(Drainage(heights))
+}
+
+// Sinks each stream a little, as if it had been raining for a while already.
+fn with_gullies(drainage: Drainage) -> PerCell<Size> {
+  List.filled_by(cell_count, cell => {
+    altitude = max(drainage.heights[cell] - sea_level, 0)
+    share = F64(drainage.areas[cell].clamp(1, 40)).ln() * 0.012
+    max(drainage.heights[cell] - (F64(altitude) * share).to_int_clamped(), 0)
+  })
 }
 
 // Lets the sea rise over the land, and lists each cell as it's reached, with the one that it was

@@ -66,7 +66,10 @@ pub fn Dye.color_at(self, at: Vec2, pixel: F32) -> Rgb {
 
   (winner, share) = count(tints, votes)
   divide = smoothstep(pixel * 1.1, 0, share - 0.5) * (if winner < river_limit { 0.4 } else { 0.08 })
-  (colors[min(winner, sea_tint)] * (1 - divide)).mix(white, glow * 0.45)
+  (colors[min(winner, sea_tint)] * (1 - divide)).mix(
+    white,
+    if winner < river_limit { glow * 0.4 } else { 0 },
+  )
 }
 
 fn weight(distance: F32) -> F32 { smoothstep(1.5, 0, distance.abs()) }

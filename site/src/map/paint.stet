@@ -5,9 +5,9 @@ import shading {
 import ./camera { map_size }
 import ./terrain { Spot }
 
-const sunlight = rgb(1.0, 0.9, 0.72)
-const skylight = rgb(0.17, 0.21, 0.34)
-const toward_sun = vec3(-0.55, -0.55, 0.63)
+const sunlight = rgb(1.0, 0.9, 0.68)
+const skylight = rgb(0.26, 0.3, 0.45)
+const toward_sun = vec3(-0.6, -0.6, 0.53)
 
 const sand = srgb(0xe9d6a4)
 const dry_bed = srgb(0xfff6e0)
@@ -38,7 +38,7 @@ pub fn land(spot: Spot, tint: Rgb, at: Vec2, pixel: F32) -> Rgb {
 fn hatching(spot: Spot, at: Vec2, pixel: F32) -> F32 {
   spacing = max(1.7, pixel * 6)
   ruling = line((fract((at.x + at.y) / spacing) - 0.5) * spacing * 0.7, spacing * 0.09, pixel)
-  1 - smoothstep(0.52, 0.62, spot.hardness) * (0.16 + ruling * 0.4)
+  1 - smoothstep(0.52, 0.62, spot.hardness) * (0.25 + ruling * 0.4)
 }
 
 fn contour(spot: Spot, pixel: F32) -> F32 {
@@ -57,7 +57,7 @@ pub fn light(spot: Spot, at: Vec2) -> Rgb {
   grain = vec2(noise(at * 1.3), noise(at * 1.3 + 40)) - 0.5
   slope = (spot.slope + grain * steepness * 0.3) * (9 / (1 + steepness * 4))
   facing = vec3(-slope.x, -slope.y, 1).normalize_or_zero().dot(toward_sun)
-  (skylight + sunlight * saturate(facing * 0.9 + 0.14) * 1.1) * spot.daylight
+  (skylight + sunlight * saturate(facing * 0.8 + 0.2).pow(1.3) * 1.2) * spot.daylight
 }
 
 // `lines` is what strokes.stet drew here.
@@ -82,8 +82,8 @@ pub fn sea(spot: Spot, at: Vec2, time: F32) -> Rgb {
   nearness = smoothstep(0, 14, to_edge.x) * smoothstep(0, 12, to_edge.y)
   depth = max(-spot.altitude, 0)
   water = deep_sea
-    .mix(open_sea, exp(-depth / 1500) * nearness)
-    .mix(shallows, exp(-depth / 260) * nearness * 0.8)
+    .mix(open_sea, exp(-depth / 3000) * nearness)
+    .mix(shallows, exp(-depth.sqrt() / 17) * nearness * 0.8)
 
   swirl = noise(at * 0.3 + vec2(noise(at * 0.13 + time * 0.1) * 3, time * 0.15))
   surf = smoothstep(0.75, 1, sin(depth.sqrt() * 0.7 + time * 1.3 + swirl * 3)) * exp(-depth / 420)
