@@ -107,8 +107,8 @@ test "a capture turns the valley the thief's color, and leaves a pale scar" {
   )
   dry_bed = sample(
     land,
-    cell => (land.scars.reaches.get(cell)?.flow else 0) > 500 and land.flows[cell] < 20,
-  ).filter_map(cell => land.scars.reaches.get(cell)?.start)
+    cell => (land.scars.by_cell.get(cell)?.reach.flow else 0) > 500 and land.flows[cell] < 20,
+  ).filter_map(cell => land.scars.by_cell.get(cell)?.reach.start)
 
   tab = open_map()
   wait(100ms * (capture.tick - 10))

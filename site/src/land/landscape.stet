@@ -56,6 +56,6 @@ fn Landscape.survey(edit self) {
 
   diverted = captures.diversions(before, @drainage)
   @captures.follow(diverted, @drainage, @rivers, @ticks)
-  for cell in diverted { @scars.abandon(cell, before, @drainage) }
-  @scars.heal(@drainage)
+  for cell in diverted { @scars.abandon(cell, before, @drainage, @ticks) }
+  @scars.heal(@drainage.heights, @flows)
 }

@@ -1,25 +1,31 @@
-// The channels that rivers have abandoned. A scar stays until its water comes back.
+// The channels that rivers have abandoned. A scar stays until its water comes back or it's buried.
 import ./drainage { Drainage }
-import ./grid { Cell }
+import ./grid { Cell, PerCell }
+import ./ground { meter }
 import ./reach { Reach }
 import ./rivers { top_of_flats }
 
-// Each reach is as it was on the last tick that the river ran there.
-pub type Scars { pub readonly reaches: Map<Cell, Reach> = Map() }
+const burial_depth = 8 * meter
+
+// The reach and its height are as they were when the river last ran there, which was at `tick`.
+pub data Scar { reach: Reach, height: Int, tick: Int }
+
+pub type Scars { pub readonly by_cell: Map<Cell, Scar> = Map() }
 
 pub fn Scars.new() -> Scars { Scars {} }
 
 // Marks the old course below a diversion, as far down as it has lost a third of its water.
-pub fn Scars.abandon(edit self, diverted: Cell, before: Drainage, after: Drainage) {
+pub fn Scars.abandon(edit self, diverted: Cell, before: Drainage, after: Drainage, tick: Int) {
   for cell in before.path_from(before.next[diverted]) {
-    if before.heights[cell] < top_of_flats or after.areas[cell] * 3 > before.areas[cell] * 2 {
-      return
-    }
-
-    @reaches[cell] = Reach(before, cell, before.areas[cell])
+    (height, area) = (before.heights[cell], before.areas[cell])
+    if height < top_of_flats or after.areas[cell] * 3 > area * 2 { return }
+    @by_cell[cell] = Scar { reach: Reach(before, cell, area), height, tick }
   }
 }
 
-pub fn Scars.heal(edit self, drainage: Drainage) {
-  @reaches.retain((cell, reach) => F32(drainage.areas[cell]) < reach.flow * 0.8)
+pub fn Scars.heal(edit self, heights: PerCell<Int>, flows: PerCell<Int>) {
+  @by_cell.retain(
+    (cell, scar) => F32(flows[cell]) < scar.reach.flow * 0.8
+      and heights[cell] < scar.height + burial_depth
+  )
 }

@@ -3,11 +3,10 @@ import browser
 import gpu
 import graphics { Frame }
 import shading { Rgb, Rgba, Vec2, black, exp, transparent, vec2 }
-import ../land/reach { Reach }
 import ./camera
 import ./dye { Dye }
 import ./paint
-import ./snapshot { Snapshot, Stream }
+import ./snapshot { DryBed, Snapshot, Stream }
 import ./strokes
 import ./terrain { Terrain }
 
@@ -15,7 +14,7 @@ pub type Chart {
   terrain: Terrain,
   dye: Dye,
   streams: gpu.Buffer<Stream>,
-  scars: gpu.Buffer<Reach>,
+  scars: gpu.Buffer<DryBed>,
   time: F32 = 0,
 }
 

@@ -13,10 +13,13 @@ pub data Snapshot {
   covers: List<u32>,
   drains: List<u32>,
   streams: List<Stream>,
-  scars: List<Reach>,
+  scars: List<DryBed>,
 }
 
 pub data Stream { reach: Reach, steps_to_end: F32 }
+
+// Its age is in ticks.
+pub data DryBed { reach: Reach, age: F32 }
 
 // Less water than this is too fine to draw.
 const least_flow = 7
@@ -28,7 +31,10 @@ pub fn Snapshot.new(land: Landscape) -> Snapshot {
     covers: List.filled_by(cell_count, cell => cover(land, cell)),
     drains: drains(land),
     streams: streams(land),
-    scars: land.scars.reaches.values(),
+    scars: land.scars.by_cell.map((_, scar) => DryBed {
+      reach: scar.reach,
+      age: F32(land.ticks - scar.tick),
+    }),
   }
 }
 

@@ -2,10 +2,10 @@
 // greatest value, so the round ends of the pieces don't show where they overlap.
 import gpu
 import graphics { RenderPass }
-import shading { Quad, Rgba, Vec2, fract, noise, rgba, saturate, smoothstep }
+import shading { Quad, Rgba, Vec2, exp, fract, noise, rgba, saturate, smoothstep }
 import ../land/reach { Reach }
 import ./paint { line }
-import ./snapshot { Stream }
+import ./snapshot { DryBed, Stream }
 
 // How far along the reach a place is, from 0 to 1, and how far it is from it.
 fn locate(reach: Reach, at: Vec2) -> (F32, F32) {
@@ -37,21 +37,17 @@ pub fn draw_streams(edit pass: RenderPass, streams: gpu.Buffer<Stream>, pixel: F
   )
 }
 
-// Blue is how much of the pixel is the dry bed, and it's patchy, like gravel.
-pub fn draw_scars(edit pass: RenderPass, scars: gpu.Buffer<Reach>, pixel: F32) {
+// Blue is how pale the pixel is. A scar is patchy, like gravel, and dims with age but never goes.
+pub fn draw_scars(edit pass: RenderPass, scars: gpu.Buffer<DryBed>, pixel: F32) {
   pass.draw_quads(
     scars,
     :max,
-    scar => Quad.stroke(scar.start, scar.end, half_width(scar) + 0.3 + pixel),
+    scar => Quad.stroke(scar.reach.start, scar.reach.end, half_width(scar.reach) + 0.3 + pixel),
     (point, scar) => {
-      (_, distance) = locate(scar, point.position_2d())
+      (_, distance) = locate(scar.reach, point.position_2d())
       gravel = noise(point.position_2d() * 2.5)
-      rgba(
-        0,
-        0,
-        line(distance, half_width(scar) + 0.05 + gravel * 0.2, pixel) * (0.7 + gravel * 0.3),
-        0,
-      )
+      paleness = (0.7 + gravel * 0.3) * (0.5 + exp(-scar.age / 600) * 0.5)
+      rgba(0, 0, line(distance, half_width(scar.reach) + 0.08 + gravel * 0.2, pixel) * paleness, 0)
     },
   )
 }
