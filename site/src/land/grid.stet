@@ -53,3 +53,17 @@ pub fn cell_under(at: Vec2) -> Cell? {
   if not (0 <= at.x < F32(columns) and 0 <= at.y < F32(rows)) { return none }
   cell_at(at.x.floor().to_int_clamped(0, columns - 1), at.y.floor().to_int_clamped(0, rows - 1))
 }
+
+// The cells of the map whose centers are within a circle.
+pub fn cells_within(at: Vec2, radius: F32) -> List<Cell> {
+  (low, high) = (at - radius, at + radius + 1)
+  var found = List<Cell>()
+  for row in low.y.to_int_clamped(0, rows)..high.y.to_int_clamped(0, rows) {
+    for column in low.x.to_int_clamped(0, columns)..high.x.to_int_clamped(0, columns) {
+      cell = cell_at(column, row)
+      if (center(cell) - at).length() <= radius { found.push(cell) }
+    }
+  }
+
+  found
+}

@@ -1,4 +1,5 @@
 // The whole world, and the order in which things happen to it. Nothing here needs a GPU.
+import ./brush { Stroke }
 import ./captures { Captures }
 import ./drainage { Drainage }
 import ./erosion { Hardness }
@@ -23,6 +24,8 @@ pub type Landscape {
   pub readonly scars: Scars = Scars(),
   pub readonly ticks: Int = 0,
 }
+  // The basins are always those of the ground as it is now.
+  claim every cell in 0..cell_count { @drainage.heights[cell] == @ground.height(cell) }
 
 pub fn Landscape.new(take ground: Ground, take hardness: PerCell<Hardness>) -> Landscape {
   drainage = Drainage(ground.heights())
@@ -44,12 +47,21 @@ pub fn Landscape.tick(edit self) {
   erosion.erode(edit @ground, @drainage, @lakes, @flows, @hardness)
   sea.drift(edit @ground, @drainage, @ticks)
   @ticks += 1
-  @survey()
+  before = replace(edit @drainage, Drainage(@ground.heights()))
+  @follow_drainage(before)
 }
 
-// Brings all that follows from the ground's shape up to date.
-fn Landscape.survey(edit self) {
+pub fn Landscape.touch(edit self, stroke: Stroke) {
+  claim @ground.starting == old @ground.starting
+  claim stroke.tool == :raise or @ground.raised == old @ground.raised
+
+  stroke.apply(edit @ground, edit @hardness)
   before = replace(edit @drainage, Drainage(@ground.heights()))
+  @follow_drainage(before)
+}
+
+// Brings all that follows from the drainage up to date.
+fn Landscape.follow_drainage(edit self, before: Drainage) {
   @lakes = Lakes(@drainage)
   @flows = @lakes.flows(@drainage, List.filled(cell_count, 1))
   @rivers.follow(@drainage)

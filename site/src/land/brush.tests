@@ -1,0 +1,61 @@
+import shading { vec2 }
+import ./grid { cell_count }
+import ./islands { at, two_valleys }
+import ./landscape { Landscape }
+
+fn valleys() -> Landscape { Landscape(two_valleys(), List.filled(cell_count, 30)) }
+
+fn drag(edit land: Landscape, tool: Tool, from: Cell, to: Cell) {
+  land.touch(Stroke { tool, path: [center(from), center(to)], seconds: 0.1 })
+}
+
+test "a hill rises under the pointer, and all of it is counted as raised" {
+  var land = valleys()
+  drag(edit land, :raise, at(10, 12), at(10, 12))
+  before = two_valleys()
+  expect land.ground.height(at(10, 12)) > before.height(at(10, 12)) + 40 * meter
+  expect land.ground.height(at(24, 12)) == before.height(at(24, 12))
+  expect land.ground.raised == land.ground.rock.sum() - before.rock.sum()
+}
+
+test "an island can be raised from the deepest sea, but only so high" {
+  var ground = Ground.new(List.filled(cell_count, 0))
+  var hardness: PerCell<Hardness> = List.filled(cell_count, 30)
+  stroke = Stroke { tool: :raise, path: [center(at(0, 0))], seconds: 0.1 }
+  for _ in 0..200 { stroke.apply(edit ground, edit hardness) }
+  expect 2300 * meter < ground.height(at(0, 0)) - sea_level <= 2400 * meter
+}
+
+test "a fast drag paints an unbroken band, and moves no ground" {
+  var land = valleys()
+  drag(edit land, :harden, at(20, 0), at(20, 23))
+  for row in 0..24 {
+    expect (land.hardness[at(20, row)], land.hardness[at(26, row)]) == (96, 30)
+  }
+
+  drag(edit land, :soften, at(20, 0), at(20, 0))
+  expect land.hardness[at(20, 0)] == 6
+  expect land.ground == two_valleys()
+}
+
+test "digging through the ridge hands the higher river to the lower" {
+  var land = valleys()
+  drag(edit land, :dig, at(20, 6), at(20, 16))
+  for _ in 0..20 { land.tick() }
+  expect land.drainage.end[at(10, 6)] == land.drainage.end[at(30, 18)]
+  expect land.captures.count() == 1 and land.scars.by_cell.has(at(26, 6))
+  expect land.ground.raised == 0
+}
+
+test "any stroke, on the map or off it, keeps the total" (tool: Tool, points: [(i16, i16); 2]) {
+  var land = valleys()
+  land.touch(Stroke {
+    tool,
+    path: points.map(((x, y)) => vec2(F32(x), F32(y)) + 110),
+    seconds: 0.1,
+  })
+
+  ground = land.ground
+  expect ground.rock.sum() + ground.soil.sum() + ground.silt.sum()
+    == two_valleys().rock.sum() + ground.raised
+}
