@@ -1,7 +1,9 @@
 // The page. The world's rules are in land/, its picture is in map/, and session.stet runs both.
 import browser
 import site
+import ./hand
 import ./session
+import ./toolbar { Toolbar }
 
 const config = site.Config { wasm: ["site/src/world"] }
 
@@ -12,10 +14,16 @@ view Page() {
         role="img"
         aria-label="A shaded map of an island plateau, with each river's basin in its own color."
         on.mount={session.show_on(element)}
+        on.pointerdown={hand.press(event)}
+        on.pointermove={hand.move(event)}
+        on.pointerup={hand.release(event)}
+        on.pointercancel={hand.release(event)}
+        on.pointerleave={hand.leave()}
       ></canvas>
       if session.gpu_state == :missing {
         <p class="alert warning">"This map needs a browser that has WebGPU."</p>
       }
     </div>
+    <Toolbar/>
   </main>
 }

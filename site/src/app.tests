@@ -1,38 +1,15 @@
 import shading { vec2 }
-import test_tabs { BrowserTab, css, open_tab, wait }
+import test_tabs { open_tab, wait }
 import ./land/captures { Capture }
-import ./land/grid { Cell, center, columns, steps }
+import ./land/grid { center }
 import ./land/landscape { Landscape }
 import ./land/reach
-import ./land/rivers { RiverId }
-import ./looking { brightness, color_of, color_of_tint, draw, hue_gap, is_water, open_map }
+import ./looking {
+  are_tinted, brightness, color_of, draw, is_open_ground, is_water, mean_brightness, open_map,
+  rise_to_southeast, sample,
+}
 
 with test_tabs
-
-// A dozen of the cells that match, from all over the island.
-fn sample(land: Landscape, matches: fn(Cell) -> Bool) -> List<Cell> {
-  found = land.drainage.order.filter(cell => not land.drainage.is_sea(cell) and matches(cell))
-  List.filled_by(12, k => found[found.size * k / 12])
-}
-
-fn mean_brightness(tab: BrowserTab, cells: [Cell]) -> Int {
-  cells.sum(cell => brightness(color_of(tab, center(cell)))) / cells.size
-}
-
-fn rise_to_southeast(land: Landscape, cell: Cell) -> Int {
-  (land.ground.height(cell + columns + 1) - land.ground.height(cell - columns - 1)) / 1000
-}
-
-// Level ground, away from streams and divides.
-fn is_open_ground(land: Landscape, cell: Cell) -> Bool {
-  (areas, end) = (land.drainage.areas, land.drainage.end)
-  rise_to_southeast(land, cell).abs() < 20
-    and steps.all(step => areas[cell + step] < 10 and end[cell + step] == end[cell])
-}
-
-fn are_tinted(tab: BrowserTab, cells: [Cell], river: RiverId) -> Bool {
-  cells.all(cell => hue_gap(color_of(tab, center(cell)), color_of_tint(river)) < 25)
-}
 
 // The page's land, just as it has first had a large valley stolen.
 fn first_great_capture() -> (Landscape, Capture) {

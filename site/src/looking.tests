@@ -1,6 +1,9 @@
 // Helpers for page tests that look at the map.
 import shading { Vec2 }
 import test_tabs { BrowserTab, TestColor, css, open_blank_tab, wait }
+import ./land/grid { Cell, center, columns, steps }
+import ./land/landscape { Landscape }
+import ./land/rivers { RiverId }
 import ./map/tints { Tint }
 
 // The tests' GPU is drawn in software, so it only draws when a test is about to look.
@@ -28,6 +31,20 @@ fn pixel_of(tab: BrowserTab, place: Vec2) -> (F64, F64) {
     box.width / 2.0 + (F64(place.x) - 128.0) * scale,
     box.height / 2.0 + (F64(place.y) - 96.0) * scale,
   )
+}
+
+pub fn point_at(tab: BrowserTab, place: Vec2) {
+  (x, y) = pixel_of(tab, place)
+  tab.point_at(css("canvas"), x, y)
+}
+
+pub fn drag(tab: BrowserTab, from: Vec2, to: Vec2, hold: Duration) {
+  point_at(tab, from)
+  tab.pointer_down()
+  point_at(tab, to)
+  wait(hold)
+  tab.pointer_up()
+  wait(300ms)
 }
 
 pub fn color_of(tab: BrowserTab, place: Vec2) -> TestColor {
@@ -58,4 +75,33 @@ pub fn color_of_tint(tint: Tint) -> TestColor {
     g: color.g.to_int_clamped(),
     b: color.b.to_int_clamped(),
   }
+}
+
+// A dozen of the cells that match, from all over the island.
+pub fn sample(land: Landscape, matches: fn(Cell) -> Bool) -> List<Cell> {
+  found = land.drainage.order.filter(cell => not land.drainage.is_sea(cell) and matches(cell))
+  List.filled_by(12, k => found[found.size * k / 12])
+}
+
+pub fn mean_brightness(tab: BrowserTab, cells: [Cell]) -> Int {
+  cells.sum(cell => brightness(color_of(tab, center(cell)))) / cells.size
+}
+
+pub fn rise_to_southeast(land: Landscape, cell: Cell) -> Int {
+  (land.ground.height(cell + columns + 1) - land.ground.height(cell - columns - 1)) / 1000
+}
+
+// Level ground, away from streams and divides.
+pub fn is_open_ground(land: Landscape, cell: Cell) -> Bool {
+  (areas, end) = (land.drainage.areas, land.drainage.end)
+  rise_to_southeast(land, cell).abs() < 20
+    and steps.all(step => areas[cell + step] < 10 and end[cell + step] == end[cell])
+}
+
+pub fn are_tinted(tab: BrowserTab, cells: [Cell], river: RiverId) -> Bool {
+  cells.all(cell => hue_gap(color_of(tab, center(cell)), color_of_tint(river)) < 25)
+}
+
+pub fn is_gray(color: TestColor) -> Bool {
+  (color.r - color.g).abs() < 22 and (color.g - color.b).abs() < 22
 }

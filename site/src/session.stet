@@ -2,6 +2,7 @@
 import browser
 import gpu
 import graphics
+import ./hand
 import ./map/chart { Chart }
 import ./world { World }
 
@@ -56,6 +57,7 @@ fn play_until_gpu_is_lost(edit world: World, canvas: HTMLCanvasElement) {
     last_frame = now
     ticks_due += seconds * ticks_per_second
     if ticks_due >= 1.0 {
+      if hand.take_stroke(0.1) is some(stroke) { world.touch(stroke) }
       world.tick()
       ticks_due -= 1.0
       chart.follow(world.snapshot())
@@ -63,6 +65,6 @@ fn play_until_gpu_is_lost(edit world: World, canvas: HTMLCanvasElement) {
 
     graphics.resize_to_display(canvas)
     chart.animate(F32(seconds))
-    chart.draw(canvas)
+    chart.draw(canvas, hand.rings())
   }
 }

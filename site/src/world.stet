@@ -1,5 +1,6 @@
 // The page's handle on the landscape. Everything behind these functions runs as Wasm, where a tick
 // is several times faster than in JavaScript.
+import ./land/brush { Stroke }
 import ./land/landscape { Landscape }
 import ./map/snapshot { Snapshot }
 
@@ -8,5 +9,7 @@ pub unique type World { land: Landscape }
 export fn World.new(seed: Int) -> World { World { land: Landscape.from_seed(seed) } }
 
 export fn World.tick(edit self) { @land.tick() }
+
+export fn World.touch(edit self, stroke: Stroke) { @land.touch(stroke) }
 
 export fn World.snapshot(self) -> Snapshot { Snapshot(@land) }

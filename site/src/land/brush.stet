@@ -25,13 +25,13 @@ pub fn Stroke.apply(self, edit ground: Ground, edit hardness: PerCell<Hardness>)
   dabs = @dabs()
 
   // A tool works for as long as it's held, but even a flick should leave a mark.
-  seconds = @seconds / F32(max(dabs.size, 1)) + 0.012
+  seconds = @seconds / F32(max(dabs.size, 1)) + 0.03
   for at in dabs {
     match @tool {
       :raise => raise_hill(edit ground, at, seconds * 600)
       :harden => paint(edit hardness, at, @tool.radius, 96)
       :soften => paint(edit hardness, at, @tool.radius, 6)
-      :dig => dig(edit ground, at, seconds * 50)
+      :dig => dig(edit ground, at, seconds * 25)
     }
   }
 }

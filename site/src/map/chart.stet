@@ -7,7 +7,7 @@ import ./camera
 import ./dye { Dye }
 import ./paint
 import ./snapshot { DryBed, Snapshot, Stream }
-import ./strokes
+import ./strokes { Ring }
 import ./terrain { Terrain }
 
 pub type Chart {
@@ -41,7 +41,7 @@ pub fn Chart.animate(edit self, seconds: F32) {
   @dye.spread(seconds)
 }
 
-pub fn Chart.draw(self, canvas: HTMLCanvasElement) {
+pub fn Chart.draw(self, canvas: HTMLCanvasElement, rings: [Ring]) {
   var frame = Frame.new(canvas)
   view = camera.fit(vec2(F32(frame.width), F32(frame.height)))
   pixel = view.size.y / F32(frame.height)
@@ -54,6 +54,7 @@ pub fn Chart.draw(self, canvas: HTMLCanvasElement) {
   frame.render_to_screen(black, (edit pass) => {
     pass.camera = view
     pass.fill(point => @color_at(point.position_2d(), pixel, lines.sample(point.uv)))
+    strokes.draw_rings(edit pass, rings, pixel)
   })
 }
 

@@ -2,7 +2,7 @@
 // greatest value, so the round ends of the pieces don't show where they overlap.
 import gpu
 import graphics { RenderPass }
-import shading { Quad, Rgba, Vec2, exp, fract, noise, rgba, saturate, smoothstep }
+import shading { Quad, Rgba, Vec2, exp, fract, noise, rgba, saturate, smoothstep, white }
 import ../land/reach { Reach }
 import ./paint { line }
 import ./snapshot { DryBed, Stream }
@@ -48,6 +48,21 @@ pub fn draw_scars(edit pass: RenderPass, scars: gpu.Buffer<DryBed>, pixel: F32) 
       gravel = noise(point.position_2d() * 2.5)
       paleness = (0.7 + gravel * 0.3) * (0.5 + exp(-scar.age / 600) * 0.5)
       rgba(0, 0, line(distance, half_width(scar.reach) + 0.08 + gravel * 0.2, pixel) * paleness, 0)
+    },
+  )
+}
+
+pub data Ring { center: Vec2, radius: F32, strength: F32 }
+
+// Rings are drawn over the finished map.
+pub fn draw_rings(edit pass: RenderPass, rings: [Ring], pixel: F32) {
+  pass.draw_quads(
+    gpu.Buffer.of(rings),
+    :alpha,
+    ring => Quad.square(ring.center, ring.radius + 1),
+    (point, ring) => {
+      off_ring = (point.position_2d() - ring.center).length() - ring.radius
+      white.with_alpha(line(off_ring, 0.22, pixel) * ring.strength)
     },
   )
 }

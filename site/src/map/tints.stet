@@ -2,11 +2,11 @@
 // hollows are gray.
 import math { tau }
 import shading { Rgb, direction, rgb, vec3 }
-import ../land/grid { Cell }
+import ../land/grid { Cell, columns }
 import ../land/rivers { hue_count, river_limit }
 
 const gully_tints = 7
-const hollow_tints = 3
+const hollow_tints = 5
 const first_hollow_tint = river_limit + gully_tints
 pub const sea_tint = first_hollow_tint + hollow_tints
 
@@ -15,13 +15,16 @@ pub type Tint = Int where 0 <= it <= sea_tint
 
 pub fn of_gully(outlet: Cell) -> Tint { river_limit + outlet * 3 % gully_tints }
 
-pub fn of_hollow(bottom: Cell) -> Tint { first_hollow_tint + bottom % hollow_tints }
+// A hollow's bottom shifts as it silts up, so this goes by roughly where it is.
+pub fn of_hollow(bottom: Cell) -> Tint {
+  first_hollow_tint + (bottom % columns / 16 + bottom / columns / 16 * 2) % hollow_tints
+}
 
 pub const colors: List<Rgb> = List.filled_by(sea_tint + 1, tint => color_of(tint))
 
 fn color_of(tint: Tint) -> Rgb {
   if tint >= first_hollow_tint {
-    return oklch(0.66 + F32(tint - first_hollow_tint) * 0.015, 0.012, 0.8)
+    return oklch(0.64 + F32(tint - first_hollow_tint) * 0.035, 0.015, 0.8)
   }
 
   if tint >= river_limit {

@@ -1,0 +1,65 @@
+import shading { vec2 }
+import test_tabs { css, wait }
+import ./land/brush { Stroke }
+import ./land/grid { Cell, center }
+import ./land/landscape { Landscape }
+import ./looking { brightness, color_of, drag, draw, is_open_ground, is_water, open_map, sample }
+import ./session
+
+with test_tabs
+
+test "holding the pointer on the sea raises an island there, until it's let go" {
+  set_time_limit(4m)
+  tab = open_map()
+  drag(tab, vec2(232, 20), vec2(232, 20), 3s)
+  drag(tab, vec2(128, 96), vec2(128, 96), 0s)
+  looking.point_at(tab, vec2(22, 20))
+  wait(3s)
+  draw(tab)
+  expect not is_water(color_of(tab, vec2(231, 19)))
+  expect is_water(color_of(tab, vec2(21, 19)))
+}
+
+test "a band of hard rock is drawn where it's painted" {
+  set_time_limit(4m)
+  tab = open_map()
+  band = List.filled_by(20, k => vec2(100 + F32(k), 96))
+  draw(tab)
+  before = band.sum(place => brightness(color_of(tab, place)))
+  tab.click("Hard rock")
+  expect tab.has_text(css(".hint"), "band of hard rock")
+  drag(tab, band[0], band[19], 0s)
+  draw(tab)
+  expect band.sum(place => brightness(color_of(tab, place))) < before * 9 / 10
+}
+
+test "a ring shows the reach of the tool" {
+  set_time_limit(4m)
+  tab = open_map()
+  looking.point_at(tab, vec2(15, 15))
+  draw(tab)
+  expect brightness(color_of(tab, vec2(2, 15))) > brightness(color_of(tab, vec2(5, 15))) + 50
+}
+
+test "a ridge across the rivers holds lakes, in hollows that turn gray" {
+  set_time_limit(4m)
+  (from, to) = (vec2(120, 60), vec2(120, 130))
+  var land = Landscape.from_seed(session.first_seed)
+  land.touch(Stroke { tool: :raise, path: [from, to], seconds: 0.1 })
+  for _ in 0..35 { land.tick() }
+  flooded = sample(land, cell => land.flows[cell] < 5 and lake_depth(land, cell) > 30)
+  slopes = sample(land, cell => is_open_ground(land, cell) and lake_depth(land, cell) < -20)
+
+  tab = open_map()
+  drag(tab, from, to, 0s)
+  wait(3s)
+  draw(tab)
+  expect flooded.all(cell => is_water(color_of(tab, center(cell))))
+  expect slopes.all(cell => looking.is_gray(color_of(tab, center(cell))))
+}
+
+// In meters. It's 0 outside a hollow.
+fn lake_depth(land: Landscape, cell: Cell) -> Int {
+  lake = land.lakes.of(land.drainage, cell) else return 0
+  (lake.level - land.ground.height(cell)) / 1000
+}
