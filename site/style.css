@@ -14,3 +14,4 @@ main { display: grid; grid-template-rows: 1fr auto; height: 100dvh; background: 
 .toolbar .hint { flex-basis: 100%; margin: 0; text-align: center; font: italic 1rem var(--serif); color: #c4d8df; }
 .toolbar .segmented { background: var(--ink); }
 .toolbar [aria-pressed="true"] { background: var(--paper); color: var(--ink); }
+.toasts { --toasts-inset: 1rem 1rem auto auto; }

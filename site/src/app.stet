@@ -1,6 +1,8 @@
 // The page. The world's rules are in land/, its picture is in map/, and session.stet runs both.
 import browser
 import site
+import widgets/toasts
+import widgets/tooltips
 import ./hand
 import ./session
 import ./toolbar { Toolbar }
@@ -8,7 +10,7 @@ import ./toolbar { Toolbar }
 const config = site.Config { wasm: ["site/src/world"] }
 
 view Page() {
-  <main class="dark">
+  <main class="dark" on.keydown={toolbar.press_key(event)}>
     <div class="map">
       <canvas
         role="img"
@@ -25,5 +27,7 @@ view Page() {
       }
     </div>
     <Toolbar/>
+    <toasts.ToastList/>
+    <tooltips.Tooltips/>
   </main>
 }

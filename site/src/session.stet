@@ -2,19 +2,45 @@
 import browser
 import gpu
 import graphics
+import widgets/toasts
 import ./hand
+import ./land/brush { Side }
 import ./map/chart { Chart }
 import ./world { World }
 
 // This plateau has its first large capture within ten seconds.
 pub const first_seed = 13
-const ticks_per_second = 10.0
+
+// The land feels the hand this often, however fast it's running.
+const stroke_seconds = 0.06
 
 // Each time that the GPU is found it gets a new number, since it has forgotten what it held.
 pub type GpuState = looking | missing | found(Int)
 
 pub var gpu_state = GpuState.looking
 var screen: HTMLCanvasElement? = none
+
+pub var is_paused = false
+pub var is_fast = false
+live ticks_per_second = if @is_paused { 0.0 } else if @is_fast { 40.0 } else { 10.0 }
+
+// Only the task that holds the world can change it, so handlers leave their requests here.
+type Request = new_plateau(seed: Int) | tilt(Side)
+var request: Request? = none
+var tilt_count = 0
+
+pub fn toggle_pause() { @is_paused = not @is_paused }
+
+pub fn toggle_fast() { @is_fast = not @is_fast }
+
+pub fn start_over() { @request = :new_plateau(Random.below(1_000_000)) }
+
+pub fn tilt() {
+  side = Side.all[@tilt_count % Side.all.size]
+  @tilt_count += 1
+  @request = :tilt(side)
+  toasts.show("The island rises, most of all in the {side.name}.")
+}
 
 pub fn show_on(canvas: HTMLCanvasElement) { @screen = canvas }
 
@@ -46,7 +72,7 @@ task play {
 
 fn play_until_gpu_is_lost(edit world: World, canvas: HTMLCanvasElement) {
   this_gpu = @gpu_state
-  var chart = Chart(world.snapshot()), ticks_due = 0.0
+  var chart = Chart(world.snapshot()), backlog = Backlog {}
   var last_frame = await Window.next_frame()
   loop {
     now = await Window.next_frame()
@@ -55,16 +81,41 @@ fn play_until_gpu_is_lost(edit world: World, canvas: HTMLCanvasElement) {
     // A hidden tab gets no frames, so the gap is limited.
     seconds = min((now - last_frame) / 1000.0, 0.1)
     last_frame = now
-    ticks_due += seconds * ticks_per_second
-    if ticks_due >= 1.0 {
-      if hand.take_stroke(0.1) is some(stroke) { world.touch(stroke) }
-      world.tick()
-      ticks_due -= 1.0
-      chart.follow(world.snapshot())
-    }
+    was_asked = obey_request(edit world)
+    was_touched = backlog.touch(edit world, seconds)
+    has_ticked = backlog.tick(edit world, seconds * @ticks_per_second)
+    if was_asked or was_touched or has_ticked { chart.follow(world.snapshot()) }
 
     graphics.resize_to_display(canvas)
     chart.animate(F32(seconds))
     chart.draw(canvas, hand.rings())
   }
+}
+
+// This and the two methods below return whether they changed the world.
+fn obey_request(edit world: World) -> Bool {
+  match @request.take() else return false {
+    :new_plateau(seed) => world = World(seed)
+    :tilt(side) => world.tilt(side)
+  }
+
+  true
+}
+
+// The time that has passed on the page, and that the world hasn't yet been given.
+data Backlog { ticks: F64 = 0.0, hand_seconds: F64 = 0.0 }
+
+fn Backlog.touch(edit self, edit world: World, seconds: F64) -> Bool {
+  @hand_seconds += seconds
+  if @hand_seconds < stroke_seconds { return false }
+  world.touch(hand.take_stroke(F32(replace(edit @hand_seconds, 0.0))) else return false)
+  true
+}
+
+fn Backlog.tick(edit self, edit world: World, ticks: F64) -> Bool {
+  @ticks += ticks
+  count = @ticks.floor().to_int_clamped()
+  for _ in 0..count { world.tick() }
+  @ticks -= F64(count)
+  count > 0
 }

@@ -1,45 +1,93 @@
 // The row of controls under the map.
 import icons { Icon }
+import widgets/shortcuts { Command, Listener }
 import ./hand
 import ./land/brush { Tool }
+import ./session
 
-data Face { label: Str, icon: icons.Drawing, hint: Str }
+type Action = pick(Tool) | pause | hurry | tilt | start_over
 
-fn face_of(tool: Tool) -> Face {
-  match tool {
-    :raise => Face {
-      label: "Raise hills",
-      icon: icons.mountain,
-      hint: "Hold or drag on the map to raise hills. Dam a river, and see where it spills.",
-    }
-    :harden => Face {
-      label: "Hard rock",
-      icon: icons.gem,
-      hint: "Drag to paint a band of hard rock. It stands while the land around it wears away.",
-    }
-    :soften => Face {
-      label: "Soft rock",
-      icon: icons.eraser,
-      hint: "Paint a soft path inland from a steep stream, and watch the stream follow it.",
-    }
-    :dig => Face {
-      label: "Dig",
-      icon: icons.shovel,
-      hint: "Drag from a high river to a low valley, and steal it yourself.",
-    }
+const commands: List<Command<Action>> = [
+  Command { id: :pick(:raise), label: "Raise hills", keys: "1" },
+  Command { id: :pick(:harden), label: "Hard rock", keys: "2" },
+  Command { id: :pick(:soften), label: "Soft rock", keys: "3" },
+  Command { id: :pick(:dig), label: "Dig", keys: "4" },
+  Command { id: :pause, label: "Pause", keys: "p" },
+  Command { id: :hurry, label: "Faster", keys: "f" },
+  Command { id: :tilt, label: "Tilt", keys: "t" },
+  Command { id: :start_over, label: "New island", keys: "shift+n" },
+]
+
+table icon_of(action: Action) -> icons.Drawing {
+  :pick(:raise)  => icons.mountain
+  :pick(:harden) => icons.gem
+  :pick(:soften) => icons.eraser
+  :pick(:dig)    => icons.shovel
+  :pause         => icons.pause
+  :hurry         => icons.fast_forward
+  :tilt          => icons.triangle_right
+  :start_over    => icons.refresh_cw
+}
+
+table hint_of(action: Action) -> Str {
+  :pick(:raise)  => "Hold or drag on the map to raise hills. Dam a river, and see where it spills."
+  :pick(:harden) => "Drag to paint a band of hard rock. It stands while the rest wears away."
+  :pick(:soften) => "Paint a soft path inland from a steep stream, and watch the stream follow it."
+  :pick(:dig)    => "Drag from a high river to a low valley, and steal it yourself."
+  :pause         => "Stop time. The tools still work."
+  :hurry         => "Run four times as fast."
+  :tilt          => "Lift the whole island on a slant, and wake its rivers."
+  :start_over    => "Leave this island, and start on another."
+}
+
+var listener = Listener()
+
+pub fn press_key(event: KeyEvent) {
+  if @listener.press(event, commands) is some(action) { perform(action) }
+}
+
+fn perform(action: Action) {
+  match action {
+    :pick(tool) => hand.pick(tool)
+    :pause => session.toggle_pause()
+    :hurry => session.toggle_fast()
+    :tilt => session.tilt()
+    :start_over => session.start_over()
   }
 }
 
 pub view Toolbar() {
   <footer class="toolbar">
-    <p class="hint">{face_of(hand.tool).hint}</p>
+    <p class="hint">{hint_of(:pick(hand.tool))}</p>
     <div class="segmented" role="group" aria-label="Tool">
-      for tool in Tool.all {
-        <button aria-pressed={hand.tool == tool} on.click={hand.pick(tool)}>
-          <Icon name={face_of(tool).icon}/>
-          <span>{face_of(tool).label}</span>
-        </button>
+      for command in commands.filter(command => command.id is :pick(_)) key command.label {
+        <Button command={command}/>
+      }
+    </div>
+    <div class="segmented" role="group" aria-label="Time and the island">
+      for command in commands.filter(command => command.id is not :pick(_)) key command.label {
+        <Button command={command}/>
       }
     </div>
   </footer>
+}
+
+view Button(command: Command<Action>) {
+  live is_on: Bool? = match command.id {
+    :pick(tool) => hand.tool == tool
+    :pause => session.is_paused
+    :hurry => session.is_fast
+    else => none
+  }
+
+  <button
+    aria-pressed={@is_on}
+    data-tip={hint_of(command.id)}
+    data-tip-keys={command.keys}
+    data-tip-side="top"
+    on.click={perform(command.id)}
+  >
+    <Icon name={icon_of(command.id)}/>
+    {command.label}
+  </button>
 }

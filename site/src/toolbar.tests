@@ -1,5 +1,5 @@
 import shading { vec2 }
-import test_tabs { css, wait }
+import test_tabs { css, open_tab, wait }
 import ./land/brush { Stroke }
 import ./land/grid { Cell, center }
 import ./land/landscape { Landscape }
@@ -62,4 +62,19 @@ test "a ridge across the rivers holds lakes, in hollows that turn gray" {
 fn lake_depth(land: Landscape, cell: Cell) -> Int {
   lake = land.lakes.of(land.drainage, cell) else return 0
   (lake.level - land.ground.height(cell)) / 1000
+}
+
+test "the keys pick tools and set the pace" {
+  tab = open_tab("/")
+  expect tab.texts(css("[aria-pressed=true]")) == ["Raise hills"]
+  for key in ["4", "p", "f"] { tab.press(key) }
+  expect tab.texts(css("[aria-pressed=true]")) == ["Dig", "Pause", "Faster"]
+}
+
+test "each tilt lifts another side" {
+  tab = open_tab("/")
+  for side in ["north", "east"] {
+    tab.click("Tilt")
+    expect tab.is_visible("The island rises, most of all in the {side}.")
+  }
 }

@@ -1,6 +1,6 @@
 // The page's handle on the landscape. Everything behind these functions runs as Wasm, where a tick
 // is several times faster than in JavaScript.
-import ./land/brush { Stroke }
+import ./land/brush { Side, Stroke }
 import ./land/landscape { Landscape }
 import ./map/snapshot { Snapshot }
 
@@ -11,5 +11,7 @@ export fn World.new(seed: Int) -> World { World { land: Landscape.from_seed(seed
 export fn World.tick(edit self) { @land.tick() }
 
 export fn World.touch(edit self, stroke: Stroke) { @land.touch(stroke) }
+
+export fn World.tilt(edit self, high_side: Side) { @land.tilt(high_side) }
 
 export fn World.snapshot(self) -> Snapshot { Snapshot(@land) }

@@ -1,7 +1,9 @@
 // What the teacher's tools do to the land.
-import shading { Vec2, noise, saturate, smoothstep }
+import shading { Vec2, noise, saturate, smoothstep, vec2 }
 import ./erosion { Hardness }
-import ./grid { Cell, PerCell, cell_at, cell_under, cells_within, center, columns, margin }
+import ./grid {
+  Cell, PerCell, cell_at, cell_count, cell_under, cells_within, center, columns, map_size, margin,
+}
 import ./ground { Ground, meter, sea_level }
 
 // A radius is in cells.
@@ -54,6 +56,24 @@ fn raise_hill(edit ground: Ground, at: Vec2, meters: F32) {
     spurs = 0.72 + noise(place / 4.5) * 0.38 + noise(place / 1.9) * 0.18
     nearness = smoothstep(Tool.raise.radius, -3, (place - at).length())
     push_up(edit ground, cell, meters * nearness * spurs)
+  }
+}
+
+pub table Side | direction: Vec2 {
+  north        | vec2(0, -1)
+  east         | vec2(1, 0)
+  south        | vec2(0, 1)
+  west         | vec2(-1, 0)
+}
+
+// Lifts all of the land, and one side most. Tired rivers get new cliffs to cut back from.
+pub fn tilt(edit ground: Ground, high_side: Side) {
+  claim ground.starting == old ground.starting
+
+  for cell in 0..cell_count {
+    if ground.height(cell) <= sea_level { continue }
+    toward_side = (center(cell) / map_size - 0.5).dot(high_side.direction)
+    push_up(edit ground, cell, 330 + toward_side * 420)
   }
 }
 

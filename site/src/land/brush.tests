@@ -1,5 +1,3 @@
-import shading { vec2 }
-import ./grid { cell_count }
 import ./islands { at, two_valleys }
 import ./landscape { Landscape }
 
@@ -45,6 +43,18 @@ test "digging through the ridge hands the higher river to the lower" {
   expect land.drainage.end[at(10, 6)] == land.drainage.end[at(30, 18)]
   expect land.captures.count() == 1 and land.scars.by_cell.has(at(26, 6))
   expect land.ground.raised == 0
+}
+
+test "a tilt lifts the named side most, leaves the sea alone, and keeps the scars" {
+  var land = valleys()
+  drag(edit land, :dig, at(20, 6), at(20, 16))
+  before = land.drainage.heights
+  land.tilt(:north)
+  rises = [at(5, 0), at(5, 23), at(5, 30)].map(cell => land.ground.height(cell) - before[cell])
+  expect rises[0] > 0 and rises[1] > 0 and rises[2] == 0
+  expect land.ground.height(at(5, 1)) > land.ground.height(at(5, 11))
+    and before[at(5, 1)] == before[at(5, 11)]
+  expect land.scars.by_cell.has(at(26, 6))
 }
 
 test "any stroke, on the map or off it, keeps the total" (tool: Tool, points: [(i16, i16); 2]) {

@@ -4,6 +4,7 @@ import shading { Vec2, vec2 }
 pub const columns = 256
 pub const rows = 192
 pub const cell_count = columns * rows
+pub const map_size = vec2(F32(columns), F32(rows))
 
 // A cell is 250 meters on a side.
 pub const cells_per_km = 4

@@ -1,5 +1,5 @@
 // The whole world, and the order in which things happen to it. Nothing here needs a GPU.
-import ./brush { Stroke }
+import ./brush { Side, Stroke }
 import ./captures { Captures }
 import ./drainage { Drainage }
 import ./erosion { Hardness }
@@ -60,6 +60,14 @@ pub fn Landscape.touch(edit self, stroke: Stroke) {
   @follow_drainage(before)
 }
 
+pub fn Landscape.tilt(edit self, high_side: Side) {
+  claim @ground.starting == old @ground.starting
+
+  brush.tilt(edit @ground, high_side)
+  before = replace(edit @drainage, Drainage(@ground.heights()))
+  @follow_drainage(before)
+}
+
 // Brings all that follows from the drainage up to date.
 fn Landscape.follow_drainage(edit self, before: Drainage) {
   @lakes = Lakes(@drainage)
@@ -68,6 +76,9 @@ fn Landscape.follow_drainage(edit self, before: Drainage) {
 
   diverted = captures.diversions(before, @drainage)
   @captures.follow(diverted, @drainage, @rivers, @ticks)
-  for cell in diverted { @scars.abandon(cell, before, @drainage, @ticks) }
-  @scars.heal(@drainage.heights, @flows)
+  for cell in diverted {
+    @scars.abandon(cell, before, @drainage, @ground.soil, @ticks)
+  }
+
+  @scars.heal(@ground.soil, @flows)
 }

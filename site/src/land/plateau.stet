@@ -5,10 +5,10 @@ import math { pi, tau }
 import shading { Vec2, abs, cos, noise, random, sin, smoothstep, vec2 }
 import ./drainage { Drainage, is_outlet }
 import ./erosion { Hardness }
-import ./grid { Cell, PerCell, cell_count, center, columns, rows, steps }
+import ./grid { Cell, PerCell, cell_count, center, map_size, steps }
 import ./ground { meter, sea_level }
 
-const middle = vec2(F32(columns), F32(rows)) / 2
+const middle = map_size / 2
 const valley_spacing: F32 = 21
 const band_spacing: F32 = 66
 

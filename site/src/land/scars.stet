@@ -1,4 +1,5 @@
-// The channels that rivers have abandoned. A scar stays until its water comes back or it's buried.
+// The channels that rivers have abandoned. A scar stays until its water comes back or silt buries
+// it.
 import ./drainage { Drainage }
 import ./grid { Cell, PerCell }
 import ./ground { meter }
@@ -7,25 +8,32 @@ import ./rivers { top_of_flats }
 
 const burial_depth = 8 * meter
 
-// The reach and its height are as they were when the river last ran there, which was at `tick`.
-pub data Scar { reach: Reach, height: Int, tick: Int }
+// The reach and its soil are as they were when the river last ran there, which was at `tick`.
+pub data Scar { reach: Reach, soil: Size, tick: Int }
 
 pub type Scars { pub readonly by_cell: Map<Cell, Scar> = Map() }
 
 pub fn Scars.new() -> Scars { Scars {} }
 
 // Marks the old course below a diversion, as far down as it has lost a third of its water.
-pub fn Scars.abandon(edit self, diverted: Cell, before: Drainage, after: Drainage, tick: Int) {
+pub fn Scars.abandon(
+  edit self,
+  diverted: Cell,
+  before: Drainage,
+  after: Drainage,
+  soil: PerCell<Size>,
+  tick: Int,
+) {
   for cell in before.path_from(before.next[diverted]) {
     (height, area) = (before.heights[cell], before.areas[cell])
     if height < top_of_flats or after.areas[cell] * 3 > area * 2 { return }
-    @by_cell[cell] = Scar { reach: Reach(before, cell, area), height, tick }
+    @by_cell[cell] = Scar { reach: Reach(before, cell, area), soil: soil[cell], tick }
   }
 }
 
-pub fn Scars.heal(edit self, heights: PerCell<Int>, flows: PerCell<Int>) {
+pub fn Scars.heal(edit self, soil: PerCell<Size>, flows: PerCell<Int>) {
   @by_cell.retain(
     (cell, scar) => F32(flows[cell]) < scar.reach.flow * 0.8
-      and heights[cell] < scar.height + burial_depth
+      and soil[cell] < scar.soil + burial_depth
   )
 }

@@ -1,8 +1,6 @@
 // Which part of the world the canvas shows.
 import shading { Camera2d, Vec2, vec2 }
-import ../land/grid { columns, rows }
-
-pub const map_size = vec2(F32(columns), F32(rows))
+import ../land/grid { map_size }
 
 // The whole map, as large as it fits, in the middle of a canvas of this size.
 pub fn fit(canvas_size: Vec2) -> Camera2d {

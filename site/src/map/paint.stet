@@ -2,7 +2,7 @@
 import shading {
   Rgb, Rgba, Vec2, abs, exp, fract, noise, rgb, saturate, sin, smoothstep, srgb, vec2, vec3,
 }
-import ./camera { map_size }
+import ../land/grid { map_size }
 import ./terrain { Spot }
 
 const sunlight = rgb(1.0, 0.9, 0.68)

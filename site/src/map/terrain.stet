@@ -2,8 +2,7 @@
 import gpu
 import graphics { Grid, Texture }
 import shading { Rgba, Vec2, floor, mix, rgba, smoothstep, transparent, vec2 }
-import ../land/grid { columns, rows }
-import ./camera { map_size }
+import ../land/grid { columns, map_size, rows }
 import ./snapshot { Snapshot }
 
 const cell_meters: F32 = 250
