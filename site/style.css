@@ -2,16 +2,30 @@
 
 @palette { color: #5cb8c4; gray: cool }
 
-:root { --serif: "Iowan Old Style", Palatino, Georgia, serif; --ink: #081a28; --paper: #f4ead2; }
-body { margin: 0; background: #0c2538; }
-main { display: grid; grid-template-rows: 1fr auto; height: 100dvh; background: none; }
+:root {
+  --serif: "Iowan Old Style", Palatino, Georgia, serif;
+  --ink: #081a28;
+  --sea: #0c2538;
+  --mist: #c4d8df;
+  --paper: #f4ead2;
+}
 
-.map { position: relative; min-height: 0; }
+body { margin: 0; background: var(--ink); }
+main { display: grid; grid-template: "panel map" 1fr "panel tools" auto / 21.5rem 1fr; height: 100dvh; background: var(--sea); }
+
+.map { grid-area: map; position: relative; min-height: 0; }
 .map canvas { position: absolute; inset: 0; width: 100%; height: 100%; touch-action: none; cursor: crosshair; }
 .map .alert { position: absolute; inset: 1rem 1rem auto; }
 
-.toolbar { display: flex; flex-wrap: wrap; justify-content: center; gap: 0.5rem; padding: 0 0.75rem 0.9rem; }
-.toolbar .hint { flex-basis: 100%; margin: 0; text-align: center; font: italic 1rem var(--serif); color: #c4d8df; }
-.toolbar .segmented { background: var(--ink); }
+.toolbar { grid-area: tools; display: flex; flex-wrap: wrap; justify-content: center; gap: 0.5rem; padding: 0 0.75rem 0.9rem; }
+.toolbar .hint { flex-basis: 100%; margin: 0; text-align: center; font: italic 1rem var(--serif); color: var(--mist); }
+.toolbar .segmented { max-width: 100%; flex-wrap: wrap; justify-content: center; background: var(--ink); }
+.toolbar button { color: var(--mist); }
 .toolbar [aria-pressed="true"] { background: var(--paper); color: var(--ink); }
 .toasts { --toasts-inset: 1rem 1rem auto auto; }
+
+@media (max-width: 56rem) {
+  main { grid-template: "map" min(80vw, 75dvh) "tools" auto "panel" 1fr / 100%; height: auto; min-height: 100dvh; }
+  .toolbar .segmented { flex: 1 1 20rem; }
+  .toolbar button { flex-direction: column; gap: 0.15rem; padding: 0.4rem 0.25rem; font-size: 0.72rem; }
+}

@@ -4,6 +4,7 @@ import site
 import widgets/toasts
 import widgets/tooltips
 import ./hand
+import ./panel/panel { Panel }
 import ./session
 import ./toolbar { Toolbar }
 
@@ -27,6 +28,7 @@ view Page() {
       }
     </div>
     <Toolbar/>
+    <Panel latest={session.latest_report}/>
     <toasts.ToastList/>
     <tooltips.Tooltips/>
   </main>

@@ -1,26 +1,14 @@
 import shading { vec2 }
-import test_tabs { open_tab, wait }
-import ./land/captures { Capture }
+import test_tabs { css, open_tab, wait }
 import ./land/grid { center }
 import ./land/landscape { Landscape }
 import ./land/reach
 import ./looking {
-  are_tinted, brightness, color_of, draw, is_open_ground, is_water, mean_brightness, open_map,
-  rise_to_southeast, sample,
+  are_tinted, brightness, color_of, draw, first_great_capture, is_open_ground, is_water,
+  mean_brightness, open_map, rise_to_southeast, sample,
 }
 
 with test_tabs
-
-// The page's land, just as it has first had a large valley stolen.
-fn first_great_capture() -> (Landscape, Capture) {
-  var land = Landscape.from_seed(session.first_seed)
-  loop {
-    land.tick()
-    if land.captures.latest.first() is some(capture) and capture.area > 500 {
-      return (land, capture)
-    }
-  }
-}
 
 test "a browser without a GPU is told so" {
   expect open_tab("/").is_visible("This map needs a browser that has WebGPU.")
@@ -106,4 +94,14 @@ test "the map comes back after the GPU is lost" {
   wait(3s)
   draw(tab)
   expect is_water(color_of(tab, vec2(5, 5)))
+}
+
+test "the page fits a phone" {
+  set_time_limit(4m)
+  tab = open_map()
+  tab.resize(360, 740)
+  wait(200ms)
+  expect not tab.overflows_horizontally(css("html"))
+    and not tab.overflows_horizontally(css(".segmented"))
+  expect tab.bounding_box(css("canvas")).height >= 250.0
 }

@@ -1,10 +1,12 @@
 // Helpers for page tests that look at the map.
 import shading { Vec2 }
 import test_tabs { BrowserTab, TestColor, css, open_blank_tab, wait }
+import ./land/captures { Capture }
 import ./land/grid { Cell, center, columns, steps }
 import ./land/landscape { Landscape }
 import ./land/rivers { RiverId }
 import ./map/tints { Tint }
+import ./session
 
 // The tests' GPU is drawn in software, so it only draws when a test is about to look.
 pub fn open_map() -> BrowserTab {
@@ -104,4 +106,15 @@ pub fn are_tinted(tab: BrowserTab, cells: [Cell], river: RiverId) -> Bool {
 
 pub fn is_gray(color: TestColor) -> Bool {
   (color.r - color.g).abs() < 22 and (color.g - color.b).abs() < 22
+}
+
+// The page's land, just as it has first had a large valley stolen.
+pub fn first_great_capture() -> (Landscape, Capture) {
+  var land = Landscape.from_seed(session.first_seed)
+  loop {
+    land.tick()
+    if land.captures.latest.first() is some(capture) and capture.area > 500 {
+      return (land, capture)
+    }
+  }
 }

@@ -6,6 +6,7 @@ import widgets/toasts
 import ./hand
 import ./land/brush { Side }
 import ./map/chart { Chart }
+import ./panel/report { Report }
 import ./world { World }
 
 // This plateau has its first large capture within ten seconds.
@@ -18,6 +19,7 @@ const stroke_seconds = 0.06
 pub type GpuState = looking | missing | found(Int)
 
 pub var gpu_state = GpuState.looking
+pub var latest_report: Report? = none
 var screen: HTMLCanvasElement? = none
 
 pub var is_paused = false
@@ -73,6 +75,7 @@ task play {
 fn play_until_gpu_is_lost(edit world: World, canvas: HTMLCanvasElement) {
   this_gpu = @gpu_state
   var chart = Chart(world.snapshot()), backlog = Backlog {}
+  @latest_report = world.report()
   var last_frame = await Window.next_frame()
   loop {
     now = await Window.next_frame()
@@ -84,7 +87,10 @@ fn play_until_gpu_is_lost(edit world: World, canvas: HTMLCanvasElement) {
     was_asked = obey_request(edit world)
     was_touched = backlog.touch(edit world, seconds)
     has_ticked = backlog.tick(edit world, seconds * @ticks_per_second)
-    if was_asked or was_touched or has_ticked { chart.follow(world.snapshot()) }
+    if was_asked or was_touched or has_ticked {
+      chart.follow(world.snapshot())
+      @latest_report = world.report()
+    }
 
     graphics.resize_to_display(canvas)
     chart.animate(F32(seconds))

@@ -3,6 +3,7 @@
 import ./land/brush { Side, Stroke }
 import ./land/landscape { Landscape }
 import ./map/snapshot { Snapshot }
+import ./panel/report { Report }
 
 pub unique type World { land: Landscape }
 
@@ -15,3 +16,5 @@ export fn World.touch(edit self, stroke: Stroke) { @land.touch(stroke) }
 export fn World.tilt(edit self, high_side: Side) { @land.tilt(high_side) }
 
 export fn World.snapshot(self) -> Snapshot { Snapshot(@land) }
+
+export fn World.report(self) -> Report { Report(@land) }

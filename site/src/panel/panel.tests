@@ -1,0 +1,58 @@
+import shading { vec2 }
+import test_tabs { BrowserTab, css, wait }
+import ../looking { drag, first_great_capture, open_map }
+
+with test_tabs
+
+fn figures(tab: BrowserTab, selector: Str) -> List<Int> {
+  tab.texts(css(selector))
+    .map(text => text.bytes.filter(c => c.is_digit()).utf8()?.to_int() else panic("no digits"))
+}
+
+fn years_in(tab: BrowserTab, time: Duration) -> Int {
+  before = figures(tab, ".year")[0]
+  wait(time)
+  figures(tab, ".year")[0] - before
+}
+
+test "the ledger balances, and counts a hill as raised" {
+  set_time_limit(4m)
+  tab = open_map()
+  wait(1s)
+  expect figures(tab, "dd")[5] == 0
+  drag(tab, vec2(100, 90), vec2(120, 90), 500ms)
+  [rock, soil, silt, held, starting, raised, given] = figures(tab, "dd") else panic("not a ledger")
+  expect tab.texts(css("dt")) == ["Rock", "Soil", "Silt", "Total", "At first", "Raised", "Total"]
+  expect rock > silt > soil > 0 and raised > 0
+  expect rock + soil + silt == held and starting + raised == given and held == given
+}
+
+test "the log names the thief and its victim" {
+  set_time_limit(4m)
+  (tab, (_, capture)) = (open_map(), first_great_capture())
+  wait(200ms)
+  expect tab.is_visible("None yet. The rain is working on it.")
+  wait(100ms * capture.tick)
+  expect tab.texts(css("ol p")) == ["The {names[capture.thief]} robs the {names[capture.victim]}"]
+  expect tab.texts(css("ol small"))
+    == ["{capture.area / 16} km² in year {(capture.tick * 500).with_commas()}"]
+}
+
+test "the years follow the pace, outlast a lost GPU, and start again on a new island" {
+  set_time_limit(4m)
+  tab = open_map()
+  wait(200ms)
+  expect 9500 <= years_in(tab, 2s) <= 10_500
+  tab.click("Faster")
+  expect 38_000 <= years_in(tab, 2s) <= 42_000
+  tab.click("Pause")
+  tab.lose_gpu(missing_for: 1s)
+  expect years_in(tab, 3s) == 0
+
+  tab.click("Tilt")
+  wait(200ms)
+  expect figures(tab, "dd")[5] > 0
+  tab.click("New island")
+  wait(200ms)
+  expect figures(tab, ".year") == [0] and figures(tab, "dd")[5] == 0
+}

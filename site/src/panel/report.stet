@@ -1,0 +1,19 @@
+// What the page says about the land in words and figures.
+import ../land/captures { Capture }
+import ../land/grid { cells_per_km }
+import ../land/landscape { Landscape, years_per_tick }
+import ./ledger { Ledger }
+
+pub data Report { ticks: Int, ledger: Ledger, captures: List<Capture> }
+
+pub fn Report.new(land: Landscape) -> Report {
+  Report { ticks: land.ticks, ledger: Ledger(land.ground), captures: land.captures.latest }
+}
+
+pub fn year_text(tick: Int) -> Text { "year {(tick * years_per_tick).with_commas()}" }
+
+pub fn area_text(cells: Int) -> Text { "{(cells / cells_per_km.pow(2)).with_commas()} km²" }
+
+pub fn volume_text(tenths: Int) -> Text { "{(tenths / 10).with_commas()}.{tenths % 10}" }
+
+expect (year_text(3), area_text(800), volume_text(12_345)) == ("year 1,500", "50 km²", "1,234.5")
