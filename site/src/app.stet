@@ -4,6 +4,7 @@ import site
 import widgets/toasts
 import widgets/tooltips
 import ./hand
+import ./map/overlay { Overlay }
 import ./panel/panel { Panel }
 import ./session
 import ./toolbar { Toolbar }
@@ -23,6 +24,9 @@ view Page() {
         on.pointercancel={hand.release(event)}
         on.pointerleave={hand.leave()}
       ></canvas>
+      if session.latest_report is some(report) {
+        <Overlay labels={report.labels} captures={report.captures}/>
+      }
       if session.gpu_state == :missing {
         <p class="alert warning">"This map needs a browser that has WebGPU."</p>
       }

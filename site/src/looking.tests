@@ -1,5 +1,5 @@
 // Helpers for page tests that look at the map.
-import shading { Vec2 }
+import shading { Vec2, vec2 }
 import test_tabs { BrowserTab, TestColor, css, open_blank_tab, wait }
 import ./land/captures { Capture }
 import ./land/grid { Cell, center, columns, steps }
@@ -33,6 +33,15 @@ fn pixel_of(tab: BrowserTab, place: Vec2) -> (F64, F64) {
     box.width / 2.0 + (F64(place.x) - 128.0) * scale,
     box.height / 2.0 + (F64(place.y) - 96.0) * scale,
   )
+}
+
+// The place on the map that's under the middle of an element's bottom edge.
+pub fn place_of(tab: BrowserTab, target: Str) -> Vec2 {
+  (canvas, box) = (tab.bounding_box(css("canvas")), tab.bounding_box(target))
+  ((left, top), (right, _)) = (pixel_of(tab, vec2(0, 0)), pixel_of(tab, vec2(1, 0)))
+  x = box.x + box.width / 2.0 - canvas.x - left
+  y = box.y + box.height - canvas.y - top
+  vec2(F32(x), F32(y)) / F32(right - left)
 }
 
 pub fn point_at(tab: BrowserTab, place: Vec2) {

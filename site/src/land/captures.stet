@@ -50,8 +50,9 @@ fn has_left_its_basin(before: Drainage, after: Drainage, cell: Cell) -> Bool {
 pub fn Captures.follow(edit self, diverted: [Cell], drainage: Drainage, rivers: Rivers, tick: Int) {
   owners = rivers.owners(drainage)
   for elbow in diverted {
+    // The elbow itself may always have been the thief's, if it's at the far end of a lake.
     (some(thief), some(victim)) =
-      (owners[elbow], @owners[heart_of_valley(drainage, elbow)]) else continue
+      (owners[elbow], @owners[drainage.heart_of_valley(elbow)]) else continue
     if thief == victim or @is_tug_of_war(elbow, tick) { continue }
     @latest.insert(0, Capture {
       number: @count() + 1,
@@ -68,18 +69,6 @@ pub fn Captures.follow(edit self, diverted: [Cell], drainage: Drainage, rivers: 
   for cell in 0..cell_count {
     if owners[cell] is not none or not drainage.is_in_hollow(cell) { @owners[cell] = owners[cell] }
   }
-}
-
-// A cell halfway up the stolen stream. The elbow itself may always have been the thief's, if it's
-// at the far end of a lake.
-fn heart_of_valley(drainage: Drainage, elbow: Cell) -> Cell {
-  var cell = elbow
-  while drainage.areas[cell] * 2 > drainage.areas[elbow]
-      and drainage.main_inflow(cell) is some(above) {
-    cell = above
-  }
-
-  cell
 }
 
 fn Captures.is_tug_of_war(self, elbow: Cell, tick: Int) -> Bool {

@@ -150,6 +150,13 @@ pub fn Drainage.main_inflow(self, cell: Cell) -> Cell? {
   main
 }
 
+// The cell up the main stream from `mouth` at which half of its water has been gathered.
+pub fn Drainage.heart_of_valley(self, mouth: Cell) -> Cell {
+  var cell = mouth
+  while @areas[cell] * 2 > @areas[mouth] and @main_inflow(cell) is some(above) { cell = above }
+  cell
+}
+
 // Adds to each cell's amount those of all the cells that drain through it.
 pub fn Drainage.gather(self, take amounts: PerCell<Int>) -> PerCell<Int> {
   gather(@next, @order, amounts)

@@ -2,12 +2,18 @@
 import ../land/captures { Capture }
 import ../land/grid { cells_per_km }
 import ../land/landscape { Landscape, years_per_tick }
+import ../map/labels { Label }
 import ./ledger { Ledger }
 
-pub data Report { ticks: Int, ledger: Ledger, captures: List<Capture> }
+pub data Report { ticks: Int, ledger: Ledger, captures: List<Capture>, labels: List<Label> }
 
 pub fn Report.new(land: Landscape) -> Report {
-  Report { ticks: land.ticks, ledger: Ledger(land.ground), captures: land.captures.latest }
+  Report {
+    ticks: land.ticks,
+    ledger: Ledger(land.ground),
+    captures: land.captures.latest,
+    labels: labels.place(land.drainage, land.rivers),
+  }
 }
 
 pub fn year_text(tick: Int) -> Text { "year {(tick * years_per_tick).with_commas()}" }

@@ -1,0 +1,31 @@
+// The lettering over the map. Its viewBox fits the map to the canvas just as the camera does.
+import ../land/captures { Capture }
+import ../land/grid { center, columns, rows }
+import ../land/rivers { names }
+import ./labels { Label }
+
+const most_pins = 5
+
+pub view Overlay(labels: List<Label>, captures: List<Capture>) {
+  <svg class="overlay" viewBox="0 0 {columns} {rows}" aria-hidden="true">
+    for label in labels {
+      <text class="name" y="-2" style.translate="{label.at.x}px {label.at.y}px">
+        {names[label.river]}
+      </text>
+    }
+    for capture in captures[..min(captures.size, most_pins)] {
+      <Pin capture={capture}/>
+    }
+  </svg>
+}
+
+// The pin stands a little above the elbow, so that it doesn't hide it.
+view Pin(capture: Capture) {
+  elbow = center(capture.elbow)
+
+  <g transform="translate({elbow.x} {elbow.y})">
+    <circle class="pulse" r="16"/>
+    <path class="marker" d="M0 -0.6 L-1.9 -3.5 A2.3 2.3 0 1 1 1.9 -3.5 Z"/>
+    <text class="count" y="-3.9">{capture.number}</text>
+  </g>
+}
