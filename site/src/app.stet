@@ -32,7 +32,10 @@ view Page() {
       }
     </div>
     <Toolbar/>
-    <Panel latest={session.latest_report}/>
+    <Panel
+      latest={session.latest_report}
+      journey={session.traced else session.latest_report?.largest_river}
+    />
     <toasts.ToastList/>
     <tooltips.Tooltips/>
   </main>

@@ -5,7 +5,9 @@ import graphics
 import widgets/toasts
 import ./hand
 import ./land/brush { Side }
+import ./land/grid { cell_under }
 import ./map/chart { Chart }
+import ./panel/journey { Journey }
 import ./panel/report { Report }
 import ./world { World }
 
@@ -20,6 +22,7 @@ pub type GpuState = looking | missing | found(Int)
 
 pub var gpu_state = GpuState.looking
 pub var latest_report: Report? = none
+pub var traced: Journey? = none
 var screen: HTMLCanvasElement? = none
 
 pub var is_paused = false
@@ -92,10 +95,15 @@ fn play_until_gpu_is_lost(edit world: World, canvas: HTMLCanvasElement) {
       @latest_report = world.report()
     }
 
+    @traced = journey_under_pointer(world)
     graphics.resize_to_display(canvas)
     chart.animate(F32(seconds))
-    chart.draw(canvas, hand.rings())
+    chart.draw(canvas, hand.rings(), @traced?.waypoints.map(point => point.reach) else [])
   }
+}
+
+fn journey_under_pointer(world: World) -> Journey? {
+  world.journey_from(try cell_under(try hand.place))
 }
 
 // This and the two methods below return whether they changed the world.

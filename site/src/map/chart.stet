@@ -3,6 +3,7 @@ import browser
 import gpu
 import graphics { Frame }
 import shading { Rgb, Rgba, Vec2, black, exp, transparent, vec2 }
+import ../land/reach { Reach }
 import ./camera
 import ./dye { Dye }
 import ./paint
@@ -41,7 +42,7 @@ pub fn Chart.animate(edit self, seconds: F32) {
   @dye.spread(seconds)
 }
 
-pub fn Chart.draw(self, canvas: HTMLCanvasElement, rings: [Ring]) {
+pub fn Chart.draw(self, canvas: HTMLCanvasElement, rings: [Ring], trace: [Reach]) {
   var frame = Frame.new(canvas)
   view = camera.fit(vec2(F32(frame.width), F32(frame.height)))
   pixel = view.size.y / F32(frame.height)
@@ -49,6 +50,7 @@ pub fn Chart.draw(self, canvas: HTMLCanvasElement, rings: [Ring]) {
     pass.camera = view
     strokes.draw_scars(edit pass, @scars, pixel)
     strokes.draw_streams(edit pass, @streams, pixel, @time)
+    strokes.draw_trace(edit pass, trace, pixel)
   })
 
   frame.render_to_screen(black, (edit pass) => {

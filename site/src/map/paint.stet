@@ -17,6 +17,7 @@ const open_sea = srgb(0x135470)
 const shallows = srgb(0x3fa9ad)
 const river = srgb(0x14508c)
 const ripple = srgb(0x8fdcff)
+const gold = srgb(0xffdf5a)
 const mud = srgb(0xa9b592)
 
 const contour_meters: F32 = 50
@@ -62,7 +63,11 @@ pub fn light(spot: Spot, at: Vec2) -> Rgb {
 
 // `lines` is what strokes.stet drew here.
 pub fn channels(ground: Rgb, lines: Rgba) -> Rgb {
-  ground.mix(dry_bed, lines.b * 0.9).mix(river, lines.r).mix(ripple, lines.g * 0.55)
+  ground
+    .mix(dry_bed, lines.b * 0.9)
+    .mix(river, lines.r)
+    .mix(ripple, lines.g * 0.55)
+    .mix(gold, lines.a)
 }
 
 pub fn lakes(ground: Rgb, spot: Spot, at: Vec2, time: F32) -> Rgb {

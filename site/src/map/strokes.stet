@@ -52,6 +52,16 @@ pub fn draw_scars(edit pass: RenderPass, scars: gpu.Buffer<DryBed>, pixel: F32) 
   )
 }
 
+// Alpha is how much of the pixel is on the way down from the pointer.
+pub fn draw_trace(edit pass: RenderPass, trace: [Reach], pixel: F32) {
+  pass.draw_quads(
+    gpu.Buffer.of(trace),
+    :max,
+    reach => Quad.stroke(reach.start, reach.end, 0.4 + pixel),
+    (point, reach) => rgba(0, 0, 0, line(locate(reach, point.position_2d()).1, 0.34, pixel)),
+  )
+}
+
 pub data Ring { center: Vec2, radius: F32, strength: F32 }
 
 // Rings are drawn over the finished map.

@@ -30,6 +30,8 @@ small { font: 0.78rem var(--font-sans); font-variant-numeric: tabular-nums; colo
 .pin { background: var(--paper); color: var(--ink); }
 @keyframes arrive { from { background: #f4ead233; } }
 
+.journey :global(.fate) { min-height: 2lh; margin: 0.35rem 0 0; }
+
 .ledger { display: grid; grid-template-columns: 1fr 1fr; gap: 1.5rem; }
 .ledger dl { display: flex; flex-direction: column; gap: 0; }
 .ledger dl > div { display: flex; justify-content: space-between; align-items: baseline; }

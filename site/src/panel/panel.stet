@@ -2,10 +2,12 @@
 import ../land/captures { Capture }
 import ../land/rivers { RiverId, names }
 import ../map/tints
+import ./journey { Journey }
 import ./ledger { Ledger }
+import ./profile { Profile }
 import ./report { Report, area_text, volume_text, year_text }
 
-pub view Panel(latest: Report?) {
+pub view Panel(latest: Report?, journey: Journey?) {
   <aside>
     <header>
       <h1>"Rivers Stealing Rivers"</h1>
@@ -18,6 +20,12 @@ pub view Panel(latest: Report?) {
     </ul>
     if latest is some(shown) {
       <CaptureLog captures={shown.captures} now={shown.ticks}/>
+      if journey is some(followed) {
+        <section class="journey">
+          <h2>"One raindrop" <small>"point at the map to drop it"</small></h2>
+          <Profile journey={followed}/>
+        </section>
+      }
       <Accounts ledger={shown.ledger}/>
     }
   </aside>

@@ -3,9 +3,16 @@ import ../land/captures { Capture }
 import ../land/grid { cells_per_km }
 import ../land/landscape { Landscape, years_per_tick }
 import ../map/labels { Label }
+import ./journey { Journey }
 import ./ledger { Ledger }
 
-pub data Report { ticks: Int, ledger: Ledger, captures: List<Capture>, labels: List<Label> }
+pub data Report {
+  ticks: Int,
+  ledger: Ledger,
+  captures: List<Capture>,
+  labels: List<Label>,
+  largest_river: Journey?,
+}
 
 pub fn Report.new(land: Landscape) -> Report {
   Report {
@@ -13,6 +20,7 @@ pub fn Report.new(land: Landscape) -> Report {
     ledger: Ledger(land.ground),
     captures: land.captures.latest,
     labels: labels.place(land.drainage, land.rivers),
+    largest_river: journey.down_largest_river(land),
   }
 }
 

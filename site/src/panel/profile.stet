@@ -1,0 +1,62 @@
+// A raindrop's journey, seen from the side. A step in it is a waterfall working its way upstream.
+import ../land/grid { cells_per_km }
+import ../land/rivers { names }
+import ../map/tints
+import ./journey { Journey }
+import ./report { area_text }
+
+const width = 300.0
+const height = 84.0
+
+pub view Profile(journey: Journey) {
+  points = journey.waypoints
+  (some(first), some(last)) = (points.first(), points.last()) else return
+  km = F64(points.size - 1) / F64(cells_per_km)
+  color = tints.colors[tint_of(journey)].to_srgb() * 255
+
+  <svg
+    class="profile"
+    viewBox="0 0 {width} {height}"
+    role="img"
+    aria-label="The journey from the side"
+  >
+    <path d={outline(journey, only_hard: false)} fill="rgb({color.r} {color.g} {color.b})"/>
+    <path d={outline(journey, only_hard: true)} fill="#081a2870"/>
+  </svg>
+  <p class="fate">
+    "It falls {first.meters - last.meters} m in {km.to_fixed(1)} km, {fate(journey)}."
+  </p>
+}
+
+fn tint_of(journey: Journey) -> tints.Tint {
+  match journey.destination {
+    :river(river) => river
+    :gully => tints.of_gully(0)
+    :hollow => tints.of_hollow(0)
+  }
+}
+
+fn fate(journey: Journey) -> Text {
+  match journey.destination {
+    :river(river) => "down the {names[river]}, which drains {area_text(journey.basin_area)}"
+    :gully => "down a nameless stream to the sea"
+    :hollow => "into a closed hollow"
+  }
+}
+
+// An SVG path with a slice of ground for each step of the way.
+fn outline(journey: Journey, only_hard: Bool = false) -> Text {
+  points = journey.waypoints
+  var path = ""
+  for k in 1..points.size {
+    if only_hard and not points[k - 1].is_hard { continue }
+    (across, up) = (width / F64(points.size - 1), height / F64(max(points[0].meters, 900)))
+    (left, right) = (F64(k - 1) * across, F64(k) * across)
+    (from, to) = (height - F64(points[k - 1].meters) * up, height - F64(points[k].meters) * up)
+    path.add(
+      "M{left.to_fixed(1)} {height}V{from.to_fixed(1)}L{right.to_fixed(1)} {to.to_fixed(1)}V{height}Z"
+    )
+  }
+
+  path
+}

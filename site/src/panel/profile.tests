@@ -1,0 +1,34 @@
+import test_tabs { css, wait }
+import ../land/grid { center }
+import ../land/landscape { Landscape }
+import ../land/reach
+import ../looking { color_of, draw, is_water, open_map, point_at }
+import ../session
+
+test "the profile follows the largest river, or the drop under the pointer, which is traced in gold"
+    with test_tabs {
+  set_time_limit(4m)
+  (tab, land) = (open_map(), Landscape.from_seed(session.first_seed))
+  tab.click("Pause")
+  wait(200ms)
+  [largest, second, ..] = land.rivers.flowing else panic("too few rivers")
+  expect tab.has_text(css(".fate"), "down the {names[largest.id]}")
+
+  start = land.drainage.heart_of_valley(second.end)
+  path = land.drainage.path_from(start)
+  point_at(tab, center(start))
+  draw(tab)
+  (meters, km) = (land.ground.height(start) / 1000 - 9000, F64(path.size - 1) * 0.25)
+  expect tab.texts(css(".fate")) == [
+    "It falls {meters} m in {km.to_fixed(1)} km, down the {names[second.id]}, which drains {second.area / 16} km².",
+  ]
+
+  (frame, ground) = (tab.bounding_box(css(".profile")), tab.bounding_boxes(css(".profile path"))[0])
+  expect (ground.height / frame.height - F64(meters) / 900.0).abs() < 0.02
+
+  traced = color_of(tab, reach.bed(land.drainage, path[30]))
+  expect traced.r > 200 and traced.r > traced.b + 40
+  expect is_water(
+    color_of(tab, reach.bed(land.drainage, land.drainage.heart_of_valley(largest.end)))
+  )
+}
