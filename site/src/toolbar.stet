@@ -12,6 +12,7 @@ const commands: List<Command<Action>> = [
   Command { id: :pick(:harden), label: "Hard rock", keys: "2" },
   Command { id: :pick(:soften), label: "Soft rock", keys: "3" },
   Command { id: :pick(:dig), label: "Dig", keys: "4" },
+  Command { id: :pick(:storm), label: "Storm", keys: "5" },
   Command { id: :pause, label: "Pause", keys: "p" },
   Command { id: :hurry, label: "Faster", keys: "f" },
   Command { id: :tilt, label: "Tilt", keys: "t" },
@@ -23,6 +24,7 @@ table icon_of(action: Action) -> icons.Drawing {
   :pick(:harden) => icons.gem
   :pick(:soften) => icons.eraser
   :pick(:dig)    => icons.shovel
+  :pick(:storm)  => icons.cloud_rain
   :pause         => icons.pause
   :hurry         => icons.fast_forward
   :tilt          => icons.triangle_right
@@ -34,6 +36,7 @@ table hint_of(action: Action) -> Str {
   :pick(:harden) => "Drag to paint a band of hard rock. It stands while the rest wears away."
   :pick(:soften) => "Paint a soft path inland from a steep stream, and watch the stream follow it."
   :pick(:dig)    => "Drag from a high river to a low valley, and steal it yourself."
+  :pick(:storm)  => "Park a storm over the head of a steep stream, and help it through the ridge."
   :pause         => "Stop time. The tools still work."
   :hurry         => "Run four times as fast."
   :tilt          => "Lift the whole island on a slant, and wake its rivers."

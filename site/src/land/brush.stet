@@ -5,6 +5,7 @@ import ./grid {
   Cell, PerCell, cell_at, cell_count, cell_under, cells_within, center, columns, map_size, margin,
 }
 import ./ground { Ground, meter, sea_level }
+import ./weather { Weather, cloud_radius }
 
 // A radius is in cells.
 pub table Tool | radius: F32 {
@@ -12,6 +13,7 @@ pub table Tool | radius: F32 {
   harden       | 5
   soften       | 5
   dig          | 3.5
+  storm        | cloud_radius
 }
 
 // Where a tool was dragged, and for how long it was held down.
@@ -20,7 +22,12 @@ pub data Stroke { tool: Tool, path: List<Vec2>, seconds: F32 }
 const highest_meters: F32 = 2400
 const lowest_trench = sea_level + 2 * meter
 
-pub fn Stroke.apply(self, edit ground: Ground, edit hardness: PerCell<Hardness>) {
+pub fn Stroke.apply(
+  self,
+  edit ground: Ground,
+  edit hardness: PerCell<Hardness>,
+  edit weather: Weather,
+) {
   claim ground.starting == old ground.starting
   claim @tool == :raise or ground.raised == old ground.raised
 
@@ -34,6 +41,7 @@ pub fn Stroke.apply(self, edit ground: Ground, edit hardness: PerCell<Hardness>)
       :harden => paint(edit hardness, at, @tool.radius, 96)
       :soften => paint(edit hardness, at, @tool.radius, 6)
       :dig => dig(edit ground, at, seconds * 25)
+      :storm => weather.call_storm(at)
     }
   }
 }

@@ -17,11 +17,9 @@ test "a hill rises under the pointer, and all of it is counted as raised" {
 }
 
 test "an island can be raised from the deepest sea, but only so high" {
-  var ground = Ground.new(List.filled(cell_count, 0))
-  var hardness: PerCell<Hardness> = List.filled(cell_count, 30)
-  stroke = Stroke { tool: :raise, path: [center(at(0, 0))], seconds: 0.1 }
-  for _ in 0..200 { stroke.apply(edit ground, edit hardness) }
-  expect 2300 * meter < ground.height(at(0, 0)) - sea_level <= 2400 * meter
+  var land = Landscape(Ground.new(List.filled(cell_count, 0)), List.filled(cell_count, 30))
+  for _ in 0..150 { drag(edit land, :raise, at(0, 0), at(0, 0)) }
+  expect 2300 * meter < land.ground.height(at(0, 0)) - sea_level <= 2400 * meter
 }
 
 test "a fast drag paints an unbroken band, and moves no ground" {

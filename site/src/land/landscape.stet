@@ -10,9 +10,11 @@ import ./plateau { Plateau }
 import ./rivers { Rivers }
 import ./scars { Scars }
 import ./sea
+import ./weather { Weather, steady_rain }
 
 pub const years_per_tick = 500
 
+// `flows` is how much water crosses each cell, in cells' worth of steady rain.
 pub type Landscape {
   pub readonly ground: Ground,
   pub readonly hardness: PerCell<Hardness>,
@@ -22,6 +24,7 @@ pub type Landscape {
   pub readonly rivers: Rivers,
   pub readonly captures: Captures,
   pub readonly scars: Scars = Scars(),
+  pub readonly weather: Weather = Weather(),
   pub readonly ticks: Int = 0,
 }
   // The basins are always those of the ground as it is now.
@@ -30,7 +33,7 @@ pub type Landscape {
 pub fn Landscape.new(take ground: Ground, take hardness: PerCell<Hardness>) -> Landscape {
   drainage = Drainage(ground.heights())
   lakes = Lakes(drainage)
-  flows = lakes.flows(drainage, List.filled(cell_count, 1))
+  flows = lakes.flows(drainage, steady_rain())
   rivers = Rivers(drainage)
   captures = Captures(drainage, rivers)
   Landscape { ground, hardness, drainage, lakes, flows, rivers, captures }
@@ -46,6 +49,7 @@ pub fn Landscape.tick(edit self) {
 
   erosion.erode(edit @ground, @drainage, @lakes, @flows, @hardness)
   sea.drift(edit @ground, @drainage, @ticks)
+  @weather.tick()
   @ticks += 1
   before = replace(edit @drainage, Drainage(@ground.heights()))
   @follow_drainage(before)
@@ -55,7 +59,7 @@ pub fn Landscape.touch(edit self, stroke: Stroke) {
   claim @ground.starting == old @ground.starting
   claim stroke.tool == :raise or @ground.raised == old @ground.raised
 
-  stroke.apply(edit @ground, edit @hardness)
+  stroke.apply(edit @ground, edit @hardness, edit @weather)
   before = replace(edit @drainage, Drainage(@ground.heights()))
   @follow_drainage(before)
 }
@@ -71,7 +75,7 @@ pub fn Landscape.tilt(edit self, high_side: Side) {
 // Brings all that follows from the drainage up to date.
 fn Landscape.follow_drainage(edit self, before: Drainage) {
   @lakes = Lakes(@drainage)
-  @flows = @lakes.flows(@drainage, List.filled(cell_count, 1))
+  @flows = @lakes.flows(@drainage, @weather.rain())
   @rivers.follow(@drainage)
 
   diverted = captures.diversions(before, @drainage)
@@ -80,5 +84,6 @@ fn Landscape.follow_drainage(edit self, before: Drainage) {
     @scars.abandon(cell, before, @drainage, @ground.soil, @ticks)
   }
 
-  @scars.heal(@ground.soil, @flows)
+  // A passing flood doesn't bring a dead river back.
+  @scars.heal(@ground.soil, @lakes.flows(@drainage, steady_rain()))
 }

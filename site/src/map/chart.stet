@@ -4,9 +4,11 @@ import gpu
 import graphics { Frame }
 import shading { Rgb, Rgba, Vec2, black, exp, transparent, vec2 }
 import ../land/reach { Reach }
+import ../land/weather { Cloud }
 import ./camera
 import ./dye { Dye }
 import ./paint
+import ./sky
 import ./snapshot { DryBed, Snapshot, Stream }
 import ./strokes { Ring }
 import ./terrain { Terrain }
@@ -16,6 +18,7 @@ pub type Chart {
   dye: Dye,
   streams: gpu.Buffer<Stream>,
   scars: gpu.Buffer<DryBed>,
+  clouds: gpu.Buffer<Cloud>,
   time: F32 = 0,
 }
 
@@ -25,6 +28,7 @@ pub fn Chart.new(snapshot: Snapshot) -> Chart {
     dye: Dye(snapshot),
     streams: gpu.Buffer.of(snapshot.streams),
     scars: gpu.Buffer.of(snapshot.scars),
+    clouds: gpu.Buffer.of(snapshot.clouds),
   }
 }
 
@@ -32,6 +36,7 @@ pub fn Chart.new(snapshot: Snapshot) -> Chart {
 pub fn Chart.follow(edit self, snapshot: Snapshot) {
   @terrain.follow(snapshot)
   @dye.follow(snapshot)
+  @clouds = gpu.Buffer.of(snapshot.clouds)
   @scars = gpu.Buffer.of(snapshot.scars)
   @streams = gpu.Buffer.of(snapshot.streams)
 }
@@ -56,6 +61,7 @@ pub fn Chart.draw(self, canvas: HTMLCanvasElement, rings: [Ring], trace: [Reach]
   frame.render_to_screen(black, (edit pass) => {
     pass.camera = view
     pass.fill(point => @color_at(point.position_2d(), pixel, lines.sample(point.uv)))
+    sky.draw_clouds(edit pass, @clouds, pixel, @time)
     strokes.draw_rings(edit pass, rings, pixel)
   })
 }

@@ -87,7 +87,7 @@ pub fn sea(spot: Spot, at: Vec2, time: F32) -> Rgb {
   nearness = smoothstep(0, 14, to_edge.x) * smoothstep(0, 12, to_edge.y)
   depth = max(-spot.altitude, 0)
   water = deep_sea
-    .mix(open_sea, exp(-depth / 3000) * nearness)
+    .mix(open_sea, smoothstep(8000, -1000, depth).powi(2) * nearness)
     .mix(shallows, exp(-depth.sqrt() / 17) * nearness * 0.8)
 
   swirl = noise(at * 0.3 + vec2(noise(at * 0.13 + time * 0.1) * 3, time * 0.15))

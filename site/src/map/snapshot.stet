@@ -5,6 +5,7 @@ import ../land/grid { Cell, cell_count }
 import ../land/ground { meter, sea_level }
 import ../land/landscape { Landscape }
 import ../land/reach { Reach }
+import ../land/weather { Cloud }
 import ./tints { Tint, sea_tint }
 
 // Each cell has an altitude in meters, the four bytes of its `cover`, and its `drain`.
@@ -14,6 +15,7 @@ pub data Snapshot {
   drains: List<u32>,
   streams: List<Stream>,
   scars: List<DryBed>,
+  clouds: List<Cloud>,
 }
 
 pub data Stream { reach: Reach, steps_to_end: F32 }
@@ -31,6 +33,7 @@ pub fn Snapshot.new(land: Landscape) -> Snapshot {
     covers: List.filled_by(cell_count, cell => cover(land, cell)),
     drains: drains(land),
     streams: streams(land),
+    clouds: land.weather.clouds(),
     scars: land.scars.by_cell.map((_, scar) => DryBed {
       reach: scar.reach,
       age: F32(land.ticks - scar.tick),
