@@ -95,6 +95,27 @@ pub fn erode(
   }
 }
 
+// The water that spills from a lake saws at the crest of its rim, so no dam lasts for ever.
+pub fn cut_rims(
+  edit ground: Ground,
+  lakes: Lakes,
+  flows: PerCell<Int>,
+  hardness: PerCell<Hardness>,
+) {
+  claim ground.raised == old ground.raised and ground.starting == old ground.starting
+
+  for bottom, lake in lakes.by_bottom {
+    crest = if ground.height(lake.brink) > ground.height(lake.spillway) {
+      lake.brink
+    } else {
+      lake.spillway
+    }
+
+    power = min(flows[bottom], 1000) * softness[hardness[crest]] / 100
+    ground.lift(crest, max(min(power, ground.height(crest) - ground.height(bottom)), 0))
+  }
+}
+
 // How high each cell can rise in one tick, without damming any cell that drains into it.
 fn ceilings_of(drainage: Drainage) -> PerCell<Int> {
   var ceilings = drainage.heights.map(height => height + 2 * fastest_settling)

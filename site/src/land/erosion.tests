@@ -43,3 +43,18 @@ test "silt fills a hollow until it drains" {
   expect after.soil[at(2, 1)] > 9 * meter
   expect not Drainage(after.heights()).is_in_hollow(at(2, 1))
 }
+
+test "an overflow cuts a soft dam faster than a hard one" {
+  crests = [10, 90].map(hardness => {
+    var ground = island(["99999", "98341", "99999"])
+    cut_rims(
+      edit ground,
+      Lakes(Drainage(ground.heights())),
+      List.filled(cell_count, 500),
+      List.filled(cell_count, hardness),
+    )
+    (ground.height(at(3, 1)) - sea_level) / meter
+  })
+
+  expect crests == [36, 39]
+}

@@ -48,6 +48,7 @@ pub fn Landscape.tick(edit self) {
   claim @ground.raised == old @ground.raised and @ground.starting == old @ground.starting
 
   erosion.erode(edit @ground, @drainage, @lakes, @flows, @hardness)
+  erosion.cut_rims(edit @ground, @lakes, @flows, @hardness)
   sea.drift(edit @ground, @drainage, @ticks)
   @weather.tick()
   @ticks += 1

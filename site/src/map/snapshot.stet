@@ -4,7 +4,7 @@ import shading { rgba }
 import ../land/grid { Cell, cell_count }
 import ../land/ground { meter, sea_level }
 import ../land/landscape { Landscape }
-import ../land/reach { Reach }
+import ../land/reach { Reach, bed }
 import ../land/weather { Cloud }
 import ./tints { Tint, sea_tint }
 
@@ -32,7 +32,7 @@ pub fn Snapshot.new(land: Landscape) -> Snapshot {
     altitudes: land.drainage.heights.map(height => meters(height - sea_level)),
     covers: List.filled_by(cell_count, cell => cover(land, cell)),
     drains: drains(land),
-    streams: streams(land),
+    streams: streams(land) + overflows(land),
     clouds: land.weather.clouds(),
     scars: land.scars.by_cell.map((_, scar) => DryBed {
       reach: scar.reach,
@@ -78,6 +78,22 @@ fn streams(land: Landscape) -> List<Stream> {
     if next == cell or flow < least_flow { continue }
     steps_to_end[cell] = steps_to_end[next] + 1
     found.push(Stream { reach: Reach(drainage, cell, flow), steps_to_end: steps_to_end[cell] })
+  }
+
+  found
+}
+
+// A lake's water has to cross from its bottom to its spillway. Where the lake is too shallow to be
+// drawn, the river would otherwise have a gap in it.
+fn overflows(land: Landscape) -> List<Stream> {
+  var found = List<Stream>()
+  for bottom, lake in land.lakes.by_bottom {
+    way_in =
+      ([lake.spillway] + land.drainage.path_from(lake.brink)).map(cell => bed(land.drainage, cell))
+    for k in 1..way_in.size {
+      piece = Reach { start: way_in[k], end: way_in[k - 1], flow: F32(land.flows[bottom]) }
+      found.push(Stream { reach: piece, steps_to_end: F32(k) })
+    }
   }
 
   found
