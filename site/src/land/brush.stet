@@ -37,7 +37,7 @@ pub fn Stroke.apply(
   seconds = @seconds / F32(max(dabs.size, 1)) + 0.03
   for at in dabs {
     match @tool {
-      :raise => raise_hill(edit ground, at, seconds * 600)
+      :raise => raise_hill(edit ground, at, seconds * 950)
       :harden => paint(edit hardness, at, @tool.radius, 96)
       :soften => paint(edit hardness, at, @tool.radius, 6)
       :dig => dig(edit ground, at, seconds * 25)

@@ -6,7 +6,7 @@ import ../land/grid { map_size }
 import ./terrain { Spot }
 
 const sunlight = rgb(1.0, 0.9, 0.68)
-const skylight = rgb(0.26, 0.3, 0.45)
+const skylight = rgb(0.29, 0.33, 0.5)
 const toward_sun = vec3(-0.6, -0.6, 0.53)
 
 const sand = srgb(0xe9d6a4)
@@ -31,7 +31,7 @@ pub fn land(spot: Spot, tint: Rgb, at: Vec2, pixel: F32) -> Rgb {
   // High ground is paler, and soil is greener than bare rock.
   bare = (tint * 0.8).mix(tint.mix(sand, 0.14), smoothstep(50, 750, spot.altitude))
   color =
-    bare.mix(meadow, spot.soil * 0.22).mix(rgb(1, 1, 1), smoothstep(900, 2000, spot.altitude) * 0.6)
+    bare.mix(meadow, spot.soil * 0.22).mix(rgb(1, 1, 1), smoothstep(950, 1800, spot.altitude) * 0.6)
   color * hatching(spot, at, pixel) * (1 - contour(spot, pixel) * 0.16)
 }
 
@@ -58,7 +58,7 @@ pub fn light(spot: Spot, at: Vec2) -> Rgb {
   grain = vec2(noise(at * 1.3), noise(at * 1.3 + 40)) - 0.5
   slope = (spot.slope + grain * steepness * 0.3) * (9 / (1 + steepness * 4))
   facing = vec3(-slope.x, -slope.y, 1).normalize_or_zero().dot(toward_sun)
-  (skylight + sunlight * saturate(facing * 0.8 + 0.2).pow(1.3) * 1.2) * spot.daylight
+  (skylight + sunlight * saturate(facing * 0.8 + 0.2).pow(1.3) * 1.12) * spot.daylight
 }
 
 // `lines` is what strokes.stet drew here.

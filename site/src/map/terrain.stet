@@ -83,7 +83,13 @@ fn daylight(readings: Grid<Reading>, x: Int, y: Int) -> F32 {
     + surface(readings, x, y -% 2)
     + surface(readings, x, y +% 2)
   prominence = here - around / 4
-  1 - smoothstep(0.12, 0.4, horizon) * 0.3 + prominence / (prominence.abs() + 40) * 0.3
+
+  // Whole hillsides are shaded too, or the gullies on them would hide their shape.
+  sunward = surface(readings, x +% 3, y +% 3) - surface(readings, x -% 3, y -% 3)
+  1
+    + sunward / (sunward.abs() + 200) * 0.3
+    - smoothstep(0.12, 0.4, horizon) * 0.12
+    + prominence / (prominence.abs() + 40) * 0.3
 }
 
 pub fn Terrain.spot(self, at: Vec2) -> Spot {

@@ -24,11 +24,11 @@ pub const colors: List<Rgb> = List.filled_by(sea_tint + 1, tint => color_of(tint
 
 fn color_of(tint: Tint) -> Rgb {
   if tint >= first_hollow_tint {
-    return oklch(0.64 + F32(tint - first_hollow_tint) * 0.035, 0.015, 0.8)
+    return oklch(0.68 + F32(tint - first_hollow_tint) * 0.03, 0.015, 0.8)
   }
 
   if tint >= river_limit {
-    return oklch(0.74, 0.05, 0.15 + F32(tint - river_limit) * 0.027)
+    return oklch(0.78, 0.055, 0.15 + F32(tint - river_limit) * 0.027)
   }
 
   hue = (F32(tint % hue_count) + 0.5) / F32(hue_count)
