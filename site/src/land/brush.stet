@@ -89,9 +89,10 @@ pub fn tilt(edit ground: Ground, high_side: Side) {
 // built. It doesn't rise near the edge of the map.
 fn push_up(edit ground: Ground, cell: Cell, meters: F32) {
   altitude = F32(ground.height(cell) - sea_level) / F32(meter)
-  ease = saturate(1 - altitude / highest_meters) * 1.4 + max(-altitude, 0) / 120
-  amount = meters * ease * smoothstep(6, 14, F32(margin(cell))) * F32(meter)
-  ground.raise(cell, amount.to_int_clamped(0, sea_level))
+  rise = meters * saturate(1 - altitude / highest_meters) * 1.4
+    + max(-altitude, 0) * saturate(meters / 150)
+  amount = rise * smoothstep(6, 14, F32(margin(cell))) * F32(meter)
+  ground.raise(cell, amount.to_int_clamped())
 }
 
 fn paint(edit hardness: PerCell<Hardness>, at: Vec2, radius: F32, wanted: Hardness) {

@@ -22,6 +22,13 @@ test "an island can be raised from the deepest sea, but only so high" {
   expect 2300 * meter < land.ground.height(at(0, 0)) - sea_level <= 2400 * meter
 }
 
+test "a slow frame doesn't throw the seabed into the sky" {
+  var land =
+    Landscape(Ground.new(List.filled(cell_count, 4000 * meter)), List.filled(cell_count, 30))
+  land.touch(Stroke { tool: :raise, path: [center(at(0, 0))], seconds: 0.2 })
+  expect land.drainage.heights.all(height => height < sea_level + 500 * meter)
+}
+
 test "a fast drag paints an unbroken band, and moves no ground" {
   var land = valleys()
   drag(edit land, :harden, at(20, 0), at(20, 23))

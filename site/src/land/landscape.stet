@@ -85,6 +85,5 @@ fn Landscape.follow_drainage(edit self, before: Drainage) {
     @scars.abandon(cell, before, @drainage, @ground.soil, @ticks)
   }
 
-  // A passing flood doesn't bring a dead river back.
-  @scars.heal(@ground.soil, @lakes.flows(@drainage, steady_rain()))
+  @scars.heal(@ground.soil, @drainage.areas)
 }

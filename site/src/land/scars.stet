@@ -31,9 +31,10 @@ pub fn Scars.abandon(
   }
 }
 
-pub fn Scars.heal(edit self, soil: PerCell<Size>, flows: PerCell<Int>) {
+// A flood or a lake's overflow may cover a scar for a while, but only its old basin can heal it.
+pub fn Scars.heal(edit self, soil: PerCell<Size>, areas: PerCell<Int>) {
   @by_cell.retain(
-    (cell, scar) => F32(flows[cell]) < scar.reach.flow * 0.8
+    (cell, scar) => F32(areas[cell]) < scar.reach.flow * 0.8
       and soil[cell] < scar.soil + burial_depth
   )
 }

@@ -34,10 +34,7 @@ pub fn Snapshot.new(land: Landscape) -> Snapshot {
     drains: drains(land),
     streams: streams(land) + overflows(land),
     clouds: land.weather.clouds(),
-    scars: land.scars.by_cell.map((_, scar) => DryBed {
-      reach: scar.reach,
-      age: F32(land.ticks - scar.tick),
-    }),
+    scars: dry_beds(land),
   }
 }
 
@@ -94,6 +91,16 @@ fn overflows(land: Landscape) -> List<Stream> {
       piece = Reach { start: way_in[k], end: way_in[k - 1], flow: F32(land.flows[bottom]) }
       found.push(Stream { reach: piece, steps_to_end: F32(k) })
     }
+  }
+
+  found
+}
+
+fn dry_beds(land: Landscape) -> List<DryBed> {
+  var found = List<DryBed>()
+  for cell, scar in land.scars.by_cell {
+    if F32(land.flows[cell]) >= scar.reach.flow * 0.8 { continue }
+    found.push(DryBed { reach: scar.reach, age: F32(land.ticks - scar.tick) })
   }
 
   found
