@@ -42,6 +42,10 @@ pub fn are_neighbors(a: Cell, b: Cell) -> Bool {
   a != b and (a % columns - b % columns).abs() <= 1 and (a / columns - b / columns).abs() <= 1
 }
 
+pub proof fn steps_reach_every_neighbor(cell: Cell, other: Cell) {
+  claim if margin(cell) > 0 { are_neighbors(cell, other) == steps.has(other - cell) }
+}
+
 // The slope of a drop over one step. A diagonal step is longer, so the same drop is gentler.
 pub fn slope(drop: Int, step: Int) -> Int {
   if step.abs() == 1 or step.abs() == columns { drop * 10 } else { drop * 7 }

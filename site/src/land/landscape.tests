@@ -1,3 +1,7 @@
+import shading { random, vec2 }
+import ./brush { Tool }
+import ./grid { map_size }
+
 test "rain wears a plateau down, without losing any of it or digging a hollow" {
   var land = Landscape.from_seed(1)
   total = land.ground.rock.sum()
@@ -6,4 +10,30 @@ test "rain wears a plateau down, without losing any of it or digging a hollow" {
   expect soil > 0 and silt > 0
   expect rock + soil + silt == total
   expect not land.drainage.order.any(cell => land.drainage.is_in_hollow(cell))
+}
+
+test "left alone, a plateau has a large valley stolen within two minutes" {
+  set_time_limit(3m)
+  var land = Landscape.from_seed(each(1..=3))
+  while not land.captures.latest.any(capture => capture.area > 300) {
+    expect land.ticks < 1200
+    land.tick()
+  }
+}
+
+test "after a rowdy lesson the total holds, and all the rain still reaches the sea" {
+  set_time_limit(3m)
+  var land = Landscape.from_seed(4)
+  for k in 0..150 {
+    path = List.filled_by(2, end => vec2(random(k * 4 + end), random(k * 4 + end + 2)) * map_size)
+    land.touch(Stroke { tool: Tool.all[k % Tool.all.size], path, seconds: 0.1 })
+    if k % 40 == 0 { land.tilt(Side.all[k / 40]) }
+    land.tick()
+  }
+
+  (ground, sea_cells) =
+    (land.ground, land.drainage.order.filter(cell => land.drainage.is_sea(cell)))
+  expect ground.rock.sum() + ground.soil.sum() + ground.silt.sum()
+    == Plateau(4).rock().sum() + ground.raised
+  expect sea_cells.sum(cell => land.flows[cell]) == land.weather.rain().sum()
 }
