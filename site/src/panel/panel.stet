@@ -34,7 +34,7 @@ pub view Panel(latest: Report?, journey: Journey?) {
 view CaptureLog(captures: List<Capture>, now: Int) {
   <section class="captures">
     <h2>"Captures" <small class="year">{year_text(now)}</small></h2>
-    if captures.is_empty() { <p>"None yet. The rain is working on it."</p> }
+    if report.lull_text(captures.first()?.tick, now) is some(text) { <p>{text}</p> }
     <ol role="log" aria-label="Captures" tabindex="0">
       for capture in captures {
         <li>

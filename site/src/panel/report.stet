@@ -24,6 +24,17 @@ pub fn Report.new(land: Landscape) -> Report {
   }
 }
 
+// What to say while there's no capture to watch.
+pub fn lull_text(last_capture: Int?, now: Int) -> Str? {
+  if now - (last_capture else 0) > 900 {
+    return "The rivers have settled. Tilt the island to wake them."
+  }
+
+  if last_capture is none { "None yet. The rain is working on it." } else { none }
+}
+
+expect lull_text(100, 1000) is none and lull_text(100, 1001) is not none
+
 pub fn year_text(tick: Int) -> Text { "year {(tick * years_per_tick).with_commas()}" }
 
 pub fn area_text(cells: Int) -> Text { "{(cells / cells_per_km.pow(2)).with_commas()} km²" }
