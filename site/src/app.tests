@@ -1,6 +1,6 @@
 import shading { vec2 }
 import test_tabs { css, open_tab, wait }
-import ./land/grid { center }
+import ./land/grid { cells_within, center }
 import ./land/landscape { Landscape }
 import ./land/reach
 import ./looking {
@@ -85,6 +85,33 @@ test "a capture turns the valley the thief's color, and leaves a pale scar" {
   draw(tab)
   expect are_tinted(tab, valley, capture.thief) and not are_tinted(tab, valley, capture.victim)
   expect dry_bed.all(place => brightness(color_of(tab, place)) > 180)
+}
+
+test "the thief's color takes a moment to reach the far end of the valley" {
+  set_time_limit(4m)
+  (tab, (land, capture)) = (open_map(), first_great_capture())
+  far = sample(
+    land,
+    cell => is_open_ground(land, cell)
+      and (land.drainage.path_from(cell).find(capture.elbow) else 0) > 35,
+  )
+  wait(100ms * (capture.tick + 1))
+  draw(tab)
+  expect tab.count(css("ol li")) == 1 and are_tinted(tab, far, capture.victim)
+}
+
+test "silt clouds the sea at the rivers' mouths" {
+  set_time_limit(4m)
+  (tab, (land, capture)) = (open_map(), first_great_capture())
+  offshore = land.drainage.order.filter(
+    cell => cells_within(center(cell), 2).all(near => land.drainage.is_sea(near))
+  )
+  plume = center(offshore.max_by(cell => land.ground.silt[cell]) else panic("no sea"))
+  draw(tab)
+  clear = color_of(tab, plume)
+  wait(100ms * capture.tick)
+  draw(tab)
+  expect color_of(tab, plume).r > clear.r + 30
 }
 
 test "the map comes back after the GPU is lost" {

@@ -86,11 +86,12 @@ fn daylight(readings: Grid<Reading>, x: Int, y: Int) -> F32 {
 
   // Whole hillsides are shaded too, or the gullies on them would hide their shape.
   sunward = surface(readings, x +% 3, y +% 3) - surface(readings, x -% 3, y -% 3)
-  1
-    + sunward / (sunward.abs() + 200) * 0.3
-    - smoothstep(0.12, 0.4, horizon) * 0.12
-    + prominence / (prominence.abs() + 40) * 0.3
+  shadow = smoothstep(0.12, 0.4, horizon)
+  1 + (level_off(sunward / 200) + level_off(prominence / 40)) * 0.3 - shadow * 0.12
 }
+
+// Squeezes any number into the range from -1 to 1.
+fn level_off(x: F32) -> F32 { x / (x.abs() + 1) }
 
 pub fn Terrain.spot(self, at: Vec2) -> Spot {
   (relief, cover) = (sample_smoothly(@relief, at), sample_smoothly(@cover, at))
@@ -105,12 +106,12 @@ pub fn Terrain.spot(self, at: Vec2) -> Spot {
   }
 }
 
-// A quadratic spline through nine cells, from four samples. It hides the corners of the grid.
+// A slight blur, from four samples, hides the corners of the grid.
 fn sample_smoothly(texture: Texture, at: Vec2) -> Rgba {
   corner = at.map(floor)
   within = at - corner
-  bend = within * (within - 1) * 0.5
-  (low, high) = ((at - bend - 0.25) / map_size, (at + bend + 0.25) / map_size)
+  spread = within * (within - 1) * 0.5 + 0.25
+  (low, high) = ((at - spread) / map_size, (at + spread) / map_size)
   (
     texture.sample(low) + texture.sample(high) + texture.sample(vec2(low.x, high.y))
       + texture.sample(vec2(high.x, low.y))
