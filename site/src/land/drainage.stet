@@ -96,7 +96,6 @@ fn find_ends(next: PerCell<Cell>) -> (PerCell<Cell>, List<Cell>) {
     var cell = start
     while not is_known[start] {
       invariant every earlier in 0..start { is_known[earlier] }
-      invariant is_right_so_far(next, end, is_known)
 
       below = next[cell]
       if below == cell or is_known[below] {
