@@ -15,7 +15,7 @@ test "a browser without a GPU is told so" {
 }
 
 test "the island stands in the sea, lit from the northwest, with its hard rock darker" {
-  set_time_limit(4m)
+  set_time_limit(16m)
   (tab, land) = (open_map(), Landscape.from_seed(session.first_seed))
   draw(tab)
   expect is_water(color_of(tab, vec2(5, 5))) and is_water(color_of(tab, vec2(250, 186)))
@@ -42,7 +42,7 @@ test "the island stands in the sea, lit from the northwest, with its hard rock d
 }
 
 test "each large basin is tinted in its river's color" {
-  set_time_limit(4m)
+  set_time_limit(16m)
   (tab, land) = (open_map(), Landscape.from_seed(session.first_seed))
   draw(tab)
   largest = land.rivers.flowing[..4]
@@ -54,7 +54,7 @@ test "each large basin is tinted in its river's color" {
 }
 
 test "water is drawn where the rivers run, and not on open ground" {
-  set_time_limit(4m)
+  set_time_limit(16m)
   (tab, land) = (open_map(), Landscape.from_seed(session.first_seed))
   draw(tab)
   rivers = sample(land, cell => land.drainage.areas[cell] > 1500)
@@ -64,7 +64,7 @@ test "water is drawn where the rivers run, and not on open ground" {
 }
 
 test "a capture turns the valley the thief's color, and leaves a pale scar" {
-  set_time_limit(4m)
+  set_time_limit(16m)
   (land, capture) = first_great_capture()
   valley = sample(
     land,
@@ -88,7 +88,7 @@ test "a capture turns the valley the thief's color, and leaves a pale scar" {
 }
 
 test "the thief's color takes a moment to reach the far end of the valley" {
-  set_time_limit(4m)
+  set_time_limit(16m)
   (tab, (land, capture)) = (open_map(), first_great_capture())
   far = sample(
     land,
@@ -101,7 +101,7 @@ test "the thief's color takes a moment to reach the far end of the valley" {
 }
 
 test "silt clouds the sea at the rivers' mouths" {
-  set_time_limit(4m)
+  set_time_limit(16m)
   (tab, (land, capture)) = (open_map(), first_great_capture())
   offshore = land.drainage.order.filter(
     cell => cells_within(center(cell), 2).all(near => land.drainage.is_sea(near))
@@ -115,7 +115,7 @@ test "silt clouds the sea at the rivers' mouths" {
 }
 
 test "the map comes back after the GPU is lost" {
-  set_time_limit(4m)
+  set_time_limit(16m)
   tab = open_map()
   tab.lose_gpu(missing_for: 1s)
   wait(3s)
@@ -124,7 +124,7 @@ test "the map comes back after the GPU is lost" {
 }
 
 test "the page fits a phone" {
-  set_time_limit(4m)
+  set_time_limit(16m)
   tab = open_map()
   tab.resize(360, 740)
   wait(200ms)

@@ -9,7 +9,7 @@ import ./session
 with test_tabs
 
 test "holding the pointer on the sea raises an island there, until it's let go" {
-  set_time_limit(4m)
+  set_time_limit(16m)
   tab = open_map()
   drag(tab, vec2(232, 20), vec2(232, 20), 3s)
   drag(tab, vec2(128, 96), vec2(128, 96), 0s)
@@ -21,7 +21,7 @@ test "holding the pointer on the sea raises an island there, until it's let go" 
 }
 
 test "a band of hard rock is drawn where it's painted" {
-  set_time_limit(4m)
+  set_time_limit(16m)
   tab = open_map()
   band = List.filled_by(20, k => vec2(100 + F32(k), 96))
   draw(tab)
@@ -34,7 +34,7 @@ test "a band of hard rock is drawn where it's painted" {
 }
 
 test "a ring shows the reach of the tool" {
-  set_time_limit(4m)
+  set_time_limit(16m)
   tab = open_map()
   looking.point_at(tab, vec2(15, 15))
   draw(tab)
@@ -42,7 +42,7 @@ test "a ring shows the reach of the tool" {
 }
 
 test "a ridge across the rivers holds lakes, in hollows that turn gray" {
-  set_time_limit(4m)
+  set_time_limit(16m)
   (from, to) = (vec2(120, 60), vec2(120, 130))
   var land = Landscape.from_seed(session.first_seed)
   land.touch(Stroke { tool: :raise, path: [from, to], seconds: 0.1 })

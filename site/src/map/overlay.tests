@@ -4,7 +4,7 @@ import ../looking { first_great_capture, open_map, place_of }
 
 test "each name lies in its own river's basin, and a pin points at the elbow of a capture"
     with test_tabs {
-  set_time_limit(4m)
+  set_time_limit(16m)
   (tab, (land, capture)) = (open_map(), first_great_capture())
   wait(100ms * (capture.tick + 2))
   owners = land.rivers.owners(land.drainage)

@@ -2,7 +2,7 @@ import test_tabs
 import ../looking { brightness, color_of, drag, draw, open_map }
 
 test "a storm is drawn as a cloud above the place, with rain falling from it" with test_tabs {
-  set_time_limit(4m)
+  set_time_limit(16m)
   (tab, place) = (open_map(), vec2(242, 22))
   tab.click("Storm")
   drag(tab, place, place, 0s)

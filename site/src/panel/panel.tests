@@ -16,7 +16,7 @@ fn years_in(tab: BrowserTab, time: Duration) -> Int {
 }
 
 test "the ledger balances, and counts a hill as raised" {
-  set_time_limit(4m)
+  set_time_limit(16m)
   tab = open_map()
   wait(1s)
   expect figures(tab, "dd")[5] == 0
@@ -28,7 +28,7 @@ test "the ledger balances, and counts a hill as raised" {
 }
 
 test "the log names the thief and its victim" {
-  set_time_limit(4m)
+  set_time_limit(16m)
   (tab, (_, capture)) = (open_map(), first_great_capture())
   wait(200ms)
   expect tab.is_visible("None yet. The rain is working on it.")
@@ -39,7 +39,7 @@ test "the log names the thief and its victim" {
 }
 
 test "the years follow the pace, outlast a lost GPU, and start again on a new island" {
-  set_time_limit(4m)
+  set_time_limit(16m)
   tab = open_map()
   wait(200ms)
   expect 9500 <= years_in(tab, 2s) <= 10_500

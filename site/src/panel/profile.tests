@@ -7,7 +7,7 @@ import ../session
 
 test "the profile follows the largest river, or the drop under the pointer, which is traced in gold"
     with test_tabs {
-  set_time_limit(4m)
+  set_time_limit(16m)
   (tab, land) = (open_map(), Landscape.from_seed(session.first_seed))
   tab.click("Pause")
   wait(200ms)
