@@ -9,3 +9,8 @@ svg { position: absolute; inset: 0; width: 100%; height: 100%; pointer-events: n
 .pulse { fill: none; stroke: white; stroke-width: 0.7; opacity: 0; animation: pulse 1.2s ease-out 3; }
 @keyframes pulse { from { scale: 0.05; opacity: 1; } }
 @media (prefers-reduced-motion: reduce) { .pulse { animation: none; } }
+
+@media (max-width: 36rem) {
+  .name { font-size: 6.5px; }
+  .marker, .count { scale: 1.9; }
+}
