@@ -1,5 +1,5 @@
 // Small islands for tests to work on.
-import ./grid { Cell, cell_at, cell_count }
+import ./grid { Cell, PerCell, cell_at, cell_count, columns }
 import ./ground { Ground, meter, sea_level }
 
 // The cell at a column and a row of an island's sketch.
@@ -35,4 +35,38 @@ pub fn breach(edit ground: Ground, column: Int) {
     floor = sea_level + (200 - column + (18 - row) * 5) * meter
     ground.lift(at(column, row), ground.height(at(column, row)) - floor)
   }
+}
+
+// A valley of `mesa`. It drains about three cells for each cell of its length. If it `joins_next`,
+// it turns into its southern neighbor on the flats, and they share a mouth.
+pub data Gorge { length: Int, joins_next: Bool = false }
+
+const coast = 200
+
+// The cell of a gorge's stream that's this far from the sea.
+pub fn in_gorge(gorge: Int, inland: Int) -> Cell { cell_at(coast - inland, 3 * gorge + 2) }
+
+// The heights of a level mesa, which these gorges drain to the east, side by side.
+pub fn mesa(gorges: [Gorge]) -> PerCell<Int> {
+  var heights: PerCell<Int> = List.filled_by(cell_count, cell => if cell % columns < coast {
+    sea_level + 900 * meter
+  } else {
+    sea_level
+  })
+
+  for k, gorge in gorges {
+    bend = sea_level + 30 * meter - k * 300
+    heights[in_gorge(k, 2)] = bend
+    if gorge.joins_next {
+      for step in 1..=2 { heights[in_gorge(k, 2) + step * columns] = bend - step * 100 }
+    } else {
+      heights[in_gorge(k, 1)] = sea_level + meter
+    }
+
+    for inland in 3..=gorge.length {
+      heights[in_gorge(k, inland)] = sea_level + (38 + inland) * meter
+    }
+  }
+
+  heights
 }

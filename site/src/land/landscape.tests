@@ -1,6 +1,6 @@
 import shading { random, vec2 }
 import ./brush { Tool }
-import ./grid { map_size }
+import ./grid { cell_at, map_size }
 
 test "rain wears a plateau down, without losing any of it or digging a hollow" {
   var land = Landscape.from_seed(1)
@@ -36,4 +36,30 @@ test "after a rowdy lesson the total holds, and all the rain still reaches the s
   expect ground.rock.sum() + ground.soil.sum() + ground.silt.sum()
     == Plateau(4).rock().sum() + ground.raised
   expect sea_cells.sum(cell => land.flows[cell]) == land.weather.rain().sum()
+}
+
+const opening_seed = 13
+
+fn run_until(edit land: Landscape, year: Int) {
+  while land.ticks * years_per_tick < year { land.tick() }
+}
+
+test "on the opening island, two valleys share a mouth for a while, and come back as they were" {
+  set_time_limit(10m)
+  var land = Landscape.from_seed(opening_seed)
+  run_until(edit land, 402_500)
+  damson = land.rivers.ending_at(cell_at(210, 31)) else panic("no name")
+  valley = land.drainage.heart_of_valley(cell_at(210, 31))
+  speedwell = land.rivers.ending_at(land.drainage.end[cell_at(194, 53)]) else panic("no name")
+
+  run_until(edit land, 403_000)
+  expect land.rivers.ending_at(land.drainage.end[valley]) == speedwell
+  expect not land.rivers.flowing.any(river => river.id == damson)
+  run_until(edit land, 404_500)
+  expect land.rivers.ending_at(cell_at(210, 31)) == damson
+
+  run_until(edit land, 1_156_500)
+  lichen = land.rivers.ending_at(cell_at(138, 15)) else panic("no name")
+  run_until(edit land, 1_159_000)
+  expect land.rivers.ending_at(cell_at(138, 15)) == lichen
 }

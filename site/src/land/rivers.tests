@@ -1,4 +1,4 @@
-import ./islands { at, breach, two_valleys }
+import ./islands { Gorge, at, breach, in_gorge, mesa, two_valleys }
 import ./plateau { Plateau }
 
 fn river_of(rivers: Rivers, drainage: Drainage, cell: Cell) -> RiverId? {
@@ -55,4 +55,25 @@ test "when the names run out, the large rivers still get one each" {
     expect Set.of(rivers.flowing.map(river => river.end)).size == rivers.flowing.size
     expect rivers.unnamed_outlets(drainage).all(end => drainage.areas[end] < 200)
   }
+}
+
+// Reshapes a mesa, and returns the color that each gorge shows.
+fn reshape(edit rivers: Rivers, gorges: [Gorge]) -> List<RiverId?> {
+  drainage = Drainage(mesa(gorges))
+  rivers.follow(drainage)
+  List.filled_by(gorges.size, k => river_of(rivers, drainage, in_gorge(k, 3)))
+}
+
+test "a gully of 4 km² takes no name from rivers of 6 km², or from one of 20 km² that shares a mouth" {
+  var gorges = List.filled(river_limit, Gorge { length: 32 }) + [Gorge { length: 5 }]
+  (gorges[0].length, gorges[1].length) = (107, 150)
+  var rivers = Rivers {}
+  original = reshape(edit rivers, gorges)
+  expect original.count(color => color is not none) == river_limit
+
+  gorges[0].joins_next = true
+  gorges[river_limit].length = 22
+  expect reshape(edit rivers, gorges) == [original[1]] + original[1..]
+  gorges[0].joins_next = false
+  expect reshape(edit rivers, gorges) == original
 }
