@@ -32,12 +32,18 @@ pub data River { id: RiverId, anchor: Cell, end: Cell, area: Int }
 // The largest come first. A river that has joined another on the flats is `merged`, and gets its
 // name back if they part again.
 pub type Rivers { pub readonly flowing: List<River> = [], merged: List<River> = [] }
+  // No two rivers have the same name at once.
+  claim every id: RiverId { bearers(@flowing, id) + bearers(@merged, id) <= 1 }
+
+spec fn bearers(rivers: [River], id: RiverId) -> Int { rivers.count(river => river.id == id) }
 
 pub fn Rivers.new(drainage: Drainage) -> Rivers {
   var rivers = Rivers {}
   rivers.follow(drainage)
   rivers
 }
+
+fn Rivers.all(self) -> List<River> { @flowing + @merged }
 
 pub fn Rivers.ending_at(self, end: Cell) -> RiverId? {
   @flowing.first_where(river => river.end == end)?.id
@@ -78,13 +84,22 @@ fn Rivers.unnamed_outlets(self, drainage: Drainage) -> List<Cell> {
 
 // If every name is taken, a merged river gives up its own, or else a much smaller one does.
 fn Rivers.name(edit self, drainage: Drainage, end: Cell) {
+  // Each river keeps its name, unless it's the smallest and this larger basin needs it.
+  spec known = old @all()
+  claim every river in known {
+    @all().any(kept => kept.id == river.id and kept.end == river.end)
+      or (known.size == river_limit
+        and river.area < drainage.areas[end]
+        and known.all(other => river.area <= other.area))
+  }
+
   if @flowing.size + @merged.size == river_limit and @merged.pop() is none {
     smaller =
       @flowing.find_last_where(river => river.area * 3 < drainage.areas[end] * 2) else return
     _ = @flowing.remove(smaller)
   }
 
-  taken = (@flowing + @merged).map(river => river.id)
+  taken = @all().map(river => river.id)
   ids: List<RiverId> = List.filled_by(river_limit, id => id)
   best =
     ids.filter(id => not taken.has(id)).min_by(id => @clash(id, end)) else panic("a name was freed")

@@ -1,3 +1,4 @@
+import ./grid { columns }
 import ./islands { Gorge, at, breach, in_gorge, mesa, two_valleys }
 import ./plateau { Plateau }
 
@@ -76,4 +77,49 @@ test "a gully of 4 km² takes no name from rivers of 6 km², or from one of 20 k
   expect reshape(edit rivers, gorges) == [original[1]] + original[1..]
   gorges[0].joins_next = false
   expect reshape(edit rivers, gorges) == original
+}
+
+// The last four named gorges and three gullies change, so that changes often meet.
+type Changing = Int where river_limit - 4 <= it < river_limit + 3
+type Dozens = Int where 1 <= it <= 20
+type Change = resize(Changing, Dozens) | join_or_part(Changing)
+type Changes = List<Change> where it.size <= 24
+
+test "however valleys grow, shrink, join and part, a name only goes from the smallest to a larger" (
+  changes: Changes,
+) {
+  set_time_limit(5m)
+  var gorges = List.filled(river_limit, Gorge { length: 32 }) + List.filled(4, Gorge { length: 4 })
+  var rivers = Rivers {}, held = reshape(edit rivers, gorges)
+  for change in changes {
+    match change {
+      :resize(k, dozens) => gorges[k].length = dozens * 4
+      :join_or_part(k) => gorges[k].joins_next = not gorges[k].joins_next
+    }
+
+    drainage = Drainage(mesa(gorges))
+    rivers.follow(drainage)
+    ends = List.filled_by(gorges.size, k => drainage.end[in_gorge(k, 3)])
+    before = replace(edit held, List.filled(gorges.size, none))
+    for river in rivers.all() { held[(river.anchor / columns - 1) / 3] = river.id }
+    named = List.filled_by(gorges.size, k => k).filter(k => held[k] is not none)
+    expect Set.of(named.map(k => held[k])).size == rivers.all().size
+
+    shortest = named.map(k => gorges[k].length).min() else panic("no rivers")
+    for k, end in ends {
+      // A basin shows the color of one of its own rivers, and only goes without if it's small.
+      if rivers.ending_at(end) is some(shown) {
+        expect named.any(other => ends[other] == end and held[other] == shown)
+      } else {
+        expect held[k] is none and drainage.areas[end] < max(naming_area, shortest * 5)
+      }
+
+      if before[k] is none or held[k] == before[k] or drainage.areas[end] < 24 { continue }
+      taker = held.find(before[k]) else panic("nobody needed the name")
+      expect named.size == river_limit and drainage.areas[ends[taker]] > gorges[k].length * 3
+      expect named.all(
+        other => held[other] != before[other] or gorges[other].length >= gorges[k].length
+      )
+    }
+  }
 }
