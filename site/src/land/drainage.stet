@@ -138,6 +138,19 @@ pub fn Drainage.path_from(self, start: Cell) -> List<Cell> {
   path
 }
 
+// The cells whose water passes through `foot`, which is one of them.
+pub fn Drainage.valley_above(self, foot: Cell) -> List<Cell> {
+  var valley = List<Cell>(), waiting: List<Cell> = [foot]
+  while waiting.pop() is some(cell) {
+    valley.push(cell)
+    for step in steps {
+      if Cell.of(cell + step) is some(above) and @next[above] == cell { waiting.push(above) }
+    }
+  }
+
+  valley
+}
+
 // The neighbor that brings a cell the most water, if any brings it some.
 pub fn Drainage.main_inflow(self, cell: Cell) -> Cell? {
   var main: Cell? = none, largest = 0

@@ -11,6 +11,7 @@ test "a valley gathers its rain, and takes it to the sea" {
   drainage = Drainage(island(["99999", "94321", "99999"]).heights())
   expect drainage.path_from(at(2, 1)) == [at(2, 1), at(3, 1), at(4, 1), at(5, 1)]
   expect drainage.areas[at(5, 1)] == 4
+  expect drainage.valley_above(at(3, 1)).sorted() == [at(1, 1), at(2, 1), at(3, 1)]
   expect not drainage.is_in_hollow(at(1, 1))
 }
 

@@ -3,6 +3,7 @@
 import ./drainage { Drainage }
 import ./grid { Cell, PerCell, cell_count, center }
 import ./ground { meter, sea_level }
+import ./valleys { Share, Valleys, above_confluence, divide }
 
 // A river's id fixes its name and its color, so no two rivers share either. The colors come in
 // three tones of each hue.
@@ -25,17 +26,33 @@ pub const naming_area = 48
 // Below this height, rivers wander freely over their own silt.
 pub const top_of_flats = sea_level + 40 * meter
 
-// The `anchor` is on the main stream, just above the flats. Wherever its water goes, the river
-// goes.
-pub data River { id: RiverId, anchor: Cell, end: Cell, area: Int }
+pub fn is_upland(drainage: Drainage, cell: Cell) -> Bool { drainage.heights[cell] > top_of_flats }
 
-// The largest come first. A river that has joined another on the flats is `merged`, and gets its
-// name back if they part again.
-pub type Rivers { pub readonly flowing: List<River> = [], merged: List<River> = [] }
+// The `anchor` is on the main stream, just above the flats. Wherever its water goes, the river
+// goes. `area` counts all the cells that drain to its `end`, and `own_area` leaves out the valleys
+// of any rivers that share it.
+pub data River { id: RiverId, anchor: Cell, end: Cell, area: Int, own_area: Size }
+
+// Each named basin has the color of one `flowing` river, and the largest come first. A river that
+// has joined one of those on the flats is `merged`, and shows its own name again when they part.
+pub type Rivers {
+  pub readonly flowing: List<River> = [],
+  merged: List<River> = [],
+  valleys: Valleys = List.filled(cell_count, none),
+}
   // No two rivers have the same name at once.
   claim every id: RiverId { bearers(@flowing, id) + bearers(@merged, id) <= 1 }
 
 spec fn bearers(rivers: [River], id: RiverId) -> Int { rivers.count(river => river.id == id) }
+
+// Whether a river still has its name, at the same mouth.
+spec fn Rivers.has(self, river: River) -> Bool {
+  is_among(@flowing, river) or is_among(@merged, river)
+}
+
+spec fn is_among(rivers: [River], river: River) -> Bool {
+  rivers.any(other => other.id == river.id and other.end == river.end)
+}
 
 pub fn Rivers.new(drainage: Drainage) -> Rivers {
   var rivers = Rivers {}
@@ -50,25 +67,48 @@ pub fn Rivers.ending_at(self, end: Cell) -> RiverId? {
 }
 
 // The river that each cell drains to, if it has a name.
-pub fn Rivers.owners(self, drainage: Drainage) -> PerCell<RiverId?> {
+pub fn Rivers.owners(self, drainage: Drainage) -> PerCell<RiverId?> { basins(drainage, @flowing) }
+
+// Gives each basin to the first of these rivers that ends there.
+fn basins(drainage: Drainage, rivers: [River]) -> PerCell<RiverId?> {
   var by_end: List<RiverId?> = List.filled(cell_count, none)
-  for river in @flowing { by_end[river.end] = river.id }
+  for river in reverse rivers { by_end[river.end] = river.id }
   drainage.end.map(end => by_end[end])
 }
 
 pub fn Rivers.follow(edit self, drainage: Drainage) {
-  known = replace(edit @flowing, []) + replace(edit @merged, [])
-  for river in known {
-    end = drainage.end[river.anchor]
-    if @ending_at(end) is not none {
-      @merged.push(river)
-    } else if drainage.areas[end] >= naming_area / 2 {
-      @flowing.push(river_at(drainage, end, river.id))
-    }
-  }
-
+  moved = @all().map(river => river_at(drainage, river.anchor, river.id))
+  @settle(drainage, moved.filter(river => river.area >= naming_area / 2))
   for end in @unnamed_outlets(drainage) { @name(drainage, end) }
   @flowing.sort_by(river => -river.area)
+}
+
+// Shares the land among these rivers. Where several have one mouth, the first gives it its color.
+fn Rivers.settle(edit self, drainage: Drainage, rivers: [River]) {
+  proved require every id: RiverId { bearers(rivers, id) <= 1 }
+  claim every river in rivers { @has(river) }
+
+  former = replace(edit @valleys, basins(drainage, rivers))
+  shares = divide(edit @valleys, former, drainage, rivers)
+
+  (@flowing, @merged) = ([], [])
+  for k, river in rivers {
+    invariant every id: RiverId {
+      bearers(@flowing, id) + bearers(@merged, id) == bearers(rivers[..k], id)
+    }
+
+    invariant every earlier in rivers[..k] {
+      is_among(@flowing, earlier) or is_among(@merged, earlier)
+    }
+
+    settled = river.settled(shares, @valleys, drainage)
+
+    if @flowing.any(other => other.end == river.end) {
+      @merged.push(settled)
+    } else {
+      @flowing.push(settled)
+    }
+  }
 }
 
 // The largest come first, so that they have the pick of the colors.
@@ -82,28 +122,31 @@ fn Rivers.unnamed_outlets(self, drainage: Drainage) -> List<Cell> {
     .sorted_by(cell => -drainage.areas[cell])
 }
 
-// If every name is taken, a merged river gives up its own, or else a much smaller one does.
+// If every name is taken, the smallest river gives its own to a much larger basin. Without that
+// margin, two of about the same size would keep trading it.
 fn Rivers.name(edit self, drainage: Drainage, end: Cell) {
   // Each river keeps its name, unless it's the smallest and this larger basin needs it.
   spec known = old @all()
   claim every river in known {
-    @all().any(kept => kept.id == river.id and kept.end == river.end)
+    @has(river)
       or (known.size == river_limit
-        and river.area < drainage.areas[end]
-        and known.all(other => river.area <= other.area))
+        and river.own_area < drainage.areas[end]
+        and known.all(other => river.own_area <= other.own_area))
   }
 
-  if @flowing.size + @merged.size == river_limit and @merged.pop() is none {
-    smaller =
-      @flowing.find_last_where(river => river.area * 3 < drainage.areas[end] * 2) else return
-    _ = @flowing.remove(smaller)
+  named = @all()
+  if named.size == river_limit {
+    smallest = named.min_by(river => river.own_area) else panic("there are rivers")
+    if smallest.own_area * 3 >= drainage.areas[end] * 2 { return }
+    @settle(drainage, named.filter(river => river != smallest))
   }
 
-  taken = @all().map(river => river.id)
+  taken = @all()
   ids: List<RiverId> = List.filled_by(river_limit, id => id)
-  best =
-    ids.filter(id => not taken.has(id)).min_by(id => @clash(id, end)) else panic("a name was freed")
-  @flowing.push(river_at(drainage, end, best))
+  best = ids.filter(id => taken.count(river => river.id == id) == 0).min_by(id => @clash(id, end))
+    else panic("a name was freed")
+  for cell in drainage.valley_above(end) { @valleys[cell] = best }
+  @flowing.push(river_at(drainage, anchor_above(end, drainage.areas[end], drainage), best))
 }
 
 // How easily a river of this color, at this place, could be mistaken for the large ones nearby.
@@ -120,13 +163,34 @@ fn Rivers.clash(self, id: RiverId, end: Cell) -> F32 {
   total
 }
 
-fn river_at(drainage: Drainage, end: Cell, id: RiverId) -> River {
-  area = drainage.areas[end]
-  var anchor = end
-  while drainage.heights[anchor] < top_of_flats and drainage.main_inflow(anchor) is some(above) {
-    if anchor != end and drainage.areas[above] * 3 < area { break }
+fn river_at(drainage: Drainage, anchor: Cell, id: RiverId) -> River {
+  end = drainage.end[anchor]
+  River { id, anchor, end, area: drainage.areas[end], own_area: drainage.areas[end] }
+}
+
+// A river is anchored in its own valley, and keeps to one stream while that drains a third of it.
+// So nothing that joins it for a while can leave with its name.
+fn River.settled(self, shares: [Share], valleys: Valleys, drainage: Drainage) -> River {
+  claim result.id == @id and result.end == @end
+
+  own_area = shares[@id].area
+  foot = shares[@id].foot else return River { ..self, own_area }
+  same_stream = drainage.path_from(@anchor).first_where(
+    cell => valleys[cell] == @id
+      and drainage.areas[cell] * 3 >= own_area
+      and not is_upland(drainage, drainage.next[cell])
+  )
+  start = above_confluence(self, same_stream else foot, shares, drainage)
+  River { ..self, anchor: anchor_above(start, own_area, drainage), own_area }
+}
+
+// Goes up to the top of the flats, unless the stream forks into small branches before that.
+fn anchor_above(start: Cell, area: Int, drainage: Drainage) -> Cell {
+  var anchor = start
+  while not is_upland(drainage, anchor) and drainage.main_inflow(anchor) is some(above) {
+    if anchor != drainage.end[anchor] and drainage.areas[above] * 3 < area { break }
     anchor = above
   }
 
-  River { id, anchor, end, area }
+  anchor
 }

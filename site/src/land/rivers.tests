@@ -79,46 +79,114 @@ test "a gully of 4 km² takes no name from rivers of 6 km², or from one of 20 k
   expect reshape(edit rivers, gorges) == original
 }
 
+test "a river that shares a mouth counts by its own valley as it is now, whoever's color it shows" {
+  (shrinking, other) = each((0, 1), (1, 0))
+  var gorges = List.filled(river_limit, Gorge { length: 32 }) + [Gorge { length: 5 }]
+  (gorges[0].length, gorges[1].length) = (107, 150)
+  var rivers = Rivers {}
+  original = reshape(edit rivers, gorges)
+  gorges[0].joins_next = true
+  _ = reshape(edit rivers, gorges)
+
+  // The gully is larger than what's left, but it has to be half as large again.
+  (gorges[shrinking].length, gorges[river_limit].length) = (16, 22)
+  expect reshape(edit rivers, gorges) == [original[1]] + original[1..]
+  gorges[river_limit].length = 30
+  expect reshape(edit rivers, gorges)
+    == [original[other], original[other]] + original[2..river_limit] + [original[shrinking]]
+}
+
+test "a nameless gully that joins a smaller river for a while doesn't leave with its name" {
+  var gorges = [Gorge { length: 5 }] + List.filled(river_limit, Gorge { length: 32 })
+  var rivers = Rivers {}
+  original = reshape(edit rivers, gorges)
+  gorges[1].joins_next = each(false, true)
+  _ = reshape(edit rivers, gorges)
+  gorges[0] = Gorge { length: 40, joins_next: true }
+  _ = reshape(edit rivers, gorges)
+  (gorges[0].joins_next, gorges[1].joins_next) = (false, false)
+  expect reshape(edit rivers, gorges) == original
+}
+
+test "a river that dwindles below 1.5 km² loses its name" {
+  var rivers = Rivers {}
+  original = reshape(edit rivers, [Gorge { length: 20 }])
+  expect original != [none] and reshape(edit rivers, [Gorge { length: 8 }]) == original
+  expect reshape(edit rivers, [Gorge { length: 7 }]) == [none]
+}
+
 // The last four named gorges and three gullies change, so that changes often meet.
 type Changing = Int where river_limit - 4 <= it < river_limit + 3
 type Dozens = Int where 1 <= it <= 20
 type Change = resize(Changing, Dozens) | join_or_part(Changing)
 type Changes = List<Change> where it.size <= 24
 
+// What can be seen of a gorge. It's a `branch` if it drains less than a third of its basin.
+data Sighting { name: RiverId?, end: Cell, is_branch: Bool }
+
+fn sightings(rivers: Rivers, drainage: Drainage, count: Int) -> List<Sighting> {
+  hearts = Map.of(
+    rivers.all(),
+    river => ((drainage.heart_of_valley(river.anchor) / columns - 1) / 3, river.id),
+  )
+  List.filled_by(count, k => {
+    end = drainage.end[in_gorge(k, 3)]
+    Sighting {
+      name: hearts.get(k),
+      end,
+      is_branch: drainage.areas[in_gorge(k, 3)] * 3 < drainage.areas[end],
+    }
+  })
+}
+
 test "however valleys grow, shrink, join and part, a name only goes from the smallest to a larger" (
   changes: Changes,
 ) {
   set_time_limit(5m)
   var gorges = List.filled(river_limit, Gorge { length: 32 }) + List.filled(4, Gorge { length: 4 })
-  var rivers = Rivers {}, held = reshape(edit rivers, gorges)
+  var drainage = Drainage(mesa(gorges)), rivers = Rivers(drainage)
   for change in changes {
     match change {
       :resize(k, dozens) => gorges[k].length = dozens * 4
       :join_or_part(k) => gorges[k].joins_next = not gorges[k].joins_next
     }
 
+    before = sightings(rivers, drainage, gorges.size)
     drainage = Drainage(mesa(gorges))
     rivers.follow(drainage)
-    ends = List.filled_by(gorges.size, k => drainage.end[in_gorge(k, 3)])
-    before = replace(edit held, List.filled(gorges.size, none))
-    for river in rivers.all() { held[(river.anchor / columns - 1) / 3] = river.id }
-    named = List.filled_by(gorges.size, k => k).filter(k => held[k] is not none)
-    expect Set.of(named.map(k => held[k])).size == rivers.all().size
+    after = sightings(rivers, drainage, gorges.size)
+    places = List.filled_by(gorges.size, k => k)
+    named = places.filter(k => after[k].name is not none)
+    expect named.size == rivers.all().size
 
-    shortest = named.map(k => gorges[k].length).min() else panic("no rivers")
-    for k, end in ends {
+    // A nameless gorge is part of the river that it has joined.
+    lengths = places.map(k => {
+      places
+        .filter(part => part == k or (after[part].end == after[k].end and after[part].name is none))
+        .sum(part => gorges[part].length)
+    })
+
+    shortest = named.map(k => lengths[k]).min() else panic("no rivers")
+    for k, now in after {
       // A basin shows the color of one of its own rivers, and only goes without if it's small.
-      if rivers.ending_at(end) is some(shown) {
-        expect named.any(other => ends[other] == end and held[other] == shown)
+      if rivers.ending_at(now.end) is some(shown) {
+        expect after.any(other => other.end == now.end and other.name == shown)
       } else {
-        expect held[k] is none and drainage.areas[end] < max(naming_area, shortest * 5)
+        expect now.name is none and drainage.areas[now.end] < max(48, shortest * 5)
       }
 
-      if before[k] is none or held[k] == before[k] or drainage.areas[end] < 24 { continue }
-      taker = held.find(before[k]) else panic("nobody needed the name")
-      expect named.size == river_limit and drainage.areas[ends[taker]] > gorges[k].length * 3
+      was = before[k]
+      if was.name is none or now.name == was.name or drainage.areas[now.end] < 24 { continue }
+      taker = after.find_where(other => other.name == was.name) else panic("nobody needed the name")
+
+      // A forked river is still the same river when another of its branches takes the lead.
+      is_same_river =
+        before[taker].name is none and (after[taker].end == now.end or before[taker].end == was.end)
+      if is_same_river and (was.is_branch or now.is_branch) { continue }
+
+      expect named.size == river_limit and drainage.areas[after[taker].end] > gorges[k].length * 3
       expect named.all(
-        other => held[other] != before[other] or gorges[other].length >= gorges[k].length
+        other => after[other].name != before[other].name or lengths[other] >= gorges[k].length
       )
     }
   }
