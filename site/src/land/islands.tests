@@ -38,10 +38,12 @@ pub fn breach(edit ground: Ground, column: Int) {
 }
 
 // A valley of `mesa`. It drains about three cells for each cell of its length. If it `joins_next`,
-// it turns into its southern neighbor on the flats, and they share a mouth.
-pub data Gorge { length: Int, joins_next: Bool = false }
+// it turns into its southern neighbor on the flats, and they share a mouth. It also turns into
+// that neighbor at each of its `cuts`, which are distances from the sea.
+pub data Gorge { length: Int, joins_next: Bool = false, cuts: List<Int> = [] }
 
 const coast = 200
+const mesa_top = sea_level + 900 * meter
 
 // The cell of a gorge's stream that's this far from the sea.
 pub fn in_gorge(gorge: Int, inland: Int) -> Cell { cell_at(coast - inland, 3 * gorge + 2) }
@@ -49,7 +51,7 @@ pub fn in_gorge(gorge: Int, inland: Int) -> Cell { cell_at(coast - inland, 3 * g
 // The heights of a level mesa, which these gorges drain to the east, side by side.
 pub fn mesa(gorges: [Gorge]) -> PerCell<Int> {
   var heights: PerCell<Int> = List.filled_by(cell_count, cell => if cell % columns < coast {
-    sea_level + 900 * meter
+    mesa_top
   } else {
     sea_level
   })
@@ -64,7 +66,13 @@ pub fn mesa(gorges: [Gorge]) -> PerCell<Int> {
     }
 
     for inland in 3..=gorge.length {
-      heights[in_gorge(k, inland)] = sea_level + (38 + inland) * meter
+      heights[in_gorge(k, inland)] = sea_level + (38 + inland) * meter - k * 3
+    }
+
+    for cut in gorge.cuts {
+      elbow = in_gorge(k, cut)
+      heights[elbow + 1] = mesa_top
+      for step in 1..=2 { heights[elbow + step * columns] = heights[elbow] - step }
     }
   }
 

@@ -1,6 +1,6 @@
 import shading { random, vec2 }
 import ./brush { Tool }
-import ./grid { cell_at, map_size }
+import ./grid { Cell, cell_at, center, map_size }
 
 test "rain wears a plateau down, without losing any of it or digging a hollow" {
   var land = Landscape.from_seed(1)
@@ -62,4 +62,26 @@ test "on the opening island, two valleys share a mouth for a while, and come bac
   lichen = land.rivers.ending_at(cell_at(138, 15)) else panic("no name")
   run_until(edit land, 1_159_000)
   expect land.rivers.ending_at(cell_at(138, 15)) == lichen
+}
+
+// The year, the km² and the pin of each line that's pinned within 3 km of a place, oldest first.
+fn lines_near(land: Landscape, place: Cell) -> List<(Int, Int, Cell)> {
+  land.captures.latest.reversed()
+    .filter(line => (center(line.elbow) - center(place)).length() < 12)
+    .map(line => (line.tick * years_per_tick, line.area / 16, line.elbow))
+}
+
+test "a great theft is logged, though the same rivers had a small one close by" {
+  set_time_limit(3m)
+  var land = Landscape.from_seed(777)
+  run_until(edit land, 259_000)
+  expect lines_near(land, cell_at(160, 142))
+    == [(187_500, 5, cell_at(154, 144)), (259_000, 97, cell_at(160, 142))]
+}
+
+test "a valley that's taken, taken back and taken again has one line" {
+  set_time_limit(3m)
+  var land = Landscape.from_seed(opening_seed)
+  run_until(edit land, 354_500)
+  expect lines_near(land, cell_at(32, 107)) == [(340_000, 36, cell_at(32, 107))]
 }
