@@ -68,8 +68,58 @@ test "a third river that takes the same 10 km², close by and soon after, gets a
     [0, 1, 2].map(k => watch.color_of(in_gorge(k, 3))) else panic("not three")
   gorges[0].cuts = [20]
   watch.see(mesa(gorges))
-  gorges[1].cuts = [17]
+  gorges[1].cuts = [18]
   watch.see(mesa(gorges), ticks_later: 10)
   expect watch.captures.latest.map(line => (line.thief, line.victim, line.area / 16))
     == [(third, first, 10), (first, second, 10)]
+}
+
+// These distances, in cells and in ticks, fall on both sides of the limits of a tug of war.
+const cut_places = [12, 16, 20, 24, 60, 64, 68, 72, 76, 80, 84, 88]
+const pauses = [0, 1, 74, 149, 150]
+
+type Upper = Int where 0 <= it <= 1
+type CutPlace = Int where 0 <= it < cut_places.size
+type Pause = Int where 0 <= it < pauses.size
+
+// A cut is made, or filled in if it's there already. Either way, one stream changes gorges.
+data Event { gorge: Upper, place: CutPlace, pause: Pause }
+type Events = List<Event> where it.size <= 24
+
+// Which gorge takes a cell's water down to the flats.
+fn gorge_of(drainage: Drainage, cell: Cell) -> Int? {
+  path = drainage.path_from(cell)
+  [0, 1, 2].first_where(k => path.has(in_gorge(k, 3)))
+}
+
+test "each theft of 3 km² has exactly one line, unless it's part of a tug of war" (events: Events) {
+  set_time_limit(5m)
+  var gorges = List.filled(3, Gorge { length: 100 }), watch = Watch(mesa(gorges))
+  names = [0, 1, 2].map(k => watch.color_of(in_gorge(k, 3)))
+  var log = List<Capture>()
+  for event in events {
+    cut = cut_places[event.place] + event.gorge * 2  // No cut leads straight into another.
+    edit cuts = gorges[event.gorge].cuts
+    if cuts.has(cut) { cuts.retain(other => other != cut) } else { cuts.push(cut) }
+    before = copy watch.drainage
+    watch.see(mesa(gorges), ticks_later: pauses[event.pause])
+
+    elbow = in_gorge(event.gorge, cut)
+    (some(from), some(to)) =
+      (gorge_of(before, elbow), gorge_of(watch.drainage, elbow)) else panic("a gorge is dammed")
+    (thief, victim) = (names[to], names[from])
+    area = watch.drainage.valley_above(elbow).count(cell => gorge_of(before, cell) == from)
+    is_tug = log.any(line => {
+      [(thief, victim), (victim, thief)].has((line.thief, line.victim))
+        and (center(line.elbow) - center(elbow)).length() / 4 < 2
+        and (watch.tick - line.tick) * 500 < 75_000
+        and area < line.area * 2
+    })
+
+    if from != to and area >= 3 * 16 and not is_tug {
+      log.push(Capture { number: log.size + 1, tick: watch.tick, elbow, thief, victim, area })
+    }
+
+    expect watch.captures.latest == log.reversed()
+  }
 }
