@@ -13,6 +13,9 @@ pub data Capture {
   area: Int,
 }
 
+// A capture, before it's known whether it gets a line in the log.
+data Theft { elbow: Cell, thief: RiverId, victim: RiverId, area: Int }
+
 const most_remembered = 30
 
 // Two rivers may tug at one stream for a while, and that counts as a single capture.
@@ -53,17 +56,9 @@ pub fn Captures.follow(edit self, diverted: [Cell], drainage: Drainage, rivers: 
     // The elbow itself may always have been the thief's, if it's at the far end of a lake.
     (some(thief), some(victim)) =
       (owners[elbow], @owners[drainage.heart_of_valley(elbow)]) else continue
-    if thief == victim or @is_tug_of_war(elbow, tick) { continue }
-    @latest.insert(0, Capture {
-      number: @count() + 1,
-      tick,
-      elbow,
-      thief,
-      victim,
-      area: drainage.areas[elbow],
-    })
-
-    @latest.truncate(most_remembered)
+    if thief != victim {
+      @log(Theft { elbow, thief, victim, area: drainage.areas[elbow] }, tick)
+    }
   }
 
   for cell in 0..cell_count {
@@ -71,9 +66,16 @@ pub fn Captures.follow(edit self, diverted: [Cell], drainage: Drainage, rivers: 
   }
 }
 
-fn Captures.is_tug_of_war(self, elbow: Cell, tick: Int) -> Bool {
-  @latest.any(
-    earlier => tick - earlier.tick < tug_ticks
-      and (center(earlier.elbow) - center(elbow)).length() < tug_distance
-  )
+fn Captures.log(edit self, theft: Theft, tick: Int) {
+  if @latest.any(earlier => is_tug_of_war(earlier, theft, tick)) { return }
+  Theft { elbow, thief, victim, area } = theft
+  @latest.insert(0, Capture { number: @count() + 1, tick, elbow, thief, victim, area })
+  @latest.truncate(most_remembered)
+}
+
+fn is_tug_of_war(earlier: Capture, theft: Theft, tick: Int) -> Bool {
+  [earlier.thief, earlier.victim].sorted() == [theft.thief, theft.victim].sorted()
+    and (center(earlier.elbow) - center(theft.elbow)).length() < tug_distance
+    and tick - earlier.tick < tug_ticks
+    and theft.area < earlier.area * 2
 }
