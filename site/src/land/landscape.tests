@@ -85,3 +85,14 @@ test "a valley that's taken, taken back and taken again has one line" {
   run_until(edit land, 354_500)
   expect lines_near(land, cell_at(32, 107)) == [(340_000, 36, cell_at(32, 107))]
 }
+
+test "a valley has one line, though its stream cuts a corner just as it's stolen" {
+  set_time_limit(10m)
+  var land = Landscape.from_seed(1)
+  run_until(edit land, 1_330_500)
+  expect land.captures.latest
+      .filter(line => line.tick == land.ticks)
+      .map(line => (line.area / 16, line.elbow))
+    == [(56, cell_at(114, 38))]
+  expect not land.captures.latest.any(line => line.elbow == cell_at(108, 48))
+}
