@@ -82,8 +82,9 @@ type Upper = Int where 0 <= it <= 1
 type CutPlace = Int where 0 <= it < cut_places.size
 type Pause = Int where 0 <= it < pauses.size
 
-// A cut is made, or filled in if it's there already. Either way, one stream changes gorges.
-data Event { gorge: Upper, place: CutPlace, pause: Pause }
+// A cut is made, or filled in if it's there already. Either way, one stream changes gorges. The
+// first gorge's stream may also bend or straighten upstream, at the same moment.
+data Event { gorge: Upper, place: CutPlace, pause: Pause, also_bends: Bool }
 type Events = List<Event> where it.size <= 24
 
 // Which gorge takes a cell's water down to the flats.
@@ -101,6 +102,10 @@ test "each theft of 3 km² has exactly one line, unless it's part of a tug of wa
     cut = cut_places[event.place] + event.gorge * 2  // No cut leads straight into another.
     edit cuts = gorges[event.gorge].cuts
     if cuts.has(cut) { cuts.retain(other => other != cut) } else { cuts.push(cut) }
+    if event.also_bends {
+      gorges[0].bends = if gorges[0].bends.is_empty() { [40, 50] } else { [] }
+    }
+
     before = copy watch.drainage
     watch.see(mesa(gorges), ticks_later: pauses[event.pause])
 

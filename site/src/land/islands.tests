@@ -39,8 +39,9 @@ pub fn breach(edit ground: Ground, column: Int) {
 
 // A valley of `mesa`. It drains about three cells for each cell of its length. If it `joins_next`,
 // it turns into its southern neighbor on the flats, and they share a mouth. It also turns into
-// that neighbor at each of its `cuts`, which are distances from the sea.
-pub data Gorge { length: Int, joins_next: Bool = false, cuts: List<Int> = [] }
+// that neighbor at each of its `cuts`, and bends round one cell at each of its `bends`. Those are
+// distances from the sea.
+pub data Gorge { length: Int, joins_next: Bool = false, cuts: List<Int> = [], bends: List<Int> = [] }
 
 const coast = 200
 const mesa_top = sea_level + 900 * meter
@@ -57,10 +58,10 @@ pub fn mesa(gorges: [Gorge]) -> PerCell<Int> {
   })
 
   for k, gorge in gorges {
-    bend = sea_level + 30 * meter - k * 300
-    heights[in_gorge(k, 2)] = bend
+    flats = sea_level + 30 * meter - k * 300
+    heights[in_gorge(k, 2)] = flats
     if gorge.joins_next {
-      for step in 1..=2 { heights[in_gorge(k, 2) + step * columns] = bend - step * 100 }
+      for step in 1..=2 { heights[in_gorge(k, 2) + step * columns] = flats - step * 100 }
     } else {
       heights[in_gorge(k, 1)] = sea_level + meter
     }
@@ -69,6 +70,7 @@ pub fn mesa(gorges: [Gorge]) -> PerCell<Int> {
       heights[in_gorge(k, inland)] = sea_level + (38 + inland) * meter - k * 3
     }
 
+    for bend in gorge.bends { heights.swap(in_gorge(k, bend), in_gorge(k, bend) - columns) }
     for cut in gorge.cuts {
       elbow = in_gorge(k, cut)
       heights[elbow + 1] = mesa_top
