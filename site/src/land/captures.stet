@@ -52,18 +52,37 @@ fn has_left_its_basin(before: Drainage, after: Drainage, cell: Cell) -> Bool {
 
 pub fn Captures.follow(edit self, diverted: [Cell], drainage: Drainage, rivers: Rivers, tick: Int) {
   owners = rivers.owners(drainage)
+  var found = List<Theft>()
   for elbow in diverted {
     // The elbow itself may always have been the thief's, if it's at the far end of a lake.
     (some(thief), some(victim)) =
       (owners[elbow], @owners[drainage.heart_of_valley(elbow)]) else continue
     if thief != victim {
-      @log(Theft { elbow, thief, victim, area: drainage.areas[elbow] }, tick)
+      found.push(Theft { elbow, thief, victim, area: drainage.areas[elbow] })
     }
   }
+
+  for theft in one_per_stream(found.sorted_by(theft => -theft.area), drainage) { @log(theft, tick) }
 
   for cell in 0..cell_count {
     if owners[cell] is not none or not drainage.is_in_hollow(cell) { @owners[cell] = owners[cell] }
   }
+}
+
+// A stolen stream may turn in several places at once. The first one listed stands for them all.
+fn one_per_stream(found: [Theft], drainage: Drainage) -> List<Theft> {
+  var thefts = List<Theft>()
+  for theft in found {
+    is_repeat = thefts.any(other => {
+      other.victim == theft.victim
+        and (drainage.path_from(theft.elbow).has(other.elbow)
+          or drainage.path_from(other.elbow).has(theft.elbow))
+    })
+
+    if not is_repeat { thefts.push(theft) }
+  }
+
+  thefts
 }
 
 fn Captures.log(edit self, theft: Theft, tick: Int) {
