@@ -74,6 +74,53 @@ test "a third river that takes the same 10 km², close by and soon after, gets a
     == [(third, first, 10), (first, second, 10)]
 }
 
+fn Watch.lines(self) -> List<(RiverId, RiverId, Cell)> {
+  @captures.latest.map(line => (line.thief, line.victim, line.elbow))
+}
+
+test "a stream that only reaches 3 km² as it's stolen has a line" {
+  var watch = Watch(mesa([Gorge { length: 100, cuts: [86] }, Gorge { length: 100 }]))
+  watch.see(mesa([Gorge { length: 100 }, Gorge { length: 100 }]))
+  expect watch.captures.latest.map(line => line.area) == [48]
+}
+
+test "a river that shares a mouth is robbed under its own name, even by the river that it has joined" {
+  var gorges = [Gorge { length: 60 }, Gorge { length: 100 }], watch = Watch(mesa(gorges))
+  (victim, thief) = (watch.color_of(in_gorge(0, 3)), watch.color_of(in_gorge(1, 3)))
+  gorges[0].joins_next = true
+  watch.see(mesa(gorges))
+  gorges[0].cuts = [20]
+  watch.see(mesa(gorges))
+  expect watch.lines() == [(thief, victim, in_gorge(0, 20))]
+}
+
+test "a stream that's stolen at the edge of a cliff has a line" {
+  var ground = two_valleys(), watch = Watch(ground.heights())
+  (victim, thief) = (watch.color_of(at(5, 6)), watch.color_of(at(5, 18)))
+  breach(edit ground, 39)
+  watch.see(ground.heights())
+  expect watch.lines() == [(thief, victim, at(38, 6))] and watch.color_of(at(5, 6)) == thief
+}
+
+test "a large river that's stolen whole takes the color of a smaller thief" {
+  var gorges = [Gorge { length: 100 }, Gorge { length: 30 }], watch = Watch(mesa(gorges))
+  (victim, thief) = (watch.color_of(in_gorge(0, 3)), watch.color_of(in_gorge(1, 3)))
+  gorges[0].cuts = [3]
+  watch.see(mesa(gorges))
+  expect watch.lines() == [(thief, victim, in_gorge(0, 3))]
+  expect watch.color_of(in_gorge(0, 50)) == thief
+}
+
+test "two rivers that are robbed through one channel each have a line for their own land" {
+  var gorges = List.filled(3, Gorge { length: 100 }), watch = Watch(mesa(gorges))
+  names = [0, 1, 2].map(k => watch.color_of(in_gorge(k, 3)))
+  (gorges[0].cuts, gorges[1].cuts) = ([60], [20])
+  watch.see(mesa(gorges))
+  expect watch.lines()
+    == [(names[2], names[0], in_gorge(0, 60)), (names[2], names[1], in_gorge(1, 20))]
+  expect watch.captures.latest.map(line => line.area / 16) == [7, 15]
+}
+
 // These distances, in cells and in ticks, fall on both sides of the limits of a tug of war.
 const cut_places = [12, 16, 20, 24, 60, 64, 68, 72, 76, 80, 84, 88]
 const pauses = [0, 1, 74, 149, 150]
