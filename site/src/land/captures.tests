@@ -129,9 +129,9 @@ type Upper = Int where 0 <= it <= 1
 type CutPlace = Int where 0 <= it < cut_places.size
 type Pause = Int where 0 <= it < pauses.size
 
-// A cut is made, or filled in if it's there already. Either way, one stream changes gorges. The
-// first gorge's stream may also bend or straighten upstream, at the same moment.
-data Event { gorge: Upper, place: CutPlace, pause: Pause, also_bends: Bool }
+// A cut is made, or filled in if it's there already. Either way, one stream changes gorges. At the
+// same moment a stream may bend or straighten, and two rivers may join or part on the flats.
+data Event { gorge: Upper, place: CutPlace, pause: Pause, also_bends: Bool, also_joins: Upper? }
 type Events = List<Event> where it.size <= 24
 
 // Which gorge takes a cell's water down to the flats.
@@ -153,6 +153,7 @@ test "each theft of 3 km² has exactly one line, unless it's part of a tug of wa
       gorges[0].bends = if gorges[0].bends.is_empty() { [40, 50] } else { [] }
     }
 
+    if event.also_joins is some(k) { gorges[k].joins_next = not gorges[k].joins_next }
     before = copy watch.drainage
     watch.see(mesa(gorges), ticks_later: pauses[event.pause])
 
