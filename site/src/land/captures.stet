@@ -1,7 +1,8 @@
 // Notices when one river steals another's headwaters, and keeps the record of it.
 import ./drainage { Drainage }
-import ./grid { Cell, PerCell, cell_count, center }
-import ./rivers { RiverId, Rivers, naming_area, top_of_flats }
+import ./grid { Cell, cell_count, center }
+import ./rivers { RiverId, Rivers, is_upland, naming_area }
+import ./valleys { Valleys }
 
 // The `elbow` is where the stolen water now turns aside, and `area` is how many cells were stolen.
 pub data Capture {
@@ -22,10 +23,10 @@ const most_remembered = 30
 const tug_ticks = 150
 const tug_distance: F32 = 8
 
-// `owners` has the river that each cell last drained to. It's remembered while a cell is in a
+// `owners` has the river whose valley each cell was last in. It's remembered while a cell is in a
 // hollow, so a dammed river that spills into its neighbor counts as captured. The latest capture
 // comes first.
-pub type Captures { pub readonly latest: List<Capture> = [], owners: PerCell<RiverId?> }
+pub type Captures { pub readonly latest: List<Capture> = [], owners: Valleys }
 
 pub fn Captures.new(drainage: Drainage, rivers: Rivers) -> Captures {
   Captures { owners: rivers.owners(drainage) }
@@ -33,40 +34,78 @@ pub fn Captures.new(drainage: Drainage, rivers: Rivers) -> Captures {
 
 pub fn Captures.count(self) -> Int { @latest.first()?.number else 0 }
 
-// The cells above the flats at which a stream has left its course for another basin.
-pub fn diversions(before: Drainage, after: Drainage) -> List<Cell> {
-  after.order.filter(cell => {
-    after.next[cell] != before.next[cell]
-      and min(before.areas[cell], after.areas[cell]) >= naming_area
-      and after.heights[cell] > top_of_flats
-      and has_left_its_basin(before, after, cell)
-  })
+// Logs the thefts that one change of the ground has brought. Returns the cells above the flats at
+// which a stream has left its course for another river or basin, whether or not that has a line.
+pub fn Captures.follow(
+  edit self,
+  before: Drainage,
+  after: Drainage,
+  rivers: Rivers,
+  tick: Int,
+) -> List<Cell> {
+  turns = after.order.filter(
+    cell => after.next[cell] != before.next[cell]
+      and after.areas[cell] >= naming_area
+      and is_upland(after, cell)
+  )
+  found = turns.flat_map(turn => @thefts_at(turn, before, after, rivers.valleys))
+  thefts = one_per_stream(found.sorted_by(theft => @rank(theft, before)), after)
+  for theft in thefts { @log(theft, tick) }
+
+  for cell, owner in rivers.valleys {
+    if owner is not none or not after.is_in_hollow(cell) { @owners[cell] = owner }
+  }
+
+  turns.filter(
+    turn => thefts.any(theft => theft.elbow == turn)
+      or (before.areas[turn] >= naming_area and has_left_its_basin(before, after, turn))
+  )
 }
 
 // A stream that only cuts a corner rejoins its old course, and so hasn't left.
 fn has_left_its_basin(before: Drainage, after: Drainage, cell: Cell) -> Bool {
   if before.is_in_hollow(cell) { return not after.is_in_hollow(cell) }
   before.path_from(cell)
-    .any(below => after.heights[below] > top_of_flats and after.end[below] != after.end[cell])
+    .any(below => is_upland(after, below) and after.end[below] != after.end[cell])
 }
 
-pub fn Captures.follow(edit self, diverted: [Cell], drainage: Drainage, rivers: Rivers, tick: Int) {
-  owners = rivers.owners(drainage)
-  var found = List<Theft>()
-  for elbow in diverted {
-    // The elbow itself may always have been the thief's, if it's at the far end of a lake.
-    (some(thief), some(victim)) =
-      (owners[elbow], @owners[drainage.heart_of_valley(elbow)]) else continue
-    if thief != victim {
-      found.push(Theft { elbow, thief, victim, area: drainage.areas[elbow] })
+// What each named river has lost through a turn in a stream.
+fn Captures.thefts_at(
+  self,
+  elbow: Cell,
+  before: Drainage,
+  after: Drainage,
+  owners: Valleys,
+) -> List<Theft> {
+  thief = owners[elbow] else return []
+  if not has_left_its_valley(before, after, owners, elbow) { return [] }
+
+  var losses = Map<RiverId, Int>()
+  for cell in after.valley_above(elbow) {
+    if owners[cell] == thief and @owners[cell] is some(victim) and victim != thief {
+      losses.get_or_insert(victim, 0) += 1
     }
   }
 
-  for theft in one_per_stream(found.sorted_by(theft => -theft.area), drainage) { @log(theft, tick) }
+  losses
+    .map((victim, area) => Theft { elbow, thief, victim, area })
+    .filter(theft => theft.area >= naming_area)
+}
 
-  for cell in 0..cell_count {
-    if owners[cell] is not none or not drainage.is_in_hollow(cell) { @owners[cell] = owners[cell] }
-  }
+// Whether a stream has left some of its old bed in another valley than the one that it's in now.
+fn has_left_its_valley(before: Drainage, after: Drainage, owners: Valleys, cell: Cell) -> Bool {
+  if before.is_in_hollow(cell) { return after.end[cell] != before.end[cell] }
+  (old_way, new_way) = (before.path_from(before.next[cell]), after.path_from(cell))
+  rejoined = old_way.find_where(below => new_way.has(below)) else old_way.size
+  old_way[..rejoined].any(below => owners[below] != owners[cell])
+}
+
+// The best place for a pin comes first: where a stream of the victim's own turns aside.
+fn Captures.rank(self, theft: Theft, before: Drainage) -> (Bool, Bool, Int) {
+  // The elbow itself may always have been the thief's, if it's at the far end of a lake.
+  was_victims = @owners[theft.elbow] == theft.victim or before.is_in_hollow(theft.elbow)
+  was_stream = before.areas[theft.elbow] >= naming_area
+  (not was_victims, not was_stream, -theft.area)
 }
 
 // A stolen stream may turn in several places at once. The first one listed stands for them all.

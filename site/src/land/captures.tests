@@ -1,8 +1,15 @@
+import ./grid { PerCell, columns }
 import ./ground { Ground, meter }
 import ./islands { Gorge, at, breach, in_gorge, mesa, two_valleys }
 
 // Watches ground that changes only when a test reshapes it.
-data Watch { drainage: Drainage, rivers: Rivers, captures: Captures, tick: Int = 0 }
+data Watch {
+  drainage: Drainage,
+  rivers: Rivers,
+  captures: Captures,
+  tick: Int = 0,
+  scarred: List<Cell> = [],
+}
 
 fn Watch.new(take heights: PerCell<Int>) -> Watch {
   drainage = Drainage(heights)
@@ -14,7 +21,7 @@ fn Watch.see(edit self, take heights: PerCell<Int>, ticks_later: Int = 1) {
   before = replace(edit @drainage, Drainage(heights))
   @tick += ticks_later
   @rivers.follow(@drainage)
-  @captures.follow(diversions(before, @drainage), @drainage, @rivers, @tick)
+  @scarred = @captures.follow(before, @drainage, @rivers, @tick)
 }
 
 fn Watch.color_of(self, cell: Cell) -> RiverId {
@@ -92,14 +99,15 @@ test "a river that shares a mouth is robbed under its own name, even by the rive
   gorges[0].cuts = [20]
   watch.see(mesa(gorges))
   expect watch.lines() == [(thief, victim, in_gorge(0, 20))]
+  expect watch.scarred == [in_gorge(0, 20)]
 }
 
-test "a stream that's stolen at the edge of a cliff has a line" {
+test "a river that finds a new way over its cliff hasn't been stolen" {
   var ground = two_valleys(), watch = Watch(ground.heights())
-  (victim, thief) = (watch.color_of(at(5, 6)), watch.color_of(at(5, 18)))
+  north = watch.color_of(at(5, 6))
   breach(edit ground, 39)
   watch.see(ground.heights())
-  expect watch.lines() == [(thief, victim, at(38, 6))] and watch.color_of(at(5, 6)) == thief
+  expect watch.lines().is_empty() and watch.color_of(at(5, 6)) == north
 }
 
 test "a large river that's stolen whole takes the color of a smaller thief" {
@@ -157,7 +165,12 @@ test "each theft of 3 km² has exactly one line, unless it's part of a tug of wa
     before = copy watch.drainage
     watch.see(mesa(gorges), ticks_later: pauses[event.pause])
 
-    elbow = in_gorge(event.gorge, cut)
+    // A stream that's too small by itself may reach 3 km² with the land along a new cut.
+    var elbow = in_gorge(event.gorge, cut)
+    if watch.drainage.areas[elbow] < 3 * 16 and gorges[event.gorge].cuts.has(cut) {
+      elbow += columns
+    }
+
     (some(from), some(to)) =
       (gorge_of(before, elbow), gorge_of(watch.drainage, elbow)) else panic("a gorge is dammed")
     (thief, victim) = (names[to], names[from])

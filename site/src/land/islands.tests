@@ -41,7 +41,12 @@ pub fn breach(edit ground: Ground, column: Int) {
 // it turns into its southern neighbor on the flats, and they share a mouth. It also turns into
 // that neighbor at each of its `cuts`, and bends round one cell at each of its `bends`. Those are
 // distances from the sea.
-pub data Gorge { length: Int, joins_next: Bool = false, cuts: List<Int> = [], bends: List<Int> = [] }
+pub data Gorge {
+  length: Int,
+  joins_next: Bool = false,
+  cuts: List<Int> = [],
+  bends: List<Int> = [],
+}
 
 const coast = 200
 const mesa_top = sea_level + 900 * meter
@@ -51,17 +56,16 @@ pub fn in_gorge(gorge: Int, inland: Int) -> Cell { cell_at(coast - inland, 3 * g
 
 // The heights of a level mesa, which these gorges drain to the east, side by side.
 pub fn mesa(gorges: [Gorge]) -> PerCell<Int> {
-  var heights: PerCell<Int> = List.filled_by(cell_count, cell => if cell % columns < coast {
-    mesa_top
-  } else {
-    sea_level
-  })
+  var heights: PerCell<Int> =
+    List.filled_by(cell_count, cell => if cell % columns < coast { mesa_top } else { sea_level })
 
   for k, gorge in gorges {
     flats = sea_level + 30 * meter - k * 300
     heights[in_gorge(k, 2)] = flats
     if gorge.joins_next {
-      for step in 1..=2 { heights[in_gorge(k, 2) + step * columns] = flats - step * 100 }
+      for step in 1..=2 {
+        heights[in_gorge(k, 2) + step * columns] = flats - step * 100
+      }
     } else {
       heights[in_gorge(k, 1)] = sea_level + meter
     }

@@ -79,8 +79,7 @@ fn Landscape.follow_drainage(edit self, before: Drainage) {
   @flows = @lakes.flows(@drainage, @weather.rain())
   @rivers.follow(@drainage)
 
-  diverted = captures.diversions(before, @drainage)
-  @captures.follow(diverted, @drainage, @rivers, @ticks)
+  diverted = @captures.follow(before, @drainage, @rivers, @ticks)
   for cell in diverted {
     @scars.abandon(cell, before, @drainage, @ground.soil, @ticks)
   }

@@ -38,7 +38,7 @@ pub data River { id: RiverId, anchor: Cell, end: Cell, area: Int, own_area: Size
 pub type Rivers {
   pub readonly flowing: List<River> = [],
   merged: List<River> = [],
-  valleys: Valleys = List.filled(cell_count, none),
+  pub readonly valleys: Valleys = List.filled(cell_count, none),
 }
   // No two rivers have the same name at once.
   claim every id: RiverId { bearers(@flowing, id) + bearers(@merged, id) <= 1 }
@@ -77,10 +77,32 @@ fn basins(drainage: Drainage, rivers: [River]) -> PerCell<RiverId?> {
 }
 
 pub fn Rivers.follow(edit self, drainage: Drainage) {
-  moved = @all().map(river => river_at(drainage, river.anchor, river.id))
+  known = @all()
+  moved = known.map(river => @moved(river, known, drainage))
   @settle(drainage, moved.filter(river => river.area >= naming_area / 2))
   for end in @unnamed_outlets(drainage) { @name(drainage, end) }
   @flowing.sort_by(river => -river.area)
+}
+
+// A river goes where its anchor's water goes, unless that has been stolen. Then it stays at its old
+// mouth, and if that has been stolen too, nothing is left of it.
+fn Rivers.moved(self, river: River, known: [River], drainage: Drainage) -> River {
+  claim result.id == river.id
+
+  anchor = [river.anchor, river.end].first_where(
+    cell => not @is_stolen(cell, river, known, drainage)
+  ) else return River { ..river, area: 0 }
+  river_at(drainage, anchor, river.id)
+}
+
+// Whether a cell of a river's now drains to a neighbor, and runs into its valley above the flats.
+fn Rivers.is_stolen(self, cell: Cell, river: River, known: [River], drainage: Drainage) -> Bool {
+  known.any(other => {
+    other.end != river.end
+      and drainage.end[other.anchor] == drainage.end[cell]
+      and drainage.path_from(cell)
+        .any(below => is_upland(drainage, below) and @valleys[below] == other.id)
+  })
 }
 
 // Shares the land among these rivers. Where several have one mouth, the first gives it its color.
