@@ -108,6 +108,21 @@ test "a nameless gully that joins a smaller river for a while doesn't leave with
   expect reshape(edit rivers, gorges) == original
 }
 
+test "a river that shares a mouth keeps its name when it reaches the flats over the other's land" {
+  apart = [Gorge { length: 60 }, Gorge { length: 100 }]
+  joined = [Gorge { length: 60, joins_next: true }, Gorge { length: 100 }]
+  var rivers = Rivers {}
+  original = reshape(edit rivers, apart)
+  _ = reshape(edit rivers, joined)
+
+  var heights = mesa(joined)
+  heights.swap(in_gorge(0, 4), in_gorge(0, 4) + columns)
+  heights[in_gorge(0, 3) + 2 * columns] = top_of_flats + 700
+  rivers.follow(Drainage(heights))
+  expect rivers.valleys[in_gorge(0, 30)] == original[0]
+  expect reshape(edit rivers, apart) == original
+}
+
 test "a river that dwindles below 1.5 km² loses its name" {
   var rivers = Rivers {}
   original = reshape(edit rivers, [Gorge { length: 20 }])
