@@ -1,5 +1,6 @@
 import ./grid { columns }
 import ./islands { Gorge, at, breach, in_gorge, mesa, two_valleys }
+import ./landscape { Landscape }
 import ./plateau { Plateau }
 
 fn river_of(rivers: Rivers, drainage: Drainage, cell: Cell) -> RiverId? {
@@ -202,6 +203,28 @@ test "however valleys grow, shrink, join and part, a name only goes from the sma
       expect named.size == river_limit and drainage.areas[after[taker].end] > gorges[k].length * 3
       expect named.all(
         other => after[other].name != before[other].name or lengths[other] >= gorges[k].length
+      )
+    }
+  }
+}
+
+test "in an island's first five minutes, no valley of 6 km² is renamed unless the log says why" {
+  set_time_limit(15m)
+  var land = Landscape.from_seed(each(8, 13))
+  for _ in 0..3000 {
+    before = copy land.rivers
+    land.tick()
+    var kept = [0; river_limit]
+    for cell, owner in before.valleys {
+      if owner is some(id) and land.rivers.valleys[cell] == id { kept[id] += 1 }
+    }
+
+    for river in before.all() {
+      if river.own_area < 6 * 16 or kept[river.id] * 4 >= river.own_area { continue }
+      recent = land.captures.latest.filter(line => (land.ticks - line.tick) * 500 < 75_000)
+      expect recent.any(
+        line => [line.thief, line.victim].has(river.id)
+          and line.area * 2 > river.own_area - kept[river.id]
       )
     }
   }
