@@ -22,6 +22,7 @@ pub const names: [Str; river_limit] = [
 
 // A basin earns a name at this many cells, and loses it at half as many.
 pub const naming_area = 48
+const least_area = naming_area / 2
 
 // Below this height, rivers wander freely over their own silt.
 pub const top_of_flats = sea_level + 40 * meter
@@ -29,9 +30,19 @@ pub const top_of_flats = sea_level + 40 * meter
 pub fn is_upland(drainage: Drainage, cell: Cell) -> Bool { drainage.heights[cell] > top_of_flats }
 
 // The `anchor` is on the main stream, just above the flats. Wherever its water goes, the river
-// goes. `area` counts all the cells that drain to its `end`, and `own_area` leaves out the valleys
-// of any rivers that share it.
-pub data River { id: RiverId, anchor: Cell, end: Cell, area: Int, own_area: Size }
+// goes. The `heart` is farther up that stream. `area` counts all the cells that drain to its `end`,
+// and `own_area` leaves out the valleys of any rivers that share it.
+pub data River { id: RiverId, anchor: Cell, heart: Cell, end: Cell, area: Int, own_area: Size }
+
+// On a fan of silt, a stream may swing to one side, and pass its anchor by.
+pub fn River.has_mostly_left_anchor(self, drainage: Drainage) -> Bool {
+  drainage.areas[@anchor] * 4 < @own_area
+}
+
+// Too little is left there to count as a river that has been robbed.
+pub fn River.has_left_anchor(self, drainage: Drainage) -> Bool {
+  @has_mostly_left_anchor(drainage) and drainage.areas[@anchor] < least_area
+}
 
 // Each named basin has the color of one `flowing` river, and the largest come first. A river that
 // has joined one of those on the flats is `merged`, and shows its own name again when they part.
@@ -79,7 +90,7 @@ fn basins(drainage: Drainage, rivers: [River]) -> PerCell<RiverId?> {
 pub fn Rivers.follow(edit self, drainage: Drainage) {
   known = @all()
   moved = known.map(river => @moved(river, known, drainage))
-  @settle(drainage, moved.filter(river => river.area >= naming_area / 2))
+  @settle(drainage, moved.filter(river => river.area >= least_area))
   for end in @unnamed_outlets(drainage) { @name(drainage, end) }
   @flowing.sort_by(river => -river.area)
 }
@@ -89,10 +100,26 @@ pub fn Rivers.follow(edit self, drainage: Drainage) {
 fn Rivers.moved(self, river: River, known: [River], drainage: Drainage) -> River {
   claim result.id == river.id
 
+  if river.has_swung_free(known, drainage) { return river.moved_to(river.heart, drainage) }
   anchor = [river.anchor, river.end].first_where(
     cell => not @is_stolen(cell, river, known, drainage)
   ) else return River { ..river, area: 0 }
-  river_at(drainage, anchor, river.id)
+  river.moved_to(anchor, drainage)
+}
+
+fn River.moved_to(self, anchor: Cell, drainage: Drainage) -> River {
+  end = drainage.end[anchor]
+  River { ..self, anchor, end, area: drainage.areas[end] }
+}
+
+// Whether it has left a shared mouth for one of its own, by a way that misses its anchor.
+fn River.has_swung_free(self, known: [River], drainage: Drainage) -> Bool {
+  end = drainage.end[@heart]
+  @own_area < @area
+    and @has_left_anchor(drainage)
+    and drainage.is_sea(end)
+    and drainage.areas[end] * 2 > @own_area
+    and not known.any(other => drainage.end[other.anchor] == end)
 }
 
 // Whether a cell of a river's now drains to a neighbor, and runs into its valley above the flats.
@@ -168,7 +195,7 @@ fn Rivers.name(edit self, drainage: Drainage, end: Cell) {
   best = ids.filter(id => taken.count(river => river.id == id) == 0).min_by(id => @clash(id, end))
     else panic("a name was freed")
   for cell in drainage.valley_above(end) { @valleys[cell] = best }
-  @flowing.push(river_at(drainage, anchor_above(end, drainage.areas[end], drainage), best))
+  @flowing.push(river_at(drainage, end, best))
 }
 
 // How easily a river of this color, at this place, could be mistaken for the large ones nearby.
@@ -185,9 +212,10 @@ fn Rivers.clash(self, id: RiverId, end: Cell) -> F32 {
   total
 }
 
-fn river_at(drainage: Drainage, anchor: Cell, id: RiverId) -> River {
-  end = drainage.end[anchor]
-  River { id, anchor, end, area: drainage.areas[end], own_area: drainage.areas[end] }
+fn river_at(drainage: Drainage, end: Cell, id: RiverId) -> River {
+  area = drainage.areas[end]
+  anchor = anchor_above(end, area, drainage)
+  River { id, anchor, heart: drainage.heart_of_valley(anchor), end, area, own_area: area }
 }
 
 // A river is anchored in its own valley, and keeps to one stream while that drains a third of it.
@@ -203,7 +231,8 @@ fn River.settled(self, shares: [Share], valleys: Valleys, drainage: Drainage) ->
       and not is_upland(drainage, drainage.next[cell])
   )
   start = above_confluence(self, same_stream else foot, shares, drainage)
-  River { ..self, anchor: anchor_above(start, own_area, drainage), own_area }
+  anchor = anchor_above(start, own_area, drainage)
+  River { ..self, anchor, heart: drainage.heart_of_valley(anchor), own_area }
 }
 
 // Goes up to the top of the flats, unless the stream forks into small branches before that.

@@ -1,6 +1,6 @@
 // Rivers that share a mouth make one basin, but each still has a valley of its own within it.
 import ./drainage { Drainage }
-import ./grid { Cell, PerCell }
+import ./grid { Cell, PerCell, cell_count }
 import ./rivers { River, RiverId, is_upland, river_limit }
 
 // The named river whose own valley each cell is in.
@@ -29,14 +29,15 @@ pub fn divide(
 
   if sharing.all(river => river is none) { return shares }
   cells = drainage.order.filter(cell => valleys[cell] is some(id) and sharing[id] is not none)
+
+  // Where each cell's water first comes to an anchor, or else where it ends.
+  var landings = copy drainage.end
   for cell in cells {
-    valleys[cell] = if former[cell] is some(id)
-        and sharing[id] is some(river)
-        and keeps(river, drainage, cell) {
-      id
-    } else {
-      valleys[drainage.next[cell]]
-    }
+    next = drainage.next[cell]
+    (valleys[cell], landings[cell]) = (valleys[next], landings[next])
+    river = sharing[former[cell] else continue] else continue
+    if cell == river.anchor { landings[cell] = cell }
+    if keeps(river, cell, landings[cell], drainage) { valleys[cell] = river.id }
   }
 
   // A channel belongs to the river that brings it the most water, whoever's land it crosses.
@@ -52,11 +53,14 @@ pub fn divide(
   shares
 }
 
-// A river keeps its land however the others wander over the flats. Higher up, land goes to the
-// river that its water runs into.
-fn keeps(river: River, drainage: Drainage, cell: Cell) -> Bool {
-  drainage.end[cell] == river.end
-    and (cell == river.anchor or not is_upland(drainage, drainage.next[cell]))
+// Whether a cell stays a river's own, even if the next one down is another's. Land only changes
+// hands above the flats, and not because the whole stream has found a new way down to them.
+fn keeps(river: River, cell: Cell, landing: Cell, drainage: Drainage) -> Bool {
+  if drainage.end[cell] != river.end { return false }
+  landing == river.anchor
+    or not is_upland(drainage, drainage.next[cell])
+    or river.has_left_anchor(drainage)
+    or (river.has_mostly_left_anchor(drainage) and not is_upland(drainage, landing))
 }
 
 // Goes up a river's main stream from `start`, until no other river's water is in it.
