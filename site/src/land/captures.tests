@@ -102,6 +102,42 @@ test "a river that shares a mouth is robbed under its own name, even by the rive
   expect watch.scarred == [in_gorge(0, 20)]
 }
 
+test "a theft has its line, though it costs a victim that shared the thief's mouth its name" {
+  var gorges = List.filled(48, Gorge { length: 32 }) + [Gorge { length: 22 }]
+  var watch = Watch(mesa(gorges))
+  (victim, thief) = (watch.color_of(in_gorge(0, 3)), watch.color_of(in_gorge(1, 3)))
+  gorges[0].joins_next = true
+  watch.see(mesa(gorges))
+  gorges[0].cuts = [12]
+  watch.see(mesa(gorges))
+  expect watch.color_of(in_gorge(48, 3)) == victim
+  expect watch.lines() == [(thief, victim, in_gorge(0, 12))]
+}
+
+test "a theft from a basin that has no name isn't logged" {
+  var gorges = [Gorge { length: 30 }] + List.filled(48, Gorge { length: 32 })
+  var watch = Watch(mesa(gorges))
+  gorges[0].cuts = [8]
+  watch.see(mesa(gorges))
+  expect watch.lines().is_empty() and watch.scarred == [in_gorge(0, 8)]
+}
+
+test "a lake whose river is gone isn't stolen from the river that has that name now" {
+  var gorges = List.filled(48, Gorge { length: 32 }) + [Gorge { length: 22 }]
+  var watch = Watch(mesa(gorges))
+  name = watch.color_of(in_gorge(0, 3))
+  for cuts in [List<Int>(), [6]] {
+    gorges[0].cuts = cuts
+    var heights = mesa(gorges)
+    heights[in_gorge(0, 5)] += 100 * meter
+    watch.see(heights)
+    expect watch.color_of(in_gorge(48, 3)) == name
+  }
+
+  expect watch.color_of(in_gorge(0, 20)) == watch.color_of(in_gorge(1, 3))
+  expect watch.lines().is_empty()
+}
+
 test "a river that finds a new way over its cliff hasn't been stolen" {
   var ground = two_valleys(), watch = Watch(ground.heights())
   north = watch.color_of(at(5, 6))
