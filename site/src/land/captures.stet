@@ -23,9 +23,9 @@ const most_remembered = 30
 const tug_ticks = 150
 const tug_distance: F32 = 8
 
-// `owners` has the river whose valley each cell was last in. It's remembered while a cell is in a
-// hollow, so a dammed river that spills into its neighbor counts as captured. The latest capture
-// comes first.
+// `owners` has the river whose valley each cell was last in. While a cell is in a hollow, that's
+// remembered for as long as the river lasts, so a dammed river that spills into its neighbor counts
+// as captured. The latest capture comes first.
 pub type Captures { pub readonly latest: List<Capture> = [], owners: Valleys }
 
 pub fn Captures.new(drainage: Drainage, rivers: Rivers) -> Captures {
@@ -53,7 +53,9 @@ pub fn Captures.follow(
   for theft in thefts { @log(theft, tick) }
 
   for cell, owner in rivers.valleys {
-    if owner is not none or not after.is_in_hollow(cell) { @owners[cell] = owner }
+    is_remembered =
+      owner is none and after.is_in_hollow(cell) and not rivers.gone.any(id => @owners[cell] == id)
+    if not is_remembered { @owners[cell] = owner }
   }
 
   turns.filter(
@@ -78,7 +80,7 @@ fn Captures.thefts_at(
   owners: Valleys,
 ) -> List<Theft> {
   thief = owners[elbow] else return []
-  if not has_left_its_valley(before, after, owners, elbow) { return [] }
+  if not @crosses_divide(elbow, before, after, owners) { return [] }
 
   var losses = Map<RiverId, Int>()
   for cell in after.valley_above(elbow) {
@@ -92,12 +94,26 @@ fn Captures.thefts_at(
     .filter(theft => theft.area >= naming_area)
 }
 
-// Whether a stream has left some of its old bed in another valley than the one that it's in now.
-fn has_left_its_valley(before: Drainage, after: Drainage, owners: Valleys, cell: Cell) -> Bool {
-  if before.is_in_hollow(cell) { return after.end[cell] != before.end[cell] }
-  (old_way, new_way) = (before.path_from(before.next[cell]), after.path_from(cell))
-  rejoined = old_way.find_where(below => new_way.has(below)) else old_way.size
-  old_way[..rejoined].any(below => owners[below] != owners[cell])
+// Whether a turn leads from one valley into another, and doesn't just cut a corner. Before its old
+// and new ways meet, the old one then has land that isn't the thief's, or the new one had some that
+// was.
+fn Captures.crosses_divide(
+  self,
+  turn: Cell,
+  before: Drainage,
+  after: Drainage,
+  owners: Valleys,
+) -> Bool {
+  if before.is_in_hollow(turn) { return after.end[turn] != before.end[turn] }
+  (old_way, new_way) = (before.path_from(before.next[turn]), after.path_from(after.next[turn]))
+  thief = owners[turn]
+  until_meeting(old_way, new_way).any(cell => owners[cell] != thief)
+    or (@owners[turn] != thief
+      and until_meeting(new_way, old_way).any(cell => @owners[cell] == thief))
+}
+
+fn until_meeting(way: [Cell], other: [Cell]) -> [Cell] {
+  way[..(way.find_where(cell => other.has(cell)) else way.size)]
 }
 
 // The best place for a pin comes first: where a stream of the victim's own turns aside.

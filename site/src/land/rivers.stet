@@ -46,9 +46,11 @@ pub fn River.has_left_anchor(self, drainage: Drainage) -> Bool {
 
 // Each named basin has the color of one `flowing` river, and the largest come first. A river that
 // has joined one of those on the flats is `merged`, and shows its own name again when they part.
+// `gone` has the names that were given up at the latest change, which may be in use again already.
 pub type Rivers {
   pub readonly flowing: List<River> = [],
   merged: List<River> = [],
+  pub readonly gone: List<RiverId> = [],
   pub readonly valleys: Valleys = List.filled(cell_count, none),
 }
   // No two rivers have the same name at once.
@@ -90,6 +92,7 @@ fn basins(drainage: Drainage, rivers: [River]) -> PerCell<RiverId?> {
 pub fn Rivers.follow(edit self, drainage: Drainage) {
   known = @all()
   moved = known.map(river => @moved(river, known, drainage))
+  @gone = moved.filter(river => river.area < least_area).map(river => river.id)
   @settle(drainage, moved.filter(river => river.area >= least_area))
   for end in @unnamed_outlets(drainage) { @name(drainage, end) }
   @flowing.sort_by(river => -river.area)
@@ -187,6 +190,7 @@ fn Rivers.name(edit self, drainage: Drainage, end: Cell) {
   if named.size == river_limit {
     smallest = named.min_by(river => river.own_area) else panic("there are rivers")
     if smallest.own_area * 3 >= drainage.areas[end] * 2 { return }
+    @gone.push(smallest.id)
     @settle(drainage, named.filter(river => river != smallest))
   }
 

@@ -1,6 +1,6 @@
 // Rivers that share a mouth make one basin, but each still has a valley of its own within it.
 import ./drainage { Drainage }
-import ./grid { Cell, PerCell, cell_count }
+import ./grid { Cell, PerCell }
 import ./rivers { River, RiverId, is_upland, river_limit }
 
 // The named river whose own valley each cell is in.
