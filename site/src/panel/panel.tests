@@ -1,6 +1,6 @@
 import shading { vec2 }
 import test_tabs { BrowserTab, css, wait }
-import ../looking { drag, first_great_capture, open_map }
+import ../looking { drag, first_great_capture, open_map, point_at }
 
 with test_tabs
 
@@ -55,4 +55,32 @@ test "the years follow the pace, outlast a lost GPU, and start again on a new is
   tab.click("New island")
   wait(200ms)
   expect figures(tab, ".year") == [0] and figures(tab, "dd")[5] == 0
+}
+
+test "the Damson has its name back after sharing a mouth, and a tug of war has one line" {
+  set_time_limit(16m)
+  tab = open_map()
+  tab.press("f")
+  wait(19s)
+  tab.press("f")
+  point_at(tab, vec2(203, 52))
+  wait_for_year(tab, "402,500")
+  expect tab.texts(css(".journey"))[0].contains("down the Damson,")
+  wait_for_year(tab, "403,000")
+  expect tab.texts(css(".journey"))[0].contains("down the Speedwell,")
+  wait_for_year(tab, "404,500")
+  expect tab.texts(css(".journey"))[0].contains("down the Damson,")
+
+  lines = tab.texts(css("ol small"))
+  expect lines.filter(line => line.contains("year 34") or line.contains("year 35"))
+    == ["36 km² in year 340,000"]
+}
+
+fn wait_for_year(tab: BrowserTab, year: Str) {
+  for _ in 0..100 {
+    if tab.texts(css(".year")) == ["year {year}"] { return }
+    wait(100ms)
+  }
+
+  panic("that year never showed")
 }
