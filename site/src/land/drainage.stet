@@ -1,5 +1,5 @@
 // Where the water goes: the way down from each cell, and the place where that way ends.
-import ./grid { Cell, PerCell, are_neighbors, cell_count, margin, slope, steps }
+import ./grid { Cell, PerCell, are_neighbors, cell_count, columns, margin, slope, steps }
 import ./ground { sea_level }
 
 // `next` is the cell that water runs to. A way down ends at a cell that is its own next, which is
@@ -14,7 +14,10 @@ pub type Drainage {
   pub readonly areas: PerCell<Int>,
 }
   claim every cell in 0..cell_count { is_way_down(@heights, cell, @next[cell]) }
+  claim every cell in 0..cell_count { is_steepest(@heights, cell, @next[cell]) }
   claim every cell in 0..cell_count { has_right_end(@next, @end, cell) }
+  claim every cell in 0..cell_count { @order.has(cell) }
+  claim runs_upstream(@order, @next)
 
 // Water leaves the land at the sea, or at the edge of the map.
 pub fn is_outlet(heights: PerCell<Int>, cell: Cell) -> Bool {
@@ -29,6 +32,29 @@ spec fn is_way_down(heights: PerCell<Int>, cell: Cell, next: Cell) -> Bool {
   }
 
   are_neighbors(cell, next) and heights[next] < heights[cell]
+}
+
+// No neighbor offers a steeper way down. A diagonal step is 10/7 as long as a straight one.
+spec fn is_steepest(heights: PerCell<Int>, cell: Cell, next: Cell) -> Bool {
+  opaque
+
+  is_outlet(heights, cell) or every step in steps {
+    gradient(heights, cell, cell + step) <= gradient(heights, cell, next)
+  }
+}
+
+spec fn gradient(heights: PerCell<Int>, from: Cell, to: Cell) -> Int {
+  is_diagonal = from % columns != to % columns and from / columns != to / columns
+  (heights[from] - heights[to]) * (if is_diagonal { 7 } else { 10 })
+}
+
+// No cell comes twice, or before the one that it drains to.
+pub spec fn runs_upstream(order: [Cell], next: PerCell<Cell>) -> Bool {
+  every later in 0..order.size {
+    every earlier in 0..later {
+      order[earlier] != order[later] and next[order[earlier]] != order[later]
+    }
+  }
 }
 
 spec fn has_right_end(next: PerCell<Cell>, end: PerCell<Cell>, cell: Cell) -> Bool {
@@ -58,7 +84,7 @@ pub fn Drainage.new(take heights: PerCell<Int>) -> Drainage {
   claim result.heights == heights
 
   next: PerCell<Cell> = List.filled_by(cell_count, cell => steepest_way_down(heights, cell))
-  (end, order) = find_ends(next)
+  (end, order) = find_ends(next, proof_only(heights))
   areas = gather(next, order, List.filled_by(cell_count, cell => if is_outlet(heights, cell) {
     0
   } else {
@@ -70,6 +96,7 @@ pub fn Drainage.new(take heights: PerCell<Int>) -> Drainage {
 
 fn steepest_way_down(heights: PerCell<Int>, cell: Cell) -> Cell {
   claim is_way_down(heights, cell, result)
+  claim is_steepest(heights, cell, result)
 
   if is_outlet(heights, cell) { return cell }
   var way = cell, steepest = 0
@@ -83,8 +110,11 @@ fn steepest_way_down(heights: PerCell<Int>, cell: Cell) -> Cell {
 
 // From each cell, this walks down until it meets one whose end is known, and then retraces its
 // steps. So no cell is walked over twice.
-fn find_ends(next: PerCell<Cell>) -> (PerCell<Cell>, List<Cell>) {
+fn find_ends(next: PerCell<Cell>, heights: ProofOnly<PerCell<Int>>) -> (PerCell<Cell>, List<Cell>) {
+  proved require runs_downhill(heights, next)
   claim every cell in 0..cell_count { has_right_end(next, result.0, cell) }
+  claim every cell in 0..cell_count { result.1.has(cell) }
+  claim runs_upstream(result.1, next)
 
   var end: PerCell<Cell> = List.filled_by(cell_count, cell => cell)
   var is_known: PerCell<Bool> = List.filled(cell_count, false)
@@ -92,10 +122,22 @@ fn find_ends(next: PerCell<Cell>) -> (PerCell<Cell>, List<Cell>) {
   for start in 0..cell_count {
     invariant every earlier in 0..start { is_known[earlier] }
     invariant is_right_so_far(next, end, is_known)
+    invariant every known in 0..cell_count { is_known[known] == order.has(known) }
+    invariant runs_upstream(order, next) and trail.is_empty()
 
     var cell = start
     while not is_known[start] {
       invariant every earlier in 0..start { is_known[earlier] }
+      invariant is_right_so_far(next, end, is_known)
+      invariant every known in 0..cell_count { is_known[known] == order.has(known) }
+      invariant runs_upstream(order, next)
+
+      // The trail only descends, so it can't lead back to a cell that's on it.
+      invariant (trail.first() else cell) == start and (cell == start or not is_known[cell])
+      invariant every above in trail { not is_known[above] and heights[above] > heights[cell] }
+      invariant every j in 0..trail.size {
+        every i in 0..j { heights[trail[i]] > heights[trail[j]] }
+      }
 
       below = next[cell]
       if below == cell or is_known[below] {
@@ -111,6 +153,10 @@ fn find_ends(next: PerCell<Cell>) -> (PerCell<Cell>, List<Cell>) {
   }
 
   (end, order)
+}
+
+spec fn runs_downhill(heights: PerCell<Int>, next: PerCell<Cell>) -> Bool {
+  every cell in 0..cell_count { next[cell] == cell or heights[next[cell]] < heights[cell] }
 }
 
 spec fn is_right_so_far(next: PerCell<Cell>, end: PerCell<Cell>, is_known: PerCell<Bool>) -> Bool {
