@@ -2,6 +2,8 @@
 import ./grid { Cell, PerCell, are_neighbors, cell_count, columns, margin, slope, steps }
 import ./ground { sea_level }
 
+part proofs/drainage
+
 // `next` is the cell that water runs to. A way down ends at a cell that is its own next, which is
 // either an outlet or the bottom of a closed hollow. The cells that share an `end` are a basin.
 // `order` has each cell after the one that it drains to, and `areas` counts the cells of land that
@@ -18,6 +20,7 @@ pub type Drainage {
   claim every cell in 0..cell_count { has_right_end(@next, @end, cell) }
   claim every cell in 0..cell_count { @order.has(cell) }
   claim runs_upstream(@order, @next)
+  claim every foot in 0..cell_count { @areas[foot] == land_above(@heights, @next, foot) }
 
 // Water leaves the land at the sea, or at the edge of the map.
 pub fn is_outlet(heights: PerCell<Int>, cell: Cell) -> Bool {
@@ -61,6 +64,39 @@ spec fn has_right_end(next: PerCell<Cell>, end: PerCell<Cell>, cell: Cell) -> Bo
   end[cell] == (if next[cell] == cell { cell } else { end[next[cell]] })
 }
 
+pub spec fn all_cells() -> [Cell] { range_list(0, cell_count) }
+
+// Whether a drop that falls on `cell` passes `foot`, found the slow way.
+pub spec fn passes(heights: PerCell<Int>, next: PerCell<Cell>, cell: Cell, foot: Cell) -> Bool {
+  decreases heights[cell] - Int.min_value()
+  claim if result and cell != foot { heights[cell] > heights[foot] }
+
+  cell == foot or (heights[next[cell]] < heights[cell] and passes(heights, next, next[cell], foot))
+}
+
+pub spec fn Drainage.drains_through(self, cell: Cell, foot: Cell) -> Bool {
+  passes(@heights, @next, cell, foot)
+}
+
+// How many cells of land drain through `foot`.
+pub spec fn land_above(heights: PerCell<Int>, next: PerCell<Cell>, foot: Cell) -> Int {
+  opaque
+
+  all_cells().count(cell => not is_outlet(heights, cell) and passes(heights, next, cell, foot))
+}
+
+// The sum of the amounts of the cells that drain through `foot`.
+spec fn total_above(
+  heights: PerCell<Int>,
+  next: PerCell<Cell>,
+  amounts: PerCell<Int>,
+  foot: Cell,
+) -> Int {
+  opaque
+
+  all_cells().sum(cell => if passes(heights, next, cell, foot) { amounts[cell] } else { 0 })
+}
+
 // Where a drop comes to rest, found the slow way.
 spec fn Drainage.follow(self, cell: Cell) -> Cell {
   decreases @heights[cell] - Int.min_value()
@@ -80,17 +116,37 @@ pub proof fn ends_are_found_downhill(drainage: Drainage, cell: Cell) {
   if drainage.next[cell] != cell { ends_are_found_downhill(drainage, drainage.next[cell]) }
 }
 
+// A basin's area is the number of cells of land that belong to it.
+pub proof fn area_at_end_is_basin(drainage: Drainage, end: Cell) {
+  require drainage.next[end] == end
+  claim every cell in 0..cell_count {
+    drainage.drains_through(cell, end) == (drainage.end[cell] == end)
+  }
+
+  claim drainage.areas[end]
+    == all_cells().count(cell => not drainage.is_sea(cell) and drainage.end[cell] == end)
+
+  prove every cell in 0..cell_count {
+    drainage.drains_through(cell, end) == (drainage.end[cell] == end)
+  } by {
+    passes_its_end(drainage, cell, end)
+  }
+}
+
 pub fn Drainage.new(take heights: PerCell<Int>) -> Drainage {
   claim result.heights == heights
 
   next: PerCell<Cell> = List.filled_by(cell_count, cell => steepest_way_down(heights, cell))
   (end, order) = find_ends(next, proof_only(heights))
-  areas = gather(next, order, List.filled_by(cell_count, cell => if is_outlet(heights, cell) {
-    0
-  } else {
-    1
-  }))
+  land: PerCell<Int> =
+    List.filled_by(cell_count, cell => if is_outlet(heights, cell) { 0 } else { 1 })
+  prove every foot in 0..cell_count {
+    total_above(heights, next, land, foot) == land_above(heights, next, foot)
+  } by {
+    ones_add_up_to_area(heights, next, land, foot)
+  }
 
+  areas = gather(next, order, land, proof_only(heights))
   Drainage { heights, next, end, order, areas }
 }
 
@@ -217,12 +273,51 @@ pub fn Drainage.heart_of_valley(self, mouth: Cell) -> Cell {
 
 // Adds to each cell's amount those of all the cells that drain through it.
 pub fn Drainage.gather(self, take amounts: PerCell<Int>) -> PerCell<Int> {
-  gather(@next, @order, amounts)
+  claim every foot in 0..cell_count {
+    result[foot] == total_above(@heights, @next, old amounts, foot)
+  }
+
+  gather(@next, @order, amounts, proof_only(@heights))
 }
 
-fn gather(next: PerCell<Cell>, order: [Cell], take amounts: PerCell<Int>) -> PerCell<Int> {
-  for cell in reverse order {
+fn gather(
+  next: PerCell<Cell>,
+  order: [Cell],
+  take amounts: PerCell<Int>,
+  heights: ProofOnly<PerCell<Int>>,
+) -> PerCell<Int> {
+  proved require runs_downhill(heights, next) and runs_upstream(order, next)
+  proved require every cell in 0..cell_count { order.has(cell) }
+  claim every foot in 0..cell_count {
+    result[foot] == total_above(heights, next, old amounts, foot)
+  }
+
+  prove every foot in 0..cell_count {
+    held_above(heights, next, amounts, order, foot) == total_above(heights, next, amounts, foot)
+  } by {
+    all_is_held_at_first(heights, next, amounts, order, foot)
+  }
+
+  for at, cell in reverse order {
+    invariant every foot in 0..cell_count {
+      held_above(heights, next, amounts, order[..at], foot)
+        == total_above(heights, next, old amounts, foot)
+    }
+
+    spec before = amounts
     if next[cell] != cell { amounts[next[cell]] += amounts[cell] }
+    prove every foot in 0..cell_count {
+      held_above(heights, next, amounts, order[..at], foot)
+        == held_above(heights, next, before, order[..at + 1], foot)
+    } by {
+      passing_down_loses_nothing(heights, next, before, amounts, order, at, foot)
+    }
+  }
+
+  prove every foot in 0..cell_count {
+    held_above(heights, next, amounts, order[..0], foot) == amounts[foot]
+  } by {
+    only_the_foot_holds_at_last(heights, next, amounts, order[..0], foot)
   }
 
   amounts

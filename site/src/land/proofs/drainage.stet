@@ -1,0 +1,128 @@
+// Why `gather` finds each valley's total. All of it is always held by the valley's foot, or by a
+// cell of the valley that's still waiting to pass its amount down.
+part of drainage
+
+spec fn held(
+  heights: PerCell<Int>,
+  next: PerCell<Cell>,
+  amounts: PerCell<Int>,
+  waiting: [Cell],
+  foot: Cell,
+  cell: Cell,
+) -> Int {
+  if cell == foot or (waiting.has(cell) and passes(heights, next, cell, foot)) {
+    amounts[cell]
+  } else {
+    0
+  }
+}
+
+spec fn held_above(
+  heights: PerCell<Int>,
+  next: PerCell<Cell>,
+  amounts: PerCell<Int>,
+  waiting: [Cell],
+  foot: Cell,
+) -> Int {
+  opaque
+
+  all_cells().sum(cell => held(heights, next, amounts, waiting, foot, cell))
+}
+
+proof fn all_is_held_at_first(
+  heights: PerCell<Int>,
+  next: PerCell<Cell>,
+  amounts: PerCell<Int>,
+  order: [Cell],
+  foot: Cell,
+) {
+  require every cell in 0..cell_count { order.has(cell) }
+  claim held_above(heights, next, amounts, order, foot) == total_above(heights, next, amounts, foot)
+
+  sum_same(
+    all_cells(),
+    cell => held(heights, next, amounts, order, foot, cell),
+    cell => if passes(heights, next, cell, foot) { amounts[cell] } else { 0 },
+  )
+}
+
+proof fn only_the_foot_holds_at_last(
+  heights: PerCell<Int>,
+  next: PerCell<Cell>,
+  amounts: PerCell<Int>,
+  waiting: [Cell],
+  foot: Cell,
+) {
+  require waiting.is_empty()
+  claim held_above(heights, next, amounts, waiting, foot) == amounts[foot]
+
+  sum_differs_at(
+    all_cells(),
+    foot,
+    cell => held(heights, next, amounts, waiting, foot, cell),
+    cell => 0,
+  )
+}
+
+proof fn ones_add_up_to_area(
+  heights: PerCell<Int>,
+  next: PerCell<Cell>,
+  land: PerCell<Int>,
+  foot: Cell,
+) {
+  require every cell in 0..cell_count {
+    land[cell] == (if is_outlet(heights, cell) { 0 } else { 1 })
+  }
+
+  claim total_above(heights, next, land, foot) == land_above(heights, next, foot)
+}
+
+proof fn passing_down_loses_nothing(
+  heights: PerCell<Int>,
+  next: PerCell<Cell>,
+  before: PerCell<Int>,
+  after: PerCell<Int>,
+  order: [Cell],
+  at: Int,
+  foot: Cell,
+) {
+  require runs_downhill(heights, next) and runs_upstream(order, next)
+  require every cell in 0..cell_count { order.has(cell) }
+  require 0 <= at < order.size
+  require every cell in 0..cell_count {
+    after[cell]
+      == before[cell]
+        + (if cell == next[order[at]] and cell != order[at] { before[order[at]] } else { 0 })
+  }
+
+  claim held_above(heights, next, after, order[..at], foot)
+    == held_above(heights, next, before, order[..at + 1], foot)
+
+  (giver, taker) = (order[at], next[order[at]])
+  prove not order[..at].has(giver)
+  prove taker == giver or order[..at].has(taker)
+  prove every cell in 0..cell_count {
+    order[..at + 1].has(cell) == (cell == giver or order[..at].has(cell))
+  }
+
+  sum_differs_at(
+    all_cells(),
+    giver,
+    cell => held(heights, next, before, order[..at + 1], foot, cell),
+    cell => held(heights, next, before, order[..at], foot, cell),
+  )
+  sum_differs_at(
+    all_cells(),
+    taker,
+    cell => held(heights, next, before, order[..at], foot, cell),
+    cell => held(heights, next, after, order[..at], foot, cell),
+  )
+}
+
+proof fn passes_its_end(drainage: Drainage, cell: Cell, end: Cell) {
+  decreases drainage.heights[cell] - Int.min_value()
+  require drainage.next[end] == end
+  claim drainage.drains_through(cell, end) == (drainage.end[cell] == end)
+
+  if drainage.next[cell] != cell { passes_its_end(drainage, drainage.next[cell], end) }
+}
