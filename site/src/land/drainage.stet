@@ -242,12 +242,36 @@ pub fn Drainage.path_from(self, start: Cell) -> List<Cell> {
 
 // The cells whose water passes through `foot`, which is one of them.
 pub fn Drainage.valley_above(self, foot: Cell) -> List<Cell> {
+  claim every cell in 0..cell_count { result.count_of(cell) == Int(@drains_through(cell, foot)) }
+
   var valley = List<Cell>(), waiting: List<Cell> = [foot]
   while waiting.pop() is some(cell) {
+    invariant every other in valley + waiting { @drains_through(other, foot) }
+    invariant every other in 0..cell_count {
+      valley.count_of(other) + waiting.count_of(other)
+        == Int(other == foot or (@next[other] != other and valley.has(@next[other])))
+    }
+
+    spec done = valley
     valley.push(cell)
-    for step in steps {
+    for k, step in steps {
+      invariant every other in waiting { @drains_through(other, foot) }
+      invariant every other in 0..cell_count {
+        valley.count_of(other) + waiting.count_of(other) == Int(
+          other == foot
+            or (@next[other] != other and done.has(@next[other]))
+            or (@next[other] == cell and steps[..k].has(other - cell))
+        )
+      }
+
       if Cell.of(cell + step) is some(above) and @next[above] == cell { waiting.push(above) }
     }
+  }
+
+  prove every cell in 0..cell_count {
+    valley.count_of(cell) == Int(@drains_through(cell, foot))
+  } by {
+    inflows_make_the_valley(self, valley, foot, cell)
   }
 
   valley

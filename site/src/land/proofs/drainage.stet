@@ -126,3 +126,18 @@ proof fn passes_its_end(drainage: Drainage, cell: Cell, end: Cell) {
 
   if drainage.next[cell] != cell { passes_its_end(drainage, drainage.next[cell], end) }
 }
+
+// A list that has the foot, and whatever drains into its own cells, has the whole valley.
+proof fn inflows_make_the_valley(drainage: Drainage, valley: [Cell], foot: Cell, cell: Cell) {
+  decreases drainage.heights[cell] - Int.min_value()
+  require every other in 0..cell_count {
+    valley.count_of(other)
+      == Int(other == foot or (drainage.next[other] != other and valley.has(drainage.next[other])))
+  }
+
+  claim valley.count_of(cell) == Int(drainage.drains_through(cell, foot))
+
+  if drainage.next[cell] != cell {
+    inflows_make_the_valley(drainage, valley, foot, drainage.next[cell])
+  }
+}
