@@ -42,11 +42,27 @@ fn Stream.cut(self, hardness: Hardness) -> Size {
   claim result <= @drop / 2
   claim if @slope <= least_cutting_slope { result == 0 }
 
+  // It lifts no more than it can carry, and with any room at all it cuts even the hardest cliff.
+  claim result <= max(@room(), 0)
+  claim if @slope >= 1000 * meter and @drop >= 2 and @room() > 0 { result > 0 }
+
   if @slope <= least_cutting_slope { return 0 }
   depth = F64(@flow.clamp(0, full_flow) * 36).sqrt().to_int_clamped()
   power = max(depth * (@slope - least_cutting_slope) - turf_strength, 0) / 10_000
     + max(@slope - crumbling_slope, 0) / 250
   min(power * softness[hardness] / 1000, @room()).clamp(0, @drop / 2)
+}
+
+// Under the same stream, harder rock never wears faster. With 16 more points it wears at most half
+// as fast, unless the softer rock was already giving all that the stream could take.
+pub proof fn hard_rock_wears_more_slowly(stream: Stream, soft: Hardness, hard: Hardness) {
+  claim if soft <= hard { stream.cut(hard) <= stream.cut(soft) }
+  claim if soft + 16 == hard and stream.cut(soft) < min(stream.room(), stream.drop / 2) {
+    stream.cut(hard) * 2 <= stream.cut(soft)
+  }
+
+  prove if soft <= hard { softness[hard] <= softness[soft] }
+  prove if soft + 16 == hard { softness[hard] * 2 <= softness[soft] }
 }
 
 // How much it drops, where the ground can rise by `headroom` before it dams the cell upstream. A
@@ -66,33 +82,121 @@ pub fn erode(
   flows: PerCell<Int>,
   hardness: PerCell<Hardness>,
 ) {
+  proved require every cell in 0..cell_count { drainage.heights[cell] == ground.height(cell) }
   claim ground.raised == old ground.raised and ground.starting == old ground.starting
+  claim every cell in 0..cell_count {
+    if drainage.is_sea(cell) {
+      is_untouched(old ground, ground, cell)
+    } else {
+      is_eroded(old ground, ground, drainage, lakes, cell, flows[cell], hardness[cell])
+    }
+  }
+
+  // Rain neither digs a pit nor silts up a dam: outside a hollow, each stream still runs downhill.
+  claim every cell, next in drainage.next {
+    if next != cell and not drainage.is_in_hollow(next) {
+      ground.height(next) < ground.height(cell)
+    }
+  }
 
   ceilings = ceilings_of(drainage)
-  for cell in drainage.order {
+  for at, cell in drainage.order {
+    invariant every other in 0..cell_count {
+      if drainage.is_sea(other) or not drainage.order[..at].has(other) {
+        is_untouched(old ground, ground, other)
+      }
+    }
+
+    invariant every other in drainage.order[at..] { ground.silt[other] == (old ground).silt[other] }
+    invariant every other in drainage.order[..at] {
+      drainage.is_sea(other)
+        or is_eroded(old ground, ground, drainage, lakes, other, flows[other], hardness[other])
+    }
+
+    invariant every other, next in drainage.next {
+      if next != other and not drainage.is_in_hollow(next) {
+        ground.height(next) < ground.height(other)
+      }
+    }
+
     if drainage.is_sea(cell) { continue }
-    (next, height) = (drainage.next[cell], ground.height(cell))
-    drop = max(height - max(ground.height(next), sea_level), 0)
-    stream = Stream {
-      flow: flows[cell],
-      drop,
-      slope: slope(drop, next - cell),
-      silt: ground.silt[cell],
-    }
-
-    if lakes.of(drainage, cell) is some(lake) and height < lake.plain_height(cell) {
-      ground.settle(cell, min(lake.plain_height(cell) - height, fastest_settling))
-    } else if stream.room() > 0 {
-      ground.lift(
-        cell,
-        max(min(stream.cut(loose_soil), ground.soil[cell]), stream.cut(hardness[cell])),
-      )
-    } else {
-      ground.settle(cell, stream.deposit(max(ceilings[cell] - height, 0)))
-    }
-
-    ground.carry(cell, next, ground.silt[cell])
+    prove every other in drainage.order[..at] { other != cell and drainage.next[other] != cell }
+    prove every other in drainage.order[at + 1..] { other != cell and other != drainage.next[cell] }
+    erode_cell(edit ground, drainage, lakes, cell, flows[cell], hardness[cell], ceilings[cell])
   }
+}
+
+// The `ceiling` is how high the cell can rise.
+inline fn erode_cell(
+  edit ground: Ground,
+  drainage: Drainage,
+  lakes: Lakes,
+  cell: Cell,
+  flow: Int,
+  hardness: Hardness,
+  ceiling: Int,
+) {
+  proved require ceiling <= ground.height(cell) + 2 * fastest_settling
+  claim ground.raised == old ground.raised and ground.starting == old ground.starting
+  claim is_eroded(old ground, ground, drainage, lakes, cell, flow, hardness)
+  claim every other in 0..cell_count {
+    other == cell
+      or (is_untouched(old ground, ground, other)
+        and (other == drainage.next[cell] or ground.silt[other] == (old ground).silt[other]))
+  }
+
+  claim ground.height(cell)
+    >= min(old ground.height(cell), old ground.height(drainage.next[cell]) + 1)
+  claim drainage.is_in_hollow(cell)
+    or ground.height(cell) <= max(old ground.height(cell), ceiling - 1)
+
+  (next, height) = (drainage.next[cell], ground.height(cell))
+  drop = max(height - max(ground.height(next), sea_level), 0)
+  stream = Stream { flow, drop, slope: slope(drop, next - cell), silt: ground.silt[cell] }
+  if lakes.of(drainage, cell) is some(lake) and height < lake.plain_height(cell) {
+    ground.settle(cell, min(lake.plain_height(cell) - height, fastest_settling))
+  } else if stream.room() > 0 {
+    ground.lift(cell, max(min(stream.cut(loose_soil), ground.soil[cell]), stream.cut(hardness)))
+  } else {
+    ground.settle(cell, stream.deposit(max(ceiling - height, 0)))
+  }
+
+  ground.carry(cell, next, ground.silt[cell])
+}
+
+spec fn is_untouched(before: Ground, after: Ground, cell: Cell) -> Bool {
+  after.rock[cell] == before.rock[cell] and after.soil[cell] == before.soil[cell]
+}
+
+// What a tick's rain does to one cell of land. Its stream falls to the next cell as that is now.
+spec fn is_eroded(
+  before: Ground,
+  after: Ground,
+  drainage: Drainage,
+  lakes: Lakes,
+  cell: Cell,
+  flow: Int,
+  hardness: Hardness,
+) -> Bool {
+  (next, height) = (drainage.next[cell], before.height(cell))
+  fall = if next == cell { 0 } else { height - max(after.height(next), sea_level) }
+  drop = Size.of(max(fall, 0)) else return false
+  stream = Stream { flow, drop, slope: slope(drop, next - cell), silt: before.silt[cell] }
+  rise = after.height(cell) - height
+  rock_lost = before.rock[cell] - after.rock[cell]
+
+  // A lake only fills with silt.
+  if lakes.of(drainage, cell) is some(lake) and height < lake.plain_height(cell) {
+    return rock_lost == 0 and 0 <= rise <= fastest_settling
+  }
+
+  // A stream with room to spare lifts the soil, and then the rock by this cell's own hardness.
+  if stream.room() > 0 {
+    return -stream.cut(loose_soil) <= rise <= -stream.cut(hardness)
+      and rock_lost == max(stream.cut(hardness) - before.soil[cell], 0)
+  }
+
+  rock_lost == 0 and 0 <= rise <= fastest_settling and (rise == 0 or flow < 0 or stream.room() < 0)
 }
 
 // The water that spills from a lake saws at the crest of its rim, so no dam lasts for ever.
@@ -103,6 +207,11 @@ pub fn cut_rims(
   hardness: PerCell<Hardness>,
 ) {
   claim ground.raised == old ground.raised and ground.starting == old ground.starting
+  claim every cell in 0..cell_count {
+    is_untouched(old ground, ground, cell)
+      or (ground.height(cell) < old ground.height(cell)
+        and any _, lake in lakes.by_bottom { cell == lake.brink or cell == lake.spillway })
+  }
 
   for bottom, lake in lakes.by_bottom {
     crest = if ground.height(lake.brink) > ground.height(lake.spillway) {
@@ -118,6 +227,11 @@ pub fn cut_rims(
 
 // How high each cell can rise in one tick, without damming any cell that drains into it.
 fn ceilings_of(drainage: Drainage) -> PerCell<Int> {
+  claim every cell, next in drainage.next {
+    result[cell] <= drainage.heights[cell] + 2 * fastest_settling
+      and (next == cell or result[next] <= drainage.heights[cell])
+  }
+
   var ceilings = drainage.heights.map(height => height + 2 * fastest_settling)
   for cell, next in drainage.next {
     if next != cell { ceilings[next] = min(ceilings[next], drainage.heights[cell]) }

@@ -1,6 +1,7 @@
 import shading { random, vec2 }
 import ./brush { Tool }
 import ./grid { Cell, cell_at, center, map_size }
+import ./islands { at, two_valleys }
 
 test "rain wears a plateau down, without losing any of it or digging a hollow" {
   var land = Landscape.from_seed(1)
@@ -10,6 +11,25 @@ test "rain wears a plateau down, without losing any of it or digging a hollow" {
   expect soil > 0 and silt > 0
   expect rock + soil + silt == total
   expect not land.drainage.order.any(cell => land.drainage.is_in_hollow(cell))
+}
+
+fn rock_after_a_tick(hardness_of: fn(Cell) -> Hardness) -> List<Size> {
+  var land = Landscape(two_valleys(), List.filled_by(cell_count, cell => hardness_of(cell)))
+  land.tick()
+  land.ground.rock
+}
+
+test "a tick wears each cell by its own hardness" {
+  soft = rock_after_a_tick(_ => 0)
+  hard = rock_after_a_tick(_ => 80)
+  banded = rock_after_a_tick(cell => cell % 2 * 80)
+
+  // These cells are on the cliffs, and drain straight into the sea.
+  for row in 0..24 {
+    (even, odd) = (at(0, row), at(39, row))
+    expect soft[even] == banded[even] < hard[even]
+    expect soft[odd] < banded[odd] == hard[odd]
+  }
 }
 
 test "left alone, a plateau has a large valley stolen within two minutes" {
