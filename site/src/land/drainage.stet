@@ -108,6 +108,7 @@ spec fn Drainage.follow(self, cell: Cell) -> Cell {
 pub proof fn ends_are_found_downhill(drainage: Drainage, cell: Cell) {
   decreases drainage.heights[cell] - Int.min_value()
   claim drainage.end[cell] == drainage.follow(cell)
+  claim drainage.next[drainage.end[cell]] == drainage.end[cell]
   claim is_way_down(drainage.heights, drainage.end[cell], drainage.end[cell])
 
   // No valley is ever given to a place above it.

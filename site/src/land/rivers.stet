@@ -1,9 +1,12 @@
 // The named rivers. An outlet shifts whenever a delta grows, so this keeps track of which river is
 // which, and a valley only changes color when its water has really gone over to another.
-import ./drainage { Drainage }
-import ./grid { Cell, PerCell, cell_count, center }
+import ./drainage { Drainage, area_at_end_is_basin, ends_are_found_downhill }
+import ./grid { Cell, PerCell, cell_count, cells_per_km, center }
 import ./ground { meter, sea_level }
-import ./valleys { Share, Valleys, above_confluence, divide }
+import ./valleys {
+  Share, Valleys, above_confluence, divide, is_alone, lie_in_basins, valley_area,
+  valley_is_within_basin,
+}
 
 // A river's id fixes its name and its color, so no two rivers share either. The colors come in
 // three tones of each hue.
@@ -34,6 +37,10 @@ pub fn is_upland(drainage: Drainage, cell: Cell) -> Bool { drainage.heights[cell
 // and `own_area` leaves out the valleys of any rivers that share it.
 pub data River { id: RiverId, anchor: Cell, heart: Cell, end: Cell, area: Int, own_area: Size }
 
+pub spec fn River.drains_its_basin(self, drainage: Drainage) -> Bool {
+  drainage.next[@end] == @end and @area == drainage.areas[@end]
+}
+
 // On a fan of silt, a stream may swing to one side, and pass its anchor by.
 pub fn River.has_mostly_left_anchor(self, drainage: Drainage) -> Bool {
   drainage.areas[@anchor] * 4 < @own_area
@@ -55,6 +62,16 @@ pub type Rivers {
 }
   // No two rivers have the same name at once.
   claim every id: RiverId { bearers(@flowing, id) + bearers(@merged, id) <= 1 }
+  // A basin shows just one river's color, and each merged river has joined one that's shown.
+  claim @flowing.all_distinct(river => river.end)
+  claim every river in @merged { @flowing.any(other => other.end == river.end) }
+
+// Whether these are the rivers of this ground, with each one's basin and valley rightly measured.
+pub spec fn Rivers.fit(self, drainage: Drainage) -> Bool {
+  lie_in_basins(@valleys, drainage, @flowing + @merged) and every river in @flowing + @merged {
+    river.drains_its_basin(drainage) and river.own_area == valley_area(@valleys, drainage, river.id)
+  }
+}
 
 spec fn bearers(rivers: [River], id: RiverId) -> Int { rivers.count(river => river.id == id) }
 
@@ -63,11 +80,15 @@ spec fn Rivers.has(self, river: River) -> Bool {
   is_among(@flowing, river) or is_among(@merged, river)
 }
 
+pub spec fn Rivers.has_mouth(self, end: Cell) -> Bool { @flowing.any(river => river.end == end) }
+
 spec fn is_among(rivers: [River], river: River) -> Bool {
   rivers.any(other => other.id == river.id and other.end == river.end)
 }
 
 pub fn Rivers.new(drainage: Drainage) -> Rivers {
+  claim result.fit(drainage)
+
   var rivers = Rivers {}
   rivers.follow(drainage)
   rivers
@@ -84,17 +105,28 @@ pub fn Rivers.owners(self, drainage: Drainage) -> PerCell<RiverId?> { basins(dra
 
 // Gives each basin to the first of these rivers that ends there.
 fn basins(drainage: Drainage, rivers: [River]) -> PerCell<RiverId?> {
+  claim lie_in_basins(result, drainage, rivers)
+
   var by_end: List<RiverId?> = List.filled(cell_count, none)
   for river in reverse rivers { by_end[river.end] = river.id }
   drainage.end.map(end => by_end[end])
 }
 
 pub fn Rivers.follow(edit self, drainage: Drainage) {
+  claim @fit(drainage)
+
   known = @all()
   moved = known.map(river => @moved(river, known, drainage))
   @gone = moved.filter(river => river.area < least_area).map(river => river.id)
   @settle(drainage, moved.filter(river => river.area >= least_area))
-  for end in @unnamed_outlets(drainage) { @name(drainage, end) }
+  outlets = @unnamed_outlets(drainage)
+  for k, end in outlets {
+    invariant @fit(drainage)
+    invariant every later in outlets[k..] { not @has_mouth(later) }
+
+    @name(drainage, end)
+  }
+
   @flowing.sort_by(river => -river.area)
 }
 
@@ -102,6 +134,7 @@ pub fn Rivers.follow(edit self, drainage: Drainage) {
 // mouth, and if that has been stolen too, nothing is left of it.
 fn Rivers.moved(self, river: River, known: [River], drainage: Drainage) -> River {
   claim result.id == river.id
+  claim result.area == 0 or result.drains_its_basin(drainage)
 
   if river.has_swung_free(known, drainage) { return river.moved_to(river.heart, drainage) }
   anchor = [river.anchor, river.end].first_where(
@@ -111,6 +144,11 @@ fn Rivers.moved(self, river: River, known: [River], drainage: Drainage) -> River
 }
 
 fn River.moved_to(self, anchor: Cell, drainage: Drainage) -> River {
+  claim result.id == @id
+    and result.end == drainage.end[anchor]
+    and result.drains_its_basin(drainage)
+
+  proof ends_are_found_downhill(drainage, anchor)
   end = drainage.end[anchor]
   River { ..self, anchor, end, area: drainage.areas[end] }
 }
@@ -138,7 +176,11 @@ fn Rivers.is_stolen(self, cell: Cell, river: River, known: [River], drainage: Dr
 // Shares the land among these rivers. Where several have one mouth, the first gives it its color.
 fn Rivers.settle(edit self, drainage: Drainage, rivers: [River]) {
   proved require every id: RiverId { bearers(rivers, id) <= 1 }
+  proved require every river in rivers { river.drains_its_basin(drainage) }
   claim every river in rivers { @has(river) }
+  claim every river in @flowing + @merged { is_among(rivers, river) }
+  claim @flowing.size + @merged.size == rivers.size and @gone == old @gone
+  claim @fit(drainage)
 
   former = replace(edit @valleys, basins(drainage, rivers))
   shares = divide(edit @valleys, former, drainage, rivers)
@@ -153,6 +195,15 @@ fn Rivers.settle(edit self, drainage: Drainage, rivers: [River]) {
       is_among(@flowing, earlier) or is_among(@merged, earlier)
     }
 
+    invariant every done in @flowing + @merged {
+      is_among(rivers, done)
+        and done.drains_its_basin(drainage)
+        and done.own_area == valley_area(@valleys, drainage, done.id)
+    }
+
+    invariant @flowing.size + @merged.size == k and @flowing.all_distinct(done => done.end)
+    invariant every done in @merged { @flowing.any(other => other.end == done.end) }
+
     settled = river.settled(shares, @valleys, drainage)
 
     if @flowing.any(other => other.end == river.end) {
@@ -163,8 +214,24 @@ fn Rivers.settle(edit self, drainage: Drainage, rivers: [River]) {
   }
 }
 
+// Whether a basin of 3 km² or more reaches the sea here.
+pub spec fn earns_name(drainage: Drainage, end: Cell) -> Bool {
+  drainage.is_sea(end) and drainage.areas[end] >= 3 * cells_per_km * cells_per_km
+}
+
 // The largest come first, so that they have the pick of the colors.
 fn Rivers.unnamed_outlets(self, drainage: Drainage) -> List<Cell> {
+  claim every cell in 0..cell_count {
+    result.has(cell) == (earns_name(drainage, cell) and not @has_mouth(cell))
+  }
+
+  claim every later in 0..result.size {
+    every earlier in 0..later {
+      result[earlier] != result[later]
+        and drainage.areas[result[earlier]] >= drainage.areas[result[later]]
+    }
+  }
+
   drainage.order
     .filter(
       cell => drainage.areas[cell] >= naming_area
@@ -177,6 +244,12 @@ fn Rivers.unnamed_outlets(self, drainage: Drainage) -> List<Cell> {
 // If every name is taken, the smallest river gives its own to a much larger basin. Without that
 // margin, two of about the same size would keep trading it.
 fn Rivers.name(edit self, drainage: Drainage, end: Cell) {
+  proved require @fit(drainage) and drainage.is_sea(end) and not @has_mouth(end)
+  claim @fit(drainage)
+  claim every other in 0..cell_count {
+    if @has_mouth(other) { other == end or (old self).has_mouth(other) }
+  }
+
   // Each river keeps its name, unless it's the smallest and this larger basin needs it.
   spec known = old @all()
   claim every river in known {
@@ -198,8 +271,34 @@ fn Rivers.name(edit self, drainage: Drainage, end: Cell) {
   ids: List<RiverId> = List.filled_by(river_limit, id => id)
   best = ids.filter(id => taken.count(river => river.id == id) == 0).min_by(id => @clash(id, end))
     else panic("a name was freed")
-  for cell in drainage.valley_above(end) { @valleys[cell] = best }
+  paint_basin(edit @valleys, drainage, end, best)
   @flowing.push(river_at(drainage, end, best))
+}
+
+fn paint_basin(edit valleys: Valleys, drainage: Drainage, end: Cell, id: RiverId) {
+  proved require drainage.next[end] == end
+  proved require every cell in 0..cell_count {
+    valleys[cell] != id and (drainage.end[cell] != end or valleys[cell] is none)
+  }
+
+  claim every cell in 0..cell_count {
+    valleys[cell] == (if drainage.end[cell] == end { some(id) } else { (old valleys)[cell] })
+  }
+
+  claim every other: RiverId {
+    valley_area(valleys, drainage, other)
+      == (if other == id { drainage.areas[end] } else { valley_area(old valleys, drainage, other) })
+  }
+
+  proof area_at_end_is_basin(drainage, end)
+  basin = drainage.valley_above(end)
+  for at, cell in basin {
+    invariant every other in 0..cell_count {
+      valleys[other] == (if basin[..at].has(other) { some(id) } else { (old valleys)[other] })
+    }
+
+    valleys[cell] = id
+  }
 }
 
 // How easily a river of this color, at this place, could be mistaken for the large ones nearby.
@@ -225,7 +324,8 @@ fn river_at(drainage: Drainage, end: Cell, id: RiverId) -> River {
 // A river is anchored in its own valley, and keeps to one stream while that drains a third of it.
 // So nothing that joins it for a while can leave with its name.
 fn River.settled(self, shares: [Share], valleys: Valleys, drainage: Drainage) -> River {
-  claim result.id == @id and result.end == @end
+  claim result.id == @id and result.end == @end and result.area == @area
+  claim result.own_area == shares[@id].area
 
   own_area = shares[@id].area
   foot = shares[@id].foot else return River { ..self, own_area }

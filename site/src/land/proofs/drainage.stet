@@ -141,3 +141,21 @@ proof fn inflows_make_the_valley(drainage: Drainage, valley: [Cell], foot: Cell,
     inflows_make_the_valley(drainage, valley, foot, drainage.next[cell])
   }
 }
+
+// Counting in a list with no repeats is the same as counting over the whole map.
+pub proof fn count_is_by_members(cells: [Cell], is_counted: fn(Cell) -> Bool) {
+  require cells.all_distinct(cell => cell)
+  claim cells.count(cell => is_counted(cell))
+    == all_cells().count(cell => cells.has(cell) and is_counted(cell))
+
+  if cells.last() is some(last) {
+    rest = cells[..cells.size - 1]
+    count_is_by_members(rest, is_counted)
+    count_differs_at(
+      all_cells(),
+      last,
+      cell => cells.has(cell) and is_counted(cell),
+      cell => rest.has(cell) and is_counted(cell),
+    )
+  }
+}

@@ -1,0 +1,54 @@
+part of valleys
+
+// A river's own valley is at most its basin, and is all of it unless another river ends there too.
+pub proof fn valley_is_within_basin(
+  valleys: Valleys,
+  drainage: Drainage,
+  rivers: [River],
+  river: River,
+) {
+  require rivers.all_distinct(other => other.id) and rivers.has(river)
+  require river.drains_its_basin(drainage) and lie_in_basins(valleys, drainage, rivers)
+  claim valley_area(valleys, drainage, river.id) <= river.area
+  claim if is_alone(river, rivers) { valley_area(valleys, drainage, river.id) == river.area }
+
+  area_at_end_is_basin(drainage, river.end)
+  prove every cell in 0..cell_count {
+    if valleys[cell] == river.id { drainage.end[cell] == river.end }
+  }
+}
+
+spec fn area_among(cells: [Cell], valleys: Valleys, drainage: Drainage, id: RiverId) -> Int {
+  cells.count(cell => not drainage.is_sea(cell) and valleys[cell] == id)
+}
+
+proof fn counting_one_more(
+  cells: [Cell],
+  at: Int,
+  before: Valleys,
+  after: Valleys,
+  drainage: Drainage,
+  id: RiverId,
+) {
+  require 0 <= at < cells.size and every cell in cells[at + 1..] { after[cell] == before[cell] }
+  claim area_among(cells[at..], after, drainage, id)
+    == area_among(cells[at + 1..], before, drainage, id)
+      + Int(not drainage.is_sea(cells[at]) and after[cells[at]] == id)
+
+  count_same(
+    cells[at + 1..],
+    cell => not drainage.is_sea(cell) and after[cell] == id,
+    cell => not drainage.is_sea(cell) and before[cell] == id,
+  )
+}
+
+proof fn valley_is_counted_in(cells: [Cell], valleys: Valleys, drainage: Drainage, id: RiverId) {
+  require runs_upstream(cells, drainage.next)
+  require every cell in 0..cell_count {
+    if valleys[cell] == id { cells.has(cell) }
+  }
+
+  claim area_among(cells, valleys, drainage, id) == valley_area(valleys, drainage, id)
+
+  count_is_by_members(cells, cell => not drainage.is_sea(cell) and valleys[cell] == id)
+}
