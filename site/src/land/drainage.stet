@@ -232,8 +232,16 @@ pub fn Drainage.is_in_hollow(self, cell: Cell) -> Bool { not @is_sea(@end[cell])
 
 // The cells that a drop passes, from where it falls to where it stops.
 pub fn Drainage.path_from(self, start: Cell) -> List<Cell> {
+  claim result.first() == start
+  claim every cell in 0..cell_count { result.has(cell) == @drains_through(start, cell) }
+
   var path: List<Cell> = [start], cell = start
   while @next[cell] != cell {
+    invariant path.first() == start and path.has(cell)
+    invariant every other in 0..cell_count {
+      @drains_through(start, other) == (path.has(other) or @drains_through(cell, other))
+    }
+
     cell = @next[cell]
     path.push(cell)
   }

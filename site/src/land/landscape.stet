@@ -29,6 +29,8 @@ pub type Landscape {
 }
   // The basins are always those of the ground as it is now.
   claim every cell in 0..cell_count { @drainage.heights[cell] == @ground.height(cell) }
+  // So are the rivers, and a basin of 3 km² has a name unless they've run out.
+  claim @rivers.fit(@drainage) and @rivers.name_large_basins(@drainage)
 
 pub fn Landscape.new(take ground: Ground, take hardness: PerCell<Hardness>) -> Landscape {
   drainage = Drainage(ground.heights())
@@ -52,7 +54,7 @@ pub fn Landscape.tick(edit self) {
   sea.drift(edit @ground, @drainage, @ticks)
   @weather.tick()
   @ticks += 1
-  before = replace(edit @drainage, Drainage(@ground.heights()))
+  before = redrain(edit @drainage, edit @rivers, @ground)
   @follow_drainage(before)
 }
 
@@ -61,7 +63,7 @@ pub fn Landscape.touch(edit self, stroke: Stroke) {
   claim stroke.tool == :raise or @ground.raised == old @ground.raised
 
   stroke.apply(edit @ground, edit @hardness, edit @weather)
-  before = replace(edit @drainage, Drainage(@ground.heights()))
+  before = redrain(edit @drainage, edit @rivers, @ground)
   @follow_drainage(before)
 }
 
@@ -69,15 +71,21 @@ pub fn Landscape.tilt(edit self, high_side: Side) {
   claim @ground.starting == old @ground.starting
 
   brush.tilt(edit @ground, high_side)
-  before = replace(edit @drainage, Drainage(@ground.heights()))
+  before = redrain(edit @drainage, edit @rivers, @ground)
   @follow_drainage(before)
 }
 
-// Brings all that follows from the drainage up to date.
+// Finds the basins and rivers of ground that has changed, and returns the drainage as it was.
+fn redrain(edit drainage: Drainage, edit rivers: Rivers, ground: Ground) -> Drainage {
+  before = replace(edit drainage, Drainage(ground.heights()))
+  rivers.follow(drainage)
+  before
+}
+
+// Brings all else that follows from the drainage up to date.
 fn Landscape.follow_drainage(edit self, before: Drainage) {
   @lakes = Lakes(@drainage)
   @flows = @lakes.flows(@drainage, @weather.rain())
-  @rivers.follow(@drainage)
 
   diverted = @captures.follow(before, @drainage, @rivers, @ticks)
   for cell in diverted {

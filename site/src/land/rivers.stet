@@ -8,6 +8,8 @@ import ./valleys {
   valley_is_within_basin,
 }
 
+part proofs/rivers
+
 // A river's id fixes its name and its color, so no two rivers share either. The colors come in
 // three tones of each hue.
 pub const hue_count = 16
@@ -68,10 +70,12 @@ pub type Rivers {
 
 // Whether these are the rivers of this ground, with each one's basin and valley rightly measured.
 pub spec fn Rivers.fit(self, drainage: Drainage) -> Bool {
-  lie_in_basins(@valleys, drainage, @flowing + @merged) and every river in @flowing + @merged {
+  lie_in_basins(@valleys, drainage, @named()) and every river in @named() {
     river.drains_its_basin(drainage) and river.own_area == valley_area(@valleys, drainage, river.id)
   }
 }
+
+pub spec fn Rivers.named(self) -> [River] { @flowing + @merged }
 
 spec fn bearers(rivers: [River], id: RiverId) -> Int { rivers.count(river => river.id == id) }
 
@@ -87,7 +91,7 @@ spec fn is_among(rivers: [River], river: River) -> Bool {
 }
 
 pub fn Rivers.new(drainage: Drainage) -> Rivers {
-  claim result.fit(drainage)
+  claim result.fit(drainage) and result.name_large_basins(drainage)
 
   var rivers = Rivers {}
   rivers.follow(drainage)
@@ -113,21 +117,117 @@ fn basins(drainage: Drainage, rivers: [River]) -> PerCell<RiverId?> {
 }
 
 pub fn Rivers.follow(edit self, drainage: Drainage) {
-  claim @fit(drainage)
+  claim @fit(drainage) and @name_large_basins(drainage)
+
+  // Each river goes where its water does, and then only gives up its name to a larger basin.
+  spec moved = (old self).after_moving(drainage)
+  claim has_moved_on(old self, moved, drainage)
+  claim has_shared_out_names(moved, self, drainage)
+
+  @move_on(drainage)
+  @share_out_names(drainage)
+}
+
+// A basin of 3 km² only goes without a name if they're all in use.
+pub spec fn Rivers.name_large_basins(self, drainage: Drainage) -> Bool {
+  @named().size == river_limit or every end in 0..cell_count {
+    if earns_name(drainage, end) { @has_mouth(end) }
+  }
+}
+
+// A river is gone if less than 1.5 km² is left of its basin, and otherwise keeps its name.
+spec fn has_moved_on(before: Rivers, after: Rivers, drainage: Drainage) -> Bool {
+  every river in before.all() {
+    now = before.moved(river, before.all(), drainage)
+    if now.area * 2 < 3 * cells_per_km * cells_per_km {
+      after.gone.has(river.id)
+    } else {
+      after.has(now) and not after.gone.has(river.id)
+    }
+  }
+}
+
+// Only a claim calls this, since it can't call a method that edits.
+fn Rivers.after_moving(self, drainage: Drainage) -> Rivers {
+  var rivers = copy self
+  rivers.move_on(drainage)
+  rivers
+}
+
+fn Rivers.move_on(edit self, drainage: Drainage) {
+  claim @fit(drainage) and has_moved_on(old self, self, drainage)
+  claim every river in @named() { not @gone.has(river.id) }
 
   known = @all()
   moved = known.map(river => @moved(river, known, drainage))
   @gone = moved.filter(river => river.area < least_area).map(river => river.id)
+  proof names_differ(known)
+  prove moved.all_distinct(river => river.id)
+  prove every river in moved { @gone.has(river.id) == (river.area < least_area) }
   @settle(drainage, moved.filter(river => river.area >= least_area))
+}
+
+spec fn has_shared_out_names(before: Rivers, after: Rivers, drainage: Drainage) -> Bool {
+  (every id in before.gone { after.gone.has(id) })
+    and (every river in before.named() {
+      if after.gone.has(river.id) { gave_way(river, before, after) } else { after.has(river) }
+    })
+    and (after.gone == before.gone or took_from_smallest(before, after))
+    and every end in 0..cell_count {
+      if earns_name(drainage, end) and not before.has_mouth(end) {
+        after.has_mouth(end) or after.refuses(drainage.areas[end])
+      }
+    }
+}
+
+// Whether all the names are in use, and a basin isn't half as large again as any river's valley.
+spec fn Rivers.refuses(self, area: Int) -> Bool {
+  @named().size == river_limit and every river in @named() { river.own_area * 3 >= area * 2 }
+}
+
+spec fn took_from_smallest(before: Rivers, after: Rivers) -> Bool {
+  after.named().size == river_limit and any smallest in before.named() {
+    after.gone.has(smallest.id) and before.is_smallest(smallest)
+  }
+}
+
+spec fn Rivers.is_smallest(self, river: River) -> Bool {
+  every other in @named() { river.own_area <= other.own_area }
+}
+
+// Its name went to a basin that had none. If it had its own basin to itself, that new one is more
+// than half as large again, and no river with a smaller basin has kept its name.
+spec fn gave_way(river: River, before: Rivers, after: Rivers) -> Bool {
+  had_own_basin = is_alone(river, before.named())
+  (any taker in after.named() {
+    taker.id == river.id
+      and not before.has_mouth(taker.end)
+      and if had_own_basin { taker.area * 2 > river.area * 3 }
+  })
+    and if had_own_basin {
+      every other in before.named() { after.gone.has(other.id) or other.area >= river.area }
+    }
+}
+
+fn Rivers.share_out_names(edit self, drainage: Drainage) {
+  proved require @fit(drainage) and every river in @named() { not @gone.has(river.id) }
+  claim @fit(drainage) and @name_large_basins(drainage)
+  claim has_shared_out_names(old self, self, drainage)
+
   outlets = @unnamed_outlets(drainage)
+  proof nothing_is_shared_at_first(self, drainage, outlets[..0])
   for k, end in outlets {
-    invariant @fit(drainage)
+    invariant @fit(drainage) and has_shared_so_far(old self, self, drainage, outlets[..k])
     invariant every later in outlets[k..] { not @has_mouth(later) }
 
+    spec before = self
     @name(drainage, end)
+    proof naming_goes_on_fairly(old self, before, self, drainage, outlets, k)
   }
 
+  spec unsorted = self
   @flowing.sort_by(river => -river.area)
+  proof all_is_shared_at_last(old self, unsorted, self, drainage, outlets)
 }
 
 // A river goes where its anchor's water goes, unless that has been stolen. Then it stays at its old
@@ -135,12 +235,32 @@ pub fn Rivers.follow(edit self, drainage: Drainage) {
 fn Rivers.moved(self, river: River, known: [River], drainage: Drainage) -> River {
   claim result.id == river.id
   claim result.area == 0 or result.drains_its_basin(drainage)
+  claim result.area == 0
+    or [river.anchor, river.heart, river.end].any(cell => drainage.end[cell] == result.end)
+
+  // It follows its own stream, unless that now runs into another river's valley above the flats.
+  claim @is_led_astray(river, known, drainage)
+    or (result.drains_its_basin(drainage)
+      and (result.end == drainage.end[river.anchor]
+        or (river.own_area < river.area and result.end == drainage.end[river.heart])))
 
   if river.has_swung_free(known, drainage) { return river.moved_to(river.heart, drainage) }
   anchor = [river.anchor, river.end].first_where(
     cell => not @is_stolen(cell, river, known, drainage)
   ) else return River { ..river, area: 0 }
   river.moved_to(anchor, drainage)
+}
+
+spec fn Rivers.is_led_astray(self, river: River, known: [River], drainage: Drainage) -> Bool {
+  any other in known {
+    other.end != river.end
+      and drainage.end[other.anchor] == drainage.end[river.anchor]
+      and any cell in 0..cell_count {
+        drainage.drains_through(river.anchor, cell)
+          and drainage.heights[cell] > sea_level + 40 * meter
+          and @valleys[cell] == other.id
+      }
+  }
 }
 
 fn River.moved_to(self, anchor: Cell, drainage: Drainage) -> River {
@@ -178,8 +298,8 @@ fn Rivers.settle(edit self, drainage: Drainage, rivers: [River]) {
   proved require every id: RiverId { bearers(rivers, id) <= 1 }
   proved require every river in rivers { river.drains_its_basin(drainage) }
   claim every river in rivers { @has(river) }
-  claim every river in @flowing + @merged { is_among(rivers, river) }
-  claim @flowing.size + @merged.size == rivers.size and @gone == old @gone
+  claim every river in @named() { is_among(rivers, river) }
+  claim @named().size == rivers.size and @gone == old @gone
   claim @fit(drainage)
 
   former = replace(edit @valleys, basins(drainage, rivers))
@@ -259,13 +379,46 @@ fn Rivers.name(edit self, drainage: Drainage, end: Cell) {
         and known.all(other => river.own_area <= other.own_area))
   }
 
+  claim has_named(old self, self, drainage, end)
+
+  proof rivers_are_sound(self, drainage)
   named = @all()
   if named.size == river_limit {
     smallest = named.min_by(river => river.own_area) else panic("there are rivers")
     if smallest.own_area * 3 >= drainage.areas[end] * 2 { return }
-    @gone.push(smallest.id)
-    @settle(drainage, named.filter(river => river != smallest))
+    @forget(drainage, smallest)
+    prove every id in 0..river_limit {
+      id == smallest.id or @named().any(river => river.id == id)
+    } by {
+      if named.first_where(river => river.id == id) is some(bearer) {
+        prove id == smallest.id or @has(bearer)
+      }
+    }
   }
+
+  @give_free_name(drainage, end)
+}
+
+fn Rivers.forget(edit self, drainage: Drainage, loser: River) {
+  proved require @fit(drainage) and @named().has(loser)
+  claim @fit(drainage)
+    and @gone == old @gone + [loser.id]
+    and @named().size == old @named().size - 1
+  claim every river in old @named() { river.id == loser.id or @has(river) }
+  claim every river in @named() { river.id != loser.id and (old self).has(river) }
+
+  proof one_name_fewer(@named(), loser.id)
+  @gone.push(loser.id)
+  @settle(drainage, @all().filter(river => river.id != loser.id))
+}
+
+fn Rivers.give_free_name(edit self, drainage: Drainage, end: Cell) {
+  proved require @fit(drainage) and drainage.is_sea(end) and not @has_mouth(end)
+  claim @fit(drainage) and @gone == old @gone and @merged == old @merged
+  claim @flowing.last() is some(taker)
+    and taker.end == end
+    and @flowing == old @flowing + [taker]
+    and every river in old @named() { river.id != taker.id }
 
   taken = @all()
   ids: List<RiverId> = List.filled_by(river_limit, id => id)
@@ -273,6 +426,31 @@ fn Rivers.name(edit self, drainage: Drainage, end: Cell) {
     else panic("a name was freed")
   paint_basin(edit @valleys, drainage, end, best)
   @flowing.push(river_at(drainage, end, best))
+}
+
+// The basin gets a name that's free, or else the smallest river's, if it's large enough.
+spec fn has_named(before: Rivers, after: Rivers, drainage: Drainage, end: Cell) -> Bool {
+  if before.refuses(drainage.areas[end]) { return identical(after, before) }
+  taker = after.flowing.last() else return false
+  if taker.end != end { return false }
+  if before.named().size < river_limit {
+    return after.gone == before.gone
+      and after.flowing == before.flowing + [taker]
+      and after.merged == before.merged
+  }
+
+  after.gone == before.gone + [taker.id]
+    and after.named().size == river_limit
+    and (every river in before.named() {
+      if river.id == taker.id {
+        before.is_smallest(river) and drainage.areas[end] * 2 > river.own_area * 3
+      } else {
+        after.has(river)
+      }
+    })
+    and every river in after.named() {
+      river == taker or (river.id != taker.id and before.has(river))
+    }
 }
 
 fn paint_basin(edit valleys: Valleys, drainage: Drainage, end: Cell, id: RiverId) {
