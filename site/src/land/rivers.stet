@@ -68,6 +68,14 @@ pub type Rivers {
   claim @flowing.all_distinct(river => river.end)
   claim every river in @merged { @flowing.any(other => other.end == river.end) }
 
+pub proof fn rivers_differ(rivers: Rivers) {
+  claim every a in rivers.flowing {
+    every b in rivers.flowing { (a.id == b.id) == (a.end == b.end) }
+  }
+
+  names_differ(rivers.flowing)
+}
+
 // Whether these are the rivers of this ground, with each one's basin and valley rightly measured.
 pub spec fn Rivers.fit(self, drainage: Drainage) -> Bool {
   lie_in_basins(@valleys, drainage, @named()) and every river in @named() {

@@ -5,7 +5,7 @@ import graphics { Grid }
 import shading { Rgb, Vec2, floor, smoothstep, vec2, white }
 import ../land/grid { columns, rows }
 import ../land/rivers { river_limit }
-import ./snapshot { Snapshot }
+import ./snapshot { Snapshot, source_of, tint_of }
 import ./tints { colors, sea_tint }
 
 const cells_per_second: F32 = 60
@@ -23,7 +23,7 @@ pub type Dye {
 pub fn Dye.new(snapshot: Snapshot) -> Dye {
   drains = gpu.Buffer.of(snapshot.drains)
   var stains = Grid.filled(columns, rows, Stain {})
-  stains.cells.each((cell, edit stain) => { stain.tint = drains.items()[cell] & 0xff })
+  stains.cells.each((cell, edit stain) => { stain.tint = tint_of(drains.items()[cell]) })
   Dye { drains, stains, spare: stains }
 }
 
@@ -37,7 +37,7 @@ pub fn Dye.spread(edit self, seconds: F32) {
       (drain, before) = (@drains.items()[cell], @stains.cells.items()[cell])
 
       // A cell waits for its true tint to reach the cell below, so it never shows a passing one.
-      (tint, next) = (drain & 0xff, Int(drain >> 8))
+      (tint, next) = (tint_of(drain), source_of(drain))
       has_arrived = next == cell or @stains.cells.items()[next].tint == tint
       stain = if has_arrived and tint != before.tint {
         Stain { tint, glow: 1 }

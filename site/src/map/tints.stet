@@ -13,6 +13,10 @@ pub const sea_tint = first_hollow_tint + hollow_tints
 // A river's tint is its id.
 pub type Tint = Int where 0 <= it <= sea_tint
 
+pub spec fn is_earthy(tint: Int) -> Bool { river_limit <= tint < first_hollow_tint }
+
+pub spec fn is_gray(tint: Int) -> Bool { first_hollow_tint <= tint < sea_tint }
+
 pub fn of_gully(outlet: Cell) -> Tint { river_limit + outlet * 3 % gully_tints }
 
 // A hollow's bottom shifts as it silts up, so this goes by roughly where it is.
@@ -21,6 +25,20 @@ pub fn of_hollow(bottom: Cell) -> Tint {
 }
 
 pub const colors: List<Rgb> = List.filled_by(sea_tint + 1, tint => color_of(tint))
+
+// A river's color differs from every other tint's by at least this, of 255, in red, green or blue.
+const least_difference: F32 = 10
+
+const are_rivers_distinct: Bool = List
+  .filled_by(river_limit, id => id)
+  .all(id => colors.count(color => look_alike(color, colors[id])) == 1)
+
+pub proof fn no_two_rivers_share_a_color() { claim are_rivers_distinct }
+
+fn look_alike(a: Rgb, b: Rgb) -> Bool {
+  (x, y) = (a.to_srgb() * 255, b.to_srgb() * 255)
+  [x.r - y.r, x.g - y.g, x.b - y.b].all(gap => gap.abs() < least_difference)
+}
 
 fn color_of(tint: Tint) -> Rgb {
   if tint >= first_hollow_tint {
