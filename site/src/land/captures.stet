@@ -1,6 +1,8 @@
 // Notices when one river steals another's headwaters, and keeps the record of it.
-import ./drainage { Drainage }
-import ./grid { Cell, cell_count, center }
+import ./drainage { Drainage, all_cells, count_is_by_members }
+import ./grid { Cell, cell_count, cells_per_km, columns, distance_squared }
+import ./ground { meter, sea_level }
+import ./landscape { years_per_tick }
 import ./rivers { RiverId, Rivers, is_upland, naming_area }
 import ./valleys { Valleys }
 
@@ -21,12 +23,17 @@ const most_remembered = 30
 
 // Two rivers may tug at one stream for a while, and that counts as a single capture.
 const tug_ticks = 150
-const tug_distance: F32 = 8
+const tug_distance = 8
 
 // `owners` has the river whose valley each cell was last in. While a cell is in a hollow, that's
 // remembered for as long as the river lasts, so a dammed river that spills into its neighbor counts
 // as captured. The latest capture comes first.
 pub type Captures { pub readonly latest: List<Capture> = [], owners: Valleys }
+  // No river robs itself, and each line is for 3 km² or more.
+  claim every line in @latest { line.thief != line.victim and line.area >= three_square_km }
+  // The lines are numbered from 1, and the latest 30 are kept.
+  claim every k, line in @latest { line.number == @latest[0].number - k }
+  claim @latest.is_empty() or @latest.size == min(@latest[0].number, 30)
 
 pub fn Captures.new(drainage: Drainage, rivers: Rivers) -> Captures {
   Captures { owners: rivers.owners(drainage) }
@@ -43,25 +50,178 @@ pub fn Captures.follow(
   rivers: Rivers,
   tick: Int,
 ) -> List<Cell> {
-  turns = after.order.filter(
+  spec thefts = (old self).thefts(turns_of(before, after), before, after, rivers.valleys)
+  claim (old self).are_the_thefts(thefts, before, after, rivers.valleys)
+  claim @latest == logged(old @latest, thefts, tick)
+
+  // No line is made up, or pinned on the flats.
+  claim every line in @latest {
+    (old @latest).has(line)
+      or (line.tick == tick
+        and (old self).is_theft(line.theft(), before, after, rivers.valleys)
+        and result.has(line.elbow))
+  }
+
+  claim every theft in thefts { result.has(theft.elbow) }
+  claim every cell in result { is_turn(before, after, cell) }
+  claim every cell, owner in rivers.valleys {
+    @owners[cell] == owner
+      or (owner is none and after.is_in_hollow(cell) and @owners[cell] == (old @owners)[cell])
+  }
+
+  turns = turns_of(before, after)
+  found = @thefts(turns, before, after, rivers.valleys)
+  @log_all(found, tick)
+  remember(edit @owners, rivers, after)
+  turns.filter(
+    turn => found.any(theft => theft.elbow == turn)
+      or (before.areas[turn] >= naming_area and has_left_its_basin(before, after, turn))
+  )
+}
+
+// In cells.
+const three_square_km = 3 * cells_per_km * cells_per_km
+
+// Whether a stream of 3 km² or more has taken a new way here, above 40 m.
+pub spec fn is_turn(before: Drainage, after: Drainage, cell: Cell) -> Bool {
+  after.next[cell] != before.next[cell]
+    and after.areas[cell] >= three_square_km
+    and after.heights[cell] > sea_level + 40 * meter
+}
+
+// A stream has turned across a divide, and 3 km² of the victim's land now drains through that turn
+// as the thief's.
+spec fn Captures.is_theft(
+  self,
+  theft: Theft,
+  before: Drainage,
+  after: Drainage,
+  valleys: Valleys,
+) -> Bool {
+  is_turn(before, after, theft.elbow)
+    and @crosses_divide(theft.elbow, before, after, valleys)
+    and valleys[theft.elbow] == theft.thief
+    and theft.thief != theft.victim
+    and theft.area >= three_square_km
+    and theft.area == @land_lost(theft.victim, theft.elbow, after, valleys)
+}
+
+spec fn Captures.land_lost(
+  self,
+  victim: RiverId,
+  elbow: Cell,
+  after: Drainage,
+  valleys: Valleys,
+) -> Int {
+  opaque
+
+  all_cells().count(
+    cell => after.drains_through(cell, elbow)
+      and valleys[cell] == valleys[elbow]
+      and @owners[cell] == victim
+  )
+}
+
+// Each of these is a theft, and each stolen stream is here just once.
+spec fn Captures.are_the_thefts(
+  self,
+  thefts: [Theft],
+  before: Drainage,
+  after: Drainage,
+  valleys: Valleys,
+) -> Bool {
+  (every theft in thefts { @is_theft(theft, before, after, valleys) })
+    and are_separate(thefts, after)
+    and every theft: Theft {
+      if @is_theft(theft, before, after, valleys) {
+        thefts.any(listed => are_one_stream(listed, theft, after))
+      }
+    }
+}
+
+spec fn are_one_stream(a: Theft, b: Theft, after: Drainage) -> Bool {
+  a.victim == b.victim
+    and (after.drains_through(a.elbow, b.elbow) or after.drains_through(b.elbow, a.elbow))
+}
+
+spec fn are_separate(thefts: [Theft], after: Drainage) -> Bool {
+  every later in 0..thefts.size {
+    every earlier in 0..later { not are_one_stream(thefts[earlier], thefts[later], after) }
+  }
+}
+
+// Each theft adds one line, unless it's in a tug of war with one that the log has.
+spec fn logged(lines: [Capture], thefts: [Theft], tick: Int) -> [Capture] {
+  theft = thefts.last() else return lines
+  with_line(logged(lines, thefts[..thefts.size - 1], tick), theft, tick)
+}
+
+spec fn with_line(lines: [Capture], theft: Theft, tick: Int) -> [Capture] {
+  if lines.any(line => tugs_at(line, theft, tick)) { return lines }
+  number = (lines.first()?.number else 0).checked_add(1) else return []
+  Theft { elbow, thief, victim, area } = theft
+  [Capture { number, tick, elbow, thief, victim, area }] + lines[..min(lines.size, 29)]
+}
+
+// The line is between the same two rivers, less than 2 km away and less than 75,000 years old, and
+// the theft is less than twice its area.
+spec fn tugs_at(line: Capture, theft: Theft, tick: Int) -> Bool {
+  east = (line.elbow % columns - theft.elbow % columns).abs()
+  south = (line.elbow / columns - theft.elbow / columns).abs()
+  ((line.thief, line.victim) == (theft.thief, theft.victim)
+      or (line.thief, line.victim) == (theft.victim, theft.thief))
+    and east * east + south * south < 4 * cells_per_km * cells_per_km
+    and (tick - line.tick) * years_per_tick < 75_000
+    and theft.area < 2 * line.area
+}
+
+spec fn Capture.theft(self) -> Theft {
+  Theft { elbow: @elbow, thief: @thief, victim: @victim, area: @area }
+}
+
+fn turns_of(before: Drainage, after: Drainage) -> List<Cell> {
+  claim every cell in 0..cell_count { result.has(cell) == is_turn(before, after, cell) }
+
+  after.order.filter(
     cell => after.next[cell] != before.next[cell]
       and after.areas[cell] >= naming_area
       and is_upland(after, cell)
   )
-  found = turns.flat_map(turn => @thefts_at(turn, before, after, rivers.valleys))
-  thefts = one_per_stream(found.sorted_by(theft => @rank(theft, before)), after)
-  for theft in thefts { @log(theft, tick) }
+}
+
+fn Captures.thefts(
+  self,
+  turns: [Cell],
+  before: Drainage,
+  after: Drainage,
+  valleys: Valleys,
+) -> List<Theft> {
+  proved require every cell in 0..cell_count { turns.has(cell) == is_turn(before, after, cell) }
+  claim @are_the_thefts(result, before, after, valleys)
+
+  var found = List<Theft>()
+  for k, turn in turns {
+    invariant every theft: Theft {
+      found.has(theft) == (turns[..k].has(theft.elbow) and @is_theft(theft, before, after, valleys))
+    }
+
+    found += @thefts_at(turn, before, after, valleys)
+  }
+
+  one_per_stream(found.sorted_by(theft => @rank(theft, before)), after)
+}
+
+fn remember(edit owners: Valleys, rivers: Rivers, after: Drainage) {
+  claim every cell, owner in rivers.valleys {
+    owners[cell] == owner
+      or (owner is none and after.is_in_hollow(cell) and owners[cell] == (old owners)[cell])
+  }
 
   for cell, owner in rivers.valleys {
     is_remembered =
-      owner is none and after.is_in_hollow(cell) and not rivers.gone.any(id => @owners[cell] == id)
-    if not is_remembered { @owners[cell] = owner }
+      owner is none and after.is_in_hollow(cell) and not rivers.gone.any(id => owners[cell] == id)
+    if not is_remembered { owners[cell] = owner }
   }
-
-  turns.filter(
-    turn => thefts.any(theft => theft.elbow == turn)
-      or (before.areas[turn] >= naming_area and has_left_its_basin(before, after, turn))
-  )
 }
 
 // A stream that only cuts a corner rejoins its old course, and so hasn't left.
@@ -79,19 +239,45 @@ fn Captures.thefts_at(
   after: Drainage,
   owners: Valleys,
 ) -> List<Theft> {
+  proved require is_turn(before, after, elbow)
+  claim every theft: Theft {
+    result.has(theft) == (theft.elbow == elbow and @is_theft(theft, before, after, owners))
+  }
+
   thief = owners[elbow] else return []
   if not @crosses_divide(elbow, before, after, owners) { return [] }
+  @losses(elbow, after, owners)
+    .map((victim, area) => Theft { elbow, thief, victim, area })
+    .filter(theft => theft.victim != thief and theft.area >= naming_area)
+}
+
+// Who had the land that drains through a cell, as far as that's now in the cell's own valley.
+fn Captures.losses(self, elbow: Cell, after: Drainage, owners: Valleys) -> Map<RiverId, Int> {
+  claim every id: RiverId {
+    (result.get(id) else 0) == @land_lost(id, elbow, after, owners)
+  }
 
   var losses = Map<RiverId, Int>()
-  for cell in after.valley_above(elbow) {
-    if owners[cell] == thief and @owners[cell] is some(victim) and victim != thief {
-      losses.get_or_insert(victim, 0) += 1
+  valley = after.valley_above(elbow)
+  for k, cell in valley {
+    invariant every id: RiverId {
+      (losses.get(id) else 0)
+        == valley[..k].count(done => owners[done] == owners[elbow] and @owners[done] == id)
+    }
+
+    if owners[cell] == owners[elbow] and @owners[cell] is some(former) {
+      losses.get_or_insert(former, 0) += 1
     }
   }
 
+  prove every id: RiverId {
+    valley.count(cell => owners[cell] == owners[elbow] and @owners[cell] == id)
+      == @land_lost(id, elbow, after, owners)
+  } by {
+    count_is_by_members(valley, cell => owners[cell] == owners[elbow] and @owners[cell] == id)
+  }
+
   losses
-    .map((victim, area) => Theft { elbow, thief, victim, area })
-    .filter(theft => theft.area >= naming_area)
 }
 
 // Whether a turn leads from one valley into another, and doesn't just cut a corner. Before its old
@@ -104,6 +290,13 @@ fn Captures.crosses_divide(
   after: Drainage,
   owners: Valleys,
 ) -> Bool {
+  // It always does if the old way's first cell is another's now, and the new way misses that.
+  claim if not before.is_in_hollow(turn)
+      and owners[before.next[turn]] != owners[turn]
+      and not after.drains_through(after.next[turn], before.next[turn]) {
+    result
+  }
+
   if before.is_in_hollow(turn) { return after.end[turn] != before.end[turn] }
   (old_way, new_way) = (before.path_from(before.next[turn]), after.path_from(after.next[turn]))
   thief = owners[turn]
@@ -126,6 +319,11 @@ fn Captures.rank(self, theft: Theft, before: Drainage) -> (Bool, Bool, Int) {
 
 // A stolen stream may turn in several places at once. The first one listed stands for them all.
 fn one_per_stream(found: [Theft], drainage: Drainage) -> List<Theft> {
+  claim are_separate(result, drainage) and every theft in result { found.has(theft) }
+  claim every theft in found {
+    result.any(listed => are_one_stream(listed, theft, drainage))
+  }
+
   var thefts = List<Theft>()
   for theft in found {
     is_repeat = thefts.any(other => {
@@ -140,7 +338,27 @@ fn one_per_stream(found: [Theft], drainage: Drainage) -> List<Theft> {
   thefts
 }
 
+fn Captures.log_all(edit self, thefts: [Theft], tick: Int) {
+  proved require every theft in thefts {
+    theft.thief != theft.victim and theft.area >= three_square_km
+  }
+
+  claim @latest == logged(old @latest, thefts, tick) and @owners == old @owners
+  claim every line in @latest {
+    (old @latest).has(line) or (line.tick == tick and thefts.has(line.theft()))
+  }
+
+  for k, theft in thefts {
+    invariant @latest == logged(old @latest, thefts[..k], tick)
+
+    @log(theft, tick)
+  }
+}
+
 fn Captures.log(edit self, theft: Theft, tick: Int) {
+  proved require theft.thief != theft.victim and theft.area >= three_square_km
+  claim @latest == with_line(old @latest, theft, tick) and @owners == old @owners
+
   if @latest.any(earlier => is_tug_of_war(earlier, theft, tick)) { return }
   Theft { elbow, thief, victim, area } = theft
   @latest.insert(0, Capture { number: @count() + 1, tick, elbow, thief, victim, area })
@@ -148,8 +366,11 @@ fn Captures.log(edit self, theft: Theft, tick: Int) {
 }
 
 fn is_tug_of_war(earlier: Capture, theft: Theft, tick: Int) -> Bool {
-  [earlier.thief, earlier.victim].sorted() == [theft.thief, theft.victim].sorted()
-    and (center(earlier.elbow) - center(theft.elbow)).length() < tug_distance
+  claim result == tugs_at(earlier, theft, tick)
+
+  min(earlier.thief, earlier.victim) == min(theft.thief, theft.victim)
+    and max(earlier.thief, earlier.victim) == max(theft.thief, theft.victim)
+    and distance_squared(earlier.elbow, theft.elbow) < tug_distance * tug_distance
     and tick - earlier.tick < tug_ticks
     and theft.area < earlier.area * 2
 }

@@ -1,5 +1,5 @@
-import ./grid { PerCell, columns }
-import ./ground { Ground, meter }
+import ./grid { PerCell, center }
+import ./ground { Ground }
 import ./islands { Gorge, at, breach, in_gorge, mesa, two_valleys }
 
 // Watches ground that changes only when a test reshapes it.

@@ -251,7 +251,8 @@ pub fn Drainage.path_from(self, start: Cell) -> List<Cell> {
 
 // The cells whose water passes through `foot`, which is one of them.
 pub fn Drainage.valley_above(self, foot: Cell) -> List<Cell> {
-  claim every cell in 0..cell_count { result.count_of(cell) == Int(@drains_through(cell, foot)) }
+  claim every cell in 0..cell_count { result.has(cell) == @drains_through(cell, foot) }
+  claim result.all_distinct(cell => cell)
 
   var valley = List<Cell>(), waiting: List<Cell> = [foot]
   while waiting.pop() is some(cell) {
@@ -283,6 +284,7 @@ pub fn Drainage.valley_above(self, foot: Cell) -> List<Cell> {
     inflows_make_the_valley(self, valley, foot, cell)
   }
 
+  proof single_cells_are_distinct(valley)
   valley
 }
 

@@ -42,6 +42,11 @@ pub fn are_neighbors(a: Cell, b: Cell) -> Bool {
   a != b and (a % columns - b % columns).abs() <= 1 and (a / columns - b / columns).abs() <= 1
 }
 
+pub fn distance_squared(a: Cell, b: Cell) -> Int {
+  (east, south) = (a % columns - b % columns, a / columns - b / columns)
+  east * east + south * south
+}
+
 pub proof fn steps_reach_every_neighbor(cell: Cell, other: Cell) {
   claim if margin(cell) > 0 { are_neighbors(cell, other) == steps.has(other - cell) }
 }

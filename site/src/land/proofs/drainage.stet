@@ -159,3 +159,15 @@ pub proof fn count_is_by_members(cells: [Cell], is_counted: fn(Cell) -> Bool) {
     )
   }
 }
+
+proof fn single_cells_are_distinct(cells: [Cell]) {
+  require every cell in 0..cell_count { cells.count_of(cell) <= 1 }
+  claim cells.all_distinct(cell => cell)
+
+  if cells.last() is some(last) {
+    rest = cells[..cells.size - 1]
+    prove cells == rest + [last]
+    single_cells_are_distinct(rest)
+    prove not rest.has(last)
+  }
+}
