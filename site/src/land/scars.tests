@@ -29,3 +29,15 @@ test "a scar outlasts a little silt, but not eight meters of it" {
   scars.heal(soil_of(8), after.areas)
   expect scars.by_cell.is_empty()
 }
+
+test "a scar stays when a small stream that ran in its bed is stolen, and comes back" {
+  var (scars, _, small) = beheaded()
+  original = scars.by_cell.values().map(scar => scar.reach)
+  var ground = two_valleys()
+  breach(edit ground, 20)
+  breach(edit ground, 30)
+  dry = Drainage(ground.heights())
+  scars.abandon(at(29, 6), small, dry, soil_of(0), 1)
+  scars.heal(soil_of(0), small.areas)
+  expect scars.by_cell.values().map(scar => scar.reach) == original
+}
