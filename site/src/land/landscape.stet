@@ -4,7 +4,7 @@ import ./captures { Captures }
 import ./drainage { Drainage }
 import ./erosion { Hardness }
 import ./grid { PerCell, cell_count }
-import ./ground { Ground }
+import ./ground { Ground, meter, sea_level }
 import ./lakes { Lakes }
 import ./plateau { Plateau }
 import ./rivers { Rivers }
@@ -48,6 +48,7 @@ pub fn Landscape.from_seed(seed: Int) -> Landscape {
 
 pub fn Landscape.tick(edit self) {
   claim @ground.raised == old @ground.raised and @ground.starting == old @ground.starting
+  claim @has_marked_thefts(old @captures, old @drainage)
 
   erosion.erode(edit @ground, @drainage, @lakes, @flows, @hardness)
   erosion.cut_rims(edit @ground, @lakes, @flows, @hardness)
@@ -61,6 +62,7 @@ pub fn Landscape.tick(edit self) {
 pub fn Landscape.touch(edit self, stroke: Stroke) {
   claim @ground.starting == old @ground.starting
   claim stroke.tool == :raise or @ground.raised == old @ground.raised
+  claim @has_marked_thefts(old @captures, old @drainage)
 
   stroke.apply(edit @ground, edit @hardness, edit @weather)
   before = redrain(edit @drainage, edit @rivers, @ground)
@@ -69,6 +71,7 @@ pub fn Landscape.touch(edit self, stroke: Stroke) {
 
 pub fn Landscape.tilt(edit self, high_side: Side) {
   claim @ground.starting == old @ground.starting
+  claim @has_marked_thefts(old @captures, old @drainage)
 
   brush.tilt(edit @ground, high_side)
   before = redrain(edit @drainage, edit @rivers, @ground)
@@ -88,9 +91,15 @@ fn Landscape.follow_drainage(edit self, before: Drainage) {
   @flows = @lakes.flows(@drainage, @weather.rain())
 
   diverted = @captures.follow(before, @drainage, @rivers, @ticks)
-  for cell in diverted {
-    @scars.abandon(cell, before, @drainage, @ground.soil, @ticks)
-  }
+  @scars.follow(diverted, before, @drainage, @ground.soil, @ticks)
+}
 
-  @scars.heal(@ground.soil, @drainage.areas)
+// Each line that the log has gained is pinned above 40 m, where its old course now has a scar.
+spec fn Landscape.has_marked_thefts(self, log: Captures, before: Drainage) -> Bool {
+  every line in @captures.latest {
+    log.latest.has(line)
+      or (line.tick == @ticks
+        and @ground.height(line.elbow) > sea_level + 40 * meter
+        and @scars.mark(line.elbow, before))
+  }
 }

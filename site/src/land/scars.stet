@@ -12,50 +12,138 @@ const burial_depth = 8 * meter
 // last left it.
 pub data Scar { reach: Reach, soil: Size, tick: Int }
 
-pub type Scars { pub readonly by_cell: Map<Cell, Scar> = Map() }
+// Whether this much water is most of what the channel once had.
+pub fn Scar.is_filled_by(self, flow: Int) -> Bool { F32(flow) >= @reach.flow * 0.8 }
+
+// `by_cell` has the cells that have run dry. If a stream's old course was at once part of a larger
+// one, all that it leaves is its last step to that, from its elbow. Those are in `by_step`.
+pub type Scars {
+  pub readonly by_cell: Map<Cell, Scar> = Map(),
+  pub readonly by_step: Map<(Cell, Cell), Scar> = Map(),
+}
 
 pub fn Scars.new() -> Scars { Scars {} }
 
-// Marks the old course below a diversion, as far down as it has lost a third of its water.
-pub fn Scars.abandon(
+// Whether there's a scar where the water from `elbow` used to go. At the bottom of a hollow, it
+// went nowhere.
+pub spec fn Scars.mark(self, elbow: Cell, before: Drainage) -> Bool {
+  below = before.next[elbow]
+  below == elbow or @by_cell.has(below) or @by_step.has((elbow, below))
+}
+
+// Heals the scars that one change of the ground has undone, and adds those of its diversions.
+pub fn Scars.follow(
   edit self,
-  diverted: Cell,
+  diverted: [Cell],
   before: Drainage,
   after: Drainage,
   soil: PerCell<Size>,
   tick: Int,
 ) {
+  claim every elbow in diverted { @mark(elbow, before) }
+
+  // A scar goes only if its river comes back, or 8 m of silt buries it.
   claim every cell, scar in old @by_cell {
-    @by_cell.get(cell) is some(now) and identical(now.reach, scar.reach) and now.soil == scar.soil
+    is_kept(scar, @by_cell.get(cell)) or is_undone(scar, after.areas[cell], soil[cell])
   }
+
+  claim every step, scar in old @by_step {
+    is_kept(scar, @by_step.get(step))
+      or is_undone(scar, along(step, after, after.areas), soil[step.0])
+  }
+
+  @heal(soil, after)
+  spec healed = self
+  for k, elbow in diverted {
+    invariant @keep(healed) and every done in diverted[..k] { @mark(done, before) }
+
+    @abandon(elbow, before, after, soil, tick)
+  }
+}
+
+spec fn is_kept(scar: Scar, now: Scar?) -> Bool {
+  now is some(kept) and identical(kept.reach, scar.reach) and kept.soil == scar.soil
+}
+
+spec fn Scars.keep(self, earlier: Scars) -> Bool {
+  (every cell, scar in earlier.by_cell { is_kept(scar, @by_cell.get(cell)) })
+    and every step, scar in earlier.by_step { is_kept(scar, @by_step.get(step)) }
+}
+
+spec fn is_undone(scar: Scar, area: Int, soil: Size) -> Bool {
+  F32(area) >= scar.reach.flow * 0.8 or soil - scar.soil >= 8 * meter
+}
+
+// How much of a cell's water takes this step from it, which is all or none.
+pub fn along(step: (Cell, Cell), drainage: Drainage, water: PerCell<Int>) -> Int {
+  if drainage.next[step.0] == step.1 { water[step.0] } else { 0 }
+}
+
+// Marks the old course below a diversion, as far down as it has lost a third of its water.
+fn Scars.abandon(
+  edit self,
+  elbow: Cell,
+  before: Drainage,
+  after: Drainage,
+  soil: PerCell<Size>,
+  tick: Int,
+) {
+  claim @mark(elbow, before) and @keep(old self)
 
   // A new scar is on the old course, above the flats, and has lost a third of its water.
   claim every cell, _ in @by_cell {
     (old @by_cell).has(cell)
-      or (before.drains_through(before.next[diverted], cell)
+      or (before.drains_through(before.next[elbow], cell)
         and before.heights[cell] >= sea_level + 40 * meter
         and after.areas[cell] * 3 <= before.areas[cell] * 2)
   }
 
-  for cell in before.path_from(before.next[diverted]) {
-    (height, area) = (before.heights[cell], before.areas[cell])
-    if height < top_of_flats or after.areas[cell] * 3 > area * 2 { return }
+  claim every step, _ in @by_step {
+    (old @by_step).has(step) or step == (elbow, before.next[elbow])
+  }
 
-    // A small stream that ran in a river's old bed mustn't replace that scar, or it could heal it.
-    fresh = Scar { reach: Reach(before, cell, area), soil: soil[cell], tick }
-    @by_cell.get_or_insert(cell, fresh).tick = tick
+  // A small stream that ran in a river's old bed mustn't replace that scar, or it could heal it.
+  below = before.next[elbow]
+  if below != elbow and not has_run_dry(below, before, after) {
+    @by_step.get_or_insert((elbow, below), scar_at(elbow, before, soil, tick)).tick = tick
+  }
+
+  for cell in before.path_from(below) {
+    if not has_run_dry(cell, before, after) { return }
+    @by_cell.get_or_insert(cell, scar_at(cell, before, soil, tick)).tick = tick
   }
 }
 
+fn has_run_dry(cell: Cell, before: Drainage, after: Drainage) -> Bool {
+  before.heights[cell] >= top_of_flats and after.areas[cell] * 3 <= before.areas[cell] * 2
+}
+
+fn scar_at(cell: Cell, before: Drainage, soil: PerCell<Size>, tick: Int) -> Scar {
+  Scar { reach: Reach(before, cell, before.areas[cell]), soil: soil[cell], tick }
+}
+
 // A flood or a lake's overflow may cover a scar for a while, but only its old basin can heal it.
-pub fn Scars.heal(edit self, soil: PerCell<Size>, areas: PerCell<Int>) {
+fn Scars.heal(edit self, soil: PerCell<Size>, drainage: Drainage) {
   claim every cell, scar in old @by_cell {
-    @by_cell.has(cell)
-      == (F32(areas[cell]) < scar.reach.flow * 0.8 and soil[cell] - scar.soil < 8 * meter)
+    if is_undone(scar, drainage.areas[cell], soil[cell]) {
+      not @by_cell.has(cell)
+    } else {
+      is_kept(scar, @by_cell.get(cell))
+    }
   }
 
-  @by_cell.retain(
-    (cell, scar) => F32(areas[cell]) < scar.reach.flow * 0.8
-      and soil[cell] < scar.soil + burial_depth
-  )
+  claim every step, scar in old @by_step {
+    if is_undone(scar, along(step, drainage, drainage.areas), soil[step.0]) {
+      not @by_step.has(step)
+    } else {
+      is_kept(scar, @by_step.get(step))
+    }
+  }
+
+  @by_cell.retain((cell, scar) => scar.lasts(drainage.areas[cell], soil[cell]))
+  @by_step.retain((step, scar) => scar.lasts(along(step, drainage, drainage.areas), soil[step.0]))
+}
+
+fn Scar.lasts(self, area: Int, soil: Size) -> Bool {
+  not @is_filled_by(area) and soil < @soil + burial_depth
 }

@@ -7,6 +7,7 @@ import ../land/ground { meter, sea_level }
 import ../land/landscape { Landscape }
 import ../land/reach { Reach, bed }
 import ../land/rivers { Rivers, rivers_differ }
+import ../land/scars { Scar, along }
 import ../land/weather { Cloud }
 import ./tints { Tint, is_earthy, is_gray, sea_tint }
 
@@ -153,11 +154,19 @@ fn overflows(land: Landscape) -> List<Stream> {
 fn dry_beds(land: Landscape) -> List<DryBed> {
   var found = List<DryBed>()
   for cell, scar in land.scars.by_cell {
-    if F32(land.flows[cell]) >= scar.reach.flow * 0.8 { continue }
-    found.push(DryBed { reach: scar.reach, age: F32(land.ticks - scar.tick) })
+    if not scar.is_filled_by(land.flows[cell]) { found.push(dry_bed(scar, land.ticks)) }
+  }
+
+  for step, scar in land.scars.by_step {
+    flow = along(step, land.drainage, land.flows)
+    if not scar.is_filled_by(flow) { found.push(dry_bed(scar, land.ticks)) }
   }
 
   found
+}
+
+fn dry_bed(scar: Scar, tick: Int) -> DryBed {
+  DryBed { reach: scar.reach, age: F32(tick - scar.tick) }
 }
 
 fn meters(amount: Int) -> F32 { F32(amount) / F32(meter) }

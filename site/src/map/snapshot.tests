@@ -1,6 +1,7 @@
 import ../land/brush { Stroke }
-import ../land/grid { center }
+import ../land/grid { cell_at, center }
 import ../land/islands { at, island, two_valleys }
+import ../land/landscape { years_per_tick }
 
 test "a river is drawn unbroken through a lake" {
   land = Landscape(island(["9999999", "9823421", "9999999"]), List.filled(cell_count, 0))
@@ -18,4 +19,15 @@ test "the bed below a dam shows as a scar only once the lake has stopped spillin
 
   land.touch(Stroke { tool: :dig, path: [center(at(14, 6)), center(at(14, 16))], seconds: 0.1 })
   expect dry_beds(land).any(dry => dry.reach.start.x > 130)
+}
+
+test "a theft shows a scar, though its old course is at once part of a larger stream" {
+  set_time_limit(5m)
+  var land = Landscape.from_seed(2)
+  while land.ticks * years_per_tick < 414_000 { land.tick() }
+  elbow = cell_at(125, 46)
+  last_step = Reach(land.drainage, elbow, land.drainage.areas[elbow])
+  land.tick()
+  expect land.captures.latest.first()?.elbow == elbow
+  expect Snapshot(land).scars.has(DryBed { reach: last_step, age: 0 })
 }
