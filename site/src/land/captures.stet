@@ -1,6 +1,6 @@
 // Notices when one river steals another's headwaters, and keeps the record of it.
 import ./drainage { Drainage, all_cells, count_is_by_members }
-import ./grid { Cell, cell_count, cells_per_km, columns, distance_squared }
+import ./grid { Cell, cell_count, cells_per_km, columns, distance_squared, three_square_km }
 import ./ground { meter, sea_level }
 import ./landscape { years_per_tick }
 import ./rivers { RiverId, Rivers, is_upland, naming_area }
@@ -78,9 +78,6 @@ pub fn Captures.follow(
       or (before.areas[turn] >= naming_area and has_left_its_basin(before, after, turn))
   )
 }
-
-// In cells.
-const three_square_km = 3 * cells_per_km * cells_per_km
 
 // Whether a stream of 3 km² or more has taken a new way here, above 40 m.
 pub spec fn is_turn(before: Drainage, after: Drainage, cell: Cell) -> Bool {

@@ -146,6 +146,15 @@ test "a river that finds a new way over its cliff hasn't been stolen" {
   expect watch.lines().is_empty() and watch.color_of(at(5, 6)) == north
 }
 
+test "rivers that find new ways over their cliffs keep their names, with no chance to swap them" {
+  var ground = two_valleys(), watch = Watch(ground.heights())
+  original = [6, 18].map(row => watch.color_of(at(5, row)))
+  for row in [7, 19] { ground.lift(at(39, row), 100 * meter) }
+  watch.see(ground.heights())
+  expect [6, 18].map(row => watch.color_of(at(5, row))) == original
+  expect watch.lines().is_empty() and watch.rivers.gone.is_empty()
+}
+
 test "a large river that's stolen whole takes the color of a smaller thief" {
   var gorges = [Gorge { length: 100 }, Gorge { length: 30 }], watch = Watch(mesa(gorges))
   (victim, thief) = (watch.color_of(in_gorge(0, 3)), watch.color_of(in_gorge(1, 3)))

@@ -9,6 +9,9 @@ pub const map_size = vec2(F32(columns), F32(rows))
 // A cell is 250 meters on a side.
 pub const cells_per_km = 4
 
+// For claims, so that they don't take a limit from the code that they judge.
+pub const three_square_km = 3 * cells_per_km * cells_per_km
+
 pub type Cell = Int where 0 <= it < cell_count
 
 // A list with one item for each cell.

@@ -1,7 +1,7 @@
 // The named rivers. An outlet shifts whenever a delta grows, so this keeps track of which river is
 // which, and a valley only changes color when its water has really gone over to another.
 import ./drainage { Drainage, area_at_end_is_basin, ends_are_found_downhill }
-import ./grid { Cell, PerCell, cell_count, cells_per_km, center }
+import ./grid { Cell, PerCell, cell_count, center, three_square_km }
 import ./ground { meter, sea_level }
 import ./valleys {
   Share, Valleys, above_confluence, divide, is_alone, lie_in_basins, valley_area,
@@ -147,7 +147,7 @@ pub spec fn Rivers.name_large_basins(self, drainage: Drainage) -> Bool {
 spec fn has_moved_on(before: Rivers, after: Rivers, drainage: Drainage) -> Bool {
   every river in before.all() {
     now = before.moved(river, before.all(), drainage)
-    if now.area * 2 < 3 * cells_per_km * cells_per_km {
+    if now.area * 2 < three_square_km {
       after.gone.has(river.id)
     } else {
       after.has(now) and not after.gone.has(river.id)
@@ -239,7 +239,8 @@ fn Rivers.share_out_names(edit self, drainage: Drainage) {
 }
 
 // A river goes where its anchor's water goes, unless that has been stolen. Then it stays at its old
-// mouth, and if that has been stolen too, nothing is left of it.
+// mouth, and if that has been stolen too, nothing is left of it. It goes with its heart instead if
+// that has found a new way to the sea, and it would otherwise be lost or still share a mouth.
 fn Rivers.moved(self, river: River, known: [River], drainage: Drainage) -> River {
   claim result.id == river.id
   claim result.area == 0 or result.drains_its_basin(drainage)
@@ -250,13 +251,36 @@ fn Rivers.moved(self, river: River, known: [River], drainage: Drainage) -> River
   claim @is_led_astray(river, known, drainage)
     or (result.drains_its_basin(drainage)
       and (result.end == drainage.end[river.anchor]
-        or (river.own_area < river.area and result.end == drainage.end[river.heart])))
+        or (result.end == drainage.end[river.heart]
+          and (river.own_area < river.area
+            or drainage.areas[drainage.end[river.anchor]] * 2 < three_square_km))))
 
-  if river.has_swung_free(known, drainage) { return river.moved_to(river.heart, drainage) }
-  anchor = [river.anchor, river.end].first_where(
-    cell => not @is_stolen(cell, river, known, drainage)
-  ) else return River { ..river, area: 0 }
-  river.moved_to(anchor, drainage)
+  // It's never lost while its main stream takes most of its water to a mouth that's no other's.
+  spec mouth = drainage.end[river.heart]
+  claim if drainage.is_sea(mouth)
+      and drainage.areas[mouth] * 2 > max(river.own_area, three_square_km)
+      and every other in known { other == river or drainage.end[other.anchor] != mouth } {
+    result.area * 2 >= three_square_km
+  }
+
+  has_new_mouth = river.has_new_mouth(known, drainage)
+  if has_new_mouth and river.own_area < river.area and river.has_left_anchor(drainage) {
+    return river.moved_to(river.heart, drainage)
+  }
+
+  anchor =
+    [river.anchor, river.end].first_where(cell => not @is_stolen(cell, river, known, drainage))
+  stayed = if anchor is some(cell) {
+    river.moved_to(cell, drainage)
+  } else {
+    River { ..river, area: 0 }
+  }
+
+  if has_new_mouth and stayed.area < least_area {
+    river.moved_to(river.heart, drainage)
+  } else {
+    stayed
+  }
 }
 
 spec fn Rivers.is_led_astray(self, river: River, known: [River], drainage: Drainage) -> Bool {
@@ -281,12 +305,10 @@ fn River.moved_to(self, anchor: Cell, drainage: Drainage) -> River {
   River { ..self, anchor, end, area: drainage.areas[end] }
 }
 
-// Whether it has left a shared mouth for one of its own, by a way that misses its anchor.
-fn River.has_swung_free(self, known: [River], drainage: Drainage) -> Bool {
+// Whether most of its water reaches the sea at a mouth of its own, by a way that misses its anchor.
+fn River.has_new_mouth(self, known: [River], drainage: Drainage) -> Bool {
   end = drainage.end[@heart]
-  @own_area < @area
-    and @has_left_anchor(drainage)
-    and drainage.is_sea(end)
+  drainage.is_sea(end)
     and drainage.areas[end] * 2 > @own_area
     and not known.any(other => drainage.end[other.anchor] == end)
 }
@@ -344,7 +366,7 @@ fn Rivers.settle(edit self, drainage: Drainage, rivers: [River]) {
 
 // Whether a basin of 3 km² or more reaches the sea here.
 pub spec fn earns_name(drainage: Drainage, end: Cell) -> Bool {
-  drainage.is_sea(end) and drainage.areas[end] >= 3 * cells_per_km * cells_per_km
+  drainage.is_sea(end) and drainage.areas[end] >= three_square_km
 }
 
 // The largest come first, so that they have the pick of the colors.
