@@ -1,0 +1,171 @@
+// Whole islands, watched while a teacher dams, digs, paints and tilts them. The checks go by the
+// README's rules, and follow the water for themselves.
+import math { tau }
+import random
+import shading { direction }
+import ../map/snapshot { Snapshot }
+import ./brush { Side, Stroke, Tool }
+import ./captures { Capture }
+import ./drainage { Drainage }
+import ./grid { Cell, PerCell, center }
+import ./ground { meter, sea_level }
+import ./landscape { Landscape }
+import ./rivers { RiverId }
+
+// `owners` has the river that each cell belongs to, or last did if it's in a hollow.
+data Lesson { land: Landscape, owners: PerCell<RiverId?> }
+
+fn Lesson.new(seed: Int) -> Lesson {
+  land = Landscape.from_seed(seed)
+  Lesson { owners: land.rivers.valleys, land }
+}
+
+// Makes a change and checks it. Returns how many lines it added to the log.
+fn Lesson.watch(edit self, change: fn(edit Landscape)) -> Int {
+  before = copy @land
+  change(edit @land)
+  lines = @land.captures.latest.filter(line => line.number > before.captures.count())
+  losses = @losses()
+  for line in lines {
+    @check_line(line, losses)
+    check_scar(line, before, @land)
+  }
+
+  @check_thefts(losses, before.drainage)
+  @check_names(before)
+
+  for cell, owner in @land.rivers.valleys {
+    is_held = owner is none and @land.drainage.is_in_hollow(cell)
+    if not is_held or @land.rivers.gone.any(id => @owners[cell] == id) { @owners[cell] = owner }
+  }
+
+  lines.size
+}
+
+// Land that has just gone from the victim to the thief, and drains through a cell of the thief's.
+data Loss { victim: RiverId, thief: RiverId, through: Cell }
+
+// The area of each loss, in cells.
+fn Lesson.losses(self) -> Map<Loss, Int> {
+  var areas = Map<Loss, Int>()
+  for cell, owner in @land.rivers.valleys {
+    (some(victim), some(thief)) = (@owners[cell], owner) else continue
+    if victim == thief { continue }
+    for through in @land.drainage.path_from(cell) {
+      if @land.rivers.valleys[through] == thief {
+        areas.get_or_insert(Loss { victim, thief, through }, 0) += 1
+      }
+    }
+  }
+
+  areas
+}
+
+fn is_above_flats(land: Landscape, cell: Cell) -> Bool {
+  land.ground.height(cell) > sea_level + 40 * meter
+}
+
+fn Lesson.check_line(self, line: Capture, losses: Map<Loss, Int>) {
+  loss = Loss { victim: line.victim, thief: line.thief, through: line.elbow }
+  expect losses.get(loss) == line.area and line.area >= 3 * 16
+  expect is_above_flats(@land, line.elbow) and line.tick == @land.ticks
+}
+
+// The old course shows as a scar just below the pin, unless a flood or an overflow is running in
+// it.
+fn check_scar(line: Capture, before: Landscape, land: Landscape) {
+  below = before.drainage.next[line.elbow]
+  if below == line.elbow { return }
+  is_flooded = land.flows[below] > land.drainage.areas[below] and land.scars.by_cell.has(below)
+  is_shown = Snapshot(land).scars
+    .any(dry => dry.age == 0 and (dry.reach.start - center(line.elbow)).length() < 2.5)
+  expect is_shown or is_flooded
+}
+
+// Wherever a stream turns above the flats, and takes 3 km² out of its victim's land, the log has a
+// line for that stream. That's a new one, or else one with which it's in a tug of war.
+fn Lesson.check_thefts(self, losses: Map<Loss, Int>, before: Drainage) {
+  drainage = @land.drainage
+  for loss, area in losses {
+    exit = loss.through
+    if area < 3 * 16 or drainage.next[exit] == before.next[exit] { continue }
+    if @owners[exit] != loss.victim or @owners[drainage.next[exit]] == loss.victim { continue }
+    if not is_above_flats(@land, exit) { continue }
+
+    turns = (drainage.valley_above(exit) + drainage.path_from(exit)).filter(
+      cell => drainage.next[cell] != before.next[cell]
+    )
+    expect @land.captures.latest.any(line => turns.any(turn => {
+      [(loss.thief, loss.victim), (loss.victim, loss.thief)].has((line.thief, line.victim))
+        and (center(line.elbow) - center(turn)).length() / 4 < 2
+        and (@land.ticks - line.tick) * 500 < 75_000
+        and 3 * 16 <= (losses.get(Loss { ..loss, through: turn }) else 0) < line.area * 2
+    }))
+  }
+}
+
+// If most of a river's valley, and 6 km² or more, still reaches the sea together, then it has kept
+// its name unless the log says why.
+fn Lesson.check_names(self, before: Landscape) {
+  var had = [0; 48], renamed = Map<(RiverId, Cell), Int>()
+  for cell, owner in before.rivers.valleys {
+    id = owner else continue
+    had[id] += 1
+    if @land.rivers.valleys[cell] != id and not @land.drainage.is_in_hollow(cell) {
+      renamed.get_or_insert((id, @land.drainage.end[cell]), 0) += 1
+    }
+  }
+
+  for key, area in renamed {
+    (id, _) = key
+    if area < 6 * 16 or area * 4 <= had[id] * 3 { continue }
+    expect @land.captures.latest.any(line => {
+      is_tug = [line.thief, line.victim].has(id)
+        and (@land.ticks - line.tick) * 500 < 75_000
+        and line.area * 2 > area
+      is_tug or (line.victim == id and line.number > before.captures.count())
+    })
+  }
+}
+
+// Hills and canals bring the most thefts, so they come twice as often.
+const tools = [Tool.raise, :dig, :raise, :dig, :harden, :soften, :storm]
+
+// Each stroke starts on a stream, and moves up to `speed` cells in a tick. Returns how many lines
+// came from the strokes, the tilts and the ticks.
+fn teach(seed: Int, speed: Int) -> (Int, Int, Int) {
+  var lesson = Lesson(seed), dice = random.new(seed), by_hand = 0, by_tilt = 0, by_rain = 0
+  for round in 0..40 {
+    drainage = copy lesson.land.drainage
+    streams =
+      drainage.order.filter(cell => not drainage.is_sea(cell) and drainage.areas[cell] >= 100)
+    start = center(streams[dice.below(streams.size)])
+    way = direction(F32(dice.float()) * tau) * F32(dice.below(speed))
+    tool = tools[dice.below(tools.size)]
+    for k in 0..4 {
+      stroke = Stroke {
+        tool,
+        path: [start + way * F32(k), start + way * F32(k + 1)],
+        seconds: 0.06,
+      }
+
+      by_hand += lesson.watch((edit land) => land.touch(stroke))
+      by_rain += lesson.watch((edit land) => land.tick())
+    }
+
+    if round % 10 == 5 {
+      by_tilt += lesson.watch((edit land) => land.tilt(Side.all[round / 10]))
+    }
+
+    for _ in 0..15 { by_rain += lesson.watch((edit land) => land.tick()) }
+  }
+
+  (by_hand, by_tilt, by_rain)
+}
+
+test "through a lesson of strokes and tilts, the names, the log and the scars all keep their rules" {
+  set_time_limit(15m)
+  (seed, speed) = each((45, 10), (34, 40))
+  (by_hand, by_tilt, by_rain) = teach(seed, speed)
+  expect by_hand > 0 and by_tilt > 0 and by_rain > 20
+}
