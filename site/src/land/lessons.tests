@@ -169,3 +169,10 @@ test "through a lesson of strokes and tilts, the names, the log and the scars al
   (by_hand, by_tilt, by_rain) = teach(seed, speed)
   expect by_hand > 0 and by_tilt > 0 and by_rain > 20
 }
+
+// In year 360,000, a river here used to lose most of its valley and then its name, with no line.
+test "a stream that has swung while it shares a mouth doesn't change hands unseen a tick later" {
+  set_time_limit(15m)
+  (by_hand, by_tilt, by_rain) = teach(115, 40)
+  expect by_hand + by_tilt + by_rain > 20
+}

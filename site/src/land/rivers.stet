@@ -542,7 +542,11 @@ fn River.settled(self, shares: [Share], valleys: Valleys, drainage: Drainage) ->
       and drainage.areas[cell] * 3 >= own_area
       and not is_upland(drainage, drainage.next[cell])
   )
-  start = above_confluence(self, same_stream else foot, shares, drainage)
+
+  // If it has swung to a new way down, that's only kept as its own with the anchor on it.
+  has_swung = own_area < @area and @has_left_anchor(drainage)
+  lowest = if has_swung { foot } else { same_stream else foot }
+  start = above_confluence(self, lowest, shares, drainage)
   anchor = anchor_above(start, own_area, drainage)
   River { ..self, anchor, heart: drainage.heart_of_valley(anchor), own_area }
 }
