@@ -345,11 +345,7 @@ fn Captures.log_all(edit self, thefts: [Theft], tick: Int) {
     (old @latest).has(line) or (line.tick == tick and thefts.has(line.theft()))
   }
 
-  for k, theft in thefts {
-    invariant @latest == logged(old @latest, thefts[..k], tick)
-
-    @log(theft, tick)
-  }
+  for theft in thefts { @log(theft, tick) }
 }
 
 fn Captures.log(edit self, theft: Theft, tick: Int) {

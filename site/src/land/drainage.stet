@@ -141,12 +141,6 @@ pub fn Drainage.new(take heights: PerCell<Int>) -> Drainage {
   (end, order) = find_ends(next, proof_only(heights))
   land: PerCell<Int> =
     List.filled_by(cell_count, cell => if is_outlet(heights, cell) { 0 } else { 1 })
-  prove every foot in 0..cell_count {
-    total_above(heights, next, land, foot) == land_above(heights, next, foot)
-  } by {
-    ones_add_up_to_area(heights, next, land, foot)
-  }
-
   areas = gather(next, order, land, proof_only(heights))
   Drainage { heights, next, end, order, areas }
 }
@@ -177,7 +171,6 @@ fn find_ends(next: PerCell<Cell>, heights: ProofOnly<PerCell<Int>>) -> (PerCell<
   var is_known: PerCell<Bool> = List.filled(cell_count, false)
   var order = List<Cell>(), trail = List<Cell>()
   for start in 0..cell_count {
-    invariant every earlier in 0..start { is_known[earlier] }
     invariant is_right_so_far(next, end, is_known)
     invariant every known in 0..cell_count { is_known[known] == order.has(known) }
     invariant runs_upstream(order, next) and trail.is_empty()
@@ -185,7 +178,6 @@ fn find_ends(next: PerCell<Cell>, heights: ProofOnly<PerCell<Int>>) -> (PerCell<
     var cell = start
     while not is_known[start] {
       invariant every earlier in 0..start { is_known[earlier] }
-      invariant is_right_so_far(next, end, is_known)
       invariant every known in 0..cell_count { is_known[known] == order.has(known) }
       invariant runs_upstream(order, next)
 
@@ -256,6 +248,7 @@ pub fn Drainage.valley_above(self, foot: Cell) -> List<Cell> {
 
   var valley = List<Cell>(), waiting: List<Cell> = [foot]
   while waiting.pop() is some(cell) {
+    // A cell has been found, just once, if it's the foot or drains to one that's been visited.
     invariant every other in valley + waiting { @drains_through(other, foot) }
     invariant every other in 0..cell_count {
       valley.count_of(other) + waiting.count_of(other)
@@ -265,7 +258,6 @@ pub fn Drainage.valley_above(self, foot: Cell) -> List<Cell> {
     spec done = valley
     valley.push(cell)
     for k, step in steps {
-      invariant every other in waiting { @drains_through(other, foot) }
       invariant every other in 0..cell_count {
         valley.count_of(other) + waiting.count_of(other) == Int(
           other == foot
@@ -284,7 +276,6 @@ pub fn Drainage.valley_above(self, foot: Cell) -> List<Cell> {
     inflows_make_the_valley(self, valley, foot, cell)
   }
 
-  proof single_cells_are_distinct(valley)
   valley
 }
 
@@ -325,12 +316,6 @@ fn gather(
   proved require every cell in 0..cell_count { order.has(cell) }
   claim every foot in 0..cell_count {
     result[foot] == total_above(heights, next, old amounts, foot)
-  }
-
-  prove every foot in 0..cell_count {
-    held_above(heights, next, amounts, order, foot) == total_above(heights, next, amounts, foot)
-  } by {
-    all_is_held_at_first(heights, next, amounts, order, foot)
   }
 
   for at, cell in reverse order {

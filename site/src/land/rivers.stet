@@ -68,14 +68,6 @@ pub type Rivers {
   claim @flowing.all_distinct(river => river.end)
   claim every river in @merged { @flowing.any(other => other.end == river.end) }
 
-pub proof fn rivers_differ(rivers: Rivers) {
-  claim every a in rivers.flowing {
-    every b in rivers.flowing { (a.id == b.id) == (a.end == b.end) }
-  }
-
-  names_differ(rivers.flowing)
-}
-
 // Whether these are the rivers of this ground, with each one's basin and valley rightly measured.
 pub spec fn Rivers.fit(self, drainage: Drainage) -> Bool {
   lie_in_basins(@valleys, drainage, @named()) and every river in @named() {
@@ -171,10 +163,13 @@ fn Rivers.move_on(edit self, drainage: Drainage) {
   @gone = moved.filter(river => river.area < least_area).map(river => river.id)
   proof names_differ(known)
   prove moved.all_distinct(river => river.id)
+  prove every id: RiverId { bearers(moved, id) == bearers(known, id) }
   prove every river in moved { @gone.has(river.id) == (river.area < least_area) }
   @settle(drainage, moved.filter(river => river.area >= least_area))
 }
 
+// Names go from the smallest rivers to larger basins, and a basin of 3 km² that had none is only
+// refused if it isn't large enough to take one.
 spec fn has_shared_out_names(before: Rivers, after: Rivers, drainage: Drainage) -> Bool {
   (every id in before.gone { after.gone.has(id) })
     and (every river in before.named() {
@@ -223,7 +218,6 @@ fn Rivers.share_out_names(edit self, drainage: Drainage) {
   claim has_shared_out_names(old self, self, drainage)
 
   outlets = @unnamed_outlets(drainage)
-  proof nothing_is_shared_at_first(self, drainage, outlets[..0])
   for k, end in outlets {
     invariant @fit(drainage) and has_shared_so_far(old self, self, drainage, outlets[..k])
     invariant every later in outlets[k..] { not @has_mouth(later) }
@@ -283,6 +277,7 @@ fn Rivers.moved(self, river: River, known: [River], drainage: Drainage) -> River
   }
 }
 
+// Whether a river's water now runs through another's valley above 40 m, and on to that one's mouth.
 spec fn Rivers.is_led_astray(self, river: River, known: [River], drainage: Drainage) -> Bool {
   any other in known {
     other.end != river.end
@@ -352,7 +347,6 @@ fn Rivers.settle(edit self, drainage: Drainage, rivers: [River]) {
     }
 
     invariant @flowing.size + @merged.size == k and @flowing.all_distinct(done => done.end)
-    invariant every done in @merged { @flowing.any(other => other.end == done.end) }
 
     settled = river.settled(shares, @valleys, drainage)
 
@@ -417,13 +411,6 @@ fn Rivers.name(edit self, drainage: Drainage, end: Cell) {
     smallest = named.min_by(river => river.own_area) else panic("there are rivers")
     if smallest.own_area * 3 >= drainage.areas[end] * 2 { return }
     @forget(drainage, smallest)
-    prove every id in 0..river_limit {
-      id == smallest.id or @named().any(river => river.id == id)
-    } by {
-      if named.first_where(river => river.id == id) is some(bearer) {
-        prove id == smallest.id or @has(bearer)
-      }
-    }
   }
 
   @give_free_name(drainage, end)
@@ -543,7 +530,8 @@ fn River.settled(self, shares: [Share], valleys: Valleys, drainage: Drainage) ->
       and not is_upland(drainage, drainage.next[cell])
   )
 
-  // If it has swung to a new way down, that's only kept as its own with the anchor on it.
+  // If it shares a mouth and has swung to a new way down, its anchor has to go too. Otherwise that
+  // stream would count as the other river's at the next change.
   has_swung = own_area < @area and @has_left_anchor(drainage)
   lowest = if has_swung { foot } else { same_stream else foot }
   start = above_confluence(self, lowest, shares, drainage)

@@ -53,12 +53,7 @@ pub fn Scars.follow(
   }
 
   @heal(soil, after)
-  spec healed = self
-  for k, elbow in diverted {
-    invariant @keep(healed) and every done in diverted[..k] { @mark(done, before) }
-
-    @abandon(elbow, before, after, soil, tick)
-  }
+  for elbow in diverted { @abandon(elbow, before, after, soil, tick) }
 }
 
 spec fn is_kept(scar: Scar, now: Scar?) -> Bool {

@@ -53,7 +53,6 @@ pub fn divide(
   var shares = List.filled(river_limit, Share {})
   var sharing: List<River?> = List.filled(river_limit, none)
   for k, river in rivers {
-    invariant shares.size == river_limit and sharing.size == river_limit
     invariant every id, entry in sharing {
       if entry is some(sharer) { sharer.id == id and rivers[..k].has(sharer) }
     }
@@ -86,9 +85,6 @@ pub fn divide(
   cells = drainage.order.filter(cell => valleys[cell] is some(id) and sharing[id] is not none)
 
   prove runs_upstream(cells, drainage.next)
-  prove every cell in 0..cell_count {
-    cells.has(cell) == (valleys[cell] is some(id) and sharing[id] is not none)
-  }
 
   prove every cell in 0..cell_count {
     every river in rivers {
@@ -96,13 +92,9 @@ pub fn divide(
     }
   }
 
-  prove every cell in cells { cells.has(drainage.next[cell]) }
-
   // Where each cell's water first comes to an anchor, or else where it ends.
   var landings = copy drainage.end
   for cell in cells {
-    invariant lie_in_basins(valleys, drainage, rivers)
-
     next = drainage.next[cell]
     (valleys[cell], landings[cell]) = (valleys[next], landings[next])
     river = sharing[former[cell] else continue] else continue
@@ -127,13 +119,10 @@ pub fn divide(
         area_among(cells[at..], valleys, drainage, river.id)
           == area_among(cells[at + 1..], valleys, drainage, river.id)
       }
-    } by {
-      counting_one_more(cells, at, valleys, valleys, drainage, river.id)
     }
 
     if drainage.is_sea(cell) { continue }
     (id, next) = (valleys[cell] else panic("a shared basin has a name"), drainage.next[cell])
-    prove sharing[id] is not none and every done in cells[at + 1..] { done != next }
     spec before = valleys
     if valleys[next] != id and drainage.main_inflow(next) == cell { valleys[next] = id }
     prove every river in rivers {

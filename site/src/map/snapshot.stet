@@ -6,7 +6,7 @@ import ../land/grid { Cell, PerCell, cell_count }
 import ../land/ground { meter, sea_level }
 import ../land/landscape { Landscape }
 import ../land/reach { Reach, bed }
-import ../land/rivers { Rivers, rivers_differ }
+import ../land/rivers { Rivers }
 import ../land/scars { Scar, along }
 import ../land/weather { Cloud }
 import ./tints { Tint, is_earthy, is_gray, sea_tint }
@@ -105,7 +105,6 @@ fn tints_by_end(drainage: Drainage, rivers: Rivers) -> PerCell<Tint> {
   })
 
   spec unnamed = by_end
-  proof rivers_differ(rivers)
   for k, river in rivers.flowing {
     invariant every done in rivers.flowing[..k] { by_end[done.end] == done.id }
     invariant every end, tint in by_end {

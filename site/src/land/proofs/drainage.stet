@@ -29,23 +29,6 @@ spec fn held_above(
   all_cells().sum(cell => held(heights, next, amounts, waiting, foot, cell))
 }
 
-proof fn all_is_held_at_first(
-  heights: PerCell<Int>,
-  next: PerCell<Cell>,
-  amounts: PerCell<Int>,
-  order: [Cell],
-  foot: Cell,
-) {
-  require every cell in 0..cell_count { order.has(cell) }
-  claim held_above(heights, next, amounts, order, foot) == total_above(heights, next, amounts, foot)
-
-  sum_same(
-    all_cells(),
-    cell => held(heights, next, amounts, order, foot, cell),
-    cell => if passes(heights, next, cell, foot) { amounts[cell] } else { 0 },
-  )
-}
-
 proof fn only_the_foot_holds_at_last(
   heights: PerCell<Int>,
   next: PerCell<Cell>,
@@ -62,19 +45,6 @@ proof fn only_the_foot_holds_at_last(
     cell => held(heights, next, amounts, waiting, foot, cell),
     cell => 0,
   )
-}
-
-proof fn ones_add_up_to_area(
-  heights: PerCell<Int>,
-  next: PerCell<Cell>,
-  land: PerCell<Int>,
-  foot: Cell,
-) {
-  require every cell in 0..cell_count {
-    land[cell] == (if is_outlet(heights, cell) { 0 } else { 1 })
-  }
-
-  claim total_above(heights, next, land, foot) == land_above(heights, next, foot)
 }
 
 proof fn passing_down_loses_nothing(
@@ -99,11 +69,7 @@ proof fn passing_down_loses_nothing(
     == held_above(heights, next, before, order[..at + 1], foot)
 
   (giver, taker) = (order[at], next[order[at]])
-  prove not order[..at].has(giver)
   prove taker == giver or order[..at].has(taker)
-  prove every cell in 0..cell_count {
-    order[..at + 1].has(cell) == (cell == giver or order[..at].has(cell))
-  }
 
   sum_differs_at(
     all_cells(),
@@ -157,17 +123,5 @@ pub proof fn count_is_by_members(cells: [Cell], is_counted: fn(Cell) -> Bool) {
       cell => cells.has(cell) and is_counted(cell),
       cell => rest.has(cell) and is_counted(cell),
     )
-  }
-}
-
-proof fn single_cells_are_distinct(cells: [Cell]) {
-  require every cell in 0..cell_count { cells.count_of(cell) <= 1 }
-  claim cells.all_distinct(cell => cell)
-
-  if cells.last() is some(last) {
-    rest = cells[..cells.size - 1]
-    prove cells == rest + [last]
-    single_cells_are_distinct(rest)
-    prove not rest.has(last)
   }
 }

@@ -30,7 +30,6 @@ proof fn rivers_are_sound(rivers: Rivers, drainage: Drainage) {
       and if is_alone(river, rivers.named()) { river.own_area == river.area }
   }
 
-  names_differ(rivers.named())
   pigeonhole_in_range(rivers.named(), river => river.id, 0, river_limit)
   prove every river in rivers.named() {
     river.own_area <= river.area
@@ -76,11 +75,6 @@ spec fn has_shared_so_far(start: Rivers, now: Rivers, drainage: Drainage, done: 
     and accounts_for_all(start, now)
 }
 
-proof fn nothing_is_shared_at_first(start: Rivers, drainage: Drainage, done: [Cell]) {
-  require done.is_empty() and every river in start.named() { not start.gone.has(river.id) }
-  claim has_shared_so_far(start, start, drainage, done)
-}
-
 proof fn naming_goes_on_fairly(
   start: Rivers,
   before: Rivers,
@@ -100,7 +94,6 @@ proof fn naming_goes_on_fairly(
   claim has_shared_so_far(start, after, drainage, outlets[..k + 1])
 
   (done, end) = (outlets[..k], outlets[k])
-  prove outlets[..k + 1] == done + [end]
   if before.refuses(drainage.areas[end]) { return }
   rivers_are_sound(before, drainage)
   if before.named().size < river_limit {
@@ -124,16 +117,6 @@ proof fn giving_a_free_name(
   require not start.has_mouth(end) and not before.has_mouth(end)
   require has_shared_so_far(start, before, drainage, done)
   claim has_shared_so_far(start, after, drainage, done + [end])
-
-  prove every river in before.named() { after.named().has(river) and river.end != end }
-  prove every river in after.named() {
-    before.named().has(river) or (after.flowing.last() == river and river.end == end)
-  }
-
-  prove has_no_strangers(start, after, done + [end])
-  prove has_served(after, drainage, done + [end])
-  prove began_with_smallest(start, after)
-  prove accounts_for_all(start, after)
 }
 
 proof fn taking_a_name(
@@ -192,8 +175,6 @@ proof fn taking_a_name(
       prove every other in start.named() { after.gone.has(other.id) or other.area >= river.area }
     }
   }
-
-  prove accounts_for_all(start, after)
 }
 
 proof fn all_is_shared_at_last(
@@ -213,11 +194,5 @@ proof fn all_is_shared_at_last(
     and after.gone == unsorted.gone
   claim has_shared_out_names(start, after, drainage) and after.name_large_basins(drainage)
 
-  prove after.named().size == unsorted.named().size
-  prove every river in after.named() { unsorted.named().has(river) }
-  prove every river in unsorted.named() { after.named().has(river) }
   prove every end in 0..cell_count { after.has_mouth(end) == unsorted.has_mouth(end) }
-  prove has_served(after, drainage, outlets)
-  prove began_with_smallest(start, after)
-  prove accounts_for_all(start, after)
 }

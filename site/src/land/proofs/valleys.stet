@@ -34,12 +34,6 @@ proof fn counting_one_more(
   claim area_among(cells[at..], after, drainage, id)
     == area_among(cells[at + 1..], before, drainage, id)
       + Int(not drainage.is_sea(cells[at]) and after[cells[at]] == id)
-
-  count_same(
-    cells[at + 1..],
-    cell => not drainage.is_sea(cell) and after[cell] == id,
-    cell => not drainage.is_sea(cell) and before[cell] == id,
-  )
 }
 
 proof fn valley_is_counted_in(cells: [Cell], valleys: Valleys, drainage: Drainage, id: RiverId) {
