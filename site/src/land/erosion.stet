@@ -196,7 +196,7 @@ spec fn is_eroded(
       and rock_lost == max(stream.cut(hardness) - before.soil[cell], 0)
   }
 
-  rock_lost == 0 and 0 <= rise <= fastest_settling and (rise == 0 or flow < 0 or stream.room() < 0)
+  rock_lost == 0 and 0 <= rise <= fastest_settling and (rise == 0 or stream.room() < 0)
 }
 
 // The water that spills from a lake saws at the crest of its rim, so no dam lasts for ever.
