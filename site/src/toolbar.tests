@@ -78,3 +78,11 @@ test "each tilt lifts another side" {
     expect tab.is_visible("The island rises, most of all in the {side}.")
   }
 }
+
+test "holding T tilts the island once" {
+  tab = open_tab("/")
+  tab.key_down("t")
+  tab.key_repeat("t")
+  expect tab.is_visible("The island rises, most of all in the north.")
+  expect not tab.is_visible("The island rises, most of all in the east.")
+}
