@@ -86,3 +86,14 @@ test "holding T tilts the island once" {
   expect tab.is_visible("The island rises, most of all in the north.")
   expect not tab.is_visible("The island rises, most of all in the east.")
 }
+
+test "holding any command's key does just what pressing it does" {
+  keys = each(commands.map(command => command.keys))
+  (pressed, held) = (open_tab("/"), open_tab("/"))
+  pressed.press(keys)
+  held.key_down(keys)
+  for _ in 0..3 {
+    held.key_repeat(keys)
+    expect held.screen() == pressed.screen()
+  }
+}
