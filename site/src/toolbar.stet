@@ -46,6 +46,7 @@ table hint_of(action: Action) -> Str {
 var listener = Listener()
 
 pub fn press_key(event: KeyEvent) {
+  if event.repeat { return }
   if @listener.press(event, commands) is some(action) { perform(action) }
 }
 

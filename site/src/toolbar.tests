@@ -91,9 +91,9 @@ test "holding any command's key does just what pressing it does" {
   keys = each(commands.map(command => command.keys))
   (pressed, held) = (open_tab("/"), open_tab("/"))
   pressed.press(keys)
-  held.key_down(keys)
+  for key in keys.split('+') { held.key_down(key) }
   for _ in 0..3 {
-    held.key_repeat(keys)
+    held.key_repeat(keys.cut_last('+').1 else keys)
     expect held.screen() == pressed.screen()
   }
 }
