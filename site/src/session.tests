@@ -1,3 +1,4 @@
+import random
 import shading { Vec2, vec2 }
 import test_tabs { BrowserTab, css, wait }
 import ./looking { open_map, point_at }
@@ -46,4 +47,35 @@ test "two tilts both happen, though the GPU is away" {
   for _ in 0..2 { tab.click("Tilt") }
   wait(3s)
   expect raised(tab) == "1,064.6"
+}
+
+// Takes some drawn steps. Each click is followed by another tool's key.
+fn work(tab: BrowserTab, seed: Int, pause: Duration) {
+  var dice = random.new(seed)
+  for _ in 0..10 {
+    if dice.below(4) == 0 {
+      tab.press("t")
+    } else {
+      tab.press(["1", "4"][dice.below(2)])
+      click_at(tab, vec2(F32(100 + dice.below(3)), 96))
+      tab.press("3")
+    }
+
+    if pause > 0s { wait(pause) }
+  }
+}
+
+test "hills, digs and tilts do the same however fast they come, even while the GPU is away" {
+  set_time_limit(16m)
+  (seed, is_gpu_lost) = each((1, false), (3, true))
+  slow = open_paused()
+  work(slow, seed, 100ms)
+  figures = slow.texts(css("dd, .fate"))
+  slow.close()
+
+  hurried = open_paused()
+  if is_gpu_lost { hurried.lose_gpu(missing_for: 1s) }
+  work(hurried, seed, 0s)
+  wait(if is_gpu_lost { 3s } else { 200ms })
+  expect hurried.texts(css("dd, .fate")) == figures
 }
