@@ -1,21 +1,29 @@
 // The teacher's hand: which tool it holds, and where it has been.
 import shading { Vec2, vec2 }
-import ./land/brush { Stroke, Tool }
+import ./land/brush { Tool }
 import ./map/camera
 import ./map/strokes { Ring }
 
 pub var tool = Tool.raise
 pub var place: Vec2? = none
 
-// The pointer that's held down, and where it has been dragged since the land last felt it.
-var pressing: Int? = none
-var trail: List<Vec2> = []
+// Where one tool was dragged.
+pub data Trail { tool: Tool, path: List<Vec2> }
 
-pub fn pick(chosen: Tool) { @tool = chosen }
+// The pointer that's held down, and what has been drawn since the trails were last taken. While
+// it's down, it's drawing the last of them.
+var pressing: Int? = none
+var trails: List<Trail> = []
+
+pub fn pick(chosen: Tool) {
+  @tool = chosen
+  @trails += next_trail()
+}
 
 pub fn press(event: PointerEvent) {
   if event.button != 0 or @pressing is not none { return }
-  (@pressing, @trail) = (event.id, [])
+  @pressing = event.id
+  @trails.push(Trail { tool: @tool, path: [] })
   move(event)
 }
 
@@ -25,7 +33,7 @@ pub fn move(event: PointerEvent) {
   at = view.top_left
     + vec2(F32(event.x), F32(event.y)) * (view.size.y / F32(max(event.height, 1.0)))
   @place = at
-  if @pressing is not none { @trail.push(at) }
+  if @pressing is not none { @trails[@trails.size - 1].path.push(at) }
 }
 
 pub fn release(event: PointerEvent) {
@@ -34,11 +42,13 @@ pub fn release(event: PointerEvent) {
 
 pub fn leave() { @place = none }
 
-// What the hand has done in the last `seconds`. The next stroke goes on from where this one ends.
-pub fn take_stroke(seconds: F32) -> Stroke? {
-  last = try @trail.last()
-  path = replace(edit @trail, if @pressing is not none { [last] } else { [] })
-  Stroke { tool: @tool, path, seconds }
+pub fn take_trails() -> List<Trail> { replace(edit @trails, next_trail()) }
+
+// While the hand is down, each trail goes on from where the one before it ends.
+fn next_trail() -> List<Trail> {
+  if @pressing is none { return [] }
+  end = @trails.last()?.path.last() else panic("a press starts a trail")
+  [Trail { tool: @tool, path: [end] }]
 }
 
 pub fn rings() -> List<Ring> {

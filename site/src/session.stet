@@ -3,8 +3,8 @@ import browser
 import gpu
 import graphics
 import widgets/toasts
-import ./hand
-import ./land/brush { Side }
+import ./hand { Trail }
+import ./land/brush { Side, Stroke }
 import ./land/grid { cell_under }
 import ./map/chart { Chart }
 import ./panel/journey { Journey }
@@ -29,22 +29,37 @@ pub var is_paused = false
 pub var is_fast = false
 live ticks_per_second = if @is_paused { 0.0 } else if @is_fast { 40.0 } else { 10.0 }
 
-// Only the task that holds the world can change it, so handlers leave their requests here.
-type Request = new_plateau(seed: Int) | tilt(Side)
-var request: Request? = none
+// Only the task that holds the world can change it, so handlers leave their requests here, in
+// the order that they came.
+type Request = stroke(Trail) | tilt(Side) | new_plateau(seed: Int)
+var requests: List<Request> = []
 var tilt_count = 0
 
 pub fn toggle_pause() { @is_paused = not @is_paused }
 
 pub fn toggle_fast() { @is_fast = not @is_fast }
 
-pub fn start_over() { @request = :new_plateau(Random.below(1_000_000)) }
+pub fn start_over() { ask(:new_plateau(Random.below(1_000_000))) }
 
 pub fn tilt() {
   side = Side.all[@tilt_count % Side.all.size]
   @tilt_count += 1
-  @request = :tilt(side)
+  ask(:tilt(side))
   toasts.show("The island rises, most of all in the {side.name}.")
+}
+
+fn ask(take request: Request) {
+  ask_for_strokes()
+  @requests.push(request)
+}
+
+fn ask_for_strokes() {
+  for trail in hand.take_trails() { @requests.push(:stroke(trail)) }
+}
+
+fn take_requests() -> List<Request> {
+  ask_for_strokes()
+  replace(edit @requests, [])
 }
 
 pub fn show_on(canvas: HTMLCanvasElement) { @screen = canvas }
@@ -87,10 +102,9 @@ fn play_until_gpu_is_lost(edit world: World, canvas: HTMLCanvasElement) {
     // A hidden tab gets no frames, so the gap is limited.
     seconds = min((now - last_frame) / 1000.0, 0.1)
     last_frame = now
-    was_asked = obey_request(edit world)
-    was_touched = backlog.touch(edit world, seconds)
+    was_asked = backlog.obey(edit world, seconds)
     has_ticked = backlog.tick(edit world, seconds * @ticks_per_second)
-    if was_asked or was_touched or has_ticked {
+    if was_asked or has_ticked {
       chart.follow(world.snapshot())
       @latest_report = world.report()
     }
@@ -106,24 +120,24 @@ fn journey_under_pointer(world: World) -> Journey? {
   world.journey_from(try cell_under(try hand.place))
 }
 
-// This and the two methods below return whether they changed the world.
-fn obey_request(edit world: World) -> Bool {
-  match @request.take() else return false {
-    :new_plateau(seed) => world = World(seed)
-    :tilt(side) => world.tilt(side)
-  }
-
-  true
-}
-
 // The time that has passed on the page, and that the world hasn't yet been given.
 data Backlog { ticks: F64 = 0.0, hand_seconds: F64 = 0.0 }
 
-fn Backlog.touch(edit self, edit world: World, seconds: F64) -> Bool {
+// This and `tick` return whether they changed the world.
+fn Backlog.obey(edit self, edit world: World, seconds: F64) -> Bool {
   @hand_seconds += seconds
   if @hand_seconds < stroke_seconds { return false }
-  world.touch(hand.take_stroke(F32(replace(edit @hand_seconds, 0.0))) else return false)
-  true
+  held = F32(replace(edit @hand_seconds, 0.0))
+  asked = take_requests()
+  for request in asked {
+    match request {
+      :stroke(trail) => world.touch(Stroke { tool: trail.tool, path: trail.path, seconds: held })
+      :tilt(side) => world.tilt(side)
+      :new_plateau(seed) => world = World(seed)
+    }
+  }
+
+  not asked.is_empty()
 }
 
 fn Backlog.tick(edit self, edit world: World, ticks: F64) -> Bool {
