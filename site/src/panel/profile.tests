@@ -1,3 +1,4 @@
+import shading { vec2 }
 import test_tabs { css, wait }
 import ../land/grid { center }
 import ../land/landscape { Landscape }
@@ -31,4 +32,16 @@ test "the profile follows the largest river, or the drop under the pointer, whic
   expect is_water(
     color_of(tab, reach.bed(land.drainage, land.drainage.heart_of_valley(largest.end)))
   )
+}
+
+test "a drop's diagonal steps count as longer than its straight ones" with test_tabs {
+  set_time_limit(16m)
+  tab = open_map()
+  tab.click("Pause")
+  wait(200ms)
+  point_at(tab, vec2(143.5, 26.5))
+  wait(200ms)
+
+  // It takes eight steps of 354 m, and no others.
+  expect tab.has_text(css(".fate"), " m in 2.8 km,")
 }
