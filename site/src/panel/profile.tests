@@ -3,7 +3,7 @@ import test_tabs { css, wait }
 import ../land/grid { center }
 import ../land/landscape { Landscape }
 import ../land/reach
-import ../looking { color_of, draw, is_water, open_map, point_at }
+import ../looking { color_of, draw, is_water, open_map, point_at, sample }
 import ../session
 
 test "the profile follows the largest river, or the drop under the pointer, which is traced in gold"
@@ -44,4 +44,21 @@ test "a drop's diagonal steps count as longer than its straight ones" with test_
 
   // It takes eight steps of 354 m, and no others.
   expect tab.has_text(css(".fate"), " m in 2.8 km,")
+}
+
+test "wherever a drop falls, its distance is the length of its way on the map" with test_tabs {
+  set_time_limit(16m)
+  (tab, land) = (open_map(), Landscape.from_seed(session.first_seed))
+  tab.click("Pause")
+  for start in sample(land, _ => true) {
+    point_at(tab, center(start))
+    wait(200ms)
+    var km: F32 = 0
+    for cell in land.drainage.path_from(start) {
+      km += (center(land.drainage.next[cell]) - center(cell)).length() / 4
+    }
+
+    shown = tab.texts(css(".fate"))[0].words().list()[5].to_float() else panic("no distance")
+    expect (shown - F64(km)).abs() < 0.051
+  }
 }
