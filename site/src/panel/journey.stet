@@ -1,5 +1,5 @@
 // The way that one raindrop goes, which the panel draws from the side and the map from above.
-import ../land/grid { Cell }
+import ../land/grid { Cell, cells_per_km, distance_squared }
 import ../land/ground { meter, sea_level }
 import ../land/landscape { Landscape }
 import ../land/reach { Reach }
@@ -7,7 +7,8 @@ import ../land/rivers { RiverId }
 
 pub type Destination = river(RiverId) | gully | hollow
 
-pub data Waypoint { meters: Int, is_hard: Bool, reach: Reach }
+// `km` is how far the drop has come, and `meters` is its height above the sea.
+pub data Waypoint { km: F64, meters: Int, is_hard: Bool, reach: Reach }
 
 pub data Journey { waypoints: List<Waypoint>, destination: Destination, basin_area: Int }
 
@@ -15,11 +16,17 @@ pub data Journey { waypoints: List<Waypoint>, destination: Destination, basin_ar
 pub fn from(land: Landscape, start: Cell) -> Journey? {
   drainage = land.drainage
   if drainage.is_sea(start) { return none }
-  waypoints = drainage.path_from(start).map(cell => Waypoint {
-    meters: max(drainage.heights[cell] - sea_level, 0) / meter,
-    is_hard: land.hardness[cell] > 57,
-    reach: Reach(drainage, cell, land.flows[cell]),
-  })
+  var waypoints = List<Waypoint>(), km = 0.0
+  for cell in drainage.path_from(start) {
+    waypoints.push(Waypoint {
+      km,
+      meters: max(drainage.heights[cell] - sea_level, 0) / meter,
+      is_hard: land.hardness[cell] > 57,
+      reach: Reach(drainage, cell, land.flows[cell]),
+    })
+
+    km += F64(distance_squared(cell, drainage.next[cell])).sqrt() / F64(cells_per_km)
+  }
 
   end = drainage.end[start]
   Journey { waypoints, destination: destination_at(land, end), basin_area: drainage.areas[end] }

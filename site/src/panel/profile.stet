@@ -1,5 +1,4 @@
 // A raindrop's journey, seen from the side. A step in it is a waterfall working its way upstream.
-import ../land/grid { cells_per_km }
 import ../land/rivers { names }
 import ../map/tints
 import ./journey { Journey }
@@ -11,7 +10,6 @@ const height = 84.0
 pub view Profile(journey: Journey) {
   points = journey.waypoints
   (some(first), some(last)) = (points.first(), points.last()) else return
-  km = F64(points.size - 1) / F64(cells_per_km)
   color = tints.colors[tint_of(journey)].to_srgb() * 255
 
   <svg
@@ -24,7 +22,7 @@ pub view Profile(journey: Journey) {
     <path d={outline(journey, only_hard: true)} fill="#081a2870"/>
   </svg>
   <p class="fate">
-    "It falls {first.meters - last.meters} m in {km.to_fixed(1)} km, {fate(journey)}."
+    "It falls {first.meters - last.meters} m in {last.km.to_fixed(1)} km, {fate(journey)}."
   </p>
 }
 
@@ -50,8 +48,8 @@ fn outline(journey: Journey, only_hard: Bool = false) -> Text {
   var path = ""
   for k in 1..points.size {
     if only_hard and not points[k - 1].is_hard { continue }
-    (across, up) = (width / F64(points.size - 1), height / F64(max(points[0].meters, 900)))
-    (left, right) = (F64(k - 1) * across, F64(k) * across)
+    (across, up) = (width / points[points.size - 1].km, height / F64(max(points[0].meters, 900)))
+    (left, right) = (points[k - 1].km * across, points[k].km * across)
     (from, to) = (height - F64(points[k - 1].meters) * up, height - F64(points[k].meters) * up)
     path.add(
       "M{left.to_fixed(1)} {height}V{from.to_fixed(1)}L{right.to_fixed(1)} {to.to_fixed(1)}V{height}Z"

@@ -1,10 +1,19 @@
 import shading { vec2 }
 import test_tabs { css, wait }
-import ../land/grid { center }
+import ../land/grid { Cell, center }
 import ../land/landscape { Landscape }
 import ../land/reach
 import ../looking { color_of, draw, is_water, open_map, point_at, sample }
 import ../session
+
+fn km_from(land: Landscape, start: Cell) -> F64 {
+  var cells = 0.0
+  for cell in land.drainage.path_from(start) {
+    cells += F64((center(land.drainage.next[cell]) - center(cell)).length())
+  }
+
+  cells / 4.0
+}
 
 test "the profile follows the largest river, or the drop under the pointer, which is traced in gold"
     with test_tabs {
@@ -19,7 +28,7 @@ test "the profile follows the largest river, or the drop under the pointer, whic
   path = land.drainage.path_from(start)
   point_at(tab, center(start))
   draw(tab)
-  (meters, km) = (land.ground.height(start) / 1000 - 9000, F64(path.size - 1) * 0.25)
+  (meters, km) = (land.ground.height(start) / 1000 - 9000, km_from(land, start))
   expect tab.texts(css(".fate")) == [
     "It falls {meters} m in {km.to_fixed(1)} km, down the {names[second.id]}, which drains {second.area / 16} km².",
   ]
@@ -53,12 +62,7 @@ test "wherever a drop falls, its distance is the length of its way on the map" w
   for start in sample(land, _ => true) {
     point_at(tab, center(start))
     wait(200ms)
-    var km: F32 = 0
-    for cell in land.drainage.path_from(start) {
-      km += (center(land.drainage.next[cell]) - center(cell)).length() / 4
-    }
-
     shown = tab.texts(css(".fate"))[0].words().list()[5].to_float() else panic("no distance")
-    expect (shown - F64(km)).abs() < 0.051
+    expect (shown - km_from(land, start)).abs() < 0.051
   }
 }
