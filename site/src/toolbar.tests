@@ -1,7 +1,7 @@
 import shading { vec2 }
 import test_tabs { css, open_tab, wait }
 import ./land/brush { Stroke }
-import ./land/grid { Cell, center }
+import ./land/grid { Cell, cell_at, center }
 import ./land/landscape { Landscape }
 import ./looking { brightness, color_of, drag, draw, is_open_ground, is_water, open_map, sample }
 import ./session
@@ -96,4 +96,29 @@ test "holding any command's key does just what pressing it does" {
     held.key_repeat(keys.cut_last('+').1 else keys)
     expect held.screen() == pressed.screen()
   }
+}
+
+test "without a pointer, the arrows trace a drop and Space uses the tool" {
+  set_time_limit(16m)
+  (tab, land) = (open_map(), Landscape.from_seed(session.first_seed))
+  tab.press("p")
+  tab.press("tab")
+  expect tab.is_focused(css("canvas")) and tab.is_visible(css(".keys"))
+
+  // The hand starts in the middle of the map, and moves two cells at a time.
+  for key in ["right", "right", "down", "left", "down", "down", "up"] { tab.press(key) }
+  wait(200ms)
+  meters = land.ground.height(cell_at(130, 100)) / 1000 - 9000
+  expect tab.has_text(css(".fate"), "It falls {meters} m")
+
+  tab.key_down("space")
+  wait(500ms)
+  expect tab.texts(css("dd"))[5] != "0.0"
+
+  // It stops when the key is let go, or when the map can no longer hear that.
+  if each(true, false) { tab.key_up("space") } else { tab.focus("Tilt") }
+  wait(200ms)
+  ledger = tab.texts(css("dd"))
+  wait(300ms)
+  expect tab.texts(css("dd")) == ledger
 }
