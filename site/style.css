@@ -15,6 +15,9 @@ main { display: grid; grid-template: "panel map" 1fr "panel tools" auto / 21.5re
 
 .map { grid-area: map; position: relative; min-height: 0; }
 .map canvas { position: absolute; inset: 0; width: 100%; height: 100%; touch-action: none; cursor: crosshair; }
+.map canvas:focus-visible { outline-offset: -3px; }
+.map .keys { display: none; position: absolute; inset: 0.6rem 1rem auto; margin: 0; text-align: center; color: var(--mist); pointer-events: none; }
+.map canvas:focus-visible + .keys { display: block; }
 .map .alert { position: absolute; inset: 1rem 1rem auto; }
 
 .toolbar { grid-area: tools; display: flex; flex-wrap: wrap; justify-content: center; gap: 0.5rem; padding: 0 0.75rem 0.9rem; }

@@ -15,15 +15,21 @@ view Page() {
   <main class="dark" on.keydown={toolbar.press_key(event)}>
     <div class="map">
       <canvas
-        role="img"
+        role="application"
+        tabindex="0"
         aria-label="A shaded map of an island plateau, with each river's basin in its own color."
+        aria-describedby="keys"
         on.mount={session.show_on(element)}
         on.pointerdown={hand.press(event)}
         on.pointermove={hand.move(event)}
         on.pointerup={hand.release(event)}
         on.pointercancel={hand.release(event)}
         on.pointerleave={hand.leave()}
+        on.keydown={hand.press_key(event)}
+        on.keyup={hand.release_key(event)}
+        on.blur={hand.lose_focus()}
       ></canvas>
+      <p id="keys" class="keys">"Move with the arrow keys, and hold Space to use the tool."</p>
       if session.latest_report is some(report) {
         <Overlay labels={report.labels} captures={report.captures}/>
       }
