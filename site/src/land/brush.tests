@@ -50,6 +50,16 @@ test "digging through the ridge hands the higher river to the lower" {
   expect land.ground.raised == 0
 }
 
+test "a canal leaves the old course as a scar, though the river was already dammed farther down" {
+  var ground = two_valleys()
+  for row in [6, 18] { ground.raise(at(36, row), 3 * meter) }
+  var land = Landscape(ground, List.filled(cell_count, 30))
+  expect land.drainage.is_in_hollow(at(10, 6))
+  drag(edit land, :dig, at(20, 6), at(20, 16))
+  expect land.drainage.end[at(10, 6)] != land.drainage.end[at(26, 6)]
+  expect land.scars.by_cell.has(at(26, 6))
+}
+
 test "a tilt lifts the named side most, leaves the sea alone, and keeps the scars" {
   var land = valleys()
   drag(edit land, :dig, at(20, 6), at(20, 16))
