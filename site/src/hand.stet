@@ -37,11 +37,11 @@ pub fn leave() { @place = none }
 
 // In cells.
 table arrow_step(key: Str) -> Vec2? {
-  "ArrowLeft" => vec2(-2, 0)
+  "ArrowLeft"  => vec2(-2, 0)
   "ArrowRight" => vec2(2, 0)
-  "ArrowUp" => vec2(0, -2)
-  "ArrowDown" => vec2(0, 2)
-  else => none
+  "ArrowUp"    => vec2(0, -2)
+  "ArrowDown"  => vec2(0, 2)
+  else         => none
 }
 
 pub fn press_key(event: KeyEvent) {

@@ -2,6 +2,7 @@
 import ./drainage { Drainage, all_cells, count_is_by_members }
 import ./grid { Cell, cell_count, cells_per_km, columns, distance_squared, three_square_km }
 import ./ground { meter, sea_level }
+import ./lakes { Lakes }
 import ./landscape { years_per_tick }
 import ./rivers { RiverId, Rivers, is_upland, naming_area }
 import ./valleys { Valleys }
@@ -84,6 +85,21 @@ pub spec fn is_turn(before: Drainage, after: Drainage, cell: Cell) -> Bool {
   after.next[cell] != before.next[cell]
     and after.areas[cell] >= three_square_km
     and after.heights[cell] > sea_level + 40 * meter
+}
+
+// A stream of 3 km² has turned here, and some of its old course is now in another basin. That part
+// is above 40 m, and more than 5 m above any lake that it ran to.
+pub spec fn leaves_channel(before: Drainage, lakes: Lakes, after: Drainage, turn: Cell) -> Bool {
+  is_turn(before, after, turn)
+    and before.areas[turn] >= three_square_km
+    and any below in 0..cell_count {
+      before.drains_through(turn, below)
+        and after.end[below] != after.end[turn]
+        and after.heights[below] > sea_level + 40 * meter
+        and if lakes.of(before, turn) is some(lake) {
+          before.heights[below] > lake.level + 5 * meter
+        }
+    }
 }
 
 // A stream has turned across a divide, and 3 km² of the victim's land now drains through that turn

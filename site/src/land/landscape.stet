@@ -1,6 +1,6 @@
 // The whole world, and the order in which things happen to it. Nothing here needs a GPU.
 import ./brush { Side, Stroke }
-import ./captures { Captures }
+import ./captures { Captures, leaves_channel }
 import ./drainage { Drainage }
 import ./erosion { Hardness }
 import ./grid { PerCell, cell_count }
@@ -49,6 +49,7 @@ pub fn Landscape.from_seed(seed: Int) -> Landscape {
 pub fn Landscape.tick(edit self) {
   claim @ground.raised == old @ground.raised and @ground.starting == old @ground.starting
   claim @has_marked_thefts(old @captures, old @drainage)
+  claim @has_marked_turns(old @drainage, old @lakes)
 
   erosion.erode(edit @ground, @drainage, @lakes, @flows, @hardness)
   erosion.cut_rims(edit @ground, @lakes, @flows, @hardness)
@@ -63,6 +64,7 @@ pub fn Landscape.touch(edit self, stroke: Stroke) {
   claim @ground.starting == old @ground.starting
   claim stroke.tool == :raise or @ground.raised == old @ground.raised
   claim @has_marked_thefts(old @captures, old @drainage)
+  claim @has_marked_turns(old @drainage, old @lakes)
 
   stroke.apply(edit @ground, edit @hardness, edit @weather)
   before = redrain(edit @drainage, edit @rivers, @ground)
@@ -72,6 +74,7 @@ pub fn Landscape.touch(edit self, stroke: Stroke) {
 pub fn Landscape.tilt(edit self, high_side: Side) {
   claim @ground.starting == old @ground.starting
   claim @has_marked_thefts(old @captures, old @drainage)
+  claim @has_marked_turns(old @drainage, old @lakes)
 
   brush.tilt(edit @ground, high_side)
   before = redrain(edit @drainage, edit @rivers, @ground)
@@ -101,5 +104,12 @@ spec fn Landscape.has_marked_thefts(self, log: Captures, before: Drainage) -> Bo
       or (line.tick == @ticks
         and @ground.height(line.elbow) > sea_level + 40 * meter
         and @scars.mark(line.elbow, before))
+  }
+}
+
+// Each channel that a stream has left for another basin has a scar, whether or not it has a line.
+spec fn Landscape.has_marked_turns(self, before: Drainage, lakes: Lakes) -> Bool {
+  every cell in 0..cell_count {
+    if leaves_channel(before, lakes, @drainage, cell) { @scars.mark(cell, before) }
   }
 }
