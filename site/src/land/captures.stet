@@ -26,6 +26,9 @@ const most_remembered = 30
 const tug_ticks = 150
 const tug_distance = 8
 
+// Up to this far above a lake, streams wander over their own silt, as they do beside the sea.
+const lake_flats_height = 5 * meter
+
 // `owners` has the river whose valley each cell was last in. While a cell is in a hollow, that's
 // remembered for as long as the river lasts, so a dammed river that spills into its neighbor counts
 // as captured. The latest capture comes first.
@@ -47,6 +50,7 @@ pub fn Captures.count(self) -> Int { @latest.first()?.number else 0 }
 pub fn Captures.follow(
   edit self,
   before: Drainage,
+  lakes_before: Lakes,
   after: Drainage,
   rivers: Rivers,
   tick: Int,
@@ -64,6 +68,10 @@ pub fn Captures.follow(
   }
 
   claim every theft in thefts { result.has(theft.elbow) }
+  claim every cell in 0..cell_count {
+    if leaves_channel(before, lakes_before, after, cell) { result.has(cell) }
+  }
+
   claim every cell in result { is_turn(before, after, cell) }
   claim every cell, owner in rivers.valleys {
     @owners[cell] == owner
@@ -76,7 +84,8 @@ pub fn Captures.follow(
   remember(edit @owners, rivers, after)
   turns.filter(
     turn => found.any(theft => theft.elbow == turn)
-      or (before.areas[turn] >= naming_area and has_left_its_basin(before, after, turn))
+      or (before.areas[turn] >= naming_area
+        and has_left_its_basin(before, lakes_before, after, turn))
   )
 }
 
@@ -238,10 +247,13 @@ fn remember(edit owners: Valleys, rivers: Rivers, after: Drainage) {
 }
 
 // A stream that only cuts a corner rejoins its old course, and so hasn't left.
-fn has_left_its_basin(before: Drainage, after: Drainage, cell: Cell) -> Bool {
-  if before.is_in_hollow(cell) { return not after.is_in_hollow(cell) }
-  before.path_from(cell)
-    .any(below => is_upland(after, below) and after.end[below] != after.end[cell])
+fn has_left_its_basin(before: Drainage, lakes: Lakes, after: Drainage, cell: Cell) -> Bool {
+  if before.is_in_hollow(cell) and not after.is_in_hollow(cell) { return true }
+  lake = lakes.of(before, cell)
+  before.path_from(cell).any(below => {
+    is_by_lake = lake is some(water) and before.heights[below] <= water.level + lake_flats_height
+    is_upland(after, below) and not is_by_lake and after.end[below] != after.end[cell]
+  })
 }
 
 // What each named river has lost through a turn in a stream.

@@ -21,7 +21,7 @@ fn Watch.see(edit self, take heights: PerCell<Int>, ticks_later: Int = 1) {
   before = replace(edit @drainage, Drainage(heights))
   @tick += ticks_later
   @rivers.follow(@drainage)
-  @scarred = @captures.follow(before, @drainage, @rivers, @tick)
+  @scarred = @captures.follow(before, Lakes(before), @drainage, @rivers, @tick)
 }
 
 fn Watch.color_of(self, cell: Cell) -> RiverId {
@@ -120,6 +120,20 @@ test "a theft from a basin that has no name isn't logged" {
   gorges[0].cuts = [8]
   watch.see(mesa(gorges))
   expect watch.lines().is_empty() and watch.scarred == [in_gorge(0, 8)]
+}
+
+test "a stream that turns from one hollow to another leaves a scar, unless it's by the lake" {
+  // The lake behind the first gorge's dam stands at 53 m, and its stream falls 1 m in each cell.
+  (cut, is_scarred) = each((10, false), (20, false), (22, true), (60, true))
+  var gorges = List.filled(2, Gorge { length: 100 }), watch = Watch(mesa(gorges))
+  for cuts in [List<Int>(), [cut]] {
+    gorges[0].cuts = cuts
+    var heights = mesa(gorges)
+    for k in 0..2 { heights[in_gorge(k, 5)] += 10 * meter }
+    watch.see(heights)
+  }
+
+  expect watch.scarred.has(in_gorge(0, cut)) == is_scarred
 }
 
 test "a lake whose river is gone isn't stolen from the river that has that name now" {

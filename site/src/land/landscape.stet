@@ -90,10 +90,10 @@ fn redrain(edit drainage: Drainage, edit rivers: Rivers, ground: Ground) -> Drai
 
 // Brings all else that follows from the drainage up to date.
 fn Landscape.follow_drainage(edit self, before: Drainage) {
-  @lakes = Lakes(@drainage)
+  lakes_before = replace(edit @lakes, Lakes(@drainage))
   @flows = @lakes.flows(@drainage, @weather.rain())
 
-  diverted = @captures.follow(before, @drainage, @rivers, @ticks)
+  diverted = @captures.follow(before, lakes_before, @drainage, @rivers, @ticks)
   @scars.follow(diverted, before, @drainage, @ground.soil, @ticks)
 }
 
