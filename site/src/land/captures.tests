@@ -169,6 +169,23 @@ test "rivers that find new ways over their cliffs keep their names, with no chan
   expect watch.lines().is_empty() and watch.rivers.gone.is_empty()
 }
 
+test "a river that bends round one cell of its bed keeps its name, though that cell drains elsewhere" {
+  var gorges = [Gorge { length: 100 }, Gorge { length: 10 }], watch = Watch(mesa(gorges))
+  name = watch.color_of(in_gorge(0, 50))
+  gorges[0].skirts = true
+  watch.see(mesa(gorges))
+  expect watch.color_of(in_gorge(0, 50)) == name
+}
+
+test "a river that bends round one cell of its bed, just as it steals another, is still the thief" {
+  var gorges = [Gorge { length: 100 }, Gorge { length: 60 }], watch = Watch(mesa(gorges))
+  (victim, thief) = (watch.color_of(in_gorge(0, 50)), watch.color_of(in_gorge(1, 50)))
+  (gorges[0].cuts, gorges[1].skirts) = ([6], true)
+  watch.see(mesa(gorges))
+  expect watch.lines() == [(thief, victim, in_gorge(0, 6))]
+  expect watch.color_of(in_gorge(0, 50)) == thief
+}
+
 test "a large river that's stolen whole takes the color of a smaller thief" {
   var gorges = [Gorge { length: 100 }, Gorge { length: 30 }], watch = Watch(mesa(gorges))
   (victim, thief) = (watch.color_of(in_gorge(0, 3)), watch.color_of(in_gorge(1, 3)))

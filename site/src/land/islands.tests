@@ -40,10 +40,12 @@ pub fn breach(edit ground: Ground, column: Int) {
 // A valley of `mesa`. It drains about three cells for each cell of its length. If it `joins_next`,
 // it turns into its southern neighbor on the flats, and they share a mouth. It also turns into
 // that neighbor at each of its `cuts`, and bends round one cell at each of its `bends`. Those are
-// distances from the sea.
+// distances from the sea. If it `skirts` its last cell above the flats, that cell alone drains to
+// the neighbor.
 pub data Gorge {
   length: Int,
   joins_next: Bool = false,
+  skirts: Bool = false,
   cuts: List<Int> = [],
   bends: List<Int> = [],
 }
@@ -75,6 +77,12 @@ pub fn mesa(gorges: [Gorge]) -> PerCell<Int> {
     }
 
     for bend in gorge.bends { heights.swap(in_gorge(k, bend), in_gorge(k, bend) - columns) }
+    if gorge.skirts {
+      for inland in 3..=4 { heights.swap(in_gorge(k, inland), in_gorge(k, inland) - columns) }
+      heights[in_gorge(k, 3) + columns] = flats - 100
+      heights[in_gorge(k, 2) + 2 * columns] = flats - 200
+    }
+
     for cut in gorge.cuts {
       elbow = in_gorge(k, cut)
       heights[elbow + 1] = mesa_top
