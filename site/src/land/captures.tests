@@ -265,3 +265,23 @@ test "each theft of 3 km² has exactly one line, unless it's part of a tug of wa
     expect watch.captures.latest == log.reversed()
   }
 }
+
+type GorgeLength = Int where 8 <= it <= 100
+type Shapes = List<[(Bool, Bool); 3]> where it.size <= 6
+
+test "however streams bend and join as they reach the flats, each valley keeps its river's name" (
+  lengths: [GorgeLength; 4],
+  shapes: Shapes,
+) {
+  set_time_limit(5m)
+  var gorges = lengths.map(length => Gorge { length }), watch = Watch(mesa(gorges))
+  names = [0, 1, 2, 3].map(k => watch.rivers.valleys[in_gorge(k, 8)])
+  for shape in shapes {
+    for k, bends_and_joins in shape { (gorges[k].skirts, gorges[k].joins_next) = bends_and_joins }
+    watch.see(mesa(gorges))
+    expect watch.lines().is_empty()
+    for k, name in names {
+      expect name is none or watch.rivers.valleys[in_gorge(k, 8)] == name
+    }
+  }
+}
