@@ -267,21 +267,53 @@ test "each theft of 3 km² has exactly one line, unless it's part of a tug of wa
 }
 
 type GorgeLength = Int where 8 <= it <= 100
+
+// Whether each of three gorges skirts its last cell, and whether it joins the next.
 type Shapes = List<[(Bool, Bool); 3]> where it.size <= 6
+
+fn check_names_through(lengths: [GorgeLength; 4], shapes: Shapes) {
+  var gorges = lengths.map(length => Gorge { length }), watch = Watch(mesa(gorges))
+  var names = [0, 1, 2, 3].map(k => watch.rivers.valleys[in_gorge(k, 8)])
+  for shape in shapes {
+    for k, wanted in shape { (gorges[k].skirts, gorges[k].joins_next) = wanted }
+    watch.see(mesa(gorges))
+    expect watch.lines().is_empty()
+    for k in 0..4 {
+      name = names[k] else continue
+      expect watch.rivers.valleys[in_gorge(k, 8)] == name
+
+      // Once gullies have made a stream less than a third of its river, another may take the lead.
+      own_area = watch.rivers.valleys.count(owner => owner == name)
+      if watch.drainage.areas[in_gorge(k, 5)] * 3 < own_area { names[k] = none }
+    }
+  }
+}
 
 test "however streams bend and join as they reach the flats, each valley keeps its river's name" (
   lengths: [GorgeLength; 4],
   shapes: Shapes,
 ) {
   set_time_limit(5m)
-  var gorges = lengths.map(length => Gorge { length }), watch = Watch(mesa(gorges))
-  names = [0, 1, 2, 3].map(k => watch.rivers.valleys[in_gorge(k, 8)])
-  for shape in shapes {
-    for k, bends_and_joins in shape { (gorges[k].skirts, gorges[k].joins_next) = bends_and_joins }
-    watch.see(mesa(gorges))
-    expect watch.lines().is_empty()
-    for k, name in names {
-      expect name is none or watch.rivers.valleys[in_gorge(k, 8)] == name
+
+  // Going straight from a bend to a join, or back, crosses a divide above the flats. That's a
+  // theft.
+  var harmless = copy shapes
+  for at in 1..harmless.size {
+    for k in 0..3 {
+      (skirts, joins) = harmless[at][k]
+      if skirts != joins and harmless[at - 1][k] == (joins, skirts) { harmless[at][k].1 = skirts }
     }
   }
+
+  check_names_through(lengths, harmless)
+}
+
+test "a gully doesn't leave with the name of a river that shifts its bed as they join or part" {
+  plain = (false, false)
+  skirts = (true, false)
+  joins = (false, true)
+  check_names_through([9, 16, 8, 8], [[plain, skirts, plain], [joins, plain, plain], [plain; 3]])
+  check_names_through([8, 9, 16, 15], [[plain, plain, skirts], [plain, joins, plain], [plain; 3]])
+  check_names_through([18, 8, 8, 8], [[joins, joins, plain], [skirts, plain, plain]])
+  check_names_through([8, 8, 16, 16], [[joins; 3], [(true, true); 3], [plain; 3]])
 }

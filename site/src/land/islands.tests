@@ -78,7 +78,10 @@ pub fn mesa(gorges: [Gorge]) -> PerCell<Int> {
 
     for bend in gorge.bends { heights.swap(in_gorge(k, bend), in_gorge(k, bend) - columns) }
     if gorge.skirts {
-      for inland in 3..=4 { heights.swap(in_gorge(k, inland), in_gorge(k, inland) - columns) }
+      for inland in 3..=4 {
+        heights.swap(in_gorge(k, inland), in_gorge(k, inland) - columns)
+      }
+
       heights[in_gorge(k, 3) + columns] = flats - 100
       heights[in_gorge(k, 2) + 2 * columns] = flats - 200
     }

@@ -137,8 +137,9 @@ pub spec fn Rivers.name_large_basins(self, drainage: Drainage) -> Bool {
 
 // A river is gone if less than 1.5 km² is left of its basin, and otherwise keeps its name.
 spec fn has_moved_on(before: Rivers, after: Rivers, drainage: Drainage) -> Bool {
-  every river in before.all() {
-    now = before.moved(river, before.all(), drainage)
+  known = before.reanchored(drainage)
+  known.map(river => river.id) == before.named().map(river => river.id) and every river in known {
+    now = before.moved(river, known, drainage)
     if now.area * 2 < three_square_km {
       after.gone.has(river.id)
     } else {
@@ -158,7 +159,7 @@ fn Rivers.move_on(edit self, drainage: Drainage) {
   claim @fit(drainage) and has_moved_on(old self, self, drainage)
   claim every river in @named() { not @gone.has(river.id) }
 
-  known = @all()
+  known = @reanchored(drainage)
   moved = known.map(river => @moved(river, known, drainage))
   @gone = moved.filter(river => river.area < least_area).map(river => river.id)
   proof names_differ(known)
@@ -230,6 +231,37 @@ fn Rivers.share_out_names(edit self, drainage: Drainage) {
   spec unsorted = self
   @flowing.sort_by(river => -river.area)
   proof all_is_shared_at_last(old self, unsorted, self, drainage, outlets)
+}
+
+// An anchor that its stream has passed by may drain anywhere, so it's first put back on the stream.
+fn Rivers.reanchored(self, drainage: Drainage) -> List<River> {
+  @all().map(river => River { ..river, anchor: @new_anchor(river, drainage) else river.anchor })
+}
+
+// It's none unless the main stream reaches the sea by a way that misses the anchor, and hasn't been
+// stolen.
+fn Rivers.new_anchor(self, river: River, drainage: Drainage) -> Cell? {
+  claim if result is some(anchor) {
+    drainage.areas[river.anchor] * 2 < three_square_km
+      and drainage.drains_through(river.heart, anchor)
+  }
+
+  if not river.has_left_anchor(drainage) or drainage.is_in_hollow(river.heart) { return none }
+  (stream, old_mouth) = (drainage.path_from(river.heart), drainage.end[river.end])
+  keeps_to_valley = stream.all(cell => @valleys[cell] == river.id or not is_upland(drainage, cell))
+  is_own = if drainage.end[river.heart] == old_mouth {
+    // Only a river that shares that mouth could have stolen it.
+    keeps_to_valley or river.own_area == river.area
+  } else {
+    // The name stays with any river that's left on the old course.
+    keeps_to_valley
+      and (drainage.end[river.anchor] != old_mouth or drainage.areas[old_mouth] < least_area)
+  }
+
+  if not is_own { return none }
+  stream.first_where(
+    cell => @valleys[cell] == river.id and drainage.areas[cell] * 4 >= river.own_area
+  )
 }
 
 // A river goes where its anchor's water goes, unless that has been stolen. Then it stays at its old
