@@ -131,6 +131,19 @@ test "a river that dwindles below 1.5 km² loses its name" {
   expect reshape(edit rivers, [Gorge { length: 7 }]) == [none]
 }
 
+test "a river that's dammed just above the flats keeps its name if 1.5 km² still reaches its mouth" {
+  gorges = [Gorge { length: 12, joins_next: true }, Gorge { length: 100 }]
+  var rivers = Rivers {}
+  original = reshape(edit rivers, gorges)
+
+  var heights = mesa(gorges)
+  heights[in_gorge(1, 4)] += 100 * meter
+  heights[in_gorge(1, 3)] -= 20 * meter
+  dammed = Drainage(heights)
+  rivers.follow(dammed)
+  expect original[0] is not none and river_of(rivers, dammed, in_gorge(0, 3)) == original[0]
+}
+
 // The last four named gorges and three gullies change, so that changes often meet.
 type Changing = Int where river_limit - 4 <= it < river_limit + 3
 type Dozens = Int where 1 <= it <= 20
