@@ -121,7 +121,7 @@ pub fn Rivers.follow(edit self, drainage: Drainage) {
 
   // Each river goes where its water does, and then only gives up its name to a larger basin.
   spec moved = (old self).after_moving(drainage)
-  claim has_moved_on(old self, moved, drainage)
+  claim has_moved_on(old self, moved, drainage) and spares_the_living(old self, moved, drainage)
   claim has_shared_out_names(moved, self, drainage)
 
   @move_on(drainage)
@@ -148,6 +148,19 @@ spec fn has_moved_on(before: Rivers, after: Rivers, drainage: Drainage) -> Bool 
   }
 }
 
+// No river is gone while 1.5 km² drains to its old mouth, unless another's stream does too.
+spec fn spares_the_living(before: Rivers, after: Rivers, drainage: Drainage) -> Bool {
+  every river in before.named() {
+    mouth = drainage.end[river.end]
+    is_its_own = every other in before.named() {
+      other.id == river.id
+        or (drainage.end[other.anchor] != mouth and drainage.end[other.heart] != mouth)
+    }
+
+    if is_its_own and drainage.areas[mouth] * 2 >= three_square_km { not after.gone.has(river.id) }
+  }
+}
+
 // Only a claim calls this, since it can't call a method that edits.
 fn Rivers.after_moving(self, drainage: Drainage) -> Rivers {
   var rivers = copy self
@@ -157,6 +170,7 @@ fn Rivers.after_moving(self, drainage: Drainage) -> Rivers {
 
 fn Rivers.move_on(edit self, drainage: Drainage) {
   claim @fit(drainage) and has_moved_on(old self, self, drainage)
+  claim spares_the_living(old self, self, drainage)
   claim every river in @named() { not @gone.has(river.id) }
 
   known = @reanchored(drainage)
