@@ -117,6 +117,13 @@ pub proof fn ends_are_found_downhill(drainage: Drainage, cell: Cell) {
   if drainage.next[cell] != cell { ends_are_found_downhill(drainage, drainage.next[cell]) }
 }
 
+pub proof fn way_down_has_one_end(drainage: Drainage, cell: Cell, below: Cell) {
+  decreases drainage.heights[cell] - Int.min_value()
+  claim if drainage.drains_through(cell, below) { drainage.end[cell] == drainage.end[below] }
+
+  if drainage.next[cell] != cell { way_down_has_one_end(drainage, drainage.next[cell], below) }
+}
+
 // A basin's area is the number of cells of land that belong to it.
 pub proof fn area_at_end_is_basin(drainage: Drainage, end: Cell) {
   require drainage.next[end] == end

@@ -1,6 +1,6 @@
 // The named rivers. An outlet shifts whenever a delta grows, so this keeps track of which river is
 // which, and a valley only changes color when its water has really gone over to another.
-import ./drainage { Drainage, area_at_end_is_basin, ends_are_found_downhill }
+import ./drainage { Drainage, area_at_end_is_basin, ends_are_found_downhill, way_down_has_one_end }
 import ./grid { Cell, PerCell, cell_count, center, three_square_km }
 import ./ground { meter, sea_level }
 import ./valleys {
@@ -258,6 +258,7 @@ fn Rivers.new_anchor(self, river: River, drainage: Drainage) -> Cell? {
   claim if result is some(anchor) {
     drainage.areas[river.anchor] * 2 < three_square_km
       and drainage.drains_through(river.heart, anchor)
+      and drainage.end[anchor] == drainage.end[river.heart]
   }
 
   if not river.has_left_anchor(drainage) or drainage.is_in_hollow(river.heart) { return none }
@@ -273,14 +274,16 @@ fn Rivers.new_anchor(self, river: River, drainage: Drainage) -> Cell? {
   }
 
   if not is_own { return none }
+  prove every cell in stream { drainage.end[cell] == drainage.end[river.heart] } by {
+    way_down_has_one_end(drainage, river.heart, cell)
+  }
+
   stream.first_where(
     cell => @valleys[cell] == river.id and drainage.areas[cell] * 4 >= river.own_area
   )
 }
 
-// A river goes where its anchor's water goes, unless that has been stolen. Then it stays at its old
-// mouth, and if that has been stolen too, nothing is left of it. It goes with its heart instead if
-// that has found a new way to the sea, and it would otherwise be lost or still share a mouth.
+// A river goes with its stream. If too little is left of that, it's whatever reaches its old mouth.
 fn Rivers.moved(self, river: River, known: [River], drainage: Drainage) -> River {
   claim result.id == river.id
   claim result.area == 0 or result.drains_its_basin(drainage)
@@ -291,7 +294,7 @@ fn Rivers.moved(self, river: River, known: [River], drainage: Drainage) -> River
   claim @is_led_astray(river, known, drainage)
     or (result.drains_its_basin(drainage)
       and (result.end == drainage.end[river.anchor]
-        or (result.end == drainage.end[river.heart]
+        or ((result.end == drainage.end[river.heart] or result.end == drainage.end[river.end])
           and (river.own_area < river.area
             or drainage.areas[drainage.end[river.anchor]] * 2 < three_square_km))))
 
@@ -303,6 +306,24 @@ fn Rivers.moved(self, river: River, known: [River], drainage: Drainage) -> River
     result.area * 2 >= three_square_km
   }
 
+  // Nor is it lost while 1.5 km² drains to its old mouth, if that's no other's.
+  spec old_mouth = drainage.end[river.end]
+  claim if drainage.areas[old_mouth] * 2 >= three_square_km
+      and every other in known { other == river or drainage.end[other.anchor] != old_mouth } {
+    result.area * 2 >= three_square_km
+  }
+
+  followed = @followed(river, known, drainage)
+  if followed.area >= least_area { return followed }
+  is_mouth_taken =
+    known.any(other => other != river and drainage.end[other.anchor] == drainage.end[river.end])
+  if is_mouth_taken { followed } else { river.moved_to(river.end, drainage) }
+}
+
+// A river goes where its anchor's water goes, unless that has been stolen. Then it stays at its old
+// mouth, and if that has been stolen too, nothing is left of it. It goes with its heart instead if
+// that has found a new way to the sea, and it would otherwise be lost or still share a mouth.
+fn Rivers.followed(self, river: River, known: [River], drainage: Drainage) -> River {
   has_new_mouth = river.has_new_mouth(known, drainage)
   if has_new_mouth and river.own_area < river.area and river.has_left_anchor(drainage) {
     return river.moved_to(river.heart, drainage)
