@@ -97,6 +97,16 @@ test "a river that shares a mouth counts by its own valley as it is now, whoever
     == [original[other], original[other]] + original[2..river_limit] + [original[shrinking]]
 }
 
+test "a river that leaves one shared mouth for a smaller river's shows its own color there" {
+  var gorges = [Gorge { length: 150 }, Gorge { length: 100 }, Gorge { length: 20 }]
+  var rivers = Rivers {}
+  original = reshape(edit rivers, gorges)
+  gorges[0].joins_next = true
+  _ = reshape(edit rivers, gorges)
+  (gorges[0].joins_next, gorges[1].joins_next) = (false, true)
+  expect reshape(edit rivers, gorges) == [original[0], original[1], original[1]]
+}
+
 test "a nameless gully that joins a smaller river for a while doesn't leave with its name" {
   var gorges = [Gorge { length: 5 }] + List.filled(river_limit, Gorge { length: 32 })
   var rivers = Rivers {}
