@@ -154,6 +154,35 @@ test "a river that's dammed just above the flats keeps its name if 1.5 km² stil
   expect original[0] is not none and river_of(rivers, dammed, in_gorge(0, 3)) == original[0]
 }
 
+// No two sets of these have nearly the same sum.
+const unlike_lengths = [18, 40, 85, 175]
+
+type Joins = List<[Bool; 3]> where it.size <= 8
+
+test "however rivers join and part, a mouth shows the color of the largest that met there" (
+  ranks: [u8; 4],
+  joins: Joins,
+) {
+  set_time_limit(5m)
+  places = [0, 1, 2, 3]
+  var gorges = places.sorted_by(k => ranks[k]).map(k => Gorge { length: unlike_lengths[k] })
+  var rivers = Rivers {}
+  names = reshape(edit rivers, gorges)
+  var shown = copy names
+  for pattern in joins {
+    for k, joins_next in pattern { gorges[k].joins_next = joins_next }
+    before = replace(edit shown, reshape(edit rivers, gorges))
+    for color in shown {
+      // Those that arrive in one color count as one, and keep it if its river is among them.
+      here = places.filter(k => shown[k] == color)
+      parties = here.map(k => here.filter(other => before[other] == before[k]))
+      party = parties.max_by(members => members.sum(k => gorges[k].length)) else panic("no river")
+      leader = party.max_by(k => (names[k] == before[k], gorges[k].length)) else panic("no river")
+      expect color == names[leader]
+    }
+  }
+}
+
 // The last four named gorges and three gullies change, so that changes often meet.
 type Changing = Int where river_limit - 4 <= it < river_limit + 3
 type Dozens = Int where 1 <= it <= 20
