@@ -180,8 +180,19 @@ fn Rivers.move_on(edit self, drainage: Drainage) {
   prove moved.all_distinct(river => river.id)
   prove every id: RiverId { bearers(moved, id) == bearers(known, id) }
   prove every river in moved { @gone.has(river.id) == (river.area < least_area) }
-  @settle(drainage, moved.filter(river => river.area >= least_area))
+  living = moved.filter(river => river.area >= least_area)
+  @settle(drainage, living.sorted_by(river => @precedence(river, living)))
 }
+
+// Of the rivers that meet at a mouth, the largest comes first. Those that already shared one count
+// together, and the one whose color they had leads them.
+fn Rivers.precedence(self, river: River, moved: [River]) -> (Int, Bool, Int) {
+  party = moved.filter(other => other.end == river.end and @end_of(other.id) == @end_of(river.id))
+  was_shown = @flowing.any(shown => shown.id == river.id)
+  (-party.sum(other => other.own_area), not was_shown, -river.own_area)
+}
+
+fn Rivers.end_of(self, id: RiverId) -> Cell? { @all().first_where(river => river.id == id)?.end }
 
 // Names go from the smallest rivers to larger basins, and a basin of 3 km² that had none is only
 // refused if it isn't large enough to take one.
