@@ -2,6 +2,7 @@ import shading { random, vec2 }
 import ./brush { Tool }
 import ./grid { Cell, cell_at, center, map_size }
 import ./islands { at, two_valleys }
+import ./rivers { RiverId, names }
 
 test "rain wears a plateau down, without losing any of it or digging a hollow" {
   var land = Landscape.from_seed(1)
@@ -115,4 +116,36 @@ test "a valley has one line, though its stream cuts a corner just as it's stolen
       .map(line => (line.area / 16, line.elbow))
     == [(56, cell_at(114, 38))]
   expect not land.captures.latest.any(line => line.elbow == cell_at(108, 48))
+}
+
+fn river_named(name: Str) -> RiverId { names.find(name) else panic("no such name") }
+
+fn touch_with_hill(edit land: Landscape, column: F32, row: F32) {
+  land.touch(Stroke { tool: :raise, path: [vec2(column, row)], seconds: 0.06 })
+}
+
+fn valley_of(land: Landscape, river: RiverId) -> List<Cell> {
+  land.drainage.order.filter(
+    cell => land.rivers.valleys[cell] == river and not land.drainage.is_sea(cell)
+  )
+}
+
+// Expects that this many cells of a valley drain to a mouth, and have a river's name and color.
+fn check_piece(land: Landscape, valley: [Cell], mouth: Cell, area: Int, river: RiverId) {
+  piece = valley.filter(cell => land.drainage.end[cell] == mouth)
+  expect piece.size == area and piece.all(cell => land.rivers.valleys[cell] == river)
+  expect land.rivers.ending_at(mouth) == river
+}
+
+test "a hill that dams part of the Rowan leaves its name on the land that still reaches its mouth" {
+  set_time_limit(10m)
+  var land = Landscape.from_seed(opening_seed)
+  run_until(edit land, 750_000)
+  rowan = river_named("Rowan")
+  (valley, lines) = (valley_of(land, rowan), land.captures.count())
+  expect valley.size == 223
+
+  touch_with_hill(edit land, 108, 27)
+  check_piece(land, valley, cell_at(114, 15), 87, rowan)
+  expect land.captures.count() == lines
 }

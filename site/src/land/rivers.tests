@@ -154,6 +154,23 @@ test "a river that's dammed just above the flats keeps its name if 1.5 km² stil
   expect original[0] is not none and river_of(rivers, dammed, in_gorge(0, 3)) == original[0]
 }
 
+// A river forks on the flats. Its longer gorge gets a pit at its foot, and a dam `inland` of that.
+fn dammed_fork(branch: Int, inland: Int) -> (Rivers, Drainage) {
+  var heights = mesa([Gorge { length: branch, joins_next: true }, Gorge { length: 100 }])
+  rivers = Rivers(Drainage(heights))
+  heights[in_gorge(1, 3)] -= 20 * meter
+  heights[in_gorge(1, inland)] += 100 * meter
+  (rivers, Drainage(heights))
+}
+
+test "a dammed river's name goes to the hollow only if that holds more than is left at its mouth" {
+  var (rivers, dammed) = dammed_fork(20, each(15..30))
+  River { id, end, .. } = rivers.flowing[0]
+  pit = in_gorge(1, 3)
+  rivers.follow(dammed)
+  expect rivers.ending_at(if dammed.areas[pit] > dammed.areas[end] { pit } else { end }) == id
+}
+
 // No two sets of these have nearly the same sum.
 const unlike_lengths = [18, 40, 85, 175]
 
