@@ -4,7 +4,7 @@ import ./drainage { Drainage, area_at_end_is_basin, ends_are_found_downhill, way
 import ./grid { Cell, PerCell, cell_count, center, three_square_km }
 import ./ground { meter, sea_level }
 import ./valleys {
-  Share, Valleys, above_confluence, divide, is_alone, lie_in_basins, valley_area,
+  Share, Valleys, above_confluence, divide, is_alone, lie_in_basins, piece_area, valley_area,
   valley_is_within_basin,
 }
 
@@ -124,6 +124,9 @@ pub fn Rivers.follow(edit self, drainage: Drainage) {
   claim has_moved_on(old self, moved, drainage) and spares_the_living(old self, moved, drainage)
   claim has_shared_out_names(moved, self, drainage)
 
+  // A dam never takes a river's name from its mouth for a smaller piece of its valley.
+  claim outlasts_dams(old self, self, drainage)
+
   @move_on(drainage)
   @share_out_names(drainage)
 }
@@ -151,13 +154,46 @@ spec fn has_moved_on(before: Rivers, after: Rivers, drainage: Drainage) -> Bool 
 // No river is gone while 1.5 km² drains to its old mouth, unless another's stream does too.
 spec fn spares_the_living(before: Rivers, after: Rivers, drainage: Drainage) -> Bool {
   every river in before.named() {
-    mouth = drainage.end[river.end]
-    is_its_own = every other in before.named() {
-      other.id == river.id
-        or (drainage.end[other.anchor] != mouth and drainage.end[other.heart] != mouth)
+    area = drainage.areas[drainage.end[river.end]]
+    if before.has_own_mouth(river, drainage) and area * 2 >= three_square_km {
+      not after.gone.has(river.id)
     }
+  }
+}
 
-    if is_its_own and drainage.areas[mouth] * 2 >= three_square_km { not after.gone.has(river.id) }
+spec fn Rivers.has_own_mouth(self, river: River, drainage: Drainage) -> Bool {
+  mouth = drainage.end[river.end]
+  every other in @named() {
+    other.id == river.id
+      or (drainage.end[other.anchor] != mouth and drainage.end[other.heart] != mouth)
+  }
+}
+
+// A river that's partly dammed, and has a mouth of its own, is where the dam allows. If its name is
+// gone, a larger basin has taken it.
+spec fn outlasts_dams(before: Rivers, after: Rivers, drainage: Drainage) -> Bool {
+  every river in before.named() {
+    if before.has_own_mouth(river, drainage) and not after.gone.has(river.id) {
+      any now in after.named() {
+        now.id == river.id and before.dam_allows(river, now.end, drainage)
+      }
+    }
+  }
+}
+
+// While part of a valley is dammed and 1.5 km² of it drains to its old mouth, its name may only go
+// to a hollow that has more of it, or with most of it to the sea.
+spec fn Rivers.dam_allows(self, river: River, end: Cell, drainage: Drainage) -> Bool {
+  mouth = drainage.end[river.end]
+  left = piece_area(@valleys, drainage, river.id, mouth)
+  taken = piece_area(@valleys, drainage, river.id, end)
+  is_dammed = any cell in 0..cell_count {
+    @valleys[cell] == river.id and drainage.is_in_hollow(cell) and drainage.end[cell] != mouth
+  }
+
+  if is_dammed and left * 2 >= three_square_km and end != mouth {
+    taken > left
+      and if drainage.is_sea(end) { taken * 2 > valley_area(@valleys, drainage, river.id) }
   }
 }
 
@@ -170,7 +206,7 @@ fn Rivers.after_moving(self, drainage: Drainage) -> Rivers {
 
 fn Rivers.move_on(edit self, drainage: Drainage) {
   claim @fit(drainage) and has_moved_on(old self, self, drainage)
-  claim spares_the_living(old self, self, drainage)
+  claim spares_the_living(old self, self, drainage) and outlasts_dams(old self, self, drainage)
   claim every river in @named() { not @gone.has(river.id) }
 
   known = @reanchored(drainage)

@@ -18,6 +18,14 @@ pub spec fn valley_area(valleys: Valleys, drainage: Drainage, id: RiverId) -> In
   all_cells().count(cell => not drainage.is_sea(cell) and valleys[cell] == id)
 }
 
+// How many of those drain to one end. Once the ground has changed, a valley may have many pieces.
+pub spec fn piece_area(valleys: Valleys, drainage: Drainage, id: RiverId, end: Cell) -> Int {
+  opaque
+
+  all_cells()
+    .count(cell => not drainage.is_sea(cell) and valleys[cell] == id and drainage.end[cell] == end)
+}
+
 // Each cell is in the valley of a river that ends where its water does, if there's one.
 pub spec fn lie_in_basins(valleys: Valleys, drainage: Drainage, rivers: [River]) -> Bool {
   every cell in 0..cell_count {
