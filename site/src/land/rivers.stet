@@ -4,8 +4,8 @@ import ./drainage { Drainage, area_at_end_is_basin, ends_are_found_downhill, way
 import ./grid { Cell, PerCell, cell_count, center, three_square_km }
 import ./ground { meter, sea_level }
 import ./valleys {
-  Share, Valleys, above_confluence, divide, is_alone, lie_in_basins, piece_area, valley_area,
-  valley_is_within_basin,
+  Share, Valleys, above_confluence, divide, is_alone, lie_in_basins, piece_area,
+  piece_is_within_basin, pieces_are_counted_in, valley_area, valley_is_within_basin,
 }
 
 part proofs/rivers
@@ -330,17 +330,21 @@ fn Rivers.new_anchor(self, river: River, drainage: Drainage) -> Cell? {
   )
 }
 
-// A river goes with its stream. If too little is left of that, it's whatever reaches its old mouth.
+// A river goes with its stream. If too little is left of that, or a dam has cut it off from more of
+// the valley, it's whatever reaches its old mouth.
 fn Rivers.moved(self, river: River, known: [River], drainage: Drainage) -> River {
   claim result.id == river.id
   claim result.area == 0 or result.drains_its_basin(drainage)
   claim result.area == 0
     or [river.anchor, river.heart, river.end].any(cell => drainage.end[cell] == result.end)
 
-  // It follows its own stream, unless that now runs into another river's valley above the flats.
+  // It follows its own stream, unless that now runs into another river's valley above the flats, or
+  // a dam keeps it at its mouth.
   claim @is_led_astray(river, known, drainage)
     or (result.drains_its_basin(drainage)
       and (result.end == drainage.end[river.anchor]
+        or (result.end == drainage.end[river.end]
+          and not @dam_allows(river, drainage.end[river.anchor], drainage))
         or ((result.end == drainage.end[river.heart] or result.end == drainage.end[river.end])
           and (river.own_area < river.area
             or drainage.areas[drainage.end[river.anchor]] * 2 < three_square_km))))
@@ -357,14 +361,37 @@ fn Rivers.moved(self, river: River, known: [River], drainage: Drainage) -> River
   spec old_mouth = drainage.end[river.end]
   claim if drainage.areas[old_mouth] * 2 >= three_square_km
       and every other in known { other == river or drainage.end[other.anchor] != old_mouth } {
-    result.area * 2 >= three_square_km
+    result.area * 2 >= three_square_km and @dam_allows(river, result.end, drainage)
   }
 
   followed = @followed(river, known, drainage)
-  if followed.area >= least_area { return followed }
+  if followed.area >= least_area and not @is_kept_by_dam(river, followed.end, drainage) {
+    return followed
+  }
+
   is_mouth_taken =
     known.any(other => other != river and drainage.end[other.anchor] == drainage.end[river.end])
   if is_mouth_taken { followed } else { river.moved_to(river.end, drainage) }
+}
+
+// Whether a dam leaves a river's name at its old mouth, though its stream now goes to another end.
+// A puddle mustn't hold back the name of a river that has only shifted on its delta.
+fn Rivers.is_kept_by_dam(self, river: River, end: Cell, drainage: Drainage) -> Bool {
+  claim result == not @dam_allows(river, end, drainage)
+  claim if result {
+    drainage.areas[drainage.end[river.end]] * 2 >= three_square_km
+  }
+
+  mouth = drainage.end[river.end]
+  proof piece_is_within_basin(@valleys, drainage, river.id, river.end)
+  if end == mouth or drainage.areas[mouth] < least_area { return false }
+  valley = drainage.order.filter(cell => @valleys[cell] == river.id and not drainage.is_sea(cell))
+  proof pieces_are_counted_in(valley, @valleys, drainage, river.id)
+  left = valley.count(cell => drainage.end[cell] == mouth)
+  taken = valley.count(cell => drainage.end[cell] == end)
+  left >= least_area
+    and valley.any(cell => drainage.is_in_hollow(cell) and drainage.end[cell] != mouth)
+    and if drainage.is_sea(end) { taken * 2 <= valley.size } else { taken <= left }
 }
 
 // A river goes where its anchor's water goes, unless that has been stolen. Then it stays at its old

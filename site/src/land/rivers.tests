@@ -171,6 +171,49 @@ test "a dammed river's name goes to the hollow only if that holds more than is l
   expect rivers.ending_at(if dammed.areas[pit] > dammed.areas[end] { pit } else { end }) == id
 }
 
+test "a dam that leaves less than 1.5 km² at the mouth doesn't keep the name there" {
+  // The hollow gets 24 cells, and these branches leave 22 and 25.
+  (branch, stays) = each((6, false), (7, true))
+  var (rivers, dammed) = dammed_fork(branch, 10)
+  River { id, end, .. } = rivers.flowing[0]
+  rivers.follow(dammed)
+  expect rivers.ending_at(if stays { end } else { in_gorge(1, 3) }) == id
+}
+
+test "a dammed river's name goes with its stream to a new mouth only if most of the valley does" {
+  (inland, goes) = each((10, false), (30, false), (90, true))
+  var gorges = [Gorge { length: 100, joins_next: true }, Gorge { length: 20 }]
+  var rivers = Rivers {}
+  name = reshape(edit rivers, gorges)[0]
+
+  gorges[0].joins_next = false
+  var heights = mesa(gorges)
+  heights[in_gorge(0, inland)] += 100 * meter
+  dammed = Drainage(heights)
+  rivers.follow(dammed)
+  expect name is not none
+    and river_of(rivers, dammed, in_gorge(if goes { 0 } else { 1 }, 3)) == name
+}
+
+test "a dammed river that stays at its mouth is measured by the basin there, when names run out" {
+  // The mouth has 34 cells, and gullies of these lengths have 49 and 52.
+  (gully, is_taken) = each((16, false), (17, true))
+  var gorges = [Gorge { length: 10, joins_next: true }, Gorge { length: 100 }]
+    + List.filled(river_limit - 1, Gorge { length: 32 })
+    + [Gorge { length: 5 }]
+  var rivers = Rivers {}
+  name = reshape(edit rivers, gorges)[0]
+
+  gorges[river_limit + 1].length = gully
+  var heights = mesa(gorges)
+  heights[in_gorge(1, 3)] -= 20 * meter
+  heights[in_gorge(1, 10)] += 100 * meter
+  dammed = Drainage(heights)
+  rivers.follow(dammed)
+  bearer = in_gorge(if is_taken { river_limit + 1 } else { 0 }, 3)
+  expect name is not none and river_of(rivers, dammed, bearer) == name
+}
+
 // No two sets of these have nearly the same sum.
 const unlike_lengths = [18, 40, 85, 175]
 

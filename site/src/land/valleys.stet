@@ -1,5 +1,8 @@
 // Rivers that share a mouth make one basin, but each still has a valley of its own within it.
-import ./drainage { Drainage, all_cells, area_at_end_is_basin, count_is_by_members, runs_upstream }
+import ./drainage {
+  Drainage, all_cells, area_at_end_is_basin, count_is_by_members, ends_are_found_downhill,
+  runs_upstream,
+}
 import ./grid { Cell, PerCell, cell_count }
 import ./rivers { River, RiverId, is_upland, river_limit }
 

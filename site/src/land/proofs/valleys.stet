@@ -18,6 +18,35 @@ pub proof fn valley_is_within_basin(
   }
 }
 
+pub proof fn piece_is_within_basin(valleys: Valleys, drainage: Drainage, id: RiverId, cell: Cell) {
+  spec end = drainage.end[cell]
+  claim piece_area(valleys, drainage, id, end) <= drainage.areas[end]
+
+  ends_are_found_downhill(drainage, cell)
+  area_at_end_is_basin(drainage, end)
+}
+
+pub proof fn pieces_are_counted_in(
+  cells: [Cell],
+  valleys: Valleys,
+  drainage: Drainage,
+  id: RiverId,
+) {
+  require cells.all_distinct(cell => cell)
+  require every cell in 0..cell_count {
+    cells.has(cell) == (valleys[cell] == id and not drainage.is_sea(cell))
+  }
+
+  claim cells.size == valley_area(valleys, drainage, id)
+  claim every end: Cell {
+    cells.count(cell => drainage.end[cell] == end) == piece_area(valleys, drainage, id, end)
+  } by {
+    count_is_by_members(cells, cell => drainage.end[cell] == end)
+  }
+
+  count_is_by_members(cells, _ => true)
+}
+
 spec fn area_among(cells: [Cell], valleys: Valleys, drainage: Drainage, id: RiverId) -> Int {
   cells.count(cell => not drainage.is_sea(cell) and valleys[cell] == id)
 }
