@@ -149,3 +149,16 @@ test "a hill that dams part of the Rowan leaves its name on the land that still 
   check_piece(land, valley, cell_at(114, 15), 87, rowan)
   expect land.captures.count() == lines
 }
+
+test "a hill that turns the Mallow into the Tern's bed, and the Tern aside, leaves each its name" {
+  var land = Landscape.from_seed(opening_seed)
+  (mallow, tern) = (river_named("Mallow"), river_named("Tern"))
+  (mallows, terns) = (valley_of(land, mallow), valley_of(land, tern))
+  expect mallows.size == 110 and terns.size == 87
+
+  touch_with_hill(edit land, 138, 24)
+  check_piece(land, mallows, cell_at(129, 20), 81, mallow)
+  check_piece(land, terns, cell_at(128, 21), 78, tern)
+  expect land.captures.latest.is_empty()
+  expect land.scars.by_cell.size == 7
+}

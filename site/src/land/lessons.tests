@@ -7,32 +7,41 @@ import ../map/snapshot { Snapshot }
 import ./brush { Side, Stroke, Tool }
 import ./captures { Capture }
 import ./drainage { Drainage }
-import ./grid { Cell, PerCell, center }
+import ./grid { Cell, PerCell, cell_at, center }
 import ./ground { meter, sea_level }
 import ./landscape { Landscape }
-import ./rivers { RiverId }
+import ./rivers { RiverId, names }
 
-// `owners` has the river that each cell belongs to, or last did if it's in a hollow.
-data Lesson { land: Landscape, owners: PerCell<RiverId?> }
+// `owners` has the river that each cell belongs to, or last did if it's in a hollow. `before` is
+// the land until its latest change. The counts are of the lines that each kind of change has
+// brought.
+data Lesson {
+  land: Landscape,
+  before: Landscape,
+  owners: PerCell<RiverId?>,
+  by_hand: Int = 0,
+  by_tilt: Int = 0,
+  by_rain: Int = 0,
+}
 
 fn Lesson.new(seed: Int) -> Lesson {
   land = Landscape.from_seed(seed)
-  Lesson { owners: land.rivers.valleys, land }
+  Lesson { owners: land.rivers.valleys, before: land, land }
 }
 
 // Makes a change and checks it. Returns how many lines it added to the log.
 fn Lesson.watch(edit self, change: fn(edit Landscape)) -> Int {
-  before = copy @land
+  @before = @land
   change(edit @land)
-  lines = @land.captures.latest.filter(line => line.number > before.captures.count())
+  lines = @land.captures.latest.filter(line => line.number > @before.captures.count())
   losses = @losses()
   for line in lines {
     @check_line(line, losses)
-    check_scar(line, before, @land)
+    check_scar(line, @before, @land)
   }
 
-  @check_thefts(losses, before.drainage)
-  @check_names(before)
+  @check_thefts(losses, @before.drainage)
+  @check_names(@before)
 
   for cell, owner in @land.rivers.valleys {
     is_held = owner is none and @land.drainage.is_in_hollow(cell)
@@ -131,10 +140,10 @@ fn Lesson.check_names(self, before: Landscape) {
 // Hills and canals bring the most thefts, so they come twice as often.
 const tools = [Tool.raise, :dig, :raise, :dig, :harden, :soften, :storm]
 
-// Each stroke starts on a stream, and moves up to `speed` cells in a tick. Returns how many lines
-// came from the strokes, the tilts and the ticks.
-fn teach(seed: Int, speed: Int) -> (Int, Int, Int) {
-  var lesson = Lesson(seed), dice = random.new(seed), by_hand = 0, by_tilt = 0, by_rain = 0
+// Each stroke starts on a stream, and moves up to `speed` cells in a tick. The lesson stops early
+// if it comes to `last_year` between strokes.
+fn teach(seed: Int, speed: Int, last_year: Int? = none) -> Lesson {
+  var lesson = Lesson(seed), dice = random.new(seed)
   for round in 0..40 {
     drainage = copy lesson.land.drainage
     streams =
@@ -149,30 +158,54 @@ fn teach(seed: Int, speed: Int) -> (Int, Int, Int) {
         seconds: 0.06,
       }
 
-      by_hand += lesson.watch((edit land) => land.touch(stroke))
-      by_rain += lesson.watch((edit land) => land.tick())
+      lesson.by_hand += lesson.watch((edit land) => land.touch(stroke))
+      lesson.by_rain += lesson.watch((edit land) => land.tick())
     }
 
     if round % 10 == 5 {
-      by_tilt += lesson.watch((edit land) => land.tilt(Side.all[round / 10]))
+      lesson.by_tilt += lesson.watch((edit land) => land.tilt(Side.all[round / 10]))
     }
 
-    for _ in 0..15 { by_rain += lesson.watch((edit land) => land.tick()) }
+    for _ in 0..15 {
+      lesson.by_rain += lesson.watch((edit land) => land.tick())
+      if lesson.land.ticks * 500 == last_year { return lesson }
+    }
   }
 
-  (by_hand, by_tilt, by_rain)
+  lesson
 }
 
 test "through a lesson of strokes and tilts, the names, the log and the scars all keep their rules" {
   set_time_limit(15m)
   (seed, speed) = each((45, 10), (34, 40))
-  (by_hand, by_tilt, by_rain) = teach(seed, speed)
+  Lesson { by_hand, by_tilt, by_rain, .. } = teach(seed, speed)
   expect by_hand > 0 and by_tilt > 0 and by_rain > 20
 }
 
 // In year 360,000, a river here used to lose most of its valley and then its name, with no line.
 test "a stream that has swung while it shares a mouth doesn't change hands unseen a tick later" {
   set_time_limit(15m)
-  (by_hand, by_tilt, by_rain) = teach(115, 40)
+  Lesson { by_hand, by_tilt, by_rain, .. } = teach(115, 40)
   expect by_hand + by_tilt + by_rain > 20
+}
+
+test "two rivers that find new mouths at once keep their names, with no line, and leave scars" {
+  set_time_limit(15m)
+  (seed, year, turns) = each(
+    (84, 335_000, [("Thrift", cell_at(129, 172), 102), ("Rowan", cell_at(52, 153), 162)]),
+    (112, 240_000, [("Bracken", cell_at(32, 127), 196), ("Mallard", cell_at(35, 135), 260)]),
+  )
+
+  Lesson { land, before, .. } = teach(seed, 3, last_year: year)
+  expect land.ticks * 500 == year
+  for (name, elbow, area) in turns {
+    river = names.find(name) else panic("no such name")
+    turned = land.drainage.valley_above(elbow).filter(cell => before.rivers.valleys[cell] == river)
+    expect turned.size == area and turned.all(cell => land.rivers.valleys[cell] == river)
+    expect land.rivers.ending_at(land.drainage.end[elbow]) == river
+    expect not land.captures.latest.any(
+      line => line.tick == land.ticks and [line.thief, line.victim].has(river)
+    )
+    expect land.scars.by_cell.get(before.drainage.next[elbow])?.tick == land.ticks
+  }
 }
