@@ -10,6 +10,7 @@ import ./plateau { Plateau }
 import ./rivers { Rivers }
 import ./scars { Scars }
 import ./sea
+import ./trades { has_no_trade }
 import ./weather { Weather, steady_rain }
 
 pub const years_per_tick = 500
@@ -50,6 +51,7 @@ pub fn Landscape.tick(edit self) {
   claim @ground.raised == old @ground.raised and @ground.starting == old @ground.starting
   claim @has_marked_thefts(old @captures, old @drainage)
   claim @has_marked_turns(old @drainage, old @lakes)
+  claim has_no_trade(old @rivers.valleys, @rivers.valleys, @drainage)
 
   erosion.erode(edit @ground, @drainage, @lakes, @flows, @hardness)
   erosion.cut_rims(edit @ground, @lakes, @flows, @hardness)
@@ -65,6 +67,7 @@ pub fn Landscape.touch(edit self, stroke: Stroke) {
   claim stroke.tool == :raise or @ground.raised == old @ground.raised
   claim @has_marked_thefts(old @captures, old @drainage)
   claim @has_marked_turns(old @drainage, old @lakes)
+  claim has_no_trade(old @rivers.valleys, @rivers.valleys, @drainage)
 
   stroke.apply(edit @ground, edit @hardness, edit @weather)
   before = redrain(edit @drainage, edit @rivers, @ground)
@@ -75,6 +78,7 @@ pub fn Landscape.tilt(edit self, high_side: Side) {
   claim @ground.starting == old @ground.starting
   claim @has_marked_thefts(old @captures, old @drainage)
   claim @has_marked_turns(old @drainage, old @lakes)
+  claim has_no_trade(old @rivers.valleys, @rivers.valleys, @drainage)
 
   brush.tilt(edit @ground, high_side)
   before = redrain(edit @drainage, edit @rivers, @ground)

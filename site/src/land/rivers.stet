@@ -3,6 +3,7 @@
 import ./drainage { Drainage, area_at_end_is_basin, ends_are_found_downhill, way_down_has_one_end }
 import ./grid { Cell, PerCell, cell_count, center, three_square_km }
 import ./ground { meter, sea_level }
+import ./trades { has_no_trade }
 import ./valleys {
   Share, Valleys, above_confluence, divide, is_alone, lie_in_basins, piece_area,
   piece_is_within_basin, pieces_are_counted_in, valley_area, valley_is_within_basin,
@@ -126,6 +127,9 @@ pub fn Rivers.follow(edit self, drainage: Drainage) {
 
   // A dam never takes a river's name from its mouth for a smaller piece of its valley.
   claim outlasts_dams(old self, self, drainage)
+
+  // Two rivers never trade names.
+  claim has_no_trade(old @valleys, @valleys, drainage)
 
   @move_on(drainage)
   @share_out_names(drainage)
