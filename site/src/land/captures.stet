@@ -80,10 +80,14 @@ pub fn Captures.follow(
 
   turns = turns_of(before, after)
   found = @thefts(turns, before, after, rivers.valleys)
+
+  // A trade that's undone is no theft, but its rivers have left their channels all the same.
+  undone = if rivers.traded is some(traded) { @thefts(turns, before, after, traded) } else { [] }
   @log_all(found, tick)
   remember(edit @owners, rivers, after)
   turns.filter(
     turn => found.any(theft => theft.elbow == turn)
+      or undone.any(theft => theft.elbow == turn)
       or (before.areas[turn] >= naming_area
         and has_left_its_basin(before, lakes_before, after, turn))
   )

@@ -205,6 +205,45 @@ test "two rivers that are robbed through one channel each have a line for their 
   expect watch.captures.latest.map(line => line.area / 16) == [7, 15]
 }
 
+// All the names are in use. The second gorge is about to turn into the third, and that into a
+// gully.
+fn before_a_trade(lengths: [Int; 3]) -> (List<Gorge>, Watch, List<RiverId>) {
+  gorges =
+    (lengths[..] + [3]).map(length => Gorge { length }) + List.filled(45, Gorge { length: 32 })
+  watch = Watch(mesa(gorges))
+  names = [0, 1, 2].map(k => watch.color_of(in_gorge(k, 3)))
+  (gorges, watch, names)
+}
+
+test "a river that's robbed as it robs keeps its name at its mouth, if it has 3 km² of its own there" {
+  (cut, is_trade) = each((5, true), (17, true), (18, false))
+  var (gorges, watch, names) = before_a_trade([32, 60, 100])
+  (gorges[1].cuts, gorges[2].cuts, gorges[3].length) = ([3], [cut], cut)
+  watch.see(mesa(gorges))
+  colors = [1, 2].map(k => watch.color_of(in_gorge(k, 50)))
+  expect colors == if is_trade { [names[1], names[2]] } else { [names[2], names[1]] }
+  expect watch.lines().size == if is_trade { 0 } else { 2 }
+  expect watch.scarred.has(in_gorge(1, 3)) and watch.scarred.has(in_gorge(2, cut))
+}
+
+test "a mouth that's shared after a trade is undone shows the larger of the rivers that are there" {
+  (lengths, larger) = each(([70, 40, 100], 0), ([70, 100, 40], 1))
+  var (gorges, watch, names) = before_a_trade(lengths)
+  (gorges[1].cuts, gorges[2].cuts, gorges[3].length) = ([3], [5], 5)
+
+  // A spit leads the first river along the shore, to the third's old mouth.
+  var heights = mesa(gorges)
+  for step in -1..6 {
+    shore = in_gorge(0, 1) + step * columns
+    (heights[shore], heights[shore + 1]) =
+      (sea_level + (10 - step) * meter, sea_level + 900 * meter)
+  }
+
+  watch.see(heights)
+  expect [0, 1, 2].map(k => watch.rivers.valleys[in_gorge(k, 30)]) == names.map(name => some(name))
+  expect watch.rivers.traded is not none and watch.color_of(in_gorge(0, 30)) == names[larger]
+}
+
 // These distances, in cells and in ticks, fall on both sides of the limits of a tug of war.
 const cut_places = [12, 16, 20, 24, 60, 64, 68, 72, 76, 80, 84, 88]
 const pauses = [0, 1, 74, 149, 150]

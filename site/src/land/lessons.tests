@@ -141,7 +141,7 @@ fn Lesson.check_names(self, before: Landscape) {
 const tools = [Tool.raise, :dig, :raise, :dig, :harden, :soften, :storm]
 
 // Each stroke starts on a stream, and moves up to `speed` cells in a tick. The lesson stops early
-// if it comes to `last_year` between strokes.
+// at a touch in `last_year`, or when it comes to that year between strokes.
 fn teach(seed: Int, speed: Int, last_year: Int? = none) -> Lesson {
   var lesson = Lesson(seed), dice = random.new(seed)
   for round in 0..40 {
@@ -159,6 +159,7 @@ fn teach(seed: Int, speed: Int, last_year: Int? = none) -> Lesson {
       }
 
       lesson.by_hand += lesson.watch((edit land) => land.touch(stroke))
+      if lesson.land.ticks * 500 == last_year { return lesson }
       lesson.by_rain += lesson.watch((edit land) => land.tick())
     }
 
@@ -207,5 +208,15 @@ test "two rivers that find new mouths at once keep their names, with no line, an
       line => line.tick == land.ticks and [line.thief, line.victim].has(river)
     )
     expect land.scars.by_cell.get(before.drainage.next[elbow])?.tick == land.ticks
+  }
+}
+
+// The Spruce's turn would have no scar if it were judged as any other that isn't a theft.
+test "a trade that's undone leaves every scar that its thefts would have" {
+  Lesson { land, before, .. } = teach(103, 40, last_year: 10_000)
+  for elbow in [cell_at(90, 27), cell_at(98, 31)] {
+    expect land.rivers.valleys[elbow] == before.rivers.valleys[elbow]
+    below = before.drainage.next[elbow]
+    expect land.scars.by_cell.has(below) and not before.scars.by_cell.has(below)
   }
 }

@@ -3,10 +3,14 @@
 import ./drainage { Drainage, area_at_end_is_basin, ends_are_found_downhill, way_down_has_one_end }
 import ./grid { Cell, PerCell, cell_count, center, three_square_km }
 import ./ground { meter, sea_level }
-import ./trades { has_no_trade }
+import ./trades {
+  Partners, are_swapped, find_partners, has_no_trade, is_trade, swap_valleys,
+  swapping_leaves_no_trade, trader_has_most,
+}
 import ./valleys {
   Share, Valleys, above_confluence, divide, is_alone, lie_in_basins, piece_area,
-  piece_is_within_basin, pieces_are_counted_in, valley_area, valley_is_within_basin,
+  piece_is_within_basin, pieces_are_apart, pieces_are_counted_in, valley_area,
+  valley_is_within_basin,
 }
 
 part proofs/rivers
@@ -57,11 +61,14 @@ pub fn River.has_left_anchor(self, drainage: Drainage) -> Bool {
 // Each named basin has the color of one `flowing` river, and the largest come first. A river that
 // has joined one of those on the flats is `merged`, and shows its own name again when they part.
 // `gone` has the names that were given up at the latest change, which may be in use again already.
+// If that change would have traded names, `traded` has the valleys as the trade would have left
+// them.
 pub type Rivers {
   pub readonly flowing: List<River> = [],
   merged: List<River> = [],
   pub readonly gone: List<RiverId> = [],
   pub readonly valleys: Valleys = List.filled(cell_count, none),
+  pub readonly traded: Valleys? = none,
 }
   // No two rivers have the same name at once.
   claim every id: RiverId { bearers(@flowing, id) + bearers(@merged, id) <= 1 }
@@ -120,10 +127,13 @@ fn basins(drainage: Drainage, rivers: [River]) -> PerCell<RiverId?> {
 pub fn Rivers.follow(edit self, drainage: Drainage) {
   claim @fit(drainage) and @name_large_basins(drainage)
 
-  // Each river goes where its water does, and then only gives up its name to a larger basin.
+  // Each river goes where its water does, and then only gives up its name to a larger basin, or to
+  // undo a trade.
   spec moved = (old self).after_moving(drainage)
+  spec shared = moved.after_sharing(drainage)
   claim has_moved_on(old self, moved, drainage) and spares_the_living(old self, moved, drainage)
-  claim has_shared_out_names(moved, self, drainage)
+  claim has_shared_out_names(moved, shared, drainage)
+  claim has_undone_trades(old self, shared, self, drainage)
 
   // A dam never takes a river's name from its mouth for a smaller piece of its valley.
   claim outlasts_dams(old self, self, drainage)
@@ -131,8 +141,12 @@ pub fn Rivers.follow(edit self, drainage: Drainage) {
   // Two rivers never trade names.
   claim has_no_trade(old @valleys, @valleys, drainage)
 
+  before = copy self
   @move_on(drainage)
   @share_out_names(drainage)
+  spec traded = self
+  @undo_trades(before, drainage)
+  proof undoing_trades_outlasts_dams(before, traded, self, drainage)
 }
 
 // A basin of 3 km² only goes without a name if they're all in use.
@@ -201,10 +215,18 @@ spec fn Rivers.dam_allows(self, river: River, end: Cell, drainage: Drainage) -> 
   }
 }
 
-// Only a claim calls this, since it can't call a method that edits.
+// Only a claim calls these, since it can't call a method that edits.
 fn Rivers.after_moving(self, drainage: Drainage) -> Rivers {
   var rivers = copy self
   rivers.move_on(drainage)
+  rivers
+}
+
+fn Rivers.after_sharing(self, drainage: Drainage) -> Rivers {
+  proved require @fit(drainage) and every river in @named() { not @gone.has(river.id) }
+
+  var rivers = copy self
+  rivers.share_out_names(drainage)
   rivers
 }
 
@@ -296,6 +318,96 @@ fn Rivers.share_out_names(edit self, drainage: Drainage) {
   spec unsorted = self
   @flowing.sort_by(river => -river.area)
   proof all_is_shared_at_last(old self, unsorted, self, drainage, outlets)
+}
+
+// The two rivers of a trade each have their own name back, and neither is gone. No other changes.
+spec fn has_undone_trades(
+  before: Rivers,
+  traded: Rivers,
+  after: Rivers,
+  drainage: Drainage,
+) -> Bool {
+  after.named().size == traded.named().size and every a: RiverId {
+    if every b: RiverId { not is_trade(before.valleys, traded.valleys, drainage, a, b) } {
+      after.gone.has(a) == traded.gone.has(a) and has_passed_on(traded, after, a, a)
+    } else {
+      not after.gone.has(a) and every b: RiverId {
+        if is_trade(before.valleys, traded.valleys, drainage, a, b) {
+          has_passed_on(traded, after, b, a)
+        }
+      }
+    }
+  }
+}
+
+// Whether the mouth and the valley that had one name now have the other.
+spec fn has_passed_on(before: Rivers, after: Rivers, from: RiverId, to: RiverId) -> Bool {
+  (every river in before.named() {
+    if river.id == from { after.has(River { ..river, id: to }) }
+  })
+    and every cell in 0..cell_count {
+      (before.valleys[cell] == from) == (after.valleys[cell] == to)
+    }
+}
+
+// A trade can come of any two moves or takings, so it's looked for once they're all made.
+fn Rivers.undo_trades(edit self, before: Rivers, drainage: Drainage) {
+  proved require @fit(drainage)
+  claim @fit(drainage) and has_undone_trades(before, old self, self, drainage)
+  claim every end in 0..cell_count { @has_mouth(end) == (old self).has_mouth(end) }
+  claim has_no_trade(before.valleys, @valleys, drainage)
+
+  partners = find_partners(before.valleys, @valleys, drainage)
+  traders = partners.filter(id => partners[id] != id)
+  if traders.is_empty() {
+    @traded = none
+    return
+  }
+
+  @traded = @valleys
+  @swap_names(partners, drainage)
+  proof swapping_leaves_no_trade(before.valleys, old @valleys, @valleys, drainage, partners)
+  @gone.retain(id => not traders.has(id))
+  @choose_colors(before, @all().filter(river => traders.has(river.id)).map(river => river.end))
+  prove every id: RiverId { has_passed_on(old self, self, partners[id], id) }
+  prove every id: RiverId { traders.has(id) == (partners[id] != id) }
+}
+
+fn Rivers.swap_names(edit self, partners: Partners, drainage: Drainage) {
+  proved require @fit(drainage) and every id: RiverId { partners[partners[id]] == id }
+  claim @fit(drainage) and are_swapped(old @valleys, @valleys, partners) and @gone == old @gone
+  claim @flowing == renamed(old @flowing, partners) and @merged == renamed(old @merged, partners)
+
+  @valleys = swap_valleys(@valleys, partners)
+  (@flowing, @merged) = (renamed(@flowing, partners), renamed(@merged, partners))
+  prove every id: RiverId {
+    valley_area(@valleys, drainage, partners[id]) == valley_area(old @valleys, drainage, id)
+  }
+}
+
+fn renamed(rivers: [River], partners: Partners) -> List<River> {
+  proved require every id: RiverId { partners[partners[id]] == id }
+  claim every id: RiverId { bearers(result, id) == bearers(rivers, partners[id]) }
+
+  rivers.map(river => River { ..river, id: partners[river.id] })
+}
+
+// Other rivers than those that were ranked now meet at these mouths, so they're ranked again.
+fn Rivers.choose_colors(edit self, before: Rivers, mouths: [Cell]) {
+  claim is_permutation(@named(), old @named()) and @valleys == old @valleys and @gone == old @gone
+
+  named = @all()
+  for k in 0..@merged.size {
+    invariant is_permutation(@flowing + @merged, named) and @merged.size == old @merged.size
+    invariant @flowing.map(river => river.end) == old @flowing.map(river => river.end)
+    invariant every river in @merged { @flowing.any(other => other.end == river.end) }
+
+    at = @flowing.find_where(shown => shown.end == @merged[k].end) else panic("it has joined one")
+    if mouths.has(@merged[k].end)
+        and before.precedence(@merged[k], named) < before.precedence(@flowing[at], named) {
+      (@flowing[at], @merged[k]) = (@merged[k], @flowing[at])
+    }
+  }
 }
 
 // An anchor that its stream has passed by may drain anywhere, so it's first put back on the stream.

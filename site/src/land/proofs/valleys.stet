@@ -26,6 +26,16 @@ pub proof fn piece_is_within_basin(valleys: Valleys, drainage: Drainage, id: Riv
   area_at_end_is_basin(drainage, end)
 }
 
+pub proof fn pieces_are_apart(valleys: Valleys, drainage: Drainage, id: RiverId) {
+  claim every a: Cell {
+    every b: Cell {
+      a == b
+        or piece_area(valleys, drainage, id, a) + piece_area(valleys, drainage, id, b)
+          <= valley_area(valleys, drainage, id)
+    }
+  }
+}
+
 pub proof fn pieces_are_counted_in(
   cells: [Cell],
   valleys: Valleys,
