@@ -76,6 +76,24 @@ test "the Damson has its name back after sharing a mouth, and a tug of war has o
     == ["36 km² in year 340,000"]
 }
 
+test "a theft that changes no color says why, for good, in words that fit a phone" {
+  set_time_limit(16m)
+  tab = open_map()
+  tab.resize(360, 740)
+  tab.press("f")
+  line = "16 The Garnet robs the Speedwell 46 km² in year 512,000 "
+    + "They share a mouth, so both have the Gorse's color."
+  lines = lines_in_year(tab, 512_000)
+  expect lines.has(line) and lines.last() == "1 The Willow robs the Sorrel 49 km² in year 42,500"
+  expect lines_in_year(tab, 900_000).has(line)
+  expect ["html", "aside", "ol"].all(part => not tab.overflows_horizontally(css(part)))
+}
+
+fn lines_in_year(tab: BrowserTab, year: Int) -> List<Text> {
+  while figures(tab, ".year")[0] < year { wait(1s) }
+  tab.texts(css("ol li"))
+}
+
 fn wait_for_year(tab: BrowserTab, year: Str) {
   for _ in 0..100 {
     if tab.texts(css(".year")) == ["year {year}"] { return }
