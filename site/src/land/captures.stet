@@ -8,6 +8,8 @@ import ./rivers { RiverId, Rivers, is_upland, naming_area }
 import ./valleys { Valleys }
 
 // The `elbow` is where the stolen water now turns aside, and `area` is how many cells were stolen.
+// A river that shares a mouth may show another's color. The victim's is from just before the theft,
+// and the thief's from just after.
 pub data Capture {
   key number: Int,
   tick: Int,
@@ -15,6 +17,8 @@ pub data Capture {
   thief: RiverId,
   victim: RiverId,
   area: Int,
+  thief_color: RiverId,
+  victim_color: RiverId,
 }
 
 // A capture, before it's known whether it gets a line in the log.
@@ -186,7 +190,8 @@ spec fn with_line(lines: [Capture], theft: Theft, tick: Int) -> [Capture] {
   if lines.any(line => tugs_at(line, theft, tick)) { return lines }
   number = (lines.first()?.number else 0).checked_add(1) else return []
   Theft { elbow, thief, victim, area } = theft
-  [Capture { number, tick, elbow, thief, victim, area }] + lines[..min(lines.size, 29)]
+  [Capture { number, tick, elbow, thief, victim, area, thief_color: thief, victim_color: victim }]
+    + lines[..min(lines.size, 29)]
 }
 
 // The line is between the same two rivers, less than 2 km away and less than 75,000 years old, and
@@ -386,7 +391,17 @@ fn Captures.log(edit self, theft: Theft, tick: Int) {
 
   if @latest.any(earlier => is_tug_of_war(earlier, theft, tick)) { return }
   Theft { elbow, thief, victim, area } = theft
-  @latest.insert(0, Capture { number: @count() + 1, tick, elbow, thief, victim, area })
+  @latest.insert(0, Capture {
+    number: @count() + 1,
+    tick,
+    elbow,
+    thief,
+    victim,
+    area,
+    thief_color: thief,
+    victim_color: victim,
+  })
+
   @latest.truncate(most_remembered)
 }
 

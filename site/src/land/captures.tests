@@ -278,6 +278,7 @@ test "each theft of 3 km² has exactly one line, unless it's part of a tug of wa
 
     if event.also_joins is some(k) { gorges[k].joins_next = not gorges[k].joins_next }
     before = copy watch.drainage
+    colors = [0, 1, 2].map(k => watch.color_of(in_gorge(k, 3)))
     watch.see(mesa(gorges), ticks_later: pauses[event.pause])
 
     // A stream that's too small by itself may reach 3 km² with the land along a new cut.
@@ -298,7 +299,16 @@ test "each theft of 3 km² has exactly one line, unless it's part of a tug of wa
     })
 
     if from != to and area >= 3 * 16 and not is_tug {
-      log.push(Capture { number: log.size + 1, tick: watch.tick, elbow, thief, victim, area })
+      log.push(Capture {
+        number: log.size + 1,
+        tick: watch.tick,
+        elbow,
+        thief,
+        victim,
+        area,
+        thief_color: watch.color_of(elbow),
+        victim_color: colors[from],
+      })
     }
 
     expect watch.captures.latest == log.reversed()

@@ -51,6 +51,7 @@ pub fn Landscape.tick(edit self) {
   claim @ground.raised == old @ground.raised and @ground.starting == old @ground.starting
   claim @has_marked_thefts(old @captures, old @drainage)
   claim @has_marked_turns(old @drainage, old @lakes)
+  claim @has_noted_colors(old @captures, old @rivers)
   claim has_no_trade(old @rivers.valleys, @rivers.valleys, @drainage)
 
   erosion.erode(edit @ground, @drainage, @lakes, @flows, @hardness)
@@ -67,6 +68,7 @@ pub fn Landscape.touch(edit self, stroke: Stroke) {
   claim stroke.tool == :raise or @ground.raised == old @ground.raised
   claim @has_marked_thefts(old @captures, old @drainage)
   claim @has_marked_turns(old @drainage, old @lakes)
+  claim @has_noted_colors(old @captures, old @rivers)
   claim has_no_trade(old @rivers.valleys, @rivers.valleys, @drainage)
 
   stroke.apply(edit @ground, edit @hardness, edit @weather)
@@ -78,6 +80,7 @@ pub fn Landscape.tilt(edit self, high_side: Side) {
   claim @ground.starting == old @ground.starting
   claim @has_marked_thefts(old @captures, old @drainage)
   claim @has_marked_turns(old @drainage, old @lakes)
+  claim @has_noted_colors(old @captures, old @rivers)
   claim has_no_trade(old @rivers.valleys, @rivers.valleys, @drainage)
 
   brush.tilt(edit @ground, high_side)
@@ -108,6 +111,15 @@ spec fn Landscape.has_marked_thefts(self, log: Captures, before: Drainage) -> Bo
       or (line.tick == @ticks
         and @ground.height(line.elbow) > sea_level + 40 * meter
         and @scars.mark(line.elbow, before))
+  }
+}
+
+// Each line that the log has gained has the color that its victim showed, and its thief now shows.
+spec fn Landscape.has_noted_colors(self, log: Captures, before: Rivers) -> Bool {
+  every line in @captures.latest {
+    log.latest.has(line)
+      or (before.shows(line.victim, line.victim_color)
+        and @rivers.shows(line.thief, line.thief_color))
   }
 }
 

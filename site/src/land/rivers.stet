@@ -94,6 +94,15 @@ spec fn Rivers.has(self, river: River) -> Bool {
 
 pub spec fn Rivers.has_mouth(self, end: Cell) -> Bool { @flowing.any(river => river.end == end) }
 
+// Whether the map gives a river's mouth, and so all of its valley, this river's color.
+pub spec fn Rivers.shows(self, id: RiverId, color: RiverId) -> Bool {
+  every river in @named() {
+    if river.id == id {
+      @flowing.any(shown => shown.end == river.end and shown.id == color)
+    }
+  }
+}
+
 spec fn is_among(rivers: [River], river: River) -> Bool {
   rivers.any(other => other.id == river.id and other.end == river.end)
 }
