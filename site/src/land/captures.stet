@@ -61,13 +61,14 @@ pub fn Captures.follow(
 ) -> List<Cell> {
   spec thefts = (old self).thefts(turns_of(before, after), before, after, rivers.valleys)
   claim (old self).are_the_thefts(thefts, before, after, rivers.valleys)
-  claim @latest == logged(old @latest, thefts, tick)
+  claim @latest == logged(old @latest, thefts, rivers, tick)
 
   // No line is made up, or pinned on the flats.
   claim every line in @latest {
     (old @latest).has(line)
       or (line.tick == tick
         and (old self).is_theft(line.theft(), before, after, rivers.valleys)
+        and line.has_colors_of(rivers)
         and result.has(line.elbow))
   }
 
@@ -87,7 +88,7 @@ pub fn Captures.follow(
 
   // A trade that's undone is no theft, but its rivers have left their channels all the same.
   undone = if rivers.traded is some(traded) { @thefts(turns, before, after, traded) } else { [] }
-  @log_all(found, tick)
+  @log_all(found, rivers, tick)
   remember(edit @owners, rivers, after)
   turns.filter(
     turn => found.any(theft => theft.elbow == turn)
@@ -181,16 +182,17 @@ spec fn are_separate(thefts: [Theft], after: Drainage) -> Bool {
 }
 
 // Each theft adds one line, unless it's in a tug of war with one that the log has.
-spec fn logged(lines: [Capture], thefts: [Theft], tick: Int) -> [Capture] {
+spec fn logged(lines: [Capture], thefts: [Theft], rivers: Rivers, tick: Int) -> [Capture] {
   theft = thefts.last() else return lines
-  with_line(logged(lines, thefts[..thefts.size - 1], tick), theft, tick)
+  with_line(logged(lines, thefts[..thefts.size - 1], rivers, tick), theft, rivers, tick)
 }
 
-spec fn with_line(lines: [Capture], theft: Theft, tick: Int) -> [Capture] {
+spec fn with_line(lines: [Capture], theft: Theft, rivers: Rivers, tick: Int) -> [Capture] {
   if lines.any(line => tugs_at(line, theft, tick)) { return lines }
   number = (lines.first()?.number else 0).checked_add(1) else return []
   Theft { elbow, thief, victim, area } = theft
-  [Capture { number, tick, elbow, thief, victim, area, thief_color: thief, victim_color: victim }]
+  (thief_color, victim_color) = (rivers.color_of(thief), rivers.former_colors[victim])
+  [Capture { number, tick, elbow, thief, victim, area, thief_color, victim_color }]
     + lines[..min(lines.size, 29)]
 }
 
@@ -208,6 +210,10 @@ spec fn tugs_at(line: Capture, theft: Theft, tick: Int) -> Bool {
 
 spec fn Capture.theft(self) -> Theft {
   Theft { elbow: @elbow, thief: @thief, victim: @victim, area: @area }
+}
+
+spec fn Capture.has_colors_of(self, rivers: Rivers) -> Bool {
+  rivers.shows(@thief, @thief_color) and @victim_color == rivers.former_colors[@victim]
 }
 
 fn turns_of(before: Drainage, after: Drainage) -> List<Cell> {
@@ -372,36 +378,29 @@ fn one_per_stream(found: [Theft], drainage: Drainage) -> List<Theft> {
   thefts
 }
 
-fn Captures.log_all(edit self, thefts: [Theft], tick: Int) {
+fn Captures.log_all(edit self, thefts: [Theft], rivers: Rivers, tick: Int) {
   proved require every theft in thefts {
     theft.thief != theft.victim and theft.area >= three_square_km
   }
 
-  claim @latest == logged(old @latest, thefts, tick) and @owners == old @owners
+  claim @latest == logged(old @latest, thefts, rivers, tick) and @owners == old @owners
   claim every line in @latest {
-    (old @latest).has(line) or (line.tick == tick and thefts.has(line.theft()))
+    (old @latest).has(line)
+      or (line.tick == tick and thefts.has(line.theft()) and line.has_colors_of(rivers))
   }
 
-  for theft in thefts { @log(theft, tick) }
+  for theft in thefts { @log(theft, rivers, tick) }
 }
 
-fn Captures.log(edit self, theft: Theft, tick: Int) {
+fn Captures.log(edit self, theft: Theft, rivers: Rivers, tick: Int) {
   proved require theft.thief != theft.victim and theft.area >= three_square_km
-  claim @latest == with_line(old @latest, theft, tick) and @owners == old @owners
+  claim @latest == with_line(old @latest, theft, rivers, tick) and @owners == old @owners
 
   if @latest.any(earlier => is_tug_of_war(earlier, theft, tick)) { return }
   Theft { elbow, thief, victim, area } = theft
-  @latest.insert(0, Capture {
-    number: @count() + 1,
-    tick,
-    elbow,
-    thief,
-    victim,
-    area,
-    thief_color: thief,
-    victim_color: victim,
-  })
-
+  (thief_color, victim_color) = (rivers.color_of(thief), rivers.former_colors[victim])
+  number = @count() + 1
+  @latest.insert(0, Capture { number, tick, elbow, thief, victim, area, thief_color, victim_color })
   @latest.truncate(most_remembered)
 }
 

@@ -1,6 +1,9 @@
 // Small islands for tests to work on.
 import ./grid { Cell, PerCell, cell_at, cell_count, columns }
 import ./ground { Ground, meter, sea_level }
+import ./rivers { RiverId, names }
+
+pub fn river_named(name: Str) -> RiverId { names.find(name) else panic("no such name") }
 
 // The cell at a column and a row of an island's sketch.
 pub fn at(column: Int, row: Int) -> Cell { cell_at(100 + column, 100 + row) }

@@ -1,8 +1,8 @@
 import shading { random, vec2 }
 import ./brush { Tool }
 import ./grid { Cell, cell_at, center, map_size }
-import ./islands { at, two_valleys }
-import ./rivers { RiverId, names }
+import ./islands { at, river_named, two_valleys }
+import ./rivers { RiverId }
 
 test "rain wears a plateau down, without losing any of it or digging a hollow" {
   var land = Landscape.from_seed(1)
@@ -117,8 +117,6 @@ test "a valley has one line, though its stream cuts a corner just as it's stolen
     == [(56, cell_at(114, 38))]
   expect not land.captures.latest.any(line => line.elbow == cell_at(108, 48))
 }
-
-fn river_named(name: Str) -> RiverId { names.find(name) else panic("no such name") }
 
 fn touch_with_hill(edit land: Landscape, column: F32, row: F32) {
   land.touch(Stroke { tool: :raise, path: [vec2(column, row)], seconds: 0.06 })

@@ -3,14 +3,15 @@
 import math { tau }
 import random
 import shading { direction }
-import ../map/snapshot { Snapshot }
+import ../map/snapshot { Snapshot, tint_of }
 import ./brush { Side, Stroke, Tool }
 import ./captures { Capture }
 import ./drainage { Drainage }
 import ./grid { Cell, PerCell, cell_at, center }
 import ./ground { meter, sea_level }
+import ./islands { river_named }
 import ./landscape { Landscape }
-import ./rivers { RiverId, names }
+import ./rivers { RiverId }
 
 // `owners` has the river that each cell belongs to, or last did if it's in a hollow. `before` is
 // the land until its latest change. The counts are of the lines that each kind of change has
@@ -38,6 +39,8 @@ fn Lesson.watch(edit self, change: fn(edit Landscape)) -> Int {
   for line in lines {
     @check_line(line, losses)
     check_scar(line, @before, @land)
+    expect line.victim_color == tint_on_map(@before, line.victim)
+    expect line.thief_color == tint_on_map(@land, line.thief)
   }
 
   @check_thefts(losses, @before.drainage)
@@ -78,6 +81,14 @@ fn Lesson.check_line(self, line: Capture, losses: Map<Loss, Int>) {
   loss = Loss { victim: line.victim, thief: line.thief, through: line.elbow }
   expect losses.get(loss) == line.area and line.area >= 3 * 16
   expect is_above_flats(@land, line.elbow) and line.tick == @land.ticks
+}
+
+// The tint that goes to the GPU for the land in a river's own valley.
+fn tint_on_map(land: Landscape, river: RiverId) -> Int {
+  cell = land.drainage.order.first_where(
+    cell => land.rivers.valleys[cell] == river and not land.drainage.is_sea(cell)
+  ) else panic("it has no valley")
+  Int(tint_of(Snapshot(land).drains[cell]))
 }
 
 // The old course shows as a scar just below the pin, unless a flood or an overflow is running in
@@ -200,7 +211,7 @@ test "two rivers that find new mouths at once keep their names, with no line, an
   Lesson { land, before, .. } = teach(seed, 3, last_year: year)
   expect land.ticks * 500 == year
   for (name, elbow, area) in turns {
-    river = names.find(name) else panic("no such name")
+    river = river_named(name)
     turned = land.drainage.valley_above(elbow).filter(cell => before.rivers.valleys[cell] == river)
     expect turned.size == area and turned.all(cell => land.rivers.valleys[cell] == river)
     expect land.rivers.ending_at(land.drainage.end[elbow]) == river

@@ -21,6 +21,9 @@ pub const hue_count = 16
 pub const river_limit = hue_count * 3
 pub type RiverId = Int where 0 <= it < river_limit
 
+// A list with one item for each id.
+pub type PerRiver<T> = List<T> where it.size == river_limit
+
 pub const names: [Str; river_limit] = [
   "Madder", "Rowan", "Copper", "Amber", "Gorse", "Sedge", "Willow", "Fern", "Mallard", "Teal",
   "Heron", "Flax", "Harebell", "Iris", "Heather", "Foxglove", "Garnet", "Ember", "Sorrel",
@@ -63,12 +66,14 @@ pub fn River.has_left_anchor(self, drainage: Drainage) -> Bool {
 // `gone` has the names that were given up at the latest change, which may be in use again already.
 // If that change would have traded names, `traded` has the valleys as the trade would have left
 // them.
+// `former_colors` has whose color each river showed until that change.
 pub type Rivers {
   pub readonly flowing: List<River> = [],
   merged: List<River> = [],
   pub readonly gone: List<RiverId> = [],
   pub readonly valleys: Valleys = List.filled(cell_count, none),
   pub readonly traded: Valleys? = none,
+  pub readonly former_colors: PerRiver<RiverId> = List.filled_by(river_limit, id => id),
 }
   // No two rivers have the same name at once.
   claim every id: RiverId { bearers(@flowing, id) + bearers(@merged, id) <= 1 }
@@ -121,6 +126,14 @@ pub fn Rivers.ending_at(self, end: Cell) -> RiverId? {
   @flowing.first_where(river => river.end == end)?.id
 }
 
+// A river shows its own color, unless it has joined another at its mouth.
+pub fn Rivers.color_of(self, id: RiverId) -> RiverId {
+  claim @shows(id, result)
+
+  joined = @merged.first_where(river => river.id == id) else return id
+  @ending_at(joined.end) else panic("it has joined one that's shown")
+}
+
 // The river that each cell drains to, if it has a name.
 pub fn Rivers.owners(self, drainage: Drainage) -> PerCell<RiverId?> { basins(drainage, @flowing) }
 
@@ -150,12 +163,15 @@ pub fn Rivers.follow(edit self, drainage: Drainage) {
   // Two rivers never trade names.
   claim has_no_trade(old @valleys, @valleys, drainage)
 
+  claim every id: RiverId { (old self).shows(id, @former_colors[id]) }
+
   before = copy self
   @move_on(drainage)
   @share_out_names(drainage)
   spec traded = self
   @undo_trades(before, drainage)
   proof undoing_trades_outlasts_dams(before, traded, self, drainage)
+  @former_colors = List.filled_by(river_limit, id => before.color_of(id))
 }
 
 // A basin of 3 km² only goes without a name if they're all in use.

@@ -1,13 +1,13 @@
 // Two rivers that take new ways at once could each end up with the other's name. That's a trade.
 import ./drainage { Drainage, all_cells }
 import ./grid { cell_count, three_square_km }
-import ./rivers { River, RiverId, naming_area, river_limit }
+import ./rivers { PerRiver, River, RiverId, naming_area, river_limit }
 import ./valleys { Valleys, lie_in_basins, piece_area, valley_area }
 
 part proofs/trades
 
 // For each river, the one that it has traded names with, or else itself.
-pub type Partners = List<RiverId> where it.size == river_limit
+pub type Partners = PerRiver<RiverId>
 
 pub spec fn has_no_trade(before: Valleys, after: Valleys, drainage: Drainage) -> Bool {
   every a: RiverId {

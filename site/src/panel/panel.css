@@ -26,6 +26,7 @@ small { font: 0.78rem var(--font-sans); font-variant-numeric: tabular-nums; colo
 .captures { flex: 1 1 0; display: flex; flex-direction: column; min-height: 9rem; }
 .captures ol { overflow-y: auto; scrollbar-width: thin; }
 .captures li { display: flex; align-items: center; gap: 0.65rem; padding: 0.25rem 0; line-height: 1.25; animation: arrive 4s; }
+.colors { margin-top: 0.1rem; font-size: 0.78rem; font-style: italic; }
 .pin { flex: none; width: 1.5rem; border-radius: 1rem; text-align: center; font: 600 0.75rem/1.5rem var(--font-sans); }
 .pin { background: var(--paper); color: var(--ink); }
 @keyframes arrive { from { background: #f4ead233; } }

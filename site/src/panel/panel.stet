@@ -5,7 +5,7 @@ import ../map/tints
 import ./journey { Journey }
 import ./ledger { Ledger }
 import ./profile { Profile }
-import ./report { Report, area_text, volume_text, year_text }
+import ./report { Report, area_text, color_text, volume_text, year_text }
 
 pub view Panel(latest: Report?, journey: Journey?) {
   <aside>
@@ -47,6 +47,7 @@ view CaptureLog(captures: List<Capture>, now: Int) {
               <RiverName river={capture.victim}/>
             </p>
             <small>"{area_text(capture.area)} in {year_text(capture.tick)}"</small>
+            if color_text(capture) is some(text) { <div class="colors">{text}</div> }
           </div>
         </li>
       }

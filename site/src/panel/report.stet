@@ -2,6 +2,7 @@
 import ../land/captures { Capture }
 import ../land/grid { cells_per_km }
 import ../land/landscape { Landscape, years_per_tick }
+import ../land/rivers { RiverId, names }
 import ../map/labels { Label }
 import ./journey { Journey }
 import ./ledger { Ledger }
@@ -34,6 +35,34 @@ pub fn lull_text(last_capture: Int?, now: Int) -> Str? {
 }
 
 expect lull_text(100, 1000) is none and lull_text(100, 1001) is not none
+
+// What a line adds if the map showed either of its rivers in another's color.
+pub fn color_text(line: Capture) -> Text? {
+  claim if line.thief_color != line.thief { says_whose(result, line.thief_color) }
+  claim if line.victim_color != line.victim { says_whose(result, line.victim_color) }
+  claim if line.thief_color == line.thief
+      and line.victim_color == line.victim
+      and line.thief != line.victim {
+    result is none
+  }
+
+  if line.thief_color == line.victim_color {
+    return "They share a mouth, so both have the {names[line.thief_color]}'s color."
+  }
+
+  of_thief = sharing_text(line.thief, line.thief_color)
+  of_victim = sharing_text(line.victim, line.victim_color) else return of_thief
+  if of_thief is some(first) { "{first} {of_victim}" } else { of_victim }
+}
+
+fn sharing_text(river: RiverId, color: RiverId) -> Text? {
+  if color == river { return none }
+  "The {names[river]} shares a mouth, and has the {names[color]}'s color."
+}
+
+spec fn says_whose(words: Text?, color: RiverId) -> Bool {
+  words is some(text) and text.contains("{names[color]}'s color.")
+}
 
 pub fn year_text(tick: Int) -> Text { "year {(tick * years_per_tick).with_commas()}" }
 
