@@ -233,10 +233,13 @@ pub fn Drainage.is_in_hollow(self, cell: Cell) -> Bool { not @is_sea(@end[cell])
 pub fn Drainage.path_from(self, start: Cell) -> List<Cell> {
   claim result.first() == start
   claim every cell in 0..cell_count { result.has(cell) == @drains_through(start, cell) }
+  claim every later in 0..result.size {
+    every earlier in 0..later { @heights[result[earlier]] > @heights[result[later]] }
+  }
 
   var path: List<Cell> = [start], cell = start
   while @next[cell] != cell {
-    invariant path.first() == start and path.has(cell)
+    invariant path.first() == start and path.last() == cell
     invariant every other in 0..cell_count {
       @drains_through(start, other) == (path.has(other) or @drains_through(cell, other))
     }

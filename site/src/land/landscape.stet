@@ -110,7 +110,8 @@ spec fn Landscape.has_marked_thefts(self, log: Captures, before: Drainage) -> Bo
     log.latest.has(line)
       or (line.tick == @ticks
         and @ground.height(line.elbow) > sea_level + 40 * meter
-        and @scars.mark(line.elbow, before))
+        and @scars.mark(line.elbow, before)
+        and @scars.run_on(line.elbow, before, @drainage))
   }
 }
 
@@ -126,6 +127,8 @@ spec fn Landscape.has_noted_colors(self, log: Captures, before: Rivers) -> Bool 
 // Each channel that a stream has left for another basin has a scar, whether or not it has a line.
 spec fn Landscape.has_marked_turns(self, before: Drainage, lakes: Lakes) -> Bool {
   every cell in 0..cell_count {
-    if leaves_channel(before, lakes, @drainage, cell) { @scars.mark(cell, before) }
+    if leaves_channel(before, lakes, @drainage, cell) {
+      @scars.mark(cell, before) and @scars.run_on(cell, before, @drainage)
+    }
   }
 }

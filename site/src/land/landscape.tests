@@ -160,3 +160,19 @@ test "a hill that turns the Mallow into the Tern's bed, and the Tern aside, leav
   expect land.captures.latest.is_empty()
   expect land.scars.by_cell.size == 7
 }
+
+test "when the Sorrel robs the Speedwell, the scar runs all the way down the old course" {
+  set_time_limit(3m)
+  var land = Landscape.from_seed(opening_seed)
+  run_until(edit land, 401_500)
+  elbow = cell_at(166, 64)
+  course = land.drainage.path_from(elbow)[1..=27].list()
+  expect course.last() == cell_at(192, 53)
+
+  land.tick()
+  line = land.captures.latest[0]
+  expect (line.thief, line.victim) == (river_named("Sorrel"), river_named("Speedwell"))
+  expect line.elbow == elbow
+  expect land.scars.by_cell.keys().filter(cell => land.scars.by_cell.get(cell)?.tick == land.ticks)
+    == course
+}

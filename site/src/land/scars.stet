@@ -1,7 +1,7 @@
 // The channels that rivers have abandoned. A scar stays until its water comes back or silt buries
 // it.
 import ./drainage { Drainage }
-import ./grid { Cell, PerCell }
+import ./grid { Cell, PerCell, cell_count }
 import ./ground { meter, sea_level }
 import ./reach { Reach }
 import ./rivers { top_of_flats }
@@ -31,6 +31,23 @@ pub spec fn Scars.mark(self, elbow: Cell, before: Drainage) -> Bool {
   below == elbow or @by_cell.has(below) or @by_step.has((elbow, below))
 }
 
+// Whether the old course below `elbow` has a scar as far as all of it has lost a third of its
+// water, down to 40 m.
+pub spec fn Scars.run_on(self, elbow: Cell, before: Drainage, after: Drainage) -> Bool {
+  every cell in 0..cell_count {
+    if is_dry_down_to(cell, before.next[elbow], before, after) { @by_cell.has(cell) }
+  }
+}
+
+spec fn is_dry_down_to(last: Cell, first: Cell, before: Drainage, after: Drainage) -> Bool {
+  before.drains_through(first, last) and every cell in 0..cell_count {
+    if before.drains_through(first, cell) and before.heights[cell] >= before.heights[last] {
+      before.heights[cell] >= sea_level + 40 * meter
+        and after.areas[cell] * 3 <= before.areas[cell] * 2
+    }
+  }
+}
+
 // Heals the scars that one change of the ground has undone, and adds those of its diversions.
 pub fn Scars.follow(
   edit self,
@@ -40,7 +57,7 @@ pub fn Scars.follow(
   soil: PerCell<Size>,
   tick: Int,
 ) {
-  claim every elbow in diverted { @mark(elbow, before) }
+  claim every elbow in diverted { @mark(elbow, before) and @run_on(elbow, before, after) }
 
   // A scar goes only if its river comes back, or 8 m of silt buries it.
   claim every cell, scar in old @by_cell {
@@ -83,7 +100,7 @@ fn Scars.abandon(
   soil: PerCell<Size>,
   tick: Int,
 ) {
-  claim @mark(elbow, before) and @keep(old self)
+  claim @mark(elbow, before) and @run_on(elbow, before, after) and @keep(old self)
 
   // A new scar is on the old course, above the flats, and has lost a third of its water.
   claim every cell, _ in @by_cell {
