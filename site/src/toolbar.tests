@@ -1,5 +1,5 @@
 import shading { vec2 }
-import test_tabs { css, open_tab, wait }
+import test_tabs { BrowserTab, css, open_tab, wait }
 import ./land/brush { Stroke }
 import ./land/grid { Cell, cell_at, center }
 import ./land/landscape { Landscape }
@@ -121,4 +121,43 @@ test "without a pointer, the arrows trace a drop and Space uses the tool" {
   ledger = tab.texts(css("dd"))
   wait(300ms)
   expect tab.texts(css("dd")) == ledger
+}
+
+// How bright each cell is from (128, 96) to (158, 96), once Hard rock is picked and used like this.
+fn band_after(use_tool: fn(BrowserTab)) -> List<Int> {
+  tab = open_map()
+  tab.press("p")
+  tab.press("2")
+  use_tool(tab)
+  wait(1s)
+  draw(tab)
+  band = List.filled_by(31, k => brightness(color_of(tab, center(cell_at(128 + k, 96)))))
+  tab.close()
+  band
+}
+
+test "with Space held, the arrows draw a band of hard rock just as the pointer does" {
+  set_time_limit(16m)
+  by_keys = band_after(tab => {
+    tab.press("tab")
+    tab.key_down("space")
+    for _ in 0..15 { tab.press("right") }
+    tab.key_up("space")
+  })
+
+  by_pointer = band_after(tab => {
+    looking.point_at(tab, vec2(128, 96))
+    tab.pointer_down()
+    looking.point_at(tab, vec2(158, 96))
+    tab.pointer_up()
+  })
+
+  expect by_keys == by_pointer
+
+  // The hand's ring is in the same place here. Some of the rock was hard already.
+  unpainted = band_after(tab => looking.point_at(tab, vec2(158, 96)))
+  for stretch in [(0, 4), (16, 21), (21, 26), (26, 31)] {
+    (from, to) = stretch
+    expect by_keys[from..to].sum() < unpainted[from..to].sum() * 19 / 20
+  }
 }
