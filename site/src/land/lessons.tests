@@ -110,7 +110,7 @@ fn Lesson.check_thefts(self, losses: Map<Loss, Int>, before: Drainage) {
     exit = loss.through
     if area < 3 * 16 or drainage.next[exit] == before.next[exit] { continue }
     if @owners[exit] != loss.victim or @owners[drainage.next[exit]] == loss.victim { continue }
-    if not is_above_flats(@land, exit) { continue }
+    if not is_above_flats(@land, exit) or @is_within_shared_hollow(loss) { continue }
 
     turns = (drainage.valley_above(exit) + drainage.path_from(exit)).filter(
       cell => drainage.next[cell] != before.next[cell]
@@ -122,6 +122,17 @@ fn Lesson.check_thefts(self, losses: Map<Loss, Int>, before: Drainage) {
         and 3 * 16 <= (losses.get(Loss { ..loss, through: turn }) else 0) < line.area * 2
     }))
   }
+}
+
+// Whether the stream still ends in the same hollow, where both rivers already ended. That has no
+// line.
+fn Lesson.is_within_shared_hollow(self, loss: Loss) -> Bool {
+  (before, bottom) = (@before.drainage, @land.drainage.end[loss.through])
+  before.end[loss.through] == bottom
+    and before.is_in_hollow(bottom)
+    and [loss.victim, loss.thief].all(
+      river => before.valley_above(bottom).any(cell => @before.rivers.valleys[cell] == river)
+    )
 }
 
 // If most of a river's valley, and 6 km² or more, still reaches the sea together, then it has kept
@@ -198,6 +209,12 @@ test "through a lesson of strokes and tilts, the names, the log and the scars al
 test "a stream that has swung while it shares a mouth doesn't change hands unseen a tick later" {
   set_time_limit(15m)
   Lesson { by_hand, by_tilt, by_rain, .. } = teach(115, 40)
+  expect by_hand + by_tilt + by_rain > 20
+}
+
+test "a lesson keeps its rules, though a stream moves within a shared hollow with no line" {
+  set_time_limit(15m)
+  Lesson { by_hand, by_tilt, by_rain, .. } = teach(231, 3)
   expect by_hand + by_tilt + by_rain > 20
 }
 
