@@ -54,9 +54,5 @@ pub proof fn trader_has_most(
     if river.id == b {
       piece_area(before, drainage, a, river.end) >= area_passed(before, traded, drainage, a, b)
     }
-  } by {
-    prove every cell in 0..cell_count {
-      if traded[cell] == b { drainage.end[cell] == river.end }
-    }
   }
 }
