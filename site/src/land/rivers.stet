@@ -65,8 +65,7 @@ pub fn River.has_left_anchor(self, drainage: Drainage) -> Bool {
 // has joined one of those on the flats is `merged`, and shows its own name again when they part.
 // `gone` has the names that were given up at the latest change, which may be in use again already.
 // If that change would have traded names, `traded` has the valleys as the trade would have left
-// them.
-// `former_colors` has whose color each river showed until that change.
+// them. `former_colors` has whose color each river showed until that change.
 pub type Rivers {
   pub readonly flowing: List<River> = [],
   merged: List<River> = [],
@@ -163,6 +162,7 @@ pub fn Rivers.follow(edit self, drainage: Drainage) {
   // Two rivers never trade names.
   claim has_no_trade(old @valleys, @valleys, drainage)
 
+  // The log needs the color that a victim showed before it was robbed.
   claim every id: RiverId { (old self).shows(id, @former_colors[id]) }
 
   before = copy self
@@ -417,7 +417,7 @@ fn renamed(rivers: [River], partners: Partners) -> List<River> {
   rivers.map(river => River { ..river, id: partners[river.id] })
 }
 
-// Other rivers than those that were ranked now meet at these mouths, so they're ranked again.
+// The colors at these mouths were chosen by the traded names, so they're chosen again.
 fn Rivers.choose_colors(edit self, before: Rivers, mouths: [Cell]) {
   claim is_permutation(@named(), old @named()) and @valleys == old @valleys and @gone == old @gone
 
