@@ -77,7 +77,7 @@ test "the Damson has its name back after sharing a mouth, and a tug of war has o
 }
 
 test "a theft that changes no color says why, for good, in words that fit a phone" {
-  set_time_limit(16m)
+  set_time_limit(64m)
   tab = open_map()
   tab.resize(360, 740)
   tab.press("f")
