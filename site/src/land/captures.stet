@@ -39,15 +39,20 @@ const lake_flats_height = 5 * meter
 pub type Captures { pub readonly latest: List<Capture> = [], owners: Valleys }
   // No river robs itself, and each line is for 3 km² or more.
   claim every line in @latest { line.thief != line.victim and line.area >= three_square_km }
-  // The lines are numbered from 1, and the latest 30 are kept.
+  // The lines are numbered from 1. The latest 30 are kept, as well as all of the latest change's.
   claim every k, line in @latest { line.number == @latest[0].number - k }
-  claim @latest.is_empty() or @latest.size == min(@latest[0].number, 30)
+  claim @latest.is_empty() or min(@latest[0].number, 30) <= @latest.size <= @latest[0].number
 
 pub fn Captures.new(drainage: Drainage, rivers: Rivers) -> Captures {
   Captures { owners: rivers.owners(drainage) }
 }
 
 pub fn Captures.count(self) -> Int { @latest.first()?.number else 0 }
+
+// No line that has come since `earlier` has been forgotten yet.
+pub spec fn Captures.has_all_since(self, earlier: Captures) -> Bool {
+  0 <= @count() - earlier.count() <= @latest.size
+}
 
 // Logs the thefts that one change of the ground has brought. Returns the cells above the flats at
 // which a stream has left its course for another river or basin, whether or not that has a line.
@@ -61,7 +66,8 @@ pub fn Captures.follow(
 ) -> List<Cell> {
   spec thefts = (old self).thefts(turns_of(before, after), before, after, rivers.valleys)
   claim (old self).are_the_thefts(thefts, before, after, rivers.valleys)
-  claim @latest == logged(old @latest, thefts, rivers, tick)
+  claim @latest == logged(last_thirty(old @latest), thefts, rivers, tick)
+  claim @has_all_since(old self)
 
   // No line is made up, or pinned on the flats.
   claim every line in @latest {
@@ -88,6 +94,7 @@ pub fn Captures.follow(
 
   // A trade that's undone is no theft, but its rivers have left their channels all the same.
   undone = if rivers.traded is some(traded) { @thefts(turns, before, after, traded) } else { [] }
+  @latest.truncate(most_remembered)
   @log_all(found, rivers, tick)
   remember(edit @owners, rivers, after)
   turns.filter(
@@ -181,20 +188,21 @@ spec fn are_separate(thefts: [Theft], after: Drainage) -> Bool {
   }
 }
 
-// Each theft adds one line, unless it's in a tug of war with one that the log has.
+// Each theft adds one line, unless it's in a tug of war with one of the latest 30.
 spec fn logged(lines: [Capture], thefts: [Theft], rivers: Rivers, tick: Int) -> [Capture] {
   theft = thefts.last() else return lines
   with_line(logged(lines, thefts[..thefts.size - 1], rivers, tick), theft, rivers, tick)
 }
 
 spec fn with_line(lines: [Capture], theft: Theft, rivers: Rivers, tick: Int) -> [Capture] {
-  if lines.any(line => tugs_at(line, theft, tick)) { return lines }
+  if last_thirty(lines).any(line => tugs_at(line, theft, tick)) { return lines }
   number = (lines.first()?.number else 0).checked_add(1) else return []
   Theft { elbow, thief, victim, area } = theft
   (thief_color, victim_color) = (rivers.color_of(thief), rivers.former_colors[victim])
-  [Capture { number, tick, elbow, thief, victim, area, thief_color, victim_color }]
-    + lines[..min(lines.size, 29)]
+  [Capture { number, tick, elbow, thief, victim, area, thief_color, victim_color }] + lines
 }
+
+spec fn last_thirty(lines: [Capture]) -> [Capture] { lines[..min(lines.size, 30)] }
 
 // The line is between the same two rivers, less than 2 km away and less than 75,000 years old, and
 // the theft is less than twice its area.
@@ -384,6 +392,7 @@ fn Captures.log_all(edit self, thefts: [Theft], rivers: Rivers, tick: Int) {
   }
 
   claim @latest == logged(old @latest, thefts, rivers, tick) and @owners == old @owners
+  claim @has_all_since(old self)
   claim every line in @latest {
     (old @latest).has(line)
       or (line.tick == tick and thefts.has(line.theft()) and line.has_colors_of(rivers))
@@ -396,12 +405,12 @@ fn Captures.log(edit self, theft: Theft, rivers: Rivers, tick: Int) {
   proved require theft.thief != theft.victim and theft.area >= three_square_km
   claim @latest == with_line(old @latest, theft, rivers, tick) and @owners == old @owners
 
-  if @latest.any(earlier => is_tug_of_war(earlier, theft, tick)) { return }
+  remembered = @latest[..min(@latest.size, most_remembered)]
+  if remembered.any(earlier => is_tug_of_war(earlier, theft, tick)) { return }
   Theft { elbow, thief, victim, area } = theft
   (thief_color, victim_color) = (rivers.color_of(thief), rivers.former_colors[victim])
   number = @count() + 1
   @latest.insert(0, Capture { number, tick, elbow, thief, victim, area, thief_color, victim_color })
-  @latest.truncate(most_remembered)
 }
 
 fn is_tug_of_war(earlier: Capture, theft: Theft, tick: Int) -> Bool {

@@ -114,6 +114,15 @@ test "a theft has its line, though it costs a victim that shared the thief's mou
   expect watch.lines() == [(thief, victim, in_gorge(0, 12))]
 }
 
+test "a change that makes more than 30 lines has them all, until the next change" {
+  var gorges = List.filled(36, Gorge { length: 150 }), watch = Watch(mesa(gorges))
+  for k in 0..35 { gorges[k].cuts = [10 + 2 * k] }
+  watch.see(mesa(gorges))
+  expect watch.captures.latest.map(line => line.number) == List.filled_by(35, k => 35 - k)
+  watch.see(mesa(gorges))
+  expect watch.captures.latest.map(line => line.number) == List.filled_by(30, k => 35 - k)
+}
+
 test "a theft from a basin that has no name isn't logged" {
   var gorges = [Gorge { length: 30 }] + List.filled(48, Gorge { length: 32 })
   var watch = Watch(mesa(gorges))

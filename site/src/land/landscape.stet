@@ -51,7 +51,7 @@ pub fn Landscape.tick(edit self) {
   claim @ground.raised == old @ground.raised and @ground.starting == old @ground.starting
   claim @has_marked_thefts(old @captures, old @drainage)
   claim @has_marked_turns(old @drainage, old @lakes)
-  claim @has_noted_colors(old @captures, old @rivers)
+  claim @has_noted_colors(old @captures, old @rivers) and @captures.has_all_since(old @captures)
   claim has_no_trade(old @rivers.valleys, @rivers.valleys, @drainage)
 
   erosion.erode(edit @ground, @drainage, @lakes, @flows, @hardness)
@@ -68,7 +68,7 @@ pub fn Landscape.touch(edit self, stroke: Stroke) {
   claim stroke.tool == :raise or @ground.raised == old @ground.raised
   claim @has_marked_thefts(old @captures, old @drainage)
   claim @has_marked_turns(old @drainage, old @lakes)
-  claim @has_noted_colors(old @captures, old @rivers)
+  claim @has_noted_colors(old @captures, old @rivers) and @captures.has_all_since(old @captures)
   claim has_no_trade(old @rivers.valleys, @rivers.valleys, @drainage)
 
   stroke.apply(edit @ground, edit @hardness, edit @weather)
@@ -80,7 +80,7 @@ pub fn Landscape.tilt(edit self, high_side: Side) {
   claim @ground.starting == old @ground.starting
   claim @has_marked_thefts(old @captures, old @drainage)
   claim @has_marked_turns(old @drainage, old @lakes)
-  claim @has_noted_colors(old @captures, old @rivers)
+  claim @has_noted_colors(old @captures, old @rivers) and @captures.has_all_since(old @captures)
   claim has_no_trade(old @rivers.valleys, @rivers.valleys, @drainage)
 
   brush.tilt(edit @ground, high_side)
