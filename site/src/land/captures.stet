@@ -4,6 +4,7 @@ import ./grid { Cell, cell_count, cells_per_km, columns, distance_squared, three
 import ./ground { meter, sea_level }
 import ./lakes { Lakes }
 import ./landscape { years_per_tick }
+import ./packing { Packed }
 import ./rivers { RiverId, Rivers, is_upland, naming_area }
 import ./valleys { Valleys }
 
@@ -421,4 +422,23 @@ fn is_tug_of_war(earlier: Capture, theft: Theft, tick: Int) -> Bool {
     and distance_squared(earlier.elbow, theft.elbow) < tug_distance * tug_distance
     and tick - earlier.tick < tug_ticks
     and theft.area < earlier.area * 2
+}
+
+pub type PackedCaptures {
+  latest: List<Capture>,
+  owners: Packed,
+  pub readonly original: ProofOnly<Captures>,
+}
+  claim @latest == @original.latest and @owners.valleys() == @original.owners
+
+pub fn Captures.pack(self) -> PackedCaptures {
+  claim identical(result.original, self)
+
+  PackedCaptures { latest: @latest, owners: Packed.of_valleys(@owners), original: proof_only(self) }
+}
+
+pub fn PackedCaptures.unpack(self) -> Captures {
+  claim identical(result, @original)
+
+  Captures { latest: @latest, owners: @owners.valleys() }
 }

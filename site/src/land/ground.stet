@@ -1,6 +1,7 @@
 // What the land is made of. Other modules can change a Ground only through these methods, so no
 // rule of erosion, however it's written, can create or lose a grain.
 import ./grid { Cell, PerCell, cell_count }
+import ./packing { Packed }
 
 // Amounts are thicknesses in millimeters over one cell, and heights count from the deepest seabed.
 pub const meter = 1000
@@ -73,4 +74,37 @@ pub fn Ground.carry(edit self, from: Cell, to: Cell, amount: Size) {
   carried = min(amount, @silt[from])
   @silt[from] -= carried
   @silt[to] += carried
+}
+
+pub type PackedGround {
+  rock: Packed,
+  soil: Packed,
+  silt: Packed,
+  starting: Int,
+  raised: Size,
+  pub readonly original: ProofOnly<Ground>,
+}
+  claim @rock.unpack() == @original.rock and @soil.unpack() == @original.soil
+  claim @silt.unpack() == @original.silt
+  claim @starting == @original.starting and @raised == @original.raised
+
+pub fn Ground.pack(self) -> PackedGround {
+  claim identical(result.original, self)
+
+  (rock, soil, silt) = (Packed(@rock), Packed(@soil), Packed(@silt))
+  PackedGround {
+    rock,
+    soil,
+    silt,
+    starting: @starting,
+    raised: @raised,
+    original: proof_only(self),
+  }
+}
+
+pub fn PackedGround.unpack(self) -> Ground {
+  claim identical(result, @original)
+
+  (rock, soil, silt) = (@rock.unpack(), @soil.unpack(), @silt.unpack())
+  Ground { rock, soil, silt, starting: @starting, raised: @raised }
 }

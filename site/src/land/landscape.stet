@@ -1,13 +1,14 @@
 // The whole world, and the order in which things happen to it. Nothing here needs a GPU.
 import ./brush { Side, Stroke }
-import ./captures { Captures, leaves_channel }
+import ./captures { Captures, PackedCaptures, leaves_channel }
 import ./drainage { Drainage }
 import ./erosion { Hardness }
 import ./grid { PerCell, cell_count }
-import ./ground { Ground, meter, sea_level }
+import ./ground { Ground, PackedGround, meter, sea_level }
 import ./lakes { Lakes }
+import ./packing { Packed }
 import ./plateau { Plateau }
-import ./rivers { Rivers }
+import ./rivers { PackedRivers, Rivers }
 import ./scars { Scars }
 import ./sea
 import ./trades { has_no_trade }
@@ -30,6 +31,7 @@ pub type Landscape {
 }
   // The basins are always those of the ground as it is now.
   claim every cell in 0..cell_count { @drainage.heights[cell] == @ground.height(cell) }
+  claim identical(@drainage, Drainage(@ground.heights()))
   // So are the rivers, and a basin of 3 km² has a name unless they've run out.
   claim @rivers.fit(@drainage) and @rivers.name_large_basins(@drainage)
 
@@ -130,5 +132,67 @@ spec fn Landscape.has_marked_turns(self, before: Drainage, lakes: Lakes) -> Bool
     if leaves_channel(before, lakes, @drainage, cell) {
       @scars.mark(cell, before) and @scars.run_on(cell, before, @drainage)
     }
+  }
+}
+
+// A landscape that's put away for later, in a small part of its memory. Its drainage is left out,
+// since that follows from the ground. Its flows are nearly the drainage's areas, so `extra_flows`
+// has only what storms and lakes add.
+pub type PackedLandscape {
+  ground: PackedGround,
+  hardness: Packed,
+  lakes: Lakes,
+  extra_flows: Packed,
+  rivers: PackedRivers,
+  captures: PackedCaptures,
+  scars: Scars,
+  weather: Weather,
+  ticks: Int,
+  pub readonly original: ProofOnly<Landscape>,
+}
+  claim identical(@ground.original, @original.ground)
+    and @hardness.unpack() == @original.hardness.map(points => Size(points))
+  claim identical(@lakes, @original.lakes) and @extra_flows.unpack() == @original.extra_flows()
+  claim identical(@rivers.original, @original.rivers)
+  claim identical(@captures.original, @original.captures) and identical(@scars, @original.scars)
+  claim identical(@weather, @original.weather) and @ticks == @original.ticks
+
+fn Landscape.extra_flows(self) -> PerCell<Size> {
+  List.filled_by(cell_count, cell => @flows[cell] - @drainage.areas[cell])
+}
+
+pub fn Landscape.pack(self) -> PackedLandscape {
+  claim identical(result.original, self)
+
+  PackedLandscape {
+    ground: @ground.pack(),
+    hardness: Packed(@hardness.map(points => Size(points))),
+    lakes: @lakes,
+    extra_flows: Packed(@extra_flows()),
+    rivers: @rivers.pack(),
+    captures: @captures.pack(),
+    scars: @scars,
+    weather: @weather,
+    ticks: @ticks,
+    original: proof_only(self),
+  }
+}
+
+pub fn PackedLandscape.unpack(self) -> Landscape {
+  claim identical(result, @original)
+
+  (ground, extra_flows) = (@ground.unpack(), @extra_flows.unpack())
+  drainage = Drainage(ground.heights())
+  Landscape {
+    flows: List.filled_by(cell_count, cell => drainage.areas[cell] + extra_flows[cell]),
+    ground,
+    hardness: @hardness.unpack().map(points => Hardness(points)),
+    drainage,
+    lakes: @lakes,
+    rivers: @rivers.unpack(),
+    captures: @captures.unpack(),
+    scars: @scars,
+    weather: @weather,
+    ticks: @ticks,
   }
 }

@@ -176,3 +176,19 @@ test "when the Sorrel robs the Speedwell, the scar runs all the way down the old
   expect land.scars.by_cell.keys().filter(cell => land.scars.by_cell.get(cell)?.tick == land.ticks)
     == course
 }
+
+test "a landscape comes out of its packing as it went in" {
+  set_time_limit(5m)
+  var land = Landscape.from_seed(13)
+  expect land.pack().unpack() == land
+  for tool in Tool.all {
+    land.touch(Stroke {
+      tool,
+      path: [center(cell_at(120, 60)), center(cell_at(120, 130))],
+      seconds: 0.1,
+    })
+
+    land.tick()
+    expect land.pack().unpack() == land
+  }
+}

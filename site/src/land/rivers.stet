@@ -3,6 +3,7 @@
 import ./drainage { Drainage, area_at_end_is_basin, ends_are_found_downhill, way_down_has_one_end }
 import ./grid { Cell, PerCell, cell_count, center, three_square_km }
 import ./ground { meter, sea_level }
+import ./packing { Packed }
 import ./trades {
   Partners, are_swapped, find_partners, has_no_trade, is_trade, swap_valleys,
   swapping_leaves_no_trade, trader_has_most,
@@ -830,4 +831,44 @@ fn anchor_above(start: Cell, area: Int, drainage: Drainage) -> Cell {
   }
 
   anchor
+}
+
+pub type PackedRivers {
+  flowing: List<River>,
+  merged: List<River>,
+  gone: List<RiverId>,
+  valleys: Packed,
+  traded: Packed?,
+  former_colors: PerRiver<RiverId>,
+  pub readonly original: ProofOnly<Rivers>,
+}
+  claim @flowing == @original.flowing and @merged == @original.merged and @gone == @original.gone
+  claim @valleys.valleys() == @original.valleys and @traded?.valleys() == @original.traded
+  claim @former_colors == @original.former_colors
+
+pub fn Rivers.pack(self) -> PackedRivers {
+  claim identical(result.original, self)
+
+  PackedRivers {
+    flowing: @flowing,
+    merged: @merged,
+    gone: @gone,
+    valleys: Packed.of_valleys(@valleys),
+    traded: @traded.map(traded => Packed.of_valleys(traded)),
+    former_colors: @former_colors,
+    original: proof_only(self),
+  }
+}
+
+pub fn PackedRivers.unpack(self) -> Rivers {
+  claim identical(result, @original)
+
+  Rivers {
+    flowing: @flowing,
+    merged: @merged,
+    gone: @gone,
+    valleys: @valleys.valleys(),
+    traded: @traded?.valleys(),
+    former_colors: @former_colors,
+  }
 }

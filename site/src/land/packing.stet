@@ -1,0 +1,54 @@
+// A number for each cell, in a small part of the memory that a list takes. Neighbors are much
+// alike, so this keeps the difference from one to the next, and counts those that don't differ.
+import leb128
+import ./grid { PerCell, cell_count }
+import ./rivers { RiverId, river_limit }
+import ./valleys { Valleys }
+
+pub type Packed { bytes: List<u8> }
+
+pub fn Packed.new(numbers: PerCell<Size>) -> Packed {
+  claim result.unpack() == numbers
+
+  var bytes = List<u8>(), last = 0, cell = 0
+  while cell < cell_count {
+    leb128.put_zigzag(edit bytes, numbers[cell] - last)
+    cell += 1
+    if numbers[cell - 1] == last {
+      run = numbers[cell..].find_where(number => number != last) else (cell_count - cell)
+      leb128.put_zigzag(edit bytes, run)
+      cell += run
+    }
+
+    last = numbers[cell - 1]
+  }
+
+  // A list that has grown has room to spare, and its copy has none.
+  packed = Packed { bytes: copy bytes }
+  if packed.unpack() != numbers { panic("packing changed a number") }
+  packed
+}
+
+pub fn Packed.unpack(self) -> PerCell<Size> {
+  var numbers = List<Size>(), last = 0, at = 0
+  while numbers.size < cell_count {
+    difference = read_number(@bytes, edit at)
+    last += difference
+    numbers.push(last)
+    if difference == 0 { numbers.grow_by(read_number(@bytes, edit at), last) }
+  }
+
+  numbers
+}
+
+fn read_number(bytes: [u8], edit at: Int) -> Int {
+  leb128.from_zigzag(leb128.read(bytes, edit at) else panic("the bytes end too soon"))
+}
+
+pub fn Packed.of_valleys(valleys: Valleys) -> Packed {
+  claim result.valleys() == valleys
+
+  Packed(valleys.map(owner => Size(owner else river_limit)))
+}
+
+pub fn Packed.valleys(self) -> Valleys { @unpack().map(number => RiverId.of(number)) }
