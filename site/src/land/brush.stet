@@ -47,7 +47,7 @@ pub fn Stroke.apply(
 }
 
 // Places along the path, at most a cell apart, so that a fast drag leaves no gaps.
-fn Stroke.dabs(self) -> List<Vec2> {
+pub fn Stroke.dabs(self) -> List<Vec2> {
   var dabs: List<Vec2> = @path[..min(@path.size, 1)]
   for k in 1..@path.size {
     (from, to) = (@path[k - 1], @path[k])

@@ -1,0 +1,35 @@
+// The things that can happen to an island. Each always does the same to the same land, so a list of
+// them is enough to make any moment again.
+import ../land/brush { Side, Stroke }
+import ../land/landscape { Landscape }
+
+// One use of a tool is a run of strokes, and the first of them is marked.
+pub type Change = tick | tilt(Side) | stroke(Frozen<Stroke>, is_first: Bool)
+
+pub fn Change.apply(self, edit land: Landscape) {
+  match self {
+    :tick => land.tick()
+    :tilt(side) => land.tilt(side)
+    :stroke(stroke, _) => land.touch(stroke.value)
+  }
+}
+
+// An act is a tilt, or one use of a tool from press to release.
+pub fn Change.starts_act(self) -> Bool { self is :tilt(_) | :stroke(_, true) }
+
+// About how many ticks could be worked out in the time that this takes.
+pub fn Change.effort(self) -> Int {
+  if self is :stroke(stroke, _) { 1 + stroke.value.dabs().size / 64 } else { 1 }
+}
+
+// The island after these changes, found the slow way.
+pub spec fn replayed(island: Int, changes: [Change]) -> Landscape {
+  last = changes.last() else return Landscape.from_seed(island)
+  last.applied_to(replayed(island, changes[..changes.size - 1]))
+}
+
+fn Change.applied_to(self, land: Landscape) -> Landscape {
+  var after = copy land
+  @apply(edit after)
+  after
+}
