@@ -17,6 +17,12 @@ pub fn Player.new(island: Int) -> Player {
   Player { lesson: Lesson(island, land), land }
 }
 
+pub fn Player.resume(take lesson: Lesson, shown: Size) -> Player {
+  require shown <= lesson.changes.size
+
+  Player { shown, reached: lesson.start_for(shown), land: lesson.land_at_start_for(shown), lesson }
+}
+
 pub fn Player.go_to(edit self, moment: Size) {
   require moment <= @lesson.changes.size
 
