@@ -3,8 +3,17 @@
 import ../land/brush { Side, Stroke }
 import ../land/landscape { Landscape }
 
+// A stroke has no more points than this, so that no one change takes long.
+pub const most_points = 100
+
+// The page makes no other kind. Another could make a tool panic, or hold up the page for hours.
+pub type Drawn = Stroke
+  where it.path.size <= most_points
+    and 0 <= it.seconds <= 1
+    and it.path.all(at => at.x.abs() <= 1e9 and at.y.abs() <= 1e9)
+
 // One use of a tool is a run of strokes, and the first of them is marked.
-pub type Change = tick | tilt(Side) | stroke(Frozen<Stroke>, is_first: Bool)
+pub type Change = tick | tilt(Side) | stroke(Frozen<Drawn>, is_first: Bool)
 
 pub fn Change.apply(self, edit land: Landscape) {
   match self {

@@ -1,6 +1,6 @@
 // All that a teacher can do with a lesson: act, look back, undo and redo.
-import ../land/brush { Side, Stroke }
-import ./change { Change }
+import ../land/brush { Side }
+import ./change { Change, Drawn }
 import ./lesson { Lesson, Line }
 import ./player { Player }
 
@@ -64,7 +64,7 @@ pub fn Classroom.tilt(edit self) -> Side {
 
 // A stroke starts an act if it's the first since the press. So it does if the class has gone
 // somewhere else meanwhile, since it then has a future of its own to drop.
-pub fn Classroom.touch(edit self, take stroke: Stroke, is_first: Bool) {
+pub fn Classroom.touch(edit self, take stroke: Drawn, is_first: Bool) {
   @act(:stroke(Frozen.of(stroke), is_first: is_first or not @is_using_tool))
   @is_using_tool = true
 }

@@ -1,6 +1,6 @@
 import random
 import shading { vec2 }
-import ../land/brush { Tool }
+import ../land/brush { Stroke, Tool }
 import ../land/landscape { Landscape }
 import ../land/rivers { names }
 import ../panel/ledger { Ledger }
@@ -106,7 +106,7 @@ test "whatever the teacher does, the lesson is that of a model that keeps every 
         _ = room.tilt()
       }
       2 | 3 => for is_first in [true, false] {
-        stroke = Stroke { ..dab(40 + dice.below(170)), tool: Tool.all[dice.below(5)] }
+        stroke: Drawn = Stroke { ..dab(40 + dice.below(170)), tool: Tool.all[dice.below(5)] }
         plain.add(:stroke(Frozen.of(stroke), is_first))
         room.touch(stroke, is_first)
       }

@@ -3,6 +3,9 @@ import ../land/captures { Capture }
 import ../land/landscape { Landscape, PackedLandscape }
 import ./change { Change }
 
+pub const island_count = 1_000_000
+pub type Island = Int where 0 <= it < island_count
+
 // A line of the log, and the moment just before the change that made it.
 pub data Line { capture: Capture, before: Size }
 
@@ -19,7 +22,7 @@ const recent_spacing = 25
 const most_recent = 6
 
 pub type Lesson {
-  pub readonly island: Int,
+  pub readonly island: Island,
   pub readonly changes: List<Change> = [],
   pub readonly lines: List<Line> = [],
   checkpoints: List<Checkpoint>,
@@ -27,7 +30,7 @@ pub type Lesson {
 }
 
 // Takes a lesson's island before anything has happened to it.
-pub fn Lesson.new(island: Int, land: Landscape) -> Lesson {
+pub fn Lesson.new(island: Island, land: Landscape) -> Lesson {
   Lesson { island, checkpoints: [Checkpoint { moment: 0, land: Frozen.of(land.pack()) }] }
 }
 
@@ -80,8 +83,9 @@ pub fn Lesson.drop_after(edit self, moment: Size) {
 // The latest one that's no later than the moment.
 fn Lesson.checkpoint_for(self, moment: Size) -> Checkpoint {
   (@checkpoints + @recent)
-    .filter(checkpoint => checkpoint.moment <= moment)
-    .max_by(checkpoint => checkpoint.moment) else panic("year 0 has a checkpoint")
+      .filter(checkpoint => checkpoint.moment <= moment)
+      .max_by(checkpoint => checkpoint.moment)
+    else panic("year 0 has a checkpoint")
 }
 
 // The latest moment, up to this one, whose land is at hand.

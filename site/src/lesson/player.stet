@@ -1,7 +1,7 @@
 // Shows one moment of a lesson at a time, and adds to the lesson as it's played or acted on.
 import ../land/landscape { Landscape }
 import ./change { Change }
-import ./lesson { Lesson }
+import ./lesson { Island, Lesson }
 
 // Going to a moment takes a while, so `land` is that of the moment `reached`, until it has caught
 // up with the one to be `shown`.
@@ -12,7 +12,7 @@ pub type Player {
   pub readonly land: Landscape,
 }
 
-pub fn Player.new(island: Int) -> Player {
+pub fn Player.new(island: Island) -> Player {
   land = Landscape.from_seed(island)
   Player { lesson: Lesson(island, land), land }
 }

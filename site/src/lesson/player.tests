@@ -1,11 +1,12 @@
 import random
 import shading { vec2 }
 import ../land/captures { Capture }
+import ./change { Drawn }
 import ../land/brush { Side, Stroke, Tool }
 
 pub fn drawn_change(edit dice: random.Rng) -> Change {
   path = List.filled_by(2, _ => vec2(F32(40 + dice.below(176)), F32(30 + dice.below(132))))
-  stroke = Stroke { tool: Tool.all[dice.below(5)], path, seconds: 0.1 }
+  stroke: Drawn = Stroke { tool: Tool.all[dice.below(5)], path, seconds: 0.1 }
   match dice.below(20) {
     0 => :tilt(Side.all[dice.below(4)])
     1..=4 => :stroke(Frozen.of(stroke), is_first: dice.below(2) == 0)

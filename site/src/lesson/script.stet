@@ -1,0 +1,77 @@
+// A lesson as it's saved: its island and its acts, and nothing of the land. Opening one makes those
+// changes again, so no file can bring in ground that the rules couldn't have made.
+import bytes { Bytes }
+import crc
+import ./change { Change }
+import ./lesson { Island }
+import ./player { Player }
+
+pub const signature = "Rivers Stealing Rivers, lesson 1\n"
+
+// The lesson has `length` changes. Those that aren't in `acts`, by the moment before, are ticks.
+pub data Script { island: Island, length: Size, acts: Map<Size, Change>, shown: Size }
+  where shown <= length and acts.all((moment, _) => moment < length)
+
+Script is Bytes
+
+pub fn Script.new(player: Player) -> Script {
+  var acts = Map<Size, Change>()
+  for moment, change in player.lesson.changes {
+    if change is not :tick { acts[moment] = change }
+  }
+
+  Script {
+    island: player.lesson.island,
+    length: player.lesson.changes.size,
+    acts,
+    shown: player.shown,
+  }
+}
+
+fn Script.change_at(self, moment: Size) -> Change { @acts.get(moment) else :tick }
+
+// A file has the signature, a checksum of the rest, and then the script.
+pub fn Script.to_file(self) -> List<u8> {
+  body = bytes.encode(self)
+  var file = concat([signature])
+  file.put_le32(crc.crc32(0, body))
+  file + body
+}
+
+// It's none if the file is cut short, damaged or no lesson.
+pub fn Script.from_file(file: [u8]) -> Script? {
+  rest = try file.strip_prefix(signature)
+  if try rest.le32(0) != crc.crc32(0, rest[4..]) { return none }
+  bytes.try_decode<Script>(rest[4..])
+}
+
+// A script that's being played through, to find its lines and make its checkpoints.
+pub type Rehearsal { script: Script, player: Player }
+
+pub fn Rehearsal.new(take script: Script) -> Rehearsal {
+  Rehearsal { player: Player(script.island), script }
+}
+
+pub fn Rehearsal.is_done(self) -> Bool { @player.shown >= @script.length }
+
+// From 0 to 1.
+pub fn Rehearsal.progress(self) -> F64 { F64(@player.shown) / F64(max(@script.length, 1)) }
+
+pub fn Rehearsal.go_on(edit self, effort: Int) {
+  var spent = 0
+  while spent < effort and not @is_done() {
+    change = @script.change_at(@player.shown)
+    spent += change.effort()
+    @player.record(change)
+  }
+}
+
+// The whole lesson, at the moment when it was saved.
+pub fn Rehearsal.finish(take self) -> Player {
+  require @is_done()
+
+  Rehearsal { script, player } = take self
+  var finished = player
+  finished.go_to(script.shown)
+  finished
+}

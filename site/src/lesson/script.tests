@@ -1,0 +1,101 @@
+import random
+import shading { vec2 }
+import ../land/brush { Stroke }
+import ./player { drawn_change }
+
+// The file of an island that's left alone until this year, and saved then.
+pub fn left_alone(island: Island, year: Int) -> List<u8> {
+  Script { island, length: year / 500, acts: Map(), shown: year / 500 }.to_file()
+}
+
+pub fn opened(file: [u8]) -> Player {
+  var rehearsal = Rehearsal(Script.from_file(file) else panic("it's refused"))
+  while not rehearsal.is_done() { rehearsal.go_on(10) }
+  var player = rehearsal.finish()
+  player.catch_up(1_000_000)
+  player
+}
+
+fn busy_lesson(length: Int) -> Player {
+  var dice = random.new(3), player = Player(999_999)
+  for _ in 0..length { player.record(drawn_change(edit dice)) }
+  player
+}
+
+test "a file opens at the moment when it was saved, with all of its future" {
+  set_time_limit(5m)
+  var player = busy_lesson(60)
+  end = copy player.land
+  player.go_to(37)
+  player.catch_up(1000)
+  var again = opened(Script(player).to_file())
+  expect again.shown == 37 and again.land == player.land
+  expect again.lesson.changes == player.lesson.changes and again.lesson.lines == player.lesson.lines
+  again.go_to(60)
+  again.catch_up(1000)
+  expect again.land == end
+}
+
+test "a file is refused if it's cut short anywhere, or has any bit changed or a byte added" {
+  set_time_limit(5m)
+  script = Script(busy_lesson(20))
+  file = script.to_file()
+  expect not script.acts.is_empty() and Script.from_file(file) == script and file.size < 400
+  expect Script.from_file(file + [0]) is none
+  for at in 0..file.size {
+    expect Script.from_file(file[..at]) is none
+    for bit in 0..8 {
+      var damaged = copy file
+      damaged[at] ^= u8(1 << bit)
+      expect Script.from_file(damaged) is none
+    }
+  }
+}
+
+// A script that need obey no rules, as someone might write by hand.
+data Forgery {
+  island: Int = 13,
+  length: Int = 3,
+  acts: Map<Int, ForgedAct> = Map(),
+  shown: Int = 1,
+}
+
+type ForgedAct = stroke(Stroke, is_first: Bool)
+Forgery is Bytes
+
+fn Forgery.to_file(self) -> List<u8> {
+  body = bytes.encode(self)
+  var file = concat([signature])
+  file.put_le32(crc.crc32(0, body))
+  file + body
+}
+
+fn with_stroke(take stroke: Stroke, moment: Int = 0) -> Forgery {
+  Forgery { acts: Map.of([stroke], it => (moment, ForgedAct.stroke(it, true))) }
+}
+
+test "a file with the right checksum is still refused if the page couldn't have written it" {
+  hill = Stroke { tool: :raise, path: [vec2(100, 96)], seconds: 0.1 }
+  expect Script.from_file(with_stroke(hill).to_file()) is not none
+  forgery = each(
+    Forgery { island: 1_000_000 },
+    Forgery { island: -1 },
+    Forgery { length: -1 },
+    Forgery { shown: 4 },
+    with_stroke(hill, moment: 3),
+    with_stroke(Stroke { ..hill, seconds: -1 }),
+    with_stroke(Stroke { ..hill, seconds: 1e30 }),
+    with_stroke(Stroke { ..hill, path: [vec2(F32.from_bits(0x7fc00000), 0)] }),
+    with_stroke(Stroke { ..hill, path: List.filled(101, vec2(1, 1)) }),
+  )
+  expect Script.from_file(forgery.to_file()) is none
+}
+
+test "the wildest strokes that a file may hold lose nothing" {
+  set_time_limit(5m)
+  paths = [List<shading.Vec2>(), [vec2(0, 0), vec2(256, 192)], [vec2(-1e9, 1e9), vec2(1e9, -1e9)]]
+  stroke = Stroke { tool: each(brush.Tool.all), path: each(paths), seconds: 1 }
+  ground = opened(Forgery { ..with_stroke(stroke), shown: 3 }.to_file()).land.ground
+  expect ground.rock.sum() + ground.soil.sum() + ground.silt.sum()
+    == ground.starting + ground.raised
+}
