@@ -2,14 +2,15 @@
 import shading { Vec2, vec2 }
 import ./land/brush { Tool }
 import ./land/grid { map_size }
+import ./lesson/change { most_points }
 import ./map/camera
 import ./map/strokes { Ring }
 
 pub var tool = Tool.raise
 pub var place: Vec2? = none
 
-// Where one tool was dragged.
-pub data Trail { tool: Tool, path: List<Vec2> }
+// Where one tool was dragged. The first trail of a press starts an act.
+pub data Trail { tool: Tool, path: List<Vec2>, is_first: Bool = false }
 
 type Press = pointer(id: Int) | space_bar
 
@@ -75,17 +76,22 @@ fn place_of(event: PointerEvent) -> Vec2 {
 fn put_down(by: Press, at: Vec2) {
   if @pressing is not none { return }
   (@pressing, @place) = (by, at)
-  @trails.push(Trail { tool: @tool, path: [at] })
+  @trails.push(Trail { tool: @tool, path: [at], is_first: true })
 }
 
 fn move_to(at: Vec2) {
   @place = at
-  if @pressing is not none { @trails[@trails.size - 1].path.push(at) }
+  if @pressing is none { return }
+  if @trails[@trails.size - 1].path.size == most_points { @trails += next_trail() }
+  @trails[@trails.size - 1].path.push(at)
 }
 
 fn lift(by: Press) {
   if @pressing == by { @pressing = none }
 }
+
+// Ends any use of the tool, though its button or key is still down.
+pub fn let_go() { @pressing = none }
 
 pub fn take_trails() -> List<Trail> { replace(edit @trails, next_trail()) }
 

@@ -19,6 +19,16 @@ pub fn open_map() -> BrowserTab {
   tab
 }
 
+// Without a GPU no time passes, but all else that a lesson does is much quicker to test.
+pub fn open_without_map() -> BrowserTab {
+  tab = open_blank_tab()
+  tab.resize(1180, 680)
+  tab.set_frame_rate(10)
+  tab.visit("/")
+  wait(500ms)
+  tab
+}
+
 pub fn draw(tab: BrowserTab) {
   tab.set_gpu_drawing(true)
   wait(200ms)

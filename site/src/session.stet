@@ -4,8 +4,10 @@ import gpu
 import graphics
 import widgets/toasts
 import ./hand { Trail }
-import ./land/brush { Side, Stroke }
+import ./land/brush { Stroke }
 import ./land/grid { cell_under }
+import ./lesson/lesson { Island, island_count }
+import ./lesson/outline { Outline }
 import ./map/chart { Chart }
 import ./panel/journey { Journey }
 import ./panel/report { Report }
@@ -22,30 +24,35 @@ pub type GpuState = looking | missing | found(Int)
 
 pub var gpu_state = GpuState.looking
 pub var latest_report: Report? = none
+pub var latest_outline = Outline {}
 pub var traced: Journey? = none
 var screen: HTMLCanvasElement? = none
 
 pub var is_paused = false
 pub var is_fast = false
-live ticks_per_second = if @is_paused { 0.0 } else if @is_fast { 40.0 } else { 10.0 }
+live ticks_per_second = if @is_fast { 40.0 } else { 10.0 }
 
 // Only the task that holds the world can change it, so handlers leave their requests here, in
 // the order that they came.
-type Request = stroke(Trail) | tilt(Side) | new_plateau(seed: Int)
+type Request = stroke(Trail) | tilt | start(Island) | undo | redo
 var requests: List<Request> = []
-var tilt_count = 0
 
 pub fn toggle_pause() { @is_paused = not @is_paused }
 
 pub fn toggle_fast() { @is_fast = not @is_fast }
 
-pub fn start_over() { ask(:new_plateau(Random.below(1_000_000))) }
+pub fn start_over() { ask(:start(Random.below(island_count))) }
 
-pub fn tilt() {
-  side = Side.all[@tilt_count % Side.all.size]
-  @tilt_count += 1
-  ask(:tilt(side))
-  toasts.show("The island rises, most of all in the {side.name}.")
+pub fn tilt() { ask(:tilt) }
+
+pub fn undo() { ask_to_leave(:undo) }
+
+pub fn redo() { ask_to_leave(:redo) }
+
+// A tool that was still held would at once drop the future of the moment that's gone to.
+fn ask_to_leave(take request: Request) {
+  hand.let_go()
+  ask(request)
 }
 
 fn ask(take request: Request) {
@@ -79,21 +86,19 @@ task find_gpu {
   }
 }
 
-// The land is kept here, outside the GPU, so a lesson's work outlasts the loss of one.
+// The lesson is kept here, outside the GPU, so it outlasts the loss of one.
 task play {
   run while @screen is some(canvas)
 
   var world = World(first_seed)
-  loop {
-    await until @gpu_state is :found(_)
-    await play_until_gpu_is_lost(edit world, canvas)
-  }
+  loop { await play_until_gpu_changes(edit world, canvas) }
 }
 
-fn play_until_gpu_is_lost(edit world: World, canvas: HTMLCanvasElement) {
+// Without a GPU, the lesson still does as it's asked, but time doesn't pass.
+fn play_until_gpu_changes(edit world: World, canvas: HTMLCanvasElement) {
   this_gpu = @gpu_state
-  var chart = Chart(world.snapshot()), backlog = Backlog {}
-  @latest_report = world.report()
+  var chart: Chart? = if this_gpu is :found(_) { Chart(world.snapshot()) } else { none }
+  var backlog = Backlog {}, news = News.jumped
   var last_frame = await Window.next_frame()
   loop {
     now = await Window.next_frame()
@@ -102,18 +107,37 @@ fn play_until_gpu_is_lost(edit world: World, canvas: HTMLCanvasElement) {
     // A hidden tab gets no frames, so the gap is limited.
     seconds = min((now - last_frame) / 1000.0, 0.1)
     last_frame = now
-    was_asked = backlog.obey(edit world, seconds)
-    has_ticked = backlog.tick(edit world, seconds * @ticks_per_second)
-    if was_asked or has_ticked {
-      chart.follow(world.snapshot())
-      @latest_report = world.report()
+    news.add(backlog.obey(edit world, seconds))
+
+    // The map stays as it was until the moment that was asked for is ready.
+    has_caught_up = world.catch_up()
+    if has_caught_up and chart is not none and not @is_paused {
+      news.add(backlog.tick(edit world, seconds * @ticks_per_second))
     }
 
+    if news != :nothing { @latest_outline = world.outline() }
+    if not has_caught_up { continue }
+
+    if news != :nothing { @latest_report = world.report() }
     @traced = journey_under_pointer(world)
-    graphics.resize_to_display(canvas)
-    chart.animate(F32(seconds))
-    chart.draw(canvas, hand.rings(), @traced?.waypoints.map(point => point.reach) else [])
+    if edit chart is some(shown) { draw(edit shown, canvas, world, news, seconds) }
+    news = :nothing
   }
+}
+
+// What has become of the land since it was last shown.
+type News = nothing | changed | jumped
+
+fn News.add(edit self, more: News) {
+  if Int(more) > Int(self) { self = more }
+}
+
+fn draw(edit chart: Chart, canvas: HTMLCanvasElement, world: World, news: News, seconds: F64) {
+  if news == :changed { chart.follow(world.snapshot()) }
+  if news == :jumped { chart.jump_to(world.snapshot()) }
+  graphics.resize_to_display(canvas)
+  chart.animate(F32(seconds))
+  chart.draw(canvas, hand.rings(), @traced?.waypoints.map(point => point.reach) else [])
 }
 
 fn journey_under_pointer(world: World) -> Journey? {
@@ -123,27 +147,33 @@ fn journey_under_pointer(world: World) -> Journey? {
 // The time that has passed on the page, and that the world hasn't yet been given.
 data Backlog { ticks: F64 = 0.0, hand_seconds: F64 = 0.0 }
 
-// This and `tick` return whether they changed the world.
-fn Backlog.obey(edit self, edit world: World, seconds: F64) -> Bool {
+fn Backlog.obey(edit self, edit world: World, seconds: F64) -> News {
   @hand_seconds += seconds
-  if @hand_seconds < stroke_seconds { return false }
+  if @hand_seconds < stroke_seconds { return :nothing }
   held = F32(replace(edit @hand_seconds, 0.0))
-  asked = take_requests()
-  for request in asked {
-    match request {
-      :stroke(trail) => world.touch(Stroke { tool: trail.tool, path: trail.path, seconds: held })
-      :tilt(side) => world.tilt(side)
-      :new_plateau(seed) => world = World(seed)
+  var news = News.nothing
+  for request in take_requests() { news.add(carry_out(request, edit world, held)) }
+  news
+}
+
+fn carry_out(request: Request, edit world: World, held: F32) -> News {
+  match request {
+    :stroke(trail) =>
+      world.touch(Stroke { tool: trail.tool, path: trail.path, seconds: held }, trail.is_first)
+    :tilt => toasts.show("The island rises, most of all in the {world.tilt().name}.")
+    :start(island) => world.start(island)
+    :undo | :redo => {
+      if not (if request is :undo { world.undo() } else { world.redo() }) { return :nothing }
+      @is_paused = true
     }
   }
 
-  not asked.is_empty()
+  if request is :stroke(_) | :tilt | :start(_) { :changed } else { :jumped }
 }
 
-fn Backlog.tick(edit self, edit world: World, ticks: F64) -> Bool {
+fn Backlog.tick(edit self, edit world: World, ticks: F64) -> News {
   @ticks += ticks
   count = @ticks.floor().to_int_clamped()
-  for _ in 0..count { world.tick() }
   @ticks -= F64(count)
-  count > 0
+  if world.play(count) { :changed } else { :nothing }
 }

@@ -1,7 +1,7 @@
 import random
 import shading { Vec2, vec2 }
 import test_tabs { BrowserTab, css, wait }
-import ./looking { open_map, point_at }
+import ./looking { open_map, open_without_map, point_at }
 
 with test_tabs
 
@@ -78,4 +78,40 @@ test "hills, digs and tilts do the same however fast they come, even while the G
   work(hurried, seed, 0s)
   wait(if is_gpu_lost { 3s } else { 200ms })
   expect hurried.texts(css("dd, .fate")) == figures
+}
+
+fn raised_after(tab: BrowserTab, keys: Str) -> Text {
+  tab.press(keys)
+  wait(200ms)
+  raised(tab)
+}
+
+test "two tilts are undone one at a time, and redone" {
+  tab = open_without_map()
+  expect raised_after(tab, "ctrl+z") == "0.0" and tab.attribute("Pause", "aria-pressed") == "false"
+  expect ["t", "t"].map(keys => raised_after(tab, keys)) == ["585.9", "1,064.6"]
+  expect List.filled_by(3, _ => raised_after(tab, "ctrl+z")) == ["585.9", "0.0", "0.0"]
+  expect tab.attribute("Pause", "aria-pressed") == "true"
+  expect tab.is_disabled("Undo") and tab.is_enabled("Redo")
+  tab.click("Redo")
+  expect raised_after(tab, "ctrl+shift+z") == "1,064.6"
+  expect tab.is_enabled("Undo") and tab.is_disabled("Redo")
+}
+
+test "one Undo takes back a whole drag, and ends one that's under way" {
+  set_time_limit(16m)
+  tab = open_without_map()
+  click_at(tab, vec2(100, 96))
+  wait(200ms)
+  hill = raised(tab)
+  tab.pointer_down()
+  wait(300ms)
+
+  // That's more points in one frame than a stroke may have.
+  for k in 0..120 { point_at(tab, vec2(F32(60 + k), 96)) }
+  wait(300ms)
+  expect raised(tab) != hill and raised_after(tab, "ctrl+z") == hill
+  point_at(tab, vec2(90, 96))
+  wait(300ms)
+  expect raised(tab) == hill and tab.is_enabled("Redo")
 }

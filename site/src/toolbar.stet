@@ -5,7 +5,7 @@ import ./hand
 import ./land/brush { Tool }
 import ./session
 
-type Action = pick(Tool) | pause | hurry | tilt | start_over
+type Action = pick(Tool) | pause | hurry | tilt | start_over | undo | redo
 
 const commands: List<Command<Action>> = [
   Command { id: :pick(:raise), label: "Raise hills", keys: "1" },
@@ -17,6 +17,8 @@ const commands: List<Command<Action>> = [
   Command { id: :hurry, label: "Faster", keys: "f" },
   Command { id: :tilt, label: "Tilt", keys: "t" },
   Command { id: :start_over, label: "New island", keys: "shift+n" },
+  Command { id: :undo, label: "Undo", keys: "mod+z" },
+  Command { id: :redo, label: "Redo", keys: "mod+shift+z" },
 ]
 
 table icon_of(action: Action) -> icons.Drawing {
@@ -29,6 +31,8 @@ table icon_of(action: Action) -> icons.Drawing {
   :hurry         => icons.fast_forward
   :tilt          => icons.triangle_right
   :start_over    => icons.refresh_cw
+  :undo          => icons.undo_2
+  :redo          => icons.redo_2
 }
 
 table hint_of(action: Action) -> Str {
@@ -41,6 +45,8 @@ table hint_of(action: Action) -> Str {
   :hurry         => "Run four times as fast."
   :tilt          => "Lift the whole island on a slant, and wake its rivers."
   :start_over    => "Leave this island, and start on another."
+  :undo          => "Go back to just before the latest act, new island or opened file."
+  :redo          => "Reverse an Undo."
 }
 
 var listener = Listener()
@@ -57,6 +63,8 @@ fn perform(action: Action) {
     :hurry => session.toggle_fast()
     :tilt => session.tilt()
     :start_over => session.start_over()
+    :undo => session.undo()
+    :redo => session.redo()
   }
 }
 
@@ -69,7 +77,13 @@ pub view Toolbar() {
       }
     </div>
     <div class="segmented" role="group" aria-label="Time and the island">
-      for command in commands.filter(command => command.id is not :pick(_)) key command.label {
+      for command in commands.filter(command => command.id is :pause | :hurry | :tilt | :start_over)
+          key command.label {
+        <Button command={command}/>
+      }
+    </div>
+    <div class="segmented" role="group" aria-label="The lesson">
+      for command in commands.filter(command => command.id is :undo | :redo) key command.label {
         <Button command={command}/>
       }
     </div>
@@ -84,8 +98,16 @@ view Button(command: Command<Action>) {
     else => none
   }
 
+  // Unlike `disabled`, this leaves the keyboard's focus on an Undo that has just run out.
+  live is_idle = match command.id {
+    :undo => not session.latest_outline.can_undo
+    :redo => not session.latest_outline.can_redo
+    else => false
+  }
+
   <button
     aria-pressed={@is_on}
+    aria-disabled={@is_idle}
     data-tip={hint_of(command.id)}
     data-tip-keys={command.keys}
     data-tip-side="top"

@@ -3,7 +3,9 @@ import test_tabs { BrowserTab, css, open_tab, wait }
 import ./land/brush { Stroke }
 import ./land/grid { Cell, cell_at, center }
 import ./land/landscape { Landscape }
-import ./looking { brightness, color_of, drag, draw, is_open_ground, is_water, open_map, sample }
+import ./looking {
+  brightness, color_of, drag, draw, is_open_ground, is_water, open_map, open_without_map, sample,
+}
 import ./session
 
 with test_tabs
@@ -72,29 +74,43 @@ test "the keys pick tools and set the pace" {
 }
 
 test "each tilt lifts another side" {
-  tab = open_tab("/")
-  for side in ["north", "east"] {
+  tab = open_without_map()
+  for side in ["north", "east", "south", "west"] {
     tab.click("Tilt")
+    wait(200ms)
     expect tab.is_visible("The island rises, most of all in the {side}.")
   }
 }
 
 test "holding T tilts the island once" {
-  tab = open_tab("/")
+  tab = open_without_map()
   tab.key_down("t")
   tab.key_repeat("t")
+  wait(200ms)
   expect tab.is_visible("The island rises, most of all in the north.")
   expect not tab.is_visible("The island rises, most of all in the east.")
 }
 
 test "holding any command's key does just what pressing it does" {
-  keys = each(commands.map(command => command.keys))
-  (pressed, held) = (open_tab("/"), open_tab("/"))
+  keys = each(commands.map(command => command.keys.replace("mod", "ctrl")))
+  (pressed, held) = (open_without_map(), open_without_map())
+
+  // Undo and Redo each have two steps to take.
+  for tab in [pressed, held] {
+    for key in ["t", "t", "t", "t", "ctrl+z", "ctrl+z"] { tab.press(key) }
+  }
+
   pressed.press(keys)
   for key in keys.split('+') { held.key_down(key) }
+  wait(200ms)
+
+  // A new island is picked at random, so two tabs don't get the same one.
+  once = held.screen()
+  expect (once == pressed.screen()) == (keys != "shift+n")
   for _ in 0..3 {
     held.key_repeat(keys.cut_last('+').1 else keys)
-    expect held.screen() == pressed.screen()
+    wait(200ms)
+    expect held.screen() == once
   }
 }
 

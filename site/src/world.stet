@@ -1,24 +1,50 @@
-// The page's handle on the landscape. Everything behind these functions runs as Wasm, where a tick
-// is several times faster than in JavaScript.
-import ./land/brush { Side, Stroke }
+// The page's handle on the lesson. Everything behind these functions runs as Wasm, where a tick is
+// several times faster than in JavaScript.
+import ./land/brush { Side }
 import ./land/grid { Cell }
-import ./land/landscape { Landscape }
+import ./lesson/change { Drawn }
+import ./lesson/classroom { Classroom }
+import ./lesson/lesson { Island }
+import ./lesson/outline { Outline }
+import ./lesson/player { Player }
 import ./map/snapshot { Snapshot }
 import ./panel/journey { Journey }
 import ./panel/report { Report }
 
-pub unique type World { land: Landscape }
+// A call that has more to do stops after about this many ticks' work, so that the page stays live.
+const effort_per_call = 25
 
-export fn World.new(seed: Int) -> World { World { land: Landscape.from_seed(seed) } }
+pub unique type World { room: Classroom }
 
-export fn World.tick(edit self) { @land.tick() }
+export fn World.new(island: Island) -> World { World { room: Classroom(Player(island)) } }
 
-export fn World.touch(edit self, stroke: Stroke) { @land.touch(stroke) }
+// Returns whether that changed the land.
+export fn World.play(edit self, ticks: Int) -> Bool {
+  shown = @room.player.shown
+  @room.play(ticks, effort_per_call)
+  @room.player.shown != shown
+}
 
-export fn World.tilt(edit self, high_side: Side) { @land.tilt(high_side) }
+// Returns whether the land is now that of the moment to be shown.
+export fn World.catch_up(edit self) -> Bool {
+  @room.catch_up(effort_per_call)
+  @room.player.has_caught_up()
+}
 
-export fn World.snapshot(self) -> Snapshot { Snapshot(@land) }
+export fn World.touch(edit self, stroke: Drawn, is_first: Bool) { @room.touch(stroke, is_first) }
 
-export fn World.report(self) -> Report { Report(@land) }
+export fn World.tilt(edit self) -> Side { @room.tilt() }
 
-export fn World.journey_from(self, cell: Cell) -> Journey? { journey.from(@land, cell) }
+export fn World.start(edit self, island: Island) { @room.switch_to(Player(island)) }
+
+export fn World.undo(edit self) -> Bool { @room.undo() }
+
+export fn World.redo(edit self) -> Bool { @room.redo() }
+
+export fn World.outline(self) -> Outline { Outline(@room) }
+
+export fn World.snapshot(self) -> Snapshot { Snapshot(@room.player.land) }
+
+export fn World.report(self) -> Report { Report(@room.player.land) }
+
+export fn World.journey_from(self, cell: Cell) -> Journey? { journey.from(@room.player.land, cell) }

@@ -41,6 +41,11 @@ pub fn Chart.follow(edit self, snapshot: Snapshot) {
   @streams = gpu.Buffer.of(snapshot.streams)
 }
 
+// Shows another moment as it was, with nothing gliding or spreading from the one before.
+pub fn Chart.jump_to(edit self, snapshot: Snapshot) {
+  self = Chart { ..Chart(snapshot), time: @time }
+}
+
 pub fn Chart.animate(edit self, seconds: F32) {
   @time += seconds
   @terrain.glide(1 - exp(-seconds * 14))
