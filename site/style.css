@@ -25,6 +25,8 @@ main { display: grid; grid-template: "panel map" 1fr "panel tools" auto / 21.5re
 .toolbar .segmented { max-width: 100%; flex-wrap: wrap; justify-content: center; background: var(--ink); }
 .toolbar button { color: var(--mist); }
 .toolbar [aria-pressed="true"] { background: var(--paper); color: var(--ink); }
+.opening { width: 20rem; }
+.opening progress { width: 100%; margin-block: 0.5rem 1rem; }
 .toasts { --toasts-inset: 1rem 1rem auto auto; }
 
 @media (max-width: 56rem) {

@@ -4,6 +4,7 @@ import site
 import widgets/toasts
 import widgets/tooltips
 import ./hand
+import ./keeping
 import ./map/overlay { Overlay }
 import ./panel/panel { Panel }
 import ./session
@@ -42,6 +43,7 @@ view Page() {
       latest={session.latest_report}
       journey={session.traced else session.latest_report?.largest_river}
     />
+    <keeping.Progress/>
     <toasts.ToastList/>
     <tooltips.Tooltips/>
   </main>

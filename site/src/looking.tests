@@ -1,6 +1,6 @@
 // Helpers for page tests that look at the map.
 import shading { Vec2, vec2 }
-import test_tabs { BrowserTab, TestColor, css, open_blank_tab, wait }
+import test_tabs { BrowserTab, TestColor, becomes_true, css, open_blank_tab, wait }
 import ./land/captures { Capture }
 import ./land/grid { Cell, center, columns, steps }
 import ./land/landscape { Landscape }
@@ -28,6 +28,28 @@ pub fn open_without_map() -> BrowserTab {
   wait(500ms)
   tab
 }
+
+// Waits until the page has done all that it has been asked.
+pub fn settle(tab: BrowserTab) {
+  wait(200ms)
+  expect becomes_true(1m, () => tab.count(css("dialog, [aria-busy=true]")) == 0)
+  wait(200ms)
+}
+
+pub fn choose_file(tab: BrowserTab, file: [u8]) {
+  tab.add_file("a.lesson", "application/octet-stream", file)
+  tab.type(css("input[type=file]"), "a.lesson")
+}
+
+pub fn open_lesson(tab: BrowserTab, file: [u8]) {
+  choose_file(tab, file)
+  settle(tab)
+}
+
+pub fn year(tab: BrowserTab) -> Text { tab.texts(css(".year"))[0] }
+
+// Rock, soil, silt and their total, and then what there was at first, what was raised and theirs.
+pub fn ledger(tab: BrowserTab) -> List<Text> { tab.texts(css("dd")) }
 
 pub fn draw(tab: BrowserTab) {
   tab.set_gpu_drawing(true)

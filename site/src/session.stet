@@ -4,6 +4,7 @@ import gpu
 import graphics
 import widgets/toasts
 import ./hand { Trail }
+import ./keeping
 import ./land/brush { Stroke }
 import ./land/grid { cell_under }
 import ./lesson/lesson { Island, island_count }
@@ -34,7 +35,7 @@ live ticks_per_second = if @is_fast { 40.0 } else { 10.0 }
 
 // Only the task that holds the world can change it, so handlers leave their requests here, in
 // the order that they came.
-type Request = stroke(Trail) | tilt | start(Island) | undo | redo
+type Request = stroke(Trail) | tilt | start(Island) | undo | redo | save | open(File)
 var requests: List<Request> = []
 
 pub fn toggle_pause() { @is_paused = not @is_paused }
@@ -48,6 +49,10 @@ pub fn tilt() { ask(:tilt) }
 pub fn undo() { ask_to_leave(:undo) }
 
 pub fn redo() { ask_to_leave(:redo) }
+
+pub fn save() { ask(:save) }
+
+pub fn open(file: File) { ask_to_leave(:open(file)) }
 
 // A tool that was still held would at once drop the future of the moment that's gone to.
 fn ask_to_leave(take request: Request) {
@@ -102,12 +107,12 @@ fn play_until_gpu_changes(edit world: World, canvas: HTMLCanvasElement) {
   var last_frame = await Window.next_frame()
   loop {
     now = await Window.next_frame()
-    if @gpu_state != this_gpu { return }
 
     // A hidden tab gets no frames, so the gap is limited.
     seconds = min((now - last_frame) / 1000.0, 0.1)
     last_frame = now
-    news.add(backlog.obey(edit world, seconds))
+    news.add(await backlog.obey(edit world, seconds))
+    if @gpu_state != this_gpu { return }
 
     // The map stays as it was until the moment that was asked for is ready.
     has_caught_up = world.catch_up()
@@ -152,7 +157,7 @@ fn Backlog.obey(edit self, edit world: World, seconds: F64) -> News {
   if @hand_seconds < stroke_seconds { return :nothing }
   held = F32(replace(edit @hand_seconds, 0.0))
   var news = News.nothing
-  for request in take_requests() { news.add(carry_out(request, edit world, held)) }
+  for request in take_requests() { news.add(await carry_out(request, edit world, held)) }
   news
 }
 
@@ -164,6 +169,14 @@ fn carry_out(request: Request, edit world: World, held: F32) -> News {
     :start(island) => world.start(island)
     :undo | :redo => {
       if not (if request is :undo { world.undo() } else { world.redo() }) { return :nothing }
+      @is_paused = true
+    }
+    :save => {
+      keeping.download(world)
+      return :nothing
+    }
+    :open(file) => {
+      if not await keeping.open(edit world, file) { return :nothing }
       @is_paused = true
     }
   }

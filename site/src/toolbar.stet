@@ -1,5 +1,6 @@
 // The row of controls under the map.
 import icons { Icon }
+import uploads
 import widgets/shortcuts { Command, Listener }
 import ./hand
 import ./land/brush { Tool }
@@ -86,6 +87,11 @@ pub view Toolbar() {
       for command in commands.filter(command => command.id is :undo | :redo) key command.label {
         <Button command={command}/>
       }
+      <button on.click={session.save()}><Icon name={icons.download}/>"Save lesson"</button>
+      <uploads.FileButton multiple={false} on.files={for file in value { session.open(file) }}>
+        <Icon name={icons.folder_open}/>
+        "Open lesson"
+      </uploads.FileButton>
     </div>
   </footer>
 }

@@ -7,6 +7,7 @@ import ./lesson/classroom { Classroom }
 import ./lesson/lesson { Island }
 import ./lesson/outline { Outline }
 import ./lesson/player { Player }
+import ./lesson/script { Rehearsal, Script }
 import ./map/snapshot { Snapshot }
 import ./panel/journey { Journey }
 import ./panel/report { Report }
@@ -48,3 +49,23 @@ export fn World.snapshot(self) -> Snapshot { Snapshot(@room.player.land) }
 export fn World.report(self) -> Report { Report(@room.player.land) }
 
 export fn World.journey_from(self, cell: Cell) -> Journey? { journey.from(@room.player.land, cell) }
+
+export fn World.to_file(self) -> List<u8> { Script(@room.player).to_file() }
+
+// A file's lesson is played through apart from the world, which only takes it up once it's whole.
+pub unique type Opening { rehearsal: Rehearsal }
+
+export fn Opening.of(file: [u8]) -> Opening? {
+  Opening { rehearsal: Rehearsal(try Script.from_file(file)) }
+}
+
+// Returns how far it has got, from 0 to 1, or none once it's done.
+export fn Opening.go_on(edit self) -> F64? {
+  @rehearsal.go_on(effort_per_call)
+  if @rehearsal.is_done() { none } else { @rehearsal.progress() }
+}
+
+export fn World.take_up(edit self, take opening: Opening) {
+  Opening { rehearsal } = take opening
+  @room.switch_to(rehearsal.finish())
+}

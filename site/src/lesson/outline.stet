@@ -2,8 +2,14 @@
 // asked for.
 import ./classroom { Classroom }
 
-pub data Outline { can_undo: Bool = false, can_redo: Bool = false }
+pub data Outline { island: Int = 0, ticks: Int = 0, can_undo: Bool = false, can_redo: Bool = false }
 
 pub fn Outline.new(room: Classroom) -> Outline {
-  Outline { can_undo: room.can_undo(), can_redo: room.can_redo() }
+  (lesson, shown) = (room.player.lesson, room.player.shown)
+  Outline {
+    island: lesson.island,
+    ticks: lesson.changes[..shown].count(change => change is :tick),
+    can_undo: room.can_undo(),
+    can_redo: room.can_redo(),
+  }
 }
