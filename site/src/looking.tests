@@ -48,6 +48,8 @@ pub fn open_lesson(tab: BrowserTab, file: [u8]) {
 
 pub fn year(tab: BrowserTab) -> Text { tab.texts(css(".year"))[0] }
 
+pub fn when(tab: BrowserTab) -> Text { tab.texts(css(".when"))[0] }
+
 // Rock, soil, silt and their total, and then what there was at first, what was raised and theirs.
 pub fn ledger(tab: BrowserTab) -> List<Text> { tab.texts(css("dd")) }
 

@@ -26,6 +26,7 @@ pub type GpuState = looking | missing | found(Int)
 pub var gpu_state = GpuState.looking
 pub var latest_report: Report? = none
 pub var latest_outline = Outline {}
+pub var is_catching_up = false
 pub var traced: Journey? = none
 var screen: HTMLCanvasElement? = none
 
@@ -35,7 +36,16 @@ live ticks_per_second = if @is_fast { 40.0 } else { 10.0 }
 
 // Only the task that holds the world can change it, so handlers leave their requests here, in
 // the order that they came.
-type Request = stroke(Trail) | tilt | start(Island) | undo | redo | save | open(File)
+type Request =
+  | stroke(Trail)
+  | tilt
+  | start(Island)
+  | go_to_year(ticks: Int)
+  | undo
+  | redo
+  | save
+  | open(File)
+
 var requests: List<Request> = []
 
 pub fn toggle_pause() { @is_paused = not @is_paused }
@@ -45,6 +55,12 @@ pub fn toggle_fast() { @is_fast = not @is_fast }
 pub fn start_over() { ask(:start(Random.below(island_count))) }
 
 pub fn tilt() { ask(:tilt) }
+
+// The timeline's thumb stays where it's put, though the world hasn't heard yet.
+pub fn go_to_year(ticks: Int) {
+  (@is_paused, @latest_outline.ticks) = (true, ticks)
+  ask_to_leave(:go_to_year(ticks))
+}
 
 pub fn undo() { ask_to_leave(:undo) }
 
@@ -103,7 +119,8 @@ task play {
 fn play_until_gpu_changes(edit world: World, canvas: HTMLCanvasElement) {
   this_gpu = @gpu_state
   var chart: Chart? = if this_gpu is :found(_) { Chart(world.snapshot()) } else { none }
-  var backlog = Backlog {}, news = News.jumped
+  var backlog = Backlog {}, unshown = News.jumped
+  @latest_outline = world.outline()
   var last_frame = await Window.next_frame()
   loop {
     now = await Window.next_frame()
@@ -111,22 +128,23 @@ fn play_until_gpu_changes(edit world: World, canvas: HTMLCanvasElement) {
     // A hidden tab gets no frames, so the gap is limited.
     seconds = min((now - last_frame) / 1000.0, 0.1)
     last_frame = now
-    news.add(await backlog.obey(edit world, seconds))
+    var news = await backlog.obey(edit world, seconds)
     if @gpu_state != this_gpu { return }
 
     // The map stays as it was until the moment that was asked for is ready.
-    has_caught_up = world.catch_up()
-    if has_caught_up and chart is not none and not @is_paused {
+    @is_catching_up = not world.catch_up()
+    if chart is not none and not (@is_catching_up or @is_paused) {
       news.add(backlog.tick(edit world, seconds * @ticks_per_second))
     }
 
     if news != :nothing { @latest_outline = world.outline() }
-    if not has_caught_up { continue }
+    unshown.add(news)
+    if @is_catching_up { continue }
 
-    if news != :nothing { @latest_report = world.report() }
+    if unshown != :nothing { @latest_report = world.report() }
     @traced = journey_under_pointer(world)
-    if edit chart is some(shown) { draw(edit shown, canvas, world, news, seconds) }
-    news = :nothing
+    if edit chart is some(shown) { draw(edit shown, canvas, world, unshown, seconds) }
+    unshown = :nothing
   }
 }
 
@@ -167,6 +185,7 @@ fn carry_out(request: Request, edit world: World, held: F32) -> News {
       world.touch(Stroke { tool: trail.tool, path: trail.path, seconds: held }, trail.is_first)
     :tilt => toasts.show("The island rises, most of all in the {world.tilt().name}.")
     :start(island) => world.start(island)
+    :go_to_year(ticks) => world.go_to_year(ticks)
     :undo | :redo => {
       if not (if request is :undo { world.undo() } else { world.redo() }) { return :nothing }
       @is_paused = true

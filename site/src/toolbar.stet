@@ -5,6 +5,7 @@ import widgets/shortcuts { Command, Listener }
 import ./hand
 import ./land/brush { Tool }
 import ./session
+import ./timeline { Timeline }
 
 type Action = pick(Tool) | pause | hurry | tilt | start_over | undo | redo
 
@@ -71,6 +72,7 @@ fn perform(action: Action) {
 
 pub view Toolbar() {
   <footer class="toolbar">
+    <Timeline outline={session.latest_outline}/>
     <p class="hint">{hint_of(:pick(hand.tool))}</p>
     <div class="segmented" role="group" aria-label="Tool">
       for command in commands.filter(command => command.id is :pick(_)) key command.label {

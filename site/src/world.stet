@@ -32,6 +32,8 @@ export fn World.catch_up(edit self) -> Bool {
   @room.player.has_caught_up()
 }
 
+export fn World.go_to_year(edit self, ticks: Int) { @room.go_to_year(ticks) }
+
 export fn World.touch(edit self, stroke: Drawn, is_first: Bool) { @room.touch(stroke, is_first) }
 
 export fn World.tilt(edit self) -> Side { @room.tilt() }
