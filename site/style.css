@@ -23,6 +23,7 @@ main { display: grid; grid-template: "panel map" 1fr "panel tools" auto / 21.5re
 .toolbar { grid-area: tools; display: flex; flex-wrap: wrap; justify-content: center; gap: 0.5rem; padding: 0 0.75rem 0.9rem; }
 .toolbar .hint { flex-basis: 100%; margin: 0; text-align: center; font: italic 1rem var(--serif); color: var(--mist); }
 .toolbar .segmented { max-width: 100%; flex-wrap: wrap; justify-content: center; background: var(--ink); }
+.toolbar .flip { flex: none; align-self: center; }
 .toolbar button { color: var(--mist); }
 .toolbar [aria-pressed="true"] { background: var(--paper); color: var(--ink); }
 .opening { width: 20rem; }
@@ -31,6 +32,6 @@ main { display: grid; grid-template: "panel map" 1fr "panel tools" auto / 21.5re
 
 @media (max-width: 56rem) {
   main { grid-template: "map" min(80vw, 75dvh) "tools" auto "panel" 1fr / 100%; height: auto; min-height: 100dvh; }
-  .toolbar .segmented { flex: 1 1 20rem; }
+  .toolbar .segmented:not(.flip) { flex: 1 1 20rem; }
   .toolbar button { flex-direction: column; gap: 0.15rem; padding: 0.4rem 0.25rem; font-size: 0.72rem; }
 }

@@ -12,9 +12,15 @@ import ./toolbar { Toolbar }
 
 const config = site.Config { wasm: ["site/src/world"] }
 
+// On a phone the log is far below the map.
+fn choose(line: Int) {
+  session.choose(line)
+  Window.scroll_into_view("map")
+}
+
 view Page() {
   <main class="dark" on.keydown={toolbar.press_key(event)}>
-    <div class="map">
+    <div id="map" class="map">
       <canvas
         role="application"
         tabindex="0"
@@ -32,7 +38,7 @@ view Page() {
       ></canvas>
       <p id="keys" class="keys">"Move with the arrow keys, and hold Space to use the tool."</p>
       if session.latest_report is some(report) {
-        <Overlay labels={report.labels} captures={report.captures}/>
+        <Overlay labels={report.labels} pins={report.pins}/>
       }
       if session.gpu_state == :missing {
         <p class="alert warning">"This map needs a browser that has WebGPU."</p>
@@ -41,6 +47,8 @@ view Page() {
     <Toolbar/>
     <Panel
       latest={session.latest_report}
+      outline={session.latest_outline}
+      on.choose={choose(value)}
       journey={session.traced else session.latest_report?.largest_river}
     />
     <keeping.Progress/>

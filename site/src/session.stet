@@ -41,6 +41,8 @@ type Request =
   | tilt
   | start(Island)
   | go_to_year(ticks: Int)
+  | choose(line: Int)
+  | flip(to_after: Bool?)
   | undo
   | redo
   | save
@@ -61,6 +63,13 @@ pub fn go_to_year(ticks: Int) {
   (@is_paused, @latest_outline.ticks) = (true, ticks)
   ask_to_leave(:go_to_year(ticks))
 }
+
+pub fn choose(line: Int) {
+  @is_paused = true
+  ask_to_leave(:choose(line))
+}
+
+pub fn flip(to_after: Bool? = none) { ask(:flip(to_after)) }
 
 pub fn undo() { ask_to_leave(:undo) }
 
@@ -186,6 +195,11 @@ fn carry_out(request: Request, edit world: World, held: F32) -> News {
     :tilt => toasts.show("The island rises, most of all in the {world.tilt().name}.")
     :start(island) => world.start(island)
     :go_to_year(ticks) => world.go_to_year(ticks)
+    :choose(line) => world.choose(line)
+    :flip(to_after) => {
+      if not world.flip(to_after) { return :nothing }
+      @is_paused = true
+    }
     :undo | :redo => {
       if not (if request is :undo { world.undo() } else { world.redo() }) { return :nothing }
       @is_paused = true

@@ -1,4 +1,4 @@
-.timeline { flex: 1 1 100%; display: grid; grid-template-columns: 1fr auto; align-items: center; gap: 0 0.75rem; }
+.timeline { flex: 1 1 calc(100% - 12rem); display: grid; grid-template-columns: 1fr auto; align-items: center; gap: 0 0.75rem; }
 .timeline { --thumb: 1.1rem; --captures: var(--paper); --acts: #ff9f5a; color: var(--mist); font-variant-numeric: tabular-nums; }
 p { margin: 0; font-size: 0.8rem; }
 [aria-busy="true"] .when { opacity: 0.6; }

@@ -1,6 +1,11 @@
 import test_tabs { BrowserTab, css, wait }
+import ./land/grid { cell_at, center }
+import ./land/islands { river_named }
 import ./lesson/script { left_alone }
-import ./looking { ledger, open_lesson, open_map, open_without_map, settle, when, year }
+import ./looking {
+  are_tinted, brightness, color_of, draw, first_great_capture, is_open_ground, place_of, sample,
+  ledger, open_lesson, open_map, open_without_map, settle, when, year,
+}
 
 with test_tabs
 
@@ -65,4 +70,92 @@ test "playing from the past repeats an act, and then carries on" {
   expect ledger(tab) == figures and tab.attribute("Timeline", "max") == end
   wait(500ms)
   expect tab.value("Timeline") != end and tab.attribute("Timeline", "max") == tab.value("Timeline")
+}
+
+fn go_to_year(tab: BrowserTab, wanted: Int) {
+  tab.type("Timeline", "{wanted}")
+  settle(tab)
+}
+
+fn press(tab: BrowserTab, keys: Str) {
+  tab.press(keys)
+  settle(tab)
+}
+
+fn choose(tab: BrowserTab, number: Int) {
+  tab.click(css("#line-{number} button"))
+  settle(tab)
+}
+
+// How many lines the log has, and the numbers of those that aren't dimmed.
+fn log(tab: BrowserTab) -> (Int, List<Text>) {
+  (tab.count(css("ol li")), tab.texts(css("li:not(.to-come) .pin")))
+}
+
+fn pins(tab: BrowserTab) -> List<Text> { tab.texts(css(".count")) }
+
+test "the long lesson can be looked back over, and a tilt in its past can be undone" {
+  set_time_limit(32m)
+  tab = open_without_map()
+  open_lesson(tab, left_alone(13, 1_500_000))
+  expect log(tab).1 == List.filled_by(38, k => "{38 - k}")
+  expect pins(tab) == ["34", "35", "36", "37", "38"] and tab.is_disabled("Before")
+
+  choose(tab, 1)
+  expect tab.texts(css("[aria-current=true] .theft")) == ["The Willow robs the Sorrel"]
+  before = tab.screen()
+  expect (year(tab), log(tab), pins(tab)) == ("year 42,000", (38, []), ["1"])
+  press(tab, "b")
+  expect (year(tab), log(tab), pins(tab)) == ("year 42,500", (38, ["1"]), ["1"])
+  expect tab.texts(css(".flip [aria-pressed=true]")) == ["After"]
+  press(tab, "b")
+  expect tab.screen() == before and when(tab) == "Island 13, year 42,000 of 1,500,000"
+
+  go_to_year(tab, 300_000)
+  expect ledger(tab)[..3] == ["20,667.6", "145.7", "25.7"] and tab.is_disabled("After")
+  expect log(tab) == (38, ["4", "3", "2", "1"]) and pins(tab) == ["1", "2", "3", "4"]
+  go_to_year(tab, 401_500)
+  expect log(tab).1[0] == "6"
+  press(tab, "right")
+  expect tab.texts(css("li:not(.to-come) .theft"))[0] == "The Sorrel robs the Speedwell"
+  go_to_year(tab, 1_500_000)
+  expect ledger(tab)[..3] == ["20,168.7", "652.2", "18.1"]
+
+  go_to_year(tab, 200_000)
+  for is_undone in [true, false] {
+    press(tab, "t")
+    expect ledger(tab)[5] == "615.5" and when(tab) == "Island 13, year 200,000 of 200,000"
+    expect tab.is_visible("The island rises, most of all in the north.")
+    expect log(tab).0 == 1 and tab.is_disabled("Redo")
+    if is_undone {
+      press(tab, "ctrl+z")
+      expect ledger(tab)[5] == "0.0" and when(tab) == "Island 13, year 200,000 of 1,500,000"
+      expect log(tab).0 == 38 and tab.is_enabled("Redo")
+    }
+  }
+
+  expect not tab.is_visible("The island rises, most of all in the east.")
+}
+
+test "Before and After show the stolen valley in each color at once, and its scar only after" {
+  set_time_limit(16m)
+  (tab, (land, capture)) = (open_map(), first_great_capture())
+  valley = sample(
+    land,
+    cell => is_open_ground(land, cell) and land.drainage.path_from(cell).has(cell_at(115, 47)),
+  )
+  dry_bed = sample(
+    land,
+    cell => (land.scars.by_cell.get(cell)?.reach.flow else 0) > 500 and land.flows[cell] < 20,
+  ).filter_map(cell => land.scars.by_cell.get(cell)?.reach.start)
+
+  open_lesson(tab, left_alone(13, 50_000))
+  choose(tab, capture.number)
+  for side in ["Before", "After", "Before"] {
+    tab.click(side)
+    draw(tab)
+    expect (place_of(tab, css(".marker")) - center(cell_at(115, 47))).length() < 1
+    expect are_tinted(tab, valley, river_named(if side == "After" { "Willow" } else { "Sorrel" }))
+    expect dry_bed.all(place => (brightness(color_of(tab, place)) > 180) == (side == "After"))
+  }
 }

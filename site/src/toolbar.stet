@@ -7,7 +7,7 @@ import ./land/brush { Tool }
 import ./session
 import ./timeline { Timeline }
 
-type Action = pick(Tool) | pause | hurry | tilt | start_over | undo | redo
+type Action = pick(Tool) | pause | hurry | tilt | start_over | flip | undo | redo
 
 const commands: List<Command<Action>> = [
   Command { id: :pick(:raise), label: "Raise hills", keys: "1" },
@@ -19,6 +19,7 @@ const commands: List<Command<Action>> = [
   Command { id: :hurry, label: "Faster", keys: "f" },
   Command { id: :tilt, label: "Tilt", keys: "t" },
   Command { id: :start_over, label: "New island", keys: "shift+n" },
+  Command { id: :flip, label: "Before or after", keys: "b" },
   Command { id: :undo, label: "Undo", keys: "mod+z" },
   Command { id: :redo, label: "Redo", keys: "mod+shift+z" },
 ]
@@ -33,6 +34,7 @@ table icon_of(action: Action) -> icons.Drawing {
   :hurry         => icons.fast_forward
   :tilt          => icons.triangle_right
   :start_over    => icons.refresh_cw
+  :flip          => icons.arrow_left_right
   :undo          => icons.undo_2
   :redo          => icons.redo_2
 }
@@ -47,6 +49,7 @@ table hint_of(action: Action) -> Str {
   :hurry         => "Run four times as fast."
   :tilt          => "Lift the whole island on a slant, and wake its rivers."
   :start_over    => "Leave this island, and start on another."
+  :flip          => "Choose a line of the log, and flip across the change that made it."
   :undo          => "Go back to just before the latest act, new island or opened file."
   :redo          => "Reverse an Undo."
 }
@@ -65,6 +68,7 @@ fn perform(action: Action) {
     :hurry => session.toggle_fast()
     :tilt => session.tilt()
     :start_over => session.start_over()
+    :flip => session.flip()
     :undo => session.undo()
     :redo => session.redo()
   }
@@ -73,6 +77,7 @@ fn perform(action: Action) {
 pub view Toolbar() {
   <footer class="toolbar">
     <Timeline outline={session.latest_outline}/>
+    <BeforeAndAfter/>
     <p class="hint">{hint_of(:pick(hand.tool))}</p>
     <div class="segmented" role="group" aria-label="Tool">
       for command in commands.filter(command => command.id is :pick(_)) key command.label {
@@ -96,6 +101,25 @@ pub view Toolbar() {
       </uploads.FileButton>
     </div>
   </footer>
+}
+
+view BeforeAndAfter() {
+  live is_idle = session.latest_outline.chosen is none
+
+  <div class="segmented flip" role="group" aria-label="Before or after the chosen line">
+    for is_after in [false, true] {
+      <button
+        aria-pressed={not @is_idle and session.latest_outline.is_after == is_after}
+        aria-disabled={@is_idle}
+        data-tip={hint_of(:flip)}
+        data-tip-keys="b"
+        data-tip-side="top"
+        on.click={session.flip(to_after: is_after)}
+      >
+        if is_after { "After" } else { "Before" }
+      </button>
+    }
+  </div>
 }
 
 view Button(command: Command<Action>) {

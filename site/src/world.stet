@@ -34,6 +34,13 @@ export fn World.catch_up(edit self) -> Bool {
 
 export fn World.go_to_year(edit self, ticks: Int) { @room.go_to_year(ticks) }
 
+export fn World.choose(edit self, number: Int) { @room.choose(number) }
+
+// Goes to the side that's asked for, or else to the other one. Returns false if no line is chosen.
+export fn World.flip(edit self, to_after: Bool?) -> Bool {
+  @room.flip(to_after else (not @room.is_after()))
+}
+
 export fn World.touch(edit self, stroke: Drawn, is_first: Bool) { @room.touch(stroke, is_first) }
 
 export fn World.tilt(edit self) -> Side { @room.tilt() }
@@ -48,7 +55,7 @@ export fn World.outline(self) -> Outline { Outline(@room) }
 
 export fn World.snapshot(self) -> Snapshot { Snapshot(@room.player.land) }
 
-export fn World.report(self) -> Report { Report(@room.player.land) }
+export fn World.report(self) -> Report { Report(@room.player.land, @room.chosen?.capture) }
 
 export fn World.journey_from(self, cell: Cell) -> Journey? { journey.from(@room.player.land, cell) }
 

@@ -44,9 +44,11 @@ pub fn Classroom.choose(edit self, number: Int) {
 
 pub fn Classroom.is_after(self) -> Bool { @chosen is some(line) and @player.shown > line.before }
 
-pub fn Classroom.flip(edit self, to_after: Bool) {
-  line = copy @chosen else return
+// Returns false if no line is chosen.
+pub fn Classroom.flip(edit self, to_after: Bool) -> ignorable Bool {
+  line = copy @chosen else return false
   @look(if to_after { line.before + 1 } else { line.before }, line)
+  true
 }
 
 fn Classroom.look(edit self, moment: Size, take chosen: Line?) {

@@ -4,7 +4,7 @@ import ./classroom { Classroom }
 import ./lesson { Line }
 
 // `ticks` is the year of the moment `shown`, `last_ticks` is the latest reached, and `acts` has
-// each year in which an act began. All of those count in ticks.
+// each year in which an act began. All of those count in ticks. `chosen` is a line's number.
 pub data Outline {
   island: Int = 0,
   shown: Int = 0,
@@ -12,6 +12,8 @@ pub data Outline {
   last_ticks: Int = 0,
   acts: List<Int> = [],
   lines: List<Line> = [],
+  chosen: Int? = none,
+  is_after: Bool = false,
   can_undo: Bool = false,
   can_redo: Bool = false,
 }
@@ -31,6 +33,8 @@ pub fn Outline.new(room: Classroom) -> Outline {
     last_ticks,
     acts,
     lines: lesson.lines,
+    chosen: room.chosen?.capture.number,
+    is_after: room.is_after(),
     can_undo: room.can_undo(),
     can_redo: room.can_redo(),
   }

@@ -4,16 +4,14 @@ import ../land/grid { center, columns, rows }
 import ../land/rivers { names }
 import ./labels { Label }
 
-const most_pins = 5
-
-pub view Overlay(labels: List<Label>, captures: List<Capture>) {
+pub view Overlay(labels: List<Label>, pins: List<Capture>) {
   <svg class="overlay" viewBox="0 0 {columns} {rows}" aria-hidden="true">
     for label in labels {
       <text class="name" y="-2" style.translate="{label.at.x}px {label.at.y}px">
         {names[label.river]}
       </text>
     }
-    for capture in captures[..min(captures.size, most_pins)] {
+    for capture in pins {
       <Pin capture={capture}/>
     }
   </svg>

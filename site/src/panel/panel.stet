@@ -1,13 +1,16 @@
 // The column of text beside the map.
+import browser
+import page
 import ../land/captures { Capture }
 import ../land/rivers { RiverId, names }
+import ../lesson/outline { Outline }
 import ../map/tints
 import ./journey { Journey }
 import ./ledger { Ledger }
 import ./profile { Profile }
 import ./report { Report, area_text, color_text, volume_text, year_text }
 
-pub view Panel(latest: Report?, journey: Journey?) {
+pub view Panel(latest: Report?, outline: Outline, journey: Journey?, on.choose: Int) {
   <aside>
     <header>
       <h1>"Rivers Stealing Rivers"</h1>
@@ -19,7 +22,7 @@ pub view Panel(latest: Report?, journey: Journey?) {
       <li><i class="hollow"></i>"Hollow"</li>
     </ul>
     if latest is some(shown) {
-      <CaptureLog captures={shown.captures} now={shown.ticks}/>
+      <CaptureLog latest={shown} outline={outline} on.choose={on.choose(value)}/>
       if journey is some(followed) {
         <section class="journey">
           <h2>"One raindrop" <small>"point at the map to drop it"</small></h2>
@@ -31,28 +34,56 @@ pub view Panel(latest: Report?, journey: Journey?) {
   </aside>
 }
 
-view CaptureLog(captures: List<Capture>, now: Int) {
+view CaptureLog(latest: Report, outline: Outline, on.choose: Int) {
+  var list: HTMLOListElement? = none
+  live happened = outline.lines.count(line => line.before < outline.shown)
+
+  // In the past, the latest line to have happened may be far down the list. Only the list scrolls,
+  // since on a phone the page would otherwise leave the map.
+  task keep_the_present_in_view {
+    run while @list is some(element) and outline.chosen is none
+    restart on @happened
+
+    await next_draw()
+    (some(frame), some(row)) =
+      (page.rect("#log"), page.rect("#line-{max(@happened, 1)}")) else return
+    (above, below) = (row.y - frame.y, row.y + row.height - frame.y - frame.height)
+    element.scroll_top = element.scroll_top + min(above, max(below, 0.0))
+  }
+
   <section class="captures">
-    <h2>"Captures" <small class="year">{year_text(now)}</small></h2>
-    if report.lull_text(captures.first()?.tick, now) is some(text) { <p>{text}</p> }
-    <ol role="log" aria-label="Captures" tabindex="0">
-      for capture in captures {
-        <li>
-          <span class="pin">{capture.number}</span>
-          <div>
-            <p>
-              "The "
-              <RiverName river={capture.thief}/>
-              " robs the "
-              <RiverName river={capture.victim}/>
-            </p>
-            <small>"{area_text(capture.area)} in {year_text(capture.tick)}"</small>
-            if color_text(capture) is some(text) { <div class="colors">{text}</div> }
-          </div>
+    <h2>"Captures" <small class="year">{year_text(latest.ticks)}</small></h2>
+    if report.lull_text(latest.last_capture, latest.ticks) is some(text) { <p>{text}</p> }
+    <ol id="log" role="log" aria-label="Captures" tabindex="0" on.mount={@list = element}>
+      for line in reverse outline.lines key line.capture.number {
+        number = line.capture.number
+        <li id="line-{number}" class.to-come={number > @happened}>
+          <button
+            class="plain"
+            aria-current={outline.chosen == number}
+            aria-description={if number > @happened { "Still to come" } else { none }}
+            on.click={on.choose(number)}
+          >
+            <Words capture={line.capture}/>
+          </button>
         </li>
       }
     </ol>
   </section>
+}
+
+view Words(capture: Capture) {
+  <span class="pin">{capture.number}</span>
+  <span class="words">
+    <span class="theft">
+      "The "
+      <RiverName river={capture.thief}/>
+      " robs the "
+      <RiverName river={capture.victim}/>
+    </span>
+    <small>"{area_text(capture.area)} in {year_text(capture.tick)}"</small>
+    if color_text(capture) is some(text) { <span class="colors">{text}</span> }
+  </span>
 }
 
 view RiverName(river: RiverId) {

@@ -33,7 +33,8 @@ test "the log names the thief and its victim" {
   wait(200ms)
   expect tab.is_visible("None yet. The rain is working on it.")
   wait(100ms * capture.tick)
-  expect tab.texts(css("ol p")) == ["The {names[capture.thief]} robs the {names[capture.victim]}"]
+  expect tab.texts(css("ol .theft"))
+    == ["The {names[capture.thief]} robs the {names[capture.victim]}"]
   expect tab.texts(css("ol small"))
     == ["{capture.area / 16} km² in year {(capture.tick * 500).with_commas()}"]
 }

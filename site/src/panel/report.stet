@@ -7,19 +7,27 @@ import ../map/labels { Label }
 import ./journey { Journey }
 import ./ledger { Ledger }
 
+const most_pins = 5
+
+// `last_capture` is a tick. The latest of the `pins` comes last, and then the chosen one.
 pub data Report {
   ticks: Int,
   ledger: Ledger,
-  captures: List<Capture>,
+  last_capture: Int?,
+  pins: List<Capture>,
   labels: List<Label>,
   largest_river: Journey?,
 }
 
-pub fn Report.new(land: Landscape) -> Report {
+pub fn Report.new(land: Landscape, chosen: Capture?) -> Report {
+  latest = land.captures.latest
+  var pins = latest[..min(latest.size, most_pins)].filter(line => line != chosen).reversed()
+  if chosen is some(line) { pins.push(line) }
   Report {
     ticks: land.ticks,
     ledger: Ledger(land.ground),
-    captures: land.captures.latest,
+    last_capture: latest.first()?.tick,
+    pins,
     labels: labels.place(land.drainage, land.rivers),
     largest_river: journey.down_largest_river(land),
   }

@@ -31,7 +31,7 @@ test "a line says whose color each of its rivers showed, thief first, unless it 
 fn lines_of_year(seed: Int, year: Int) -> List<(Text, Text, Int, Text?)> {
   var land = Landscape.from_seed(seed)
   while land.ticks * 500 < year { land.tick() }
-  Report(land).captures
+  land.captures.latest
     .filter(line => line.tick == land.ticks)
     .map(
       line => (Text(names[line.thief]), Text(names[line.victim]), line.area / 16, color_text(line))
