@@ -26,6 +26,9 @@ main { display: grid; grid-template: "panel map" 1fr "panel tools" auto / 21.5re
 .toolbar .flip { flex: none; align-self: center; }
 .toolbar button { color: var(--mist); }
 .toolbar [aria-pressed="true"] { background: var(--paper); color: var(--ink); }
+.island { display: flex; align-items: center; gap: 0.4rem; color: var(--mist); }
+.island input { width: 5.5rem; }
+.has-no-lesson :is(.when, .island) { visibility: hidden; }
 .opening { width: 20rem; }
 .opening progress { width: 100%; margin-block: 0.5rem 1rem; }
 .toasts { --toasts-inset: 1rem 1rem auto auto; }

@@ -54,7 +54,9 @@ pub fn toggle_pause() { @is_paused = not @is_paused }
 
 pub fn toggle_fast() { @is_fast = not @is_fast }
 
-pub fn start_over() { ask(:start(Random.below(island_count))) }
+pub fn start(island: Island) { ask(:start(island)) }
+
+pub fn start_over() { start(Random.below(island_count)) }
 
 pub fn tilt() { ask(:tilt) }
 

@@ -3,6 +3,7 @@ import icons { Icon }
 import uploads
 import widgets/shortcuts { Command, Listener }
 import ./hand
+import ./island_field { IslandField }
 import ./land/brush { Tool }
 import ./session
 import ./timeline { Timeline }
@@ -75,7 +76,7 @@ fn perform(action: Action) {
 }
 
 pub view Toolbar() {
-  <footer class="toolbar">
+  <footer class="toolbar" class.has-no-lesson={session.latest_report is none}>
     <Timeline outline={session.latest_outline}/>
     <BeforeAndAfter/>
     <p class="hint">{hint_of(:pick(hand.tool))}</p>
@@ -100,6 +101,7 @@ pub view Toolbar() {
         "Open lesson"
       </uploads.FileButton>
     </div>
+    <IslandField island={session.latest_outline.island}/>
   </footer>
 }
 
