@@ -1,6 +1,9 @@
+import shading { vec2 }
 import test_tabs { BrowserTab, css, role, wait }
-import ./lesson/script { left_alone }
-import ./looking { choose_file, ledger, open_lesson, open_without_map, settle, year }
+import ./lesson/script { left_alone, opened }
+import ./looking {
+  choose_file, drag, ledger, open_lesson, open_map, open_without_map, point_at, settle, when, year,
+}
 
 with test_tabs
 
@@ -51,4 +54,112 @@ test "opening shows its progress, and canceling it changes nothing" {
   if each(true, false) { tab.click("Cancel") } else { tab.press("escape") }
   settle(tab)
   expect tab.screen() == before and tab.is_disabled("Undo")
+}
+
+fn reload(tab: BrowserTab) {
+  tab.reload()
+  settle(tab)
+}
+
+test "a reload returns to the lesson, paused, though its tab was hidden just after a change" {
+  tab = open_without_map()
+  open_lesson(tab, left_alone(7, 5000))
+  tab.press("t")
+  tab.press("p")
+  wait(200ms)
+  (shown, figures) = (when(tab), ledger(tab))
+  tab.hide()
+  wait(5s)
+  tab.show()
+  reload(tab)
+  expect shown == "Island 7, year 5,000 of 5,000" and figures[5] != "0.0"
+  expect (when(tab), ledger(tab)) == (shown, figures)
+  expect tab.attribute("Pause", "aria-pressed") == "true" and tab.is_disabled("Undo")
+}
+
+test "a browser that can't keep the lesson says so once, and keeps it when it can" {
+  tab = open_without_map()
+  tab.set_storage_full(true)
+  tab.press("t")
+  wait(6s)
+  expect tab.texts(css(".toast")).size == 1
+  expect tab.is_visible("This browser can't keep the lesson. Use Save lesson to keep it.")
+  tab.click("Dismiss")
+  tab.press("t")
+  wait(6s)
+  expect tab.count(css(".toast")) == 0 and ledger(tab)[5] == "1,064.6"
+  tab.set_storage_full(false)
+  wait(5s)
+  reload(tab)
+  expect ledger(tab)[5] == "1,064.6"
+}
+
+test "a kept lesson that can't be read back gives a message, and the opening island" {
+  (tab, whole) = (open_without_map(), left_alone(7, 5000))
+  tab.store_file("lesson", whole[..whole.size - 1])
+  reload(tab)
+  expect tab.is_visible(
+    "The lesson that was kept can't be read back, so this is the opening island."
+  )
+  expect when(tab) == "Island 13, year 0 of 0" and tab.attribute("Pause", "aria-pressed") == "false"
+}
+
+test "a reload can be canceled, and that doesn't lose the lesson" {
+  set_time_limit(16m)
+  (tab, long) = (open_without_map(), left_alone(7, 500_000_000))
+  tab.store_file("lesson", long)
+  tab.reload()
+  wait(2ms)
+  tab.click("Cancel")
+  wait(6s)
+  expect when(tab) == "Island 13, year 0 of 0" and tab.attribute("Pause", "aria-pressed") == "true"
+  expect tab.stored_file("lesson")?.body == long
+}
+
+// What the page shows now, and then at the end of its timeline.
+fn now_and_at_end(tab: BrowserTab) -> List<Text> {
+  now = tab.texts(css(".when, aside, .overlay"))
+  tab.press_in("Timeline", "end")
+  settle(tab)
+  now + tab.texts(css(".when, aside, .overlay"))
+}
+
+test "a lesson that's saved in the middle of a drag comes back whole, from its file or a reload" {
+  set_time_limit(32m)
+  tab = open_map()
+  wait(300ms)
+  point_at(tab, vec2(120, 60))
+  tab.pointer_down()
+  for k in 1..=20 {
+    point_at(tab, vec2(120, 60 + F32(k) * 3.5))
+    wait(100ms)
+  }
+
+  tab.pointer_up()
+  for (key, row) in [("2", 70), ("4", 90), ("5", 110)] {
+    tab.press(key)
+    drag(tab, vec2(100, F32(row)), vec2(140, F32(row)), 200ms)
+  }
+
+  tab.press("p")
+  tab.hover("Save lesson")
+  settle(tab)
+  (played, whole_ridge) = (tab.texts(css(".when, aside, .overlay")), ledger(tab)[5])
+  tab.type("Timeline", "6000")
+  tab.click("Save lesson")
+  wait(5s)
+  expect year(tab) == "year 6,000" and not ["0.0", whole_ridge].has(ledger(tab)[5])
+  kept = tab.stored_file("lesson")?.body else panic("nothing is kept")
+  expect kept == tab.downloads()[0].body and kept.size < 3000
+  expect opened(kept).lesson.changes.count(change => change.starts_act()) == 4
+  shown = now_and_at_end(tab)
+  expect shown[3..] == played and tab.count(css("ol li")) > 0
+
+  tab.click("New island")
+  open_lesson(tab, kept)
+  expect now_and_at_end(tab) == shown
+  tab.type("Timeline", "6000")
+  wait(2s)
+  reload(tab)
+  expect now_and_at_end(tab) == shown
 }

@@ -9,8 +9,9 @@ import ./map/tints { Tint }
 import ./session
 
 // The tests' GPU is drawn in software, so it only draws when a test is about to look.
-pub fn open_map() -> BrowserTab {
-  tab = open_blank_tab()
+// Tabs of one browser share the lesson that it keeps.
+pub fn open_map(browser: Str = "tab") -> BrowserTab {
+  tab = open_blank_tab(browser)
   tab.add_gpu()
   tab.resize(1180, 680)
   tab.set_frame_rate(10)
@@ -20,8 +21,8 @@ pub fn open_map() -> BrowserTab {
 }
 
 // Without a GPU no time passes, but all else that a lesson does is much quicker to test.
-pub fn open_without_map() -> BrowserTab {
-  tab = open_blank_tab()
+pub fn open_without_map(browser: Str = "tab") -> BrowserTab {
+  tab = open_blank_tab(browser)
   tab.resize(1180, 680)
   tab.set_frame_rate(10)
   tab.visit("/")

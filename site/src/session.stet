@@ -122,7 +122,9 @@ task find_gpu {
 task play {
   run while @screen is some(canvas)
 
-  var world = World(first_seed)
+  start = await keeping.restore()
+  if start is not :fresh { @is_paused = true }
+  var world = if take start is :returned(kept) { kept } else { World(first_seed) }
   loop { await play_until_gpu_changes(edit world, canvas) }
 }
 
@@ -132,9 +134,9 @@ fn play_until_gpu_changes(edit world: World, canvas: HTMLCanvasElement) {
   var chart: Chart? = if this_gpu is :found(_) { Chart(world.snapshot()) } else { none }
   var backlog = Backlog {}, unshown = News.jumped
   @latest_outline = world.outline()
-  var last_frame = await Window.next_frame()
+  var last_frame = await next_frame(world)
   loop {
-    now = await Window.next_frame()
+    now = await next_frame(world)
 
     // A hidden tab gets no frames, so the gap is limited.
     seconds = min((now - last_frame) / 1000.0, 0.1)
@@ -148,7 +150,11 @@ fn play_until_gpu_changes(edit world: World, canvas: HTMLCanvasElement) {
       news.add(backlog.tick(edit world, seconds * @ticks_per_second))
     }
 
-    if news != :nothing { @latest_outline = world.outline() }
+    if news != :nothing {
+      @latest_outline = world.outline()
+      keeping.note_change()
+    }
+
     unshown.add(news)
     if @is_catching_up { continue }
 
@@ -156,6 +162,22 @@ fn play_until_gpu_changes(edit world: World, canvas: HTMLCanvasElement) {
     @traced = journey_under_pointer(world)
     if edit chart is some(shown) { draw(edit shown, canvas, world, unshown, seconds) }
     unshown = :nothing
+  }
+}
+
+// A hidden tab gets no frames, but its last change still has to be kept.
+fn next_frame(world: World) -> F64 {
+  loop {
+    keeping.keep(world)
+    frame = await race(
+      () => some(await Window.next_frame()),
+      () => {
+        await sleep(1s)
+        none
+      },
+    )
+
+    if frame is some(now) { return now }
   }
 }
 

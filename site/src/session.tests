@@ -5,8 +5,8 @@ import ./looking { open_map, open_without_map, point_at }
 
 with test_tabs
 
-fn open_paused() -> BrowserTab {
-  tab = open_map()
+fn open_paused(browser: Str = "tab") -> BrowserTab {
+  tab = open_map(browser)
   tab.click("Pause")
   wait(200ms)
   tab
@@ -73,7 +73,7 @@ test "hills, digs and tilts do the same however fast they come, even while the G
   figures = slow.texts(css("dd, .fate"))
   slow.close()
 
-  hurried = open_paused()
+  hurried = open_paused(browser: "other")
   if is_gpu_lost { hurried.lose_gpu(missing_for: 1s) }
   work(hurried, seed, 0s)
   wait(if is_gpu_lost { 3s } else { 200ms })

@@ -93,7 +93,7 @@ test "holding T tilts the island once" {
 
 test "holding any command's key does just what pressing it does" {
   keys = each(commands.map(command => command.keys.replace("mod", "ctrl")))
-  (pressed, held) = (open_without_map(), open_without_map())
+  (pressed, held) = (open_without_map(), open_without_map(browser: "other"))
 
   // Undo and Redo each have two steps to take.
   for tab in [pressed, held] {
@@ -140,8 +140,8 @@ test "without a pointer, the arrows trace a drop and Space uses the tool" {
 }
 
 // How bright each cell is from (128, 96) to (158, 96), once Hard rock is picked and used like this.
-fn band_after(use_tool: fn(BrowserTab)) -> List<Int> {
-  tab = open_map()
+fn band_after(browser: Str, use_tool: fn(BrowserTab)) -> List<Int> {
+  tab = open_map(browser)
   tab.press("p")
   tab.press("2")
   use_tool(tab)
@@ -154,14 +154,14 @@ fn band_after(use_tool: fn(BrowserTab)) -> List<Int> {
 
 test "with Space held, the arrows draw a band of hard rock just as the pointer does" {
   set_time_limit(16m)
-  by_keys = band_after(tab => {
+  by_keys = band_after("keys", tab => {
     tab.press("tab")
     tab.key_down("space")
     for _ in 0..15 { tab.press("right") }
     tab.key_up("space")
   })
 
-  by_pointer = band_after(tab => {
+  by_pointer = band_after("pointer", tab => {
     looking.point_at(tab, vec2(128, 96))
     tab.pointer_down()
     looking.point_at(tab, vec2(158, 96))
@@ -171,7 +171,7 @@ test "with Space held, the arrows draw a band of hard rock just as the pointer d
   expect by_keys == by_pointer
 
   // The hand's ring is in the same place here. Some of the rock was hard already.
-  unpainted = band_after(tab => looking.point_at(tab, vec2(158, 96)))
+  unpainted = band_after("neither", tab => looking.point_at(tab, vec2(158, 96)))
   for stretch in [(0, 4), (16, 21), (21, 26), (26, 31)] {
     (from, to) = stretch
     expect by_keys[from..to].sum() < unpainted[from..to].sum() * 19 / 20

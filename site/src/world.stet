@@ -74,6 +74,12 @@ export fn Opening.go_on(edit self) -> F64? {
   if @rehearsal.is_done() { none } else { @rehearsal.progress() }
 }
 
+// This leaves nothing to undo.
+export fn World.resume(take opening: Opening) -> World {
+  Opening { rehearsal } = take opening
+  World { room: Classroom(rehearsal.finish()) }
+}
+
 export fn World.take_up(edit self, take opening: Opening) {
   Opening { rehearsal } = take opening
   @room.switch_to(rehearsal.finish())
