@@ -88,10 +88,10 @@ pub type PackedGround {
   claim @silt.unpack() == @original.silt
   claim @starting == @original.starting and @raised == @original.raised
 
-pub fn Ground.pack(self) -> PackedGround {
+pub fn Ground.pack(self, like: PackedGround?) -> PackedGround {
   claim identical(result.original, self)
 
-  (rock, soil, silt) = (Packed(@rock), Packed(@soil), Packed(@silt))
+  (rock, soil, silt) = (Packed(@rock, like: like?.rock), Packed(@soil), Packed(@silt))
   PackedGround {
     rock,
     soil,

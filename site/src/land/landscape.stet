@@ -161,12 +161,13 @@ fn Landscape.extra_flows(self) -> PerCell<Size> {
   List.filled_by(cell_count, cell => @flows[cell] - @drainage.areas[cell])
 }
 
-pub fn Landscape.pack(self) -> PackedLandscape {
+// The rock changes slowly, so it's smaller if it's given an earlier moment of the same island.
+pub fn Landscape.pack(self, like: Frozen<PackedLandscape>? = none) -> PackedLandscape {
   claim identical(result.original, self)
 
   PackedLandscape {
-    ground: @ground.pack(),
-    hardness: Packed(@hardness.map(points => Size(points))),
+    ground: @ground.pack(like?.ground),
+    hardness: Packed(@hardness.map(points => Size(points)), like: like?.hardness),
     lakes: @lakes,
     extra_flows: Packed(@extra_flows()),
     rivers: @rivers.pack(),

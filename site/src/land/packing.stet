@@ -5,11 +5,27 @@ import ./grid { PerCell, cell_count }
 import ./rivers { RiverId, river_limit }
 import ./valleys { Valleys }
 
-pub type Packed { bytes: List<u8> }
+// If it has a `base`, which others share, then `bytes` has only how it differs from that.
+pub type Packed { bytes: Frozen<List<u8>>, base: Frozen<List<u8>>? = none }
 
-pub fn Packed.new(numbers: PerCell<Size>) -> Packed {
+// It's smaller if it's given numbers that these are `like`.
+pub fn Packed.new(numbers: PerCell<Size>, like: Packed? = none) -> Packed {
   claim result.unpack() == numbers
 
+  base = like.map(other => other.base else other.bytes)
+  under = expand_base(base)
+  bytes = squeeze(List.filled_by(cell_count, cell => numbers[cell] - under[cell]))
+  packed = Packed { bytes: Frozen.of(bytes), base }
+  if packed.unpack() != numbers { panic("packing changed a number") }
+  packed
+}
+
+pub fn Packed.unpack(self) -> PerCell<Size> {
+  (over, under) = (expand(@bytes.value), expand_base(@base))
+  List.filled_by(cell_count, cell => over[cell] + under[cell])
+}
+
+fn squeeze(numbers: PerCell<Int>) -> List<u8> {
   var bytes = List<u8>(), last = 0, cell = 0
   while cell < cell_count {
     leb128.put_zigzag(edit bytes, numbers[cell] - last)
@@ -23,22 +39,24 @@ pub fn Packed.new(numbers: PerCell<Size>) -> Packed {
     last = numbers[cell - 1]
   }
 
-  // A list that has grown has room to spare, and its copy has none.
-  packed = Packed { bytes: copy bytes }
-  if packed.unpack() != numbers { panic("packing changed a number") }
-  packed
+  // A list that has grown has room to spare, and this one has none.
+  List.filled_by(bytes.size, k => bytes[k])
 }
 
-pub fn Packed.unpack(self) -> PerCell<Size> {
-  var numbers = List<Size>(), last = 0, at = 0
+fn expand(bytes: [u8]) -> PerCell<Int> {
+  var numbers = List<Int>(), last = 0, at = 0
   while numbers.size < cell_count {
-    difference = read_number(@bytes, edit at)
+    difference = read_number(bytes, edit at)
     last += difference
     numbers.push(last)
-    if difference == 0 { numbers.grow_by(read_number(@bytes, edit at), last) }
+    if difference == 0 { numbers.grow_by(read_number(bytes, edit at), last) }
   }
 
   numbers
+}
+
+fn expand_base(base: Frozen<List<u8>>?) -> PerCell<Int> {
+  if base is some(bytes) { expand(bytes.value) } else { List.filled(cell_count, 0) }
 }
 
 fn read_number(bytes: [u8], edit at: Int) -> Int {

@@ -12,14 +12,14 @@ pub data Line { capture: Capture, before: Size }
 // The land as it was at one moment, so that going to a later one needn't start from year 0.
 data Checkpoint { moment: Size, land: Frozen<PackedLandscape> }
 
-// A checkpoint takes about 400 KB, and this much effort about a second. Each time that a lesson has
-// gained 250 of them, the rest come half as often, so a page that's left running stays small.
-const checkpoint_effort = 160
-const checkpoints_before_doubling = 250
+// A checkpoint takes about 300 KB, and this much effort about a second. After each 10,000,000 years
+// they're that much farther apart again, so a page that's left running stays small.
+const checkpoint_effort = 180
+const ticks_per_widening = 20_000
 
 // A few more are kept of the moments just passed, so that it's quick to step back.
 const recent_spacing = 25
-const most_recent = 6
+const most_recent = 4
 
 pub type Lesson {
   pub readonly island: Island,
@@ -56,20 +56,22 @@ pub fn Lesson.extend(edit self, change: Change, edit land: Landscape) {
     if capture.number > count { @lines.push(Line { capture, before }) }
   }
 
-  if @is_due_a_checkpoint() {
-    @checkpoints.push(Checkpoint { moment: @changes.size, land: Frozen.of(land.pack()) })
-  }
+  if @is_due_a_checkpoint(land.ticks) { @checkpoints.push(@checkpoint(@changes.size, land)) }
 }
 
-fn Lesson.is_due_a_checkpoint(self) -> Bool {
+fn Lesson.checkpoint(self, moment: Size, land: Landscape) -> Checkpoint {
+  Checkpoint { moment, land: Frozen.of(land.pack(like: @checkpoints.first()?.land)) }
+}
+
+fn Lesson.is_due_a_checkpoint(self, ticks: Int) -> Bool {
   effort = @changes[(@checkpoints.last()?.moment else 0)..].sum(change => change.effort())
-  effort >= checkpoint_effort << (@checkpoints.size / checkpoints_before_doubling)
+  effort >= checkpoint_effort * (1 + ticks / ticks_per_widening)
 }
 
 // Tells the lesson that `land` has just come to this moment.
 pub fn Lesson.pass(edit self, moment: Size, land: Landscape) {
   if moment % recent_spacing != 0 or @checkpoint_for(moment).moment == moment { return }
-  @recent.push(Checkpoint { moment, land: Frozen.of(land.pack()) })
+  @recent.push(@checkpoint(moment, land))
   if @recent.size > most_recent { _ = @recent.remove(0) }
 }
 

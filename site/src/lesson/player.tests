@@ -41,9 +41,9 @@ test "going to any moment, or playing to it, gives the land as it was, and chang
 
   // What's recorded in the past is built on that moment, and not on a checkpoint of the old future.
   player.go_to(26)
-  for _ in 0..150 { player.record(:tick) }
+  for _ in 0..190 { player.record(:tick) }
   end = copy player.land
-  player.go_to(175)
+  player.go_to(215)
   player.play(1, 0)
   expect player.land == end and player.lesson.lines.size == end.captures.count()
 }
