@@ -36,5 +36,6 @@ main { display: grid; grid-template: "panel map" 1fr "panel tools" auto / 21.5re
 @media (max-width: 56rem) {
   main { grid-template: "map" min(80vw, 75dvh) "tools" auto "panel" 1fr / 100%; height: auto; min-height: 100dvh; }
   .toolbar .segmented:not(.flip) { flex: 1 1 20rem; }
+  .toolbar :is(.flip, .island) button { min-width: 4.5rem; min-height: 2.5rem; }
   .toolbar button { flex-direction: column; gap: 0.15rem; padding: 0.4rem 0.25rem; font-size: 0.72rem; }
 }

@@ -3,9 +3,10 @@ import test_tabs { css, open_tab, wait }
 import ./land/grid { cells_within, center }
 import ./land/landscape { Landscape }
 import ./land/reach
+import ./lesson/script { left_alone }
 import ./looking {
   are_tinted, brightness, color_of, draw, first_great_capture, is_open_ground, is_water,
-  mean_brightness, open_map, rise_to_southeast, sample,
+  mean_brightness, open_lesson, open_map, open_without_map, rise_to_southeast, sample,
 }
 
 with test_tabs
@@ -131,4 +132,52 @@ test "the page fits a phone" {
   expect not tab.overflows_horizontally(css("html"))
     and not tab.overflows_horizontally(css(".segmented"))
   expect tab.bounding_box(css("canvas")).height >= 250.0
+}
+
+test "at 1366 by 768, the whole map and all the controls are in view" {
+  tab = open_without_map()
+  tab.resize(1366, 768)
+  open_lesson(tab, left_alone(13, 50_000))
+  boxes =
+    tab.bounding_boxes(css("canvas, .toolbar button, .toolbar input:not([type=file]), ol, dl"))
+  expect boxes.size == 22 and boxes[0].height > 560.0
+  expect boxes.all(box => box.x >= 0.0 and box.x + box.width <= 1366.0)
+  expect boxes.all(box => box.y >= 0.0 and box.y + box.height <= 768.0)
+}
+
+test "on a phone, choosing a line brings back the map, and a finger can flip it and drag the timeline" {
+  tab = test_tabs.open_blank_tab()
+  tab.add_touch_screen()
+  tab.resize(360, 640)
+  tab.set_frame_rate(10)
+  tab.visit("/")
+  open_lesson(tab, left_alone(13, 50_000))
+  tab.tap(css("ol button"))
+  looking.settle(tab)
+  expect tab.bounding_box(css("canvas")).y == 0.0 and tab.bounding_box("After").y < 600.0
+  tab.tap("After")
+  looking.settle(tab)
+  expect looking.year(tab) == "year 42,500"
+
+  tab.finger_down("Timeline", tab.bounding_box("Timeline").width * 0.83, 16.0)
+  tab.finger_move("Timeline", 1.0, 16.0)
+  tab.finger_up()
+  looking.settle(tab)
+  expect looking.year(tab) == "year 0"
+}
+
+test "the keyboard reaches every control, and then the log" {
+  tab = open_without_map()
+  open_lesson(tab, left_alone(13, 50_000))
+  tab.focus(css("canvas"))
+  controls = "Timeline,Before,After,Raise hills,Hard rock,Soft rock,Dig,Storm,Pause,Faster,Tilt,"
+    + "New island,Undo,Redo,Save lesson,Open lesson,Island,Go"
+  for control in controls.split(',').list() + [css("ol")[..], css("ol button")[..]] {
+    tab.press("tab")
+    expect tab.is_focused(control)
+  }
+
+  tab.press("enter")
+  looking.settle(tab)
+  expect looking.year(tab) == "year 42,000"
 }

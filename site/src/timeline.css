@@ -11,10 +11,11 @@ path { stroke-width: 2px; vector-effect: non-scaling-stroke; }
 .act-marks { stroke: var(--acts); }
 
 input { position: absolute; inset: 0; width: 100%; height: 100%; margin: 0; padding: 0; appearance: none; cursor: pointer; touch-action: pan-y; }
-input { background: linear-gradient(#5cb8c480, #5cb8c480) center / calc(100% - var(--thumb)) 4px no-repeat; }
 input::-webkit-slider-thumb { appearance: none; width: var(--thumb); height: var(--thumb); border-radius: 50%; background: #5cb8c4; }
 input::-moz-range-thumb { width: var(--thumb); height: var(--thumb); border: 0; border-radius: 50%; background: #5cb8c4; }
 
 .legend span::before { content: ""; display: inline-block; width: 2px; height: 0.65em; margin: 0 0.35em 0 0.9em; }
 .of-captures::before { background: var(--captures); }
 .of-acts::before { background: var(--acts); }
+
+@media (max-width: 36rem) { .timeline { flex-basis: 100%; } }
