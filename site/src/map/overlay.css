@@ -2,6 +2,7 @@ svg { position: absolute; inset: 0; width: 100%; height: 100%; pointer-events: n
 
 .name { font: italic 600 4.3px var(--serif); letter-spacing: 0.15px; transition: translate 1.5s; }
 .name { fill: #10263a; stroke: #fff8e6a0; stroke-width: 0.7; stroke-linejoin: round; paint-order: stroke; }
+.still .name { transition: none; }
 
 .marker { fill: var(--paper); stroke: var(--ink); stroke-width: 0.3; }
 .count { font: 700 2.6px var(--font-sans); fill: var(--ink); }

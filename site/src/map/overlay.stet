@@ -4,8 +4,9 @@ import ../land/grid { center, columns, rows }
 import ../land/rivers { names }
 import ./labels { Label }
 
-pub view Overlay(labels: List<Label>, pins: List<Capture>) {
-  <svg class="overlay" viewBox="0 0 {columns} {rows}" aria-hidden="true">
+// Names slide as the land changes. While it `is_still`, each is at once where it belongs.
+pub view Overlay(labels: List<Label>, pins: List<Capture>, is_still: Bool) {
+  <svg class="overlay" class.still={is_still} viewBox="0 0 {columns} {rows}" aria-hidden="true">
     for label in labels {
       <text class="name" y="-2" style.translate="{label.at.x}px {label.at.y}px">
         {names[label.river]}

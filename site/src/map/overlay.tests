@@ -1,6 +1,7 @@
 import test_tabs { css, wait }
 import ../land/grid { cell_under }
-import ../looking { first_great_capture, open_map, place_of }
+import ../lesson/script { left_alone }
+import ../looking { first_great_capture, open_lesson, open_map, open_without_map, place_of, settle }
 
 test "each name lies in its own river's basin, and a pin points at the elbow of a capture"
     with test_tabs {
@@ -15,4 +16,26 @@ test "each name lies in its own river's basin, and a pin points at the elbow of 
 
   expect tab.texts(css(".count")) == ["1"]
   expect (place_of(tab, css(".marker")) - center(capture.elbow)).length() < 1
+}
+
+test "no pin covers a name, on a large screen or a phone" with test_tabs {
+  set_time_limit(16m)
+  tab = open_without_map()
+  open_lesson(tab, left_alone(13, 520_000))
+  for number in [1, 3, 4, 7, 8, 12, 16] {
+    tab.click(css("#line-{number} button"))
+    tab.press("b")
+    settle(tab)
+    for (width, height) in [(1366, 768), (360, 740)] {
+      tab.resize(width, height)
+      (words, pins) = (tab.bounding_boxes(css(".name")), tab.bounding_boxes(css(".marker")))
+      expect words.size >= 7 and pins.size == min(number, 5)
+      expect pins.all(pin => words.all(name => {
+        name.x > pin.x + pin.width
+          or pin.x > name.x + name.width
+          or name.y > pin.y + pin.height
+          or pin.y > name.y + name.height
+      }))
+    }
+  }
 }

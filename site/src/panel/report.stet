@@ -1,6 +1,6 @@
 // What the page says about the land in words and figures.
 import ../land/captures { Capture }
-import ../land/grid { cells_per_km }
+import ../land/grid { cells_per_km, center }
 import ../land/landscape { Landscape, years_per_tick }
 import ../land/rivers { RiverId, names }
 import ../map/labels { Label }
@@ -28,7 +28,7 @@ pub fn Report.new(land: Landscape, chosen: Capture?) -> Report {
     ledger: Ledger(land.ground),
     last_capture: latest.first()?.tick,
     pins,
-    labels: labels.place(land.drainage, land.rivers),
+    labels: labels.place(land.drainage, land.rivers, pins.map(pin => center(pin.elbow))),
     largest_river: journey.down_largest_river(land),
   }
 }
