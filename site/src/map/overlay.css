@@ -4,6 +4,9 @@ svg { position: absolute; inset: 0; width: 100%; height: 100%; pointer-events: n
 .name { fill: #10263a; stroke: #fff8e6a0; stroke-width: 0.7; stroke-linejoin: round; paint-order: stroke; }
 .still .name { transition: none; }
 
+.note { font: 4px var(--font-sans); fill: var(--mist); stroke: var(--sea); stroke-width: 0.6; paint-order: stroke; }
+.ruler { fill: none; stroke: var(--mist); stroke-width: 0.45; }
+
 .marker { fill: var(--paper); stroke: var(--ink); stroke-width: 0.3; }
 .count { font: 700 2.6px var(--font-sans); fill: var(--ink); }
 
@@ -12,6 +15,6 @@ svg { position: absolute; inset: 0; width: 100%; height: 100%; pointer-events: n
 @media (prefers-reduced-motion: reduce) { .pulse { animation: none; } }
 
 @media (max-width: 36rem) {
-  .name { font-size: 6.5px; }
+  .name, .note { font-size: 6.5px; }
   .marker, .count { scale: 1.9; }
 }

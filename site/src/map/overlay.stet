@@ -1,12 +1,13 @@
 // The lettering over the map. Its viewBox fits the map to the canvas just as the camera does.
 import ../land/captures { Capture }
-import ../land/grid { center, columns, rows }
+import ../land/grid { cells_per_km, center, columns, rows }
 import ../land/rivers { names }
 import ./labels { Label }
 
 // Names slide as the land changes. While it `is_still`, each is at once where it belongs.
 pub view Overlay(labels: List<Label>, pins: List<Capture>, is_still: Bool) {
   <svg class="overlay" class.still={is_still} viewBox="0 0 {columns} {rows}" aria-hidden="true">
+    <Scale/>
     for label in labels {
       <text class="name" y="-2" style.translate="{label.at.x}px {label.at.y}px">
         {names[label.river]}
@@ -16,6 +17,18 @@ pub view Overlay(labels: List<Label>, pins: List<Capture>, is_still: Bool) {
       <Pin capture={capture}/>
     }
   </svg>
+}
+
+const scale_km = 10
+
+view Scale() {
+  length = scale_km * cells_per_km
+
+  <g transform="translate(6 {rows - 4})">
+    <path class="ruler" d="M0 -1.5V0H{length}v-1.5M{length / 2} 0v-1"/>
+    <text class="note" y="-2.5">"0"</text>
+    <text class="note" x={length} y="-2.5">"{scale_km} km"</text>
+  </g>
 }
 
 // The pin stands a little above the elbow, so that it doesn't hide it.

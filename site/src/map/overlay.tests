@@ -39,3 +39,13 @@ test "no pin covers a name, on a large screen or a phone" with test_tabs {
     }
   }
 }
+
+test "the scale's 10 km are as long as 40 cells" with test_tabs {
+  tab = open_without_map()
+  for (width, height) in [(1366, 768), (360, 740)] {
+    tab.resize(width, height)
+    (canvas, ruler) = (tab.bounding_box(css("canvas")), tab.bounding_box(css(".ruler")))
+    cells = ruler.width / min(canvas.width / 256.0, canvas.height / 192.0)
+    expect (cells - 40.0).abs() < 0.5 and tab.texts(css(".note")) == ["0", "10 km"]
+  }
+}

@@ -3,7 +3,7 @@ import test_tabs { css, wait }
 import ../land/grid { Cell, center }
 import ../land/landscape { Landscape }
 import ../land/reach
-import ../looking { color_of, draw, is_water, open_map, point_at, sample }
+import ../looking { color_of, draw, is_water, open_map, open_without_map, point_at, sample }
 import ../session
 
 fn km_from(land: Landscape, start: Cell) -> F64 {
@@ -36,6 +36,10 @@ test "the profile follows the largest river, or the drop under the pointer, whic
   (frame, ground) = (tab.bounding_box(css(".profile")), tab.bounding_boxes(css(".profile path"))[0])
   expect (ground.height / frame.height - F64(meters) / 900.0).abs() < 0.02
 
+  expect tab.texts(css(".heights span")) == ["900 m", "450 m", "0 m"]
+  expect tab.texts(css(".distances span"))
+    == ["0 km", "{(km / 2.0).to_fixed(1)} km", "{km.to_fixed(1)} km"]
+
   traced = color_of(tab, reach.bed(land.drainage, path[30]))
   expect traced.r > 200 and traced.r > traced.b + 40
   expect is_water(
@@ -65,4 +69,12 @@ test "wherever a drop falls, its distance is the length of its way on the map" w
     shown = tab.texts(css(".fate"))[0].words().list()[5].to_float() else panic("no distance")
     expect (shown - km_from(land, start)).abs() < 0.051
   }
+}
+
+test "a drop that starts above 900 m has its own height at the top of its profile" with test_tabs {
+  tab = open_without_map()
+  tab.press("t")
+  wait(200ms)
+  expect tab.texts(css(".heights span")) == ["989 m", "494 m", "0 m"]
+  expect tab.has_text(css(".fate"), "It falls 989 m in")
 }
