@@ -14,6 +14,7 @@ pub data Outline {
   lines: List<Line> = [],
   chosen: Int? = none,
   is_after: Bool = false,
+  has_dug: Bool = false,
   can_undo: Bool = false,
   can_redo: Bool = false,
 }
@@ -35,6 +36,7 @@ pub fn Outline.new(room: Classroom) -> Outline {
     lines: lesson.lines,
     chosen: room.chosen?.capture.number,
     is_after: room.is_after(),
+    has_dug: lesson.changes[..shown].any(change => change is :stroke(stroke, _) and stroke.tool == :dig),
     can_undo: room.can_undo(),
     can_redo: room.can_redo(),
   }

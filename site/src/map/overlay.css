@@ -5,6 +5,7 @@ svg { position: absolute; inset: 0; width: 100%; height: 100%; pointer-events: n
 .still .name { transition: none; }
 
 .note { font: 4px var(--font-sans); fill: var(--mist); stroke: var(--sea); stroke-width: 0.6; paint-order: stroke; }
+.spoil { font-style: italic; text-anchor: start; }
 .ruler { fill: none; stroke: var(--mist); stroke-width: 0.45; }
 
 .marker { fill: var(--paper); stroke: var(--ink); stroke-width: 0.3; }

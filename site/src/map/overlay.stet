@@ -5,9 +5,12 @@ import ../land/rivers { names }
 import ./labels { Label }
 
 // Names slide as the land changes. While it `is_still`, each is at once where it belongs.
-pub view Overlay(labels: List<Label>, pins: List<Capture>, is_still: Bool) {
+pub view Overlay(labels: List<Label>, pins: List<Capture>, has_spoil: Bool, is_still: Bool) {
   <svg class="overlay" class.still={is_still} viewBox="0 0 {columns} {rows}" aria-hidden="true">
     <Scale/>
+    if has_spoil {
+      <text class="note spoil" x="4" y="9">"Dug spoil is dumped here"</text>
+    }
     for label in labels {
       <text class="name" y="-2" style.translate="{label.at.x}px {label.at.y}px">
         {names[label.river]}

@@ -1,7 +1,10 @@
+import shading { vec2 }
 import test_tabs { css, wait }
 import ../land/grid { cell_under }
 import ../lesson/script { left_alone }
-import ../looking { first_great_capture, open_lesson, open_map, open_without_map, place_of, settle }
+import ../looking {
+  drag, first_great_capture, open_lesson, open_map, open_without_map, place_of, settle,
+}
 
 test "each name lies in its own river's basin, and a pin points at the elbow of a capture"
     with test_tabs {
@@ -48,4 +51,18 @@ test "the scale's 10 km are as long as 40 cells" with test_tabs {
     cells = ruler.width / min(canvas.width / 256.0, canvas.height / 192.0)
     expect (cells - 40.0).abs() < 0.5 and tab.texts(css(".note")) == ["0", "10 km"]
   }
+}
+
+test "the spoil in the northwest sea is labeled, from the first dig on" with test_tabs {
+  (tab, label) = (open_without_map(), "Dug spoil is dumped here")
+  open_lesson(tab, left_alone(13, 500))
+  drag(tab, vec2(100, 70), vec2(100, 90), 0s)
+  expect not tab.is_visible(label)
+  tab.press("4")
+  drag(tab, vec2(100, 70), vec2(100, 90), 0s)
+  place = place_of(tab, css(".spoil"))
+  expect tab.is_visible(label) and place.x < 32 and place.y < 16
+  tab.type("Timeline", "0")
+  settle(tab)
+  expect not tab.is_visible(label)
 }
