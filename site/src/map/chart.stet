@@ -76,6 +76,6 @@ fn Chart.color_at(self, at: Vec2, pixel: F32, lines: Rgba) -> Rgb {
   sea = paint.sea(spot, at, @time)
   dryness = paint.dryness(spot, pixel)
   if dryness == 0 { return sea }
-  land = paint.land(spot, @dye.color_at(at, pixel), at, pixel) * paint.light(spot, at)
+  land = paint.lit(paint.land(spot, @dye.color_at(at, pixel), at, pixel), paint.light(spot, at))
   sea.mix(paint.lakes(paint.channels(land, lines), spot, at, @time), dryness)
 }

@@ -22,16 +22,19 @@ const mud = srgb(0xa9b592)
 
 const contour_meters: F32 = 50
 
+// These are amounts of light, of which white is 1.
+const glare_starts: F32 = 0.45
+const brightest_ground: F32 = 0.85
+
 // How much of a pixel is covered by a line, whose middle is `distance` away.
 pub fn line(distance: F32, half_width: F32, pixel: F32) -> F32 {
   saturate((half_width - abs(distance)) / pixel + 0.5) * saturate(half_width * 2 / pixel)
 }
 
 pub fn land(spot: Spot, tint: Rgb, at: Vec2, pixel: F32) -> Rgb {
-  // High ground is paler, and soil is greener than bare rock.
-  bare = (tint * 0.8).mix(tint.mix(sand, 0.14), smoothstep(50, 750, spot.altitude))
-  color =
-    bare.mix(meadow, spot.soil * 0.22).mix(rgb(1, 1, 1), smoothstep(950, 1800, spot.altitude) * 0.6)
+  // High ground is lighter, and soil is greener than bare rock.
+  bare = (tint * 0.8).mix(tint.mix(sand, 0.05), smoothstep(50, 750, spot.altitude))
+  color = bare.mix(meadow, spot.soil * 0.22) * (1 + smoothstep(950, 1800, spot.altitude) * 0.4)
   color * hatching(spot, at, pixel) * (1 - contour(spot, pixel) * 0.16)
 }
 
@@ -59,6 +62,15 @@ pub fn light(spot: Spot, at: Vec2) -> Rgb {
   slope = (spot.slope + grain * steepness * 0.3) * (9 / (1 + steepness * 4))
   facing = vec3(-slope.x, -slope.y, 1).normalize_or_zero().dot(toward_sun)
   (skylight + sunlight * saturate(facing * 0.8 + 0.2).pow(1.3) * 1.12) * spot.daylight
+}
+
+// A screen cuts off red, green and blue one by one, which would burn a pale tint to white. So
+// bright ground is dimmed as a whole, which keeps its hue, and keeps it darker than a scar.
+pub fn lit(ground: Rgb, light: Rgb) -> Rgb {
+  color = ground * light
+  peak = max(max(color.r, color.g), max(color.b, glare_starts))
+  room = brightest_ground - glare_starts
+  color * ((brightest_ground - room * exp((glare_starts - peak) / room)) / peak)
 }
 
 // `lines` is what strokes.stet drew here.
