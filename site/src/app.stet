@@ -38,7 +38,12 @@ view Page() {
       ></canvas>
       <p id="keys" class="keys">"Move with the arrow keys, and hold Space to use the tool."</p>
       if session.latest_report is some(report) {
-        <Overlay labels={report.labels} pins={report.pins} has_spoil={session.latest_outline.has_dug} is_still={session.is_paused}/>
+        <Overlay
+          labels={report.labels}
+          pins={report.pins}
+          has_spoil={session.latest_outline.has_dug}
+          is_still={session.is_paused}
+        />
       }
       if session.gpu_state == :missing {
         <p class="alert warning">"This map needs a browser that has WebGPU."</p>

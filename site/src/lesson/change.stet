@@ -16,6 +16,8 @@ pub type Drawn = Stroke
 pub type Change = tick | tilt(Side) | stroke(Frozen<Drawn>, is_first: Bool)
 
 pub fn Change.apply(self, edit land: Landscape) {
+  claim land.captures.has_all_since(old land.captures)
+
   match self {
     :tick => land.tick()
     :tilt(side) => land.tilt(side)
@@ -31,14 +33,29 @@ pub fn Change.effort(self) -> Int {
   if self is :stroke(stroke, _) { 1 + stroke.value.dabs().size / 64 } else { 1 }
 }
 
-// The island after these changes, found the slow way.
-pub spec fn replayed(island: Int, changes: [Change]) -> Landscape {
-  last = changes.last() else return Landscape.from_seed(island)
-  last.applied_to(replayed(island, changes[..changes.size - 1]))
+// The island after these changes, found the slow way. It's none only if one of them would panic.
+pub spec fn replayed(island: Int, changes: [Change]) -> Landscape? {
+  last = changes.last() else return untouched(island)
+  last.applied_to(try replayed(island, changes[..changes.size - 1]))
 }
 
-fn Change.applied_to(self, land: Landscape) -> Landscape {
-  var after = copy land
+fn untouched(island: Int) -> Landscape? { Landscape.from_seed(island) }
+
+fn Change.applied_to(self, take land: Landscape) -> Landscape? {
+  claim if result is some(after) { after.captures.has_all_since(old land.captures) }
+
+  var after = land
   @apply(edit after)
   after
+}
+
+pub proof fn the_log_only_grows(island: Int, changes: [Change], earlier: Size, later: Size) {
+  decreases later
+  require earlier <= later <= changes.size
+  claim if replayed(island, changes[..later]) is some(now) {
+    replayed(island, changes[..earlier]) is some(then)
+      and then.captures.count() <= now.captures.count()
+  }
+
+  if earlier < later { the_log_only_grows(island, changes, earlier, later - 1) }
 }

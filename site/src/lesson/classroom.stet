@@ -7,7 +7,8 @@ import ./player { Player }
 const most_undos = 20
 
 // A whole lesson, and where the class was in it.
-data Bookmark { lesson: Lesson, shown: Size, chosen: Line? }
+type Bookmark { lesson: Lesson, shown: Size, chosen: Line? }
+  claim @shown <= @lesson.changes.size
 
 // An Undo, as what it went back to and what it left. Both are kept, so that a later Undo goes back
 // to just the same, whatever was played or looked at before the Redo.
@@ -21,23 +22,54 @@ pub type Classroom {
   undos: List<Bookmark> = [],
   redos: List<Undone> = [],
 }
+  claim @undos.size + @redos.size <= 20
+  // A stroke that goes on with an act has no future to drop, so only an act's start can drop one.
+  claim if @is_using_tool { @player.shown == @player.lesson.changes.size }
+
+// The lesson is as it was, and so is all that can be undone or redone.
+spec fn Classroom.has_only_looked(self, before: Classroom) -> Bool {
+  @player.lesson.is_same_as(before.player.lesson) and @has_steps_of(before)
+}
+
+spec fn Classroom.has_steps_of(self, before: Classroom) -> Bool {
+  identical(@undos, before.undos) and identical(@redos, before.redos)
+}
+
+// The next Undo goes back to all that was there before, and the 19 after it are as they were.
+spec fn Classroom.can_undo_to(self, before: Classroom) -> Bool {
+  kept = before.undos[max(before.undos.size - 19, 0)..]
+  identical(@undos[..], kept + [before.bookmark()]) and @redos.is_empty()
+}
 
 pub fn Classroom.new(take player: Player) -> Classroom { Classroom { player } }
 
 pub fn Classroom.play(edit self, ticks: Int, effort: Int) {
+  claim @player.has_played_on_from(old @player) and @has_steps_of(old self)
+
   shown = @player.shown
   @player.play(ticks, effort)
   if @player.shown != shown { @chosen = none }
 }
 
-pub fn Classroom.catch_up(edit self, effort: Int) { @player.catch_up(effort) }
+pub fn Classroom.catch_up(edit self, effort: Int) {
+  claim @has_only_looked(old self) and @player.shown == old @player.shown
+
+  @player.catch_up(effort)
+}
 
 pub fn Classroom.go_to_year(edit self, ticks: Int) {
+  claim @has_only_looked(old self) and @player.shown == @player.lesson.end_of_year(ticks)
+
   @look(@player.lesson.end_of_year(ticks), none)
 }
 
 // Goes to just before the change that made a line, if the lesson still has that line.
 pub fn Classroom.choose(edit self, number: Int) {
+  claim @has_only_looked(old self)
+  claim if @player.lesson.lines.get(number - 1) is some(line) {
+    @chosen == line and @player.shown == line.before
+  }
+
   line = copy @player.lesson.lines.first_where(line => line.capture.number == number) else return
   @look(line.before, line)
 }
@@ -46,6 +78,9 @@ pub fn Classroom.is_after(self) -> Bool { @chosen is some(line) and @player.show
 
 // Returns false if no line is chosen.
 pub fn Classroom.flip(edit self, to_after: Bool) -> ignorable Bool {
+  claim @has_only_looked(old self) and @chosen == old @chosen
+  claim if @chosen is some(line) { @player.shown == line.before + Int(to_after) }
+
   line = copy @chosen else return false
   @look(if to_after { line.before + 1 } else { line.before }, line)
   true
@@ -58,6 +93,8 @@ fn Classroom.look(edit self, moment: Size, take chosen: Line?) {
 
 // Returns the side that rises most.
 pub fn Classroom.tilt(edit self) -> Side {
+  claim @can_undo_to(old self)
+
   earlier = @player.lesson.changes[..@player.shown].count(change => change is :tilt(_))
   side = Side.all[earlier % Side.all.size]
   @act(:tilt(side))
@@ -67,6 +104,12 @@ pub fn Classroom.tilt(edit self) -> Side {
 // A stroke starts an act if it's the first since the press. So it does if the class has gone
 // somewhere else meanwhile, since it then has a future of its own to drop.
 pub fn Classroom.touch(edit self, take stroke: Drawn, is_first: Bool) {
+  claim if is_first or not old @is_using_tool {
+    @can_undo_to(old self)
+  } else {
+    @has_steps_of(old self)
+  }
+
   @act(:stroke(Frozen.of(stroke), is_first: is_first or not @is_using_tool))
   @is_using_tool = true
 }
@@ -79,6 +122,8 @@ fn Classroom.act(edit self, change: Change) {
 
 // Takes up a new island, or an opened file.
 pub fn Classroom.switch_to(edit self, take player: Player) {
+  claim @can_undo_to(old self) and identical(@player, player)
+
   @add_undo()
   (@player, @chosen, @is_using_tool) = (player, none, false)
 }
@@ -99,6 +144,12 @@ pub fn Classroom.can_redo(self) -> Bool { not @redos.is_empty() }
 
 // This and `redo` return whether there was a step to take.
 pub fn Classroom.undo(edit self) -> Bool {
+  claim result == old @can_undo() and (result or identical(self, old self))
+  claim if result {
+    identical(@undos + [@bookmark()], old @undos)
+      and identical(@redos, old @redos + [Undone { restored: @bookmark(), left: old @bookmark() }])
+  }
+
   restored = @undos.pop() else return false
   @redos.push(Undone { restored, left: @bookmark() })
   @return_to(restored)
@@ -106,6 +157,13 @@ pub fn Classroom.undo(edit self) -> Bool {
 }
 
 pub fn Classroom.redo(edit self) -> Bool {
+  claim result == old @can_redo() and (result or identical(self, old self))
+  claim if (old @redos).last() is some(undone) {
+    identical(@bookmark(), undone.left)
+      and identical(@undos, old @undos + [undone.restored])
+      and identical(@redos + [undone], old @redos)
+  }
+
   Undone { restored, left } = @redos.pop() else return false
   @undos.push(restored)
   @return_to(left)

@@ -36,7 +36,9 @@ pub fn Outline.new(room: Classroom) -> Outline {
     lines: lesson.lines,
     chosen: room.chosen?.capture.number,
     is_after: room.is_after(),
-    has_dug: lesson.changes[..shown].any(change => change is :stroke(stroke, _) and stroke.tool == :dig),
+    has_dug: lesson.changes[..shown].any(
+      change => change is :stroke(stroke, _) and stroke.tool == :dig
+    ),
     can_undo: room.can_undo(),
     can_redo: room.can_redo(),
   }

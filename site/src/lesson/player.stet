@@ -11,20 +11,26 @@ pub type Player {
   pub readonly reached: Size = 0,
   pub readonly land: Landscape,
 }
+  // However a moment is reached, the island is exactly as it was then.
+  claim @lesson.had(@land, @reached) and @reached <= @shown <= @lesson.changes.size
 
 pub fn Player.new(island: Island) -> Player {
+  claim result.lesson.island == island and result.lesson.changes.is_empty()
+
   land = Landscape.from_seed(island)
   Player { lesson: Lesson(island, land), land }
 }
 
 pub fn Player.resume(take lesson: Lesson, shown: Size) -> Player {
   require shown <= lesson.changes.size
+  claim identical(result.lesson, lesson) and result.shown == shown
 
   Player { shown, reached: lesson.start_for(shown), land: lesson.land_at_start_for(shown), lesson }
 }
 
 pub fn Player.go_to(edit self, moment: Size) {
   require moment <= @lesson.changes.size
+  claim identical(@lesson, old @lesson) and @shown == moment
 
   start = @lesson.start_for(moment)
   if not (start <= @reached <= moment) {
@@ -38,6 +44,9 @@ pub fn Player.has_caught_up(self) -> Bool { @reached == @shown }
 
 // Works toward the moment to be shown, and stops once it has spent this much effort.
 pub fn Player.catch_up(edit self, effort: Int) {
+  claim @lesson.is_same_as(old @lesson) and @shown == old @shown
+  claim effort <= 0 or @has_caught_up() or @reached > old @reached
+
   var spent = 0
   while @reached < @shown and spent < effort {
     change = copy @lesson.changes[@reached]
@@ -49,13 +58,18 @@ pub fn Player.catch_up(edit self, effort: Int) {
 }
 
 fn Player.arrive(edit self) {
+  claim @lesson.is_same_as(old @lesson) and @shown == old @shown and @has_caught_up()
+
   while not @has_caught_up() { @catch_up(1) }
 }
 
 // Makes a new change at the moment shown, and drops everything after that moment.
 pub fn Player.record(edit self, change: Change) {
+  claim @lesson.island == old @lesson.island and @shown == @lesson.changes.size and @has_caught_up()
+  claim identical(@lesson.changes[..], (old @lesson.changes)[..old @shown] + [change])
+
   @arrive()
-  if @shown < @lesson.changes.size { @lesson.drop_after(@shown) }
+  if @shown < @lesson.changes.size { @lesson.drop_after(@shown, @land) }
   @lesson.extend(change, edit @land)
   (@shown, @reached) = (@shown + 1, @shown + 1)
   @lesson.pass(@reached, @land)
@@ -64,6 +78,8 @@ pub fn Player.record(edit self, change: Change) {
 // Lets this many ticks pass. In the past it repeats what happened, and acts take no time. But a
 // year may have thousands of strokes, so it stops early once they have taken this much effort.
 pub fn Player.play(edit self, ticks: Int, effort: Int) {
+  claim @has_played_on_from(old self)
+
   var ticks_left = ticks, effort_left = effort
   loop {
     next = @lesson.changes.get(@shown) else Change.tick
@@ -73,7 +89,21 @@ pub fn Player.play(edit self, ticks: Int, effort: Int) {
   }
 }
 
+// Within the lesson, nothing has changed. Past its end, nothing but time has been added.
+pub spec fn Player.has_played_on_from(self, before: Player) -> Bool {
+  (was, now) = (before.lesson, @lesson)
+  @shown >= before.shown
+    and now.island == was.island
+    and now.changes.size == max(was.changes.size, @shown)
+    and (@shown > was.changes.size or now.is_same_as(was))
+    and every moment, change in now.changes {
+      identical(change, was.changes.get(moment) else :tick)
+    }
+}
+
 fn Player.step(edit self) {
+  claim @has_played_on_from(old self) and @shown == old @shown + 1
+
   if @shown == @lesson.changes.size { return @record(:tick) }
   @shown += 1
   @arrive()

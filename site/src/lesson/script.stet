@@ -15,8 +15,16 @@ pub data Script { island: Island, length: Size, acts: Map<Size, Change>, shown: 
 Script is Bytes
 
 pub fn Script.new(player: Player) -> Script {
+  claim result.island == player.lesson.island and result.shown == player.shown
+  claim result.length == player.lesson.changes.size and result.begins_with(player.lesson.changes)
+
   var acts = Map<Size, Change>()
   for moment, change in player.lesson.changes {
+    invariant every earlier, _ in acts { earlier < moment }
+    invariant every earlier in 0..moment {
+      identical(player.lesson.changes[earlier], acts.get(earlier) else :tick)
+    }
+
     if change is not :tick { acts[moment] = change }
   }
 
@@ -30,8 +38,16 @@ pub fn Script.new(player: Player) -> Script {
 
 fn Script.change_at(self, moment: Size) -> Change { @acts.get(moment) else :tick }
 
+spec fn Script.begins_with(self, changes: [Change]) -> Bool {
+  changes.size <= @length
+    and every moment, change in changes { identical(change, @change_at(moment)) }
+}
+
 // A file has the signature, a checksum of the rest, and then the script.
 pub fn Script.to_file(self) -> List<u8> {
+  claim if Script.from_file(result) returns read_back { identical(read_back, some(self)) }
+
+  proof maps_go_by_entries()
   body = bytes.encode(self)
   var file = concat([signature])
   file.put_le32(crc.crc32(0, body))
@@ -47,8 +63,12 @@ pub fn Script.from_file(file: [u8]) -> Script? {
 
 // A script that's being played through, to find its lines and make its checkpoints.
 pub type Rehearsal { script: Script, player: Player }
+  claim @player.lesson.island == @script.island and @script.begins_with(@player.lesson.changes)
+  claim @player.shown == @player.lesson.changes.size
 
 pub fn Rehearsal.new(take script: Script) -> Rehearsal {
+  claim identical(result.script, script)
+
   Rehearsal { player: Player(script.island), script }
 }
 
@@ -58,6 +78,8 @@ pub fn Rehearsal.is_done(self) -> Bool { @player.shown >= @script.length }
 pub fn Rehearsal.progress(self) -> F64 { F64(@player.shown) / F64(max(@script.length, 1)) }
 
 pub fn Rehearsal.go_on(edit self, effort: Int) {
+  claim identical(@script, old @script)
+
   var spent = 0
   while spent < effort and not @is_done() {
     change = @script.change_at(@player.shown)
@@ -69,6 +91,8 @@ pub fn Rehearsal.go_on(edit self, effort: Int) {
 // The whole lesson, at the moment when it was saved.
 pub fn Rehearsal.finish(take self) -> Player {
   require @is_done()
+  claim result.lesson.island == @script.island and result.shown == @script.shown
+  claim result.lesson.changes.size == @script.length and @script.begins_with(result.lesson.changes)
 
   Rehearsal { script, player } = take self
   var finished = player
