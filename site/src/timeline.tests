@@ -159,3 +159,20 @@ test "Before and After show the stolen valley in each color at once, and its sca
     expect dry_bed.all(place => (brightness(color_of(tab, place)) > 180) == (side == "After"))
   }
 }
+
+test "a line lights up as the past is played, and the log scrolls to it" {
+  set_time_limit(16m)
+  tab = open_map()
+  open_lesson(tab, left_alone(13, 600_000))
+  go_to_year(tab, 401_000)
+  (count, lit) = log(tab)
+  expect count > 16 and lit[0] == "6"
+  tab.press("p")
+  for _ in 0..10 {
+    if log(tab).1[0] == "6" { wait(100ms) }
+  }
+
+  expect year(tab) == "year 402,000" and log(tab) == (count, ["7"] + lit)
+  (list, line) = (tab.bounding_box(css("ol")), tab.bounding_box(css("#line-7")))
+  expect line.y > list.y - 1.0 and line.y + line.height < list.y + list.height + 1.0
+}

@@ -10,6 +10,10 @@ import ./ledger { Ledger }
 import ./profile { Profile }
 import ./report { Report, area_text, color_text, volume_text, year_text }
 
+// A line flashes as it arrives, which takes up to this long. Going to a far later year doesn't
+// flash them all, since hundreds at once would slow the page.
+const new_ticks = 160
+
 pub view Panel(latest: Report?, outline: Outline, journey: Journey?, on.choose: Int) {
   <aside>
     <header>
@@ -37,12 +41,13 @@ pub view Panel(latest: Report?, outline: Outline, journey: Journey?, on.choose: 
 view CaptureLog(latest: Report, outline: Outline, on.choose: Int) {
   var list: HTMLOListElement? = none
   live happened = outline.lines.count(line => line.before < outline.shown)
+  live to_come = outline.lines.size - @happened
 
   // In the past, the latest line to have happened may be far down the list. Only the list scrolls,
   // since on a phone the page would otherwise leave the map.
   task keep_the_present_in_view {
     run while @list is some(element) and outline.chosen is none
-    restart on @happened
+    restart on @to_come
 
     await next_draw()
     (some(frame), some(row)) =
@@ -54,10 +59,14 @@ view CaptureLog(latest: Report, outline: Outline, on.choose: Int) {
   <section class="captures">
     <h2>"Captures" <small class="year">{year_text(latest.ticks)}</small></h2>
     if report.lull_text(latest.last_capture, latest.ticks) is some(text) { <p>{text}</p> }
-    <ol id="log" role="log" aria-label="Captures" tabindex="0" on.mount={@list = element}>
+    <ol id="log" class.long={outline.lines.size > 200} role="log" aria-label="Captures" tabindex="0" on.mount={@list = element}>
       for line in reverse outline.lines key line.capture.number {
         number = line.capture.number
-        <li id="line-{number}" class.to-come={number > @happened}>
+        <li
+          id="line-{number}"
+          class.to-come={number > @happened}
+          class.new={number <= @happened and outline.ticks - line.capture.tick < new_ticks}
+        >
           <button
             class="plain"
             aria-current={outline.chosen == number}
