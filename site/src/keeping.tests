@@ -29,8 +29,12 @@ test "a saved lesson opens as it was, paused, and one Undo brings back the islan
   expect (year(tab), ledger(tab)) == ("year 0", other)
 }
 
-test "an empty file, a picture and half a lesson are each refused, and change nothing" {
+test "the long lesson outlasts an empty file, a picture, half a lesson and another island" {
+  set_time_limit(32m)
   (tab, whole) = (open_without_map(), left_alone(13, 1_500_000))
+  tab.store_file("lesson", whole)
+  reload(tab)
+  expect when(tab) == "Island 13, year 1,500,000 of 1,500,000" and tab.count(css("ol li")) == 38
   before = tab.screen()
   picture = concat([[0x89], "PNG\r\n", List.filled(500, u8(7))])
   for file in [List<u8>(), picture, whole[..whole.size / 2], whole[..whole.size - 1]] {
@@ -40,6 +44,14 @@ test "an empty file, a picture and half a lesson are each refused, and change no
     wait(1s)
     expect tab.screen() == before and tab.is_disabled("Undo")
   }
+
+  tab.type("Island", "1")
+  tab.click("Go")
+  settle(tab)
+  expect when(tab) == "Island 1, year 0 of 0"
+  tab.click("Undo")
+  settle(tab)
+  expect when(tab) == "Island 13, year 1,500,000 of 1,500,000" and tab.count(css("ol li")) == 38
 }
 
 test "opening shows its progress, and canceling it changes nothing" {

@@ -142,7 +142,6 @@ fn play_until_gpu_changes(edit world: World, canvas: HTMLCanvasElement) {
     seconds = min((now - last_frame) / 1000.0, 0.1)
     last_frame = now
     var news = await backlog.obey(edit world, seconds)
-    if @gpu_state != this_gpu { return }
 
     // The map stays as it was until the moment that was asked for is ready.
     @is_catching_up = not world.catch_up()
@@ -156,6 +155,7 @@ fn play_until_gpu_changes(edit world: World, canvas: HTMLCanvasElement) {
     }
 
     unshown.add(news)
+    if @gpu_state != this_gpu { return }
     if @is_catching_up { continue }
 
     if unshown != :nothing { @latest_report = world.report() }

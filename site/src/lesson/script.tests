@@ -1,3 +1,4 @@
+import codec
 import random
 import shading { vec2 }
 import ../land/brush { Stroke }
@@ -98,4 +99,19 @@ test "the wildest strokes that a file may hold lose nothing" {
   ground = opened(Forgery { ..with_stroke(stroke), shown: 3 }.to_file()).land.ground
   expect ground.rock.sum() + ground.soil.sum() + ground.silt.sum()
     == ground.starting + ground.raised
+}
+
+// A file has no land in it, so a change to the land's rules would change every saved lesson. If
+// this fails, keep the old rules for old files, or else change the signature so they're refused.
+test "a file from the first version, with each tool and a tilt, still gives the same ground" {
+  file = codec.from_base64(
+    "Uml2ZXJzIFN0ZWFsaW5nIFJpdmVycywgbGVzc29uIDEKNJf7lISEZj+Jjq3FtWwAwhO0g7JfXKuxycDas+HN"
+      + "zMw9ogKLrfiy4QAAyELhAACMQuEAAAJD4QAA3EIBAsITtIOyX1yrscnAh8ThzczMPaICi634suEAAMpC4QAA"
+      + "jELhAAACQ+EAANxCAQTCE7SDsl9cq7HJwJYp4c3MzD2iAout+LLhAADMQuEAAIxC4QAAAkPhAADcQgEGwhO0"
+      + "g7JfXKuxycDJReHNzMw9ogKLrfiy4QAAzkLhAACMQuEAAAJD4QAA3EIBCMITtIOyX1yrscnAcRDhzczMPaIC"
+      + "i634suEAANBC4QAAjELhAAACQ+EAANxCAQrBPALA60kQGCoQ"
+  ) else panic("not base64")
+  ground = opened(file).land.ground
+  expect (ground.rock.sum(), ground.soil.sum(), ground.silt.sum())
+    == (334_575_407_227, 7_355_501, 77_022_135)
 }

@@ -59,7 +59,14 @@ view CaptureLog(latest: Report, outline: Outline, on.choose: Int) {
   <section class="captures">
     <h2>"Captures" <small class="year">{year_text(latest.ticks)}</small></h2>
     if report.lull_text(latest.last_capture, latest.ticks) is some(text) { <p>{text}</p> }
-    <ol id="log" class.long={outline.lines.size > 200} role="log" aria-label="Captures" tabindex="0" on.mount={@list = element}>
+    <ol
+      id="log"
+      class.long={outline.lines.size > 200}
+      role="log"
+      aria-label="Captures"
+      tabindex="0"
+      on.mount={@list = element}
+    >
       for line in reverse outline.lines key line.capture.number {
         number = line.capture.number
         <li
