@@ -93,7 +93,10 @@ fn Classroom.look(edit self, moment: Size, take chosen: Line?) {
 
 // Returns the side that rises most.
 pub fn Classroom.tilt(edit self) -> Side {
+  spec past = (old @player.lesson.changes)[..old @player.shown]
   claim @can_undo_to(old self)
+    and identical(@player.lesson.changes[..], past + [Change.tilt(result)])
+  claim result == [Side.north, :east, :south, :west][past.count(change => change is :tilt(_)) % 4]
 
   earlier = @player.lesson.changes[..@player.shown].count(change => change is :tilt(_))
   side = Side.all[earlier % Side.all.size]
@@ -109,6 +112,12 @@ pub fn Classroom.touch(edit self, take stroke: Drawn, is_first: Bool) {
   } else {
     @has_steps_of(old self)
   }
+
+  claim @player.lesson.changes.size == old @player.shown + 1
+  claim identical(
+    @player.lesson.changes[..old @player.shown],
+    (old @player.lesson.changes)[..old @player.shown],
+  )
 
   @act(:stroke(Frozen.of(stroke), is_first: is_first or not @is_using_tool))
   @is_using_tool = true

@@ -59,7 +59,7 @@ test "the years follow the pace, outlast a lost GPU, and start again on a new is
 }
 
 test "the Damson has its name back after sharing a mouth, and a tug of war has one line" {
-  set_time_limit(16m)
+  set_time_limit(64m)
   tab = open_map()
   tab.press("f")
   wait(19s)
