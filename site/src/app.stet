@@ -53,6 +53,7 @@ view Page() {
     <Panel
       latest={session.latest_report}
       outline={session.latest_outline}
+      lines={session.lines}
       on.choose={choose(value)}
       journey={session.traced else session.latest_report?.largest_river}
     />

@@ -7,7 +7,7 @@ import ./hand { Trail }
 import ./keeping
 import ./land/brush { Stroke }
 import ./land/grid { cell_under }
-import ./lesson/lesson { Island, island_count }
+import ./lesson/lesson { Island, Line, island_count }
 import ./lesson/outline { Outline }
 import ./map/chart { Chart }
 import ./panel/journey { Journey }
@@ -26,6 +26,7 @@ pub type GpuState = looking | missing | found(Int)
 pub var gpu_state = GpuState.looking
 pub var latest_report: Report? = none
 pub var latest_outline = Outline {}
+pub var lines: List<Line> = []
 pub var is_catching_up = false
 pub var traced: Journey? = none
 var screen: HTMLCanvasElement? = none
@@ -133,7 +134,7 @@ fn play_until_gpu_changes(edit world: World, canvas: HTMLCanvasElement) {
   this_gpu = @gpu_state
   var chart: Chart? = if this_gpu is :found(_) { Chart(world.snapshot()) } else { none }
   var backlog = Backlog {}, unshown = News.jumped
-  @latest_outline = world.outline()
+  show_lesson(edit world)
   var last_frame = await next_frame(world)
   loop {
     now = await next_frame(world)
@@ -150,7 +151,7 @@ fn play_until_gpu_changes(edit world: World, canvas: HTMLCanvasElement) {
     }
 
     if news != :nothing {
-      @latest_outline = world.outline()
+      show_lesson(edit world)
       keeping.note_change()
     }
 
@@ -163,6 +164,11 @@ fn play_until_gpu_changes(edit world: World, canvas: HTMLCanvasElement) {
     if edit chart is some(shown) { draw(edit shown, canvas, world, unshown, seconds) }
     unshown = :nothing
   }
+}
+
+fn show_lesson(edit world: World) {
+  @latest_outline = world.outline()
+  if world.changed_lines() is some(changed) { @lines = changed }
 }
 
 // A hidden tab gets no frames, but its last change still has to be kept.

@@ -1,6 +1,7 @@
 // The lesson from year 0 to the latest year reached, with a mark for each capture and each act.
 import browser
 import ./land/landscape { years_per_tick }
+import ./lesson/lesson { Line }
 import ./lesson/outline { Outline }
 import ./panel/report { year_text }
 import ./session
@@ -9,7 +10,9 @@ const moving_keys: List<Text> = [
   "ArrowLeft", "ArrowRight", "ArrowUp", "ArrowDown", "Home", "End", "PageUp", "PageDown",
 ]
 
-pub view Timeline(outline: Outline) {
+pub view Timeline(outline: Outline, lines: List<Line>) {
+  live capture_marks = marks(lines.map(line => line.capture.tick), 0)
+
   <div class="timeline" aria-busy={session.is_catching_up}>
     <div class="track">
       <svg
@@ -17,7 +20,7 @@ pub view Timeline(outline: Outline) {
         preserveAspectRatio="none"
         aria-hidden="true"
       >
-        <path class="capture-marks" d={marks(outline.lines.map(line => line.capture.tick), 0)}/>
+        <path class="capture-marks" d={@capture_marks}/>
         <path class="act-marks" d={marks(outline.acts, 3)}/>
       </svg>
 

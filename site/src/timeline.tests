@@ -1,7 +1,7 @@
 import test_tabs { BrowserTab, css, wait }
 import ./land/grid { cell_at, center }
 import ./land/islands { river_named }
-import ./lesson/script { left_alone }
+import ./lesson/script { busy_file, left_alone }
 import ./looking {
   are_tinted, brightness, color_of, draw, first_great_capture, is_open_ground, place_of, sample,
   ledger, open_lesson, open_map, open_without_map, settle, when, year,
@@ -175,4 +175,18 @@ test "a line lights up as the past is played, and the log scrolls to it" {
   expect year(tab) == "year 402,000" and log(tab) == (count, ["7"] + lit)
   (list, line) = (tab.bounding_box(css("ol")), tab.bounding_box(css("#line-7")))
   expect line.y > list.y - 1.0 and line.y + line.height < list.y + list.height + 1.0
+}
+
+test "a log of over 100 lines draws only some, and still reaches its first and its last" {
+  set_time_limit(32m)
+  tab = open_without_map()
+  open_lesson(tab, busy_file(1200))
+  count = marked_years(tab, "capture").size
+  expect count > 100 and log(tab).0 < 60 and log(tab).1[0] == "{count}"
+  tab.press_in("Timeline", "home")
+  settle(tab)
+  (list, first) = (tab.bounding_box(css("ol")), tab.bounding_box(css("#line-1")))
+  expect first.y > list.y - 1.0 and first.y + first.height < list.y + list.height + 1.0
+  choose(tab, 2)
+  expect pins(tab).last() == "2"
 }

@@ -77,7 +77,7 @@ fn perform(action: Action) {
 
 pub view Toolbar() {
   <footer class="toolbar" class.has-no-lesson={session.latest_report is none}>
-    <Timeline outline={session.latest_outline}/>
+    <Timeline outline={session.latest_outline} lines={session.lines}/>
     <BeforeAndAfter/>
     <p class="hint">{hint_of(:pick(hand.tool))}</p>
     <div class="segmented" role="group" aria-label="Tool">

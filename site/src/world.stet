@@ -4,7 +4,7 @@ import ./land/brush { Side }
 import ./land/grid { Cell }
 import ./lesson/change { Drawn }
 import ./lesson/classroom { Classroom }
-import ./lesson/lesson { Island }
+import ./lesson/lesson { Island, Line }
 import ./lesson/outline { Outline }
 import ./lesson/player { Player }
 import ./lesson/script { Rehearsal, Script }
@@ -15,7 +15,7 @@ import ./panel/report { Report }
 // A call that has more to do stops after about this many ticks' work, so that the page stays live.
 const effort_per_call = 25
 
-pub unique type World { room: Classroom }
+pub unique type World { room: Classroom, given_lines: List<Line> = [] }
 
 export fn World.new(island: Island) -> World { World { room: Classroom(Player(island)) } }
 
@@ -52,6 +52,13 @@ export fn World.undo(edit self) -> Bool { @room.undo() }
 export fn World.redo(edit self) -> Bool { @room.redo() }
 
 export fn World.outline(self) -> Outline { Outline(@room) }
+
+// The log may be long, and seldom changes. So this is none if it's the same as the last time.
+export fn World.changed_lines(edit self) -> List<Line>? {
+  if @given_lines == @room.player.lesson.lines { return none }
+  @given_lines = @room.player.lesson.lines
+  @given_lines
+}
 
 export fn World.snapshot(self) -> Snapshot { Snapshot(@room.player.land) }
 

@@ -12,10 +12,10 @@ pub data Line { capture: Capture, before: Size }
 // The land as it was at one moment, so that going to a later one needn't start from year 0.
 data Checkpoint { moment: Size, land: Frozen<PackedLandscape> }
 
-// A checkpoint takes about 300 KB, and this much effort about a second. After each 10,000,000 years
+// A checkpoint takes about 300 KB, and this much effort about a second. After each 6,000,000 years
 // they're that much farther apart again, so a page that's left running stays small.
 const checkpoint_effort = 180
-const ticks_per_widening = 20_000
+const ticks_per_widening = 12_000
 
 // A few more are kept of the moments just passed, so that it's quick to step back.
 const recent_spacing = 25

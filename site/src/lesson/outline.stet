@@ -1,7 +1,6 @@
 // What the page's controls show of a lesson. Unlike the land, it's known as soon as a moment is
 // asked for.
 import ./classroom { Classroom }
-import ./lesson { Line }
 
 // `ticks` is the year of the moment `shown`, `last_ticks` is the latest reached, and `acts` has
 // each year in which an act began. All of those count in ticks. `chosen` is a line's number.
@@ -11,7 +10,6 @@ pub data Outline {
   ticks: Int = 0,
   last_ticks: Int = 0,
   acts: List<Int> = [],
-  lines: List<Line> = [],
   chosen: Int? = none,
   is_after: Bool = false,
   has_dug: Bool = false,
@@ -33,7 +31,6 @@ pub fn Outline.new(room: Classroom) -> Outline {
     ticks: last_ticks - lesson.changes[shown..].count(change => change is :tick),
     last_ticks,
     acts,
-    lines: lesson.lines,
     chosen: room.chosen?.capture.number,
     is_after: room.is_after(),
     has_dug: lesson.changes[..shown].any(

@@ -17,6 +17,12 @@ pub fn opened(file: [u8]) -> Player {
   player
 }
 
+pub fn busy_file(length: Int) -> List<u8> {
+  var dice = random.new(3), acts = Map<Size, Change>()
+  for moment in 0..length { acts[moment] = drawn_change(edit dice) }
+  Script { island: 999_999, length, acts, shown: length }.to_file()
+}
+
 fn busy_lesson(length: Int) -> Player {
   var dice = random.new(3), player = Player(999_999)
   for _ in 0..length { player.record(drawn_change(edit dice)) }

@@ -31,10 +31,6 @@ small { font: 0.78rem var(--font-sans); font-variant-numeric: tabular-nums; colo
 .captures [aria-current="true"] { box-shadow: inset 0 0 0 1px var(--paper); border-radius: 4px; }
 .to-come button { opacity: 0.5; }
 .to-come button:is(:hover, :focus-visible) { opacity: 0.75; }
-
-/* An hour's log may have thousands of lines, and the browser need only lay out those in view. */
-.long li { content-visibility: auto; contain-intrinsic-size: auto 2.5rem; }
-
 .words { display: grid; }
 .colors { margin-top: 0.1rem; font-size: 0.78rem; font-style: italic; }
 .pin { flex: none; width: 1.5rem; border-radius: 1rem; text-align: center; font: 600 0.75rem/1.5rem var(--font-sans); }

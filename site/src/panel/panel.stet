@@ -3,6 +3,7 @@ import browser
 import page
 import ../land/captures { Capture }
 import ../land/rivers { RiverId, names }
+import ../lesson/lesson { Line }
 import ../lesson/outline { Outline }
 import ../map/tints
 import ./journey { Journey }
@@ -14,7 +15,16 @@ import ./report { Report, area_text, color_text, volume_text, year_text }
 // flash them all, since hundreds at once would slow the page.
 const new_ticks = 160
 
-pub view Panel(latest: Report?, outline: Outline, journey: Journey?, on.choose: Int) {
+// An hour's log may have thousands of lines. Past this many, only those near the view are drawn.
+const most_drawn = 100
+
+pub view Panel(
+  latest: Report?,
+  outline: Outline,
+  lines: List<Line>,
+  journey: Journey?,
+  on.choose: Int,
+) {
   <aside>
     <header>
       <h1>"Rivers Stealing Rivers"</h1>
@@ -26,7 +36,7 @@ pub view Panel(latest: Report?, outline: Outline, journey: Journey?, on.choose: 
       <li><i class="hollow"></i>"Hollow"</li>
     </ul>
     if latest is some(shown) {
-      <CaptureLog latest={shown} outline={outline} on.choose={on.choose(value)}/>
+      <CaptureLog latest={shown} outline={outline} lines={lines} on.choose={on.choose(value)}/>
       if journey is some(followed) {
         <section class="journey">
           <h2>"One raindrop" <small>"point at the map to drop it"</small></h2>
@@ -38,10 +48,10 @@ pub view Panel(latest: Report?, outline: Outline, journey: Journey?, on.choose: 
   </aside>
 }
 
-view CaptureLog(latest: Report, outline: Outline, on.choose: Int) {
+view CaptureLog(latest: Report, outline: Outline, lines: List<Line>, on.choose: Int) {
   var list: HTMLOListElement? = none
-  live happened = outline.lines.count(line => line.before < outline.shown)
-  live to_come = outline.lines.size - @happened
+  live happened = lines.count(line => line.before < outline.shown)
+  live to_come = lines.size - @happened
 
   // In the past, the latest line to have happened may be far down the list. Only the list scrolls,
   // since on a phone the page would otherwise leave the map.
@@ -50,8 +60,11 @@ view CaptureLog(latest: Report, outline: Outline, on.choose: Int) {
     restart on @to_come
 
     await next_draw()
-    (some(frame), some(row)) =
-      (page.rect("#log"), page.rect("#line-{max(@happened, 1)}")) else return
+    number = max(@happened, 1)
+    if lines.is_empty() { return }
+    (some(frame), some(row)) = (page.rect("#log"), page.rect("#line-{number}"))
+      else return Window.scroll_to_row("log", "{number}", 0.0)
+
     (above, below) = (row.y - frame.y, row.y + row.height - frame.y - frame.height)
     element.scroll_top = element.scroll_top + min(above, max(below, 0.0))
   }
@@ -59,33 +72,37 @@ view CaptureLog(latest: Report, outline: Outline, on.choose: Int) {
   <section class="captures">
     <h2>"Captures" <small class="year">{year_text(latest.ticks)}</small></h2>
     if report.lull_text(latest.last_capture, latest.ticks) is some(text) { <p>{text}</p> }
-    <ol
-      id="log"
-      class.long={outline.lines.size > 200}
-      role="log"
-      aria-label="Captures"
-      tabindex="0"
-      on.mount={@list = element}
-    >
-      for line in reverse outline.lines key line.capture.number {
-        number = line.capture.number
-        <li
-          id="line-{number}"
-          class.to-come={number > @happened}
-          class.new={number <= @happened and outline.ticks - line.capture.tick < new_ticks}
-        >
-          <button
-            class="plain"
-            aria-current={outline.chosen == number}
-            aria-description={if number > @happened { "Still to come" } else { none }}
-            on.click={on.choose(number)}
-          >
-            <Words capture={line.capture}/>
-          </button>
-        </li>
+    <ol id="log" role="log" aria-label="Captures" tabindex="0" on.mount={@list = element}>
+      if lines.size <= most_drawn {
+        for line in reverse lines key line.capture.number {
+          <Row line={line} outline={outline} on.choose={on.choose(value)}/>
+        }
+      } else {
+        for line in reverse lines key line.capture.number row_height 40 {
+          <Row line={line} outline={outline} on.choose={on.choose(value)}/>
+        }
       }
     </ol>
   </section>
+}
+
+view Row(line: Line, outline: Outline, on.choose: Int) {
+  (number, is_to_come) = (line.capture.number, line.before >= outline.shown)
+
+  <li
+    id="line-{number}"
+    class.to-come={is_to_come}
+    class.new={not is_to_come and outline.ticks - line.capture.tick < new_ticks}
+  >
+    <button
+      class="plain"
+      aria-current={outline.chosen == number}
+      aria-description={if is_to_come { "Still to come" } else { none }}
+      on.click={on.choose(number)}
+    >
+      <Words capture={line.capture}/>
+    </button>
+  </li>
 }
 
 view Words(capture: Capture) {
