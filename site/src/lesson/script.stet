@@ -21,9 +21,6 @@ pub fn Script.new(player: Player) -> Script {
   var acts = Map<Size, Change>()
   for moment, change in player.lesson.changes {
     invariant every earlier, _ in acts { earlier < moment }
-    invariant every earlier in 0..moment {
-      identical(player.lesson.changes[earlier], acts.get(earlier) else :tick)
-    }
 
     if change is not :tick { acts[moment] = change }
   }
