@@ -1,0 +1,73 @@
+import ../land/islands { river_named }
+
+// Each pair is a river's usual name, and what's typed for it.
+pub fn names_after(renames: [(Str, Str)]) -> Names {
+  var names = Names()
+  for (usual, typed) in renames { names = names.renamed(river_named(usual), typed) }
+  names
+}
+
+fn heron_as(typed: Str) -> Text { names_after([("Heron", typed)]).of(river_named("Heron")) }
+
+test "a name loses the spaces at its ends, and an empty one brings back the island's" {
+  expect heron_as("  Afon Dŵr ") == "Afon Dŵr" and heron_as("\u{3000}長江\u{A0}") == "長江"
+  expect heron_as("<b>Wey</b>") == "<b>Wey</b>" and heron_as("HERON") == "HERON"
+  expect names_after([("Heron", "Wey"), ("Heron", each("", "   ", "Heron"))]) == Names()
+}
+
+test "a name has up to 16 characters, in any alphabet, with accents as part of their letters" {
+  expect heron_as(" Upper Blackwater ") == "Upper Blackwater"
+  expect heron_as("Little Blackwater") fails Refusal.too_long
+  character = each(
+    "ŵ",
+    "w\u{302}",
+    "Ж",
+    "江",
+    "ن",
+    "गं",
+    "𐐀",
+    "🏴\u{e0067}\u{e0062}\u{e0077}\u{e006c}\u{e0073}\u{e007f}",
+  )
+  expect heron_as(character.repeat(16)) == character.repeat(16)
+  expect heron_as(character.repeat(17)) fails Refusal.too_long
+}
+
+test "a name is refused if nothing of it would show, or it has a control code" {
+  typed =
+    each("\u{200B}", "\u{3164} \u{3164}", "a\tb", "a\nb", "a\u{2028}b", "\u{202E}Wey", "a\u{0}")
+  expect heron_as(typed) fails Refusal.cant_be_shown
+
+  // Persian is spelled with this invisible character.
+  expect heron_as("زاینده\u{200C}رود") == "زاینده\u{200C}رود"
+}
+
+test "a name is refused if it looks like another river's" {
+  (names, heron) = (names_after([("Madder", "Afon Dŵr")]), river_named("Heron"))
+  alike = each("Afon Dŵr", "AFON DŴR", "Afon  Dŵr", "Afon Dw\u{302}r", "Afon Dŵr\u{200B}")
+  expect names.renamed(heron, alike) fails Refusal.taken(0)
+  expect names.renamed(heron, "rowan") fails Refusal.taken(1)
+  for unlike in ["Afon Dwr", "AfonDŵr"] { expect names.renamed(heron, unlike).of(heron) == unlike }
+}
+
+test "a usual name is free once its river is renamed, and can't come back while it's in use" {
+  names = names_after([("Rowan", "Wye"), ("Madder", "Rowan")])
+  expect names.renamed(1, "") fails Refusal.taken(0)
+  expect names.renamed(0, "").renamed(1, "") == Names()
+}
+
+test "alphabetical order goes by the teacher's names, whatever their capitals and accents" {
+  names =
+    names_after([("Madder", "Волга"), ("Rowan", "afon"), ("Copper", "Élorn"), ("Sedge", "Zab")])
+  expect names.in_alphabetical_order([0, 1, 2, 3, 4, 5]).map(river => names.of(river))
+    == ["afon", "Amber", "Élorn", "Gorse", "Zab", "Волга"]
+}
+
+test "whatever is typed, only that river's name changes" (renames: List<(RiverId, Text)>) {
+  var names = Names()
+  for (river, typed) in renames {
+    after = names.renamed(river, typed) catch _ { continue }
+    for other in 0..river_limit { expect other == river or after.of(other) == names.of(other) }
+    expect bytes.try_decode<Names>(bytes.encode(after)) == after
+    names = after
+  }
+}
