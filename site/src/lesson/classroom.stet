@@ -1,7 +1,8 @@
-// All that a teacher can do with a lesson: act, look back, undo and redo.
+// All that a teacher can do with a lesson: act, rename, look back, undo and redo.
 import ../land/brush { Side }
 import ./change { Change, Drawn }
 import ./lesson { Lesson, Line }
+import ./naming { Names }
 import ./player { Player }
 
 const most_undos = 20
@@ -97,6 +98,7 @@ pub fn Classroom.tilt(edit self) -> Side {
   claim @can_undo_to(old self)
     and identical(@player.lesson.changes[..], past + [Change.tilt(result)])
   claim result == [Side.north, :east, :south, :west][past.count(change => change is :tilt(_)) % 4]
+  claim identical(@player.lesson.names, old @player.lesson.names)
 
   earlier = @player.lesson.changes[..@player.shown].count(change => change is :tilt(_))
   side = Side.all[earlier % Side.all.size]
@@ -113,6 +115,7 @@ pub fn Classroom.touch(edit self, take stroke: Drawn, is_first: Bool) {
     @has_steps_of(old self)
   }
 
+  claim identical(@player.lesson.names, old @player.lesson.names)
   claim @player.lesson.changes.size == old @player.shown + 1
   claim identical(
     @player.lesson.changes[..old @player.shown],
@@ -127,6 +130,23 @@ fn Classroom.act(edit self, change: Change) {
   if change.starts_act() { @add_undo() }
   @player.record(change)
   @chosen = none
+}
+
+// Returns false if these are the names that the rivers have already, which is no step.
+pub fn Classroom.rename(edit self, take names: Names) -> Bool {
+  claim result == (names != old @player.lesson.names) and (result or identical(self, old self))
+  claim if result {
+    @can_undo_to(old self) and identical(@player.lesson.names, names)
+  }
+
+  // A rename changes only words.
+  claim @player.differs_only_in_names(old @player) and identical(@chosen, old @chosen)
+
+  if names == @player.lesson.names { return false }
+  @add_undo()
+  @player.use_names(names)
+  @is_using_tool = false
+  true
 }
 
 // Takes up a new island, or an opened file.

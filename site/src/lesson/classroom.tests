@@ -4,6 +4,7 @@ import ../land/brush { Stroke, Tool }
 import ../land/landscape { Landscape }
 import ../land/rivers { names }
 import ../panel/ledger { Ledger }
+import ./naming { names_after }
 
 fn Classroom.ledger(edit self) -> Ledger {
   @catch_up(1_000_000)
@@ -73,8 +74,27 @@ test "Undo goes to just before the act, though the class has played between an U
   expect room.undo() and room.player.lesson.changes.is_empty()
 }
 
+test "a rename is a step of its own, which keeps the future, unless it leaves the name as it was" {
+  var room = Classroom(Player(13))
+  rheidol = names_after([("Willow", "Rheidol")])
+  room.touch(dab(100), true)
+  expect room.rename(rheidol)
+  room.touch(dab(101), false)
+  expect room.undo() and room.player.lesson.names == rheidol and room.player.shown == 1
+  expect not room.rename(rheidol) and room.can_redo()
+  room.play(3, 1)
+  room.go_to_year(1)
+  expect room.rename(Names()) and not room.can_redo()
+  expect room.player.lesson.changes.size == 4 and room.player.shown == 2
+}
+
 // A slow model of a lesson, which keeps the whole land of every moment.
-data Plain { lands: List<Frozen<Landscape>>, changes: List<Change> = [], shown: Int = 0 }
+data Plain {
+  lands: List<Frozen<Landscape>>,
+  changes: List<Change> = [],
+  shown: Int = 0,
+  willow: Text = "Willow",
+}
 
 fn Plain.new(island: Int) -> Plain { Plain { lands: [Frozen.of(Landscape.from_seed(island))] } }
 
@@ -88,8 +108,18 @@ fn Plain.add(edit self, change: Change) {
 test "whatever the teacher does, the lesson is that of a model that keeps every moment" {
   set_time_limit(10m)
   var dice = random.new(each(1, 2, 3)), room = Classroom(Player(13)), plain = Plain(13)
-  var undos = List<Plain>(), redos = List<(Plain, Plain)>()
+  var undos = List<Plain>(), redos = List<(Plain, Plain)>(), naming_dice = random.new(4)
   for _ in 0..60 {
+    // Renames have their own dice, and come between the other steps.
+    typed = ["Rheidol", "Teifi", "Willow"][naming_dice.below(3)]
+    if naming_dice.below(3) == 0 {
+      expect room.rename(names_after([("Willow", typed)])) == (typed != plain.willow)
+      if typed != plain.willow {
+        (undos, redos) = (undos[max(undos.size - 19, 0)..] + [plain], [])
+        plain.willow = typed
+      }
+    }
+
     step = dice.below(12)
     if step < 4 {
       (undos, redos) = (undos[max(undos.size - 19, 0)..] + [plain], [])
@@ -133,6 +163,7 @@ test "whatever the teacher does, the lesson is that of a model that keeps every 
 
     // Half the time, the next step comes before the land has caught up.
     expect room.player.lesson.changes == plain.changes and room.player.shown == plain.shown
+    expect room.player.lesson.names == names_after([("Willow", plain.willow)])
     room.catch_up(dice.below(2) * 1000)
     expect room.player.land == plain.lands[room.player.reached].value
     lines = room.player.lesson.lines

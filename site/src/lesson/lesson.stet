@@ -2,6 +2,7 @@
 import ../land/captures { Capture }
 import ../land/landscape { Landscape, PackedLandscape }
 import ./change { Change, replayed, the_log_only_grows }
+import ./naming { Names }
 
 pub const island_count = 1_000_000
 pub type Island = Int where 0 <= it < island_count
@@ -25,6 +26,7 @@ pub type Lesson {
   pub readonly island: Island,
   pub readonly changes: List<Change> = [],
   pub readonly lines: List<Line> = [],
+  pub readonly names: Names = Names(),
   checkpoints: List<Checkpoint>,
   recent: List<Checkpoint> = [],
 }
@@ -57,15 +59,24 @@ pub spec fn Lesson.had(self, land: Landscape, moment: Size) -> Bool {
 
 // Checkpoints only save time, so they're left out of this.
 pub spec fn Lesson.is_same_as(self, other: Lesson) -> Bool {
-  @island == other.island and identical(@changes, other.changes) and @lines == other.lines
+  @island == other.island
+    and identical(@changes, other.changes)
+    and @lines == other.lines
+    and identical(@names, other.names)
 }
 
 // Takes a lesson's island before anything has happened to it.
 pub fn Lesson.new(island: Island, land: Landscape) -> Lesson {
   proved require identical(some(land), replayed(island, [])) and land.captures.count() == 0
-  claim result.island == island and result.changes.is_empty()
+  claim result.island == island and result.changes.is_empty() and identical(result.names, Names())
 
   Lesson { island, checkpoints: [Checkpoint { moment: 0, land: Frozen.of(land.pack()) }] }
+}
+
+pub fn Lesson.use_names(edit self, take names: Names) {
+  claim identical(self, Lesson { ..old self, names })
+
+  @names = names
 }
 
 // The moment after all that was done in the year that this many ticks reach.
@@ -91,7 +102,7 @@ pub fn Lesson.end_of_year(self, ticks: Int) -> Size {
 pub fn Lesson.extend(edit self, change: Change, edit land: Landscape) {
   proved require @had(land, @changes.size)
   claim @island == old @island and identical(@changes, old @changes + [change])
-  claim @had(land, @changes.size)
+  claim @had(land, @changes.size) and identical(@names, old @names)
 
   (before, count) = (@changes.size, land.captures.count())
   change.apply(edit land)
@@ -125,6 +136,7 @@ pub fn Lesson.pass(edit self, moment: Size, land: Landscape) {
 pub fn Lesson.drop_after(edit self, moment: Size, land: Landscape) {
   proved require @had(land, moment)
   claim @island == old @island and identical(@changes[..], (old @changes)[..moment])
+  claim identical(@names, old @names)
 
   proof the_log_only_grows(@island, @changes, moment, @changes.size)
   prove every line in @lines {

@@ -2,6 +2,7 @@
 import ../land/landscape { Landscape }
 import ./change { Change }
 import ./lesson { Island, Lesson }
+import ./naming { Names }
 
 // Going to a moment takes a while, so `land` is that of the moment `reached`, until it has caught
 // up with the one to be `shown`.
@@ -16,6 +17,7 @@ pub type Player {
 
 pub fn Player.new(island: Island) -> Player {
   claim result.lesson.island == island and result.lesson.changes.is_empty()
+  claim identical(result.lesson.names, Names())
 
   land = Landscape.from_seed(island)
   Player { lesson: Lesson(island, land), land }
@@ -38,6 +40,21 @@ pub fn Player.go_to(edit self, moment: Size) {
   }
 
   @shown = moment
+}
+
+pub fn Player.use_names(edit self, take names: Names) {
+  claim identical(@lesson.names, names) and @differs_only_in_names(old self)
+
+  @lesson.use_names(names)
+}
+
+// The land of every moment comes from the island and the changes alone, so it's all the same too.
+pub spec fn Player.differs_only_in_names(self, other: Player) -> Bool {
+  @lesson.island == other.lesson.island
+    and identical(@lesson.changes, other.lesson.changes)
+    and identical(@lesson.lines, other.lesson.lines)
+    and (@shown, @reached) == (other.shown, other.reached)
+    and identical(@land, other.land)
 }
 
 pub fn Player.has_caught_up(self) -> Bool { @reached == @shown }
@@ -67,6 +84,7 @@ fn Player.arrive(edit self) {
 pub fn Player.record(edit self, change: Change) {
   claim @lesson.island == old @lesson.island and @shown == @lesson.changes.size and @has_caught_up()
   claim identical(@lesson.changes[..], (old @lesson.changes)[..old @shown] + [change])
+  claim identical(@lesson.names, old @lesson.names)
 
   @arrive()
   if @shown < @lesson.changes.size { @lesson.drop_after(@shown, @land) }
@@ -94,6 +112,7 @@ pub spec fn Player.has_played_on_from(self, before: Player) -> Bool {
   (was, now) = (before.lesson, @lesson)
   @shown >= before.shown
     and now.island == was.island
+    and identical(now.names, was.names)
     and now.changes.size == max(was.changes.size, @shown)
     and (@shown > was.changes.size or now.is_same_as(was))
     and every moment, change in now.changes {

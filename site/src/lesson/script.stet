@@ -1,22 +1,29 @@
-// A lesson as it's saved: its island and its acts, and nothing of the land. Opening one makes those
-// changes again, so no file can bring in ground that the rules couldn't have made.
+// A lesson as it's saved: its island, its acts and its names, and nothing of the land. Opening one
+// makes those changes again, so no file can bring in ground that the rules couldn't have made.
 import bytes { Bytes }
 import crc
 import ./change { Change }
 import ./lesson { Island }
+import ./naming { Names }
 import ./player { Player }
 
 pub const signature = "Rivers Stealing Rivers, lesson 1\n"
 
 // The lesson has `length` changes. Those that aren't in `acts`, by the moment before, are ticks.
-pub data Script { island: Island, length: Size, acts: Map<Size, Change>, shown: Size }
-  where shown <= length and acts.all((moment, _) => moment < length)
+pub data Script {
+  island: Island,
+  length: Size,
+  acts: Map<Size, Change>,
+  shown: Size,
+  names: Names = Names(),
+} where shown <= length and acts.all((moment, _) => moment < length)
 
 Script is Bytes
 
 pub fn Script.new(player: Player) -> Script {
   claim result.island == player.lesson.island and result.shown == player.shown
   claim result.length == player.lesson.changes.size and result.begins_with(player.lesson.changes)
+  claim identical(result.names, player.lesson.names)
 
   var acts = Map<Size, Change>()
   for moment, change in player.lesson.changes {
@@ -30,6 +37,7 @@ pub fn Script.new(player: Player) -> Script {
     length: player.lesson.changes.size,
     acts,
     shown: player.shown,
+    names: player.lesson.names,
   }
 }
 
@@ -90,9 +98,11 @@ pub fn Rehearsal.finish(take self) -> Player {
   require @is_done()
   claim result.lesson.island == @script.island and result.shown == @script.shown
   claim result.lesson.changes.size == @script.length and @script.begins_with(result.lesson.changes)
+  claim identical(result.lesson.names, @script.names)
 
   Rehearsal { script, player } = take self
   var finished = player
   finished.go_to(script.shown)
+  finished.use_names(script.names)
   finished
 }

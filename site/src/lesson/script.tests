@@ -2,6 +2,7 @@ import codec
 import random
 import shading { vec2 }
 import ../land/brush { Stroke }
+import ./naming { names_after }
 import ./player { drawn_change }
 
 // The file of an island that's left alone until this year, and saved then.
@@ -33,11 +34,13 @@ test "a file opens at the moment when it was saved, with all of its future" {
   set_time_limit(5m)
   var player = busy_lesson(60)
   end = copy player.land
+  player.use_names(names_after([("Rowan", "Afon Dŵr"), ("Madder", "Rowan")]))
   player.go_to(37)
   player.catch_up(1000)
   var again = opened(Script(player).to_file())
   expect again.shown == 37 and again.land == player.land
   expect again.lesson.changes == player.lesson.changes and again.lesson.lines == player.lesson.lines
+  expect [0, 1, 2].map(river => again.lesson.names.of(river)) == ["Rowan", "Afon Dŵr", "Copper"]
   again.go_to(60)
   again.catch_up(1000)
   expect again.land == end
@@ -65,7 +68,10 @@ data Forgery {
   length: Int = 3,
   acts: Map<Int, ForgedAct> = Map(),
   shown: Int = 1,
+  names: ForgedNames = ForgedNames { own: Map() },
 }
+
+data ForgedNames { own: Map<Int, Text> }
 
 type ForgedAct = stroke(Stroke, is_first: Bool)
 Forgery is Bytes
@@ -98,6 +104,24 @@ test "a file with the right checksum is still refused if the page couldn't have 
   expect Script.from_file(forgery.to_file()) is none
 }
 
+fn with_names(own: [(Int, Str)]) -> Forgery {
+  Forgery { names: ForgedNames { own: Map.of(own, ((river, name)) => (river, Text(name))) } }
+}
+
+test "a file is refused if it has a name that Rename would refuse" {
+  expect Script.from_file(with_names([(0, "Wye"), (1, "Madder")]).to_file())?.names.of(1)
+    == "Madder"
+  forgery = each(
+    with_names([(48, "Wye")]),
+    with_names([(0, "")]),
+    with_names([(0, "Little Blackwater")]),
+    with_names([(0, "a\nb")]),
+    with_names([(0, "Rowan")]),
+    with_names([(0, "Wye"), (1, "WYE")]),
+  )
+  expect Script.from_file(forgery.to_file()) is none
+}
+
 test "the wildest strokes that a file may hold lose nothing" {
   set_time_limit(5m)
   paths = [List<shading.Vec2>(), [vec2(0, 0), vec2(256, 192)], [vec2(-1e9, 1e9), vec2(1e9, -1e9)]]
@@ -117,6 +141,7 @@ test "a file from the first version, with each tool and a tilt, still gives the 
       + "g7JfXKuxycDJReHNzMw9ogKLrfiy4QAAzkLhAACMQuEAAAJD4QAA3EIBCMITtIOyX1yrscnAcRDhzczMPaIC"
       + "i634suEAANBC4QAAjELhAAACQ+EAANxCAQrBPALA60kQGCoQ"
   ) else panic("not base64")
+  expect Script.from_file(file)?.names == Names()
   ground = opened(file).land.ground
   expect (ground.rock.sum(), ground.soil.sum(), ground.silt.sum())
     == (334_575_407_227, 7_355_501, 77_022_135)
