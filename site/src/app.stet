@@ -40,6 +40,7 @@ view Page() {
       if session.latest_report is some(report) {
         <Overlay
           labels={report.labels}
+          names={report.names}
           pins={report.pins}
           has_spoil={session.latest_outline.has_dug}
           is_still={session.is_paused}

@@ -62,7 +62,9 @@ export fn World.changed_lines(edit self) -> List<Line>? {
 
 export fn World.snapshot(self) -> Snapshot { Snapshot(@room.player.land) }
 
-export fn World.report(self) -> Report { Report(@room.player.land, @room.chosen?.capture) }
+export fn World.report(self) -> Report {
+  Report(@room.player.land, @room.chosen?.capture, @room.player.lesson.names)
+}
 
 export fn World.journey_from(self, cell: Cell) -> Journey? { journey.from(@room.player.land, cell) }
 

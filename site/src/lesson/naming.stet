@@ -1,6 +1,5 @@
 // What a lesson calls its rivers. The land knows a river only by its id, so a name is only words,
 // and goes wherever the island passes that id.
-import bytes { Bytes }
 import unicode
 import extra/text_order
 import ../land/rivers { RiverId, river_limit }
@@ -8,7 +7,7 @@ import ../land/rivers { RiverId, river_limit }
 pub const most_characters = 16
 
 // A character is what a reader sees as one, such as a letter with all its accents.
-type Name = Text where unicode.grapheme_count(it) <= most_characters and can_be_shown(it)
+pub type Name = Text where unicode.grapheme_count(it) <= most_characters and can_be_shown(it)
 
 fn can_be_shown(name: Str) -> Bool { not look_of(name).is_empty() and not has_control_code(name) }
 
@@ -33,10 +32,8 @@ fn look_of(name: Str) -> Text {
 }
 
 // `own` has the teacher's names. Each is unlike that of every other river, flowing or not.
-pub type Names { own: Map<RiverId, Name> = Map() }
+pub data Names { own: Map<RiverId, Name> = Map() }
   where own.all((river, name) => name != rivers.names[river] and rival(own, river, name) is none)
-
-pub Names is Bytes
 
 pub fn Names.new() -> Names {
   claim every river: RiverId { result.of(river) == rivers.names[river] }

@@ -1,4 +1,5 @@
 import ../land/islands { river_named }
+import ./script { Script, left_alone }
 
 // Each pair is a river's usual name, and what's typed for it.
 pub fn names_after(renames: [(Str, Str)]) -> Names {
@@ -62,12 +63,14 @@ test "alphabetical order goes by the teacher's names, whatever their capitals an
     == ["afon", "Amber", "Élorn", "Gorse", "Zab", "Волга"]
 }
 
-test "whatever is typed, only that river's name changes" (renames: List<(RiverId, Text)>) {
+test "whatever is typed, only that river's name changes, and a file keeps it" (
+  renames: List<(RiverId, Text)>,
+) {
   var names = Names()
   for (river, typed) in renames {
     after = names.renamed(river, typed) catch _ { continue }
     for other in 0..river_limit { expect other == river or after.of(other) == names.of(other) }
-    expect bytes.try_decode<Names>(bytes.encode(after)) == after
+    expect Script.from_file(left_alone(13, 0, names: after))?.names == after
     names = after
   }
 }

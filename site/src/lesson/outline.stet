@@ -1,6 +1,7 @@
 // What the page's controls show of a lesson. Unlike the land, it's known as soon as a moment is
 // asked for.
 import ./classroom { Classroom }
+import ./naming { Names }
 
 // `ticks` is the year of the moment `shown`, `last_ticks` is the latest reached, and `acts` has
 // each year in which an act began. All of those count in ticks. `chosen` is a line's number.
@@ -15,6 +16,7 @@ pub data Outline {
   has_dug: Bool = false,
   can_undo: Bool = false,
   can_redo: Bool = false,
+  names: Names = Names(),
 }
 
 pub fn Outline.new(room: Classroom) -> Outline {
@@ -38,5 +40,6 @@ pub fn Outline.new(room: Classroom) -> Outline {
     ),
     can_undo: room.can_undo(),
     can_redo: room.can_redo(),
+    names: lesson.names,
   }
 }

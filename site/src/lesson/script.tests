@@ -6,8 +6,8 @@ import ./naming { names_after }
 import ./player { drawn_change }
 
 // The file of an island that's left alone until this year, and saved then.
-pub fn left_alone(island: Island, year: Int) -> List<u8> {
-  Script { island, length: year / 500, acts: Map(), shown: year / 500 }.to_file()
+pub fn left_alone(island: Island, year: Int, names: Names = Names()) -> List<u8> {
+  Script { island, length: year / 500, acts: Map(), shown: year / 500, names }.to_file()
 }
 
 pub fn opened(file: [u8]) -> Player {

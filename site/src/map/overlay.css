@@ -1,6 +1,6 @@
 svg { position: absolute; inset: 0; width: 100%; height: 100%; pointer-events: none; user-select: none; text-anchor: middle; }
 
-.name { font: italic 600 4.3px var(--serif); letter-spacing: 0.15px; transition: translate 1.5s; }
+.name { font: italic 600 4.3px var(--serif); letter-spacing: 0.15px; white-space: pre; unicode-bidi: plaintext; transition: translate 1.5s; }
 .name { fill: #10263a; stroke: #fff8e6a0; stroke-width: 0.7; stroke-linejoin: round; paint-order: stroke; }
 .still .name { transition: none; }
 

@@ -1,11 +1,17 @@
 // The lettering over the map. Its viewBox fits the map to the canvas just as the camera does.
 import ../land/captures { Capture }
 import ../land/grid { cells_per_km, center, columns, rows }
-import ../land/rivers { names }
+import ../lesson/naming { Names }
 import ./labels { Label }
 
 // Names slide as the land changes. While it `is_still`, each is at once where it belongs.
-pub view Overlay(labels: List<Label>, pins: List<Capture>, has_spoil: Bool, is_still: Bool) {
+pub view Overlay(
+  labels: List<Label>,
+  names: Names,
+  pins: List<Capture>,
+  has_spoil: Bool,
+  is_still: Bool,
+) {
   <svg class="overlay" class.still={is_still} viewBox="0 0 {columns} {rows}" aria-hidden="true">
     <Scale/>
     if has_spoil {
@@ -13,7 +19,7 @@ pub view Overlay(labels: List<Label>, pins: List<Capture>, has_spoil: Bool, is_s
     }
     for label in labels {
       <text class="name" y="-2" style.translate="{label.at.x}px {label.at.y}px">
-        {names[label.river]}
+        {names.of(label.river)}
       </text>
     }
     for capture in pins {

@@ -1,6 +1,7 @@
 import shading { vec2 }
 import test_tabs { css, wait }
 import ../land/grid { cell_under }
+import ../land/rivers { names }
 import ../lesson/script { left_alone }
 import ../looking {
   drag, first_great_capture, open_lesson, open_map, open_without_map, place_of, settle,

@@ -32,6 +32,7 @@ small { font: 0.78rem var(--font-sans); font-variant-numeric: tabular-nums; colo
 .to-come button { opacity: 0.5; }
 .to-come button:is(:hover, :focus-visible) { opacity: 0.75; }
 .words { display: grid; }
+.words, .journey :global(.fate) { white-space: pre-wrap; overflow-wrap: anywhere; }
 .colors { margin-top: 0.1rem; font-size: 0.78rem; font-style: italic; }
 .pin { flex: none; width: 1.5rem; border-radius: 1rem; text-align: center; font: 600 0.75rem/1.5rem var(--font-sans); }
 .pin { background: var(--paper); color: var(--ink); }

@@ -2,8 +2,9 @@
 import browser
 import page
 import ../land/captures { Capture }
-import ../land/rivers { RiverId, names }
+import ../land/rivers { RiverId }
 import ../lesson/lesson { Line }
+import ../lesson/naming { Names }
 import ../lesson/outline { Outline }
 import ../map/tints
 import ./journey { Journey }
@@ -40,7 +41,7 @@ pub view Panel(
       if journey is some(followed) {
         <section class="journey">
           <h2>"One raindrop" <small>"point at the map to drop it"</small></h2>
-          <Profile journey={followed}/>
+          <Profile journey={followed} names={shown.names}/>
         </section>
       }
       <Accounts ledger={shown.ledger}/>
@@ -100,29 +101,29 @@ view Row(line: Line, outline: Outline, on.choose: Int) {
       aria-description={if is_to_come { "Still to come" } else { none }}
       on.click={on.choose(number)}
     >
-      <Words capture={line.capture}/>
+      <Words capture={line.capture} names={outline.names}/>
     </button>
   </li>
 }
 
-view Words(capture: Capture) {
+view Words(capture: Capture, names: Names) {
   <span class="pin">{capture.number}</span>
   <span class="words">
     <span class="theft">
       "The "
-      <RiverName river={capture.thief}/>
+      <RiverName river={capture.thief} names={names}/>
       " robs the "
-      <RiverName river={capture.victim}/>
+      <RiverName river={capture.victim} names={names}/>
     </span>
     <small>"{area_text(capture.area)} in {year_text(capture.tick)}"</small>
-    if color_text(capture) is some(text) { <span class="colors">{text}</span> }
+    if color_text(capture, names) is some(text) { <span class="colors">{text}</span> }
   </span>
 }
 
-view RiverName(river: RiverId) {
+view RiverName(river: RiverId, names: Names) {
   color = tints.colors[river].to_srgb() * 255
 
-  <b style.color="rgb({color.r} {color.g} {color.b})">{names[river]}</b>
+  <b dir="auto" style.color="rgb({color.r} {color.g} {color.b})">{names.of(river)}</b>
 }
 
 view Accounts(ledger: Ledger) {

@@ -1,6 +1,9 @@
 import shading { vec2 }
 import test_tabs { BrowserTab, css, wait }
-import ../looking { drag, first_great_capture, open_map, point_at }
+import ../land/rivers { names }
+import ../lesson/naming { names_after }
+import ../lesson/script { left_alone }
+import ../looking { drag, first_great_capture, open_lesson, open_map, open_without_map, point_at }
 
 with test_tabs
 
@@ -37,6 +40,17 @@ test "the log names the thief and its victim" {
     == ["The {names[capture.thief]} robs the {names[capture.victim]}"]
   expect tab.texts(css("ol small"))
     == ["{capture.area / 16} km² in year {(capture.tick * 500).with_commas()}"]
+}
+
+test "the log, the profile and the map all use a lesson's own names" {
+  tab = open_without_map()
+  own = names_after([("Willow", "Rheidol"), ("Sorrel", "Teifi"), ("Madder", "Afon Dŵr")])
+  open_lesson(tab, left_alone(13, 50_000, names: own))
+  expect tab.texts(css(".theft")) == ["The Rheidol robs the Teifi"]
+  expect tab.texts(css(".fate"))
+    == ["It falls 909 m in 54.3 km, down the Afon Dŵr, which drains 339 km²."]
+  expect tab.texts(css(".name"))
+    == ["Afon Dŵr", "Rheidol", "Heron", "Teifi", "Juniper", "Primrose", "Speedwell"]
 }
 
 test "the years follow the pace, outlast a lost GPU, and start again on a new island" {

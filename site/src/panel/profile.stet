@@ -1,5 +1,5 @@
 // A raindrop's journey, seen from the side. A step in it is a waterfall working its way upstream.
-import ../land/rivers { names }
+import ../lesson/naming { Names }
 import ../map/tints
 import ./journey { Journey }
 import ./report { area_text }
@@ -7,7 +7,7 @@ import ./report { area_text }
 const width = 300.0
 const height = 84.0
 
-pub view Profile(journey: Journey) {
+pub view Profile(journey: Journey, names: Names) {
   points = journey.waypoints
   (some(first), some(last)) = (points.first(), points.last()) else return
   color = tints.colors[tint_of(journey)].to_srgb() * 255
@@ -34,7 +34,7 @@ pub view Profile(journey: Journey) {
     </div>
   </div>
   <p class="fate">
-    "It falls {first.meters - last.meters} m in {last.km.to_fixed(1)} km, {fate(journey)}."
+    "It falls {first.meters - last.meters} m in {last.km.to_fixed(1)} km, {fate(journey, names)}."
   </p>
 }
 
@@ -49,9 +49,9 @@ fn tint_of(journey: Journey) -> tints.Tint {
   }
 }
 
-fn fate(journey: Journey) -> Text {
+fn fate(journey: Journey, names: Names) -> Text {
   match journey.destination {
-    :river(river) => "down the {names[river]}, which drains {area_text(journey.basin_area)}"
+    :river(river) => "down the {names.of(river)}, which drains {area_text(journey.basin_area)}"
     :gully => "down a nameless stream to the sea"
     :hollow => "into a closed hollow"
   }

@@ -3,6 +3,7 @@ import test_tabs { css, wait }
 import ../land/grid { Cell, center }
 import ../land/landscape { Landscape }
 import ../land/reach
+import ../land/rivers { names }
 import ../looking { color_of, draw, is_water, open_map, open_without_map, point_at, sample }
 import ../session
 

@@ -2,7 +2,8 @@
 import ../land/captures { Capture }
 import ../land/grid { cells_per_km, center }
 import ../land/landscape { Landscape, years_per_tick }
-import ../land/rivers { RiverId, names }
+import ../land/rivers { RiverId }
+import ../lesson/naming { Names }
 import ../map/labels { Label }
 import ./journey { Journey }
 import ./ledger { Ledger }
@@ -17,9 +18,10 @@ pub data Report {
   pins: List<Capture>,
   labels: List<Label>,
   largest_river: Journey?,
+  names: Names,
 }
 
-pub fn Report.new(land: Landscape, chosen: Capture?) -> Report {
+pub fn Report.new(land: Landscape, chosen: Capture?, names: Names) -> Report {
   latest = land.captures.latest
   var pins = latest[..min(latest.size, most_pins)].filter(line => line != chosen).reversed()
   if chosen is some(line) { pins.push(line) }
@@ -30,6 +32,7 @@ pub fn Report.new(land: Landscape, chosen: Capture?) -> Report {
     pins,
     labels: labels.place(land.drainage, land.rivers, pins.map(pin => center(pin.elbow))),
     largest_river: journey.down_largest_river(land),
+    names,
   }
 }
 
@@ -45,9 +48,9 @@ pub fn lull_text(last_capture: Int?, now: Int) -> Str? {
 expect lull_text(100, 1000) is none and lull_text(100, 1001) is not none
 
 // What a line adds if the map showed either of its rivers in another's color.
-pub fn color_text(line: Capture) -> Text? {
-  claim if line.thief_color != line.thief { says_whose(result, line.thief_color) }
-  claim if line.victim_color != line.victim { says_whose(result, line.victim_color) }
+pub fn color_text(line: Capture, names: Names) -> Text? {
+  claim if line.thief_color != line.thief { says_whose(result, names.of(line.thief_color)) }
+  claim if line.victim_color != line.victim { says_whose(result, names.of(line.victim_color)) }
   claim if line.thief_color == line.thief
       and line.victim_color == line.victim
       and line.thief != line.victim {
@@ -55,21 +58,21 @@ pub fn color_text(line: Capture) -> Text? {
   }
 
   if line.thief_color == line.victim_color {
-    return "They share a mouth, so both have the {names[line.thief_color]}'s color."
+    return "They share a mouth, so both have the {names.of(line.thief_color)}'s color."
   }
 
-  of_thief = sharing_text(line.thief, line.thief_color)
-  of_victim = sharing_text(line.victim, line.victim_color) else return of_thief
+  of_thief = sharing_text(line.thief, line.thief_color, names)
+  of_victim = sharing_text(line.victim, line.victim_color, names) else return of_thief
   if of_thief is some(first) { "{first} {of_victim}" } else { of_victim }
 }
 
-fn sharing_text(river: RiverId, color: RiverId) -> Text? {
+fn sharing_text(river: RiverId, color: RiverId, names: Names) -> Text? {
   if color == river { return none }
-  "The {names[river]} shares a mouth, and has the {names[color]}'s color."
+  "The {names.of(river)} shares a mouth, and has the {names.of(color)}'s color."
 }
 
-spec fn says_whose(words: Text?, color: RiverId) -> Bool {
-  words is some(text) and text.contains("{names[color]}'s color.")
+spec fn says_whose(words: Text?, name: Str) -> Bool {
+  words is some(text) and text.contains("{name}'s color.")
 }
 
 pub fn year_text(tick: Int) -> Text { "year {(tick * years_per_tick).with_commas()}" }

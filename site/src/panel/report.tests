@@ -1,18 +1,22 @@
 import ../land/islands { river_named }
+import ../lesson/naming { names_after }
 
 // The words for a line in which the Madder robs the Rowan, while they show these rivers' colors.
-fn words_for(thiefs: Str, victims: Str) -> Text? {
+fn words_for(thiefs: Str, victims: Str, names: Names = Names()) -> Text? {
   (thief_color, victim_color) = (river_named(thiefs), river_named(victims))
-  color_text(Capture {
-    number: 1,
-    tick: 0,
-    elbow: 0,
-    thief: 0,
-    victim: 1,
-    area: 48,
-    thief_color,
-    victim_color,
-  })
+  color_text(
+    Capture {
+      number: 1,
+      tick: 0,
+      elbow: 0,
+      thief: 0,
+      victim: 1,
+      area: 48,
+      thief_color,
+      victim_color,
+    },
+    names,
+  )
 }
 
 test "a line says whose color each of its rivers showed, thief first, unless it was its own" {
@@ -27,14 +31,23 @@ test "a line says whose color each of its rivers showed, thief first, unless it 
   expect words_for("Gorse", "Fern") == "{of_thief} {of_victim}"
 }
 
+test "those words use the teacher's names" {
+  names = names_after([("Madder", "Wye"), ("Rowan", "Usk"), ("Gorse", "Dee"), ("Fern", "Taf")])
+  expect words_for("Gorse", "Gorse", names: names)
+    == "They share a mouth, so both have the Dee's color."
+  expect words_for("Gorse", "Fern", names: names)
+    == "The Wye shares a mouth, and has the Dee's color. The Usk shares a mouth, and has the Taf's color."
+}
+
 // The thief, the victim, the km² and any added words of each line of one year.
 fn lines_of_year(seed: Int, year: Int) -> List<(Text, Text, Int, Text?)> {
   var land = Landscape.from_seed(seed)
   while land.ticks * 500 < year { land.tick() }
+  names = Names()
   land.captures.latest
     .filter(line => line.tick == land.ticks)
     .map(
-      line => (Text(names[line.thief]), Text(names[line.victim]), line.area / 16, color_text(line))
+      line => (names.of(line.thief), names.of(line.victim), line.area / 16, color_text(line, names))
     )
 }
 
