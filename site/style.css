@@ -31,6 +31,7 @@ main { display: grid; grid-template: "panel map" 1fr "panel tools" auto / 21.5re
 .has-no-lesson :is(.when, .island) { visibility: hidden; }
 .opening { width: 20rem; }
 .opening progress { width: 100%; margin-block: 0.5rem 1rem; }
+.renaming { width: 24rem; }
 .toasts { --toasts-inset: 1rem 1rem auto auto; }
 
 @media (max-width: 56rem) {

@@ -7,6 +7,7 @@ import ./hand
 import ./keeping
 import ./map/overlay { Overlay }
 import ./panel/panel { Panel }
+import ./renaming { RenameDialog }
 import ./session
 import ./toolbar { Toolbar }
 
@@ -58,6 +59,7 @@ view Page() {
       on.choose={choose(value)}
       journey={session.traced else session.latest_report?.largest_river}
     />
+    <RenameDialog/>
     <keeping.Progress/>
     <toasts.ToastList/>
     <tooltips.Tooltips/>

@@ -140,7 +140,7 @@ test "at 1366 by 768, the whole map and all the controls are in view" {
   open_lesson(tab, left_alone(13, 50_000))
   boxes =
     tab.bounding_boxes(css("canvas, .toolbar button, .toolbar input:not([type=file]), ol, dl"))
-  expect boxes.size == 22 and boxes[0].height > 560.0
+  expect boxes.size == 23 and boxes[0].height > 560.0
   expect boxes.all(box => box.x >= 0.0 and box.x + box.width <= 1366.0)
   expect boxes.all(box => box.y >= 0.0 and box.y + box.height <= 768.0)
 }
@@ -171,7 +171,7 @@ test "the keyboard reaches every control, and then the log" {
   open_lesson(tab, left_alone(13, 50_000))
   tab.focus(css("canvas"))
   controls = "Timeline,Before,After,Raise hills,Hard rock,Soft rock,Dig,Storm,Pause,Faster,Tilt,"
-    + "New island,Undo,Redo,Save lesson,Open lesson,Island,Go"
+    + "New island,Rename,Undo,Redo,Save lesson,Open lesson,Island,Go"
   for control in controls.split(',').list() + [css("ol")[..], css("ol button")[..]] {
     tab.press("tab")
     expect tab.is_focused(control)

@@ -8,6 +8,7 @@ import ./keeping
 import ./land/brush { Stroke }
 import ./land/grid { cell_under }
 import ./lesson/lesson { Island, Line, island_count }
+import ./lesson/naming { Names }
 import ./lesson/outline { Outline }
 import ./map/chart { Chart }
 import ./panel/journey { Journey }
@@ -40,6 +41,7 @@ live ticks_per_second = if @is_fast { 40.0 } else { 10.0 }
 type Request =
   | stroke(Trail)
   | tilt
+  | rename(Names)
   | start(Island)
   | go_to_year(ticks: Int)
   | choose(line: Int)
@@ -51,6 +53,9 @@ type Request =
 
 var requests: List<Request> = []
 
+// Whether the latest report takes in all that has been asked.
+pub live is_settled = @latest_report is not none and @requests.is_empty() and not @is_catching_up
+
 pub fn toggle_pause() { @is_paused = not @is_paused }
 
 pub fn toggle_fast() { @is_fast = not @is_fast }
@@ -60,6 +65,15 @@ pub fn start(island: Island) { ask(:start(island)) }
 pub fn start_over() { start(Random.below(island_count)) }
 
 pub fn tilt() { ask(:tilt) }
+
+// Stops time and any tool, so that the moment shown stays.
+pub fn hold() {
+  @is_paused = true
+  hand.let_go()
+  ask_for_strokes()
+}
+
+pub fn rename(take names: Names) { ask(:rename(names)) }
 
 // The timeline's thumb stays where it's put, though the world hasn't heard yet.
 pub fn go_to_year(ticks: Int) {
@@ -223,6 +237,7 @@ fn carry_out(request: Request, edit world: World, held: F32) -> News {
     :stroke(trail) =>
       world.touch(Stroke { tool: trail.tool, path: trail.path, seconds: held }, trail.is_first)
     :tilt => toasts.show("The island rises, most of all in the {world.tilt().name}.")
+    :rename(names) => if not world.rename(names) { return :nothing }
     :start(island) => world.start(island)
     :go_to_year(ticks) => world.go_to_year(ticks)
     :choose(line) => world.choose(line)
@@ -244,7 +259,7 @@ fn carry_out(request: Request, edit world: World, held: F32) -> News {
     }
   }
 
-  if request is :stroke(_) | :tilt | :start(_) { :changed } else { :jumped }
+  if request is :stroke(_) | :tilt | :rename(_) | :start(_) { :changed } else { :jumped }
 }
 
 fn Backlog.tick(edit self, edit world: World, ticks: F64) -> News {

@@ -5,10 +5,11 @@ import widgets/shortcuts { Command, Listener }
 import ./hand
 import ./island_field { IslandField }
 import ./land/brush { Tool }
+import ./renaming
 import ./session
 import ./timeline { Timeline }
 
-type Action = pick(Tool) | pause | hurry | tilt | start_over | flip | undo | redo
+type Action = pick(Tool) | pause | hurry | tilt | start_over | flip | rename | undo | redo
 
 const commands: List<Command<Action>> = [
   Command { id: :pick(:raise), label: "Raise hills", keys: "1" },
@@ -21,6 +22,7 @@ const commands: List<Command<Action>> = [
   Command { id: :tilt, label: "Tilt", keys: "t" },
   Command { id: :start_over, label: "New island", keys: "shift+n" },
   Command { id: :flip, label: "Before or after", keys: "b" },
+  Command { id: :rename, label: "Rename", keys: "r" },
   Command { id: :undo, label: "Undo", keys: "mod+z" },
   Command { id: :redo, label: "Redo", keys: "mod+shift+z" },
 ]
@@ -36,6 +38,7 @@ table icon_of(action: Action) -> icons.Drawing {
   :tilt          => icons.triangle_right
   :start_over    => icons.refresh_cw
   :flip          => icons.arrow_left_right
+  :rename        => icons.pencil
   :undo          => icons.undo_2
   :redo          => icons.redo_2
 }
@@ -51,7 +54,8 @@ table hint_of(action: Action) -> Str {
   :tilt          => "Lift the whole island on a slant, and wake its rivers."
   :start_over    => "Leave this island, and start on another."
   :flip          => "Choose a line of the log, and flip across the change that made it."
-  :undo          => "Go back to just before the latest act, new island or opened file."
+  :rename        => "Call a river by a name of your own."
+  :undo          => "Go back to just before the latest act, rename, new island or opened file."
   :redo          => "Reverse an Undo."
 }
 
@@ -70,6 +74,7 @@ fn perform(action: Action) {
     :tilt => session.tilt()
     :start_over => session.start_over()
     :flip => session.flip()
+    :rename => renaming.open()
     :undo => session.undo()
     :redo => session.redo()
   }
@@ -92,7 +97,8 @@ pub view Toolbar() {
       }
     </div>
     <div class="segmented" role="group" aria-label="The lesson">
-      for command in commands.filter(command => command.id is :undo | :redo) key command.label {
+      for command in commands.filter(command => command.id is :rename | :undo | :redo)
+          key command.label {
         <Button command={command}/>
       }
       <button on.click={session.save()}><Icon name={icons.download}/>"Save lesson"</button>

@@ -5,6 +5,7 @@ import ./land/grid { Cell }
 import ./lesson/change { Drawn }
 import ./lesson/classroom { Classroom }
 import ./lesson/lesson { Island, Line }
+import ./lesson/naming { Names }
 import ./lesson/outline { Outline }
 import ./lesson/player { Player }
 import ./lesson/script { Rehearsal, Script }
@@ -44,6 +45,8 @@ export fn World.flip(edit self, to_after: Bool?) -> Bool {
 export fn World.touch(edit self, stroke: Drawn, is_first: Bool) { @room.touch(stroke, is_first) }
 
 export fn World.tilt(edit self) -> Side { @room.tilt() }
+
+export fn World.rename(edit self, names: Names) -> Bool { @room.rename(names) }
 
 export fn World.start(edit self, island: Island) { @room.switch_to(Player(island)) }
 

@@ -120,7 +120,7 @@ pub fn Rivers.new(drainage: Drainage) -> Rivers {
   rivers
 }
 
-fn Rivers.all(self) -> List<River> { @flowing + @merged }
+pub fn Rivers.all(self) -> List<River> { @flowing + @merged }
 
 pub fn Rivers.ending_at(self, end: Cell) -> RiverId? {
   @flowing.first_where(river => river.end == end)?.id

@@ -11,6 +11,7 @@ import ./ledger { Ledger }
 const most_pins = 5
 
 // `last_capture` is a tick. The latest of the `pins` comes last, and then the chosen one.
+// `rivers` are all those that have a name, on the map or not.
 pub data Report {
   ticks: Int,
   ledger: Ledger,
@@ -18,10 +19,14 @@ pub data Report {
   pins: List<Capture>,
   labels: List<Label>,
   largest_river: Journey?,
+  rivers: List<RiverId>,
   names: Names,
 }
 
 pub fn Report.new(land: Landscape, chosen: Capture?, names: Names) -> Report {
+  claim result.rivers == land.rivers.named().map(river => river.id)
+  claim identical(result.names, names)
+
   latest = land.captures.latest
   var pins = latest[..min(latest.size, most_pins)].filter(line => line != chosen).reversed()
   if chosen is some(line) { pins.push(line) }
@@ -32,6 +37,7 @@ pub fn Report.new(land: Landscape, chosen: Capture?, names: Names) -> Report {
     pins,
     labels: labels.place(land.drainage, land.rivers, pins.map(pin => center(pin.elbow))),
     largest_river: journey.down_largest_river(land),
+    rivers: land.rivers.all().map(river => river.id),
     names,
   }
 }
