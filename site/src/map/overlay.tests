@@ -2,6 +2,7 @@ import shading { vec2 }
 import test_tabs { css, wait }
 import ../land/grid { cell_under }
 import ../land/rivers { names }
+import ../lesson/naming { names_after }
 import ../lesson/script { left_alone }
 import ../looking {
   drag, first_great_capture, open_lesson, open_map, open_without_map, place_of, settle,
@@ -40,6 +41,36 @@ test "no pin covers a name, on a large screen or a phone" with test_tabs {
           or name.y > pin.y + pin.height
           or pin.y > name.y + name.height
       }))
+    }
+  }
+}
+
+test "long names keep clear of the pins, each other and the map's edges" with test_tabs {
+  set_time_limit(16m)
+  tab = open_without_map()
+  own = names_after([
+    ("Willow", "Upper Blackwater"),
+    ("Sorrel", "AFON RHEIDOL DŴR"),
+    ("Speedwell", "Северная Двина"),
+    ("Juniper", "江".repeat(16)),
+    ("Heron", "W".repeat(16)),
+    ("Madder", "m".repeat(16)),
+  ])
+
+  open_lesson(tab, left_alone(13, 420_000, names: own))
+  for number in [1, 3, 4, 7] {
+    tab.click(css("#line-{number} button"))
+    tab.press("b")
+    settle(tab)
+    for (width, height) in [(1366, 768), (360, 740)] {
+      tab.resize(width, height)
+      (words, pins) = (tab.bounding_boxes(css(".name")), tab.bounding_boxes(css(".marker")))
+      map = tab.bounding_box(css("canvas"))
+      expect words.size >= 7 and tab.texts(css(".name")).has("Upper Blackwater")
+      for name in words {
+        expect (words + pins).count(other => other.overlaps(name)) == 1
+        expect name.x >= map.x and name.x + name.width <= map.x + map.width
+      }
     }
   }
 }

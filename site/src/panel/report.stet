@@ -35,7 +35,7 @@ pub fn Report.new(land: Landscape, chosen: Capture?, names: Names) -> Report {
     ledger: Ledger(land.ground),
     last_capture: latest.first()?.tick,
     pins,
-    labels: labels.place(land.drainage, land.rivers, pins.map(pin => center(pin.elbow))),
+    labels: labels.place(land.drainage, land.rivers, pins.map(pin => center(pin.elbow)), names),
     largest_river: journey.down_largest_river(land),
     rivers: land.rivers.all().map(river => river.id),
     names,
