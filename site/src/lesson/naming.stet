@@ -6,16 +6,18 @@ import ../land/rivers { RiverId, river_limit }
 
 pub const most_characters = 16
 
+const every_river: List<RiverId> = List.filled_by(river_limit, river => river)
+
 // A character is what a reader sees as one, such as a letter with all its accents.
 pub type Name = Text where unicode.grapheme_count(it) <= most_characters and can_be_shown(it)
 
 fn can_be_shown(name: Str) -> Bool { not look_of(name).is_empty() and not has_control_code(name) }
 
-// The last two ranges set the direction of whatever follows, which could be the rest of a line.
+// Those from U+2028 on break the line, or set the direction of all that follows the name.
 fn has_control_code(name: Str) -> Bool {
   for c in name.chars {
-    if unicode.category(c) is :control | :line_separator | :paragraph_separator { return true }
-    if c is '\u{202A}'..='\u{202E}' | '\u{2066}'..='\u{2069}' { return true }
+    if c is '\u{0}'..='\u{1F}' | '\u{7F}'..='\u{9F}' { return true }
+    if c is '\u{2028}'..='\u{202E}' | '\u{2066}'..='\u{2069}' { return true }
   }
 
   false
@@ -31,9 +33,17 @@ fn look_of(name: Str) -> Text {
   unicode.name_key(unicode.words(seen).list().join(" "))
 }
 
-// `own` has the teacher's names. Each is unlike that of every other river, flowing or not.
-pub data Names { own: Map<RiverId, Name> = Map() }
-  where own.all((river, name) => name != rivers.names[river] and rival(own, river, name) is none)
+// `own` has the teacher's names.
+pub data Names { own: Map<RiverId, Name> = Map() } where are_unlike_the_rest(own)
+
+// A river that isn't flowing counts too, since it may be in another year.
+fn are_unlike_the_rest(own: Map<RiverId, Name>) -> Bool {
+  own.all((river, name) => name != rivers.names[river] and rival(own, river, name) is none)
+}
+
+pub proof fn no_two_rivers_share_a_name(names: Names, a: RiverId, b: RiverId) {
+  claim a == b or names.of(a) != names.of(b)
+}
 
 pub fn Names.new() -> Names {
   claim every river: RiverId { result.of(river) == rivers.names[river] }
@@ -41,7 +51,11 @@ pub fn Names.new() -> Names {
   Names {}
 }
 
-pub fn Names.of(self, river: RiverId) -> Text { name_in(@own, river) }
+pub fn Names.of(self, river: RiverId) -> Text {
+  claim result == (@own.get(river) else rivers.names[river])
+
+  name_in(@own, river)
+}
 
 pub fn Names.is_own(self, river: RiverId) -> Bool { @own.has(river) }
 
@@ -52,17 +66,27 @@ fn name_in(own: Map<RiverId, Name>, river: RiverId) -> Text {
 // Another river whose name looks like this one.
 fn rival(own: Map<RiverId, Name>, river: RiverId, name: Str) -> RiverId? {
   look = look_of(name)
-  for other in 0..river_limit {
-    if other != river and look_of(name_in(own, other)) == look { return other }
-  }
-
-  none
+  every_river.first_where(other => other != river and look_of(name_in(own, other)) == look)
 }
 
 pub type Refusal = too_long | cant_be_shown | taken(by: RiverId)
 
 // The names once one river has what was typed for it.
 pub fn Names.renamed(self, river: RiverId, typed: Str) -> Names {
+  spec bare = unicode.trim(typed)
+  spec asked = if bare.is_empty() { rivers.names[river] } else { bare }
+  claim succeeds
+    == (unicode.grapheme_count(asked) <= 16
+      and can_be_shown(asked)
+      and every other: RiverId { other == river or look_of(@of(other)) != look_of(asked) })
+  claim if succeeds {
+    result.of(river) == asked
+      and every other: RiverId { other == river or result.of(other) == @of(other) }
+  }
+
+  // Leaving a name as it was is no step.
+  claim if succeeds and asked == @of(river) { result == self }
+
   trimmed = unicode.trim(typed)
   wanted = if trimmed.is_empty() { rivers.names[river] } else { trimmed }
   if unicode.grapheme_count(wanted) > most_characters { fail Refusal.too_long }
@@ -75,5 +99,7 @@ pub fn Names.renamed(self, river: RiverId, typed: Str) -> Names {
 }
 
 pub fn Names.in_alphabetical_order(self, ids: [RiverId]) -> List<RiverId> {
+  claim is_permutation(result, ids)
+
   ids.sorted_by(river => text_order.sort_key(@of(river)))
 }
