@@ -17,6 +17,7 @@ function code(name) {
 const named = (name) => [code(name) & 255, code(name) >> 8];
 const int = (number) => head(0, number);
 const float = (number) => [225, ...new Uint8Array(Float32Array.of(number).buffer)];
+const text = (words) => [head(64, Buffer.byteLength(words)), ...Buffer.from(words)];
 const list = (items) => [head(96, items.length), items];
 const variant = (name, ...values) => [head(192, values.length), named(name), values];
 
@@ -26,7 +27,8 @@ function record(fields) {
 }
 
 // The acts are spread evenly over the ticks. Every 20th is a tilt, and the rest are two-second drags.
-export function lesson(ticks, actCount) {
+// The first `nameCount` rivers have names of the teacher's, as wide as can be.
+export function lesson(ticks, actCount, nameCount = 0) {
   let seed = 1;
   const below = (limit) => (seed = (seed * 48271) % 2147483647) % limit;
   const changes = [];
@@ -47,7 +49,9 @@ export function lesson(ticks, actCount) {
   }
 
   const length = int(ticks + changes.length);
-  const script = record({ island: int(13), length, acts: list(changes.flat()), shown: length });
+  const own = Array.from({ length: nameCount }, (_, river) => [int(river), text(`${river}`.padStart(16, "Ŵ"))]);
+  const names = record({ own: list(own.flat()) });
+  const script = record({ island: int(13), length, acts: list(changes.flat()), shown: length, names });
   const [body, checksum] = [Buffer.from(script.flat(Infinity)), Buffer.alloc(4)];
   checksum.writeUInt32LE(crc32(body));
   return Buffer.concat([Buffer.from("Rivers Stealing Rivers, lesson 1\n"), checksum, body]);

@@ -2,7 +2,7 @@
 // Measures the README's figures on the built site, in Chromium, and fails if one is over its limit.
 // Run it from the project's top, after `stet build`:
 //
-//     slow/measure.mjs alone | busy | hour | islands
+//     slow/measure.mjs alone | named | busy | hour | islands
 //
 // The page has no GPU here, since one in software would take far longer than all that's measured.
 import { spawn } from "node:child_process";
@@ -14,7 +14,7 @@ import { lesson } from "./lessons.mjs";
 
 const which = process.argv[2];
 const folder = fs.mkdtempSync(path.join(os.tmpdir(), "lessons-"));
-const sizes = { alone: [10_000, 0], busy: [10_000, 300], hour: [144_000, 600], islands: [7200, 0] };
+const sizes = { alone: [10_000, 0], named: [10_000, 0, 48], busy: [10_000, 300], hour: [144_000, 600], islands: [7200, 0] };
 const file = `${folder}/${which}.lesson`;
 fs.writeFileSync(file, lesson(...sizes[which]));
 
