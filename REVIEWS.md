@@ -1,0 +1,62 @@
+# Reviews
+
+## 2027-01-08, at 98dc2bd
+
+I drove the built page in Chromium by mouse and keyboard, at 1366 by 768 and at a phone's size. I tried
+odd and long names, keys inside the dialog, 22 renames undone and redone, a tilt in the past, saved
+and cut files, canceled reloads, two tabs, a hidden tab and a log of 154 lines. I also ran
+`teach` from `land/lessons.tests` on 270 more islands, gave five islands 400 tilts or map-wide strokes
+each, and waited for the first capture on 120. Nothing panicked, and no ground was lost.
+
+### Bugs, worst first
+
+1. **Only looking at the past destroys the lesson that the browser keeps.**
+   - Input: have a lesson kept (mine was island 13 at year 600,000, with a rename and a hill). Reload,
+     and press Cancel. Click the timeline once, wait two seconds, and reload.
+   - Right: the lesson comes back. The README says that it "stays until that island is played or
+     changed", and so does the message on the page. The click did neither: the page still showed
+     year 0 of 0, paused, with nothing to undo. Without the click, the lesson does come back.
+   - Seen: island 13 in year 0 of 0. The lesson is gone for good, with no warning.
+   - Two tabs lose work too. Open a kept lesson in both. In the first, tilt and rename a river. In the
+     second, only choose line 1. Reload the first, and its tilt and name are gone. The README says that
+     the browser keeps the lesson of "the tab that changed last", and that looking changes nothing.
+
+2. **A canal can steal a whole river with no line in the log.**
+   - Input: pause, and enter island 1037. With Dig, drag quickly along the south coast, through the
+     cells (76, 164), (112, 164), (148, 163), (184, 162) and (220, 161). The map is 256 by 192 cells.
+   - Right: a line that says "The Moss robs the Woad". The README gives one to each theft of 3 km² or
+     more above 40 m, and says that no large valley is renamed unless the log says why.
+   - Seen: a drop at (191, 147) went "down the Woad, which drains 19 km²", and now goes "down the
+     Moss". Rename no longer offers the Woad. The log has the Moss robbing the Linden and the Damson,
+     and nothing of the Woad.
+   - The project's own check fails on this, in `teach(1037, 40)`, where 17 km² of the Woad turns at
+     125 m in year 11,000. It also fails in `teach(2138, 40)`, where the Madder takes the Bracken
+     (11 km²) in year 1,500. Both lessons show the same when opened in the page.
+
+3. **A lesson all but stops opening while its tab is hidden.**
+   - Input: have island 13 kept at year 1,500,000. Reload, and switch to another tab while it opens.
+   - Right: it's ready in about the 21 seconds that it takes in view. The README says that opening
+     takes as long as playing the lesson through, and a teacher won't sit and watch a long one.
+   - Seen: 18% after 100 seconds, and 20% after five minutes. Back in view, it needed another 20
+     seconds. A file of 5,000,000 years, which should take 70 seconds, was at 6% after eight minutes.
+
+4. **Two kinds of name that the README refuses are accepted.** These are small.
+   - Rename the Heron to U+2800, the blank that people paste for an empty name. Nothing of it shows, so
+     it should be refused. The log says "The   robs the Madder".
+   - Rename the Willow "Işık", and the Sorrel "IŞIK", which is the same Turkish word in capitals.
+     Capitals don't make a name different, so the second should be refused. Both are accepted.
+
+### For the owner to decide
+
+The README allows each of these, but they could mislead a class.
+
+- **A river that shares a mouth is called by the other's name.** On the opening island in year 485,000,
+  the Speedwell has 57 km² of its own. It isn't lettered, and a drop in it, at (193, 52), goes "down the
+  Damson". If you've called it the Teifi, your name leaves the map too, with no line to say why.
+- **A tug of war can end with the log naming the wrong winner.** In `teach(2155, 10)`, line 47 has the
+  Rowan robbing the Campion. The Campion takes all 11 km² of the Rowan 1,500 years later, with no line.
+- **A line's area can be half of what changed color.** On island 2138 in year 0, a quick dig from
+  (189, 28) to (232, 132) gives the Madder the valley of the Bracken, which drained 11 km². Its line
+  says 5 km².
+- **Letters that look alike in two alphabets count as different.** With a Cyrillic М and а in the
+  Heron's new name, line 3 says "The Маdder robs the Madder".
