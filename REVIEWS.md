@@ -60,3 +60,62 @@ The README allows each of these, but they could mislead a class.
   says 5 km².
 - **Letters that look alike in two alphabets count as different.** With a Cyrillic М and а in the
   Heron's new name, line 3 says "The Маdder robs the Madder".
+
+## 2027-01-08, at 90fd1c2
+
+The code is as the review above found it, so I looked elsewhere. I followed whole valleys from before
+one tilt or one hill until their lakes had drained, on 20 islands. In the built page, in Chromium with
+a GPU in software, I tried 17 window sizes, touch, the mouse and keys together, keys while a lesson
+opens, odd island numbers, one file opened twice, a crash of the GPU's process, and the Back button.
+Nothing panicked, and the ledger always balanced. Places are cells of the 256 by 192 map.
+
+### Bugs, worst first
+
+1. **After one tilt or one hill, the largest captures often have no line in the log.**
+   - Input: pause, enter island 13, and tilt in year 0. Play to year 100,000.
+   - Right: a line that says "The Heron robs the Madder", with its pin. The README says that no large
+     valley is renamed unless the log says why, even while a teacher is damming and tilting. Its rules
+     for hollows and for the smallest river's name may allow each step, but not that result.
+   - Seen: a drop at (100, 125) goes "down the Madder, which drains 340 km²" before the tilt. Then it
+     goes "into a closed hollow", and from year 31,500 "down the Heron, which drains 294 km²". So 262 km²
+     have gone from pink to blue, and the Madder is still lettered beside its scar. The log has three
+     lines, and none names either river. There's no pin or mark to go back to.
+   - A hill does it too. On island 13 in year 10,000, hold Raise hills at (210, 83) for about half a
+     second, and play to year 260,000. A drop at (128, 90) went down the Juniper (218 km²), and now goes
+     down the Primrose (394 km²). No line names the Juniper.
+   - On island 4, tilt in year 10,000, and play to year 110,000. The Madder's 449 km² are now nearly all
+     the Amber's, and the Juniper's 210 km² the Rowan's. No line has either as its victim.
+   - It's common. By `stet eval`, I tilted islands 1 to 20 once, in year 10,000 or 60,000, and waited
+     100,000 years. In 17 of those 40 lessons, over 140 km² of a river had another name, and no line had
+     it as the victim. I also put one hill 10 or 18 cells up each of the four largest rivers of islands
+     1, 4 and 13, and waited 250,000 years. In 12 of those 24, the same was true of over 100 km².
+
+2. **On a large phone that's held sideways, the map shrinks to a thumbnail, or to nothing.**
+   - Input: open the page on a touch screen of 915 by 412. Then try 915 by 330, which leaves room for
+     the browser's own bars.
+   - Right: a map that can be read and drawn on, since the page is meant to work on a phone. At 896 by
+     412 it's 309 pixels high, and the page scrolls.
+   - Seen: at 915 by 412 the map is 74 pixels high, its names can't be read, and the page doesn't
+     scroll. At 932 by 340 it's 41 pixels high. At 915 by 330 there's no map at all.
+
+3. **One arrow key can dig a canal across the island.** This is small, and Undo takes it back.
+   - Input: choose Dig, and Tab to the map. With the mouse resting at (60, 160), hold Space. Move the
+     mouse off the map, and press the right arrow once.
+   - Right: the spade moves two cells, as it does at any other press of that key.
+   - Seen: it jumps to the middle of the map, and digs all the way there. The trench is 24 km long, and
+     cuts the Madder and the Primrose in two.
+
+### For the owner to decide
+
+The README allows each of these.
+
+- **A click that changes no ground still drops the future.** At 1366 by 768, go back to year 42,500 of
+  600,000, and click the blank space between the panel and the map. Raised stays at 0.0, but the lesson
+  now ends there, and 22 of its 23 lines are gone. Undo brings them back, unless you've reloaded.
+- **A finger can't drop a raindrop without using a tool.** The panel says "point at the map to drop it".
+  On a phone, that tap raises a hill, and in the past it drops the future. So does a pinch to zoom.
+- **A tilt turns most of the map gray.** On the opening island in year 0, it puts 1,206 of 1,740 km² in
+  closed hollows, and only the Heron is still lettered. It was over half the land on all 20 islands. The
+  button says only that it will "wake its rivers".
+- **A capture may hardly change the color.** In bug 1's first lesson, flip line 3, "The Copper robs the
+  Sorrel". Its 48 km² go from one orange to a slightly lighter one.
