@@ -1,10 +1,10 @@
 import test_tabs { BrowserTab, css, wait }
 import ./land/grid { cell_at, center }
 import ./land/islands { river_named }
-import ./lesson/script { busy_file, left_alone }
+import ./lesson/script { busy_file, left_alone, tilted_at_first }
 import ./looking {
   are_tinted, brightness, color_of, draw, first_great_capture, is_open_ground, place_of, sample,
-  ledger, open_lesson, open_map, open_without_map, settle, when, year,
+  ledger, open_lesson, open_map, open_without_map, point_at, settle, when, year,
 }
 
 with test_tabs
@@ -189,4 +189,36 @@ test "a log of over 100 lines draws only some, and still reaches its first and i
   expect first.y > list.y - 1.0 and first.y + first.height < list.y + list.height + 1.0
   choose(tab, 2)
   expect pins(tab).last() == "2"
+}
+
+// The words and the km² of each line of one year.
+fn thefts_in(tab: BrowserTab, wanted: Str) -> List<(Text, Int)> {
+  (thefts, details) = (tab.texts(css(".theft")), tab.texts(css(".words small")))
+  var found = List<(Text, Int)>()
+  for k, detail in details {
+    km = detail.strip_suffix(" km² in year {wanted}")?.to_int() else continue
+    found.push((thefts[k], km))
+  }
+
+  found
+}
+
+test "the Madder's valley comes out of a tilt's hollow as the Heron's, with a line, a pin and a mark" {
+  set_time_limit(16m)
+  tab = open_without_map()
+  open_lesson(tab, tilted_at_first(13, 100_000))
+  expect thefts_in(tab, "20,500") == [("The Iris robs the Speedwell", 95)]
+  expect thefts_in(tab, "31,500") == [("The Heron robs the Madder", 153)]
+  expect thefts_in(tab, "75,000") == [("The Copper robs the Sorrel", 48)]
+  expect not tab.texts(css(".theft")).has("The Madder robs the Madder")
+  expect marked_years(tab, "capture").has(31_500)
+
+  tab.click(css(".words small", text: "153 km² in year 31,500"))
+  point_at(tab, center(cell_at(100, 125)))
+  settle(tab)
+  expect tab.has_text(css(".fate"), "into a closed hollow")
+  tab.press("b")
+  settle(tab)
+  expect tab.has_text(css(".fate"), "down the Heron, which drains 294 km²")
+  expect tab.texts(css(".count")).has(tab.texts(css("[aria-current=true] .pin"))[0])
 }

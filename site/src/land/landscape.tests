@@ -192,3 +192,35 @@ test "a landscape comes out of its packing as it went in" {
     expect land.pack().unpack() == land
   }
 }
+
+// The km² of each line that the land's latest year has for these two rivers.
+fn robbed(land: Landscape, thief: Str, victim: Str) -> List<Int> {
+  land.captures.latest
+    .filter(line => line.tick == land.ticks)
+    .filter(line => line.thief == river_named(thief) and line.victim == river_named(victim))
+    .map(line => line.area / 16)
+}
+
+test "the great valleys that a tilt puts in hollows have their lines as they drain" {
+  set_time_limit(5m)
+  var land = Landscape.from_seed(4)
+  run_until(edit land, 10_000)
+  land.tilt(:north)
+  for (year, thief, victim) in [
+    (12_000, "Rowan", "Juniper"),
+    (16_500, "Amber", "Madder"),
+    (25_500, "Thrift", "Primrose"),
+  ] {
+    run_until(edit land, year)
+    expect robbed(land, thief, victim).any(km => km > 100)
+  }
+}
+
+test "the Juniper is robbed long after a hill has cost it its name" {
+  set_time_limit(5m)
+  var land = Landscape.from_seed(opening_seed)
+  run_until(edit land, 10_000)
+  for _ in 0..10 { touch_with_hill(edit land, 210, 83) }
+  run_until(edit land, 179_000)
+  expect robbed(land, "Primrose", "Juniper").any(km => km > 150)
+}

@@ -10,6 +10,13 @@ pub fn left_alone(island: Island, year: Int, names: Names = Names()) -> List<u8>
   Script { island, length: year / 500, acts: Map(), shown: year / 500, names }.to_file()
 }
 
+// The same, but for a tilt in year 0.
+pub fn tilted_at_first(island: Island, year: Int) -> List<u8> {
+  var acts = Map<Size, Change>()
+  acts[0] = :tilt(:north)
+  Script { island, length: year / 500 + 1, acts, shown: year / 500 + 1 }.to_file()
+}
+
 pub fn opened(file: [u8]) -> Player {
   var rehearsal = Rehearsal(Script.from_file(file) else panic("it's refused"))
   while not rehearsal.is_done() { rehearsal.go_on(10) }
