@@ -50,6 +50,9 @@ pub fn Captures.new(drainage: Drainage, rivers: Rivers) -> Captures {
 
 pub fn Captures.count(self) -> Int { @latest.first()?.number else 0 }
 
+// The river that a cell belongs to, for the log.
+fn Captures.holder(self, cell: Cell) -> RiverId? { @owners[cell] }
+
 // No line that has come since `earlier` has been forgotten yet.
 pub spec fn Captures.has_all_since(self, earlier: Captures) -> Bool {
   0 <= @count() - earlier.count() <= @latest.size
@@ -90,6 +93,9 @@ pub fn Captures.follow(
       or (owner is none and after.is_in_hollow(cell) and @owners[cell] == (old @owners)[cell])
   }
 
+  // No land changes hands unseen in a hollow.
+  claim every cell in 0..cell_count { @keeps_track(old self, cell, thefts, rivers, after) }
+
   turns = turns_of(before, after)
   found = @thefts(turns, before, after, rivers.valleys)
 
@@ -104,6 +110,23 @@ pub fn Captures.follow(
       or (before.areas[turn] >= naming_area
         and has_left_its_basin(before, lakes_before, after, turn))
   )
+}
+
+// Land that reaches the sea is its own river's. In a hollow it stays with the river that had it,
+// whatever becomes of that one's name, unless one of these thefts has taken it.
+spec fn Captures.keeps_track(
+  self,
+  earlier: Captures,
+  cell: Cell,
+  thefts: [Theft],
+  rivers: Rivers,
+  after: Drainage,
+) -> Bool {
+  if not after.is_in_hollow(cell) { return @holder(cell) == rivers.valleys[cell] }
+  had = earlier.holder(cell) else return @holder(cell) == rivers.valleys[cell]
+  @holder(cell) == had or any theft in thefts {
+    theft.victim == had and @holder(cell) == theft.thief and after.drains_through(cell, theft.elbow)
+  }
 }
 
 // Whether a stream of 3 km² or more has taken a new way here, above 40 m.

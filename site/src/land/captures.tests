@@ -145,7 +145,7 @@ test "a stream that turns from one hollow to another leaves a scar, unless it's 
   expect watch.scarred.has(in_gorge(0, cut)) == is_scarred
 }
 
-test "a lake whose river is gone isn't stolen from the river that has that name now" {
+test "a lake is stolen from the name that it had, though that has passed to another river" {
   var gorges = List.filled(48, Gorge { length: 32 }) + [Gorge { length: 22 }]
   var watch = Watch(mesa(gorges))
   name = watch.color_of(in_gorge(0, 3))
@@ -158,7 +158,76 @@ test "a lake whose river is gone isn't stolen from the river that has that name 
   }
 
   expect watch.color_of(in_gorge(0, 20)) == watch.color_of(in_gorge(1, 3))
-  expect watch.lines().is_empty()
+  expect watch.lines() == [(watch.color_of(in_gorge(1, 3)), name, in_gorge(0, 6))]
+}
+
+test "a line doesn't give its victim the color of a river that has only inherited its name" {
+  var gorges = List.filled(47, Gorge { length: 32 }) + [Gorge { length: 22 }, Gorge { length: 40 }]
+  var watch = Watch(mesa(gorges))
+  name = watch.color_of(in_gorge(0, 3))
+  for (joins, is_cut) in [(false, false), (true, false), (true, true)] {
+    gorges[47].joins_next = joins
+    if is_cut { gorges[0].cuts = [6] }
+    var heights = mesa(gorges)
+    heights[in_gorge(0, 5)] += 100 * meter
+    watch.see(heights)
+  }
+
+  expect watch.rivers.valleys[in_gorge(47, 9)] == name and watch.color_of(in_gorge(47, 9)) != name
+  expect watch.captures.latest.map(line => (line.victim, line.victim_color)) == [(name, name)]
+}
+
+// A dam at the mouth takes the river's name into its lake. One near it leaves too little to keep
+// the name, and one far up leaves enough.
+table Dam  | inland: Int {
+  at_mouth | 2
+  near     | 5
+  far      | 20
+}
+
+// Each of three gorges may be dammed, and may be cut through to the next, above any dam.
+type Works = List<[(Dam?, Bool); 3]> where it.size <= 8
+
+test "however valleys are dammed and drained, one that comes back under another name has a line" (
+  works: Works,
+  are_names_short: Bool,
+) {
+  set_time_limit(5m)
+  var gorges = List.filled(4, Gorge { length: 100 })
+  if are_names_short {
+    gorges += List.filled(44, Gorge { length: 32 }) + [Gorge { length: 22 }]
+  }
+
+  var watch = Watch(mesa(gorges))
+  heads = [0, 1, 2].map(k => in_gorge(k, 70))
+
+  // Each valley's name when it last reached the sea, and how many lines there were then.
+  var last_seen = heads.map(head => (watch.rivers.valleys[head], 0))
+  for work in works + [[(none, false); 3]] {
+    for k in 0..3 {
+      gorges[k].cuts = if work[k].1 { [30 + 2 * k] } else { [] }
+    }
+
+    var heights = mesa(gorges)
+    for k in 0..3 {
+      if work[k].0 is some(dam) { heights[in_gorge(k, dam.inland)] += 100 * meter }
+    }
+
+    watch.see(heights, ticks_later: tug_ticks)
+    for k, head in heads {
+      if watch.drainage.is_in_hollow(head) { continue }
+      ((was, count), now) = (last_seen[k], watch.rivers.valleys[head])
+      since = watch.captures.latest.filter(line => line.number > count)
+
+      // Neighbors that come back at once with each other's names are in a tug of war.
+      is_tug =
+        since.any(line => line.tick == watch.tick and was == line.thief and now == line.victim)
+      expect now == was
+        or is_tug
+        or (since.any(line => was == line.victim) and since.any(line => now == line.thief))
+      last_seen[k] = (now, watch.captures.count())
+    }
+  }
 }
 
 test "a river that finds a new way over its cliff hasn't been stolen" {

@@ -13,13 +13,14 @@ import ./islands { river_named }
 import ./landscape { Landscape }
 import ./rivers { RiverId }
 
-// `owners` has the river that each cell belongs to, or last did if it's in a hollow. `before` is
-// the land until its latest change. The counts are of the lines that each kind of change has
-// brought.
+// `owners` has the river that each cell belongs to, which in a hollow is still the one that had it.
+// `names` has the name that it last went by, unless that has been given up. `before` is the land
+// until its latest change. The counts are of the lines that each kind of change has brought.
 data Lesson {
   land: Landscape,
   before: Landscape,
   owners: PerCell<RiverId?>,
+  names: PerCell<RiverId?>,
   by_hand: Int = 0,
   by_tilt: Int = 0,
   by_rain: Int = 0,
@@ -27,7 +28,7 @@ data Lesson {
 
 fn Lesson.new(seed: Int) -> Lesson {
   land = Landscape.from_seed(seed)
-  Lesson { owners: land.rivers.valleys, before: land, land }
+  Lesson { owners: land.rivers.valleys, names: land.rivers.valleys, before: land, land }
 }
 
 // Makes a change and checks it. Returns how many lines it added to the log.
@@ -39,7 +40,9 @@ fn Lesson.watch(edit self, change: fn(edit Landscape)) -> Int {
   for line in lines {
     @check_line(line, losses)
     check_scar(line, @before, @land)
-    expect line.victim_color == tint_on_map(@before, line.victim)
+    is_on_map = @land.drainage.valley_above(line.elbow).any(cell => @names[cell] == line.victim)
+    expect line.victim_color
+      == if is_on_map { tint_on_map(@before, line.victim) } else { line.victim }
     expect line.thief_color == tint_on_map(@land, line.thief)
   }
 
@@ -47,8 +50,15 @@ fn Lesson.watch(edit self, change: fn(edit Landscape)) -> Int {
   @check_names(@before)
 
   for cell, owner in @land.rivers.valleys {
-    is_held = owner is none and @land.drainage.is_in_hollow(cell)
-    if not is_held or @land.rivers.gone.any(id => @owners[cell] == id) { @owners[cell] = owner }
+    is_in_hollow = @land.drainage.is_in_hollow(cell)
+    is_logged = lines.any(
+      line => @owners[cell] == line.victim
+        and owner == line.thief
+        and @land.drainage.path_from(cell).has(line.elbow)
+    )
+    if not is_in_hollow or is_logged or @owners[cell] is none { @owners[cell] = owner }
+    is_held = owner is none and is_in_hollow
+    if not is_held or @land.rivers.gone.any(id => @names[cell] == id) { @names[cell] = owner }
   }
 
   lines.size
@@ -57,11 +67,12 @@ fn Lesson.watch(edit self, change: fn(edit Landscape)) -> Int {
 // Land that has just gone from the victim to the thief, and drains through a cell of the thief's.
 data Loss { victim: RiverId, thief: RiverId, through: Cell }
 
-// The area of each loss, in cells.
+// The area of each loss, in cells. A river that ends in a hollow robs only the names on the map.
 fn Lesson.losses(self) -> Map<Loss, Int> {
   var areas = Map<Loss, Int>()
   for cell, owner in @land.rivers.valleys {
-    (some(victim), some(thief)) = (@owners[cell], owner) else continue
+    loser = if @land.drainage.is_in_hollow(cell) { @names[cell] } else { @owners[cell] }
+    (some(victim), some(thief)) = (loser, owner) else continue
     if victim == thief { continue }
     for through in @land.drainage.path_from(cell) {
       if @land.rivers.valleys[through] == thief {
@@ -102,14 +113,17 @@ fn check_scar(line: Capture, before: Landscape, land: Landscape) {
   expect is_shown or is_flooded
 }
 
-// Wherever a stream turns above the flats, and takes 3 km² out of its victim's land, the log has a
-// line for that stream. That's a new one, or else one with which it's in a tug of war.
+// Wherever a stream turns above the flats, and takes 3 km² out of its victim's land or out of a
+// hollow, the log has a line for that stream. That's a new one, or else one with which it's in a
+// tug of war.
 fn Lesson.check_thefts(self, losses: Map<Loss, Int>, before: Drainage) {
   drainage = @land.drainage
   for loss, area in losses {
     exit = loss.through
     if area < 3 * 16 or drainage.next[exit] == before.next[exit] { continue }
-    if @owners[exit] != loss.victim or @owners[drainage.next[exit]] == loss.victim { continue }
+    leaves_victim = @names[exit] == loss.victim and @names[drainage.next[exit]] != loss.victim
+    leaves_hollow = before.is_in_hollow(exit) and not drainage.is_in_hollow(exit)
+    if not (leaves_victim or leaves_hollow) { continue }
     if not is_above_flats(@land, exit) or @is_within_shared_hollow(loss) { continue }
 
     turns = (drainage.valley_above(exit) + drainage.path_from(exit)).filter(
@@ -125,7 +139,7 @@ fn Lesson.check_thefts(self, losses: Map<Loss, Int>, before: Drainage) {
 }
 
 // Whether the stream still ends in the same hollow, where both rivers already ended. That has no
-// line.
+// line until it reaches the sea.
 fn Lesson.is_within_shared_hollow(self, loss: Loss) -> Bool {
   (before, bottom) = (@before.drainage, @land.drainage.end[loss.through])
   before.end[loss.through] == bottom
