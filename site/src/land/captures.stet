@@ -10,7 +10,7 @@ import ./valleys { Valleys }
 
 // The `elbow` is where the stolen water now turns aside, and `area` is how many cells were stolen.
 // A river that shares a mouth may show another's color. The victim's is from just before the theft,
-// and the thief's from just after.
+// and the thief's from just after. A victim that goes by a former name has its own.
 pub data Capture {
   key number: Int,
   tick: Int,
@@ -22,8 +22,9 @@ pub data Capture {
   victim_color: RiverId,
 }
 
-// A capture, before it's known whether it gets a line in the log.
-data Theft { elbow: Cell, thief: RiverId, victim: RiverId, area: Int }
+// A capture, before it's known whether it gets a line in the log. If all of the land had lost the
+// victim's name in a hollow, that `is_former_name`, and may be some other stream's by now.
+data Theft { elbow: Cell, thief: RiverId, victim: RiverId, area: Int, is_former_name: Bool }
 
 const most_remembered = 30
 
@@ -36,8 +37,13 @@ const lake_flats_height = 5 * meter
 
 // `owners` has the river whose valley each cell was last in. While a cell is in a hollow, that's
 // remembered for as long as the river lasts, so a dammed river that spills into its neighbor counts
-// as captured. The latest capture comes first.
-pub type Captures { pub readonly latest: List<Capture> = [], owners: Valleys }
+// as captured. If the cell loses that name there, other than by a theft, `former_names` has it
+// until the cell reaches the sea again. The latest capture comes first.
+pub type Captures {
+  pub readonly latest: List<Capture> = [],
+  owners: Valleys,
+  former_names: Valleys = List.filled(cell_count, none),
+}
   // No river robs itself, and each line is for 3 km² or more.
   claim every line in @latest { line.thief != line.victim and line.area >= three_square_km }
   // The lines are numbered from 1. The latest 30 are kept, as well as all of the latest change's.
@@ -51,7 +57,12 @@ pub fn Captures.new(drainage: Drainage, rivers: Rivers) -> Captures {
 pub fn Captures.count(self) -> Int { @latest.first()?.number else 0 }
 
 // The river that a cell belongs to, for the log.
-fn Captures.holder(self, cell: Cell) -> RiverId? { @owners[cell] }
+fn Captures.holder(self, cell: Cell) -> RiverId? { @former_names[cell] else @owners[cell] }
+
+// The river that this change could take a cell from. A former name only counts at the sea.
+fn Captures.loser(self, cell: Cell, after: Drainage) -> RiverId? {
+  if after.is_in_hollow(cell) { @owners[cell] } else { @holder(cell) }
+}
 
 // No line that has come since `earlier` has been forgotten yet.
 pub spec fn Captures.has_all_since(self, earlier: Captures) -> Bool {
@@ -77,8 +88,7 @@ pub fn Captures.follow(
   claim every line in @latest {
     (old @latest).has(line)
       or (line.tick == tick
-        and (old self).is_theft(line.theft(), before, after, rivers.valleys)
-        and line.has_colors_of(rivers)
+        and thefts.any(theft => line.tells_of(theft, rivers))
         and result.has(line.elbow))
   }
 
@@ -103,7 +113,7 @@ pub fn Captures.follow(
   undone = if rivers.traded is some(traded) { @thefts(turns, before, after, traded) } else { [] }
   @latest.truncate(most_remembered)
   @log_all(found, rivers, tick)
-  remember(edit @owners, rivers, after)
+  @remember(found, rivers, after)
   turns.filter(
     turn => found.any(theft => theft.elbow == turn)
       or undone.any(theft => theft.elbow == turn)
@@ -166,6 +176,12 @@ spec fn Captures.is_theft(
     and theft.thief != theft.victim
     and theft.area >= three_square_km
     and theft.area == @land_lost(theft.victim, theft.elbow, after, valleys)
+    and theft.is_former_name == @is_former_name(theft.victim, theft.elbow, after)
+}
+
+// Whether none of the land above an elbow still had the victim's name.
+pub fn Captures.is_former_name(self, victim: RiverId, elbow: Cell, after: Drainage) -> Bool {
+  after.valley_above(elbow).all(cell => @owners[cell] != victim)
 }
 
 spec fn Captures.land_lost(
@@ -180,7 +196,7 @@ spec fn Captures.land_lost(
   all_cells().count(
     cell => after.drains_through(cell, elbow)
       and valleys[cell] == valleys[elbow]
-      and @owners[cell] == victim
+      and @loser(cell, after) == victim
   )
 }
 
@@ -221,8 +237,8 @@ spec fn logged(lines: [Capture], thefts: [Theft], rivers: Rivers, tick: Int) -> 
 spec fn with_line(lines: [Capture], theft: Theft, rivers: Rivers, tick: Int) -> [Capture] {
   if last_thirty(lines).any(line => tugs_at(line, theft, tick)) { return lines }
   number = (lines.first()?.number else 0).checked_add(1) else return []
-  Theft { elbow, thief, victim, area } = theft
-  (thief_color, victim_color) = (rivers.color_of(thief), rivers.former_colors[victim])
+  Theft { elbow, thief, victim, area, .. } = theft
+  (thief_color, victim_color) = (rivers.color_of(thief), theft.victim_color(rivers))
   [Capture { number, tick, elbow, thief, victim, area, thief_color, victim_color }] + lines
 }
 
@@ -240,12 +256,15 @@ spec fn tugs_at(line: Capture, theft: Theft, tick: Int) -> Bool {
     and theft.area < 2 * line.area
 }
 
-spec fn Capture.theft(self) -> Theft {
-  Theft { elbow: @elbow, thief: @thief, victim: @victim, area: @area }
+spec fn Capture.tells_of(self, theft: Theft, rivers: Rivers) -> Bool {
+  (@elbow, @thief, @victim, @area) == (theft.elbow, theft.thief, theft.victim, theft.area)
+    and rivers.shows(@thief, @thief_color)
+    and @victim_color
+      == (if theft.is_former_name { @victim } else { rivers.former_colors[@victim] })
 }
 
-spec fn Capture.has_colors_of(self, rivers: Rivers) -> Bool {
-  rivers.shows(@thief, @thief_color) and @victim_color == rivers.former_colors[@victim]
+fn Theft.victim_color(self, rivers: Rivers) -> RiverId {
+  if @is_former_name { @victim } else { rivers.former_colors[@victim] }
 }
 
 fn turns_of(before: Drainage, after: Drainage) -> List<Cell> {
@@ -280,16 +299,22 @@ fn Captures.thefts(
   one_per_stream(found.sorted_by(theft => @rank(theft, before)), after)
 }
 
-fn remember(edit owners: Valleys, rivers: Rivers, after: Drainage) {
-  claim every cell, owner in rivers.valleys {
-    owners[cell] == owner
-      or (owner is none and after.is_in_hollow(cell) and owners[cell] == (old owners)[cell])
-  }
-
+fn Captures.remember(edit self, thefts: [Theft], rivers: Rivers, after: Drainage) {
   for cell, owner in rivers.valleys {
-    is_remembered =
-      owner is none and after.is_in_hollow(cell) and not rivers.gone.any(id => owners[cell] == id)
-    if not is_remembered { owners[cell] = owner }
+    if not after.is_in_hollow(cell) {
+      @former_names[cell] = none
+    } else if @owners[cell] is some(name) and owner != name {
+      if owner is none and not rivers.gone.has(name) { continue }
+      holder = @holder(cell)
+      is_stolen = thefts.any(
+        theft => holder == theft.victim
+          and owner == theft.thief
+          and after.path_from(cell).has(theft.elbow)
+      )
+      @former_names[cell] = if is_stolen { none } else { holder }
+    }
+
+    @owners[cell] = owner
   }
 }
 
@@ -319,7 +344,9 @@ fn Captures.thefts_at(
   thief = owners[elbow] else return []
   if not @crosses_divide(elbow, before, after, owners) { return [] }
   @losses(elbow, after, owners)
-    .map((victim, area) => Theft { elbow, thief, victim, area })
+    .map((victim, area) => {
+      Theft { elbow, thief, victim, area, is_former_name: @is_former_name(victim, elbow, after) }
+    })
     .filter(theft => theft.victim != thief and theft.area >= naming_area)
 }
 
@@ -334,19 +361,19 @@ fn Captures.losses(self, elbow: Cell, after: Drainage, owners: Valleys) -> Map<R
   for k, cell in valley {
     invariant every id: RiverId {
       (losses.get(id) else 0)
-        == valley[..k].count(done => owners[done] == owners[elbow] and @owners[done] == id)
+        == valley[..k].count(done => owners[done] == owners[elbow] and @loser(done, after) == id)
     }
 
-    if owners[cell] == owners[elbow] and @owners[cell] is some(former) {
+    if owners[cell] == owners[elbow] and @loser(cell, after) is some(former) {
       losses.get_or_insert(former, 0) += 1
     }
   }
 
   prove every id: RiverId {
-    valley.count(cell => owners[cell] == owners[elbow] and @owners[cell] == id)
+    valley.count(cell => owners[cell] == owners[elbow] and @loser(cell, after) == id)
       == @land_lost(id, elbow, after, owners)
   } by {
-    count_is_by_members(valley, cell => owners[cell] == owners[elbow] and @owners[cell] == id)
+    count_is_by_members(valley, cell => owners[cell] == owners[elbow] and @loser(cell, after) == id)
   }
 
   losses
@@ -419,7 +446,7 @@ fn Captures.log_all(edit self, thefts: [Theft], rivers: Rivers, tick: Int) {
   claim @has_all_since(old self)
   claim every line in @latest {
     (old @latest).has(line)
-      or (line.tick == tick and thefts.has(line.theft()) and line.has_colors_of(rivers))
+      or (line.tick == tick and thefts.any(theft => line.tells_of(theft, rivers)))
   }
 
   for theft in thefts { @log(theft, rivers, tick) }
@@ -431,8 +458,8 @@ fn Captures.log(edit self, theft: Theft, rivers: Rivers, tick: Int) {
 
   remembered = @latest[..min(@latest.size, most_remembered)]
   if remembered.any(earlier => is_tug_of_war(earlier, theft, tick)) { return }
-  Theft { elbow, thief, victim, area } = theft
-  (thief_color, victim_color) = (rivers.color_of(thief), rivers.former_colors[victim])
+  Theft { elbow, thief, victim, area, .. } = theft
+  (thief_color, victim_color) = (rivers.color_of(thief), theft.victim_color(rivers))
   number = @count() + 1
   @latest.insert(0, Capture { number, tick, elbow, thief, victim, area, thief_color, victim_color })
 }
@@ -450,18 +477,25 @@ fn is_tug_of_war(earlier: Capture, theft: Theft, tick: Int) -> Bool {
 pub type PackedCaptures {
   latest: List<Capture>,
   owners: Packed,
+  former_names: Packed,
   pub readonly original: ProofOnly<Captures>,
 }
   claim @latest == @original.latest and @owners.valleys() == @original.owners
+  claim @former_names.valleys() == @original.former_names
 
 pub fn Captures.pack(self) -> PackedCaptures {
   claim identical(result.original, self)
 
-  PackedCaptures { latest: @latest, owners: Packed.of_valleys(@owners), original: proof_only(self) }
+  PackedCaptures {
+    latest: @latest,
+    owners: Packed.of_valleys(@owners),
+    former_names: Packed.of_valleys(@former_names),
+    original: proof_only(self),
+  }
 }
 
 pub fn PackedCaptures.unpack(self) -> Captures {
   claim identical(result, @original)
 
-  Captures { latest: @latest, owners: @owners.valleys() }
+  Captures { latest: @latest, owners: @owners.valleys(), former_names: @former_names.valleys() }
 }

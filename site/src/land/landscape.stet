@@ -118,11 +118,16 @@ spec fn Landscape.has_marked_thefts(self, log: Captures, before: Drainage) -> Bo
 }
 
 // Each line that the log has gained has the color that its victim showed, and its thief now shows.
+// It never has that of a stream which has only inherited the victim's name.
 spec fn Landscape.has_noted_colors(self, log: Captures, before: Rivers) -> Bool {
   every line in @captures.latest {
     log.latest.has(line)
-      or (before.shows(line.victim, line.victim_color)
-        and @rivers.shows(line.thief, line.thief_color))
+      or (@rivers.shows(line.thief, line.thief_color)
+        and if log.is_former_name(line.victim, line.elbow, @drainage) {
+          line.victim_color == line.victim
+        } else {
+          before.shows(line.victim, line.victim_color)
+        })
   }
 }
 
