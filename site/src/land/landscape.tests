@@ -224,3 +224,20 @@ test "the Juniper is robbed long after a hill has cost it its name" {
   run_until(edit land, 179_000)
   expect robbed(land, "Primrose", "Juniper").any(km => km > 150)
 }
+
+test "a canal steals the Woad, though it only meets the old course again on the flats" {
+  var land = Landscape.from_seed(1037)
+  (drop, offset) = (cell_at(191, 147), each(F32(0), 0.5))
+  expect land.rivers.valleys[drop] == river_named("Woad")
+  places = [vec2(76, 164), vec2(112, 164), vec2(148, 163), vec2(184, 162), vec2(220, 161)]
+  for k in 0..4 {
+    land.touch(Stroke {
+      tool: :dig,
+      path: [places[k] + offset, places[k + 1] + offset],
+      seconds: 0.06,
+    })
+  }
+
+  expect land.rivers.valleys[drop] == river_named("Moss")
+  expect robbed(land, "Moss", "Woad") is [15..=19]
+}
