@@ -396,6 +396,14 @@ fn Captures.crosses_divide(
     result
   }
 
+  // So it does if the stream has a new name, and steps straight off its old river's land and course.
+  claim if not before.is_in_hollow(turn)
+      and @owners[turn] != owners[turn]
+      and @owners[turn] != @owners[after.next[turn]]
+      and not before.drains_through(before.next[turn], after.next[turn]) {
+    result
+  }
+
   if before.is_in_hollow(turn) { return after.end[turn] != before.end[turn] }
   (old_way, new_way) = (before.path_from(before.next[turn]), after.path_from(after.next[turn]))
   thief = owners[turn]

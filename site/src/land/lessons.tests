@@ -232,6 +232,12 @@ test "a lesson keeps its rules, though a stream moves within a shared hollow wit
   expect by_hand + by_tilt + by_rain > 20
 }
 
+test "a lesson keeps its rules, though its canals cross the courses that they steal" {
+  set_time_limit(5m)
+  (seed, year) = each((1037, 15_000), (2138, 5000))
+  expect teach(seed, 40, last_year: year).by_hand > 0
+}
+
 test "two rivers that find new mouths at once keep their names, with no line, and leave scars" {
   set_time_limit(15m)
   (seed, year, turns) = each(
