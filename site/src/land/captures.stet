@@ -380,8 +380,8 @@ fn Captures.losses(self, elbow: Cell, after: Drainage, owners: Valleys) -> Map<R
 }
 
 // Whether a turn leads from one valley into another, and doesn't just cut a corner. Before its old
-// and new ways meet, the old one then has land that isn't the thief's, or the new one had some that
-// was.
+// and new ways meet, the old one then has land that isn't the thief's, or else the stream has a new
+// name and the new one leaves its old river's land.
 fn Captures.crosses_divide(
   self,
   turn: Cell,
@@ -409,7 +409,7 @@ fn Captures.crosses_divide(
   thief = owners[turn]
   until_meeting(old_way, new_way).any(cell => owners[cell] != thief)
     or (@owners[turn] != thief
-      and until_meeting(new_way, old_way).any(cell => @owners[cell] == thief))
+      and until_meeting(new_way, old_way).any(cell => @owners[cell] != @owners[turn]))
 }
 
 fn until_meeting(way: [Cell], other: [Cell]) -> [Cell] {
