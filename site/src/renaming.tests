@@ -1,9 +1,10 @@
 import codec
 import shading { vec2 }
 import test_tabs { BrowserTab, css, role, wait }
+import ./land/islands { river_named }
 import ./land/landscape { Landscape }
 import ./land/rivers { names }
-import ./lesson/script { left_alone }
+import ./lesson/script { left_alone, saved_with_name }
 import ./looking { ledger, open_lesson, open_map, open_without_map, point_at, settle, when, year }
 import ./land/grid
 
@@ -111,6 +112,24 @@ test "a name is trimmed, refused if it's too long, and shown as it was typed" {
 
   rename(tab, "Upper Blackwater", "<b>Wey</b>")
   expect theft(tab, 3) == "The <b>Wey</b> robs the Madder" and is_on_map(tab, "<b>Wey</b>")
+}
+
+test "the blank Braille cell is no name and makes none different, but a file that has it opens" {
+  set_time_limit(16m)
+  tab = open_without_map()
+  open_lesson(tab, saved_with_name(river_named("Heron"), "\u{2800}"))
+  expect tab.count(css("ol li")) == 23 and theft(tab, 3) == "The \u{2800} robs the Madder"
+  rename(tab, "\u{2800}", "")
+  for (typed, why) in [
+    ("\u{2800}", "A name has to be visible, and can't have a tab or another control code in it."),
+    ("Madder\u{2800}", "Another river is called the Madder, in this year or another."),
+  ] {
+    enter(tab, "Heron", typed)
+    wait(500ms)
+    expect tab.texts(role(:alert)) == [why]
+    press(tab, "escape")
+    expect theft(tab, 3) == "The Heron robs the Madder"
+  }
 }
 
 test "a file and a reload keep the names, and a new island has the usual ones" {

@@ -115,6 +115,11 @@ fn with_names(own: [(Int, Str)]) -> Forgery {
   Forgery { names: ForgedNames { own: Map.of(own, ((river, name)) => (river, Text(name))) } }
 }
 
+// The opening island in year 600,000, with a name that needn't be one that Rename would take.
+pub fn saved_with_name(river: Int, name: Str) -> List<u8> {
+  Forgery { ..with_names([(river, name)]), length: 1200, shown: 1200 }.to_file()
+}
+
 test "a file is refused if it has a name that Rename would refuse" {
   expect Script.from_file(with_names([(0, "Wye"), (1, "Madder")]).to_file())?.names.of(1)
     == "Madder"
