@@ -50,6 +50,40 @@ test "a name is refused if it looks like another river's" {
   for unlike in ["Afon Dwr", "AfonDŵr"] { expect names.renamed(heron, unlike).of(heron) == unlike }
 }
 
+// Spaces, characters that Unicode says to ignore, and blanks that it counts as neither.
+const unseen = [
+  " ", "\u{A0}", "\u{200B}", "\u{3164}", "\u{2800}", "\u{FFF9}", "\u{FFFC}", "\u{13441}",
+  "\u{16FE4}", "\u{1D159}",
+]
+
+type Unseen = Int where 0 <= it < unseen.size
+
+test "whatever doesn't show is no name, and doesn't make one different" (
+  before: List<Unseen>,
+  after: List<Unseen>,
+) {
+  (start, end) = (before.map(k => unseen[k]).join(""), after.map(k => unseen[k]).join(""))
+  for middle in ["", "Madder"] {
+    name = heron_as("{start}{middle}{end}") catch _ { continue }
+    expect name == "Heron"
+  }
+}
+
+test "a blank doesn't make a name different, whether it's added or takes the place of a space" {
+  (names, heron) = (names_after([("Madder", "Afon Dŵr")]), river_named("Heron"))
+  alike = each("Afon\u{2800}Dŵr", "Af\u{2800}on Dŵr", "Af\u{2800}on\u{2800}Dŵr")
+  expect names.renamed(heron, alike) fails Refusal.taken(0)
+  expect names_after([("Madder", alike), ("Heron", "Afon Dŵr")]) fails Refusal.taken(0)
+}
+
+test "a lesson whose name has a blank that's now refused still opens, and its rivers can be renamed" {
+  var own = Map<RiverId, Name>()
+  own[1] = Name.of(each("\u{2800}", "Madder\u{2800}")) else panic("a file may have it")
+  names = Names { own }
+  expect Script.from_file(left_alone(13, 0, names: names))?.names == names
+  expect names.renamed(2, "Wye").of(2) == "Wye" and names.renamed(1, "") == Names()
+}
+
 test "a usual name is free once its river is renamed, and can't come back while it's in use" {
   names = names_after([("Rowan", "Wye"), ("Madder", "Rowan")])
   expect names.renamed(1, "") fails Refusal.taken(0)
