@@ -69,6 +69,27 @@ fn rival(own: Map<RiverId, Name>, river: RiverId, name: Str) -> RiverId? {
   every_river.first_where(other => other != river and look_of(name_in(own, other)) == look)
 }
 
+// These show nothing, though Unicode calls them neither spaces nor ignorable. Only Rename sees
+// through them, since a saved lesson may have a name that's just a blank, or differs by one.
+fn without_blanks(name: Str) -> Text {
+  var rest = ""
+  for c in name.chars {
+    if c is '\u{2800}' | '\u{FFF9}'..='\u{FFFC}' | '\u{13441}' | '\u{13442}' { continue }
+    if c is '\u{16FE4}' | '\u{1D159}' { continue }
+    rest.push_char(c)
+  }
+
+  rest
+}
+
+fn letters_of(name: Str) -> Text { look_of(without_blanks(name)).replace(" ", "") }
+
+// A blank may stand for a space or for nothing, so where there's one, only the letters count.
+fn look_alike(a: Str, b: Str) -> Bool {
+  has_blank = without_blanks(a) != a or without_blanks(b) != b
+  look_of(a) == look_of(b) or (has_blank and letters_of(a) == letters_of(b))
+}
+
 pub type Refusal = too_long | cant_be_shown | taken(by: RiverId)
 
 // The names once one river has what was typed for it.
@@ -78,7 +99,8 @@ pub fn Names.renamed(self, river: RiverId, typed: Str) -> Names {
   claim succeeds
     == (unicode.grapheme_count(asked) <= 16
       and can_be_shown(asked)
-      and every other: RiverId { other == river or look_of(@of(other)) != look_of(asked) })
+      and not letters_of(asked).is_empty()
+      and every other: RiverId { other == river or not look_alike(@of(other), asked) })
   claim if succeeds {
     result.of(river) == asked
       and every other: RiverId { other == river or result.of(other) == @of(other) }
@@ -91,7 +113,9 @@ pub fn Names.renamed(self, river: RiverId, typed: Str) -> Names {
   wanted = if trimmed.is_empty() { rivers.names[river] } else { trimmed }
   if unicode.grapheme_count(wanted) > most_characters { fail Refusal.too_long }
   name = Name.of(wanted) else fail Refusal.cant_be_shown
-  if rival(@own, river, name) is some(other) { fail Refusal.taken(other) }
+  if letters_of(name).is_empty() { fail Refusal.cant_be_shown }
+  alike = every_river.first_where(other => other != river and look_alike(@of(other), name))
+  if alike is some(other) { fail Refusal.taken(other) }
 
   var own = @own
   if name == rivers.names[river] { _ = own.swap_remove(river) } else { own[river] = name }

@@ -120,7 +120,7 @@ pub fn saved_with_name(river: Int, name: Str) -> List<u8> {
   Forgery { ..with_names([(river, name)]), length: 1200, shown: 1200 }.to_file()
 }
 
-test "a file is refused if it has a name that Rename would refuse" {
+test "a file is refused if it has a name that Rename has always refused" {
   expect Script.from_file(with_names([(0, "Wye"), (1, "Madder")]).to_file())?.names.of(1)
     == "Madder"
   forgery = each(
