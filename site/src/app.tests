@@ -3,7 +3,7 @@ import test_tabs { css, open_tab, wait }
 import ./land/grid { cells_within, center }
 import ./land/landscape { Landscape }
 import ./land/reach
-import ./lesson/script { left_alone }
+import ./lesson/script { Script, left_alone }
 import ./looking {
   are_tinted, brightness, color_of, draw, first_great_capture, is_open_ground, is_water,
   mean_brightness, open_lesson, open_map, open_without_map, rise_to_southeast, sample,
@@ -145,13 +145,39 @@ test "at 1366 by 768, the whole map and all the controls are in view" {
   expect boxes.all(box => box.y >= 0.0 and box.y + box.height <= 768.0)
 }
 
-test "on a phone, choosing a line brings back the map, and a finger can flip it and drag the timeline" {
+fn open_on_phone(width: Int, height: Int) -> test_tabs.BrowserTab {
   tab = test_tabs.open_blank_tab()
   tab.add_touch_screen()
-  tab.resize(360, 640)
+  tab.resize(width, height)
   tab.set_frame_rate(10)
   tab.visit("/")
   open_lesson(tab, left_alone(13, 50_000))
+  tab
+}
+
+test "on a large phone held sideways, there's a map, and a finger reaches it and the controls" {
+  set_time_limit(16m)
+  (width, height) = each((915, 412), (915, 330), (932, 340))
+  tab = open_on_phone(width, height)
+  expect tab.bounding_box(css("canvas")).height >= 240.0
+  tab.tap(css("canvas"))
+  tab.tap("Save lesson")
+  looking.settle(tab)
+  acts = Script.from_file(tab.downloads()[0].body)?.acts.values() else panic("it's refused")
+  :stroke(hill, _) = acts[0] else panic("it's no stroke")
+  expect (hill.path[0] - vec2(128, 96)).length() < 1 and looking.ledger(tab)[5] != "0.0"
+
+  tab.tap("Undo")
+  tab.tap("Timeline")
+  looking.settle(tab)
+  expect looking.ledger(tab)[5] == "0.0" and looking.year(tab) == "year 25,000"
+  tab.tap(css("ol button"))
+  looking.settle(tab)
+  expect looking.year(tab) == "year 42,000" and tab.bounding_box(css("canvas")).y == 0.0
+}
+
+test "on a phone, choosing a line brings back the map, and a finger can flip it and drag the timeline" {
+  tab = open_on_phone(360, 640)
   tab.tap(css("ol button"))
   looking.settle(tab)
   expect tab.bounding_box(css("canvas")).y == 0.0 and tab.bounding_box("After").y < 600.0
