@@ -145,6 +145,31 @@ test "at 1366 by 768, the whole map and all the controls are in view" {
   expect boxes.all(box => box.y >= 0.0 and box.y + box.height <= 768.0)
 }
 
+test "in any window of at least 320 by 320, the map is 240 pixels high, and the controls can be reached" {
+  set_time_limit(16m)
+  tab = open_without_map()
+  open_lesson(tab, left_alone(13, 50_000))
+  for width in [320, 340, 576, 577, 896, 897, 1100, 2560] {
+    for height in [320, 480, 481, 560, 1400] {
+      tab.resize(width, height)
+      canvas = tab.bounding_box(css("canvas"))
+      expect min(canvas.height, canvas.width * 192.0 / 256.0) >= 240.0
+      expect not tab.overflows_horizontally(css("html"))
+      for control in ["Timeline", "After", "Storm", "Undo", "Go", css("ol button")[..]] {
+        tab.hover(control)
+        box = tab.bounding_box(control)
+        expect 0.0 < box.y + box.height / 2.0 < F64(height)
+      }
+    }
+  }
+
+  tab.resize(320, 320)
+  tab.click("Rename")
+  tab.type("New name", "Wye")
+  tab.click("Use this name")
+  looking.settle(tab)
+}
+
 fn open_on_phone(width: Int, height: Int) -> test_tabs.BrowserTab {
   tab = test_tabs.open_blank_tab()
   tab.add_touch_screen()
