@@ -11,7 +11,7 @@
 }
 
 body { margin: 0; background: var(--ink); }
-main { display: grid; grid-template: "panel map" 1fr "panel tools" auto / 21.5rem 1fr; height: 100dvh; background: var(--sea); }
+main { display: grid; grid-template: "panel map" minmax(240px, 1fr) "panel tools" auto / 21.5rem 1fr; height: 100dvh; min-height: min-content; background: var(--sea); }
 
 .map { grid-area: map; position: relative; min-height: 0; }
 .map canvas { position: absolute; inset: 0; width: 100%; height: 100%; touch-action: none; cursor: crosshair; }
@@ -34,9 +34,12 @@ main { display: grid; grid-template: "panel map" 1fr "panel tools" auto / 21.5re
 .renaming { width: 24rem; }
 .toasts { --toasts-inset: 1rem 1rem auto auto; }
 
-@media (max-width: 56rem) {
+@media (max-width: 56rem), (max-height: 30rem) {
   main { grid-template: "map" min(80vw, 75dvh) "tools" auto "panel" 1fr / 100%; height: auto; min-height: 100dvh; }
   .toolbar .segmented:not(.flip) { flex: 1 1 20rem; }
   .toolbar :is(.flip, .island) button { min-width: 4.5rem; min-height: 2.5rem; }
   .toolbar button { flex-direction: column; gap: 0.15rem; padding: 0.4rem 0.25rem; font-size: 0.72rem; }
 }
+
+/* The map has to be 320 pixels wide to be 240 high, which leaves no room for a scroll bar. */
+@media (max-width: 340px) { html { scrollbar-width: none; } }

@@ -5,6 +5,7 @@ aside {
   gap: 1.1rem;
   padding: 1.25rem;
   overflow-y: auto;
+  contain: size;
   background: var(--ink);
   color: var(--mist);
   font-variant-numeric: tabular-nums;
@@ -36,7 +37,7 @@ small { font: 0.78rem var(--font-sans); font-variant-numeric: tabular-nums; colo
 .colors { margin-top: 0.1rem; font-size: 0.78rem; font-style: italic; }
 .pin { flex: none; width: 1.5rem; border-radius: 1rem; text-align: center; font: 600 0.75rem/1.5rem var(--font-sans); }
 .pin { background: var(--paper); color: var(--ink); }
-@media (max-width: 56rem) { .captures { min-height: 18rem; } }
+@media (max-width: 56rem), (max-height: 30rem) { aside { contain: none; } .captures { min-height: 18rem; } }
 @keyframes arrive { from { background: #f4ead233; } }
 
 .journey :global(.fate) { min-height: 2lh; margin: 0.35rem 0 0; }
