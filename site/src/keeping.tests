@@ -128,6 +128,35 @@ test "a reload can be canceled, and that doesn't lose the lesson" {
   expect tab.stored_file("lesson")?.body == long
 }
 
+test "looking doesn't replace the kept lesson, after a canceled reload or from a second tab" {
+  set_time_limit(32m)
+  first = open_without_map()
+  first.store_file("lesson", left_alone(13, 600_000))
+  first.reload()
+  wait(2ms)
+  first.click("Cancel")
+  settle(first)
+  first.click("Timeline")
+  wait(6s)
+  reload(first)
+  expect when(first) == "Island 13, year 600,000 of 600,000"
+
+  second = open_without_map()
+  settle(second)
+  first.click("Tilt")
+  wait(6s)
+  second.click(css("#line-1 button"))
+  wait(6s)
+  reload(first)
+  expect when(first) == "Island 13, year 600,000 of 600,000" and ledger(first)[5] != "0.0"
+
+  first.type("Timeline", "42500")
+  wait(6s)
+  reload(first)
+  expect when(first) == "Island 13, year 42,500 of 600,000"
+  expect first.attribute(css(".act-marks"), "d") == "M1200 3v1"
+}
+
 // What the page shows now, and then at the end of its timeline.
 fn now_and_at_end(tab: BrowserTab) -> List<Text> {
   now = tab.texts(css(".when, aside, .overlay"))
