@@ -1,6 +1,7 @@
+import random
 import shading { vec2 }
 import test_tabs { BrowserTab, css, role, wait }
-import ./lesson/script { left_alone, opened }
+import ./lesson/script { Script, left_alone, opened, tilted_at_first }
 import ./looking {
   choose_file, drag, ledger, open_lesson, open_map, open_without_map, point_at, settle, when, year,
 }
@@ -155,6 +156,96 @@ test "looking doesn't replace the kept lesson, after a canceled reload or from a
   reload(first)
   expect when(first) == "Island 13, year 42,500 of 600,000"
   expect first.attribute(css(".act-marks"), "d") == "M1200 3v1"
+}
+
+fn kept_script(tab: BrowserTab) -> Script {
+  Script.from_file(tab.stored_file("lesson")?.body else []) else panic("nothing is kept")
+}
+
+fn open_script(tab: BrowserTab) -> Script {
+  tab.click("Save lesson")
+  settle(tab)
+  Script.from_file(tab.downloads().last()?.body else []) else panic("nothing was saved")
+}
+
+fn two_tabs() -> List<BrowserTab> {
+  first = open_without_map()
+  first.store_file("lesson", tilted_at_first(13, 2000))
+  reload(first)
+  [first, open_without_map()]
+}
+
+type Step = go_back | go_on | choose | flip | tilt | rename | undo | redo | start | open
+
+// Returns whether that's a change to the tab's lesson.
+fn take_step(tab: BrowserTab, step: Step) -> Bool {
+  is_idle =
+    (step == :undo and tab.is_disabled("Undo")) or (step == :redo and tab.is_disabled("Redo"))
+  match step {
+    :go_back => tab.press_in("Timeline", "left")
+    :go_on => tab.press_in("Timeline", "end")
+    :choose => if tab.count(css("#line-1")) > 0 { tab.click(css("#line-1 button")) }
+    :flip => tab.press("b")
+    :tilt => tab.press("t")
+    :rename => {
+      tab.press("r")
+      tab.type("New name", "Wye {tab.downloads().size}")
+      tab.press("enter")
+    }
+    :undo => tab.press("ctrl+z")
+    :redo => tab.press("ctrl+shift+z")
+    :start => tab.click("New island")
+    :open => choose_file(tab, tilted_at_first(13, 2000))
+  }
+
+  step is :tilt | :rename | :undo | :redo | :start | :open and not is_idle
+}
+
+test "whatever two tabs do, the last change is kept, at the moment when it was last looked at" {
+  set_time_limit(32m)
+  tabs = two_tabs()
+  var dice = random.new(each(1, 2))
+  for _ in 0..40 {
+    tab = tabs[dice.below(2)]
+    (kept, before) = (kept_script(tab), open_script(tab))
+    is_change = take_step(tab, Step.all[dice.below(Step.all.size)])
+    wait(3s)
+    (now, open) = (kept_script(tab), open_script(tab))
+    if is_change {
+      expect now == open
+    } else if Script { ..open, shown: 0 } != Script { ..kept, shown: 0 } {
+      expect now == kept
+    } else {
+      expect now == open or (open == before and now == kept)
+    }
+  }
+}
+
+test "a change in one tab is kept, though another looks at the same instant" {
+  set_time_limit(16m)
+  tabs = two_tabs()
+  changer = each(0, 1)
+  for k, tab in tabs {
+    _ = take_step(tab, if k == changer { :tilt } else { :go_back })
+  }
+
+  wait(6s)
+  expect kept_script(tabs[0]) == open_script(tabs[changer])
+}
+
+test "replaying the past doesn't replace another lesson, but playing past the end does" {
+  set_time_limit(16m)
+  (tab, other) = (open_map(), left_alone(7, 5000))
+  open_lesson(tab, left_alone(13, 15_000))
+  wait(2s)
+  tab.store_file("lesson", other)
+  tab.type("Timeline", "0")
+  settle(tab)
+  tab.press("p")
+  wait(2s)
+  expect year(tab) != "year 0" and tab.stored_file("lesson")?.body == other
+  wait(3s)
+  expect kept_script(tab).island == 13 and kept_script(tab).length > 30
 }
 
 // What the page shows now, and then at the end of its timeline.

@@ -396,7 +396,8 @@ fn Captures.crosses_divide(
     result
   }
 
-  // So it does if the stream has a new name, and steps straight off its old river's land and course.
+  // So it does if the stream has a new name, and steps straight off its old river's land and
+  // course.
   claim if not before.is_in_hollow(turn)
       and @owners[turn] != owners[turn]
       and @owners[turn] != @owners[after.next[turn]]
