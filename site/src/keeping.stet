@@ -4,7 +4,7 @@ import widgets/dialog
 import widgets/toasts
 import ./lesson/script { signature }
 import ./panel/report { year_text }
-import ./world { Opening, World }
+import ./world { Opening, World, are_one_lesson }
 
 // How far the lesson that's being opened has got, from 0 to 1.
 var progress: F64? = none
@@ -12,8 +12,10 @@ var progress: F64? = none
 const content_type = "application/octet-stream"
 const storage_key = "lesson"
 
-// Whether the lesson has changed since the browser last had it.
-var is_behind = false
+// What has changed since the browser last had the lesson.
+type Unkept = nothing | moment | lesson
+
+var unkept = Unkept.nothing
 var may_store = true
 var has_warned = false
 
@@ -81,27 +83,58 @@ pub fn restore() -> Start {
 
 fn warn(text: Str) { toasts.show(text, kind: :warning, duration: 0s) }
 
-pub fn note_change() { @is_behind = true }
+pub fn note_change() { @unkept = :lesson }
+
+pub fn note_moment() {
+  if @unkept == :nothing { @unkept = :moment }
+}
 
 // Call this at least once a second.
 pub fn keep(world: World) {
-  if not (@is_behind and @may_store) or store.running { return }
-  @is_behind = false
-  store(Files.from_bytes(storage_key, content_type, world.to_file()))
+  if @unkept == :nothing or not @may_store or store.running { return }
+  store(world.to_file(), replace(edit @unkept, :nothing) == :lesson)
 }
 
-action store(file: File) {
+action store(file: List<u8>, is_change: Bool) {
   skip if running
 
-  if not await Storage.set_file(storage_key, file) {
-    @is_behind = true
-    if not replace(edit @has_warned, true) {
-      warn("This browser can't keep the lesson. Use Save lesson to keep it.")
+  // Tabs take turns, so that another's change can't come between this one's reading and writing.
+  if window.is_secure_context {
+    _ = await navigator.locks.request(storage_key, _ => await write(file, is_change)) catch _ {
+      try_again(is_change)
     }
+  } else {
+    await write(file, is_change)
   }
 
   // A lesson that's playing changes many times a second.
   await sleep(1s)
+}
+
+fn write(file: [u8], is_change: Bool) {
+  // Only a change may replace a different lesson.
+  claim before Storage.set_file(_, _) { is_change or has_other_than returned false }
+
+  if not is_change and await has_other_than(file) { return }
+  if not await Storage.set_file(storage_key, Files.from_bytes(storage_key, content_type, file)) {
+    try_again(is_change)
+  }
+}
+
+// Whether the browser may be keeping anything but this lesson, at whatever moment.
+fn has_other_than(file: [u8]) -> Bool {
+  match await Storage.get_file(storage_key) {
+    :found(kept) => not are_one_lesson(await Files.read_bytes(kept) else return true, file)
+    :missing => false
+    :failed(_) => true
+  }
+}
+
+fn try_again(is_change: Bool) {
+  if is_change { note_change() } else { note_moment() }
+  if not replace(edit @has_warned, true) {
+    warn("This browser can't keep the lesson. Use Save lesson to keep it.")
+  }
 }
 
 pub view Progress() {

@@ -166,7 +166,7 @@ fn play_until_gpu_changes(edit world: World, canvas: HTMLCanvasElement) {
 
     if news != :nothing {
       show_lesson(edit world)
-      keeping.note_change()
+      keeping.note_moment()
     }
 
     unshown.add(news)
@@ -259,6 +259,10 @@ fn carry_out(request: Request, edit world: World, held: F32) -> News {
     }
   }
 
+  if request is :stroke(_) | :tilt | :rename(_) | :start(_) | :undo | :redo | :open(_) {
+    keeping.note_change()
+  }
+
   if request is :stroke(_) | :tilt | :rename(_) | :start(_) { :changed } else { :jumped }
 }
 
@@ -266,5 +270,8 @@ fn Backlog.tick(edit self, edit world: World, ticks: F64) -> News {
   @ticks += ticks
   count = @ticks.floor().to_int_clamped()
   @ticks -= F64(count)
-  if world.play(count) { :changed } else { :nothing }
+  length = world.length()
+  if not world.play(count) { return :nothing }
+  if world.length() > length { keeping.note_change() }
+  :changed
 }

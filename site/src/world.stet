@@ -27,6 +27,9 @@ export fn World.play(edit self, ticks: Int) -> Bool {
   @room.player.shown != shown
 }
 
+// How many ticks, strokes and tilts the lesson has.
+export fn World.length(self) -> Int { @room.player.lesson.changes.size }
+
 // Returns whether the land is now that of the moment to be shown.
 export fn World.catch_up(edit self) -> Bool {
   @room.catch_up(effort_per_call)
@@ -72,6 +75,12 @@ export fn World.report(self) -> Report {
 export fn World.journey_from(self, cell: Cell) -> Journey? { journey.from(@room.player.land, cell) }
 
 export fn World.to_file(self) -> List<u8> { Script(@room.player).to_file() }
+
+// Whether two files differ at most in the moment that they open at.
+export fn are_one_lesson(file: [u8], other: [u8]) -> Bool {
+  (some(a), some(b)) = (Script.from_file(file), Script.from_file(other)) else return false
+  Script { ..a, shown: 0 } == Script { ..b, shown: 0 }
+}
 
 // A file's lesson is played through apart from the world, which only takes it up once it's whole.
 pub unique type Opening { rehearsal: Rehearsal }
