@@ -129,6 +129,22 @@ test "a reload can be canceled, and that doesn't lose the lesson" {
   expect tab.stored_file("lesson")?.body == long
 }
 
+// A browser slows a hidden tab's timers to one a second, or one a minute. A test's clock moves only
+// for timers, so a lesson that's ready this soon hasn't waited for them.
+const too_soon_for_timers = 5ms
+
+test "a reload is ready on coming back, though its tab was hidden" {
+  set_time_limit(32m)
+  tab = open_without_map()
+  tab.store_file("lesson", left_alone(13, 1_500_000))
+  tab.reload()
+  tab.hide()
+  wait(too_soon_for_timers)
+  tab.show()
+  expect when(tab) == "Island 13, year 1,500,000 of 1,500,000" and year(tab) == "year 1,500,000"
+  expect tab.attribute("Pause", "aria-pressed") == "true"
+}
+
 test "looking doesn't replace the kept lesson, after a canceled reload or from a second tab" {
   set_time_limit(32m)
   first = open_without_map()
