@@ -2,7 +2,7 @@
 // Measures the README's figures on the built site, in Chromium, and fails if one is over its limit.
 // Run it from the project's top, after `stet build`:
 //
-//     slow/measure.mjs alone | named | busy | hour | islands
+//     slow/measure.mjs alone | named | busy | hour | islands | hidden
 //
 // The page has no GPU here, since one in software would take far longer than all that's measured.
 import { spawn } from "node:child_process";
@@ -14,7 +14,7 @@ import { lesson } from "./lessons.mjs";
 
 const which = process.argv[2];
 const folder = fs.mkdtempSync(path.join(os.tmpdir(), "lessons-"));
-const sizes = { alone: [10_000, 0], named: [10_000, 0, 48], busy: [10_000, 300], hour: [144_000, 600], islands: [7200, 0] };
+const sizes = { alone: [10_000, 0], named: [10_000, 0, 48], busy: [10_000, 300], hour: [144_000, 600], islands: [7200, 0], hidden: [10_000, 0] };
 const file = `${folder}/${which}.lesson`;
 fs.writeFileSync(file, lesson(...sizes[which]));
 
@@ -60,9 +60,13 @@ async function until(condition) {
 
 const showsYear = (year) => `document.querySelector(".year").textContent == "year ${year.toLocaleString("en")}"`;
 
-async function open() {
+async function chooseFile() {
   const { objectId } = await run(`document.querySelector("input[type=file]")`);
   await call("DOM.setFileInputFiles", { objectId, files: [file] }, sessionId);
+}
+
+async function open() {
+  await chooseFile();
   await until(`document.querySelector("dialog")`);
   return until(`!document.querySelector("dialog, [aria-busy=true]")`);
 }
@@ -86,12 +90,42 @@ async function megabytes() {
   return Math.round(Math.max(...peaks));
 }
 
+// Starts something, and at once spends this long in another tab.
+async function lookAway(start, seconds) {
+  await start();
+  await call("Target.createTarget", { url: "about:blank" });
+  await until("document.hidden");
+  await sleep(seconds * 1000);
+  await call("Target.activateTarget", { targetId });
+}
+
+let isLate = false;
+async function report(what, condition) {
+  const seconds = await until(`!document.querySelector("dialog") && ${condition}`);
+  console.log(`${what} took ${seconds.toFixed(1)} s after coming back`);
+  isLate ||= seconds > 2;
+}
+
 await until(showsYear(0));
 console.log(`${which}: ${await megabytes()} MB at first`);
 let slowest = 0;
 if (which === "islands") {
   // An hour on Faster, spread over as many lessons as Undo can hold.
   for (let k = 0; k < 20; k++) await open();
+} else if (which === "hidden") {
+  const reload = () => call("Page.reload", {}, sessionId);
+  await lookAway(chooseFile, 5);
+  await click("Cancel");
+  await report("Cancel", showsYear(0));
+
+  const seconds = await open();
+  console.log(`opened in ${seconds.toFixed(0)} s in view, so it gets half as long again while hidden`);
+  await click("Undo");
+  await until(showsYear(0));
+  for (const [what, start] of [["a file", chooseFile], ["a reload", reload]]) {
+    await lookAway(start, seconds * 1.5);
+    await report(what, showsYear(5_000_000));
+  }
 } else {
   const seconds = await open();
   const lines = (await run(`document.querySelector("ol .pin").textContent`)).value;
@@ -115,4 +149,4 @@ console.log(`${peak} MB at most`);
 await call("Browser.close");
 await sleep(1000);
 fs.rmSync(folder, { recursive: true, force: true });
-process.exit(slowest < 2 && peak < 500 ? 0 : 1);
+process.exit(slowest < 2 && peak < 500 && !isLate ? 0 : 1);

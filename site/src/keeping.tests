@@ -145,6 +145,39 @@ test "a reload is ready on coming back, though its tab was hidden" {
   expect tab.attribute("Pause", "aria-pressed") == "true"
 }
 
+test "no part of opening waits for a timer or a frame, whenever the tab is hidden" {
+  set_time_limit(32m)
+  tab = open_without_map()
+  file = Script { island: 7, length: 300, acts: Map(), shown: 170 }.to_file()
+  if each(true, false) {
+    tab.store_file("lesson", file)
+    tab.reload()
+  } else {
+    choose_file(tab, file)
+  }
+
+  wait(each(0ms, 3ms, 150ms))
+  tab.hide()
+  wait(too_soon_for_timers)
+  tab.show()
+  expect when(tab) == "Island 7, year 85,000 of 150,000" and year(tab) == "year 85,000"
+  expect tab.count(css("dialog, [aria-busy=true]")) == 0
+}
+
+test "a lesson that's playing stops while its tab is hidden, though it does as it was asked" {
+  set_time_limit(16m)
+  tab = open_map()
+  wait(1s)
+  tab.press("t")
+  tab.hide()
+  shown = when(tab)
+  wait(5s)
+  expect when(tab) == shown and ledger(tab)[5] != "0.0"
+  tab.show()
+  wait(500ms)
+  expect when(tab) != shown
+}
+
 test "looking doesn't replace the kept lesson, after a canceled reload or from a second tab" {
   set_time_limit(32m)
   first = open_without_map()
