@@ -32,11 +32,22 @@ fn read(file: File) -> Opening? {
   Opening.of(try await Files.read_bytes(file))
 }
 
+// Lets the browser draw and take input, in the middle of long work. A hidden tab's timers may come
+// only once a minute, but its messages come at once.
+pub fn give_way() {
+  if Window.is_visible() { return await sleep(1ms) }
+  channel = MessageChannel()
+  channel.port2.start()
+  channel.port1.post_message(none)
+  _ = await channel.port2.next_message()
+  channel.port2.close()
+}
+
 // Plays a lesson through, a little at a time. Returns false if that's canceled.
 fn rehearse(edit opening: Opening) -> Bool {
   @progress = 0.0
   loop {
-    await sleep(1ms)
+    await give_way()
     if @progress is none { return false }
     @progress = opening.go_on()
     if @progress is none { return true }

@@ -2,6 +2,7 @@
 import browser
 import gpu
 import graphics
+import tab
 import widgets/toasts
 import ./hand { Trail }
 import ./keeping
@@ -151,16 +152,14 @@ fn play_until_gpu_changes(edit world: World, canvas: HTMLCanvasElement) {
   show_lesson(edit world)
   var last_frame = await next_frame(world)
   loop {
-    now = await next_frame(world)
-
-    // A hidden tab gets no frames, so the gap is limited.
-    seconds = min((now - last_frame) / 1000.0, 0.1)
-    last_frame = now
+    frame = await next_frame(world)
+    seconds = seconds_between(last_frame, frame) else stroke_seconds
+    last_frame = frame
     var news = await backlog.obey(edit world, seconds)
 
     // The map stays as it was until the moment that was asked for is ready.
     @is_catching_up = not world.catch_up()
-    if chart is not none and not (@is_catching_up or @is_paused) {
+    if chart is not none and frame is not none and not (@is_catching_up or @is_paused) {
       news.add(backlog.tick(edit world, seconds * @ticks_per_second))
     }
 
@@ -185,14 +184,31 @@ fn show_lesson(edit world: World) {
   if world.changed_lines() is some(changed) { @lines = changed }
 }
 
-// A hidden tab gets no frames, but its last change still has to be kept.
-fn next_frame(world: World) -> F64 {
+// A hidden tab gets no frames, so the gap is limited.
+fn seconds_between(last_frame: F64?, frame: F64?) -> F64? {
+  min((try frame - try last_frame) / 1000.0, 0.1)
+}
+
+live has_work_while_hidden = not (tab.visible or @is_settled)
+
+// A hidden tab gets no frames, but its last change still has to be kept. It also has to finish what
+// it was asked, and until then this gives none.
+fn next_frame(world: World) -> F64? {
   loop {
     keeping.keep(world)
+    if @has_work_while_hidden {
+      await keeping.give_way()
+      return none
+    }
+
     frame = await race(
       () => some(await Window.next_frame()),
       () => {
         await sleep(1s)
+        none
+      },
+      () => {
+        await until @has_work_while_hidden
         none
       },
     )
