@@ -1,5 +1,8 @@
 # Reviews
 
+Of the bugs below, only "One arrow key can dig a canal across the island" is still open. The owner has
+allowed Turkish dotless capitals to count as different, and let all under "For the owner to decide" stand.
+
 ## 2027-01-08, at 98dc2bd
 
 I drove the built page in Chromium by mouse and keyboard, at 1366 by 768 and at a phone's size. I tried
