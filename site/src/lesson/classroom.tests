@@ -25,10 +25,10 @@ test "two tilts, played, chosen and played again, give the ticket's lines and le
   }
 
   lines = copy room.player.lesson.lines
-  expect lines.size == 26 and room.amounts() == (215_193, 3794, 492)
-  expect (names[lines[4].capture.thief], names[lines[4].capture.victim]) == ("Tern", "Mallow")
+  expect lines.size == 45 and room.amounts() == (215_193, 3794, 492)
+  expect (names[lines[20].capture.thief], names[lines[20].capture.victim]) == ("Tern", "Mallow")
 
-  room.choose(5)
+  room.choose(21)
   expect room.ledger().raised == 5859 and room.player.land.ticks == 400 and not room.is_after()
   room.flip(true)
   expect room.ledger().raised == 11_089 and room.player.land.ticks == 400 and room.is_after()
