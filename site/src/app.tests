@@ -4,10 +4,11 @@ import ./land/grid { cells_within, center }
 import ./land/landscape { Landscape }
 import ./land/reach
 import ./lesson/script { Script, left_alone }
-import ./looking {
+import ./map_helpers {
   are_tinted, brightness, color_of, draw, first_great_capture, is_open_ground, is_water,
-  mean_brightness, open_lesson, open_map, open_without_map, rise_to_southeast, sample,
+  mean_brightness, rise_to_southeast, sample,
 }
+import ./page_helpers { ledger, open_lesson, open_map, open_without_map, settle, year }
 
 with test_tabs
 
@@ -167,7 +168,7 @@ test "in any window of at least 320 by 320, the map is 240 pixels high, and the 
   tab.click("Rename")
   tab.type("New name", "Wye")
   tab.click("Use this name")
-  looking.settle(tab)
+  settle(tab)
 }
 
 fn open_on_phone(width: Int, height: Int) -> test_tabs.BrowserTab {
@@ -187,34 +188,34 @@ test "on a large phone held sideways, there's a map, and a finger reaches it and
   expect tab.bounding_box(css("canvas")).height >= 240.0
   tab.tap(css("canvas"))
   tab.tap("Save lesson")
-  looking.settle(tab)
+  settle(tab)
   acts = Script.from_file(tab.downloads()[0].body)?.acts.values() else panic("it's refused")
   :stroke(hill, _) = acts[0] else panic("it's no stroke")
-  expect (hill.path[0] - vec2(128, 96)).length() < 1 and looking.ledger(tab)[5] != "0.0"
+  expect (hill.path[0] - vec2(128, 96)).length() < 1 and ledger(tab)[5] != "0.0"
 
   tab.tap("Undo")
   tab.tap("Timeline")
-  looking.settle(tab)
-  expect looking.ledger(tab)[5] == "0.0" and looking.year(tab) == "year 25,000"
+  settle(tab)
+  expect ledger(tab)[5] == "0.0" and year(tab) == "year 25,000"
   tab.tap(css("ol button"))
-  looking.settle(tab)
-  expect looking.year(tab) == "year 42,000" and tab.bounding_box(css("canvas")).y == 0.0
+  settle(tab)
+  expect year(tab) == "year 42,000" and tab.bounding_box(css("canvas")).y == 0.0
 }
 
 test "on a phone, choosing a line brings back the map, and a finger can flip it and drag the timeline" {
   tab = open_on_phone(360, 640)
   tab.tap(css("ol button"))
-  looking.settle(tab)
+  settle(tab)
   expect tab.bounding_box(css("canvas")).y == 0.0 and tab.bounding_box("After").y < 600.0
   tab.tap("After")
-  looking.settle(tab)
-  expect looking.year(tab) == "year 42,500"
+  settle(tab)
+  expect year(tab) == "year 42,500"
 
   tab.finger_down("Timeline", tab.bounding_box("Timeline").width * 0.83, 16.0)
   tab.finger_move("Timeline", 1.0, 16.0)
   tab.finger_up()
-  looking.settle(tab)
-  expect looking.year(tab) == "year 0"
+  settle(tab)
+  expect year(tab) == "year 0"
 }
 
 test "the keyboard reaches every control, and then the log" {
@@ -229,6 +230,6 @@ test "the keyboard reaches every control, and then the log" {
   }
 
   tab.press("enter")
-  looking.settle(tab)
-  expect looking.year(tab) == "year 42,000"
+  settle(tab)
+  expect year(tab) == "year 42,000"
 }

@@ -1,6 +1,6 @@
 import test_tabs { BrowserTab, css }
 import ./lesson/script { left_alone }
-import ./looking { ledger, open_lesson, open_without_map, settle, when }
+import ./page_helpers { ledger, open_lesson, open_without_map, settle, when }
 
 test "an island is a whole number from 0 to 999,999" {
   expect ["0", " 13 ", "007", "999999", "999,999"].map(island_in) == [0, 13, 7, 999_999, 999_999]

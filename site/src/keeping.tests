@@ -2,8 +2,9 @@ import random
 import shading { vec2 }
 import test_tabs { BrowserTab, css, role, wait }
 import ./lesson/script { Script, left_alone, opened, tilted_at_first }
-import ./looking {
-  choose_file, drag, ledger, open_lesson, open_map, open_without_map, point_at, settle, when, year,
+import ./map_helpers { drag, point_at }
+import ./page_helpers {
+  choose_file, ledger, open_lesson, open_map, open_without_map, settle, when, year,
 }
 
 with test_tabs

@@ -1,12 +1,15 @@
 import codec
 import shading { vec2 }
 import test_tabs { BrowserTab, css, role, wait }
+import ./land/grid
 import ./land/islands { river_named }
 import ./land/landscape { Landscape }
 import ./land/rivers { names }
 import ./lesson/script { left_alone, saved_with_name }
-import ./looking { ledger, open_lesson, open_map, open_without_map, point_at, settle, when, year }
-import ./land/grid
+import ./map_helpers {
+  are_tinted, draw, first_great_capture, is_open_ground, place_of, point_at, sample,
+}
+import ./page_helpers { ledger, open_lesson, open_map, open_without_map, settle, when, year }
 
 with test_tabs
 
@@ -261,19 +264,15 @@ test "a river can be renamed on a phone, where the longest names still fit" {
 
 test "the Rheidol's basin has the color that the Willow's had" {
   set_time_limit(16m)
-  (tab, (land, capture)) = (open_map(), looking.first_great_capture())
+  (tab, (land, capture)) = (open_map(), first_great_capture())
   owners = land.rivers.owners(land.drainage)
-  basin = looking.sample(
-    land,
-    cell => owners[cell] == capture.thief and looking.is_open_ground(land, cell),
-  )
+  basin = sample(land, cell => owners[cell] == capture.thief and is_open_ground(land, cell))
   open_lesson(tab, left_alone(13, 50_000))
   rename(tab, "Willow", "Rheidol")
   tab.type("Timeline", "42500")
   settle(tab)
-  looking.draw(tab)
-  under =
-    grid.cell_under(looking.place_of(tab, css(".name", text: "Rheidol"))) else panic("off the map")
+  draw(tab)
+  under = grid.cell_under(place_of(tab, css(".name", text: "Rheidol"))) else panic("off the map")
   expect names[capture.thief] == "Willow" and owners[under] == capture.thief
-  expect looking.are_tinted(tab, basin, capture.thief)
+  expect are_tinted(tab, basin, capture.thief)
 }

@@ -1,7 +1,8 @@
 import random
 import shading { Vec2, vec2 }
 import test_tabs { BrowserTab, css, wait }
-import ./looking { open_map, open_without_map, point_at }
+import ./map_helpers { point_at }
+import ./page_helpers { open_map, open_without_map }
 
 with test_tabs
 

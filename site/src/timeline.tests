@@ -2,10 +2,11 @@ import test_tabs { BrowserTab, css, wait }
 import ./land/grid { cell_at, center }
 import ./land/islands { river_named }
 import ./lesson/script { busy_file, left_alone, tilted_at_first }
-import ./looking {
-  are_tinted, brightness, color_of, draw, first_great_capture, is_open_ground, place_of, sample,
-  ledger, open_lesson, open_map, open_without_map, point_at, settle, when, year,
+import ./map_helpers {
+  are_tinted, brightness, color_of, draw, first_great_capture, is_open_ground, place_of, point_at,
+  sample,
 }
+import ./page_helpers { ledger, open_lesson, open_map, open_without_map, settle, when, year }
 
 with test_tabs
 

@@ -3,9 +3,10 @@ import test_tabs { BrowserTab, css, open_tab, wait }
 import ./land/brush { Stroke }
 import ./land/grid { Cell, cell_at, center }
 import ./land/landscape { Landscape }
-import ./looking {
-  brightness, color_of, drag, draw, is_open_ground, is_water, open_map, open_without_map, sample,
+import ./map_helpers {
+  brightness, color_of, drag, draw, is_gray, is_open_ground, is_water, point_at, sample,
 }
+import ./page_helpers { open_map, open_without_map }
 import ./session
 
 with test_tabs
@@ -15,7 +16,7 @@ test "holding the pointer on the sea raises an island there, until it's let go" 
   tab = open_map()
   drag(tab, vec2(232, 20), vec2(232, 20), 3s)
   drag(tab, vec2(128, 96), vec2(128, 96), 0s)
-  looking.point_at(tab, vec2(22, 20))
+  point_at(tab, vec2(22, 20))
   wait(3s)
   draw(tab)
   expect not is_water(color_of(tab, vec2(231, 19)))
@@ -38,7 +39,7 @@ test "a band of hard rock is drawn where it's painted" {
 test "a ring shows the reach of the tool" {
   set_time_limit(16m)
   tab = open_map()
-  looking.point_at(tab, vec2(15, 15))
+  point_at(tab, vec2(15, 15))
   draw(tab)
   expect brightness(color_of(tab, vec2(2, 15))) > brightness(color_of(tab, vec2(5, 15))) + 50
 }
@@ -57,7 +58,7 @@ test "a ridge across the rivers holds lakes, in hollows that turn gray" {
   wait(3s)
   draw(tab)
   expect flooded.all(cell => is_water(color_of(tab, center(cell))))
-  expect slopes.all(cell => looking.is_gray(color_of(tab, center(cell))))
+  expect slopes.all(cell => is_gray(color_of(tab, center(cell))))
 }
 
 // In meters. It's 0 outside a hollow.
@@ -162,16 +163,16 @@ test "with Space held, the arrows draw a band of hard rock just as the pointer d
   })
 
   by_pointer = band_after("pointer", tab => {
-    looking.point_at(tab, vec2(128, 96))
+    point_at(tab, vec2(128, 96))
     tab.pointer_down()
-    looking.point_at(tab, vec2(158, 96))
+    point_at(tab, vec2(158, 96))
     tab.pointer_up()
   })
 
   expect by_keys == by_pointer
 
   // The hand's ring is in the same place here. Some of the rock was hard already.
-  unpainted = band_after("neither", tab => looking.point_at(tab, vec2(158, 96)))
+  unpainted = band_after("neither", tab => point_at(tab, vec2(158, 96)))
   for stretch in [(0, 4), (16, 21), (21, 26), (26, 31)] {
     (from, to) = stretch
     expect by_keys[from..to].sum() < unpainted[from..to].sum() * 19 / 20

@@ -4,9 +4,8 @@ import ../land/grid { cell_under }
 import ../land/rivers { names }
 import ../lesson/naming { names_after }
 import ../lesson/script { left_alone }
-import ../looking {
-  drag, first_great_capture, open_lesson, open_map, open_without_map, place_of, settle,
-}
+import ../map_helpers { drag, first_great_capture, place_of }
+import ../page_helpers { open_lesson, open_map, open_without_map, settle }
 
 test "each name lies in its own river's basin, and a pin points at the elbow of a capture"
     with test_tabs {

@@ -1,6 +1,6 @@
 import test_tabs { TestColor }
 import ../land/rivers { river_limit }
-import ../looking { brightness, color_of_tint, hue_gap }
+import ../map_helpers { brightness, color_of_tint, hue_gap }
 import ./tints
 
 fn on_screen(color: Rgb) -> TestColor {

@@ -1,5 +1,6 @@
 import test_tabs
-import ../looking { brightness, color_of, drag, draw, open_map }
+import ../map_helpers { brightness, color_of, drag, draw }
+import ../page_helpers { open_map }
 
 test "a storm is drawn as a cloud above the place, with rain falling from it" with test_tabs {
   set_time_limit(16m)

@@ -3,7 +3,8 @@ import test_tabs { BrowserTab, css, wait }
 import ../land/rivers { names }
 import ../lesson/naming { names_after }
 import ../lesson/script { left_alone }
-import ../looking { drag, first_great_capture, open_lesson, open_map, open_without_map, point_at }
+import ../map_helpers { drag, first_great_capture, point_at }
+import ../page_helpers { open_lesson, open_map, open_without_map }
 
 with test_tabs
 

@@ -4,7 +4,8 @@ import ../land/grid { Cell, center }
 import ../land/landscape { Landscape }
 import ../land/reach
 import ../land/rivers { names }
-import ../looking { color_of, draw, is_water, open_map, open_without_map, point_at, sample }
+import ../map_helpers { color_of, draw, is_water, point_at, sample }
+import ../page_helpers { open_map, open_without_map }
 import ../session
 
 fn km_from(land: Landscape, start: Cell) -> F64 {
