@@ -6,9 +6,11 @@ import ./land/reach
 import ./lesson/script { Script, left_alone }
 import ./map_helpers {
   are_tinted, brightness, color_of, draw, first_great_capture, is_open_ground, is_water,
-  mean_brightness, rise_to_southeast, sample,
+  mean_brightness, rise_to_southeast, sample, sample_dry_bed, sample_valley,
 }
-import ./page_helpers { ledger, open_lesson, open_map, open_without_map, settle, year }
+import ./page_helpers {
+  open_lesson, open_map, open_on_phone, open_without_map, press, raised, settle, year,
+}
 
 with test_tabs
 
@@ -68,14 +70,7 @@ test "water is drawn where the rivers run, and not on open ground" {
 test "a capture turns the valley the thief's color, and leaves a pale scar" {
   set_time_limit(16m)
   (land, capture) = first_great_capture()
-  valley = sample(
-    land,
-    cell => is_open_ground(land, cell) and land.drainage.path_from(cell).has(capture.elbow),
-  )
-  dry_bed = sample(
-    land,
-    cell => (land.scars.by_cell.get(cell)?.reach.flow else 0) > 500 and land.flows[cell] < 20,
-  ).filter_map(cell => land.scars.by_cell.get(cell)?.reach.start)
+  (valley, dry_bed) = (sample_valley(land, capture.elbow), sample_dry_bed(land))
 
   tab = open_map()
   wait(100ms * (capture.tick - 10))
@@ -171,32 +166,23 @@ test "in any window of at least 320 by 320, the map is 240 pixels high, and the 
   settle(tab)
 }
 
-fn open_on_phone(width: Int, height: Int) -> test_tabs.BrowserTab {
-  tab = test_tabs.open_blank_tab()
-  tab.add_touch_screen()
-  tab.resize(width, height)
-  tab.set_frame_rate(10)
-  tab.visit("/")
-  open_lesson(tab, left_alone(13, 50_000))
-  tab
-}
-
 test "on a large phone held sideways, there's a map, and a finger reaches it and the controls" {
   set_time_limit(16m)
   (width, height) = each((915, 412), (915, 330), (932, 340))
   tab = open_on_phone(width, height)
+  open_lesson(tab, left_alone(13, 50_000))
   expect tab.bounding_box(css("canvas")).height >= 240.0
   tab.tap(css("canvas"))
   tab.tap("Save lesson")
   settle(tab)
   acts = Script.from_file(tab.downloads()[0].body)?.acts.values() else panic("it's refused")
   :stroke(hill, _) = acts[0] else panic("it's no stroke")
-  expect (hill.path[0] - vec2(128, 96)).length() < 1 and ledger(tab)[5] != "0.0"
+  expect (hill.path[0] - vec2(128, 96)).length() < 1 and raised(tab) != "0.0"
 
   tab.tap("Undo")
   tab.tap("Timeline")
   settle(tab)
-  expect ledger(tab)[5] == "0.0" and year(tab) == "year 25,000"
+  expect raised(tab) == "0.0" and year(tab) == "year 25,000"
   tab.tap(css("ol button"))
   settle(tab)
   expect year(tab) == "year 42,000" and tab.bounding_box(css("canvas")).y == 0.0
@@ -204,6 +190,7 @@ test "on a large phone held sideways, there's a map, and a finger reaches it and
 
 test "on a phone, choosing a line brings back the map, and a finger can flip it and drag the timeline" {
   tab = open_on_phone(360, 640)
+  open_lesson(tab, left_alone(13, 50_000))
   tab.tap(css("ol button"))
   settle(tab)
   expect tab.bounding_box(css("canvas")).y == 0.0 and tab.bounding_box("After").y < 600.0
@@ -229,7 +216,6 @@ test "the keyboard reaches every control, and then the log" {
     expect tab.is_focused(control)
   }
 
-  tab.press("enter")
-  settle(tab)
+  press(tab, "enter")
   expect year(tab) == "year 42,000"
 }

@@ -4,7 +4,8 @@ import test_tabs { BrowserTab, css, role, wait }
 import ./lesson/script { Script, left_alone, opened, tilted_at_first }
 import ./map_helpers { drag, point_at }
 import ./page_helpers {
-  choose_file, ledger, open_lesson, open_map, open_without_map, settle, when, year,
+  choose_file, click_line, go_to_year, ledger, open_lesson, open_map, open_without_map, raised,
+  reload, save, settle, slide_to_year, when, year,
 }
 
 with test_tabs
@@ -70,23 +71,18 @@ test "opening shows its progress, and canceling it changes nothing" {
   expect tab.screen() == before and tab.is_disabled("Undo")
 }
 
-fn reload(tab: BrowserTab) {
-  tab.reload()
-  settle(tab)
-}
-
 test "a reload returns to the lesson, paused, though its tab was hidden just after a change" {
   tab = open_without_map()
   open_lesson(tab, left_alone(7, 5000))
   tab.press("t")
   tab.press("p")
   wait(200ms)
-  (shown, figures) = (when(tab), ledger(tab))
+  (shown, figures, raised_then) = (when(tab), ledger(tab), raised(tab))
   tab.hide()
   wait(5s)
   tab.show()
   reload(tab)
-  expect shown == "Island 7, year 5,000 of 5,000" and figures[5] != "0.0"
+  expect shown == "Island 7, year 5,000 of 5,000" and raised_then != "0.0"
   expect (when(tab), ledger(tab)) == (shown, figures)
   expect tab.attribute("Pause", "aria-pressed") == "true" and tab.is_disabled("Undo")
 }
@@ -101,11 +97,11 @@ test "a browser that can't keep the lesson says so once, and keeps it when it ca
   tab.click("Dismiss")
   tab.press("t")
   wait(6s)
-  expect tab.count(css(".toast")) == 0 and ledger(tab)[5] == "1,064.6"
+  expect tab.count(css(".toast")) == 0 and raised(tab) == "1,064.6"
   tab.set_storage_full(false)
   wait(5s)
   reload(tab)
-  expect ledger(tab)[5] == "1,064.6"
+  expect raised(tab) == "1,064.6"
 }
 
 test "a kept lesson that can't be read back gives a message, and the opening island" {
@@ -173,7 +169,7 @@ test "a lesson that's playing stops while its tab is hidden, though it does as i
   tab.hide()
   shown = when(tab)
   wait(5s)
-  expect when(tab) == shown and ledger(tab)[5] != "0.0"
+  expect when(tab) == shown and raised(tab) != "0.0"
   tab.show()
   wait(500ms)
   expect when(tab) != shown
@@ -196,12 +192,12 @@ test "looking doesn't replace the kept lesson, after a canceled reload or from a
   settle(second)
   first.click("Tilt")
   wait(6s)
-  second.click(css("#line-1 button"))
+  click_line(second, 1)
   wait(6s)
   reload(first)
-  expect when(first) == "Island 13, year 600,000 of 600,000" and ledger(first)[5] != "0.0"
+  expect when(first) == "Island 13, year 600,000 of 600,000" and raised(first) != "0.0"
 
-  first.type("Timeline", "42500")
+  slide_to_year(first, 42_500)
   wait(6s)
   reload(first)
   expect when(first) == "Island 13, year 42,500 of 600,000"
@@ -212,11 +208,7 @@ fn kept_script(tab: BrowserTab) -> Script {
   Script.from_file(tab.stored_file("lesson")?.body else []) else panic("nothing is kept")
 }
 
-fn open_script(tab: BrowserTab) -> Script {
-  tab.click("Save lesson")
-  settle(tab)
-  Script.from_file(tab.downloads().last()?.body else []) else panic("nothing was saved")
-}
+fn open_script(tab: BrowserTab) -> Script { Script.from_file(save(tab)) else panic("it's refused") }
 
 fn two_tabs() -> List<BrowserTab> {
   first = open_without_map()
@@ -234,7 +226,7 @@ fn take_step(tab: BrowserTab, step: Step) -> Bool {
   match step {
     :go_back => tab.press_in("Timeline", "left")
     :go_on => tab.press_in("Timeline", "end")
-    :choose => if tab.count(css("#line-1")) > 0 { tab.click(css("#line-1 button")) }
+    :choose => if tab.count(css("#line-1")) > 0 { click_line(tab, 1) }
     :flip => tab.press("b")
     :tilt => tab.press("t")
     :rename => {
@@ -289,8 +281,7 @@ test "replaying the past doesn't replace another lesson, but playing past the en
   open_lesson(tab, left_alone(13, 15_000))
   wait(2s)
   tab.store_file("lesson", other)
-  tab.type("Timeline", "0")
-  settle(tab)
+  go_to_year(tab, 0)
   tab.press("p")
   wait(2s)
   expect year(tab) != "year 0" and tab.stored_file("lesson")?.body == other
@@ -326,11 +317,11 @@ test "a lesson that's saved in the middle of a drag comes back whole, from its f
   tab.press("p")
   tab.hover("Save lesson")
   settle(tab)
-  (played, whole_ridge) = (tab.texts(css(".when, aside, .overlay")), ledger(tab)[5])
-  tab.type("Timeline", "6000")
+  (played, whole_ridge) = (tab.texts(css(".when, aside, .overlay")), raised(tab))
+  slide_to_year(tab, 6000)
   tab.click("Save lesson")
   wait(5s)
-  expect year(tab) == "year 6,000" and not ["0.0", whole_ridge].has(ledger(tab)[5])
+  expect year(tab) == "year 6,000" and not ["0.0", whole_ridge].has(raised(tab))
   kept = tab.stored_file("lesson")?.body else panic("nothing is kept")
   expect kept == tab.downloads()[0].body and kept.size < 3000
   expect opened(kept).lesson.changes.count(change => change.starts_act()) == 4
@@ -340,7 +331,7 @@ test "a lesson that's saved in the middle of a drag comes back whole, from its f
   tab.click("New island")
   open_lesson(tab, kept)
   expect now_and_at_end(tab) == shown
-  tab.type("Timeline", "6000")
+  slide_to_year(tab, 6000)
   wait(2s)
   reload(tab)
   expect now_and_at_end(tab) == shown

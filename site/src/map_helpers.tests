@@ -116,3 +116,16 @@ pub fn first_great_capture() -> (Landscape, Capture) {
     }
   }
 }
+
+// Some open ground in the valley above an elbow.
+pub fn sample_valley(land: Landscape, elbow: Cell) -> List<Cell> {
+  sample(land, cell => is_open_ground(land, cell) and land.drainage.path_from(cell).has(elbow))
+}
+
+// Some places on the scar that a large river has left.
+pub fn sample_dry_bed(land: Landscape) -> List<Vec2> {
+  sample(
+    land,
+    cell => (land.scars.by_cell.get(cell)?.reach.flow else 0) > 500 and land.flows[cell] < 20,
+  ).filter_map(cell => land.scars.by_cell.get(cell)?.reach.start)
+}

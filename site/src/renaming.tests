@@ -9,7 +9,11 @@ import ./lesson/script { left_alone, saved_with_name }
 import ./map_helpers {
   are_tinted, draw, first_great_capture, is_open_ground, place_of, point_at, sample,
 }
-import ./page_helpers { ledger, open_lesson, open_map, open_without_map, settle, when, year }
+import ./page_helpers {
+  choose, enter_island, enter_name, go_to_year, is_on_map, ledger, open_lesson, open_map,
+  open_on_phone, open_without_map, press, raised, reload, rename, rock_soil_and_silt, save, settle,
+  theft, when, year,
+}
 
 with test_tabs
 
@@ -19,32 +23,10 @@ const old_file = "Uml2ZXJzIFN0ZWFsaW5nIFJpdmVycywgbGVzc29uIDEKrqek+4SEZj+Jjq3FtW
 
 fn at_line_7(tab: BrowserTab) -> BrowserTab {
   open_lesson(tab, codec.from_base64(old_file) else panic("not base64"))
-  tab.click(css("#line-7 button"))
-  settle(tab)
+  choose(tab, 7)
   expect tab.count(css("ol li")) == 23 and theft(tab, 1) == "The Willow robs the Sorrel"
   tab
 }
-
-fn enter(tab: BrowserTab, river: Str, name: Str) {
-  tab.press("r")
-  tab.type("River", river)
-  tab.type("New name", name)
-  tab.press("enter")
-}
-
-fn rename(tab: BrowserTab, river: Str, name: Str) {
-  enter(tab, river, name)
-  settle(tab)
-}
-
-fn press(tab: BrowserTab, keys: Str) {
-  tab.press(keys)
-  settle(tab)
-}
-
-fn theft(tab: BrowserTab, line: Int) -> Text { tab.texts(css("#line-{line} .theft"))[0] }
-
-fn is_on_map(tab: BrowserTab, name: Str) -> Bool { tab.texts(css(".name")).has(name) }
 
 test "the Rheidol and the Teifi are in every year, are steps of Undo, and outlast a tilt" {
   set_time_limit(16m)
@@ -64,7 +46,7 @@ test "the Rheidol and the Teifi are in every year, are steps of Undo, and outlas
   expect when(tab) == "Island 13, year 401,500 of 600,000"
   expect tab.texts(css("[aria-current=true] .pin")) == ["7"]
   expect (tab.attribute(css(".act-marks"), "d") else "") == ""
-  expect ledger(tab)[..3] == ["20,610.2", "203.0", "25.8"]
+  expect rock_soil_and_silt(tab) == ["20,610.2", "203.0", "25.8"]
 
   for (keys, line) in [
     ("ctrl+z", "The Rheidol robs the Sorrel"),
@@ -79,11 +61,10 @@ test "the Rheidol and the Teifi are in every year, are steps of Undo, and outlas
 
   press(tab, "b")
   expect year(tab) == "year 402,000" and tab.is_disabled("Redo")
-  tab.type("Timeline", "42500")
-  settle(tab)
+  go_to_year(tab, 42_500)
   expect is_on_map(tab, "Rheidol") and not is_on_map(tab, "Willow")
   press(tab, "t")
-  expect ledger(tab)[5] == "591.8" and tab.texts(css(".theft")) == ["The Rheidol robs the Teifi"]
+  expect raised(tab) == "591.8" and tab.texts(css(".theft")) == ["The Rheidol robs the Teifi"]
   press(tab, "ctrl+z")
   expect tab.texts(css("ol li")) == renamed
 }
@@ -98,7 +79,7 @@ test "a name is trimmed, refused if it's too long, and shown as it was typed" {
       == ["It falls 898 m in 54.0 km, down the {name}, which drains 207 km²."]
   }
 
-  enter(tab, "Heron", "Little Blackwater")
+  enter_name(tab, "Heron", "Little Blackwater")
   wait(500ms)
   expect tab.texts(role(:alert)) == ["That's 17 characters, and a name can have up to 16."]
   press(tab, "escape")
@@ -127,7 +108,7 @@ test "the blank Braille cell is no name and makes none different, but a file tha
     ("\u{2800}", "A name has to be visible, and can't have a tab or another control code in it."),
     ("Madder\u{2800}", "Another river is called the Madder, in this year or another."),
   ] {
-    enter(tab, "Heron", typed)
+    enter_name(tab, "Heron", typed)
     wait(500ms)
     expect tab.texts(role(:alert)) == [why]
     press(tab, "escape")
@@ -141,13 +122,10 @@ test "a file and a reload keep the names, and a new island has the usual ones" {
   rename(tab, "Willow", "Rheidol")
   rename(tab, "Sorrel", "Teifi")
   wait(2s)
-  tab.click("Save lesson")
-  settle(tab)
-  file = tab.downloads()[0].body
+  file = save(tab)
   expect tab.stored_file("lesson")?.body == file
 
-  tab.type("Island", "1")
-  press(tab, "enter")
+  enter_island(tab, "1")
   tab.press("r")
   expect tab.texts(css("option")).all(name => names.has(name)) and tab.count(css("option")) > 0
   press(tab, "escape")
@@ -159,8 +137,7 @@ test "a file and a reload keep the names, and a new island has the usual ones" {
   for is_reloaded in [false, true] {
     if is_reloaded {
       wait(2s)
-      tab.reload()
-      settle(tab)
+      reload(tab)
     }
 
     expect when(tab) == "Island 13, year 401,500 of 600,000"
@@ -202,10 +179,10 @@ test "Rename pauses and lets go of the tool, and Cancel or Escape changes nothin
   tab.type("New name", "Teifi")
   if each(true, false) { tab.click("Cancel") } else { tab.press("escape") }
   settle(tab)
-  expect ledger(tab) == figures and figures[5] != "0.0" and is_on_map(tab, "Sorrel")
+  expect ledger(tab) == figures and raised(tab) != "0.0" and is_on_map(tab, "Sorrel")
   expect tab.attribute("Pause", "aria-pressed") == "true"
   press(tab, "ctrl+z")
-  expect ledger(tab)[5] == "0.0" and tab.is_disabled("Undo")
+  expect raised(tab) == "0.0" and tab.is_disabled("Undo")
 }
 
 test "a name that can't be used is refused with the reason, and is no step" {
@@ -218,7 +195,7 @@ test "a name that can't be used is refused with the reason, and is no step" {
     ("", "You've given this river's old name to another. Rename the Juniper first."),
     ("\u{200B}", "A name has to be visible, and can't have a tab or another control code in it."),
   ] {
-    enter(tab, "Rheidol", typed)
+    enter_name(tab, "Rheidol", typed)
     expect tab.texts(role(:alert)) == [message] and tab.is_focused("New name")
     press(tab, "escape")
     expect tab.screen() == before
@@ -241,11 +218,7 @@ test "a river can be renamed by the keyboard alone, even if R is held" {
 }
 
 test "a river can be renamed on a phone, where the longest names still fit" {
-  tab = test_tabs.open_blank_tab()
-  tab.add_touch_screen()
-  tab.resize(360, 640)
-  tab.set_frame_rate(10)
-  tab.visit("/")
+  tab = open_on_phone(360, 640)
   open_lesson(tab, left_alone(13, 50_000))
   (wide, wider) = ("W".repeat(16), "﷽".repeat(16))
   for (river, name) in [("Willow", wide), ("Madder", wider)] {
@@ -269,8 +242,7 @@ test "the Rheidol's basin has the color that the Willow's had" {
   basin = sample(land, cell => owners[cell] == capture.thief and is_open_ground(land, cell))
   open_lesson(tab, left_alone(13, 50_000))
   rename(tab, "Willow", "Rheidol")
-  tab.type("Timeline", "42500")
-  settle(tab)
+  go_to_year(tab, 42_500)
   draw(tab)
   under = grid.cell_under(place_of(tab, css(".name", text: "Rheidol"))) else panic("off the map")
   expect names[capture.thief] == "Willow" and owners[under] == capture.thief

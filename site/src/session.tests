@@ -2,7 +2,7 @@ import random
 import shading { Vec2, vec2 }
 import test_tabs { BrowserTab, css, wait }
 import ./map_helpers { point_at }
-import ./page_helpers { open_map, open_without_map }
+import ./page_helpers { open_map, open_without_map, raised }
 
 with test_tabs
 
@@ -18,9 +18,6 @@ fn click_at(tab: BrowserTab, place: Vec2) {
   tab.pointer_down()
   tab.pointer_up()
 }
-
-// In km³, as the ledger shows it.
-fn raised(tab: BrowserTab) -> Text { tab.texts(css("dd"))[5] }
 
 test "a click raises its hill, though another comes before the next frame" {
   set_time_limit(16m)

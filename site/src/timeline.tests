@@ -3,10 +3,13 @@ import ./land/grid { cell_at, center }
 import ./land/islands { river_named }
 import ./lesson/script { busy_file, left_alone, tilted_at_first }
 import ./map_helpers {
-  are_tinted, brightness, color_of, draw, first_great_capture, is_open_ground, place_of, point_at,
-  sample,
+  are_tinted, brightness, color_of, draw, first_great_capture, place_of, point_at, sample_dry_bed,
+  sample_valley,
 }
-import ./page_helpers { ledger, open_lesson, open_map, open_without_map, settle, when, year }
+import ./page_helpers {
+  choose, go_to_year, ledger, open_lesson, open_map, open_without_map, press, raised,
+  rock_soil_and_silt, settle, when, year,
+}
 
 with test_tabs
 
@@ -45,8 +48,7 @@ test "the timeline marks captures and acts, and can be dragged to one" {
   tab.pointer_up()
   settle(tab)
   expect year(tab) == "year 42,500"
-  tab.press("t")
-  settle(tab)
+  press(tab, "t")
   expect marked_years(tab, "act") == [42_500] and when(tab) == "Island 13, year 42,500 of 42,500"
 }
 
@@ -56,12 +58,11 @@ test "playing from the past repeats an act, and then carries on" {
   wait(500ms)
   tab.press("t")
   wait(500ms)
-  tab.press("p")
-  settle(tab)
+  press(tab, "p")
   (end, figures) = (tab.value("Timeline"), ledger(tab))
-  tab.type("Timeline", "0")
-  settle(tab)
-  expect ledger(tab)[5] == "0.0" and figures[5] != "0.0"
+  expect raised(tab) != "0.0"
+  go_to_year(tab, 0)
+  expect raised(tab) == "0.0"
 
   tab.press("p")
   for _ in 0..20 {
@@ -71,21 +72,6 @@ test "playing from the past repeats an act, and then carries on" {
   expect ledger(tab) == figures and tab.attribute("Timeline", "max") == end
   wait(500ms)
   expect tab.value("Timeline") != end and tab.attribute("Timeline", "max") == tab.value("Timeline")
-}
-
-fn go_to_year(tab: BrowserTab, wanted: Int) {
-  tab.type("Timeline", "{wanted}")
-  settle(tab)
-}
-
-fn press(tab: BrowserTab, keys: Str) {
-  tab.press(keys)
-  settle(tab)
-}
-
-fn choose(tab: BrowserTab, number: Int) {
-  tab.click(css("#line-{number} button"))
-  settle(tab)
 }
 
 // How many lines the log has, and the numbers of those that aren't dimmed.
@@ -113,24 +99,24 @@ test "the long lesson can be looked back over, and a tilt in its past can be und
   expect tab.screen() == before and when(tab) == "Island 13, year 42,000 of 1,500,000"
 
   go_to_year(tab, 300_000)
-  expect ledger(tab)[..3] == ["20,667.6", "145.7", "25.7"] and tab.is_disabled("After")
+  expect rock_soil_and_silt(tab) == ["20,667.6", "145.7", "25.7"] and tab.is_disabled("After")
   expect log(tab) == (38, ["4", "3", "2", "1"]) and pins(tab) == ["1", "2", "3", "4"]
   go_to_year(tab, 401_500)
   expect log(tab).1[0] == "6"
   press(tab, "right")
   expect tab.texts(css("li:not(.to-come) .theft"))[0] == "The Sorrel robs the Speedwell"
   go_to_year(tab, 1_500_000)
-  expect ledger(tab)[..3] == ["20,168.7", "652.2", "18.1"]
+  expect rock_soil_and_silt(tab) == ["20,168.7", "652.2", "18.1"]
 
   go_to_year(tab, 200_000)
   for is_undone in [true, false] {
     press(tab, "t")
-    expect ledger(tab)[5] == "615.5" and when(tab) == "Island 13, year 200,000 of 200,000"
+    expect raised(tab) == "615.5" and when(tab) == "Island 13, year 200,000 of 200,000"
     expect tab.is_visible("The island rises, most of all in the north.")
     expect log(tab).0 == 1 and tab.is_disabled("Redo")
     if is_undone {
       press(tab, "ctrl+z")
-      expect ledger(tab)[5] == "0.0" and when(tab) == "Island 13, year 200,000 of 1,500,000"
+      expect raised(tab) == "0.0" and when(tab) == "Island 13, year 200,000 of 1,500,000"
       expect log(tab).0 == 38 and tab.is_enabled("Redo")
     }
   }
@@ -141,14 +127,7 @@ test "the long lesson can be looked back over, and a tilt in its past can be und
 test "Before and After show the stolen valley in each color at once, and its scar only after" {
   set_time_limit(16m)
   (tab, (land, capture)) = (open_map(), first_great_capture())
-  valley = sample(
-    land,
-    cell => is_open_ground(land, cell) and land.drainage.path_from(cell).has(cell_at(115, 47)),
-  )
-  dry_bed = sample(
-    land,
-    cell => (land.scars.by_cell.get(cell)?.reach.flow else 0) > 500 and land.flows[cell] < 20,
-  ).filter_map(cell => land.scars.by_cell.get(cell)?.reach.start)
+  (valley, dry_bed) = (sample_valley(land, cell_at(115, 47)), sample_dry_bed(land))
 
   open_lesson(tab, left_alone(13, 50_000))
   choose(tab, capture.number)
@@ -218,8 +197,7 @@ test "the Madder's valley comes out of a tilt's hollow as the Heron's, with a li
   point_at(tab, center(cell_at(100, 125)))
   settle(tab)
   expect tab.has_text(css(".fate"), "into a closed hollow")
-  tab.press("b")
-  settle(tab)
+  press(tab, "b")
   expect tab.has_text(css(".fate"), "down the Heron, which drains 294 km²")
   expect tab.texts(css(".count")).has(tab.texts(css("[aria-current=true] .pin"))[0])
 }

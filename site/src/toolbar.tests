@@ -6,7 +6,7 @@ import ./land/landscape { Landscape }
 import ./map_helpers {
   brightness, color_of, drag, draw, is_gray, is_open_ground, is_water, point_at, sample,
 }
-import ./page_helpers { open_map, open_without_map }
+import ./page_helpers { ledger, open_map, open_without_map, raised }
 import ./session
 
 with test_tabs
@@ -130,14 +130,14 @@ test "without a pointer, the arrows trace a drop and Space uses the tool" {
 
   tab.key_down("space")
   wait(500ms)
-  expect tab.texts(css("dd"))[5] != "0.0"
+  expect raised(tab) != "0.0"
 
   // It stops when the key is let go, or when the map can no longer hear that.
   if each(true, false) { tab.key_up("space") } else { tab.focus("Tilt") }
   wait(200ms)
-  ledger = tab.texts(css("dd"))
+  figures = ledger(tab)
   wait(300ms)
-  expect tab.texts(css("dd")) == ledger
+  expect ledger(tab) == figures
 }
 
 // How bright each cell is from (128, 96) to (158, 96), once Hard rock is picked and used like this.

@@ -5,7 +5,7 @@ import ../land/rivers { names }
 import ../lesson/naming { names_after }
 import ../lesson/script { left_alone }
 import ../map_helpers { drag, first_great_capture, place_of }
-import ../page_helpers { open_lesson, open_map, open_without_map, settle }
+import ../page_helpers { click_line, go_to_year, open_lesson, open_map, open_without_map, press }
 
 test "each name lies in its own river's basin, and a pin points at the elbow of a capture"
     with test_tabs {
@@ -27,9 +27,8 @@ test "no pin covers a name, on a large screen or a phone" with test_tabs {
   tab = open_without_map()
   open_lesson(tab, left_alone(13, 520_000))
   for number in [1, 3, 4, 7, 8, 12, 16] {
-    tab.click(css("#line-{number} button"))
-    tab.press("b")
-    settle(tab)
+    click_line(tab, number)
+    press(tab, "b")
     for (width, height) in [(1366, 768), (360, 740)] {
       tab.resize(width, height)
       (words, pins) = (tab.bounding_boxes(css(".name")), tab.bounding_boxes(css(".marker")))
@@ -58,9 +57,8 @@ test "long names keep clear of the pins, each other and the map's edges" with te
 
   open_lesson(tab, left_alone(13, 420_000, names: own))
   for number in [1, 3, 4, 7] {
-    tab.click(css("#line-{number} button"))
-    tab.press("b")
-    settle(tab)
+    click_line(tab, number)
+    press(tab, "b")
     for (width, height) in [(1366, 768), (360, 740)] {
       tab.resize(width, height)
       (words, pins) = (tab.bounding_boxes(css(".name")), tab.bounding_boxes(css(".marker")))
@@ -93,7 +91,6 @@ test "the spoil in the northwest sea is labeled, from the first dig on" with tes
   drag(tab, vec2(100, 70), vec2(100, 90), 0s)
   place = place_of(tab, css(".spoil"))
   expect tab.is_visible(label) and place.x < 32 and place.y < 16
-  tab.type("Timeline", "0")
-  settle(tab)
+  go_to_year(tab, 0)
   expect not tab.is_visible(label)
 }

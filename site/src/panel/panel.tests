@@ -4,7 +4,7 @@ import ../land/rivers { names }
 import ../lesson/naming { names_after }
 import ../lesson/script { left_alone }
 import ../map_helpers { drag, first_great_capture, point_at }
-import ../page_helpers { open_lesson, open_map, open_without_map }
+import ../page_helpers { open_lesson, open_map, open_without_map, raised }
 
 with test_tabs
 
@@ -23,12 +23,12 @@ test "the ledger balances, and counts a hill as raised" {
   set_time_limit(16m)
   tab = open_map()
   wait(1s)
-  expect figures(tab, "dd")[5] == 0
+  expect raised(tab) == "0.0"
   drag(tab, vec2(100, 90), vec2(120, 90), 500ms)
-  [rock, soil, silt, held, starting, raised, given] = figures(tab, "dd") else panic("not a ledger")
+  [rock, soil, silt, held, starting, added, given] = figures(tab, "dd") else panic("not a ledger")
   expect tab.texts(css("dt")) == ["Rock", "Soil", "Silt", "Total", "At first", "Raised", "Total"]
-  expect rock > silt > soil > 0 and raised > 0
-  expect rock + soil + silt == held and starting + raised == given and held == given
+  expect rock > silt > soil > 0 and added > 0
+  expect rock + soil + silt == held and starting + added == given and held == given
 }
 
 test "the log names the thief and its victim" {
@@ -67,10 +67,10 @@ test "the years follow the pace, outlast a lost GPU, and start again on a new is
 
   tab.click("Tilt")
   wait(200ms)
-  expect figures(tab, "dd")[5] > 0
+  expect raised(tab) != "0.0"
   tab.click("New island")
   wait(200ms)
-  expect figures(tab, ".year") == [0] and figures(tab, "dd")[5] == 0
+  expect figures(tab, ".year") == [0] and raised(tab) == "0.0"
 }
 
 test "the Damson has its name back after sharing a mouth, and a tug of war has one line" {
