@@ -2,7 +2,7 @@ import codec
 import shading { vec2 }
 import test_tabs { BrowserTab, css, role, wait }
 import ./land/grid
-import ./land/islands { river_named }
+import ./land/islands { river_named, run_until }
 import ./land/landscape { Landscape }
 import ./land/rivers { names }
 import ./lesson/script { left_alone, saved_with_name }
@@ -149,7 +149,7 @@ test "Rename offers the rivers of the moment shown, once that's ready, even if t
   set_time_limit(16m)
   var land = Landscape.from_seed(1)
   at_first = land.rivers.all().map(river => Text(names[river.id])).sorted()
-  while land.ticks < 77 { land.tick() }
+  run_until(edit land, 38_500)
   at_last = land.rivers.all().map(river => Text(names[river.id])).sorted()
   expect at_first != at_last and at_last.size > land.rivers.flowing.size
 

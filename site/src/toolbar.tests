@@ -2,6 +2,7 @@ import shading { vec2 }
 import test_tabs { BrowserTab, css, open_tab, wait }
 import ./land/brush { Stroke }
 import ./land/grid { Cell, cell_at, center }
+import ./land/islands { run_until }
 import ./land/landscape { Landscape }
 import ./map_helpers {
   brightness, color_of, drag, draw, is_gray, is_open_ground, is_water, point_at, sample,
@@ -49,7 +50,7 @@ test "a ridge across the rivers holds lakes, in hollows that turn gray" {
   (from, to) = (vec2(120, 60), vec2(120, 130))
   var land = Landscape.from_seed(session.first_seed)
   land.touch(Stroke { tool: :raise, path: [from, to], seconds: 0.1 })
-  for _ in 0..35 { land.tick() }
+  run_until(edit land, 17_500)
   flooded = sample(land, cell => land.flows[cell] < 5 and lake_depth(land, cell) > 30)
   slopes = sample(land, cell => is_open_ground(land, cell) and lake_depth(land, cell) < -20)
 

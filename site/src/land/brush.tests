@@ -1,4 +1,4 @@
-import ./islands { at, two_valleys }
+import ./islands { at, run_until, two_valleys }
 import ./landscape { Landscape }
 
 fn valleys() -> Landscape { Landscape(two_valleys(), List.filled(cell_count, 30)) }
@@ -44,7 +44,7 @@ test "a fast drag paints an unbroken band, and moves no ground" {
 test "digging through the ridge hands the higher river to the lower" {
   var land = valleys()
   drag(edit land, :dig, at(20, 6), at(20, 16))
-  for _ in 0..20 { land.tick() }
+  run_until(edit land, 10_000)
   expect land.drainage.end[at(10, 6)] == land.drainage.end[at(30, 18)]
   expect land.captures.count() == 1 and land.scars.by_cell.has(at(26, 6))
   expect land.ground.raised == 0

@@ -1,9 +1,14 @@
-// Small islands for tests to work on.
+// Small islands for tests to work on, and helpers for any island.
 import ./grid { Cell, PerCell, cell_at, cell_count, columns }
 import ./ground { Ground, meter, sea_level }
+import ./landscape { Landscape, years_per_tick }
 import ./rivers { RiverId, names }
 
 pub fn river_named(name: Str) -> RiverId { names.find(name) else panic("no such name") }
+
+pub fn run_until(edit land: Landscape, year: Int) {
+  while land.ticks * years_per_tick < year { land.tick() }
+}
 
 // The cell at a column and a row of an island's sketch.
 pub fn at(column: Int, row: Int) -> Cell { cell_at(100 + column, 100 + row) }

@@ -1,13 +1,13 @@
 import shading { random, vec2 }
 import ./brush { Tool }
 import ./grid { Cell, cell_at, center, map_size }
-import ./islands { at, river_named, two_valleys }
+import ./islands { at, river_named, run_until, two_valleys }
 import ./rivers { RiverId }
 
 test "rain wears a plateau down, without losing any of it or digging a hollow" {
   var land = Landscape.from_seed(1)
   total = land.ground.rock.sum()
-  for _ in 0..60 { land.tick() }
+  run_until(edit land, 30_000)
   (rock, soil, silt) = (land.ground.rock.sum(), land.ground.soil.sum(), land.ground.silt.sum())
   expect soil > 0 and silt > 0
   expect rock + soil + silt == total
@@ -60,10 +60,6 @@ test "after a rowdy lesson the total holds, and all the rain still reaches the s
 }
 
 const opening_seed = 13
-
-fn run_until(edit land: Landscape, year: Int) {
-  while land.ticks * years_per_tick < year { land.tick() }
-}
 
 test "on the opening island, two valleys share a mouth for a while, and come back as they were" {
   set_time_limit(10m)

@@ -13,10 +13,11 @@ import ./islands { river_named }
 import ./landscape { Landscape }
 import ./rivers { RiverId }
 
+// An island, with books of its own by which each change is checked.
 // `owners` has the river that each cell belongs to, which in a hollow is still the one that had it.
 // `names` has the name that it last went by, unless that has been given up. `before` is the land
 // until its latest change. The counts are of the lines that each kind of change has brought.
-data Lesson {
+data Audit {
   land: Landscape,
   before: Landscape,
   owners: PerCell<RiverId?>,
@@ -26,13 +27,13 @@ data Lesson {
   by_rain: Int = 0,
 }
 
-fn Lesson.new(seed: Int) -> Lesson {
+fn Audit.new(seed: Int) -> Audit {
   land = Landscape.from_seed(seed)
-  Lesson { owners: land.rivers.valleys, names: land.rivers.valleys, before: land, land }
+  Audit { owners: land.rivers.valleys, names: land.rivers.valleys, before: land, land }
 }
 
 // Makes a change and checks it. Returns how many lines it added to the log.
-fn Lesson.watch(edit self, change: fn(edit Landscape)) -> Int {
+fn Audit.watch(edit self, change: fn(edit Landscape)) -> Int {
   @before = @land
   change(edit @land)
   lines = @land.captures.latest.filter(line => line.number > @before.captures.count())
@@ -68,7 +69,7 @@ fn Lesson.watch(edit self, change: fn(edit Landscape)) -> Int {
 data Loss { victim: RiverId, thief: RiverId, through: Cell }
 
 // The area of each loss, in cells. A river that ends in a hollow robs only the names on the map.
-fn Lesson.losses(self) -> Map<Loss, Int> {
+fn Audit.losses(self) -> Map<Loss, Int> {
   var areas = Map<Loss, Int>()
   for cell, owner in @land.rivers.valleys {
     loser = if @land.drainage.is_in_hollow(cell) { @names[cell] } else { @owners[cell] }
@@ -88,7 +89,7 @@ fn is_above_flats(land: Landscape, cell: Cell) -> Bool {
   land.ground.height(cell) > sea_level + 40 * meter
 }
 
-fn Lesson.check_line(self, line: Capture, losses: Map<Loss, Int>) {
+fn Audit.check_line(self, line: Capture, losses: Map<Loss, Int>) {
   loss = Loss { victim: line.victim, thief: line.thief, through: line.elbow }
   expect losses.get(loss) == line.area and line.area >= 3 * 16
   expect is_above_flats(@land, line.elbow) and line.tick == @land.ticks
@@ -116,7 +117,7 @@ fn check_scar(line: Capture, before: Landscape, land: Landscape) {
 // Wherever a stream turns above the flats, and takes 3 km² out of its victim's land or out of a
 // hollow, the log has a line for that stream. That's a new one, or else one with which it's in a
 // tug of war.
-fn Lesson.check_thefts(self, losses: Map<Loss, Int>, before: Drainage) {
+fn Audit.check_thefts(self, losses: Map<Loss, Int>, before: Drainage) {
   drainage = @land.drainage
   for loss, area in losses {
     exit = loss.through
@@ -140,7 +141,7 @@ fn Lesson.check_thefts(self, losses: Map<Loss, Int>, before: Drainage) {
 
 // Whether the stream still ends in the same hollow, where both rivers already ended. That has no
 // line until it reaches the sea.
-fn Lesson.is_within_shared_hollow(self, loss: Loss) -> Bool {
+fn Audit.is_within_shared_hollow(self, loss: Loss) -> Bool {
   (before, bottom) = (@before.drainage, @land.drainage.end[loss.through])
   before.end[loss.through] == bottom
     and before.is_in_hollow(bottom)
@@ -151,7 +152,7 @@ fn Lesson.is_within_shared_hollow(self, loss: Loss) -> Bool {
 
 // If most of a river's valley, and 6 km² or more, still reaches the sea together, then it has kept
 // its name unless the log says why.
-fn Lesson.check_names(self, before: Landscape) {
+fn Audit.check_names(self, before: Landscape) {
   var had = [0; 48], renamed = Map<(RiverId, Cell), Int>()
   for cell, owner in before.rivers.valleys {
     id = owner else continue
@@ -178,10 +179,10 @@ const tools = [Tool.raise, :dig, :raise, :dig, :harden, :soften, :storm]
 
 // Each stroke starts on a stream, and moves up to `speed` cells in a tick. The lesson stops early
 // at a touch in `last_year`, or when it comes to that year between strokes.
-fn teach(seed: Int, speed: Int, last_year: Int? = none) -> Lesson {
-  var lesson = Lesson(seed), dice = random.new(seed)
+fn teach(seed: Int, speed: Int, last_year: Int? = none) -> Audit {
+  var audit = Audit(seed), dice = random.new(seed)
   for round in 0..40 {
-    drainage = copy lesson.land.drainage
+    drainage = copy audit.land.drainage
     streams =
       drainage.order.filter(cell => not drainage.is_sea(cell) and drainage.areas[cell] >= 100)
     start = center(streams[dice.below(streams.size)])
@@ -194,41 +195,41 @@ fn teach(seed: Int, speed: Int, last_year: Int? = none) -> Lesson {
         seconds: 0.06,
       }
 
-      lesson.by_hand += lesson.watch((edit land) => land.touch(stroke))
-      if lesson.land.ticks * 500 == last_year { return lesson }
-      lesson.by_rain += lesson.watch((edit land) => land.tick())
+      audit.by_hand += audit.watch((edit land) => land.touch(stroke))
+      if audit.land.ticks * 500 == last_year { return audit }
+      audit.by_rain += audit.watch((edit land) => land.tick())
     }
 
     if round % 10 == 5 {
-      lesson.by_tilt += lesson.watch((edit land) => land.tilt(Side.all[round / 10]))
+      audit.by_tilt += audit.watch((edit land) => land.tilt(Side.all[round / 10]))
     }
 
     for _ in 0..15 {
-      lesson.by_rain += lesson.watch((edit land) => land.tick())
-      if lesson.land.ticks * 500 == last_year { return lesson }
+      audit.by_rain += audit.watch((edit land) => land.tick())
+      if audit.land.ticks * 500 == last_year { return audit }
     }
   }
 
-  lesson
+  audit
 }
 
 test "through a lesson of strokes and tilts, the names, the log and the scars all keep their rules" {
   set_time_limit(15m)
   (seed, speed) = each((45, 10), (34, 40))
-  Lesson { by_hand, by_tilt, by_rain, .. } = teach(seed, speed)
+  Audit { by_hand, by_tilt, by_rain, .. } = teach(seed, speed)
   expect by_hand > 0 and by_tilt > 0 and by_rain > 20
 }
 
 // In year 360,000, a river here used to lose most of its valley and then its name, with no line.
 test "a stream that has swung while it shares a mouth doesn't change hands unseen a tick later" {
   set_time_limit(15m)
-  Lesson { by_hand, by_tilt, by_rain, .. } = teach(115, 40)
+  Audit { by_hand, by_tilt, by_rain, .. } = teach(115, 40)
   expect by_hand + by_tilt + by_rain > 20
 }
 
 test "a lesson keeps its rules, though a stream moves within a shared hollow with no line" {
   set_time_limit(15m)
-  Lesson { by_hand, by_tilt, by_rain, .. } = teach(231, 3)
+  Audit { by_hand, by_tilt, by_rain, .. } = teach(231, 3)
   expect by_hand + by_tilt + by_rain > 20
 }
 
@@ -245,7 +246,7 @@ test "two rivers that find new mouths at once keep their names, with no line, an
     (112, 240_000, [("Bracken", cell_at(32, 127), 196), ("Mallard", cell_at(35, 135), 260)]),
   )
 
-  Lesson { land, before, .. } = teach(seed, 3, last_year: year)
+  Audit { land, before, .. } = teach(seed, 3, last_year: year)
   expect land.ticks * 500 == year
   for (name, elbow, area) in turns {
     river = river_named(name)
@@ -261,7 +262,7 @@ test "two rivers that find new mouths at once keep their names, with no line, an
 
 // The Spruce's turn would have no scar if it were judged as any other that isn't a theft.
 test "a trade that's undone leaves every scar that its thefts would have" {
-  Lesson { land, before, .. } = teach(103, 40, last_year: 10_000)
+  Audit { land, before, .. } = teach(103, 40, last_year: 10_000)
   for elbow in [cell_at(90, 27), cell_at(98, 31)] {
     expect land.rivers.valleys[elbow] == before.rivers.valleys[elbow]
     below = before.drainage.next[elbow]

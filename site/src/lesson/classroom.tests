@@ -16,7 +16,7 @@ fn Classroom.amounts(edit self) -> (Int, Int, Int) {
   (ledger.rock, ledger.soil, ledger.silt)
 }
 
-test "two tilts, played, chosen and played again, give the ticket's lines and ledger" {
+test "two tilts give the same 45 lines and ledger when they're played again, after a line is chosen" {
   set_time_limit(10m)
   var room = Classroom(Player(13))
   for side in [Side.north, :east] {

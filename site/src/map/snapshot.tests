@@ -1,7 +1,6 @@
 import ../land/brush { Stroke }
 import ../land/grid { cell_at, center }
-import ../land/islands { at, island, two_valleys }
-import ../land/landscape { years_per_tick }
+import ../land/islands { at, island, run_until, two_valleys }
 
 test "a river is drawn unbroken through a lake" {
   land = Landscape(island(["9999999", "9823421", "9999999"]), List.filled(cell_count, 0))
@@ -24,7 +23,7 @@ test "the bed below a dam shows as a scar only once the lake has stopped spillin
 test "a theft shows a scar, though its old course is at once part of a larger stream" {
   set_time_limit(5m)
   var land = Landscape.from_seed(2)
-  while land.ticks * years_per_tick < 414_000 { land.tick() }
+  run_until(edit land, 414_000)
   elbow = cell_at(125, 46)
   last_step = Reach(land.drainage, elbow, land.drainage.areas[elbow])
   land.tick()

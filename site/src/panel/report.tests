@@ -1,4 +1,4 @@
-import ../land/islands { river_named }
+import ../land/islands { river_named, run_until }
 import ../lesson/naming { names_after }
 
 // The words for a line in which the Madder robs the Rowan, while they show these rivers' colors.
@@ -42,7 +42,7 @@ test "those words use the teacher's names" {
 // The thief, the victim, the km² and any added words of each line of one year.
 fn lines_of_year(seed: Int, year: Int) -> List<(Text, Text, Int, Text?)> {
   var land = Landscape.from_seed(seed)
-  while land.ticks * 500 < year { land.tick() }
+  run_until(edit land, year)
   names = Names()
   land.captures.latest
     .filter(line => line.tick == land.ticks)
