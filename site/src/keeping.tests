@@ -1,11 +1,13 @@
+import codec
 import random
 import shading { vec2 }
 import test_tabs { BrowserTab, css, role, wait }
-import ./lesson/script { Script, left_alone, opened, tilted_at_first }
+import ./lesson/script { Script, left_alone, opened, tilted }
 import ./map_helpers { drag, point_at }
 import ./page_helpers {
-  choose_file, click_line, go_to_year, ledger, open_lesson, open_map, open_without_map, raised,
-  reload, save, settle, slide_to_year, when, year,
+  choose_file, click_line, enter_island, go_to_year, is_on_map, ledger, open_lesson, open_map,
+  open_without_map, press, raised, reload, rename, rock_soil_and_silt, save, settle, slide_to_year,
+  when, year,
 }
 
 with test_tabs
@@ -30,6 +32,20 @@ test "a saved lesson opens as it was, paused, and one Undo brings back the islan
   tab.click("Undo")
   settle(tab)
   expect (year(tab), ledger(tab)) == ("year 0", other)
+}
+
+test "a file with a tilt and two names opens as it was, and saves as the same bytes" {
+  set_time_limit(16m)
+  file = codec.from_base64(
+    "Uml2ZXJzIFN0ZWFsaW5nIFJpdmVycywgbGVzc29uIDEKgUhh04WEZj+JapeOrcW1YgDBPALA60kYyYGqCmQASUFmb24g"
+      + "RMW1cgpDV3llDRjJ"
+  ) else panic("not base64")
+  tab = open_without_map()
+  open_lesson(tab, file)
+  expect when(tab) == "Island 13, year 100,000 of 100,000" and tab.count(css("ol li")) == 19
+  expect rock_soil_and_silt(tab) == ["21,328.9", "62.3", "33.7"]
+  expect tab.texts(css("#line-18")) == ["18 The Wye robs the Afon Dŵr 153 km² in year 31,500"]
+  expect file.size == 81 and save(tab) == file
 }
 
 test "the long lesson outlasts an empty file, a picture, half a lesson and another island" {
@@ -126,6 +142,37 @@ test "a reload can be canceled, and that doesn't lose the lesson" {
   expect tab.stored_file("lesson")?.body == long
 }
 
+fn cancel_a_reload(tab: BrowserTab) {
+  tab.reload()
+  wait(2ms)
+  tab.click("Cancel")
+  settle(tab)
+}
+
+test "after a canceled reload, what changes nothing leaves the kept lesson, but a rename replaces it" {
+  set_time_limit(32m)
+  tab = open_without_map()
+  tab.store_file("lesson", left_alone(7, 300_000))
+  cancel_a_reload(tab)
+  expect tab.is_visible(
+    "Reload to get your lesson back. It's kept until you play or change this island."
+  )
+  for keys in ["ctrl+z", "ctrl+shift+z", "b"] { press(tab, keys) }
+  _ = save(tab)
+  rename(tab, "Heron", "Heron")
+  enter_island(tab, "abc")
+  open_lesson(tab, [])
+  wait(6s)
+  reload(tab)
+  expect when(tab) == "Island 7, year 300,000 of 300,000"
+
+  cancel_a_reload(tab)
+  rename(tab, "Heron", "Wye")
+  wait(6s)
+  reload(tab)
+  expect when(tab) == "Island 13, year 0 of 0" and is_on_map(tab, "Wye")
+}
+
 // A browser slows a hidden tab's timers to one a second, or one a minute. A test's clock moves only
 // for timers, so a lesson that's ready this soon hasn't waited for them.
 const too_soon_for_timers = 5ms
@@ -179,10 +226,7 @@ test "looking doesn't replace the kept lesson, after a canceled reload or from a
   set_time_limit(32m)
   first = open_without_map()
   first.store_file("lesson", left_alone(13, 600_000))
-  first.reload()
-  wait(2ms)
-  first.click("Cancel")
-  settle(first)
+  cancel_a_reload(first)
   first.click("Timeline")
   wait(6s)
   reload(first)
@@ -212,7 +256,7 @@ fn open_script(tab: BrowserTab) -> Script { Script.from_file(save(tab)) else pan
 
 fn two_tabs() -> List<BrowserTab> {
   first = open_without_map()
-  first.store_file("lesson", tilted_at_first(13, 2000))
+  first.store_file("lesson", tilted(13, 2000))
   reload(first)
   [first, open_without_map()]
 }
@@ -237,7 +281,7 @@ fn take_step(tab: BrowserTab, step: Step) -> Bool {
     :undo => tab.press("ctrl+z")
     :redo => tab.press("ctrl+shift+z")
     :start => tab.click("New island")
-    :open => choose_file(tab, tilted_at_first(13, 2000))
+    :open => choose_file(tab, tilted(13, 2000))
   }
 
   step is :tilt | :rename | :undo | :redo | :start | :open and not is_idle

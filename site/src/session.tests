@@ -2,7 +2,7 @@ import random
 import shading { Vec2, vec2 }
 import test_tabs { BrowserTab, css, wait }
 import ./map_helpers { point_at }
-import ./page_helpers { open_map, open_without_map, raised }
+import ./page_helpers { enter_island, open_map, open_without_map, raised, settle }
 
 with test_tabs
 
@@ -112,4 +112,22 @@ test "one Undo takes back a whole drag, and ends one that's under way" {
   point_at(tab, vec2(90, 96))
   wait(300ms)
   expect raised(tab) == hill and tab.is_enabled("Redo")
+}
+
+test "a tilt in the middle of a drag is an act of its own, whose Undo takes the rest of the drag" {
+  set_time_limit(16m)
+  tab = open_without_map()
+  tab.click("Pause")
+  enter_island(tab, "13")
+  point_at(tab, vec2(100, 96))
+  tab.pointer_down()
+  wait(500ms)
+  tab.press("t")
+  point_at(tab, vec2(110, 96))
+  wait(1s)
+  tab.pointer_up()
+  settle(tab)
+  expect (raised(tab).to_float() else panic("no number")) > 590.0
+  expect 0.0 < (raised_after(tab, "ctrl+z").to_float() else panic("no number")) < 10.0
+  expect raised_after(tab, "ctrl+z") == "0.0"
 }

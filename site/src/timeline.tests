@@ -1,7 +1,7 @@
 import test_tabs { BrowserTab, css, wait }
 import ./land/grid { cell_at, center }
 import ./land/islands { river_named }
-import ./lesson/script { busy_file, left_alone, tilted_at_first }
+import ./lesson/script { busy_file, left_alone, tilted }
 import ./map_helpers {
   are_tinted, brightness, color_of, draw, first_great_capture, place_of, point_at, sample_dry_bed,
   sample_valley,
@@ -186,7 +186,7 @@ fn thefts_in(tab: BrowserTab, wanted: Str) -> List<(Text, Int)> {
 test "the Madder's valley comes out of a tilt's hollow as the Heron's, with a line, a pin and a mark" {
   set_time_limit(16m)
   tab = open_without_map()
-  open_lesson(tab, tilted_at_first(13, 100_000))
+  open_lesson(tab, tilted(13, 100_000))
   expect thefts_in(tab, "20,500") == [("The Iris robs the Speedwell", 95)]
   expect thefts_in(tab, "31,500") == [("The Heron robs the Madder", 153)]
   expect thefts_in(tab, "75,000") == [("The Copper robs the Sorrel", 48)]
@@ -200,4 +200,21 @@ test "the Madder's valley comes out of a tilt's hollow as the Heron's, with a li
   press(tab, "b")
   expect tab.has_text(css(".fate"), "down the Heron, which drains 294 km²")
   expect tab.texts(css(".count")).has(tab.texts(css("[aria-current=true] .pin"))[0])
+}
+
+test "a tilt's own line has its Before and its After in one year, on each side of the tilt" {
+  set_time_limit(16m)
+  tab = open_without_map()
+  open_lesson(tab, tilted(4, 110_000, in_year: 10_000))
+  expect rock_soil_and_silt(tab) == ["22,074.9", "61.0", "35.6"] and log(tab).0 == 21
+  expect tab.texts(css("#line-20, #line-21")) == [
+    "21 The Amber robs the Madder 27 km² in year 48,000",
+    "20 The Amber robs the Madder 76 km² in year 48,000",
+  ]
+  expect tab.texts(css("#line-1")) == ["1 The Madder robs the Mint 3 km² in year 10,000"]
+
+  choose(tab, 1)
+  expect (year(tab), raised(tab), log(tab)) == ("year 10,000", "0.0", (21, []))
+  press(tab, "b")
+  expect (year(tab), raised(tab), log(tab)) == ("year 10,000", "597.1", (21, ["1"]))
 }

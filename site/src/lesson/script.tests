@@ -10,10 +10,10 @@ pub fn left_alone(island: Island, year: Int, names: Names = Names()) -> List<u8>
   Script { island, length: year / 500, acts: Map(), shown: year / 500, names }.to_file()
 }
 
-// The same, but for a tilt in year 0.
-pub fn tilted_at_first(island: Island, year: Int) -> List<u8> {
+// The same, but for one tilt.
+pub fn tilted(island: Island, year: Int, in_year: Int = 0) -> List<u8> {
   var acts = Map<Size, Change>()
-  acts[0] = :tilt(:north)
+  acts[in_year / 500] = :tilt(:north)
   Script { island, length: year / 500 + 1, acts, shown: year / 500 + 1 }.to_file()
 }
 

@@ -4,7 +4,7 @@ import ../land/rivers { names }
 import ../lesson/naming { names_after }
 import ../lesson/script { left_alone }
 import ../map_helpers { drag, first_great_capture, point_at }
-import ../page_helpers { open_lesson, open_map, open_without_map, raised }
+import ../page_helpers { go_to_year, open_lesson, open_map, open_without_map, raised, theft }
 
 with test_tabs
 
@@ -103,6 +103,23 @@ test "a theft that changes no color says why, for good, in words that fit a phon
   expect lines.has(line) and lines.last() == "1 The Willow robs the Sorrel 49 km² in year 42,500"
   expect lines_in_year(tab, 900_000).has(line)
   expect ["html", "aside", "ol"].all(part => not tab.overflows_horizontally(css(part)))
+}
+
+test "the log says that the rivers have settled, from 450,000 years after a line until the next" {
+  set_time_limit(64m)
+  tab = open_without_map()
+  open_lesson(tab, left_alone(13, 2_450_500))
+  expect tab.count(css("ol li")) == 41 and theft(tab, 41) == "The Linnet robs the Sloe"
+  expect tab.has_text(css("#line-41"), "in year 2,450,500")
+  for (wanted, is_settled) in [
+    (2_449_000, false),
+    (2_449_500, true),
+    (2_450_000, true),
+    (2_450_500, false),
+  ] {
+    go_to_year(tab, wanted)
+    expect tab.is_visible("The rivers have settled. Tilt the island to wake them.") == is_settled
+  }
 }
 
 fn lines_in_year(tab: BrowserTab, year: Int) -> List<Text> {

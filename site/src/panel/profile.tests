@@ -1,11 +1,11 @@
 import shading { vec2 }
 import test_tabs { css, wait }
-import ../land/grid { Cell, center }
+import ../land/grid { Cell, cell_at, center }
 import ../land/landscape { Landscape }
 import ../land/reach
 import ../land/rivers { names }
 import ../map_helpers { color_of, draw, is_water, point_at, sample }
-import ../page_helpers { open_map, open_without_map }
+import ../page_helpers { open_map, open_without_map, settle, year }
 import ../session
 
 fn km_from(land: Landscape, start: Cell) -> F64 {
@@ -79,4 +79,18 @@ test "a drop that starts above 900 m has its own height at the top of its profil
   wait(200ms)
   expect tab.texts(css(".heights span")) == ["989 m", "494 m", "0 m"]
   expect tab.has_text(css(".fate"), "It falls 989 m in")
+}
+
+test "a drop in a gully goes down a nameless stream, and one in a small river names it"
+    with test_tabs {
+  set_time_limit(16m)
+  tab = open_without_map()
+  for (cell, fate) in [
+    (cell_at(30, 96), "It falls 202 m in 1.3 km, down a nameless stream to the sea."),
+    (cell_at(28, 80), "It falls 197 m in 0.9 km, down the Ember, which drains 6 km²."),
+  ] {
+    point_at(tab, center(cell))
+    settle(tab)
+    expect year(tab) == "year 0" and tab.texts(css(".fate")) == [fate]
+  }
 }
