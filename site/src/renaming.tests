@@ -2,7 +2,7 @@ import codec
 import shading { vec2 }
 import test_tabs { BrowserTab, css, role, wait }
 import ./land/grid
-import ./land/islands { river_named, run_until }
+import ./land/islands { cell_colors, river_named, run_until }
 import ./land/landscape { Landscape }
 import ./land/rivers { names }
 import ./lesson/script { left_alone, saved_with_name }
@@ -238,13 +238,13 @@ test "a river can be renamed on a phone, where the longest names still fit" {
 test "the Rheidol's basin has the color that the Willow's had" {
   set_time_limit(16m)
   (tab, (land, capture)) = (open_map(), first_great_capture())
-  owners = land.rivers.owners(land.drainage)
-  basin = sample(land, cell => owners[cell] == capture.thief and is_open_ground(land, cell))
+  colors = cell_colors(land.rivers, land.drainage)
+  basin = sample(land, cell => colors[cell] == capture.thief and is_open_ground(land, cell))
   open_lesson(tab, left_alone(13, 50_000))
   rename(tab, "Willow", "Rheidol")
   go_to_year(tab, 42_500)
   draw(tab)
   under = grid.cell_under(place_of(tab, css(".name", text: "Rheidol"))) else panic("off the map")
-  expect names[capture.thief] == "Willow" and owners[under] == capture.thief
+  expect names[capture.thief] == "Willow" and colors[under] == capture.thief
   expect are_tinted(tab, basin, capture.thief)
 }

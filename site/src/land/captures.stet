@@ -4,13 +4,13 @@ import ./grid { Cell, cell_count, cells_per_km, columns, distance_squared, three
 import ./ground { meter, sea_level }
 import ./lakes { Lakes }
 import ./landscape { years_per_tick }
-import ./packing { Packed }
+import ./ownership { Ownership, PackedOwnership }
 import ./rivers { RiverId, Rivers, is_upland, naming_area }
 import ./valleys { Valleys }
 
 // The `elbow` is where the stolen water now turns aside, and `area` is how many cells were stolen.
 // A river that shares a mouth may show another's color. The victim's is from just before the theft,
-// and the thief's from just after. A victim that goes by a former name has its own.
+// and the thief's from just after. A victim whose land had lost its name has its own.
 pub data Capture {
   key number: Int,
   tick: Int,
@@ -22,9 +22,9 @@ pub data Capture {
   victim_color: RiverId,
 }
 
-// A capture, before it's known whether it gets a line in the log. If all of the land had lost the
-// victim's name in a hollow, that `is_former_name`, and may be some other stream's by now.
-data Theft { elbow: Cell, thief: RiverId, victim: RiverId, area: Int, is_former_name: Bool }
+// A capture, before it's known whether it gets a line in the log. If all of the land
+// `had_lost_name` in a hollow, then the victim's name may be some other stream's by now.
+pub data Theft { elbow: Cell, thief: RiverId, victim: RiverId, area: Int, had_lost_name: Bool }
 
 const most_remembered = 30
 
@@ -35,34 +35,19 @@ const tug_distance = 8
 // Up to this far above a lake, streams wander over their own silt, as they do beside the sea.
 const lake_flats_height = 5 * meter
 
-// `owners` has the river whose valley each cell was last in. While a cell is in a hollow, that's
-// remembered for as long as the river lasts, so a dammed river that spills into its neighbor counts
-// as captured. If the cell loses that name there, other than by a theft, `former_names` has it
-// until the cell reaches the sea again. The latest capture comes first.
-pub type Captures {
-  pub readonly latest: List<Capture> = [],
-  owners: Valleys,
-  former_names: Valleys = List.filled(cell_count, none),
-}
+// The latest capture comes first.
+pub type Captures { pub readonly latest: List<Capture> = [], pub readonly ownership: Ownership }
   // No river robs itself, and each line is for 3 km² or more.
   claim every line in @latest { line.thief != line.victim and line.area >= three_square_km }
   // The lines are numbered from 1. The latest 30 are kept, as well as all of the latest change's.
   claim every k, line in @latest { line.number == @latest[0].number - k }
   claim @latest.is_empty() or min(@latest[0].number, 30) <= @latest.size <= @latest[0].number
 
-pub fn Captures.new(drainage: Drainage, rivers: Rivers) -> Captures {
-  Captures { owners: rivers.owners(drainage) }
+pub fn Captures.new(rivers: Rivers) -> Captures {
+  Captures { ownership: Ownership(rivers.valleys) }
 }
 
 pub fn Captures.count(self) -> Int { @latest.first()?.number else 0 }
-
-// The river that a cell belongs to, for the log.
-fn Captures.holder(self, cell: Cell) -> RiverId? { @former_names[cell] else @owners[cell] }
-
-// The river that this change could take a cell from. A former name only counts at the sea.
-fn Captures.loser(self, cell: Cell, after: Drainage) -> RiverId? {
-  if after.is_in_hollow(cell) { @owners[cell] } else { @holder(cell) }
-}
 
 // No line that has come since `earlier` has been forgotten yet.
 pub spec fn Captures.has_all_since(self, earlier: Captures) -> Bool {
@@ -79,8 +64,8 @@ pub fn Captures.follow(
   rivers: Rivers,
   tick: Int,
 ) -> List<Cell> {
-  spec thefts = (old self).thefts(turns_of(before, after), before, after, rivers.valleys)
-  claim (old self).are_the_thefts(thefts, before, after, rivers.valleys)
+  spec thefts = find_thefts(old @ownership, turns_of(before, after), before, after, rivers.valleys)
+  claim are_the_thefts(thefts, old @ownership, before, after, rivers.valleys)
   claim @latest == logged(last_thirty(old @latest), thefts, rivers, tick)
   claim @has_all_since(old self)
 
@@ -98,45 +83,27 @@ pub fn Captures.follow(
   }
 
   claim every cell in result { is_turn(before, after, cell) }
-  claim every cell, owner in rivers.valleys {
-    @owners[cell] == owner
-      or (owner is none and after.is_in_hollow(cell) and @owners[cell] == (old @owners)[cell])
-  }
-
-  // No land changes hands unseen in a hollow.
-  claim every cell in 0..cell_count { @keeps_track(old self, cell, thefts, rivers, after) }
+  claim @ownership.has_followed(old @ownership, thefts, rivers, after)
 
   turns = turns_of(before, after)
-  found = @thefts(turns, before, after, rivers.valleys)
+  found = find_thefts(@ownership, turns, before, after, rivers.valleys)
 
   // A trade that's undone is no theft, but its rivers have left their channels all the same.
-  undone = if rivers.traded is some(traded) { @thefts(turns, before, after, traded) } else { [] }
+  undone = if rivers.traded is some(traded) {
+    find_thefts(@ownership, turns, before, after, traded)
+  } else {
+    []
+  }
+
   @latest.truncate(most_remembered)
   @log_all(found, rivers, tick)
-  @remember(found, rivers, after)
+  @ownership.follow(found, rivers, after)
   turns.filter(
     turn => found.any(theft => theft.elbow == turn)
       or undone.any(theft => theft.elbow == turn)
       or (before.areas[turn] >= naming_area
         and has_left_its_basin(before, lakes_before, after, turn))
   )
-}
-
-// Land that reaches the sea is its own river's. In a hollow it stays with the river that had it,
-// whatever becomes of that one's name, unless one of these thefts has taken it.
-spec fn Captures.keeps_track(
-  self,
-  earlier: Captures,
-  cell: Cell,
-  thefts: [Theft],
-  rivers: Rivers,
-  after: Drainage,
-) -> Bool {
-  if not after.is_in_hollow(cell) { return @holder(cell) == rivers.valleys[cell] }
-  had = earlier.holder(cell) else return @holder(cell) == rivers.valleys[cell]
-  @holder(cell) == had or any theft in thefts {
-    theft.victim == had and @holder(cell) == theft.thief and after.drains_through(cell, theft.elbow)
-  }
 }
 
 // Whether a stream of 3 km² or more has taken a new way here, above 40 m.
@@ -163,29 +130,24 @@ pub spec fn leaves_channel(before: Drainage, lakes: Lakes, after: Drainage, turn
 
 // A stream has turned across a divide, and 3 km² of the victim's land now drains through that turn
 // as the thief's.
-spec fn Captures.is_theft(
-  self,
+spec fn is_theft(
   theft: Theft,
+  past: Ownership,
   before: Drainage,
   after: Drainage,
   valleys: Valleys,
 ) -> Bool {
   is_turn(before, after, theft.elbow)
-    and @crosses_divide(theft.elbow, before, after, valleys)
+    and crosses_divide(past, theft.elbow, before, after, valleys)
     and valleys[theft.elbow] == theft.thief
     and theft.thief != theft.victim
     and theft.area >= three_square_km
-    and theft.area == @land_lost(theft.victim, theft.elbow, after, valleys)
-    and theft.is_former_name == @is_former_name(theft.victim, theft.elbow, after)
+    and theft.area == land_lost(past, theft.victim, theft.elbow, after, valleys)
+    and theft.had_lost_name == past.has_lost_name(theft.victim, theft.elbow, after)
 }
 
-// Whether none of the land above an elbow still had the victim's name.
-pub fn Captures.is_former_name(self, victim: RiverId, elbow: Cell, after: Drainage) -> Bool {
-  after.valley_above(elbow).all(cell => @owners[cell] != victim)
-}
-
-spec fn Captures.land_lost(
-  self,
+spec fn land_lost(
+  past: Ownership,
   victim: RiverId,
   elbow: Cell,
   after: Drainage,
@@ -196,22 +158,22 @@ spec fn Captures.land_lost(
   all_cells().count(
     cell => after.drains_through(cell, elbow)
       and valleys[cell] == valleys[elbow]
-      and @loser(cell, after) == victim
+      and past.victim_at(cell, after) == victim
   )
 }
 
 // Each of these is a theft, and each stolen stream is here just once.
-spec fn Captures.are_the_thefts(
-  self,
+spec fn are_the_thefts(
   thefts: [Theft],
+  past: Ownership,
   before: Drainage,
   after: Drainage,
   valleys: Valleys,
 ) -> Bool {
-  (every theft in thefts { @is_theft(theft, before, after, valleys) })
+  (every theft in thefts { is_theft(theft, past, before, after, valleys) })
     and are_separate(thefts, after)
     and every theft: Theft {
-      if @is_theft(theft, before, after, valleys) {
+      if is_theft(theft, past, before, after, valleys) {
         thefts.any(listed => are_one_stream(listed, theft, after))
       }
     }
@@ -259,12 +221,11 @@ spec fn tugs_at(line: Capture, theft: Theft, tick: Int) -> Bool {
 spec fn Capture.tells_of(self, theft: Theft, rivers: Rivers) -> Bool {
   (@elbow, @thief, @victim, @area) == (theft.elbow, theft.thief, theft.victim, theft.area)
     and rivers.shows(@thief, @thief_color)
-    and @victim_color
-      == (if theft.is_former_name { @victim } else { rivers.former_colors[@victim] })
+    and @victim_color == (if theft.had_lost_name { @victim } else { rivers.former_colors[@victim] })
 }
 
 fn Theft.victim_color(self, rivers: Rivers) -> RiverId {
-  if @is_former_name { @victim } else { rivers.former_colors[@victim] }
+  if @had_lost_name { @victim } else { rivers.former_colors[@victim] }
 }
 
 fn turns_of(before: Drainage, after: Drainage) -> List<Cell> {
@@ -277,45 +238,27 @@ fn turns_of(before: Drainage, after: Drainage) -> List<Cell> {
   )
 }
 
-fn Captures.thefts(
-  self,
+fn find_thefts(
+  past: Ownership,
   turns: [Cell],
   before: Drainage,
   after: Drainage,
   valleys: Valleys,
 ) -> List<Theft> {
   proved require every cell in 0..cell_count { turns.has(cell) == is_turn(before, after, cell) }
-  claim @are_the_thefts(result, before, after, valleys)
+  claim are_the_thefts(result, past, before, after, valleys)
 
   var found = List<Theft>()
   for k, turn in turns {
     invariant every theft: Theft {
-      found.has(theft) == (turns[..k].has(theft.elbow) and @is_theft(theft, before, after, valleys))
+      found.has(theft)
+        == (turns[..k].has(theft.elbow) and is_theft(theft, past, before, after, valleys))
     }
 
-    found += @thefts_at(turn, before, after, valleys)
+    found += thefts_at(past, turn, before, after, valleys)
   }
 
-  one_per_stream(found.sorted_by(theft => @rank(theft, before)), after)
-}
-
-fn Captures.remember(edit self, thefts: [Theft], rivers: Rivers, after: Drainage) {
-  for cell, owner in rivers.valleys {
-    if not after.is_in_hollow(cell) {
-      @former_names[cell] = none
-    } else if @owners[cell] is some(name) and owner != name {
-      if owner is none and not rivers.gone.has(name) { continue }
-      holder = @holder(cell)
-      is_stolen = thefts.any(
-        theft => holder == theft.victim
-          and owner == theft.thief
-          and after.path_from(cell).has(theft.elbow)
-      )
-      @former_names[cell] = if is_stolen { none } else { holder }
-    }
-
-    @owners[cell] = owner
-  }
+  one_per_stream(found.sorted_by(theft => rank(past, theft, before)), after)
 }
 
 // A stream that only cuts a corner rejoins its old course, and so hasn't left.
@@ -329,51 +272,55 @@ fn has_left_its_basin(before: Drainage, lakes: Lakes, after: Drainage, cell: Cel
 }
 
 // What each named river has lost through a turn in a stream.
-fn Captures.thefts_at(
-  self,
+fn thefts_at(
+  past: Ownership,
   elbow: Cell,
   before: Drainage,
   after: Drainage,
-  owners: Valleys,
+  valleys: Valleys,
 ) -> List<Theft> {
   proved require is_turn(before, after, elbow)
   claim every theft: Theft {
-    result.has(theft) == (theft.elbow == elbow and @is_theft(theft, before, after, owners))
+    result.has(theft) == (theft.elbow == elbow and is_theft(theft, past, before, after, valleys))
   }
 
-  thief = owners[elbow] else return []
-  if not @crosses_divide(elbow, before, after, owners) { return [] }
-  @losses(elbow, after, owners)
+  thief = valleys[elbow] else return []
+  if not crosses_divide(past, elbow, before, after, valleys) { return [] }
+  losses(past, elbow, after, valleys)
     .map((victim, area) => {
-      Theft { elbow, thief, victim, area, is_former_name: @is_former_name(victim, elbow, after) }
+      Theft { elbow, thief, victim, area, had_lost_name: past.has_lost_name(victim, elbow, after) }
     })
     .filter(theft => theft.victim != thief and theft.area >= naming_area)
 }
 
 // Who had the land that drains through a cell, as far as that's now in the cell's own valley.
-fn Captures.losses(self, elbow: Cell, after: Drainage, owners: Valleys) -> Map<RiverId, Int> {
+fn losses(past: Ownership, elbow: Cell, after: Drainage, valleys: Valleys) -> Map<RiverId, Int> {
   claim every id: RiverId {
-    (result.get(id) else 0) == @land_lost(id, elbow, after, owners)
+    (result.get(id) else 0) == land_lost(past, id, elbow, after, valleys)
   }
 
   var losses = Map<RiverId, Int>()
   valley = after.valley_above(elbow)
   for k, cell in valley {
     invariant every id: RiverId {
-      (losses.get(id) else 0)
-        == valley[..k].count(done => owners[done] == owners[elbow] and @loser(done, after) == id)
+      (losses.get(id) else 0) == valley[..k].count(
+        done => valleys[done] == valleys[elbow] and past.victim_at(done, after) == id
+      )
     }
 
-    if owners[cell] == owners[elbow] and @loser(cell, after) is some(former) {
-      losses.get_or_insert(former, 0) += 1
+    if valleys[cell] == valleys[elbow] and past.victim_at(cell, after) is some(victim) {
+      losses.get_or_insert(victim, 0) += 1
     }
   }
 
   prove every id: RiverId {
-    valley.count(cell => owners[cell] == owners[elbow] and @loser(cell, after) == id)
-      == @land_lost(id, elbow, after, owners)
+    valley.count(cell => valleys[cell] == valleys[elbow] and past.victim_at(cell, after) == id)
+      == land_lost(past, id, elbow, after, valleys)
   } by {
-    count_is_by_members(valley, cell => owners[cell] == owners[elbow] and @loser(cell, after) == id)
+    count_is_by_members(
+      valley,
+      cell => valleys[cell] == valleys[elbow] and past.victim_at(cell, after) == id,
+    )
   }
 
   losses
@@ -382,16 +329,16 @@ fn Captures.losses(self, elbow: Cell, after: Drainage, owners: Valleys) -> Map<R
 // Whether a turn leads from one valley into another, and doesn't just cut a corner. Before its old
 // and new ways meet, the old one then has land that isn't the thief's, or else the stream has a new
 // name and the new one leaves its old river's land.
-fn Captures.crosses_divide(
-  self,
+fn crosses_divide(
+  past: Ownership,
   turn: Cell,
   before: Drainage,
   after: Drainage,
-  owners: Valleys,
+  valleys: Valleys,
 ) -> Bool {
   // It always does if the old way's first cell is another's now, and the new way misses that.
   claim if not before.is_in_hollow(turn)
-      and owners[before.next[turn]] != owners[turn]
+      and valleys[before.next[turn]] != valleys[turn]
       and not after.drains_through(after.next[turn], before.next[turn]) {
     result
   }
@@ -399,18 +346,18 @@ fn Captures.crosses_divide(
   // So it does if the stream has a new name, and steps straight off its old river's land and
   // course.
   claim if not before.is_in_hollow(turn)
-      and @owners[turn] != owners[turn]
-      and @owners[turn] != @owners[after.next[turn]]
+      and past.names[turn] != valleys[turn]
+      and past.names[turn] != past.names[after.next[turn]]
       and not before.drains_through(before.next[turn], after.next[turn]) {
     result
   }
 
   if before.is_in_hollow(turn) { return after.end[turn] != before.end[turn] }
   (old_way, new_way) = (before.path_from(before.next[turn]), after.path_from(after.next[turn]))
-  thief = owners[turn]
-  until_meeting(old_way, new_way).any(cell => owners[cell] != thief)
-    or (@owners[turn] != thief
-      and until_meeting(new_way, old_way).any(cell => @owners[cell] != @owners[turn]))
+  thief = valleys[turn]
+  until_meeting(old_way, new_way).any(cell => valleys[cell] != thief)
+    or (past.names[turn] != thief
+      and until_meeting(new_way, old_way).any(cell => past.names[cell] != past.names[turn]))
 }
 
 fn until_meeting(way: [Cell], other: [Cell]) -> [Cell] {
@@ -418,9 +365,9 @@ fn until_meeting(way: [Cell], other: [Cell]) -> [Cell] {
 }
 
 // The best place for a pin comes first: where a stream of the victim's own turns aside.
-fn Captures.rank(self, theft: Theft, before: Drainage) -> (Bool, Bool, Int) {
+fn rank(past: Ownership, theft: Theft, before: Drainage) -> (Bool, Bool, Int) {
   // The elbow itself may always have been the thief's, if it's at the far end of a lake.
-  was_victims = @owners[theft.elbow] == theft.victim or before.is_in_hollow(theft.elbow)
+  was_victims = past.names[theft.elbow] == theft.victim or before.is_in_hollow(theft.elbow)
   was_stream = before.areas[theft.elbow] >= naming_area
   (not was_victims, not was_stream, -theft.area)
 }
@@ -451,7 +398,7 @@ fn Captures.log_all(edit self, thefts: [Theft], rivers: Rivers, tick: Int) {
     theft.thief != theft.victim and theft.area >= three_square_km
   }
 
-  claim @latest == logged(old @latest, thefts, rivers, tick) and @owners == old @owners
+  claim @latest == logged(old @latest, thefts, rivers, tick) and @ownership == old @ownership
   claim @has_all_since(old self)
   claim every line in @latest {
     (old @latest).has(line)
@@ -463,7 +410,7 @@ fn Captures.log_all(edit self, thefts: [Theft], rivers: Rivers, tick: Int) {
 
 fn Captures.log(edit self, theft: Theft, rivers: Rivers, tick: Int) {
   proved require theft.thief != theft.victim and theft.area >= three_square_km
-  claim @latest == with_line(old @latest, theft, rivers, tick) and @owners == old @owners
+  claim @latest == with_line(old @latest, theft, rivers, tick) and @ownership == old @ownership
 
   remembered = @latest[..min(@latest.size, most_remembered)]
   if remembered.any(earlier => is_tug_of_war(earlier, theft, tick)) { return }
@@ -485,26 +432,19 @@ fn is_tug_of_war(earlier: Capture, theft: Theft, tick: Int) -> Bool {
 
 pub type PackedCaptures {
   latest: List<Capture>,
-  owners: Packed,
-  former_names: Packed,
+  ownership: PackedOwnership,
   pub readonly original: ProofOnly<Captures>,
 }
-  claim @latest == @original.latest and @owners.valleys() == @original.owners
-  claim @former_names.valleys() == @original.former_names
+  claim @latest == @original.latest and identical(@ownership.original, @original.ownership)
 
 pub fn Captures.pack(self) -> PackedCaptures {
   claim identical(result.original, self)
 
-  PackedCaptures {
-    latest: @latest,
-    owners: Packed.of_valleys(@owners),
-    former_names: Packed.of_valleys(@former_names),
-    original: proof_only(self),
-  }
+  PackedCaptures { latest: @latest, ownership: @ownership.pack(), original: proof_only(self) }
 }
 
 pub fn PackedCaptures.unpack(self) -> Captures {
   claim identical(result, @original)
 
-  Captures { latest: @latest, owners: @owners.valleys(), former_names: @former_names.valleys() }
+  Captures { latest: @latest, ownership: @ownership.unpack() }
 }

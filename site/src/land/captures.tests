@@ -1,6 +1,6 @@
 import ./grid { PerCell, center }
 import ./ground { Ground }
-import ./islands { Gorge, at, breach, in_gorge, mesa, two_valleys }
+import ./islands { Gorge, at, breach, cell_colors, in_gorge, mesa, two_valleys }
 
 // Watches ground that changes only when a test reshapes it.
 data Watch {
@@ -14,7 +14,7 @@ data Watch {
 fn Watch.new(take heights: PerCell<Int>) -> Watch {
   drainage = Drainage(heights)
   rivers = Rivers(drainage)
-  Watch { captures: Captures(drainage, rivers), drainage, rivers }
+  Watch { captures: Captures(rivers), drainage, rivers }
 }
 
 fn Watch.see(edit self, take heights: PerCell<Int>, ticks_later: Int = 1) {
@@ -47,9 +47,9 @@ fn dammed(take ground: Ground) -> Ground {
 
 test "cutting the ridge is a capture, by the lower river, of all that's above the elbow" {
   drainage = Drainage(two_valleys().heights())
-  owners = Rivers(drainage).owners(drainage)
+  colors = cell_colors(Rivers(drainage), drainage)
   [capture] = captures_over([two_valleys(), breached(two_valleys())]) else panic("not one capture")
-  expect owners[at(30, 18)] == capture.thief and owners[at(30, 6)] == capture.victim
+  expect colors[at(30, 18)] == capture.thief and colors[at(30, 6)] == capture.victim
   expect capture.elbow == at(19, 6)
 
   // That's columns 1 to 19 of rows 1 to 10, less four cells that drain straight into the cut.

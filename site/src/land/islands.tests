@@ -1,10 +1,16 @@
 // Small islands for tests to work on, and helpers for any island.
+import ./drainage { Drainage }
 import ./grid { Cell, PerCell, cell_at, cell_count, columns }
 import ./ground { Ground, meter, sea_level }
 import ./landscape { Landscape, years_per_tick }
-import ./rivers { RiverId, names }
+import ./rivers { RiverId, Rivers, names }
 
 pub fn river_named(name: Str) -> RiverId { names.find(name) else panic("no such name") }
+
+// The river whose color each cell shows.
+pub fn cell_colors(rivers: Rivers, drainage: Drainage) -> PerCell<RiverId?> {
+  drainage.end.map(end => rivers.ending_at(end))
+}
 
 pub fn run_until(edit land: Landscape, year: Int) {
   while land.ticks * years_per_tick < year { land.tick() }

@@ -40,7 +40,7 @@ pub fn Landscape.new(take ground: Ground, take hardness: PerCell<Hardness>) -> L
   lakes = Lakes(drainage)
   flows = lakes.flows(drainage, steady_rain())
   rivers = Rivers(drainage)
-  captures = Captures(drainage, rivers)
+  captures = Captures(rivers)
   Landscape { ground, hardness, drainage, lakes, flows, rivers, captures }
 }
 
@@ -123,7 +123,7 @@ spec fn Landscape.has_noted_colors(self, log: Captures, before: Rivers) -> Bool 
   every line in @captures.latest {
     log.latest.has(line)
       or (@rivers.shows(line.thief, line.thief_color)
-        and if log.is_former_name(line.victim, line.elbow, @drainage) {
+        and if log.ownership.has_lost_name(line.victim, line.elbow, @drainage) {
           line.victim_color == line.victim
         } else {
           before.shows(line.victim, line.victim_color)

@@ -63,10 +63,10 @@ fn read_number(bytes: [u8], edit at: Int) -> Int {
   leb128.from_zigzag(leb128.read(bytes, edit at) else panic("the bytes end too soon"))
 }
 
-pub fn Packed.of_valleys(valleys: Valleys) -> Packed {
+pub fn Packed.of_valleys(valleys: Valleys, like: Packed? = none) -> Packed {
   claim result.valleys() == valleys
 
-  Packed(valleys.map(owner => Size(owner else river_limit)))
+  Packed(valleys.map(owner => Size(owner else river_limit)), like: like)
 }
 
 pub fn Packed.valleys(self) -> Valleys { @unpack().map(number => RiverId.of(number)) }

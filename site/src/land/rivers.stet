@@ -134,9 +134,6 @@ pub fn Rivers.color_of(self, id: RiverId) -> RiverId {
   @ending_at(joined.end) else panic("it has joined one that's shown")
 }
 
-// The river that each cell drains to, if it has a name.
-pub fn Rivers.owners(self, drainage: Drainage) -> PerCell<RiverId?> { basins(drainage, @flowing) }
-
 // Gives each basin to the first of these rivers that ends there.
 fn basins(drainage: Drainage, rivers: [River]) -> PerCell<RiverId?> {
   claim lie_in_basins(result, drainage, rivers)

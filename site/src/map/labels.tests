@@ -1,9 +1,10 @@
+import ../land/islands { cell_colors }
 import ../land/landscape { Landscape }
 
 test "a name moves clear of a pin, within its own basin, and the others stay where they are" {
   land = Landscape.from_seed(13)
   unpinned = place(land.drainage, land.rivers, [], Names())
-  basins = land.rivers.owners(land.drainage)
+  basins = cell_colors(land.rivers, land.drainage)
   for covered in unpinned {
     labels = place(land.drainage, land.rivers, [covered.at], Names())
     expect labels.size == unpinned.size

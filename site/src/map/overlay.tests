@@ -1,6 +1,7 @@
 import shading { vec2 }
 import test_tabs { css, wait }
 import ../land/grid { cell_under }
+import ../land/islands { cell_colors }
 import ../land/rivers { names }
 import ../lesson/naming { names_after }
 import ../lesson/script { left_alone }
@@ -12,10 +13,10 @@ test "each name lies in its own river's basin, and a pin points at the elbow of 
   set_time_limit(16m)
   (tab, (land, capture)) = (open_map(), first_great_capture())
   wait(100ms * (capture.tick + 2))
-  owners = land.rivers.owners(land.drainage)
+  colors = cell_colors(land.rivers, land.drainage)
   for river in land.rivers.flowing[..4] {
     place = place_of(tab, css(".name", text: names[river.id]))
-    expect owners[cell_under(place) else panic("off the map")] == river.id
+    expect colors[cell_under(place) else panic("off the map")] == river.id
   }
 
   expect tab.texts(css(".count")) == ["1"]
