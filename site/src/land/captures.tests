@@ -1,6 +1,8 @@
 import ./grid { PerCell, center }
-import ./ground { Ground }
+import ./ground { Ground, meter, sea_level }
 import ./islands { Gorge, at, breach, cell_colors, in_gorge, mesa, two_valleys }
+import ./lakes { Lakes }
+import ./scars { diversions }
 
 // Watches ground that changes only when a test reshapes it.
 data Watch {
@@ -21,7 +23,8 @@ fn Watch.see(edit self, take heights: PerCell<Int>, ticks_later: Int = 1) {
   before = replace(edit @drainage, Drainage(heights))
   @tick += ticks_later
   @rivers.follow(@drainage)
-  @scarred = @captures.follow(before, Lakes(before), @drainage, @rivers, @tick)
+  turns = @captures.follow(before, @drainage, @rivers, @tick)
+  @scarred = diversions(turns, before, Lakes(before), @drainage)
 }
 
 fn Watch.color_of(self, cell: Cell) -> RiverId {

@@ -1,6 +1,6 @@
 // The whole world, and the order in which things happen to it. Nothing here needs a GPU.
 import ./brush { Side, Stroke }
-import ./captures { Captures, PackedCaptures, leaves_channel }
+import ./captures { Captures, PackedCaptures }
 import ./drainage { Drainage }
 import ./erosion { Hardness }
 import ./grid { PerCell, cell_count }
@@ -9,7 +9,7 @@ import ./lakes { Lakes }
 import ./packing { Packed }
 import ./plateau { Plateau }
 import ./rivers { PackedRivers, Rivers }
-import ./scars { Scars }
+import ./scars { Scars, diversions, leaves_channel }
 import ./sea
 import ./trades { has_no_trade }
 import ./weather { Weather, steady_rain }
@@ -102,7 +102,8 @@ fn Landscape.follow_drainage(edit self, before: Drainage) {
   lakes_before = replace(edit @lakes, Lakes(@drainage))
   @flows = @lakes.flows(@drainage, @weather.rain())
 
-  diverted = @captures.follow(before, lakes_before, @drainage, @rivers, @ticks)
+  turns = @captures.follow(before, @drainage, @rivers, @ticks)
+  diverted = diversions(turns, before, lakes_before, @drainage)
   @scars.follow(diverted, before, @drainage, @ground.soil, @ticks)
 }
 

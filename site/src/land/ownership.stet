@@ -1,11 +1,11 @@
 // Whose land each cell is, for the log. Land that reaches the sea is simply in a river's valley.
 // But a hollow seldom has a name, so its land is remembered, and a dammed river that spills into
 // its neighbor still counts as robbed.
-import ./captures { Theft }
 import ./drainage { Drainage }
 import ./grid { Cell, cell_count }
 import ./packing { Packed }
 import ./rivers { RiverId, Rivers }
+import ./thefts { Theft }
 import ./valleys { Valleys }
 
 // The two differ only in a hollow.

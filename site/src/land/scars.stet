@@ -1,12 +1,17 @@
 // The channels that rivers have abandoned. A scar stays until its water comes back or silt buries
 // it.
 import ./drainage { Drainage }
-import ./grid { Cell, PerCell, cell_count }
+import ./grid { Cell, PerCell, cell_count, three_square_km }
 import ./ground { meter, sea_level }
+import ./lakes { Lakes }
 import ./reach { Reach }
-import ./rivers { top_of_flats }
+import ./rivers { is_upland, naming_area, top_of_flats }
+import ./thefts { Turns, is_turn }
 
 const burial_depth = 8 * meter
+
+// Up to this far above a lake, streams wander over their own silt, as they do beside the sea.
+const lake_flats_height = 5 * meter
 
 // The reach and its soil are as they were when its river last ran there. `tick` is when a stream
 // last left it.
@@ -46,6 +51,55 @@ spec fn is_dry_down_to(last: Cell, first: Cell, before: Drainage, after: Drainag
         and after.areas[cell] * 3 <= before.areas[cell] * 2
     }
   }
+}
+
+// The turns that get scars, since their streams have left for another river or basin. A trade
+// that's undone is no theft, but its rivers have left their channels all the same.
+pub fn diversions(
+  turns: Turns,
+  before: Drainage,
+  lakes_before: Lakes,
+  after: Drainage,
+) -> List<Cell> {
+  proved require turns.are_all(before, after)
+  claim every theft in turns.thefts { result.has(theft.elbow) }
+  claim every cell in 0..cell_count {
+    if leaves_channel(before, lakes_before, after, cell) { result.has(cell) }
+  }
+
+  claim every cell in result { is_turn(before, after, cell) }
+
+  turns.cells.filter(
+    turn => turns.thefts.any(theft => theft.elbow == turn)
+      or turns.undone_thefts.any(theft => theft.elbow == turn)
+      or (before.areas[turn] >= naming_area
+        and has_left_its_basin(before, lakes_before, after, turn))
+  )
+}
+
+// A stream of 3 km² has turned here, and some of its old course is now in another basin. That part
+// is above 40 m, and more than 5 m above any lake that it ran to.
+pub spec fn leaves_channel(before: Drainage, lakes: Lakes, after: Drainage, turn: Cell) -> Bool {
+  is_turn(before, after, turn)
+    and before.areas[turn] >= three_square_km
+    and any below in 0..cell_count {
+      before.drains_through(turn, below)
+        and after.end[below] != after.end[turn]
+        and after.heights[below] > sea_level + 40 * meter
+        and if lakes.of(before, turn) is some(lake) {
+          before.heights[below] > lake.level + 5 * meter
+        }
+    }
+}
+
+// A stream that only cuts a corner rejoins its old course, and so hasn't left.
+fn has_left_its_basin(before: Drainage, lakes: Lakes, after: Drainage, cell: Cell) -> Bool {
+  if before.is_in_hollow(cell) and not after.is_in_hollow(cell) { return true }
+  lake = lakes.of(before, cell)
+  before.path_from(cell).any(below => {
+    is_by_lake = lake is some(water) and before.heights[below] <= water.level + lake_flats_height
+    is_upland(after, below) and not is_by_lake and after.end[below] != after.end[cell]
+  })
 }
 
 // Heals the scars that one change of the ground has undone, and adds those of its diversions.
