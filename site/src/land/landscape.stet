@@ -8,10 +8,9 @@ import ./ground { Ground, PackedGround, meter, sea_level }
 import ./lakes { Lakes }
 import ./packing { Packed }
 import ./plateau { Plateau }
-import ./rivers { PackedRivers, Rivers }
+import ./rivers { PackedRivers, Rivers, has_no_trade }
 import ./scars { Scars, diversions, leaves_channel }
 import ./sea
-import ./trades { has_no_trade }
 import ./weather { Weather, steady_rain }
 
 pub const years_per_tick = 500

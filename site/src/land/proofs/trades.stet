@@ -1,5 +1,5 @@
 // Why swapping the names back leaves no trade. Only one name can have more than half of a valley.
-part of trades
+part of rivers
 
 proof fn a_valley_has_one_majority(before: Valleys, after: Valleys, drainage: Drainage) {
   claim every from: RiverId {
@@ -14,7 +14,7 @@ proof fn a_valley_has_one_majority(before: Valleys, after: Valleys, drainage: Dr
   }
 }
 
-pub proof fn swapping_leaves_no_trade(
+proof fn swapping_leaves_no_trade(
   before: Valleys,
   traded: Valleys,
   after: Valleys,
@@ -34,7 +34,7 @@ pub proof fn swapping_leaves_no_trade(
 }
 
 // The name that a river was traded for is at an end that has most of its valley.
-pub proof fn trader_has_most(
+proof fn trader_has_most(
   before: Valleys,
   traded: Valleys,
   drainage: Drainage,
@@ -54,5 +54,31 @@ pub proof fn trader_has_most(
     if river.id == b {
       piece_area(before, drainage, a, river.end) >= area_passed(before, traded, drainage, a, b)
     }
+  }
+}
+
+// Undoing a trade takes each name to most of its valley, which no dam forbids.
+proof fn undoing_trades_outlasts_dams(
+  before: Rivers,
+  traded: Rivers,
+  after: Rivers,
+  drainage: Drainage,
+) {
+  require traded.fit(drainage) and outlasts_dams(before, traded, drainage)
+  require has_undone_trades(before, traded, after, drainage)
+  claim outlasts_dams(before, after, drainage)
+
+  names_differ(traded.named())
+  prove every river in before.named() {
+    every b: RiverId {
+      if is_trade(before.valleys, traded.valleys, drainage, river.id, b) {
+        any now in after.named() {
+          now.id == river.id and before.dam_allows(river, now.end, drainage)
+        }
+      }
+    }
+  } by {
+    trader_has_most(before.valleys, traded.valleys, drainage, traded.named(), river.id, b)
+    pieces_are_apart(before.valleys, drainage, river.id)
   }
 }

@@ -196,29 +196,3 @@ proof fn all_is_shared_at_last(
 
   prove every end in 0..cell_count { after.has_mouth(end) == unsorted.has_mouth(end) }
 }
-
-// Undoing a trade takes each name to most of its valley, which no dam forbids.
-proof fn undoing_trades_outlasts_dams(
-  before: Rivers,
-  traded: Rivers,
-  after: Rivers,
-  drainage: Drainage,
-) {
-  require traded.fit(drainage) and outlasts_dams(before, traded, drainage)
-  require has_undone_trades(before, traded, after, drainage)
-  claim outlasts_dams(before, after, drainage)
-
-  names_differ(traded.named())
-  prove every river in before.named() {
-    every b: RiverId {
-      if is_trade(before.valleys, traded.valleys, drainage, river.id, b) {
-        any now in after.named() {
-          now.id == river.id and before.dam_allows(river, now.end, drainage)
-        }
-      }
-    }
-  } by {
-    trader_has_most(before.valleys, traded.valleys, drainage, traded.named(), river.id, b)
-    pieces_are_apart(before.valleys, drainage, river.id)
-  }
-}
