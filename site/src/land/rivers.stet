@@ -141,7 +141,7 @@ pub fn Rivers.follow(edit self, drainage: Drainage) {
   // undo a trade.
   spec moved = (old self).after_moving(drainage)
   spec shared = moved.after_sharing(drainage)
-  claim has_moved_on(old self, moved, drainage) and spares_the_living(old self, moved, drainage)
+  claim has_moved_names(old self, moved, drainage) and spares_the_living(old self, moved, drainage)
   claim has_shared_out_names(moved, shared, drainage)
   claim has_undone_trades(old self, shared, self, drainage)
 
@@ -155,7 +155,7 @@ pub fn Rivers.follow(edit self, drainage: Drainage) {
   claim every id: RiverId { (old self).shows(id, @former_colors[id]) }
 
   before = copy self
-  @move_on(drainage)
+  @move_names(drainage)
   @share_out_names(drainage)
   spec traded = self
   @undo_trades(before, drainage)
@@ -166,7 +166,7 @@ pub fn Rivers.follow(edit self, drainage: Drainage) {
 // Only a claim calls these, since it can't call a method that edits.
 fn Rivers.after_moving(self, drainage: Drainage) -> Rivers {
   var rivers = copy self
-  rivers.move_on(drainage)
+  rivers.move_names(drainage)
   rivers
 }
 

@@ -2,7 +2,7 @@
 part of rivers
 
 // Shares the land among these rivers. Where several have one mouth, the first gives it its color.
-fn Rivers.settle(edit self, drainage: Drainage, rivers: [River]) {
+fn Rivers.divide_land(edit self, drainage: Drainage, rivers: [River]) {
   proved require every id: RiverId { bearers(rivers, id) <= 1 }
   proved require every river in rivers { river.drains_its_basin(drainage) }
   claim every river in rivers { @has(river) }
@@ -31,12 +31,12 @@ fn Rivers.settle(edit self, drainage: Drainage, rivers: [River]) {
 
     invariant @flowing.size + @merged.size == k and @flowing.all_distinct(done => done.end)
 
-    settled = river.settled(shares, @valleys, drainage)
+    placed = river.with_valley(shares, @valleys, drainage)
 
     if @flowing.any(other => other.end == river.end) {
-      @merged.push(settled)
+      @merged.push(placed)
     } else {
-      @flowing.push(settled)
+      @flowing.push(placed)
     }
   }
 }
@@ -52,7 +52,7 @@ fn basins(drainage: Drainage, rivers: [River]) -> PerCell<RiverId?> {
 
 // A river is anchored in its own valley, and keeps to one stream while that drains a third of it.
 // So nothing that joins it for a while can leave with its name.
-fn River.settled(self, shares: [Share], valleys: Valleys, drainage: Drainage) -> River {
+fn River.with_valley(self, shares: [Share], valleys: Valleys, drainage: Drainage) -> River {
   claim result.id == @id and result.end == @end and result.area == @area
   claim result.own_area == shares[@id].area
 

@@ -2,10 +2,10 @@
 part of rivers
 
 // A river is gone if less than 1.5 km² is left of its basin, and otherwise keeps its name.
-spec fn has_moved_on(before: Rivers, after: Rivers, drainage: Drainage) -> Bool {
+spec fn has_moved_names(before: Rivers, after: Rivers, drainage: Drainage) -> Bool {
   known = before.reanchored(drainage)
   known.map(river => river.id) == before.named().map(river => river.id) and every river in known {
-    now = before.moved(river, known, drainage)
+    now = before.destination_of(river, known, drainage)
     if now.area * 2 < three_square_km {
       after.gone.has(river.id)
     } else {
@@ -60,20 +60,21 @@ spec fn Rivers.dam_allows(self, river: River, end: Cell, drainage: Drainage) -> 
   }
 }
 
-fn Rivers.move_on(edit self, drainage: Drainage) {
-  claim @fit(drainage) and has_moved_on(old self, self, drainage)
+// Takes each name to its destination, and gives up those that have too little left there.
+fn Rivers.move_names(edit self, drainage: Drainage) {
+  claim @fit(drainage) and has_moved_names(old self, self, drainage)
   claim spares_the_living(old self, self, drainage) and outlasts_dams(old self, self, drainage)
   claim every river in @named() { not @gone.has(river.id) }
 
   known = @reanchored(drainage)
-  moved = known.map(river => @moved(river, known, drainage))
+  moved = known.map(river => @destination_of(river, known, drainage))
   @gone = moved.filter(river => river.area < least_area).map(river => river.id)
   proof names_differ(known)
   prove moved.all_distinct(river => river.id)
   prove every id: RiverId { bearers(moved, id) == bearers(known, id) }
   prove every river in moved { @gone.has(river.id) == (river.area < least_area) }
   living = moved.filter(river => river.area >= least_area)
-  @settle(drainage, living.sorted_by(river => @precedence(river, living)))
+  @divide_land(drainage, living.sorted_by(river => @precedence(river, living)))
 }
 
 // Of the rivers that meet at a mouth, the largest comes first. Those that already shared one count
@@ -122,9 +123,9 @@ fn Rivers.new_anchor(self, river: River, drainage: Drainage) -> Cell? {
   )
 }
 
-// A river goes with its stream. If too little is left of that, or a dam has cut it off from more of
-// the valley, it's whatever reaches its old mouth.
-fn Rivers.moved(self, river: River, known: [River], drainage: Drainage) -> River {
+// The river as it will be once its name has moved. It goes with its stream. If too little is left
+// of that, or a dam has cut it off from more of the valley, it's whatever reaches its old mouth.
+fn Rivers.destination_of(self, river: River, known: [River], drainage: Drainage) -> River {
   claim result.id == river.id
   claim result.area == 0 or result.drains_its_basin(drainage)
   claim result.area == 0
@@ -156,14 +157,14 @@ fn Rivers.moved(self, river: River, known: [River], drainage: Drainage) -> River
     result.area * 2 >= three_square_km and @dam_allows(river, result.end, drainage)
   }
 
-  followed = @followed(river, known, drainage)
-  if followed.area >= least_area and not @is_kept_by_dam(river, followed.end, drainage) {
-    return followed
+  by_stream = @destination_by_stream(river, known, drainage)
+  if by_stream.area >= least_area and not @is_kept_by_dam(river, by_stream.end, drainage) {
+    return by_stream
   }
 
   is_mouth_taken =
     known.any(other => other != river and drainage.end[other.anchor] == drainage.end[river.end])
-  if is_mouth_taken { followed } else { river.moved_to(river.end, drainage) }
+  if is_mouth_taken { by_stream } else { river.with_anchor(river.end, drainage) }
 }
 
 // Whether a dam leaves a river's name at its old mouth, though its stream now goes to another end.
@@ -189,22 +190,22 @@ fn Rivers.is_kept_by_dam(self, river: River, end: Cell, drainage: Drainage) -> B
 // A river goes where its anchor's water goes, unless that has been stolen. Then it stays at its old
 // mouth, and if that has been stolen too, nothing is left of it. It goes with its heart instead if
 // that has found a new way to the sea, and it would otherwise be lost or still share a mouth.
-fn Rivers.followed(self, river: River, known: [River], drainage: Drainage) -> River {
+fn Rivers.destination_by_stream(self, river: River, known: [River], drainage: Drainage) -> River {
   has_new_mouth = river.has_new_mouth(known, drainage)
   if has_new_mouth and river.own_area < river.area and river.has_left_anchor(drainage) {
-    return river.moved_to(river.heart, drainage)
+    return river.with_anchor(river.heart, drainage)
   }
 
   anchor =
     [river.anchor, river.end].first_where(cell => not @is_stolen(cell, river, known, drainage))
   stayed = if anchor is some(cell) {
-    river.moved_to(cell, drainage)
+    river.with_anchor(cell, drainage)
   } else {
     River { ..river, area: 0 }
   }
 
   if has_new_mouth and stayed.area < least_area {
-    river.moved_to(river.heart, drainage)
+    river.with_anchor(river.heart, drainage)
   } else {
     stayed
   }
@@ -223,7 +224,8 @@ spec fn Rivers.is_led_astray(self, river: River, known: [River], drainage: Drain
   }
 }
 
-fn River.moved_to(self, anchor: Cell, drainage: Drainage) -> River {
+// The river, if it goes wherever this cell's water does.
+fn River.with_anchor(self, anchor: Cell, drainage: Drainage) -> River {
   claim result.id == @id
     and result.end == drainage.end[anchor]
     and result.drains_its_basin(drainage)

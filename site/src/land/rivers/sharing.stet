@@ -68,7 +68,7 @@ fn Rivers.share_out_names(edit self, drainage: Drainage) {
     invariant every later in outlets[k..] { not @has_mouth(later) }
 
     spec before = self
-    @name(drainage, end)
+    @name_outlet(drainage, end)
     proof naming_goes_on_fairly(old self, before, self, drainage, outlets, k)
   }
 
@@ -101,7 +101,7 @@ fn Rivers.unnamed_outlets(self, drainage: Drainage) -> List<Cell> {
 
 // If every name is taken, the smallest river gives its own to a much larger basin. Without that
 // margin, two of about the same size would keep trading it.
-fn Rivers.name(edit self, drainage: Drainage, end: Cell) {
+fn Rivers.name_outlet(edit self, drainage: Drainage, end: Cell) {
   proved require @fit(drainage) and drainage.is_sea(end) and not @has_mouth(end)
   claim @fit(drainage)
   claim every other in 0..cell_count {
@@ -140,7 +140,7 @@ fn Rivers.forget(edit self, drainage: Drainage, loser: River) {
 
   proof one_name_fewer(@named(), loser.id)
   @gone.push(loser.id)
-  @settle(drainage, @all().filter(river => river.id != loser.id))
+  @divide_land(drainage, @all().filter(river => river.id != loser.id))
 }
 
 fn Rivers.give_free_name(edit self, drainage: Drainage, end: Cell) {

@@ -96,16 +96,18 @@ fn Rivers.undo_trades(edit self, before: Rivers, drainage: Drainage) {
 fn Rivers.swap_names(edit self, partners: Partners, drainage: Drainage) {
   proved require @fit(drainage) and every id: RiverId { partners[partners[id]] == id }
   claim @fit(drainage) and are_swapped(old @valleys, @valleys, partners) and @gone == old @gone
-  claim @flowing == renamed(old @flowing, partners) and @merged == renamed(old @merged, partners)
+  claim @flowing == with_partners_names(old @flowing, partners)
+    and @merged == with_partners_names(old @merged, partners)
 
   @valleys = swap_valleys(@valleys, partners)
-  (@flowing, @merged) = (renamed(@flowing, partners), renamed(@merged, partners))
+  (@flowing, @merged) =
+    (with_partners_names(@flowing, partners), with_partners_names(@merged, partners))
   prove every id: RiverId {
     valley_area(@valleys, drainage, partners[id]) == valley_area(old @valleys, drainage, id)
   }
 }
 
-fn renamed(rivers: [River], partners: Partners) -> List<River> {
+fn with_partners_names(rivers: [River], partners: Partners) -> List<River> {
   proved require every id: RiverId { partners[partners[id]] == id }
   claim every id: RiverId { bearers(result, id) == bearers(rivers, partners[id]) }
 
