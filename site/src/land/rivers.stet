@@ -24,6 +24,8 @@ pub type RiverId = Int where 0 <= it < river_limit
 // A list with one item for each id.
 pub type PerRiver<T> = List<T> where it.size == river_limit
 
+pub const all_ids: PerRiver<RiverId> = List.filled_by(river_limit, id => id)
+
 pub const names: [Str; river_limit] = [
   "Madder", "Rowan", "Copper", "Amber", "Gorse", "Sedge", "Willow", "Fern", "Mallard", "Teal",
   "Heron", "Flax", "Harebell", "Iris", "Heather", "Foxglove", "Garnet", "Ember", "Sorrel",
@@ -72,7 +74,7 @@ pub type Rivers {
   pub readonly gone: List<RiverId> = [],
   pub readonly valleys: Valleys = List.filled(cell_count, none),
   pub readonly traded: Valleys? = none,
-  pub readonly former_colors: PerRiver<RiverId> = List.filled_by(river_limit, id => id),
+  pub readonly former_colors: PerRiver<RiverId> = all_ids,
 }
   // No two rivers have the same name at once.
   claim every id: RiverId { bearers(@flowing, id) + bearers(@merged, id) <= 1 }
@@ -160,7 +162,7 @@ pub fn Rivers.follow(edit self, drainage: Drainage) {
   spec traded = self
   @undo_trades(before, drainage)
   proof undoing_trades_outlasts_dams(before, traded, self, drainage)
-  @former_colors = List.filled_by(river_limit, id => before.color_of(id))
+  @former_colors = all_ids.map(id => before.color_of(id))
 }
 
 // Only a claim calls these, since it can't call a method that edits.

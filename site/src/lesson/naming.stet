@@ -2,11 +2,9 @@
 // and goes wherever the island passes that id.
 import unicode
 import extra/text_order
-import ../land/rivers { RiverId, river_limit }
+import ../land/rivers { RiverId, all_ids }
 
 pub const most_characters = 16
-
-const every_river: List<RiverId> = List.filled_by(river_limit, river => river)
 
 // A character is what a reader sees as one, such as a letter with all its accents.
 pub type Name = Text where unicode.grapheme_count(it) <= most_characters and can_be_shown(it)
@@ -66,7 +64,7 @@ fn name_in(own: Map<RiverId, Name>, river: RiverId) -> Text {
 // Another river whose name looks like this one.
 fn rival(own: Map<RiverId, Name>, river: RiverId, name: Str) -> RiverId? {
   look = look_of(name)
-  every_river.first_where(other => other != river and look_of(name_in(own, other)) == look)
+  all_ids.first_where(other => other != river and look_of(name_in(own, other)) == look)
 }
 
 // These show nothing, though Unicode calls them neither spaces nor ignorable. Only Rename sees
@@ -114,7 +112,7 @@ pub fn Names.renamed(self, river: RiverId, typed: Str) -> Names {
   if unicode.grapheme_count(wanted) > most_characters { fail Refusal.too_long }
   name = Name.of(wanted) else fail Refusal.cant_be_shown
   if letters_of(name).is_empty() { fail Refusal.cant_be_shown }
-  alike = every_river.first_where(other => other != river and look_alike(@of(other), name))
+  alike = all_ids.first_where(other => other != river and look_alike(@of(other), name))
   if alike is some(other) { fail Refusal.taken(other) }
 
   var own = @own

@@ -103,7 +103,7 @@ test "whatever is typed, only that river's name changes, and a file keeps it" (
   var names = Names()
   for (river, typed) in renames {
     after = names.renamed(river, typed) catch _ { continue }
-    for other in 0..river_limit { expect other == river or after.of(other) == names.of(other) }
+    for other in all_ids { expect other == river or after.of(other) == names.of(other) }
     expect Script.from_file(left_alone(13, 0, names: after))?.names == after
     names = after
   }

@@ -3,7 +3,7 @@
 import math { tau }
 import shading { Rgb, direction, rgb, vec3 }
 import ../land/grid { Cell, columns }
-import ../land/rivers { hue_count, river_limit }
+import ../land/rivers { all_ids, hue_count, river_limit }
 
 const gully_tints = 7
 const hollow_tints = 5
@@ -29,9 +29,8 @@ pub const colors: List<Rgb> = List.filled_by(sea_tint + 1, tint => color_of(tint
 // A river's color differs from every other tint's by at least this, of 255, in red, green or blue.
 const least_difference: F32 = 10
 
-const are_rivers_distinct: Bool = List
-  .filled_by(river_limit, id => id)
-  .all(id => colors.count(color => look_alike(color, colors[id])) == 1)
+const are_rivers_distinct: Bool =
+  all_ids.all(id => colors.count(color => look_alike(color, colors[id])) == 1)
 
 pub proof fn no_two_rivers_share_a_color() { claim are_rivers_distinct }
 

@@ -152,8 +152,9 @@ fn Rivers.give_free_name(edit self, drainage: Drainage, end: Cell) {
     and every river in old @named() { river.id != taker.id }
 
   taken = @all()
-  ids: List<RiverId> = List.filled_by(river_limit, id => id)
-  best = ids.filter(id => taken.count(river => river.id == id) == 0).min_by(id => @clash(id, end))
+  best = all_ids
+      .filter(id => taken.count(river => river.id == id) == 0)
+      .min_by(id => @clash(id, end))
     else panic("a name was freed")
   paint_basin(edit @valleys, drainage, end, best)
   @flowing.push(river_at(drainage, end, best))

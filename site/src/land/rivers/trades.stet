@@ -149,9 +149,8 @@ fn find_partners(before: Valleys, after: Valleys, drainage: Drainage) -> Partner
   claim are_partners(result, before, after, drainage)
 
   tally = Tally(before, after, drainage)
-  ids: List<RiverId> = List.filled_by(river_limit, id => id)
   proof a_valley_has_one_majority(before, after, drainage)
-  ids.map(a => ids.first_where(b => tally.renames(a, b) and tally.renames(b, a)) else a)
+  all_ids.map(a => all_ids.first_where(b => tally.renames(a, b) and tally.renames(b, a)) else a)
 }
 
 // By a river's id, how many cells of land it `had`, and how many of those have `passed` to each id.
