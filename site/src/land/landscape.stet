@@ -33,6 +33,15 @@ pub type Landscape {
   claim identical(@drainage, Drainage(@ground.heights()))
   // So are the rivers, and a basin of 3 km² has a name unless they've run out.
   claim @rivers.fit(@drainage) and @rivers.name_large_basins(@drainage)
+  // These hold of a tick, a stroke and a tilt alike.
+  claim every pub method { @has_marked_thefts(old @captures, old @drainage) }
+  claim every pub method { @has_marked_turns(old @drainage, old @lakes) }
+  claim every pub method {
+    @has_noted_colors(old @captures, old @rivers) and @captures.has_all_since(old @captures)
+  }
+  claim every pub method {
+    has_no_trade(old @rivers.valleys, @rivers.valleys, @drainage)
+  }
 
 pub fn Landscape.new(take ground: Ground, take hardness: PerCell<Hardness>) -> Landscape {
   drainage = Drainage(ground.heights())
@@ -50,54 +59,43 @@ pub fn Landscape.from_seed(seed: Int) -> Landscape {
 
 pub fn Landscape.tick(edit self) {
   claim @ground.raised == old @ground.raised and @ground.starting == old @ground.starting
-  claim @has_marked_thefts(old @captures, old @drainage)
-  claim @has_marked_turns(old @drainage, old @lakes)
-  claim @has_noted_colors(old @captures, old @rivers) and @captures.has_all_since(old @captures)
-  claim has_no_trade(old @rivers.valleys, @rivers.valleys, @drainage)
 
-  erosion.erode(edit @ground, @drainage, @lakes, @flows, @hardness)
-  erosion.cut_rims(edit @ground, @lakes, @flows, @hardness)
-  sea.drift(edit @ground, @drainage, @ticks)
-  @weather.tick()
-  @ticks += 1
-  before = redrain(edit @drainage, edit @rivers, @ground)
-  @follow_drainage(before)
+  @undergo(:rain)
 }
 
 pub fn Landscape.touch(edit self, stroke: Stroke) {
   claim @ground.starting == old @ground.starting
   claim stroke.tool == :raise or @ground.raised == old @ground.raised
-  claim @has_marked_thefts(old @captures, old @drainage)
-  claim @has_marked_turns(old @drainage, old @lakes)
-  claim @has_noted_colors(old @captures, old @rivers) and @captures.has_all_since(old @captures)
-  claim has_no_trade(old @rivers.valleys, @rivers.valleys, @drainage)
 
-  stroke.apply(edit @ground, edit @hardness, edit @weather)
-  before = redrain(edit @drainage, edit @rivers, @ground)
-  @follow_drainage(before)
+  @undergo(:stroke(stroke))
 }
 
 pub fn Landscape.tilt(edit self, high_side: Side) {
   claim @ground.starting == old @ground.starting
-  claim @has_marked_thefts(old @captures, old @drainage)
-  claim @has_marked_turns(old @drainage, old @lakes)
-  claim @has_noted_colors(old @captures, old @rivers) and @captures.has_all_since(old @captures)
-  claim has_no_trade(old @rivers.valleys, @rivers.valleys, @drainage)
 
-  brush.tilt(edit @ground, high_side)
-  before = redrain(edit @drainage, edit @rivers, @ground)
-  @follow_drainage(before)
+  @undergo(:tilt(high_side))
 }
 
-// Finds the basins and rivers of ground that has changed, and returns the drainage as it was.
-fn redrain(edit drainage: Drainage, edit rivers: Rivers, ground: Ground) -> Drainage {
-  before = replace(edit drainage, Drainage(ground.heights()))
-  rivers.follow(drainage)
-  before
-}
+type Force = rain | stroke(Stroke) | tilt(Side)
 
-// Brings all else that follows from the drainage up to date.
-fn Landscape.follow_drainage(edit self, before: Drainage) {
+// Changes the ground, and brings all that follows from it up to date. That's one method, since the
+// type's claims don't hold again until the rivers have followed, and no other can be called till
+// then.
+fn Landscape.undergo(edit self, force: Force) {
+  match force {
+    :rain => {
+      erosion.erode(edit @ground, @drainage, @lakes, @flows, @hardness)
+      erosion.cut_rims(edit @ground, @lakes, @flows, @hardness)
+      sea.drift(edit @ground, @drainage, @ticks)
+      @weather.tick()
+      @ticks += 1
+    }
+    :stroke(stroke) => stroke.apply(edit @ground, edit @hardness, edit @weather)
+    :tilt(high_side) => brush.tilt(edit @ground, high_side)
+  }
+
+  before = replace(edit @drainage, Drainage(@ground.heights()))
+  @rivers.follow(@drainage)
   lakes_before = replace(edit @lakes, Lakes(@drainage))
   @flows = @lakes.flows(@drainage, @weather.rain())
 
