@@ -24,7 +24,7 @@ pub type RiverId = Int where 0 <= it < river_limit
 // A list with one item for each id.
 pub type PerRiver<T> = List<T> where it.size == river_limit
 
-pub const all_ids: PerRiver<RiverId> = List.filled_by(river_limit, id => id)
+pub const all_ids: List<RiverId> = List.filled_by(river_limit, id => id)
 
 pub const names: [Str; river_limit] = [
   "Madder", "Rowan", "Copper", "Amber", "Gorse", "Sedge", "Willow", "Fern", "Mallard", "Teal",

@@ -150,6 +150,20 @@ fn find_partners(before: Valleys, after: Valleys, drainage: Drainage) -> Partner
 
   tally = Tally(before, after, drainage)
   proof a_valley_has_one_majority(before, after, drainage)
+  prove every id: RiverId { all_ids[id] == id and all_ids.has(id) }
+  prove every a: RiverId {
+    every b: RiverId {
+      is_trade(before, after, drainage, a, b)
+        == (a != b and tally.renames(a, b) and tally.renames(b, a))
+    }
+  }
+
+  prove every a: RiverId {
+    every b: RiverId {
+      every c: RiverId { b == c or not (tally.renames(a, b) and tally.renames(a, c)) }
+    }
+  }
+
   all_ids.map(a => all_ids.first_where(b => tally.renames(a, b) and tally.renames(b, a)) else a)
 }
 
