@@ -4,9 +4,9 @@ import site
 import widgets/toasts
 import widgets/tooltips
 import ./hand
-import ./keeping
 import ./map/overlay { Overlay }
 import ./panel/panel { Panel }
+import ./rehearsing
 import ./renaming { RenameDialog }
 import ./session
 import ./toolbar { Toolbar }
@@ -60,7 +60,7 @@ view Page() {
       journey={session.traced else session.latest_report?.largest_river}
     />
     <RenameDialog/>
-    <keeping.Progress/>
+    <rehearsing.Progress/>
     <toasts.ToastList/>
     <tooltips.Tooltips/>
   </main>

@@ -1,15 +1,10 @@
-// Lessons on their way to and from files, and the one that the browser keeps.
+// The lesson that the browser keeps, so that a reload returns to it.
 import browser
-import widgets/dialog
 import widgets/toasts
-import ./lesson/script { signature }
-import ./panel/report { year_text }
-import ./world { Opening, World, are_one_lesson }
+import ./lesson_files { content_type }
+import ./rehearsing { rehearse }
+import ./world { World, are_one_lesson }
 
-// How far the lesson that's being opened has got, from 0 to 1.
-var progress: F64? = none
-
-const content_type = "application/octet-stream"
 const storage_key = "lesson"
 
 // What has changed since the browser last had the lesson.
@@ -18,53 +13,6 @@ type Unkept = nothing | moment | lesson
 var unkept = Unkept.nothing
 var may_store = true
 var has_warned = false
-
-pub fn download(world: World) {
-  outline = world.outline()
-  name = "Island {outline.island}, {year_text(outline.ticks)}.lesson"
-  Files.download(Files.from_bytes(name, content_type, world.to_file()))
-}
-
-// Whatever else it may be, such as a film, a file that doesn't begin as a lesson does isn't read.
-fn read(file: File) -> Opening? {
-  start = try await Files.read_bytes(Files.slice(file, 0, signature.size))
-  if start != signature.bytes { return none }
-  Opening.of(try await Files.read_bytes(file))
-}
-
-// Lets the browser draw and take input, in the middle of long work. A hidden tab's timers may come
-// only once a minute, but its messages come at once.
-pub fn give_way() {
-  if Window.is_visible() { return await sleep(1ms) }
-  channel = MessageChannel()
-  channel.port2.start()
-  channel.port1.post_message(none)
-  _ = await channel.port2.next_message()
-  channel.port2.close()
-}
-
-// Plays a lesson through, a little at a time. Returns false if that's canceled.
-fn rehearse(edit opening: Opening) -> Bool {
-  @progress = 0.0
-  loop {
-    await give_way()
-    if @progress is none { return false }
-    @progress = opening.go_on()
-    if @progress is none { return true }
-  }
-}
-
-// Returns false, and leaves the world as it was, if the file is refused or the teacher cancels.
-pub fn open(edit world: World, file: File) -> Bool {
-  var opening = await read(file) else {
-    toasts.show("That file can't be opened. It's cut short, damaged or not a lesson.", kind: :error)
-    return false
-  }
-
-  if not await rehearse(edit opening) { return false }
-  world.take_up(opening)
-  true
-}
 
 // What the page starts with. It's `fresh` if there's no lesson to return to.
 pub type Start = fresh | canceled | returned(World)
@@ -82,7 +30,7 @@ pub fn restore() -> Start {
     }
   }
 
-  var opening = await read(file) else {
+  var opening = await lesson_files.read(file) else {
     warn("The lesson that was kept can't be read back, so this is the opening island.")
     return :fresh
   }
@@ -146,16 +94,4 @@ fn try_again(is_change: Bool) {
   if not replace(edit @has_warned, true) {
     warn("This browser can't keep the lesson. Use Save lesson to keep it.")
   }
-}
-
-pub view Progress() {
-  share = @progress else return
-
-  <dialog.AlertDialog class="opening" aria-label="Opening the lesson" on.close={@progress = none}>
-    <label>
-      "Opening the lesson… {(share * 100.0).floor().to_fixed(0)}%"
-      <progress value={share}></progress>
-    </label>
-    <button on.click={@progress = none}>"Cancel"</button>
-  </dialog.AlertDialog>
 }

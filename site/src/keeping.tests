@@ -1,91 +1,14 @@
-import codec
 import random
 import shading { vec2 }
-import test_tabs { BrowserTab, css, role, wait }
+import test_tabs { BrowserTab, css, wait }
 import ./lesson/script { Script, left_alone, opened, tilted }
 import ./map_helpers { drag, point_at }
 import ./page_helpers {
   choose_file, click_line, enter_island, go_to_year, is_on_map, ledger, open_lesson, open_map,
-  open_without_map, press, raised, reload, rename, rock_soil_and_silt, save, settle, slide_to_year,
-  when, year,
+  open_without_map, press, raised, reload, rename, save, settle, slide_to_year, when, year,
 }
 
 with test_tabs
-
-test "a saved lesson opens as it was, paused, and one Undo brings back the island that it replaced" {
-  tab = open_without_map()
-  open_lesson(tab, left_alone(13, 5000))
-  tab.click("Tilt")
-  tab.click("Save lesson")
-  settle(tab)
-  (saved, [file]) = (ledger(tab), tab.downloads()) else panic("not one file")
-  expect file.name == "Island 13, year 5,000.lesson" and file.body.size < 100
-
-  tab.click("New island")
-  tab.click("Pause")
-  settle(tab)
-  other = ledger(tab)
-  expect other != saved and tab.attribute("Pause", "aria-pressed") == "false"
-  open_lesson(tab, file.body)
-  expect (year(tab), ledger(tab)) == ("year 5,000", saved)
-  expect tab.attribute("Pause", "aria-pressed") == "true"
-  tab.click("Undo")
-  settle(tab)
-  expect (year(tab), ledger(tab)) == ("year 0", other)
-}
-
-test "a file with a tilt and two names opens as it was, and saves as the same bytes" {
-  set_time_limit(16m)
-  file = codec.from_base64(
-    "Uml2ZXJzIFN0ZWFsaW5nIFJpdmVycywgbGVzc29uIDEKgUhh04WEZj+JapeOrcW1YgDBPALA60kYyYGqCmQASUFmb24g"
-      + "RMW1cgpDV3llDRjJ"
-  ) else panic("not base64")
-  tab = open_without_map()
-  open_lesson(tab, file)
-  expect when(tab) == "Island 13, year 100,000 of 100,000" and tab.count(css("ol li")) == 19
-  expect rock_soil_and_silt(tab) == ["21,328.9", "62.3", "33.7"]
-  expect tab.texts(css("#line-18")) == ["18 The Wye robs the Afon Dŵr 153 km² in year 31,500"]
-  expect file.size == 81 and save(tab) == file
-}
-
-test "the long lesson outlasts an empty file, a picture, half a lesson and another island" {
-  set_time_limit(32m)
-  (tab, whole) = (open_without_map(), left_alone(13, 1_500_000))
-  tab.store_file("lesson", whole)
-  reload(tab)
-  expect when(tab) == "Island 13, year 1,500,000 of 1,500,000" and tab.count(css("ol li")) == 38
-  before = tab.screen()
-  picture = concat([[0x89], "PNG\r\n", List.filled(500, u8(7))])
-  for file in [List<u8>(), picture, whole[..whole.size / 2], whole[..whole.size - 1]] {
-    open_lesson(tab, file)
-    expect tab.is_visible("That file can't be opened. It's cut short, damaged or not a lesson.")
-    tab.click("Dismiss")
-    wait(1s)
-    expect tab.screen() == before and tab.is_disabled("Undo")
-  }
-
-  tab.type("Island", "1")
-  tab.click("Go")
-  settle(tab)
-  expect when(tab) == "Island 1, year 0 of 0"
-  tab.click("Undo")
-  settle(tab)
-  expect when(tab) == "Island 13, year 1,500,000 of 1,500,000" and tab.count(css("ol li")) == 38
-}
-
-test "opening shows its progress, and canceling it changes nothing" {
-  tab = open_without_map()
-  before = tab.screen()
-  choose_file(tab, left_alone(1, 1_250_000))
-  for _ in 0..200 {
-    if not tab.is_visible("Opening the lesson… 2%") { wait(1ms) }
-  }
-
-  expect tab.is_visible("Opening the lesson… 2%") and tab.is_visible(role(:progressbar))
-  if each(true, false) { tab.click("Cancel") } else { tab.press("escape") }
-  settle(tab)
-  expect tab.screen() == before and tab.is_disabled("Undo")
-}
 
 test "a reload returns to the lesson, paused, though its tab was hidden just after a change" {
   tab = open_without_map()
@@ -171,55 +94,6 @@ test "after a canceled reload, what changes nothing leaves the kept lesson, but 
   wait(6s)
   reload(tab)
   expect when(tab) == "Island 13, year 0 of 0" and is_on_map(tab, "Wye")
-}
-
-// A browser slows a hidden tab's timers to one a second, or one a minute. A test's clock moves only
-// for timers, so a lesson that's ready this soon hasn't waited for them.
-const too_soon_for_timers = 5ms
-
-test "a reload is ready on coming back, though its tab was hidden" {
-  set_time_limit(32m)
-  tab = open_without_map()
-  tab.store_file("lesson", left_alone(13, 1_500_000))
-  tab.reload()
-  tab.hide()
-  wait(too_soon_for_timers)
-  tab.show()
-  expect when(tab) == "Island 13, year 1,500,000 of 1,500,000" and year(tab) == "year 1,500,000"
-  expect tab.attribute("Pause", "aria-pressed") == "true"
-}
-
-test "no part of opening waits for a timer or a frame, whenever the tab is hidden" {
-  set_time_limit(32m)
-  tab = open_without_map()
-  file = Script { island: 7, length: 300, acts: Map(), shown: 170 }.to_file()
-  if each(true, false) {
-    tab.store_file("lesson", file)
-    tab.reload()
-  } else {
-    choose_file(tab, file)
-  }
-
-  wait(each(0ms, 3ms, 150ms))
-  tab.hide()
-  wait(too_soon_for_timers)
-  tab.show()
-  expect when(tab) == "Island 7, year 85,000 of 150,000" and year(tab) == "year 85,000"
-  expect tab.count(css("dialog, [aria-busy=true]")) == 0
-}
-
-test "a lesson that's playing stops while its tab is hidden, though it does as it was asked" {
-  set_time_limit(16m)
-  tab = open_map()
-  wait(1s)
-  tab.press("t")
-  tab.hide()
-  shown = when(tab)
-  wait(5s)
-  expect when(tab) == shown and raised(tab) != "0.0"
-  tab.show()
-  wait(500ms)
-  expect when(tab) != shown
 }
 
 test "looking doesn't replace the kept lesson, after a canceled reload or from a second tab" {

@@ -11,10 +11,12 @@ import ./land/grid { cell_under }
 import ./lesson/lesson { Island, Line, island_count }
 import ./lesson/naming { Names }
 import ./lesson/outline { Outline }
+import ./lesson_files
 import ./map/chart { Chart }
 import ./panel/journey { Journey }
 import ./panel/report { Report }
 import ./world { World }
+import ./yielding { give_way }
 
 // This plateau has its first large capture within ten seconds.
 pub const first_seed = 13
@@ -197,7 +199,7 @@ fn next_frame(world: World) -> F64? {
   loop {
     keeping.keep(world)
     if @has_work_while_hidden {
-      await keeping.give_way()
+      await give_way()
       return none
     }
 
@@ -266,11 +268,11 @@ fn carry_out(request: Request, edit world: World, held: F32) -> News {
       @is_paused = true
     }
     :save => {
-      keeping.download(world)
+      lesson_files.download(world)
       return :nothing
     }
     :open(file) => {
-      if not await keeping.open(edit world, file) { return :nothing }
+      if not await lesson_files.open(edit world, file) { return :nothing }
       @is_paused = true
     }
   }

@@ -2,7 +2,7 @@ import random
 import shading { Vec2, vec2 }
 import test_tabs { BrowserTab, css, wait }
 import ./map_helpers { point_at }
-import ./page_helpers { enter_island, open_map, open_without_map, raised, settle }
+import ./page_helpers { enter_island, open_map, open_without_map, raised, settle, when }
 
 with test_tabs
 
@@ -130,4 +130,18 @@ test "a tilt in the middle of a drag is an act of its own, whose Undo takes the 
   expect (raised(tab).to_float() else panic("no number")) > 590.0
   expect 0.0 < (raised_after(tab, "ctrl+z").to_float() else panic("no number")) < 10.0
   expect raised_after(tab, "ctrl+z") == "0.0"
+}
+
+test "a lesson that's playing stops while its tab is hidden, though it does as it was asked" {
+  set_time_limit(16m)
+  tab = open_map()
+  wait(1s)
+  tab.press("t")
+  tab.hide()
+  shown = when(tab)
+  wait(5s)
+  expect when(tab) == shown and raised(tab) != "0.0"
+  tab.show()
+  wait(500ms)
+  expect when(tab) != shown
 }
