@@ -7,8 +7,8 @@ import ./world { World, are_one_lesson }
 
 const storage_key = "lesson"
 
-// What has changed since the browser last had the lesson.
-type Unkept = nothing | moment | lesson
+// What has changed since the browser last had the lesson. Each takes in the one before it.
+pub type Unkept = nothing | moment | lesson
 
 var unkept = Unkept.nothing
 var may_store = true
@@ -42,41 +42,39 @@ pub fn restore() -> Start {
 
 fn warn(text: Str) { toasts.show(text, kind: :warning, duration: 0s) }
 
-pub fn note_change() { @unkept = :lesson }
-
-pub fn note_moment() {
-  if @unkept == :nothing { @unkept = :moment }
+pub fn note(changed: Unkept) {
+  if Int(changed) > Int(@unkept) { @unkept = changed }
 }
 
 // Call this at least once a second.
 pub fn keep(world: World) {
   if @unkept == :nothing or not @may_store or store.running { return }
-  store(world.to_file(), replace(edit @unkept, :nothing) == :lesson)
+  store(world.to_file(), replace(edit @unkept, :nothing))
 }
 
-action store(file: List<u8>, is_change: Bool) {
+action store(file: List<u8>, changed: Unkept) {
   skip if running
 
   // Tabs take turns, so that another's change can't come between this one's reading and writing.
   if window.is_secure_context {
-    _ = await navigator.locks.request(storage_key, _ => await write(file, is_change)) catch _ {
-      try_again(is_change)
+    _ = await navigator.locks.request(storage_key, _ => await write(file, changed)) catch _ {
+      try_again(changed)
     }
   } else {
-    await write(file, is_change)
+    await write(file, changed)
   }
 
   // A lesson that's playing changes many times a second.
   await sleep(1s)
 }
 
-fn write(file: [u8], is_change: Bool) {
+fn write(file: [u8], changed: Unkept) {
   // Only a change may replace a different lesson.
-  claim before Storage.set_file(_, _) { is_change or has_other_than returned false }
+  claim before Storage.set_file(_, _) { changed == :lesson or has_other_than returned false }
 
-  if not is_change and await has_other_than(file) { return }
+  if changed != :lesson and await has_other_than(file) { return }
   if not await Storage.set_file(storage_key, Files.from_bytes(storage_key, content_type, file)) {
-    try_again(is_change)
+    try_again(changed)
   }
 }
 
@@ -89,8 +87,8 @@ fn has_other_than(file: [u8]) -> Bool {
   }
 }
 
-fn try_again(is_change: Bool) {
-  if is_change { note_change() } else { note_moment() }
+fn try_again(changed: Unkept) {
+  note(changed)
   if not replace(edit @has_warned, true) {
     warn("This browser can't keep the lesson. Use Save lesson to keep it.")
   }

@@ -5,7 +5,7 @@ import graphics
 import tab
 import widgets/toasts
 import ./hand { Trail }
-import ./keeping
+import ./keeping { Unkept }
 import ./land/brush { Stroke }
 import ./land/grid { cell_under }
 import ./lesson/lesson { Island, Line, island_count }
@@ -162,14 +162,10 @@ fn play_until_gpu_changes(edit world: World, canvas: HTMLCanvasElement) {
     // The map stays as it was until the moment that was asked for is ready.
     @is_catching_up = not world.catch_up()
     if chart is not none and frame is not none and not (@is_catching_up or @is_paused) {
-      news.add(backlog.tick(edit world, seconds * @ticks_per_second))
+      note(backlog.tick(edit world, seconds * @ticks_per_second), edit news)
     }
 
-    if news != :nothing {
-      show_lesson(edit world)
-      keeping.note_moment()
-    }
-
+    if news != :nothing { show_lesson(edit world) }
     unshown.add(news)
     if @gpu_state != this_gpu { return }
     if @is_catching_up { continue }
@@ -226,6 +222,21 @@ fn News.add(edit self, more: News) {
   if Int(more) > Int(self) { self = more }
 }
 
+// What a request or the passing of time has done, and so what the map has to show and the browser
+// has to keep.
+table Effect | news: News | unkept: Unkept {
+  nothing    | :nothing   | :nothing
+  replayed   | :changed   | :moment
+  looked     | :jumped    | :moment
+  changed    | :changed   | :lesson
+  replaced   | :jumped    | :lesson
+}
+
+fn note(effect: Effect, edit news: News) {
+  keeping.note(effect.unkept)
+  news.add(effect.news)
+}
+
 fn draw(edit chart: Chart, canvas: HTMLCanvasElement, world: World, news: News, seconds: F64) {
   if news == :changed { chart.follow(world.snapshot()) }
   if news == :jumped { chart.jump_to(world.snapshot()) }
@@ -246,50 +257,58 @@ fn Backlog.obey(edit self, edit world: World, seconds: F64) -> News {
   if @hand_seconds < stroke_seconds { return :nothing }
   held = F32(replace(edit @hand_seconds, 0.0))
   var news = News.nothing
-  for request in take_requests() { news.add(await carry_out(request, edit world, held)) }
+  for request in take_requests() { note(await carry_out(request, edit world, held), edit news) }
   news
 }
 
-fn carry_out(request: Request, edit world: World, held: F32) -> News {
+fn carry_out(request: Request, edit world: World, held: F32) -> Effect {
   match request {
-    :stroke(trail) =>
+    :stroke(trail) => {
       world.touch(Stroke { tool: trail.tool, path: trail.path, seconds: held }, trail.is_first)
-    :tilt => toasts.show("The island rises, most of all in the {world.tilt().name}.")
-    :rename(names) => if not world.rename(names) { return :nothing }
-    :start(island) => world.start(island)
-    :go_to_year(ticks) => world.go_to_year(ticks)
-    :choose(line) => world.choose(line)
-    :flip(to_after) => {
-      if not world.flip(to_after) { return :nothing }
-      @is_paused = true
+      :changed
     }
-    :undo | :redo => {
-      if not (if request is :undo { world.undo() } else { world.redo() }) { return :nothing }
-      @is_paused = true
+    :tilt => {
+      toasts.show("The island rises, most of all in the {world.tilt().name}.")
+      :changed
+    }
+    :rename(names) => if world.rename(names) { :changed } else { :nothing }
+    :start(island) => {
+      world.start(island)
+      :changed
+    }
+    :go_to_year(ticks) => {
+      world.go_to_year(ticks)
+      :looked
+    }
+    :choose(line) => {
+      world.choose(line)
+      :looked
+    }
+    :flip(to_after) => if world.flip(to_after) { pause_on(:looked) } else { :nothing }
+    :undo => if world.undo() { pause_on(:replaced) } else { :nothing }
+    :redo => if world.redo() { pause_on(:replaced) } else { :nothing }
+    :open(file) => if await lesson_files.open(edit world, file) {
+      pause_on(:replaced)
+    } else {
+      :nothing
     }
     :save => {
       lesson_files.download(world)
-      return :nothing
-    }
-    :open(file) => {
-      if not await lesson_files.open(edit world, file) { return :nothing }
-      @is_paused = true
+      :nothing
     }
   }
-
-  if request is :stroke(_) | :tilt | :rename(_) | :start(_) | :undo | :redo | :open(_) {
-    keeping.note_change()
-  }
-
-  if request is :stroke(_) | :tilt | :rename(_) | :start(_) { :changed } else { :jumped }
 }
 
-fn Backlog.tick(edit self, edit world: World, ticks: F64) -> News {
+fn pause_on(effect: Effect) -> Effect {
+  @is_paused = true
+  effect
+}
+
+fn Backlog.tick(edit self, edit world: World, ticks: F64) -> Effect {
   @ticks += ticks
   count = @ticks.floor().to_int_clamped()
   @ticks -= F64(count)
   length = world.length()
   if not world.play(count) { return :nothing }
-  if world.length() > length { keeping.note_change() }
-  :changed
+  if world.length() > length { :changed } else { :replayed }
 }
