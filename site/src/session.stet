@@ -146,23 +146,21 @@ task play {
   loop { await play_until_gpu_changes(edit world, canvas) }
 }
 
-// Without a GPU, the lesson still does as it's asked, but time doesn't pass.
+// Without a GPU, or in a hidden tab, the lesson still does as it's asked, but time doesn't pass.
 fn play_until_gpu_changes(edit world: World, canvas: HTMLCanvasElement) {
   this_gpu = @gpu_state
   var chart: Chart? = if this_gpu is :found(_) { Chart(world.snapshot()) } else { none }
-  var backlog = Backlog {}, unshown = News.jumped
+  var pulse = Pulse {}, backlog = Backlog {}, unshown = News.jumped
   show_lesson(edit world)
-  var last_frame = await next_frame(world)
   loop {
-    frame = await next_frame(world)
-    seconds = seconds_between(last_frame, frame) else stroke_seconds
-    last_frame = frame
-    var news = await backlog.obey(edit world, seconds)
+    keeping.keep(world)
+    beat = await pulse.next_beat() else continue
+    var news = await backlog.obey(edit world, beat.seconds)
 
     // The map stays as it was until the moment that was asked for is ready.
     @is_catching_up = not world.catch_up()
-    if chart is not none and frame is not none and not (@is_catching_up or @is_paused) {
-      note(backlog.tick(edit world, seconds * @ticks_per_second), edit news)
+    if chart is not none and not (beat.is_hidden or @is_catching_up or @is_paused) {
+      note(backlog.tick(edit world, beat.seconds * @ticks_per_second), edit news)
     }
 
     if news != :nothing { show_lesson(edit world) }
@@ -172,7 +170,7 @@ fn play_until_gpu_changes(edit world: World, canvas: HTMLCanvasElement) {
 
     if unshown != :nothing { @latest_report = world.report() }
     @traced = journey_under_pointer(world)
-    if edit chart is some(shown) { draw(edit shown, canvas, world, unshown, seconds) }
+    if edit chart is some(shown) { draw(edit shown, canvas, world, unshown, beat.seconds) }
     unshown = :nothing
   }
 }
@@ -182,37 +180,47 @@ fn show_lesson(edit world: World) {
   if world.changed_lines() is some(changed) { @lines = changed }
 }
 
-// A hidden tab gets no frames, so the gap is limited.
-fn seconds_between(last_frame: F64?, frame: F64?) -> F64? {
-  min((try frame - try last_frame) / 1000.0, 0.1)
-}
+// One turn of the loop, and how long it stands for.
+data Beat { seconds: F64, is_hidden: Bool }
+
+// A hidden tab gets no frames, but it still has to finish what it was asked.
+type Wakeup = frame(milliseconds: F64) | hidden_work
 
 live has_work_while_hidden = not (tab.visible or @is_settled)
 
-// A hidden tab gets no frames, but its last change still has to be kept. It also has to finish what
-// it was asked, and until then this gives none.
-fn next_frame(world: World) -> F64? {
-  loop {
-    keeping.keep(world)
-    if @has_work_while_hidden {
-      await give_way()
-      return none
-    }
+data Pulse { last: Wakeup? = none }
 
-    frame = await race(
-      () => some(await Window.next_frame()),
-      () => {
-        await sleep(1s)
-        none
-      },
-      () => {
-        await until @has_work_while_hidden
-        none
-      },
-    )
+// It's none if there's no beat yet. The first wakeup only starts the clock.
+fn Pulse.next_beat(edit self) -> Beat? {
+  now = try await next_wakeup()
+  match (try replace(edit @last, now), now) {
+    // The tab may have been hidden between two frames, so their gap is limited.
+    (:frame(from), :frame(to)) => Beat { seconds: min((to - from) / 1000.0, 0.1), is_hidden: false }
 
-    if frame is some(now) { return now }
+    // There's no gap to measure. Requests are only taken every `stroke_seconds`, so counting it as
+    // that long has them carried out at once.
+    else => Beat { seconds: stroke_seconds, is_hidden: now == :hidden_work }
   }
+}
+
+// This waits a second at most, so that a hidden tab's last change is still kept.
+fn next_wakeup() -> Wakeup? {
+  if @has_work_while_hidden {
+    await give_way()
+    return :hidden_work
+  }
+
+  await race(
+    () => some(Wakeup.frame(await Window.next_frame())),
+    () => {
+      await sleep(1s)
+      none
+    },
+    () => {
+      await until @has_work_while_hidden
+      none
+    },
+  )
 }
 
 // What has become of the land since it was last shown.
