@@ -9,13 +9,32 @@ import ./map_helpers {
   mean_brightness, rise_to_southeast, sample, sample_dry_bed, sample_valley,
 }
 import ./page_helpers {
-  open_lesson, open_map, open_on_phone, open_without_map, press, raised, settle, year,
+  open_lesson, open_map, open_on_phone, open_without_map, press, raised, rename, save, settle,
+  theft, year,
 }
 
 with test_tabs
 
 test "a browser without a GPU is told so" {
   expect open_tab("/").is_visible("This map needs a browser that has WebGPU.")
+}
+
+test "the README's first lesson runs as shown" {
+  set_time_limit(16m)
+  tab = open_map()
+  wait(9s)
+  expect tab.texts(css("ol li")) == ["1 The Willow robs the Sorrel 49 km² in year 42,500"]
+  page_helpers.choose(tab, 1)
+  expect year(tab) == "year 42,000"
+  press(tab, "b")
+  expect year(tab) == "year 42,500"
+  rename(tab, "Willow", "Rheidol")
+  expect theft(tab, 1) == "The Rheidol robs the Sorrel"
+  press(tab, "t")
+  expect raised(tab) == "591.8"
+  press(tab, "ctrl+z")
+  expect raised(tab) == "0.0" and Script.from_file(save(tab)) is not none
+  expect tab.downloads()[0].name == "Island 13, year 42,500.lesson"
 }
 
 test "the island stands in the sea, lit from the northwest, with its hard rock darker" {
