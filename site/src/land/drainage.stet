@@ -185,6 +185,8 @@ fn find_ends(next: PerCell<Cell>, heights: ProofOnly<PerCell<Int>>) -> (PerCell<
     var cell = start
     while not is_known[start] {
       invariant every earlier in 0..start { is_known[earlier] }
+
+      // A cell is known once it's in the order.
       invariant every known in 0..cell_count { is_known[known] == order.has(known) }
       invariant runs_upstream(order, next)
 

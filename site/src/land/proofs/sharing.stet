@@ -160,7 +160,7 @@ proof fn taking_a_name(
   prove every end in done { before.has_mouth(end) }
   prove has_served(after, drainage, done + [taker.end])
   prove took_from_smallest(start, after) by { cases took_from_smallest(start, before) }
-  prove began_with_smallest(start, after)
+  prove began_with_smallest(start, after)  // That's the third part of `has_shared_so_far`.
   prove every river in start.named() {
     if before.gone.has(river.id) { gave_way(river, start, after) }
   }
